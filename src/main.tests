@@ -2,18 +2,18 @@
 import server/access_test { Customer }
 import server/request_search
 import server/scenarios
-import ./scenes { log_in, sign_up, with_server, write_story }
+import ./scenes { log_in, publish, sign_up, with_server, write_story }
 
 // If a test can't make some route work, send that route a request here.
 fn set_up_member(name: Str) -> Customer {
   (member, spare) = (sign_up(name), log_in(name))
-  _ = write_story(member, "Tea", ["Fluff"])
+  publish(member, write_story(member, "Tea", ["Fluff"]))
   Customer { people: [member], leavers: [(spare, spare.new_request("POST", "/logout", ""))] }
 }
 
 test "each route keeps members apart" with scenarios {
   set_time_limit(5m)
-  access_test.run(with_server, set_up_member)
+  access_test.run(with_server, set_up_member, [:shared("GET /stories/*")])
 }
 
 test "no sequence of requests breaks a rule" (seed: request_search.Seed) with scenarios {

@@ -21,3 +21,9 @@ pub fn story_json(title: Str, tags: [Str], sources: [Str] = []) -> Text {
 pub fn write_story(writer: TestClient, title: Str, tags: [Str], sources: [Str] = []) -> Text {
   writer.post("/stories", story_json(title, tags, sources)).text_at("id")
 }
+
+pub const chapter_json = `{"title":"Next","text":"It was a dark night."}`
+
+pub fn publish(writer: TestClient, story: Str) {
+  expect writer.post("/stories/{story}/chapters", chapter_json).status() == 201
+}

@@ -1,18 +1,33 @@
 // The stored data, and the rules that every change to it has to follow.
 import server/saved_state { Tx }
 import server/store
-import ./stories { Stories }
+import ./stories { Chapters, ChapterTexts, Stories }
 
-pub type State { pub stories: Stories = store.Table() }
+pub type State {
+  pub stories: Stories = store.Table(),
+  pub chapters: Chapters = store.Table(),
+  pub texts: ChapterTexts = store.Table(),
+}
 
 pub State is store.Tables
 
 pub const database = saved_state.Database<State>.new()
 
-// Deletes a removed member's rows. The library calls it as that member.
-pub fn State.remove_member(edit self, edit tx: Tx, _member_id: Str) {
-  State { stories: _ } = self  // A new table won't compile until it's listed here.
-  for id in @stories.all_with_key(it => it.writer, tx.user_id).keys() { @stories.remove(id) }
+pub fn State.remove_story(edit self, id: Str) {
+  @stories.remove(id)
+  _ = @chapters.remove_range(:under(id))
+  _ = @texts.remove_range(:under(id))
+}
+
+// Deletes some of a removed member's rows, and returns whether there may be more. The library
+// calls it as that member.
+pub fn State.remove_member(edit self, edit tx: Tx, _member_id: Str) -> Bool {
+  // A new table won't compile until it's listed here.
+  State { stories: _, chapters: _, texts: _ } = self
+
+  [id] = @stories.all_with_key(it => it.writer, tx.user_id).limit(1).keys() else return false
+  @remove_story(id)
+  true
 }
 
 pub State is saved_state.Stored {
@@ -20,12 +35,18 @@ pub State is saved_state.Stored {
 
   fn rules(before: State, after: State, edit tx: Tx) {
     // A new table won't compile until it's listed here. Give it a rule, or write `name: _`.
-    State { stories } = after
+    State { stories, chapters, texts: _ } = after
 
     only_own_stories = stories.all_old_rows(before.stories, story => story.writer == tx.user_id)
       and stories.all_new_values(before.stories, story => story.writer, id => id == tx.user_id)
     kept_stories = tx.keeps_rule("only its writer can change a story or its tags", only_own_stories)
     proved require kept_stories
+
+    only_own_chapters = chapters.all_changes(before.chapters, ((story_id, _), _, _) => {
+      before.stories.get(story_id)?.writer == tx.user_id
+    })
+
+    tx.guard_rule("only its writer can change a story's chapters", only_own_chapters)
 
     guard_quotas(after, edit tx)
   }
@@ -37,5 +58,11 @@ fn guard_quotas(state: State, edit tx: Tx) {
     "a writer has at most 2,000 stories",
     state.stories.count_by(it => it.writer, tx.user_id) <= 2_000,
     message: "You have too many stories.",
+  )
+  tx.guard_rule(
+    "a writer has at most 50,000 chapters, with 100 MB of text",
+    state.chapters.count_by(it => it.writer, tx.user_id) <= 50_000
+      and state.chapters.sum_by(it => it.writer, tx.user_id) <= 100_000_000,
+    message: "You have no room for this chapter.",
   )
 }

@@ -1,10 +1,10 @@
 // These tests break each rule in `State.rules` on purpose. The routes never do, so nothing else
 // would notice if a rule were weakened or removed.
-import ./stories { Story }
+import ./stories { Chapter, Story }
 import ./tags { Tag }
 
 fn story_by(writer: Str) -> Story {
-  Story { writer, title: "Tea", sources: [], tags: [Tag("Fluff")] }
+  Story { writer, byline: writer, title: "Tea", sources: [], tags: [Tag("Fluff")] }
 }
 
 fn sample_state() -> State {
@@ -35,4 +35,20 @@ test "a writer has at most 2,000 stories" {
   allowed =
     is_allowed("wren", state => for i in 1..total { state.stories.put("{i}", story_by("wren")) })
   expect allowed == (total == 2_000)
+}
+
+fn chapter_by(writer: Str, text_bytes: Size = 1) -> Chapter {
+  Chapter { id: "1", writer, title: "One", text_bytes }
+}
+
+test "only its writer can change a story's chapters" {
+  user = each("wren", "ann", "")
+  expect is_allowed(user, state => state.chapters.put(("tea", 1), chapter_by(user)))
+    == (user == "wren")
+}
+
+test "a writer has at most 100 MB of text" {
+  size = each(100_000_000, 100_000_001)
+  allowed = is_allowed("wren", state => state.chapters.put(("tea", 1), chapter_by("wren", size)))
+  expect allowed == (size == 100_000_000)
 }

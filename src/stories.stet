@@ -5,8 +5,9 @@ import ./tags { Tag }
 pub type Title = Text
   where not it.is_blank() and it.char_count() <= 255, "must have 1 to 255 characters"
 
-// `sources` are the works that it's fan fiction of. A crossover has several.
-pub data Story { writer: Text, title: Title, sources: List<Tag>, tags: List<Tag> }
+// `writer` is a member's id, and `byline` is their name. `sources` are the works that it's fan
+// fiction of, and a crossover has several.
+pub data Story { writer: Text, byline: Text, title: Title, sources: List<Tag>, tags: List<Tag> }
 
 pub data StoryIndexes { writer: store.Index<Text> }
 
@@ -15,3 +16,26 @@ pub StoryIndexes is store.Indexes<Text, Story> {
 }
 
 pub type Stories = store.Table<Text, Story, store.InMemory, StoryIndexes>
+
+// Ids are in order of time, so `id` says whether a chapter is newer than any other row.
+pub data Chapter { id: Text, writer: Text, title: Title, text_bytes: Size }
+
+// A story's id, and a chapter's number in it, counting from 1.
+pub type ChapterKey = (Text, Int)
+
+pub type ChapterText = Text
+  where not it.is_blank() and it.size <= 500_000, "must have 1 to 500,000 bytes"
+
+pub const max_chapters = 2_000
+
+pub data ChapterIndexes { writer: store.Index<Text> }
+
+pub ChapterIndexes is store.Indexes<ChapterKey, Chapter> {
+  fn add_keys(edit self, _key: ChapterKey, chapter: Chapter) {
+    @writer.add_amount(chapter.writer, chapter.text_bytes)
+  }
+}
+
+pub type Chapters = store.Table<ChapterKey, Chapter, store.InMemory, ChapterIndexes>
+
+pub type ChapterTexts = store.Table<ChapterKey, ChapterText, store.OnDisk>

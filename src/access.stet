@@ -1,0 +1,19 @@
+// Who may do what. Handlers ask here, and don't test the caller themselves.
+import error
+import server/members
+import server/saved_state { Tx }
+import ./state { State }
+
+// The member that a signed-in route's change is made for.
+pub fn member_for(tx: Tx) -> members.Member {
+  claim result.id == tx.user_id
+
+  tx.members.get(tx.user_id) else panic("a change checks that its caller is still a member")
+}
+
+// Anyone can read a story, so someone else's gets 403 and not 404.
+pub fn require_writer(state: State, tx: Tx, story_id: Str) {
+  if error.found(state.stories.get(story_id)).writer != tx.user_id {
+    fail error.forbidden("Only its writer can change a story.", code: "not_the_writer")
+  }
+}
