@@ -1,6 +1,6 @@
 // What writers publish.
 import server/store
-import ./tags { Tag }
+import ./tags { Tag, TagKey }
 
 pub type Title = Text
   where not it.is_blank() and it.char_count() <= 255, "must have 1 to 255 characters"
@@ -8,6 +8,9 @@ pub type Title = Text
 // `writer` is a member's id, and `byline` is their name. `sources` are the works that it's fan
 // fiction of, and a crossover has several.
 pub data Story { writer: Text, byline: Text, title: Title, sources: List<Tag>, tags: List<Tag> }
+
+// A source is a tag too, which readers can follow or exclude.
+pub fn Story.written_keys(self) -> List<TagKey> { tags.keys(@sources) + tags.keys(@tags) }
 
 pub data StoryIndexes { writer: store.Index<Text> }
 

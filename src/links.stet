@@ -1,0 +1,127 @@
+// The links that volunteers declare between tags, and what they make a story's tags mean.
+//
+// Nothing that follows from a link is stored. It's worked out from the active links each time, so a
+// merger rewrites no story or subscription, and undoing one has nothing to put back.
+import server/store
+import ./stories { Story }
+import ./tags { Tag, TagKey }
+
+pub type Relation =
+  | synonym       // The tag and the target are merged, so that each implies the other.
+  | broader       // The target is a category that includes the tag.
+  | meaning(Tag)  // In stories from this source, the tag means the target.
+
+pub type Status = proposed | active | undone
+
+pub data Link { tag: Tag, relation: Relation, target: Tag, status: Status = :proposed }
+
+// Finds an active link by each end that it can lead away from.
+pub data LinkIndexes { leaving: store.Index<TagKey> }
+
+pub LinkIndexes is store.Indexes<Text, Link> {
+  fn add_keys(edit self, _id: Text, link: Link) {
+    if link.status != :active { return }
+
+    @leaving.add(link.tag.key)
+    if link.relation is not :broader { @leaving.add(link.target.key) }
+  }
+}
+
+pub type Links = store.Table<Text, Link, store.InMemory, LinkIndexes>
+
+fn Link.other_end(self, key: Str) -> TagKey {
+  if @tag.key == key { @target.key } else { @tag.key }
+}
+
+// Every tag that a story counts as having. Subscriptions and exclusions are compared with these.
+pub type Topics = Set<TagKey>
+
+pub fn topics_of(links: Links, story: Story) -> Topics {
+  claim every tag in story.tags { result.has(tag.key) }
+  claim every source in story.sources { result.has(source.key) }
+  claim has_synonyms_and_categories(links, result)
+  claim every id: Text {
+    if links.row(id) is some(link)
+        and link.status == :active
+        and link.relation is :meaning(source) {
+      if story.sources.any(it => it.key == source.key)
+          and story.tags.any(it => it.key == link.tag.key) {
+        result.has(link.target.key)
+      }
+    }
+  }
+
+  sources = search(links, tags.keys(story.sources), Way { sources: Set(), toward: :meaning })
+  meant = search(links, story.written_keys(), Way { sources, toward: :meaning })
+
+  // A story about Nico Robin is also found under "Robin". This comes last, or in a crossover that
+  // name would lead on to the other Robin, who isn't in the story.
+  search(links, meant.keys(), Way { sources, toward: :name })
+}
+
+pub spec fn has_synonyms_and_categories(links: Links, keys: Set<TagKey>) -> Bool {
+  every id: Text {
+    if links.row(id) is some(link) and link.status == :active {
+      match link.relation {
+        :synonym => keys.has(link.tag.key) == keys.has(link.target.key)
+        :broader => not keys.has(link.tag.key) or keys.has(link.target.key)
+        :meaning(_) => true
+      }
+    }
+  }
+}
+
+// Which meanings a search follows, and in which direction. It always follows the other links.
+data Way { sources: Set<TagKey>, toward: MeaningEnd }
+type MeaningEnd = name | meaning
+
+fn Link.leads_from(self, key: Str, way: Way) -> Bool {
+  match @relation {
+    :synonym => key == @tag.key or key == @target.key
+    :broader => key == @tag.key
+    :meaning(source) => way.sources.has(source.key)
+      and if way.toward == :meaning { key == @tag.key } else { key == @target.key }
+  }
+}
+
+// Returns `starts` and every tag that they lead to, however distant.
+fn search(links: Links, starts: [TagKey], way: Way) -> Set<TagKey> {
+  claim every key in starts { result.has(key) }
+  claim every key: Text {
+    if result.has(key) { has_next_keys(links, result, key, way) }
+  }
+
+  var found = Set.of(starts), waiting: List<TagKey> = copy starts
+  loop {
+    invariant every key in starts { found.has(key) }
+    invariant every key: Text {
+      if found.has(key) { waiting.has(key) or has_next_keys(links, found, key, way) }
+    }
+
+    current = waiting.pop() else break
+    unseen = next_keys(links, current, way).filter(key => not found.has(key))
+    found.extend(unseen)
+    waiting.extend(unseen)
+  }
+
+  found
+}
+
+fn next_keys(links: Links, key: Str, way: Way) -> List<TagKey> {
+  claim every id: Text {
+    if links.row(id) is some(link) and link.status == :active and link.leads_from(key, way) {
+      result.has(link.other_end(key))
+    }
+  }
+
+  leaving = links.all_with_key(it => it.leaving, key).values()
+  leaving.filter(link => link.leads_from(key, way)).map(link => link.other_end(key))
+}
+
+spec fn has_next_keys(links: Links, keys: Set<TagKey>, key: Str, way: Way) -> Bool {
+  every id: Text {
+    if links.row(id) is some(link) and link.status == :active and link.leads_from(key, way) {
+      keys.has(link.other_end(key))
+    }
+  }
+}

@@ -1,0 +1,54 @@
+import ./samples { broader, links_of, meaning, synonym }
+
+fn topics(declared: [Link], written: [Str], sources: [Str] = []) -> Text {
+  topics_of(links_of(declared), samples.story(written, sources)).keys().sorted().join(", ")
+}
+
+test "synonyms work both ways, and through each other" {
+  declared = [synonym("h/c", "Hurt/Comfort"), synonym("hurt comfort", "H/C")]
+  written = each("h/c", "Hurt/Comfort", "hurt comfort")
+  expect topics(declared, [written]) == "h/c, hurt comfort, hurt/comfort"
+}
+
+test "a tag implies its categories, but not their other tags" {
+  declared = [
+    broader("Cafe", "AU"),
+    broader("Space", "AU"),
+    synonym("AU", "Alt"),
+    broader("Alt", "Trope"),
+  ]
+  expect topics(declared, ["cafe"]) == "alt, au, cafe, trope"
+  expect topics(declared, ["trope"]) == "trope"
+}
+
+test "categories in a circle imply each other" {
+  expect topics([broader("a", "b"), broader("b", "c"), broader("c", "a")], ["b"]) == "a, b, c"
+}
+
+test "a link counts only while it's active" {
+  link = each(synonym("a", "b"), broader("a", "b"), meaning("a", "s", "b"))
+  status = each(Status.proposed, :undone)
+  expect topics([Link { ..link, status }], ["a"], ["s"]) == "a, s"
+}
+
+fn robins() -> List<Link> {
+  [meaning("Robin", "Batman", "Dick"), meaning("Robin", "One Piece", "Nico")]
+}
+
+test "a name's meaning depends on the source" {
+  expect topics(robins(), ["Robin"], ["Batman"]) == "batman, dick, robin"
+  expect topics(robins(), ["Robin"], ["One Piece"]) == "nico, one piece, robin"
+  expect topics(robins(), ["Robin", "Batman"], ["Birds"]) == "batman, birds, robin"
+}
+
+test "in a crossover a name has both meanings, but neither leads to the other" {
+  both: List<Str> = ["Batman", "One Piece"]
+  expect topics(robins(), ["Robin"], both) == "batman, dick, nico, one piece, robin"
+  expect topics(robins(), ["Nico"], both) == "batman, nico, one piece, robin"
+}
+
+test "a meaning covers the name's spellings and the source's parts, and has categories" {
+  declared =
+    robins() + [synonym("Robyn", "Robin"), broader("Year One", "Batman"), broader("Dick", "Heroes")]
+  expect topics(declared, ["Robyn"], ["Year One"]) == "batman, dick, heroes, robin, robyn, year one"
+}
