@@ -2,7 +2,11 @@
 import error
 import server/members
 import server/saved_state { Tx }
+import server/verbs
+import ./roles
 import ./state { State }
+
+pub type Volunteer = verbs.HasRole<Text, roles.volunteer>
 
 // The member that a signed-in route's change is made for.
 pub fn member_for(tx: Tx) -> members.Member {

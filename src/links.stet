@@ -15,11 +15,29 @@ pub type Status = proposed | active | undone
 
 pub data Link { tag: Tag, relation: Relation, target: Tag, status: Status = :proposed }
 
-// Finds an active link by each end that it can lead away from.
-pub data LinkIndexes { leaving: store.Index<TagKey> }
+pub fn Link.source(self) -> Tag? {
+  if @relation is :meaning(source) { source } else { none }
+}
+
+// Returns the link undone if it's active, and otherwise applied.
+pub fn Link.switched(self) -> Link {
+  Link { ..self, status: if @status == :active { :undone } else { :active } }
+}
+
+pub data LinkIndexes {
+  // No two links say the same thing, or undoing one would leave the other in force.
+  statement: store.Index<Statement>,
+
+  named: store.Index<TagKey>,    // any link, by both ends and its source
+  leaving: store.Index<TagKey>,  // an active link, by each end that it can lead away from
+}
 
 pub LinkIndexes is store.Indexes<Text, Link> {
   fn add_keys(edit self, _id: Text, link: Link) {
+    @statement.add_unique(link.statement())
+    @named.add(link.tag.key)
+    @named.add(link.target.key)
+    if link.relation is :meaning(source) { @named.add(source.key) }
     if link.status != :active { return }
 
     @leaving.add(link.tag.key)
@@ -28,6 +46,18 @@ pub LinkIndexes is store.Indexes<Text, Link> {
 }
 
 pub type Links = store.Table<Text, Link, store.InMemory, LinkIndexes>
+
+// A link's kind, its two ends, and its source or "".
+pub type Statement = (Text, TagKey, TagKey, TagKey)
+
+pub fn Link.statement(self) -> Statement {
+  match @relation {
+    :synonym if @target.key < @tag.key => ("synonym", @target.key, @tag.key, "")
+    :synonym => ("synonym", @tag.key, @target.key, "")
+    :broader => ("broader", @tag.key, @target.key, "")
+    :meaning(source) => ("meaning", @tag.key, @target.key, source.key)
+  }
+}
 
 fn Link.other_end(self, key: Str) -> TagKey {
   if @tag.key == key { @target.key } else { @tag.key }

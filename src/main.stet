@@ -11,13 +11,16 @@ import server/http
 import server/members
 import server/saved_state
 import server/saved_state_disk
+import ./roles
 import ./routes/accounts
+import ./routes/linking
 import ./routes/writing
 import ./state { database }
 
 fn add_routes(edit router: http.Router<Text>) {
   accounts.add_routes(edit router)
   writing.add_routes(edit router)
+  linking.add_routes(edit router)
   router.health("/healthz", () => true)
 }
 
@@ -31,12 +34,14 @@ pub fn main() {
   port = settings.port("PORT") else 8080
   http_config = http.Config {
     max_body: 256 << 10,
+    staff_role: roles.admin,
     logged_params: ["id"],  // The log shows each write's :id, so it mustn't be a secret.
   }
 
   // Check the settings first, since opening the data may upgrade it, and that can't be undone.
   http_config.validate(host)
   with saved_state.Store = saved_state_disk.open(database) {
+    members.add_admin_from_env("ADMIN_NAME", "ADMIN_PASSWORD", database, roles.admin)
     cores.each(config.core_count(port), _ => {
       http.serve(
         host,

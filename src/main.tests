@@ -2,13 +2,29 @@
 import server/access_test { Customer }
 import server/request_search
 import server/scenarios
-import ./scenes { log_in, publish, sign_up, with_server, write_story }
+import ./scenes {
+  apply, new_volunteer, propose, undo, log_in, publish, sign_up, with_server, write_story,
+}
 
 // If a test can't make some route work, send that route a request here.
 fn set_up_member(name: Str) -> Customer {
   (member, spare) = (sign_up(name), log_in(name))
   publish(member, write_story(member, "Tea", ["Fluff"]))
-  Customer { people: [member], leavers: [(spare, spare.new_request("POST", "/logout", ""))] }
+
+  volunteer = new_volunteer("{name}_volunteer")
+  link = propose(volunteer, "synonym", "Fluff", "{name} fluff")
+  apply(volunteer, link)
+  undo(volunteer, link)
+  apply(volunteer, propose(volunteer, "broader", "Fluff", "{name} moods"))
+  apply(volunteer, propose(volunteer, "meaning", "Fluff", "{name} cat", "Pets"))
+
+  Customer {
+    people: [member],
+    leavers: [(spare, spare.new_request("POST", "/logout", ""))],
+    staff: [log_in("root"), volunteer],
+    staff_only: ["/links/*", "/volunteers/*"],
+    refused: [(volunteer, "/volunteers/*")],
+  }
 }
 
 test "each route keeps members apart" with scenarios {

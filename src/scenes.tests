@@ -3,11 +3,19 @@ import json
 import server/scenarios { TestClient, anonymous, as_user }
 import ./main
 
-pub fn with_server(scene: fn()) { scenarios.run(main.main, scene) }
+pub fn with_server(scene: fn()) {
+  scenarios.run(main.main, settings: ["ADMIN_NAME=root", "ADMIN_PASSWORD=a long passphrase"], scene)
+}
 
 pub fn sign_up(name: Str) -> TestClient { enter("/join", name) }
 
 pub fn log_in(name: Str) -> TestClient { enter("/login", name) }
+
+pub fn new_volunteer(name: Str) -> TestClient {
+  volunteer = sign_up(name)
+  expect log_in("root").put("/volunteers/{name}", "").status() == 204
+  volunteer
+}
 
 fn enter(path: Str, name: Str) -> TestClient {
   as_user(name).with_login(anonymous().post(path, "name={name}&password=a+long+passphrase", :form))
@@ -26,4 +34,32 @@ pub const chapter_json = `{"title":"Next","text":"It was a dark night."}`
 
 pub fn publish(writer: TestClient, story: Str) {
   expect writer.post("/stories/{story}/chapters", chapter_json).status() == 201
+}
+
+pub fn link_json(kind: Str, tag: Str, target: Str, source: Str? = none) -> Text {
+  json.object()
+    .put("kind", kind)
+    .put("tag", tag)
+    .put("target", target)
+    .put("source", source)
+    .finish()
+}
+
+// Returns the link's id.
+pub fn propose(
+  volunteer: TestClient,
+  kind: Str,
+  tag: Str,
+  target: Str,
+  source: Str? = none,
+) -> Text {
+  volunteer.post("/links", link_json(kind, tag, target, source)).text_at("id")
+}
+
+pub fn apply(volunteer: TestClient, link: Str) {
+  expect volunteer.post("/links/{link}/apply", "").text_at("status") == "active"
+}
+
+pub fn undo(volunteer: TestClient, link: Str) {
+  expect volunteer.post("/links/{link}/undo", "").text_at("status") == "undone"
 }

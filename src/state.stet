@@ -1,12 +1,15 @@
 // The stored data, and the rules that every change to it has to follow.
 import server/saved_state { Tx }
 import server/store
+import ./links { Links }
+import ./roles
 import ./stories { Chapters, ChapterTexts, Stories }
 
 pub type State {
   pub stories: Stories = store.Table(),
   pub chapters: Chapters = store.Table(),
   pub texts: ChapterTexts = store.Table(),
+  pub links: Links = store.Table(),
 }
 
 pub State is store.Tables
@@ -23,7 +26,7 @@ pub fn State.remove_story(edit self, id: Str) {
 // calls it as that member.
 pub fn State.remove_member(edit self, edit tx: Tx, _member_id: Str) -> Bool {
   // A new table won't compile until it's listed here.
-  State { stories: _, chapters: _, texts: _ } = self
+  State { stories: _, chapters: _, texts: _, links: _ } = self
 
   [id] = @stories.all_with_key(it => it.writer, tx.user_id).limit(1).keys() else return false
   @remove_story(id)
@@ -35,7 +38,7 @@ pub State is saved_state.Stored {
 
   fn rules(before: State, after: State, edit tx: Tx) {
     // A new table won't compile until it's listed here. Give it a rule, or write `name: _`.
-    State { stories, chapters, texts: _ } = after
+    State { stories, chapters, texts: _, links: _ } = after
 
     only_own_stories = stories.all_old_rows(before.stories, story => story.writer == tx.user_id)
       and stories.all_new_values(before.stories, story => story.writer, id => id == tx.user_id)
@@ -47,6 +50,10 @@ pub State is saved_state.Stored {
     })
 
     tx.guard_rule("only its writer can change a story's chapters", only_own_chapters)
+
+    only_volunteers =
+      tx.role >= roles.volunteer or after.links.all_changes(before.links, (_, _, _) => false)
+    tx.guard_rule("only volunteers connect tags", only_volunteers)
 
     guard_quotas(after, edit tx)
   }

@@ -1,5 +1,6 @@
 // These tests break each rule in `State.rules` on purpose. The routes never do, so nothing else
 // would notice if a rule were weakened or removed.
+import ./samples
 import ./stories { Chapter, Story }
 import ./tags { Tag }
 
@@ -14,9 +15,9 @@ fn sample_state() -> State {
 }
 
 // Returns whether the rules let `user_id` make this edit to the sample state.
-fn is_allowed(user_id: Str, make_edit: fn(edit State)) -> Bool {
+fn is_allowed(user_id: Str, make_edit: fn(edit State), role: Int = roles.member) -> Bool {
   before = sample_state()
-  var after = copy before, tx = saved_state.fake_tx(user_id, Moment.epoch())
+  var after = copy before, tx = saved_state.fake_tx(user_id, Moment.epoch(), role)
   make_edit(edit after)
   saved_state.run_rules(before, after, edit tx)
   tx.broken_rule is none
@@ -51,4 +52,10 @@ test "a writer has at most 100 MB of text" {
   size = each(100_000_000, 100_000_001)
   allowed = is_allowed("wren", state => state.chapters.put(("tea", 1), chapter_by("wren", size)))
   expect allowed == (size == 100_000_000)
+}
+
+test "only volunteers connect tags" {
+  role = each(roles.member, roles.volunteer, roles.admin)
+  allowed = is_allowed("val", state => state.links.put("1", samples.synonym("a", "b")), role)
+  expect allowed == (role != roles.member)
 }

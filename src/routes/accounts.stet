@@ -1,12 +1,16 @@
-// Signing up, logging in and leaving.
+// Signing up, logging in, leaving, and appointing volunteers.
+import error
 import server/account
-import server/http { Anyone, NoLimit, Request, Response, SignedIn }
+import server/http { Anyone, NoLimit, Request, Response, SignedIn, Staff }
 import server/members
 import server/verbs { Verbs }
+import ../roles
 import ../state { database, State }
 
 pub fn add_routes(edit router: http.Router<Text>) {
   router.write("POST /logout", log_out)
+  router.write("PUT /volunteers/:name", appoint)
+  router.write("DELETE /volunteers/:name", dismiss)
 
   // These hash a password, so they get a longer time limit.
   router.with(members.slow, group => {
@@ -38,4 +42,20 @@ fn log_out(caller: SignedIn<Text>, request: Request) -> Response {
 fn leave(caller: SignedIn<Text>, request: Request) -> Response {
   password = account.password_if_sent(request)
   members.delete_account(request, caller, password, database, password_grace: 600s)
+}
+
+fn appoint(admin: Staff<Text>, request: Request, name: Str) -> Response {
+  set_role(admin, request, name, roles.volunteer)
+}
+
+fn dismiss(admin: Staff<Text>, request: Request, name: Str) -> Response {
+  set_role(admin, request, name, roles.member)
+}
+
+fn set_role(admin: Staff<Text>, request: Request, name: Str, role: Int) -> Response {
+  database.write(request, admin, (_, tx) => {
+    member = error.found(tx.members.by_name(name))
+    members.set_role(edit tx, member.id, role, members.as_staff(admin), database)
+    http.empty(204)
+  })
 }

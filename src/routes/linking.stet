@@ -1,0 +1,126 @@
+// The volunteers' routes. A link starts as a proposal, and takes effect only when it's applied.
+import error
+import json { Json }
+import server/http { Created, Reply, Request, Response }
+import server/verbs { Verbs }
+import ../access { Volunteer }
+import ../links { Link, Relation, Status }
+import ../state { database }
+import ../tags { Tag, Wording }
+import ./paging { Page, PageSize }
+
+pub fn add_routes(edit router: http.Router<Text>) {
+  router.write("POST /links", propose)
+  router.read("GET /links", list)
+  router.write("POST /links/:id/apply", apply)
+  router.write("POST /links/:id/undo", undo)
+  router.write("DELETE /links/:id", discard)
+}
+
+type Kind = synonym | broader | meaning
+data LinkInput is Json { kind: Kind, tag: Wording, target: Wording, source: Wording? }
+
+fn LinkInput.link(self) -> Link {
+  relation: Relation = match (@kind, @source) {
+    (:synonym, none) => :synonym
+    (:broader, none) => :broader
+    (:meaning, some(source)) => :meaning(Tag(source))
+    (:meaning, none) => fail error.bad_request("A meaning needs a source.")
+    (_, some(_)) => fail error.bad_request("Only a meaning has a source.")
+  }
+
+  link = Link { tag: Tag(@tag), relation, target: Tag(@target) }
+  error.check(link.tag.key != link.target.key, "The tag and the target are the same.")
+  link
+}
+
+data LinkView is Json {
+  id: Text,
+  kind: Kind,
+  tag: Text,
+  target: Text,
+  source: Text?,
+  status: Status,
+}
+
+fn LinkView.new(id: Str, link: Link) -> LinkView {
+  kind: Kind = match link.relation {
+    :synonym => :synonym
+    :broader => :broader
+    :meaning(_) => :meaning
+  }
+
+  LinkView {
+    id,
+    kind,
+    tag: link.tag.wording,
+    target: link.target.wording,
+    source: link.source()?.wording,
+    status: link.status,
+  }
+}
+
+// If there's already a link that says the same, this responds with that one, and 200.
+fn propose(volunteer: Volunteer, request: Request, input: LinkInput) -> Response {
+  link = input.link()
+  database.write(request, volunteer.caller, (state, tx) => {
+    if state.links.find(it => it.statement, link.statement()) is some((known_id, known)) {
+      return http.json_of(200, LinkView(known_id, known))
+    }
+
+    id = tx.new_id()
+    state.links.insert(id, link)
+    Created(LinkView(id, link)).respond()
+  })
+}
+
+data LinkQuery is http.Query { tag: Wording?, from: Text = "", limit: PageSize = 50 }
+
+fn list(_: Volunteer, request: Request, wanted: LinkQuery) -> Page<LinkView> {
+  database.read(request, state => {
+    paging.reply(
+      if wanted.tag is some(wording) {
+        naming = state.links.all_with_key(it => it.named, tags.key_of(wording))
+        naming.reversed().page(wanted.from, wanted.limit, (id, link) => LinkView(id, link))
+      } else {
+        state.links.all()
+          .reversed()
+          .page(wanted.from, wanted.limit, (id, link) => LinkView(id, link))
+      }
+    )
+  })
+}
+
+fn apply(volunteer: Volunteer, request: Request, id: Str) -> Response {
+  set_status(volunteer, request, id, :active)
+}
+
+fn undo(volunteer: Volunteer, request: Request, id: Str) -> Response {
+  set_status(volunteer, request, id, :undone)
+}
+
+fn set_status(volunteer: Volunteer, request: Request, id: Str, status: Status) -> Response {
+  database.write(request, volunteer.caller, (state, _) => {
+    link = error.found(state.links.get(id))
+    switched = link.switched()
+    if switched.status != status { fail wrong_status(link) }
+
+    state.links.put(id, switched)
+    http.json_of(200, LinkView(id, switched))
+  })
+}
+
+// An active link has to be undone first.
+fn discard(volunteer: Volunteer, request: Request, id: Str) -> Response {
+  database.write(request, volunteer.caller, (state, _) => {
+    link = error.found(state.links.get(id))
+    if link.status == :active { fail wrong_status(link) }
+
+    state.links.remove(id)
+    http.empty(204)
+  })
+}
+
+fn wrong_status(link: Link) -> error.Error {
+  error.conflict("That link is {link.status}.", code: "wrong_status")
+}
