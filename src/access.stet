@@ -1,6 +1,8 @@
 // Who may do what. Handlers ask here, and don't test the caller themselves.
 import error
+import server/http
 import server/members
+import server/private_rows { Private, Reader }
 import server/saved_state { Tx }
 import server/verbs
 import ./roles
@@ -20,4 +22,20 @@ pub fn require_writer(state: State, tx: Tx, story_id: Str) {
   if error.found(state.stories.get(story_id)).writer != tx.user_id {
     fail error.forbidden("Only its writer can change a story.", code: "not_the_writer")
   }
+}
+
+// The right to look at one reader's subscriptions and exclusions.
+pub check Viewer { reader: Reader }
+
+pub fn viewer_for(caller: http.SignedIn<Text>) -> Viewer {
+  claim result.id() == caller.id
+
+  Viewer { reader: private_rows.read_as(caller.id) }
+}
+
+pub fn Viewer.id(self) -> Str { @reader.owner }
+
+// Returns a row that was found under the viewer's id.
+pub fn Viewer.open<T>(self, stored: Private<T>) -> read T {
+  stored.read(@reader) else panic("a row belongs to the reader in its key")
 }

@@ -9,18 +9,25 @@ import server/auth
 import server/config
 import server/http
 import server/members
+import server/private_rows
 import server/saved_state
 import server/saved_state_disk
+import ./access
 import ./roles
 import ./routes/accounts
+import ./routes/following
 import ./routes/linking
 import ./routes/writing
 import ./state { database }
+
+// These are the only ways to look inside a saved subscription or exclusion.
+claim never uses private_rows.read_as except [access.viewer_for]
 
 fn add_routes(edit router: http.Router<Text>) {
   accounts.add_routes(edit router)
   writing.add_routes(edit router)
   linking.add_routes(edit router)
+  following.add_routes(edit router)
   router.health("/healthz", () => true)
 }
 

@@ -3,12 +3,15 @@ import server/access_test { Customer }
 import server/request_search
 import server/scenarios
 import ./scenes {
-  apply, new_volunteer, propose, undo, log_in, publish, sign_up, with_server, write_story,
+  apply, exclude, subscribe, new_volunteer, propose, undo, log_in, publish, sign_up, with_server,
+  write_story,
 }
 
 // If a test can't make some route work, send that route a request here.
 fn set_up_member(name: Str) -> Customer {
   (member, spare) = (sign_up(name), log_in(name))
+  _ = subscribe(member, ["Fluff"])
+  _ = exclude(member, "{name} spiders")
   publish(member, write_story(member, "Tea", ["Fluff"]))
 
   volunteer = new_volunteer("{name}_volunteer")

@@ -63,3 +63,13 @@ pub fn apply(volunteer: TestClient, link: Str) {
 pub fn undo(volunteer: TestClient, link: Str) {
   expect volunteer.post("/links/{link}/undo", "").text_at("status") == "undone"
 }
+
+// Returns the subscription's id.
+pub fn subscribe(reader: TestClient, tags: [Str]) -> Text {
+  reader.post("/subscriptions", json.object().put("tags", tags).finish()).text_at("id")
+}
+
+// Returns the exclusion's id.
+pub fn exclude(reader: TestClient, tag: Str) -> Text {
+  reader.post("/exclusions", json.object().put("tag", tag).finish()).text_at("id")
+}

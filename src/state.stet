@@ -1,6 +1,8 @@
 // The stored data, and the rules that every change to it has to follow.
+import server/private_rows { Private }
 import server/saved_state { Tx }
 import server/store
+import ./interests { Exclusions, ReaderKey, Subscriptions }
 import ./links { Links }
 import ./roles
 import ./stories { Chapters, ChapterTexts, Stories }
@@ -10,6 +12,8 @@ pub type State {
   pub chapters: Chapters = store.Table(),
   pub texts: ChapterTexts = store.Table(),
   pub links: Links = store.Table(),
+  pub subscriptions: Subscriptions = store.Table(),
+  pub exclusions: Exclusions = store.Table(),
 }
 
 pub State is store.Tables
@@ -26,7 +30,10 @@ pub fn State.remove_story(edit self, id: Str) {
 // calls it as that member.
 pub fn State.remove_member(edit self, edit tx: Tx, _member_id: Str) -> Bool {
   // A new table won't compile until it's listed here.
-  State { stories: _, chapters: _, texts: _, links: _ } = self
+  State { stories: _, chapters: _, texts: _, links: _, subscriptions: _, exclusions: _ } = self
+
+  _ = @subscriptions.remove_range(:under(tx.user_id))
+  _ = @exclusions.remove_range(:under(tx.user_id))
 
   [id] = @stories.all_with_key(it => it.writer, tx.user_id).limit(1).keys() else return false
   @remove_story(id)
@@ -38,7 +45,7 @@ pub State is saved_state.Stored {
 
   fn rules(before: State, after: State, edit tx: Tx) {
     // A new table won't compile until it's listed here. Give it a rule, or write `name: _`.
-    State { stories, chapters, texts: _, links: _ } = after
+    State { stories, chapters, texts: _, links: _, subscriptions, exclusions } = after
 
     only_own_stories = stories.all_old_rows(before.stories, story => story.writer == tx.user_id)
       and stories.all_new_values(before.stories, story => story.writer, id => id == tx.user_id)
@@ -55,8 +62,22 @@ pub State is saved_state.Stored {
       tx.role >= roles.volunteer or after.links.all_changes(before.links, (_, _, _) => false)
     tx.guard_rule("only volunteers connect tags", only_volunteers)
 
+    only_own_interests = subscriptions.all_changes(
+      before.subscriptions,
+      (key, _, row) => is_own(tx, key, row),
+    ) and exclusions.all_changes(before.exclusions, (key, _, row) => is_own(tx, key, row))
+    kept_interests = tx.keeps_rule(
+      "only a reader can change their subscriptions and exclusions",
+      only_own_interests,
+    )
+    proved require kept_interests
+
     guard_quotas(after, edit tx)
   }
+}
+
+fn is_own<T>(tx: Tx, key: ReaderKey, row: Private<T>?) -> Bool {
+  key.0 == tx.user_id and (row is none or row?.owner == tx.user_id)
 }
 
 // A request may go over a quota, and then gets 409 with the message.
@@ -71,5 +92,11 @@ fn guard_quotas(state: State, edit tx: Tx) {
     state.chapters.count_by(it => it.writer, tx.user_id) <= 50_000
       and state.chapters.sum_by(it => it.writer, tx.user_id) <= 100_000_000,
     message: "You have no room for this chapter.",
+  )
+  tx.guard_rule(
+    "a reader has at most 200 subscriptions and 1,000 exclusions",
+    state.subscriptions.count_under(tx.user_id) <= 200
+      and state.exclusions.count_under(tx.user_id) <= 1_000,
+    message: "You can have at most 200 subscriptions and 1,000 exclusions.",
   )
 }

@@ -1,5 +1,6 @@
 // These tests break each rule in `State.rules` on purpose. The routes never do, so nothing else
 // would notice if a rule were weakened or removed.
+import ./interests { Exclusion, Subscription }
 import ./samples
 import ./stories { Chapter, Story }
 import ./tags { Tag }
@@ -8,9 +9,19 @@ fn story_by(writer: Str) -> Story {
   Story { writer, byline: writer, title: "Tea", sources: [], tags: [Tag("Fluff")] }
 }
 
+fn State.subscribe(edit self, reader: Str, id: Str, owner: Str) {
+  @subscriptions.put((reader, id), Private(owner, Subscription { tags: [Tag("Fluff")] }))
+}
+
+fn State.exclude(edit self, reader: Str, id: Str, owner: Str) {
+  @exclusions.put((reader, id), Private(owner, Exclusion { tag: Tag("Spiders") }))
+}
+
 fn sample_state() -> State {
   var state = State {}
   state.stories.put("tea", story_by("wren"))
+  state.subscribe("ann", "0", "ann")
+  state.exclude("ann", "0", "ann")
   state
 }
 
@@ -58,4 +69,26 @@ test "only volunteers connect tags" {
   role = each(roles.member, roles.volunteer, roles.admin)
   allowed = is_allowed("val", state => state.links.put("1", samples.synonym("a", "b")), role)
   expect allowed == (role != roles.member)
+}
+
+test "only a reader can change their subscriptions and exclusions" {
+  user = each("ann", "bo", "")
+  expect is_allowed(user, state => state.subscriptions.remove(("ann", "0"))) == (user == "ann")
+  expect is_allowed(user, state => state.exclusions.remove(("ann", "0"))) == (user == "ann")
+  expect not is_allowed(user, state => state.subscribe("ann", "1", "bo"))
+  expect not is_allowed(user, state => state.exclude("ann", "1", "bo"))
+}
+
+test "a reader has at most 200 subscriptions and 1,000 exclusions" {
+  extra = each(0, 1)
+  expect (extra == 0)
+    == is_allowed("ann", state => for i in 0..200 + extra { state.subscribe("ann", "{i}", "ann") })
+  expect (extra == 0)
+    == is_allowed("ann", state => for i in 0..1_000 + extra { state.exclude("ann", "{i}", "ann") })
+}
+
+test "a removed member's subscriptions and exclusions are deleted" {
+  var state = sample_state(), tx = saved_state.fake_tx("ann", Moment.epoch())
+  while state.remove_member(edit tx, "ann") {}
+  expect state.subscriptions.size() == 0 and state.exclusions.size() == 0
 }
