@@ -5,6 +5,7 @@ import server/members
 import server/private_rows { Private, Reader }
 import server/saved_state { Tx }
 import server/verbs
+import ./feed { Filter }
 import ./roles
 import ./state { State }
 
@@ -38,4 +39,21 @@ pub fn Viewer.id(self) -> Str { @reader.owner }
 // Returns a row that was found under the viewer's id.
 pub fn Viewer.open<T>(self, stored: Private<T>) -> read T {
   stored.read(@reader) else panic("a row belongs to the reader in its key")
+}
+
+pub fn Viewer.filter(self, state: State) -> Filter {
+  // None of the reader's exclusions is left out.
+  claim every id: Text {
+    if state.exclusions.row((@reader.owner, id)) is some(stored) {
+      stored.read(@reader) is some(exclusion) and result.exclusions.has(exclusion)
+    }
+  }
+
+  Filter {
+    subscriptions: state.subscriptions.all()
+      .under(@id())
+      .values()
+      .map(stored => copy @open(stored)),
+    exclusions: state.exclusions.all().under(@id()).values().map(stored => copy @open(stored)),
+  }
 }

@@ -2,6 +2,7 @@
 //
 // Nothing that follows from a link is stored. It's worked out from the active links each time, so a
 // merger rewrites no story or subscription, and undoing one has nothing to put back.
+import graph
 import server/store
 import ./stories { Story }
 import ./tags { Tag, TagKey }
@@ -28,8 +29,9 @@ pub data LinkIndexes {
   // No two links say the same thing, or undoing one would leave the other in force.
   statement: store.Index<Statement>,
 
-  named: store.Index<TagKey>,    // any link, by both ends and its source
-  leaving: store.Index<TagKey>,  // an active link, by each end that it can lead away from
+  named: store.Index<TagKey>,     // any link, by both ends and its source
+  leaving: store.Index<TagKey>,   // an active link, by each end that it can lead away from
+  arriving: store.Index<TagKey>,  // an active link, by each end that it can lead to
 }
 
 pub LinkIndexes is store.Indexes<Text, Link> {
@@ -41,7 +43,11 @@ pub LinkIndexes is store.Indexes<Text, Link> {
     if link.status != :active { return }
 
     @leaving.add(link.tag.key)
-    if link.relation is not :broader { @leaving.add(link.target.key) }
+    @arriving.add(link.target.key)
+    if link.relation is not :broader {
+      @leaving.add(link.target.key)
+      @arriving.add(link.tag.key)
+    }
   }
 }
 
@@ -101,17 +107,46 @@ pub spec fn has_synonyms_and_categories(links: Links, keys: Set<TagKey>) -> Bool
   }
 }
 
+// Whether each tag after the first is a synonym or a category of the one before it.
+pub spec fn is_chain(links: Links, chain: [TagKey]) -> Bool {
+  every at in 1..chain.size { implies(links, chain[at - 1], chain[at]) }
+}
+
+spec fn implies(links: Links, from: Str, to: Str) -> Bool {
+  any id: Text {
+    links.row(id) is some(link) and link.status == :active and match link.relation {
+      :synonym => (link.tag.key == from and link.target.key == to)
+        or (link.tag.key == to and link.target.key == from)
+      :broader => link.tag.key == from and link.target.key == to
+      :meaning(_) => false
+    }
+  }
+}
+
+pub proof fn chain_stays_inside(links: Links, keys: Set<TagKey>, chain: [TagKey], at: Int) {
+  require 0 <= at < chain.size, is_chain(links, chain)
+  require keys.has(chain[0]), has_synonyms_and_categories(links, keys)
+  claim keys.has(chain[at])
+
+  if at > 0 { chain_stays_inside(links, keys, chain, at - 1) }
+}
+
 // Which meanings a search follows, and in which direction. It always follows the other links.
 data Way { sources: Set<TagKey>, toward: MeaningEnd }
 type MeaningEnd = name | meaning
 
-fn Link.leads_from(self, key: Str, way: Way) -> Bool {
-  match @relation {
-    :synonym => key == @tag.key or key == @target.key
-    :broader => key == @tag.key
-    :meaning(source) => way.sources.has(source.key)
-      and if way.toward == :meaning { key == @tag.key } else { key == @target.key }
+fn Link.points_from(self, key: Str, toward: MeaningEnd) -> Bool {
+  match (@relation, toward) {
+    (:synonym, _) => key == @tag.key or key == @target.key
+    (:broader, _) | (:meaning(_), :meaning) => key == @tag.key
+    (:meaning(_), :name) => key == @target.key
   }
+}
+
+fn Link.leads_from(self, key: Str, way: Way) -> Bool {
+  if @relation is :meaning(source) and not way.sources.has(source.key) { return false }
+
+  @points_from(key, way.toward)
 }
 
 // Returns `starts` and every tag that they lead to, however distant.
@@ -154,4 +189,18 @@ spec fn has_next_keys(links: Links, keys: Set<TagKey>, key: Str, way: Way) -> Bo
       keys.has(link.other_end(key))
     }
   }
+}
+
+// Returns every tag that could give a story this topic, if the story had the right sources. It
+// takes the steps of `topics_of` backward.
+pub fn may_lead_to(links: Links, topic: TagKey) -> List<TagKey> {
+  meant = graph.reachable([topic], key => previous_keys(links, key, :name))
+  graph.reachable(meant.keys(), key => previous_keys(links, key, :meaning)).keys()
+}
+
+fn previous_keys(links: Links, key: Str, toward: MeaningEnd) -> List<TagKey> {
+  arriving = links.all_with_key(it => it.arriving, key).values()
+  arriving
+    .filter(link => link.points_from(link.other_end(key), toward))
+    .map(link => link.other_end(key))
 }

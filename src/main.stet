@@ -17,6 +17,7 @@ import ./roles
 import ./routes/accounts
 import ./routes/following
 import ./routes/linking
+import ./routes/reading
 import ./routes/writing
 import ./state { database }
 
@@ -28,6 +29,7 @@ fn add_routes(edit router: http.Router<Text>) {
   writing.add_routes(edit router)
   linking.add_routes(edit router)
   following.add_routes(edit router)
+  reading.add_routes(edit router)
   router.health("/healthz", () => true)
 }
 

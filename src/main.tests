@@ -32,7 +32,10 @@ fn set_up_member(name: Str) -> Customer {
 
 test "each route keeps members apart" with scenarios {
   set_time_limit(5m)
-  access_test.run(with_server, set_up_member, [:shared("GET /stories/*")])
+  access_test.run(with_server, set_up_member, [
+    :shared("GET /stories/*"),
+    :shared_reply("GET /feed"),
+  ])
 }
 
 test "no sequence of requests breaks a rule" (seed: request_search.Seed) with scenarios {

@@ -1,6 +1,6 @@
 // Steps for the tests that run the real server on a simulated network, disk and clock.
 import json
-import server/scenarios { TestClient, anonymous, as_user }
+import server/scenarios { Reply, TestClient, anonymous, as_user }
 import ./main
 
 pub fn with_server(scene: fn()) {
@@ -73,3 +73,10 @@ pub fn subscribe(reader: TestClient, tags: [Str]) -> Text {
 pub fn exclude(reader: TestClient, tag: Str) -> Text {
   reader.post("/exclusions", json.object().put("tag", tag).finish()).text_at("id")
 }
+
+// Returns one field of each item on a page.
+pub fn column(page: Reply, field: Str) -> List<Text> {
+  List.filled_by(page.int_at("items.size"), i => page.text_at("items.{i}.{field}"))
+}
+
+pub fn feed_titles(reader: TestClient) -> Text { column(reader.get("/feed"), "title").join(", ") }

@@ -36,6 +36,8 @@ pub fn State.remove_member(edit self, edit tx: Tx, _member_id: Str) -> Bool {
   _ = @exclusions.remove_range(:under(tx.user_id))
 
   [id] = @stories.all_with_key(it => it.writer, tx.user_id).limit(1).keys() else return false
+  if @stories.get(id)?.writer != tx.user_id { panic("the index finds only this writer's stories") }
+
   @remove_story(id)
   true
 }

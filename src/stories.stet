@@ -12,13 +12,28 @@ pub data Story { writer: Text, byline: Text, title: Title, sources: List<Tag>, t
 // A source is a tag too, which readers can follow or exclude.
 pub fn Story.written_keys(self) -> List<TagKey> { tags.keys(@sources) + tags.keys(@tags) }
 
-pub data StoryIndexes { writer: store.Index<Text> }
+pub data StoryIndexes { writer: store.Index<Text>, tag: store.Index<TagKey> }
 
 pub StoryIndexes is store.Indexes<Text, Story> {
-  fn add_keys(edit self, _id: Text, story: Story) { @writer.add(story.writer) }
+  fn add_keys(edit self, _id: Text, story: Story) {
+    @writer.add(story.writer)
+    for key in story.written_keys() { @tag.add(key) }
+  }
 }
 
 pub type Stories = store.Table<Text, Story, store.InMemory, StoryIndexes>
+
+// Returns the ids of the `count` newest stories before `before` that have one of these tags written
+// on them.
+pub fn newest_with(stories: Stories, keys: [TagKey], before: Text?, count: Size) -> List<Text> {
+  var ids = keys.flat_map(key => {
+    stories.all_with_key(it => it.tag, key).before(before).reversed().limit(count).keys()
+  })
+
+  ids.sort()
+  ids.dedup()
+  ids.last_items(count).reversed()
+}
 
 // Ids are in order of time, so `id` says whether a chapter is newer than any other row.
 pub data Chapter { id: Text, writer: Text, title: Title, text_bytes: Size }

@@ -12,3 +12,32 @@ pub Page<Item: Json> is Json { writes_null = true }
 pub fn reply<Item: Owned>(take page: store.Page<Item>) -> Page<Item> {
   Page { items: take page.items, next: take page.next }
 }
+
+const scan_batch = 250
+
+// Returns a page of a list that leaves out some rows, newest first. `older_ids` gives up to so many
+// ids, from before the one that it's passed. To limit a request's work, a page ends once `max_rows`
+// have been looked at, so it may be short or empty and still have a `next`.
+pub fn scan<Item: Owned>(
+  wanted: PageQuery,
+  older_ids: fn(Text?, Size) -> List<Text>,
+  to_item: fn(Str) -> Item?,
+  max_rows: Int = 5_000,
+) -> Page<Item> {
+  require max_rows >= 1
+
+  var items = List<Item>(), rows = 0
+  var last: Text? = if wanted.from.is_empty() { none } else { wanted.from }
+  loop {
+    ids = older_ids(last, scan_batch)
+    if ids.is_empty() { return Page { items, next: none } }
+
+    for id in ids {
+      if items.size == wanted.limit or rows == max_rows { return Page { items, next: last } }
+
+      if to_item(id) is some(item) { items.push(item) }
+      rows += 1
+      last = id
+    }
+  }
+}

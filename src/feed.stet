@@ -1,0 +1,54 @@
+// Which stories are in a reader's feed.
+import ./interests { Exclusion, Subscription }
+import ./links { chain_stays_inside, is_chain, Links, may_lead_to, Topics, topics_of }
+import ./state { State }
+import ./stories { Story }
+import ./tags { TagKey }
+
+// All of one reader's subscriptions and exclusions.
+pub data Filter { subscriptions: List<Subscription>, exclusions: List<Exclusion> }
+
+pub fn Filter.admits(self, topics: Topics) -> Bool {
+  claim every exclusion in @exclusions {
+    if topics.has(exclusion.tag.key) { not result }
+  }
+
+  claim if every exclusion in @exclusions { not topics.has(exclusion.tag.key) } {
+    result == any subscription in @subscriptions {
+      every tag in subscription.tags { topics.has(tag.key) }
+    }
+  }
+
+  @subscriptions.any(subscription => subscription.matches(topics))
+    and not @exclusions.any(exclusion => topics.has(exclusion.tag.key))
+}
+
+// A story is kept out if any chain of synonyms and categories, however long, leads from something
+// that its writer wrote to something that the reader excludes.
+pub proof fn exclusion_covers_every_chain(
+  links: Links,
+  story: Story,
+  filter: Filter,
+  chain: [TagKey],
+) {
+  require not chain.is_empty(), is_chain(links, chain)
+  require story.tags.any(tag => tag.key == chain[0])
+    or story.sources.any(tag => tag.key == chain[0])
+  require filter.exclusions.any(exclusion => exclusion.tag.key == chain[chain.size - 1])
+  claim not filter.admits(topics_of(links, story))
+
+  chain_stays_inside(links, topics_of(links, story), chain, chain.size - 1)
+}
+
+// Returns tags of which every story in the feed has at least one written on it, so that a feed
+// needn't look at the other stories.
+pub fn Filter.search_keys(self, state: State) -> List<TagKey> {
+  var found = Set<TagKey>()
+  for subscription in @subscriptions {
+    choices = subscription.tags.map(tag => may_lead_to(state.links, tag.key))
+    rarest = choices.min_by(keys => keys.sum(key => state.stories.count_by(it => it.tag, key)))
+    found.extend(rarest else panic("a subscription has a tag"))
+  }
+
+  found.keys()
+}

@@ -1,0 +1,73 @@
+import server/scenarios
+import ../scenes {
+  apply, exclude, feed_titles, new_volunteer, propose, sign_up, subscribe, undo, with_server,
+  write_story,
+}
+
+test "a feed has the stories with all the tags of any subscription, newest first" with scenarios {
+  with_server(() => {
+    (wren, ann) = (sign_up("wren"), sign_up("ann"))
+    _ = write_story(wren, "Tea", ["fluff"], ["Star Trek"])
+    _ = write_story(wren, "Rain", ["Fluff"], ["Batman"])
+    _ = write_story(wren, "Snow", ["Angst", "Fluff"], ["Star Trek"])
+    expect feed_titles(ann) == ""
+
+    _ = subscribe(ann, ["FLUFF", "star trek"])
+    _ = subscribe(ann, ["Angst"])
+    expect feed_titles(ann) == "Snow, Tea"
+
+    next = ann.get("/feed?limit=1").text_at("next")
+    last_page = ann.get("/feed?limit=1&from={next}")
+    expect last_page.text_at("items.0.title") == "Tea" and last_page.json_at("next") == "null"
+  })
+}
+
+test "a feed follows a merger and its undoing, and the writer's wording stays" with scenarios {
+  with_server(() => {
+    (wren, ann, val) = (sign_up("wren"), sign_up("ann"), new_volunteer("val"))
+    _ = write_story(wren, "Tea", ["h/C"])
+    _ = subscribe(ann, ["Hurt/Comfort"])
+    merger = propose(val, "synonym", "H/C", "Hurt/Comfort")
+    expect feed_titles(ann) == ""
+
+    apply(val, merger)
+    expect ann.get("/feed").json_at("items.0.tags") == `["h/C"]`
+    undo(val, merger)
+    expect feed_titles(ann) == ""
+  })
+}
+
+test "an exclusion covers synonyms and narrower tags, and beats a subscription" with scenarios {
+  with_server(() => {
+    (wren, ann, val) = (sign_up("wren"), sign_up("ann"), new_volunteer("val"))
+    for tag in ["Spiders", "Arachnids", "Tarantulas", "tarantula", "Animals"] {
+      _ = write_story(wren, tag, [tag])
+      _ = subscribe(ann, [tag])
+    }
+
+    _ = exclude(ann, "Spiders")
+    apply(val, propose(val, "synonym", "Spiders", "Arachnids"))
+    apply(val, propose(val, "broader", "Tarantulas", "Arachnids"))
+    apply(val, propose(val, "synonym", "tarantula", "Tarantulas"))
+    apply(val, propose(val, "broader", "Spiders", "Animals"))
+    expect feed_titles(ann) == "Animals"
+  })
+}
+
+test "one name reaches the followers of two characters, by its source" with scenarios {
+  with_server(() => {
+    (wren, ann, bo) = (sign_up("wren"), sign_up("ann"), sign_up("bo"))
+    val = new_volunteer("val")
+    _ = write_story(wren, "Gotham", ["Robin"], ["Batman"])
+    _ = write_story(wren, "Sea", ["Robin"], ["One Piece"])
+    _ = write_story(wren, "Ruins", ["Nico Robin"], ["One Piece"])
+    _ = subscribe(ann, ["Dick Grayson"])
+    _ = subscribe(bo, ["Robin"])
+    _ = exclude(bo, "Dick Grayson")
+
+    apply(val, propose(val, "meaning", "Robin", "Dick Grayson", "Batman"))
+    apply(val, propose(val, "meaning", "Robin", "Nico Robin", "One Piece"))
+    expect feed_titles(ann) == "Gotham"
+    expect feed_titles(bo) == "Ruins, Sea"
+  })
+}
