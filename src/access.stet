@@ -6,6 +6,8 @@ import server/private_rows { Private, Reader }
 import server/saved_state { Tx }
 import server/verbs
 import ./feed { Filter }
+import ./interests { ReaderKey }
+import ./links { Topics }
 import ./roles
 import ./state { State }
 
@@ -56,4 +58,10 @@ pub fn Viewer.filter(self, state: State) -> Filter {
       .map(stored => copy @open(stored)),
     exclusions: state.exclusions.all().under(@id()).values().map(stored => copy @open(stored)),
   }
+}
+
+// This is all that delivery may learn of a subscription.
+pub fn subscription_matches(state: State, key: ReaderKey, topics: Topics) -> Bool {
+  stored = state.subscriptions.get(key) else panic("the caller has just found it")
+  Viewer { reader: private_rows.read_as(stored.owner) }.open(stored).matches(topics)
 }

@@ -13,6 +13,7 @@ import server/private_rows
 import server/saved_state
 import server/saved_state_disk
 import ./access
+import ./delivery
 import ./roles
 import ./routes/accounts
 import ./routes/following
@@ -22,7 +23,7 @@ import ./routes/writing
 import ./state { database }
 
 // These are the only ways to look inside a saved subscription or exclusion.
-claim never uses private_rows.read_as except [access.viewer_for]
+claim never uses private_rows.read_as except [access.viewer_for, access.subscription_matches]
 
 fn add_routes(edit router: http.Router<Text>) {
   accounts.add_routes(edit router)
@@ -30,6 +31,7 @@ fn add_routes(edit router: http.Router<Text>) {
   linking.add_routes(edit router)
   following.add_routes(edit router)
   reading.add_routes(edit router)
+  delivery.add_jobs(edit router)
   router.health("/healthz", () => true)
 }
 

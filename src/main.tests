@@ -35,6 +35,7 @@ test "each route keeps members apart" with scenarios {
   access_test.run(with_server, set_up_member, [
     :shared("GET /stories/*"),
     :shared_reply("GET /feed"),
+    :shared_reply("GET /inbox"),
   ])
 }
 

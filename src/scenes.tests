@@ -80,3 +80,11 @@ pub fn column(page: Reply, field: Str) -> List<Text> {
 }
 
 pub fn feed_titles(reader: TestClient) -> Text { column(reader.get("/feed"), "title").join(", ") }
+
+// Waits for deliveries, and then lists the inbox, as in "Tea 2, Tea 1".
+pub fn inbox_entries(reader: TestClient, query: Str = "") -> Text {
+  scenarios.wait(2s)
+  page = reader.get("/inbox{query}")
+  (titles, numbers) = (column(page, "story.title"), column(page, "chapter"))
+  List.filled_by(titles.size, i => "{titles[i]} {numbers[i]}").join(", ")
+}

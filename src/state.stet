@@ -2,6 +2,8 @@
 import server/private_rows { Private }
 import server/saved_state { Tx }
 import server/store
+import ./delivery { Deliveries }
+import ./inbox { Announcements }
 import ./interests { Exclusions, ReaderKey, Subscriptions }
 import ./links { Links }
 import ./roles
@@ -14,31 +16,45 @@ pub type State {
   pub links: Links = store.Table(),
   pub subscriptions: Subscriptions = store.Table(),
   pub exclusions: Exclusions = store.Table(),
+  pub announcements: Announcements = store.Table(),
+  pub deliveries: Deliveries = store.Table(),
 }
 
 pub State is store.Tables
 
 pub const database = saved_state.Database<State>.new()
 
-pub fn State.remove_story(edit self, id: Str) {
+pub fn State.remove_story(edit self, id: Str, now: Moment) {
   @stories.remove(id)
   _ = @chapters.remove_range(:under(id))
   _ = @texts.remove_range(:under(id))
+  delivery.schedule(edit @deliveries, now, id)
 }
 
 // Deletes some of a removed member's rows, and returns whether there may be more. The library
 // calls it as that member.
 pub fn State.remove_member(edit self, edit tx: Tx, _member_id: Str) -> Bool {
   // A new table won't compile until it's listed here.
-  State { stories: _, chapters: _, texts: _, links: _, subscriptions: _, exclusions: _ } = self
+  State {
+    stories: _,
+    chapters: _,
+    texts: _,
+    links: _,
+    subscriptions: _,
+    exclusions: _,
+    announcements: _,
+    deliveries: _,
+  } = self
 
   _ = @subscriptions.remove_range(:under(tx.user_id))
   _ = @exclusions.remove_range(:under(tx.user_id))
+  removed = @announcements.remove_range_by(it => it.all, :under(tx.user_id), limit: 1_000)
+  if not removed.is_empty() { return true }
 
   [id] = @stories.all_with_key(it => it.writer, tx.user_id).limit(1).keys() else return false
   if @stories.get(id)?.writer != tx.user_id { panic("the index finds only this writer's stories") }
 
-  @remove_story(id)
+  @remove_story(id, tx.now)
   true
 }
 
@@ -47,7 +63,16 @@ pub State is saved_state.Stored {
 
   fn rules(before: State, after: State, edit tx: Tx) {
     // A new table won't compile until it's listed here. Give it a rule, or write `name: _`.
-    State { stories, chapters, texts: _, links: _, subscriptions, exclusions } = after
+    State {
+      stories,
+      chapters,
+      texts: _,
+      links: _,
+      subscriptions,
+      exclusions,
+      announcements,
+      deliveries: _,
+    } = after
 
     only_own_stories = stories.all_old_rows(before.stories, story => story.writer == tx.user_id)
       and stories.all_new_values(before.stories, story => story.writer, id => id == tx.user_id)
@@ -73,6 +98,22 @@ pub State is saved_state.Stored {
       only_own_interests,
     )
     proved require kept_interests
+
+    never_replaced = announcements.all_changes(before.announcements, (_, earlier, later) => {
+      earlier is none or later is none or earlier?.id == later?.id
+    })
+
+    kept_announcements = tx.keeps_rule("no announcement is replaced by a new one", never_replaced)
+    proved require kept_announcements
+
+    // One that was removed any sooner could be made again.
+    never_forgotten = announcements.all_changes(
+      before.announcements,
+      ((story_id, _, reader), _, later) => {
+        later is not none or not stories.has(story_id) or tx.members.get(reader) is none
+      },
+    )
+    tx.guard_rule("an announcement lasts until its story or its reader is gone", never_forgotten)
 
     guard_quotas(after, edit tx)
   }

@@ -1,5 +1,6 @@
 // These tests break each rule in `State.rules` on purpose. The routes never do, so nothing else
 // would notice if a rule were weakened or removed.
+import ./inbox { Announcement }
 import ./interests { Exclusion, Subscription }
 import ./samples
 import ./stories { Chapter, Story }
@@ -22,6 +23,7 @@ fn sample_state() -> State {
   state.stories.put("tea", story_by("wren"))
   state.subscribe("ann", "0", "ann")
   state.exclude("ann", "0", "ann")
+  state.announcements.put(("tea", 1, "ann"), Announcement { id: "1", at: Moment.epoch() })
   state
 }
 
@@ -87,8 +89,16 @@ test "a reader has at most 200 subscriptions and 1,000 exclusions" {
     == is_allowed("ann", state => for i in 0..1_000 + extra { state.exclude("ann", "{i}", "ann") })
 }
 
-test "a removed member's subscriptions and exclusions are deleted" {
+test "a removed member's subscriptions, exclusions and inbox are deleted" {
   var state = sample_state(), tx = saved_state.fake_tx("ann", Moment.epoch())
   while state.remove_member(edit tx, "ann") {}
   expect state.subscriptions.size() == 0 and state.exclusions.size() == 0
+  expect state.announcements.size() == 0
+}
+
+test "no announcement is replaced by a new one" {
+  id = each("1", "2")
+  announcement = Announcement { id, at: Moment.epoch(), is_read: true }
+  expect is_allowed("ann", state => state.announcements.put(("tea", 1, "ann"), announcement))
+    == (id == "1")
 }

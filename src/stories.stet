@@ -23,18 +23,6 @@ pub StoryIndexes is store.Indexes<Text, Story> {
 
 pub type Stories = store.Table<Text, Story, store.InMemory, StoryIndexes>
 
-// Returns the ids of the `count` newest stories before `before` that have one of these tags written
-// on them.
-pub fn newest_with(stories: Stories, keys: [TagKey], before: Text?, count: Size) -> List<Text> {
-  var ids = keys.flat_map(key => {
-    stories.all_with_key(it => it.tag, key).before(before).reversed().limit(count).keys()
-  })
-
-  ids.sort()
-  ids.dedup()
-  ids.last_items(count).reversed()
-}
-
 // Ids are in order of time, so `id` says whether a chapter is newer than any other row.
 pub data Chapter { id: Text, writer: Text, title: Title, text_bytes: Size }
 

@@ -1,14 +1,23 @@
 // What a reader is shown. It's worked out at each request, from the links that are active then.
-import server/http { Request, SignedIn }
+import error
+import json { Json }
+import server/http { Request, Response, SignedIn }
 import server/verbs { Verbs }
 import ../access
+import ../feed { Filter }
+import ../inbox
+import ../interests { ReaderKey }
 import ../links { topics_of }
-import ../state { database }
-import ../stories
-import ./paging { Page, PageQuery }
+import ../state { database, State }
+import ../walks
+import ./paging { Page, PageQuery, PageSize }
 import ./writing { StoryView }
 
-pub fn add_routes(edit router: http.Router<Text>) { router.read("GET /feed", list_feed) }
+pub fn add_routes(edit router: http.Router<Text>) {
+  router.read("GET /feed", list_feed)
+  router.read("GET /inbox", list_inbox)
+  router.write("POST /inbox/:id/read", mark_read)
+}
 
 fn list_feed(caller: SignedIn<Text>, request: Request, wanted: PageQuery) -> Page<StoryView> {
   database.read(request, state => {
@@ -16,15 +25,66 @@ fn list_feed(caller: SignedIn<Text>, request: Request, wanted: PageQuery) -> Pag
     keys = filter.search_keys(state)
     paging.scan(
       wanted,
-      (before, count) => stories.newest_with(state.stories, keys, before, count),
-      id => {
-        story = state.stories.get(id) else panic("the index has just found it")
-        if filter.admits(topics_of(state.links, story)) {
-          StoryView(state, id, story)
-        } else {
-          none
-        }
-      },
+      (before, count) => walks.last_ids_with(state.stories, it => it.tag, keys, before, count),
+      id => visible_story(state, filter, id),
     )
+  })
+}
+
+data InboxQuery is http.Query { unread: Bool = false, from: Text = "", limit: PageSize = 50 }
+
+data AnnouncementView is Json {
+  id: Text,
+  announced_at: Moment,
+  is_read: Bool,
+  story: StoryView,
+  chapter: Int,
+  chapter_title: Text,
+}
+
+fn list_inbox(
+  caller: SignedIn<Text>,
+  request: Request,
+  wanted: InboxQuery,
+) -> Page<AnnouncementView> {
+  database.read(request, state => {
+    filter = access.viewer_for(caller).filter(state)
+    paging.scan(
+      PageQuery { from: wanted.from, limit: wanted.limit },
+      (before, count) => inbox.last_ids(
+        state.announcements, caller.id, wanted.unread, before, count,
+      ),
+      id => visible_announcement(state, filter, (caller.id, id)),
+    )
+  })
+}
+
+fn visible_announcement(state: State, filter: Filter, key: ReaderKey) -> AnnouncementView? {
+  ((story_id, number, _), announcement) =
+    state.announcements.find(it => it.all, key) else panic("the index has just found it")
+  story = try visible_story(state, filter, story_id)
+  chapter =
+    state.chapters.get((story_id, number)) else panic("a chapter lasts as long as its story")
+  AnnouncementView {
+    id: announcement.id,
+    announced_at: announcement.at,
+    is_read: announcement.is_read,
+    story,
+    chapter: number,
+    chapter_title: chapter.title,
+  }
+}
+
+// Both the feed and the inbox show a story only through this.
+fn visible_story(state: State, filter: Filter, id: Str) -> StoryView? {
+  story = try state.stories.get(id)
+  if filter.admits(topics_of(state.links, story)) { StoryView(state, id, story) } else { none }
+}
+
+fn mark_read(caller: SignedIn<Text>, request: Request, id: Str) -> Response {
+  database.write(request, caller, (state, tx) => {
+    (key, _) = error.found(state.announcements.find(it => it.all, (tx.user_id, id)))
+    _ = state.announcements.update(key, announcement => { announcement.is_read = true })
+    http.empty(204)
   })
 }

@@ -5,6 +5,7 @@ import server/http { Anyone, Created, Reply, Request, Response, SignedIn }
 import server/members
 import server/verbs { Verbs }
 import ../access
+import ../delivery
 import ../state { database, State }
 import ../stories { Chapter, ChapterText, max_chapters, Story, Title }
 import ../tags { Wording }
@@ -79,6 +80,7 @@ fn revise(caller: SignedIn<Text>, request: Request, id: Str, input: StoryInput) 
     access.require_writer(state, tx, id)
     story = input.by(access.member_for(tx))
     state.stories.put(id, story)
+    delivery.schedule(edit state.deliveries, tx.now, id)
     http.json_of(200, StoryView(state, id, story))
   })
 }
@@ -86,7 +88,7 @@ fn revise(caller: SignedIn<Text>, request: Request, id: Str, input: StoryInput) 
 fn delete(caller: SignedIn<Text>, request: Request, id: Str) -> Response {
   database.write(request, caller, (state, tx) => {
     access.require_writer(state, tx, id)
-    state.remove_story(id)
+    state.remove_story(id, tx.now)
     http.empty(204)
   })
 }
@@ -124,6 +126,7 @@ fn publish_chapter(
 
     state.chapters.insert((id, number), chapter)
     state.texts.insert((id, number), input.text)
+    delivery.schedule(edit state.deliveries, tx.now, id, first_chapter: number)
     Created(ChapterView { number, title: input.title }).respond()
   })
 }

@@ -1,0 +1,105 @@
+import tasks
+import server/private_rows { Private }
+import server/scenarios { wait }
+import ./interests { Subscription }
+import ./samples
+import ./scenes {
+  chapter_json, exclude, inbox_entries, publish, sign_up, story_json, subscribe, with_server,
+  write_story,
+}
+import ./stories { Chapter }
+import ./tags { Tag }
+
+test "a chapter is announced once, to those who had subscribed by then" with scenarios {
+  with_server(() => {
+    (wren, ann, bo) = (sign_up("wren"), sign_up("ann"), sign_up("bo"))
+    tea = write_story(wren, "Tea", ["Fluff", "Cafe"])
+    for tag in ["Fluff", "Cafe"] { _ = subscribe(ann, [tag]) }
+    publish(wren, tea)
+    _ = subscribe(bo, ["Fluff"])
+    publish(wren, tea)
+    expect inbox_entries(ann) == "Tea 2, Tea 1"
+    expect inbox_entries(bo) == "Tea 2"
+
+    first = ann.get("/inbox").text_at("items.1.id")
+    expect bo.post("/inbox/{first}/read", "").status() == 404
+    expect ann.post("/inbox/{first}/read", "").status() == 204
+    expect inbox_entries(ann, "?unread=true") == "Tea 2"
+
+    expect wren.delete("/stories/{tea}").status() == 204
+    expect inbox_entries(ann) == ""
+  })
+}
+
+test "an inbox follows a writer's new tags, and an exclusion hides what's in it" with scenarios {
+  with_server(() => {
+    (wren, ann) = (sign_up("wren"), sign_up("ann"))
+    _ = subscribe(ann, ["Fluff"])
+    exclusion = exclude(ann, "Spiders")
+    tea = write_story(wren, "Tea", [])
+    publish(wren, tea)
+    expect inbox_entries(ann) == ""
+
+    _ = wren.put("/stories/{tea}", story_json("Tea", ["Fluff"]))
+    expect inbox_entries(ann) == "Tea 1"
+    _ = wren.put("/stories/{tea}", story_json("Tea", ["Fluff", "Spiders"]))
+    publish(wren, tea)
+    expect inbox_entries(ann) == ""
+
+    _ = ann.delete("/exclusions/{exclusion}")
+    expect inbox_entries(ann) == "Tea 2, Tea 1"
+  })
+}
+
+test "whatever fails, each reader hears once of a chapter that's sent again" with scenarios {
+  set_time_limit(5m)
+  with_server(() => {
+    (wren, readers) = (sign_up("wren"), [sign_up("ann"), sign_up("bo")])
+    for reader in readers { _ = subscribe(reader, ["Fluff"]) }
+    path = "/stories/{write_story(wren, "Tea", ["Fluff"])}/chapters"
+    sender = wren.with_header("idempotency-key", "first")
+    simulate(() => {
+      _ = sender.post(path, chapter_json)
+      wait(1s)
+    })
+
+    expect sender.post(path, chapter_json).status() == 201
+    wait(2m)
+    for reader in readers { expect inbox_entries(reader) == "Tea 1" }
+  })
+}
+
+fn deliver_all(edit state: State, batch: Size) {
+  var tx = saved_state.fake_tx("", Moment.epoch())
+  while state.deliveries.all().keys().first() is some(key) {
+    deliver(edit state, edit tx, key, batch)
+  }
+}
+
+test "batches of any size reach every reader, and clear a deleted story" {
+  batch = each(1..8)
+  var state = State {}
+  state.stories.put("tea", samples.story(["a", "b"]))
+  for number in 1..=2 {
+    state.chapters.put(("tea", number), Chapter {
+      id: "z",
+      writer: "wren",
+      title: "Next",
+      text_bytes: 1,
+    })
+  }
+
+  for reader, tag in ["a", "b", "b", "c", "a", "b"] {
+    state.subscriptions.put(("{reader}", "1"), Private("{reader}", Subscription {
+      tags: [Tag(tag)],
+    }))
+  }
+
+  schedule(edit state.deliveries, Moment.epoch(), "tea")
+  deliver_all(edit state, batch)
+  expect state.announcements.size() == 10
+
+  state.remove_story("tea", Moment.epoch())
+  deliver_all(edit state, batch)
+  expect state.announcements.size() == 0
+}
