@@ -1,6 +1,7 @@
 // Which stories are in a reader's feed.
 import ./interests { Exclusion, Subscription }
-import ./links { chain_stays_inside, is_chain, Links, may_lead_to, Topics, topics_of }
+import ./links { chain_stays_inside, is_chain, Links, Topics, topics_of }
+import ./spread { may_lead_to }
 import ./state { State }
 import ./stories { Story }
 import ./tags { TagKey }

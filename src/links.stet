@@ -2,7 +2,6 @@
 //
 // Nothing that follows from a link is stored. It's worked out from the active links each time, so a
 // merger rewrites no story or subscription, and undoing one has nothing to put back.
-import graph
 import server/store
 import ./stories { Story }
 import ./tags { Tag, TagKey }
@@ -65,7 +64,7 @@ pub fn Link.statement(self) -> Statement {
   }
 }
 
-fn Link.other_end(self, key: Str) -> TagKey {
+pub fn Link.other_end(self, key: Str) -> TagKey {
   if @tag.key == key { @target.key } else { @tag.key }
 }
 
@@ -87,12 +86,17 @@ pub fn topics_of(links: Links, story: Story) -> Topics {
     }
   }
 
-  sources = search(links, tags.keys(story.sources), Way { sources: Set(), toward: :meaning })
+  sources = with_implied(links, tags.keys(story.sources))
   meant = search(links, story.written_keys(), Way { sources, toward: :meaning })
 
   // A story about Nico Robin is also found under "Robin". This comes last, or in a crossover that
   // name would lead on to the other Robin, who isn't in the story.
   search(links, meant.keys(), Way { sources, toward: :name })
+}
+
+// Returns these tags with all of their synonyms and categories, which they have in any source.
+pub fn with_implied(links: Links, keys: [TagKey]) -> Set<TagKey> {
+  search(links, keys, Way { sources: Set(), toward: :meaning })
 }
 
 pub spec fn has_synonyms_and_categories(links: Links, keys: Set<TagKey>) -> Bool {
@@ -133,9 +137,9 @@ pub proof fn chain_stays_inside(links: Links, keys: Set<TagKey>, chain: [TagKey]
 
 // Which meanings a search follows, and in which direction. It always follows the other links.
 data Way { sources: Set<TagKey>, toward: MeaningEnd }
-type MeaningEnd = name | meaning
+pub type MeaningEnd = name | meaning
 
-fn Link.points_from(self, key: Str, toward: MeaningEnd) -> Bool {
+pub fn Link.points_from(self, key: Str, toward: MeaningEnd) -> Bool {
   match (@relation, toward) {
     (:synonym, _) => key == @tag.key or key == @target.key
     (:broader, _) | (:meaning(_), :meaning) => key == @tag.key
@@ -189,18 +193,4 @@ spec fn has_next_keys(links: Links, keys: Set<TagKey>, key: Str, way: Way) -> Bo
       keys.has(link.other_end(key))
     }
   }
-}
-
-// Returns every tag that could give a story this topic, if the story had the right sources. It
-// takes the steps of `topics_of` backward.
-pub fn may_lead_to(links: Links, topic: TagKey) -> List<TagKey> {
-  meant = graph.reachable([topic], key => previous_keys(links, key, :name))
-  graph.reachable(meant.keys(), key => previous_keys(links, key, :meaning)).keys()
-}
-
-fn previous_keys(links: Links, key: Str, toward: MeaningEnd) -> List<TagKey> {
-  arriving = links.all_with_key(it => it.arriving, key).values()
-  arriving
-    .filter(link => link.points_from(link.other_end(key), toward))
-    .map(link => link.other_end(key))
 }

@@ -2,6 +2,7 @@
 import server/private_rows { Private }
 import server/saved_state { Tx }
 import server/store
+import ./catch_up { CatchUps }
 import ./delivery { Deliveries }
 import ./inbox { Announcements }
 import ./interests { Exclusions, ReaderKey, Subscriptions }
@@ -18,6 +19,7 @@ pub type State {
   pub exclusions: Exclusions = store.Table(),
   pub announcements: Announcements = store.Table(),
   pub deliveries: Deliveries = store.Table(),
+  pub catch_ups: CatchUps = store.Table(),
 }
 
 pub State is store.Tables
@@ -44,6 +46,7 @@ pub fn State.remove_member(edit self, edit tx: Tx, _member_id: Str) -> Bool {
     exclusions: _,
     announcements: _,
     deliveries: _,
+    catch_ups: _,
   } = self
 
   _ = @subscriptions.remove_range(:under(tx.user_id))
@@ -72,6 +75,7 @@ pub State is saved_state.Stored {
       exclusions,
       announcements,
       deliveries: _,
+      catch_ups: _,
     } = after
 
     only_own_stories = stories.all_old_rows(before.stories, story => story.writer == tx.user_id)

@@ -4,6 +4,7 @@ import json { Json }
 import server/http { Created, Reply, Request, Response }
 import server/verbs { Verbs }
 import ../access { Volunteer }
+import ../catch_up
 import ../links { Link, Relation, Status }
 import ../state { database }
 import ../tags { Tag, Wording }
@@ -100,11 +101,12 @@ fn undo(volunteer: Volunteer, request: Request, id: Str) -> Response {
 }
 
 fn set_status(volunteer: Volunteer, request: Request, id: Str, status: Status) -> Response {
-  database.write(request, volunteer.caller, (state, _) => {
+  database.write(request, volunteer.caller, (state, tx) => {
     link = error.found(state.links.get(id))
     switched = link.switched()
     if switched.status != status { fail wrong_status(link) }
 
+    if status == :active { catch_up.schedule(edit state, tx.now, link) }
     state.links.put(id, switched)
     http.json_of(200, LinkView(id, switched))
   })

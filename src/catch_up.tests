@@ -1,0 +1,115 @@
+import tasks
+import server/scenarios { wait }
+import ./samples
+import ./scenes {
+  apply, exclude, feed_titles, inbox_entries, new_volunteer, propose, publish, sign_up, subscribe,
+  undo, with_server, write_story,
+}
+
+test "a merger announces what a reader missed, and never again" with scenarios {
+  with_server(() => {
+    (wren, ann, val) = (sign_up("wren"), sign_up("ann"), new_volunteer("val"))
+    tea = write_story(wren, "Tea", ["h/c"])
+    publish(wren, tea)
+    _ = subscribe(ann, ["Hurt/Comfort"])
+    publish(wren, tea)
+    expect inbox_entries(ann) == ""
+
+    merger = propose(val, "synonym", "Hurt/Comfort", "h/c")
+    apply(val, merger)
+    expect inbox_entries(ann) == "Tea 2"
+    _ = ann.post("/inbox/{ann.get("/inbox").text_at("items.0.id")}/read", "")
+
+    undo(val, merger)
+    publish(wren, tea)
+    expect inbox_entries(ann) == ""
+    apply(val, merger)
+    expect inbox_entries(ann) == "Tea 3, Tea 2"
+    expect inbox_entries(ann, "?unread=true") == "Tea 3"
+  })
+}
+
+test "undoing a merger that hid a story brings back each of its chapters once" with scenarios {
+  with_server(() => {
+    (wren, ann, val) = (sign_up("wren"), sign_up("ann"), new_volunteer("val"))
+    _ = subscribe(ann, ["Spider-Man"])
+    _ = exclude(ann, "Spiders")
+    web = write_story(wren, "Web", ["Spider-Man"])
+    publish(wren, web)
+    expect inbox_entries(ann) == "Web 1"
+    first = ann.get("/inbox").text_at("items.0.id")
+
+    merger = propose(val, "synonym", "Spider-Man", "Spiders")
+    apply(val, merger)
+    publish(wren, web)
+    expect feed_titles(ann) == "" and inbox_entries(ann) == ""
+
+    undo(val, merger)
+    expect feed_titles(ann) == "Web" and inbox_entries(ann) == "Web 2, Web 1"
+    expect ann.get("/inbox").text_at("items.1.id") == first
+  })
+}
+
+test "merging two sources announces the stories that gain a meaning by it" with scenarios {
+  with_server(() => {
+    (wren, ann, val) = (sign_up("wren"), sign_up("ann"), new_volunteer("val"))
+    apply(val, propose(val, "meaning", "Robin", "Nico Robin", "One Piece"))
+    _ = subscribe(ann, ["Nico Robin"])
+    publish(wren, write_story(wren, "Sea", ["Robin"], ["OP"]))
+    expect inbox_entries(ann) == ""
+
+    apply(val, propose(val, "synonym", "OP", "One Piece"))
+    expect inbox_entries(ann) == "Sea 1"
+  })
+}
+
+test "a chapter that races with tag changes is announced once" with scenarios {
+  with_server(() => {
+    (wren, ann, val) = (sign_up("wren"), sign_up("ann"), new_volunteer("val"))
+    _ = subscribe(ann, ["c"])
+    tea = write_story(wren, "Tea", ["a"])
+    mergers = [propose(val, "synonym", "a", "b"), propose(val, "synonym", "b", "c")]
+    _ = simulate(only: [], () => tasks.map_index(3, i => {
+      if i == 2 { return publish(wren, tea) }
+
+      apply(val, mergers[i])
+      undo(val, mergers[i])
+      apply(val, mergers[i])
+    }))
+
+    expect inbox_entries(ann) == "Tea 1"
+  })
+}
+
+test "whatever fails, a merger that took effect announces the chapter once" with scenarios {
+  set_time_limit(5m)
+  with_server(() => {
+    (wren, ann, val) = (sign_up("wren"), sign_up("ann"), new_volunteer("val"))
+    _ = subscribe(ann, ["b"])
+    publish(wren, write_story(wren, "Tea", ["a"]))
+    merger = propose(val, "synonym", "a", "b")
+    expect inbox_entries(ann) == ""
+
+    reply = simulate(() => {
+      applied = val.post("/links/{merger}/apply", "")
+      wait(1s)
+      applied
+    })
+
+    wait(2m)
+    is_active = val.get("/links").text_at("items.0.status") == "active"
+    if reply.end is :status(200) { expect is_active }
+    expect inbox_entries(ann) == if is_active { "Tea 1" } else { "" }
+  })
+}
+
+test "batches of any size reach every story that has the tag" {
+  batch = each(1..5)
+  var state = State {}
+  for id, tag in ["a", "b", "a", "a"] { state.stories.put("{id}", samples.story([tag])) }
+
+  tx = saved_state.fake_tx("", Moment.epoch())
+  state.catch_ups.put("a", CatchUp { due: tx.now })
+  while state.catch_ups.has("a") { advance(edit state, tx, "a", batch) }
+  expect state.deliveries.all().keys() == [("0", 1), ("2", 1), ("3", 1)]
+}
