@@ -65,3 +65,12 @@ pub fn subscription_matches(state: State, key: ReaderKey, topics: Topics) -> Boo
   stored = state.subscriptions.get(key) else panic("the caller has just found it")
   Viewer { reader: private_rows.read_as(stored.owner) }.open(stored).matches(topics)
 }
+
+// A reader's filter, which a preview can try on a story but can't look inside.
+pub check SealedFilter { filter: Filter }
+
+pub fn sealed_filter(_: Volunteer, state: State, reader: Str) -> SealedFilter {
+  SealedFilter { filter: Viewer { reader: private_rows.read_as(reader) }.filter(state) }
+}
+
+pub fn SealedFilter.admits(self, topics: Topics) -> Bool { @filter.admits(topics) }

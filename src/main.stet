@@ -19,17 +19,23 @@ import ./roles
 import ./routes/accounts
 import ./routes/following
 import ./routes/linking
+import ./routes/previewing
 import ./routes/reading
 import ./routes/writing
 import ./state { database }
 
 // These are the only ways to look inside a saved subscription or exclusion.
-claim never uses private_rows.read_as except [access.viewer_for, access.subscription_matches]
+claim never uses private_rows.read_as except [
+  access.viewer_for,
+  access.subscription_matches,
+  access.sealed_filter,
+]
 
 fn add_routes(edit router: http.Router<Text>) {
   accounts.add_routes(edit router)
   writing.add_routes(edit router)
   linking.add_routes(edit router)
+  previewing.add_routes(edit router)
   following.add_routes(edit router)
   reading.add_routes(edit router)
   delivery.add_jobs(edit router)

@@ -15,6 +15,7 @@ pub type State {
   pub chapters: Chapters = store.Table(),
   pub texts: ChapterTexts = store.Table(),
   pub links: Links = store.Table(),
+  pub links_revision: Int = 0,  // how many times a link has been applied or undone
   pub subscriptions: Subscriptions = store.Table(),
   pub exclusions: Exclusions = store.Table(),
   pub announcements: Announcements = store.Table(),
@@ -42,6 +43,7 @@ pub fn State.remove_member(edit self, edit tx: Tx, _member_id: Str) -> Bool {
     chapters: _,
     texts: _,
     links: _,
+    links_revision: _,
     subscriptions: _,
     exclusions: _,
     announcements: _,
@@ -71,6 +73,7 @@ pub State is saved_state.Stored {
       chapters,
       texts: _,
       links: _,
+      links_revision: _,
       subscriptions,
       exclusions,
       announcements,

@@ -92,22 +92,37 @@ fn list(_: Volunteer, request: Request, wanted: LinkQuery) -> Page<LinkView> {
   })
 }
 
-fn apply(volunteer: Volunteer, request: Request, id: Str) -> Response {
-  set_status(volunteer, request, id, :active)
+// With the `revision` from a preview, the change is refused if any link has been applied or undone
+// since. Two links that are harmless apart may not be together.
+data Previewed { revision: Int? }
+Previewed is http.Query { null_is_none = false }
+
+fn apply(volunteer: Volunteer, request: Request, id: Str, previewed: Previewed) -> Response {
+  set_status(volunteer, request, id, previewed, :active)
 }
 
-fn undo(volunteer: Volunteer, request: Request, id: Str) -> Response {
-  set_status(volunteer, request, id, :undone)
+fn undo(volunteer: Volunteer, request: Request, id: Str, previewed: Previewed) -> Response {
+  set_status(volunteer, request, id, previewed, :undone)
 }
 
-fn set_status(volunteer: Volunteer, request: Request, id: Str, status: Status) -> Response {
+fn set_status(
+  volunteer: Volunteer,
+  request: Request,
+  id: Str,
+  previewed: Previewed,
+  status: Status,
+) -> Response {
   database.write(request, volunteer.caller, (state, tx) => {
     link = error.found(state.links.get(id))
     switched = link.switched()
     if switched.status != status { fail wrong_status(link) }
+    if previewed.revision is some(revision) and revision != state.links_revision {
+      fail error.conflict("The links have changed since that preview.", code: "stale_preview")
+    }
 
     if status == :active { catch_up.schedule(edit state, tx.now, link) }
     state.links.put(id, switched)
+    state.links_revision += 1
     http.json_of(200, LinkView(id, switched))
   })
 }

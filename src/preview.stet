@@ -1,0 +1,106 @@
+// Whose feeds would gain or lose stories if a link were applied, or undone if it's active. This
+// makes the change to a copy of the links, and judges each story just as a feed does.
+import error
+import server/store
+import ./access { Volunteer }
+import ./links { Link, Links, topics_of }
+import ./spread { spreads_of }
+import ./state { State }
+import ./tags { TagKey }
+
+const max_examples = 20
+
+// Some stories: how many there are, and the ids of the newest few.
+pub data Tally { count: Int = 0, newest: List<Text> = [] }
+
+fn Tally.add(edit self, story_id: Str) {
+  @count += 1
+  if @newest.size < max_examples { @newest.push(story_id) }
+}
+
+pub data FeedChange { reader: Text, gains: Tally = Tally {}, losses: Tally = Tally {} }
+
+// Returns up to `limit` feeds that would change, for the readers whose ids come after `after`. Once
+// it has judged `max_work` pairs of a reader and a story, it takes no more readers, so a page may
+// be short and still have a `next`.
+pub fn feed_changes(
+  volunteer: Volunteer,
+  state: State,
+  link_id: Str,
+  after: Str,
+  limit: Size,
+  max_work: Int = 500_000,
+) -> store.Page<FeedChange> {
+  require limit >= 1, max_work >= 1
+
+  link = error.found(state.links.get(link_id))
+  var switched = copy state.links
+  switched.put(link_id, link.switched())
+  scope = scope_of(state, if link.status == :active { switched } else { state.links }, link)
+
+  readers = scope.readers.filter(reader => reader > after)
+  var items = List<FeedChange>(), done = 0
+  while done < readers.size and items.size < limit and done * scope.stories.size < max_work {
+    batch = readers[done..].first_items(limit)
+    items.append(compare_feeds(volunteer, state, switched, batch, scope.stories))
+    done += batch.size
+  }
+
+  if items.size > limit {
+    items.truncate(limit)
+    return store.Page { next: items[limit - 1].reader, items }
+  }
+
+  store.Page { items, next: if done < readers.size { readers[done - 1] } else { none } }
+}
+
+// The readers and the stories that a link may matter to. The stories go from newest to oldest.
+data Scope { readers: List<Text>, stories: List<Text> }
+
+fn scope_of(state: State, other_links: Links, link: Link) -> Scope {
+  var readers = Set<Text>(), stories = Set<Text>()
+  for spread in spreads_of(other_links, link) {
+    interested = spread.topics.flat_map(topic => readers_naming(state, topic))
+    if interested.is_empty() { continue }
+
+    tagged = spread.written.flat_map(key => state.stories.all_with_key(it => it.tag, key).keys())
+    if tagged.is_empty() { continue }
+
+    readers.extend(interested)
+    stories.extend(tagged)
+  }
+
+  Scope { readers: readers.keys().sorted(), stories: stories.keys().sorted().reversed() }
+}
+
+fn readers_naming(state: State, topic: TagKey) -> List<Text> {
+  keys = state.subscriptions.all_with_key(it => it.tag, topic).keys()
+    + state.exclusions.all_with_key(it => it.tag, topic).keys()
+  keys.map(((reader, _)) => reader)
+}
+
+fn compare_feeds(
+  volunteer: Volunteer,
+  state: State,
+  switched: Links,
+  readers: [Text],
+  story_ids: [Text],
+) -> List<FeedChange> {
+  filters = readers.map(reader => access.sealed_filter(volunteer, state, reader))
+  var changes = readers.map(reader => FeedChange { reader })
+  for id in story_ids {
+    story = state.stories.get(id) else panic("the index has just found it")
+    (before, after) = (topics_of(state.links, story), topics_of(switched, story))
+    if before == after { continue }
+
+    for at, filter in filters {
+      match (filter.admits(before), filter.admits(after)) {
+        (false, true) => changes[at].gains.add(id)
+        (true, false) => changes[at].losses.add(id)
+        (false, false) | (true, true) => {}
+      }
+    }
+  }
+
+  changes.filter(change => change.gains.count > 0 or change.losses.count > 0)
+}

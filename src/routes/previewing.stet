@@ -1,0 +1,46 @@
+// Shows a volunteer what applying or undoing a link would do.
+import json { Json }
+import server/http { Request }
+import server/verbs { Verbs }
+import ../access { Volunteer }
+import ../preview { Tally }
+import ../state { database, State }
+import ./paging { PageQuery }
+
+pub fn add_routes(edit router: http.Router<Text>) {
+  // A link between popular tags has many stories to compare.
+  router.with(http.Options { time_limit: 2m, slow: :finish }, group => {
+    group.read("GET /links/:id/preview", show)
+  })
+}
+
+data StoryName is Json { id: Text, title: Text }
+data TallyView is Json { count: Int, newest: List<StoryName> }
+
+fn TallyView.new(state: State, tally: Tally) -> TallyView {
+  newest =
+    state.stories.get_all(tally.newest).map(((id, story)) => StoryName { id, title: story.title })
+  TallyView { count: tally.count, newest }
+}
+
+data FeedChangeView is Json { reader: Text, gains: TallyView, losses: TallyView }
+
+data PreviewView { revision: Int, items: List<FeedChangeView>, next: Text? }
+PreviewView is Json { writes_null = true }
+
+fn show(volunteer: Volunteer, request: Request, id: Str, wanted: PageQuery) -> PreviewView {
+  accounts = database.members()
+  database.read(request, state => {
+    page = preview.feed_changes(volunteer, state, id, wanted.from, wanted.limit)
+    items = page.items.filter_map(change => {
+      member = try accounts.get(change.reader)  // Someone who has just left may still have rows.
+      some(FeedChangeView {
+        reader: member.name,
+        gains: TallyView(state, change.gains),
+        losses: TallyView(state, change.losses),
+      })
+    })
+
+    PreviewView { revision: state.links_revision, items, next: page.next }
+  })
+}
