@@ -21,6 +21,7 @@ import ./routes/following
 import ./routes/linking
 import ./routes/previewing
 import ./routes/reading
+import ./routes/tag_list
 import ./routes/writing
 import ./state { database }
 
@@ -34,6 +35,7 @@ claim never uses private_rows.read_as except [
 fn add_routes(edit router: http.Router<Text>) {
   accounts.add_routes(edit router)
   writing.add_routes(edit router)
+  tag_list.add_routes(edit router)
   linking.add_routes(edit router)
   previewing.add_routes(edit router)
   following.add_routes(edit router)

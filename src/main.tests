@@ -25,7 +25,7 @@ fn set_up_member(name: Str) -> Customer {
     people: [member],
     leavers: [(spare, spare.new_request("POST", "/logout", ""))],
     staff: [log_in("root"), volunteer],
-    staff_only: ["/links/*", "/volunteers/*"],
+    staff_only: ["/links/*", "/tags", "/volunteers/*"],
     refused: [(volunteer, "/volunteers/*")],
   }
 }

@@ -1,0 +1,44 @@
+// The tags that writers have used, so that volunteers can find the ones to connect.
+import json { Json }
+import server/http { Request }
+import server/verbs { Verbs }
+import ../access { Volunteer }
+import ../state { database, State }
+import ../tags { TagKey }
+import ./paging { Page, PageSize }
+
+pub fn add_routes(edit router: http.Router<Text>) { router.read("GET /tags", list) }
+
+data TagQuery is http.Query { prefix: Text = "", from: Text = "", limit: PageSize = 50 }
+
+// `links` counts the links that name the tag, whatever their status.
+data TagView is Json { tag: TagKey, stories: Int, links: Int }
+
+fn TagView.new(state: State, tag: TagKey) -> TagView {
+  TagView {
+    tag,
+    stories: state.stories.count_by(it => it.tag, tag),
+    links: state.links.count_by(it => it.named, tag),
+  }
+}
+
+// The cursor is the last tag of the page before, escaped so that it can go in a URL as it is.
+fn list(_: Volunteer, request: Request, wanted: TagQuery) -> Page<TagView> {
+  prefix = tags.key_of(wanted.prefix)
+  database.read(request, state => {
+    var items = List<TagView>(), last = wanted.from
+    while next_tag(state, prefix, last) is some(tag) {
+      if items.size == wanted.limit { return Page { items, next: last.percent_encode() } }
+
+      items.push(TagView(state, tag))
+      last = tag
+    }
+
+    Page { items, next: none }
+  })
+}
+
+fn next_tag(state: State, prefix: TagKey, after: TagKey) -> TagKey? {
+  later = state.stories.all_by(it => it.tag).with_prefix(prefix).after(after)
+  later.limit(1).map(row => row.walk_key()).first()
+}

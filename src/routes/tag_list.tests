@@ -1,0 +1,18 @@
+import server/scenarios
+import ../scenes { column, new_volunteer, propose, with_server, write_story }
+
+test "tags are listed in order, with their stories and links" with scenarios {
+  with_server(() => {
+    val = new_volunteer("val")
+    _ = write_story(val, "Tea", ["Fluff", "FLUFF", "Fluff & Angst"], ["Batman"])
+    _ = write_story(val, "Rain", ["fluff", "fluffy", "Rain"])
+    _ = propose(val, "synonym", "fluffy", "Fluff")
+    expect column(val.get("/tags"), "tag") == ["batman", "fluff", "fluff & angst", "fluffy", "rain"]
+
+    first = val.get("/tags?prefix=FL&limit=2")
+    expect column(first, "tag") == ["fluff", "fluff & angst"]
+    expect column(first, "stories") == ["2", "1"] and column(first, "links") == ["1", "0"]
+    second = val.get("/tags?prefix=FL&limit=2&from={first.text_at("next")}")
+    expect column(second, "tag") == ["fluffy"] and second.json_at("next") == "null"
+  })
+}
