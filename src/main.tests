@@ -17,7 +17,8 @@ fn set_up_member(name: Str) -> Customer {
   volunteer = new_volunteer("{name}_volunteer")
   link = propose(volunteer, "synonym", "Fluff", "{name} fluff")
   apply(volunteer, link)
-  undo(volunteer, link)
+  revision = volunteer.get("/links/{link}/preview").int_at("revision")
+  expect volunteer.post("/links/{link}/undo?revision={revision}", "").status() == 200
   apply(volunteer, propose(volunteer, "broader", "Fluff", "{name} moods"))
   apply(volunteer, propose(volunteer, "meaning", "Fluff", "{name} cat", "Pets"))
 

@@ -35,6 +35,8 @@ pub fn feed_changes(
 
   link = error.found(state.links.get(link_id))
   var switched = copy state.links
+
+  // allow(lost-edit): a preview is a dry run.
   switched.put(link_id, link.switched())
   scope = scope_of(state, if link.status == :active { switched } else { state.links }, link)
 

@@ -1,6 +1,7 @@
 // These tests break each rule in `State.rules` on purpose. The routes never do, so nothing else
 // would notice if a rule were weakened or removed.
-import ./inbox { Announcement }
+import server/members
+import ./inbox { Announcement, AnnouncementKey }
 import ./interests { Exclusion, Subscription }
 import ./samples
 import ./stories { Chapter, Story }
@@ -101,4 +102,18 @@ test "no announcement is replaced by a new one" {
   announcement = Announcement { id, at: Moment.epoch(), is_read: true }
   expect is_allowed("ann", state => state.announcements.put(("tea", 1, "ann"), announcement))
     == (id == "1")
+}
+
+test "an announcement lasts until its story or its reader is gone" {
+  (has_story, has_reader) = (each(true, false), each(true, false))
+  var tx = saved_state.fake_tx("", Moment.epoch()), before = sample_state()
+  reader = members.add_account(edit tx, "bo", members.no_password(), database).id
+  key: AnnouncementKey =
+    (if has_story { "tea" } else { "deleted" }, 1, if has_reader { reader } else { "left" })
+  before.announcements.put(key, Announcement { id: "2", at: Moment.epoch() })
+
+  var after = copy before
+  after.announcements.remove(key)
+  saved_state.run_rules(before, after, edit tx)
+  expect (tx.broken_rule is not none) == (has_story and has_reader)
 }

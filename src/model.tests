@@ -1,0 +1,101 @@
+// A slow, plain version of the whole service, written from SPEC.md and NOTES.md. It calls none of
+// the real code. Its tags are single letters, so that they often meet.
+import random { Rng }
+
+pub type Kind = synonym | broader | meaning
+pub data Link { kind: Kind, tag: Text, target: Text, source: Text?, is_active: Bool }
+
+// `chapters` has the step at which each was published, and `since` the step of a subscription.
+pub data Story { sources: List<Text>, tags: List<Text>, chapters: List<Int> = [] }
+pub data Subscription { tags: List<Text>, since: Int }
+
+pub data Reader {
+  subscriptions: List<Subscription> = [],
+  exclusions: List<Text> = [],
+  told_of: Set<(Int, Int)> = Set(),  // a story's position and a chapter's number
+}
+
+pub data World { links: List<Link> = [], stories: List<Story> = [], readers: List<Reader> = [] }
+
+pub fn World.topics(self, story: Story) -> Set<Text> {
+  var general = List<(Text, Text)>()
+  for link in @links.filter(it => it.is_active) {
+    if link.kind != :meaning { general.push((link.tag, link.target)) }
+    if link.kind == :synonym { general.push((link.target, link.tag)) }
+  }
+
+  sources = grown(story.sources, general)
+  local =
+    @links.filter(link => link.is_active and link.source is some(source) and sources.has(source))
+  meant = grown(story.sources + story.tags, general + local.map(link => (link.tag, link.target)))
+  grown(meant.keys(), general + local.map(link => (link.target, link.tag)))
+}
+
+fn grown(start: [Text], arrows: [(Text, Text)]) -> Set<Text> {
+  var tags = Set.of(start)
+  for _ in arrows {
+    for (from, to) in arrows {
+      if tags.has(from) { tags.add(to) }
+    }
+  }
+
+  tags
+}
+
+// Returns the positions of the stories in the reader's feed, newest first.
+pub fn World.feed(self, reader: Reader) -> List<Int> {
+  List.filled_by(@stories.size, at => at).reversed().filter(at => {
+    topics = @topics(@stories[at])
+    reader.subscriptions.any(subscription => subscription.tags.all(tag => topics.has(tag)))
+      and not reader.exclusions.any(tag => topics.has(tag))
+  })
+}
+
+pub fn World.inbox(self, reader: Reader) -> List<(Int, Int)> {
+  reader.told_of.keys().filter(((at, _)) => @feed(reader).has(at))
+}
+
+// Call this after every step.
+pub fn World.announce(edit self) {
+  for at, story in @stories {
+    topics = @topics(story)
+    for edit reader in @readers {
+      for subscription in reader.subscriptions {
+        for index, published in story.chapters {
+          if published > subscription.since and subscription.tags.all(tag => topics.has(tag)) {
+            reader.told_of.add((at, index + 1))
+          }
+        }
+      }
+    }
+  }
+}
+
+// Any letter can be a tag, but the last three are mostly used as sources.
+const letters: List<Text> = ["a", "b", "c", "d", "e", "x", "y", "z"]
+
+pub fn some_tag(edit rng: Rng) -> Text { letters[rng.below(letters.size)] }
+
+fn some_source(edit rng: Rng) -> Text { letters[5 + rng.below(3)] }
+
+pub fn some_tags(edit rng: Rng) -> List<Text> {
+  List.filled_by(1 + rng.below(2), _ => some_tag(edit rng))
+}
+
+pub fn some_story(edit rng: Rng) -> Story {
+  Story {
+    sources: List.filled_by(rng.below(3), _ => some_source(edit rng)),
+    tags: some_tags(edit rng),
+  }
+}
+
+pub fn some_link(edit rng: Rng, is_active: Bool) -> Link {
+  (kind, first) = (Kind.all[rng.below(3)], rng.below(letters.size))
+  Link {
+    kind,
+    tag: letters[first],
+    target: letters[(first + 1 + rng.below(letters.size - 1)) % letters.size],
+    source: if kind == :meaning { some_source(edit rng) } else { none },
+    is_active,
+  }
+}
