@@ -1,0 +1,174 @@
+#!/usr/bin/env python3
+"""Runs the built server with its largest inputs, and with a busy tag. It prints how long each took.
+
+WRITERS says how many writers use the busy tag, each in 2,000 stories.
+"""
+import http.client
+import json
+import os
+import subprocess
+import threading
+import time
+from concurrent.futures import ThreadPoolExecutor
+from contextlib import contextmanager
+
+PASSWORD = "a long passphrase"
+WRITERS = int(os.environ.get("WRITERS", 2))
+local = threading.local()
+
+
+def call(token, method, path, body=None, expected=(200, 201, 204)):
+    if not hasattr(local, "connection"):
+        local.connection = http.client.HTTPConnection("127.0.0.1", int(os.environ["PORT"]), 150)
+    headers = {"content-type": "application/json"}
+    if token:
+        headers["authorization"] = f"Bearer {token}"
+    local.connection.request(method, path, json.dumps(body).encode() if body else None, headers)
+    reply = local.connection.getresponse()
+    text = reply.read()
+    assert reply.status in expected, (method, path, reply.status, text[:200])
+    return json.loads(text) if text else None
+
+
+def enter(path, name):
+    return call(None, "POST", path, {"name": name, "password": PASSWORD})["token"]
+
+
+def in_parallel(action, count):
+    with ThreadPoolExecutor(16) as pool:
+        return list(pool.map(action, range(count)))
+
+
+def all_items(token, path):
+    items, cursor = [], ""
+    while cursor is not None:
+        page = call(token, "GET", f"{path}?limit=200&from={cursor}")
+        items += page["items"]
+        cursor = page["next"]
+    return items
+
+
+def wait_for_inbox(reader, count):
+    deadline = time.time() + 300
+    while (found := len(all_items(reader, "/inbox"))) < count and time.time() < deadline:
+        time.sleep(0.5)
+    assert found == count, (found, count)
+
+
+@contextmanager
+def timed(name):
+    start = time.time()
+    yield
+    print(f"{time.time() - start:7.2f} s  {name}", flush=True)
+
+
+def propose(admin, kind, tag, target, source=None):
+    link = {"kind": kind, "tag": tag, "target": target, "source": source}
+    return "/links/" + call(admin, "POST", "/links", link)["id"]
+
+
+def connect(admin, *link):
+    call(admin, "POST", propose(admin, *link) + "/apply")
+
+
+def write_story(writer, title, sources, tags):
+    story = call(writer, "POST", "/stories", {"title": title, "sources": sources, "tags": tags})
+    assert story["tags"] == tags and story["sources"] == sources
+    return "/stories/" + story["id"]
+
+
+def publish(writer, story, text="Once.", expected=(201,)):
+    call(writer, "POST", story + "/chapters", {"title": "Next", "text": text}, expected)
+
+
+def largest_inputs(admin):
+    writer, reader = enter("/join", "wren"), enter("/join", "ann")
+    tags = [str(i).ljust(150, "🕷") for i in range(1_120)]
+    with timed("200 subscriptions and 1,000 exclusions, of the longest tags"):
+        in_parallel(lambda i: call(reader, "POST", "/subscriptions", {"tags": tags[i:i + 10]}), 200)
+        in_parallel(lambda i: call(reader, "POST", "/exclusions", {"tag": tags[120 + i]}), 1_000)
+        call(reader, "POST", "/subscriptions", {"tags": ["more"]}, (409,))
+        call(reader, "POST", "/exclusions", {"tag": "more"}, (409,))
+        assert len(all_items(reader, "/subscriptions") + all_items(reader, "/exclusions")) == 1_200
+
+    with timed("the largest story, with the longest chapter and 1,999 more"):
+        story = write_story(writer, "🕷" * 255, tags[:20], tags[20:120])
+        publish(writer, story, "\x01" * 500_000)
+        assert call(None, "GET", story + "/chapters/1")["text"] == "\x01" * 500_000
+        publish(writer, story, "a" * 500_001, (400,))
+        in_parallel(lambda _: publish(writer, story), 1_999)
+        publish(writer, story, expected=(409,))
+
+    with timed("delivering and listing them"):
+        wait_for_inbox(reader, 2_000)
+
+    with timed("a meaning that hides the story"):
+        link = propose(admin, "meaning", tags[20], tags[500], tags[0])
+        assert all_items(admin, link + "/preview")[0]["losses"]["count"] == 1
+        call(admin, "POST", link + "/apply")
+        assert all_items(reader, "/feed") == all_items(reader, "/inbox") == []
+
+    with timed("deleting it"):
+        assert len(all_items(admin, "/tags")) == 120
+        call(writer, "DELETE", story)
+
+
+def busy_tag(admin):
+    readers = [enter("/join", f"reader{i}") for i in range(10)]
+    for reader in readers:
+        call(reader, "POST", "/subscriptions", {"tags": ["Comfort"]})
+        call(reader, "POST", "/exclusions", {"tag": "source 0"})
+
+    total = WRITERS * 2_000
+    with timed(f"{total:,} stories, with tags from a tree of 5,000"):
+        in_parallel(lambda i: connect(admin, "broader", f"tag {i + 1}", f"tag {i // 8}"), 5_000)
+        for number in range(WRITERS):
+            writer = enter("/join", f"writer{number}")
+
+            def add_story(i):
+                tags = ["Fluff"] + [f"tag {(i * 37 + n * 499) % 5_000}" for n in range(10)]
+                publish(writer, write_story(writer, "Tea", [f"source {i % 20}"], tags))
+
+            in_parallel(add_story, 2_000)
+
+    wanted = total - total // 20
+    merger = propose(admin, "synonym", "Fluff", "Comfort")
+    with timed("previewing a merger that reaches them all"):
+        changes = all_items(admin, merger + "/preview")
+        assert [change["gains"]["count"] for change in changes] == [wanted] * len(readers)
+
+    with timed("applying it"):
+        call(admin, "POST", merger + "/apply")
+
+    with timed("a page of the feed"):
+        assert len(call(readers[0], "GET", "/feed")["items"]) == 50
+
+    with timed("filling the inboxes"):
+        wait_for_inbox(readers[0], wanted)
+
+    with timed("undoing it, and a page of the inbox"):
+        call(admin, "POST", merger + "/undo")
+        assert call(readers[0], "GET", "/inbox")["items"] == []
+
+    with timed("putting the whole tree in a category, and a page of the feed"):
+        connect(admin, "broader", "tag 0", "Comfort")
+        assert len(call(readers[0], "GET", "/feed")["items"]) == 50
+
+
+def main():
+    settings = {**os.environ, "ADMIN_NAME": "root", "ADMIN_PASSWORD": PASSWORD}
+    with open("server.log", "w") as log:
+        server = subprocess.Popen(
+            [os.environ["PROGRAM"]], env=settings, stdout=subprocess.PIPE, stderr=log
+        )
+    try:
+        assert server.stdout.readline(), "the server didn't start"
+        admin = enter("/login", "root")
+        largest_inputs(admin)
+        busy_tag(admin)
+    finally:
+        server.kill()
+        server.wait()
+
+
+main()
