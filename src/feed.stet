@@ -44,12 +44,19 @@ pub proof fn exclusion_covers_every_chain(
 // Returns tags of which every story in the feed has at least one written on it, so that a feed
 // needn't look at the other stories.
 pub fn Filter.search_keys(self, state: State) -> List<TagKey> {
-  var found = Set<TagKey>()
-  for subscription in @subscriptions {
-    choices = subscription.tags.map(tag => may_lead_to(state.links, tag.key))
-    rarest = choices.min_by(keys => keys.sum(key => state.stories.count_by(it => it.tag, key)))
-    found.extend(rarest else panic("a subscription has a tag"))
+  var story_counts = Map<TagKey, Int>()
+  for key in @subscriptions.flat_map(subscription => tags.keys(subscription.tags)) {
+    if story_counts.has(key) { continue }
+
+    story_counts[key] =
+      may_lead_to(state.links, key).sum(written => state.stories.count_by(it => it.tag, written))
   }
 
-  found.keys()
+  // A story needs all of a subscription's tags, so it's enough to search for the rarest.
+  rarest = Set.of(@subscriptions.map(subscription => {
+    keys = tags.keys(subscription.tags)
+    copy keys.min_by(key => story_counts[key]) else panic("a subscription has a tag")
+  }))
+
+  Set.of(rarest.keys().flat_map(key => may_lead_to(state.links, key))).keys()
 }

@@ -9,6 +9,7 @@ import ./state { State }
 import ./tags { TagKey }
 
 const max_examples = 20
+const max_work = 500_000
 
 // Some stories: how many there are, and the ids of the newest few.
 pub data Tally { count: Int = 0, newest: List<Text> = [] }
@@ -29,9 +30,8 @@ pub fn feed_changes(
   link_id: Str,
   after: Str,
   limit: Size,
-  max_work: Int = 500_000,
 ) -> store.Page<FeedChange> {
-  require limit >= 1, max_work >= 1
+  require limit >= 1
 
   link = error.found(state.links.get(link_id))
   var switched = copy state.links

@@ -22,7 +22,7 @@ pub fn scan<Item: Owned>(
   wanted: PageQuery,
   older_ids: fn(Text?, Size) -> List<Text>,
   to_item: fn(Str) -> Item?,
-  max_rows: Int = 5_000,
+  max_rows: Int = 1_000,
 ) -> Page<Item> {
   require max_rows >= 1
 

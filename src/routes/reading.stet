@@ -49,20 +49,27 @@ fn list_inbox(
 ) -> Page<AnnouncementView> {
   database.read(request, state => {
     filter = access.viewer_for(caller).filter(state)
+    var judged = Map<Text, StoryView?>()
     paging.scan(
       PageQuery { from: wanted.from, limit: wanted.limit },
       (before, count) => inbox.last_ids(
         state.announcements, caller.id, wanted.unread, before, count,
       ),
-      id => visible_announcement(state, filter, (caller.id, id)),
+      id => visible_announcement(state, filter, (caller.id, id), edit judged),
     )
   })
 }
 
-fn visible_announcement(state: State, filter: Filter, key: ReaderKey) -> AnnouncementView? {
+// `judged` has the stories that this page has already met, since one may have many chapters.
+fn visible_announcement(
+  state: State,
+  filter: Filter,
+  key: ReaderKey,
+  edit judged: Map<Text, StoryView?>,
+) -> AnnouncementView? {
   ((story_id, number, _), announcement) =
     state.announcements.find(it => it.all, key) else panic("the index has just found it")
-  story = try visible_story(state, filter, story_id)
+  story = try judged.get_or_insert_by(story_id, () => visible_story(state, filter, story_id))
   chapter =
     state.chapters.get((story_id, number)) else panic("a chapter lasts as long as its story")
   AnnouncementView {

@@ -79,8 +79,11 @@ fn revise(caller: SignedIn<Text>, request: Request, id: Str, input: StoryInput) 
   database.write(request, caller, (state, tx) => {
     access.require_writer(state, tx, id)
     story = input.by(access.member_for(tx))
+    if state.stories.get(id)?.written_keys() != story.written_keys() {
+      delivery.schedule(edit state.deliveries, tx.now, id)
+    }
+
     state.stories.put(id, story)
-    delivery.schedule(edit state.deliveries, tx.now, id)
     http.json_of(200, StoryView(state, id, story))
   })
 }
