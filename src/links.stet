@@ -2,6 +2,8 @@
 //
 // Nothing that follows from a link is stored. It's worked out from the active links each time, so a
 // merger rewrites no story or subscription, and undoing one has nothing to put back.
+part undo_proof
+
 import server/store
 import ./stories { Story }
 import ./tags { Tag, TagKey }
@@ -148,16 +150,17 @@ pub fn Link.points_from(self, key: Str, toward: MeaningEnd) -> Bool {
 }
 
 fn Link.leads_from(self, key: Str, way: Way) -> Bool {
+  if @status != :active { return false }
   if @relation is :meaning(source) and not way.sources.has(source.key) { return false }
 
   @points_from(key, way.toward)
 }
 
-// Returns `starts` and every tag that they lead to, however distant.
+// Returns `starts` and every tag that they lead to, however distant, and no others.
 fn search(links: Links, starts: [TagKey], way: Way) -> Set<TagKey> {
-  claim every key in starts { result.has(key) }
-  claim every key: Text {
-    if result.has(key) { has_next_keys(links, result, key, way) }
+  claim has_all_reached(links, result, starts, way)
+  claim every other: Set<TagKey> {
+    if has_all_reached(links, other, starts, way) { is_within(result, other) }
   }
 
   var found = Set.of(starts), waiting: List<TagKey> = copy starts
@@ -165,6 +168,11 @@ fn search(links: Links, starts: [TagKey], way: Way) -> Set<TagKey> {
     invariant every key in starts { found.has(key) }
     invariant every key: Text {
       if found.has(key) { waiting.has(key) or has_next_keys(links, found, key, way) }
+    }
+
+    invariant every key in waiting { found.has(key) }
+    invariant every other: Set<TagKey> {
+      if has_all_reached(links, other, starts, way) { is_within(found, other) }
     }
 
     current = waiting.pop() else break
@@ -178,8 +186,12 @@ fn search(links: Links, starts: [TagKey], way: Way) -> Set<TagKey> {
 
 fn next_keys(links: Links, key: Str, way: Way) -> List<TagKey> {
   claim every id: Text {
-    if links.row(id) is some(link) and link.status == :active and link.leads_from(key, way) {
-      result.has(link.other_end(key))
+    if links.row(id) is some(link) and link.leads_from(key, way) { result.has(link.other_end(key)) }
+  }
+
+  claim every other: Set<TagKey> {
+    if has_next_keys(links, other, key, way) {
+      every next in result { other.has(next) }
     }
   }
 
@@ -189,8 +201,18 @@ fn next_keys(links: Links, key: Str, way: Way) -> List<TagKey> {
 
 spec fn has_next_keys(links: Links, keys: Set<TagKey>, key: Str, way: Way) -> Bool {
   every id: Text {
-    if links.row(id) is some(link) and link.status == :active and link.leads_from(key, way) {
-      keys.has(link.other_end(key))
-    }
+    if links.row(id) is some(link) and link.leads_from(key, way) { keys.has(link.other_end(key)) }
+  }
+}
+
+spec fn has_all_reached(links: Links, keys: Set<TagKey>, starts: [TagKey], way: Way) -> Bool {
+  (every key in starts { keys.has(key) }) and every key: Text {
+    if keys.has(key) { has_next_keys(links, keys, key, way) }
+  }
+}
+
+spec fn is_within(some_keys: Set<TagKey>, all_keys: Set<TagKey>) -> Bool {
+  every key: Text {
+    if some_keys.has(key) { all_keys.has(key) }
   }
 }

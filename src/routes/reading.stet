@@ -84,6 +84,9 @@ fn visible_announcement(
 
 // Both the feed and the inbox show a story only through this.
 fn visible_story(state: State, filter: Filter, id: Str) -> StoryView? {
+  claim (result is not none)
+    == (state.stories.get(id) is some(saved) and filter.admits(topics_of(state.links, saved)))
+
   story = try state.stories.get(id)
   if filter.admits(topics_of(state.links, story)) { StoryView(state, id, story) } else { none }
 }
