@@ -1,6 +1,6 @@
 // Which stories are in a reader's feed.
 import ./interests { Exclusion, Subscription }
-import ./links { chain_stays_inside, is_chain, Links, Topics, topics_of }
+import ./links { is_chain, Links, Topics, topics_of }
 import ./spread { may_lead_to }
 import ./state { State }
 import ./stories { Story }
@@ -37,8 +37,6 @@ pub proof fn exclusion_covers_every_chain(
     or story.sources.any(tag => tag.key == chain[0])
   require filter.exclusions.any(exclusion => exclusion.tag.key == chain[chain.size - 1])
   claim not filter.admits(topics_of(links, story))
-
-  chain_stays_inside(links, topics_of(links, story), chain, chain.size - 1)
 }
 
 // Returns tags of which every story in the feed has at least one written on it, so that a feed

@@ -129,14 +129,6 @@ spec fn implies(links: Links, from: Str, to: Str) -> Bool {
   }
 }
 
-pub proof fn chain_stays_inside(links: Links, keys: Set<TagKey>, chain: [TagKey], at: Int) {
-  require 0 <= at < chain.size, is_chain(links, chain)
-  require keys.has(chain[0]), has_synonyms_and_categories(links, keys)
-  claim keys.has(chain[at])
-
-  if at > 0 { chain_stays_inside(links, keys, chain, at - 1) }
-}
-
 // Which meanings a search follows, and in which direction. It always follows the other links.
 data Way { sources: Set<TagKey>, toward: MeaningEnd }
 pub type MeaningEnd = name | meaning
