@@ -44,8 +44,7 @@ proof fn search_grows(
   require way.toward == wider.toward, is_within(way.sources, wider.sources)
   claim is_within(search(fewer, starts, way), search(more, more_starts, wider))
 
-  // A search finds the smallest set that has all that it reaches, and the wider one's is such a
-  // set.
+  // A search finds the smallest set that has all it reaches, and the wider one finds such a set.
   prove has_all_reached(fewer, search(more, more_starts, wider), starts, way)
 }
 

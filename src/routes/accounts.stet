@@ -27,6 +27,8 @@ pub fn add_routes(edit router: http.Router<Text>) {
 // server/members limits these two itself. Give any other route that lets anyone write a rate limit
 // (`stet doc http.Limit`).
 fn join(_: Anyone<NoLimit>, request: Request) -> Response {
+  is_address = account.text_in(request, "name").has('@')
+  error.check(not is_address, "Your name is public, so it can't have an @.", code: "bad_name")
   members.sign_up_by_name(request, database)
 }
 

@@ -80,3 +80,10 @@ test "a member who leaves takes their stories along, and nobody else's" with sce
     expect ann.get("/stories/{kept}").status() == 200
   })
 }
+
+test "an email address can't become a writer's public name" with scenarios {
+  with_server(() => {
+    form = "name=wren@example.com&password=a+long+passphrase"
+    expect anonymous().post("/join", form, :form).status() == 400
+  })
+}
