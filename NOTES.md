@@ -19,3 +19,32 @@
 5. Undoing a tag change gives me back the feed that I'd have had without it.
 6. A preview changes nothing, and shows just the feeds that the change would alter.
 7. Only volunteers connect tags, and only I can list or change my subscriptions and exclusions.
+
+## Other rules
+- Tags that differ only in case, spacing, invisible characters or how an accent is encoded are the
+  same tag, with no link.
+- A story's sources count as tags too. A source that's only written among the tags brings no
+  meanings with it.
+- A meaning holds under the synonyms and narrower tags of both its tag and its source.
+- In a crossover, a name has its meanings in all of the story's sources.
+- A story that's tagged with a meaning's target, in that source, is also followed and excluded under
+  the ambiguous name. It doesn't gain that name's other meanings.
+- Categories may form a circle, whose tags then act as synonyms.
+- Proposing a link that's already there returns that link. Any volunteer may apply, undo or discard
+  any link, in any order, but an active one has to be undone before it's discarded.
+- Nothing forces a volunteer to look at a preview, and `revision` is optional. It covers the links,
+  and not the stories, subscriptions or exclusions that have changed since.
+- A preview counts all of a reader's gains and losses, and names the newest 20 of each.
+- A feed has every matching story, newest first, even an old one or one with no chapters yet.
+- An inbox fills in the background, moments after a chapter or a tag change.
+- An inbox shows only the stories that are in the feed now. The other announcements are hidden, and
+  come back in their old place, read or not as they were. So do those of the chapters that came out
+  while the story was excluded.
+- A writer's change of tags announces chapters just as a volunteer's link does.
+- Every story is public, and an exclusion doesn't stop a reader from opening one by its id.
+- A member's name is shown on their stories, so it can't be an email address.
+- A member who leaves takes their stories, subscriptions, exclusions and inbox along. Links stay.
+- A tag has at most 150 characters, a title 255, and a chapter 500,000 bytes.
+- A story has at most 20 sources, 100 tags and 2,000 chapters.
+- A writer has at most 2,000 stories, 50,000 chapters and 100 MB of text.
+- A reader has at most 200 subscriptions, of up to 10 tags each, and 1,000 exclusions.
