@@ -3,82 +3,14 @@
 
 WRITERS says how many writers use the busy tag, each in 2,000 stories.
 """
-import http.client
-import json
 import os
-import subprocess
-import threading
-import time
-from concurrent.futures import ThreadPoolExecutor
-from contextlib import contextmanager
 
-PASSWORD = "a long passphrase"
+from harness import (
+    all_items, call, connect, enter, in_parallel, propose, publish, running_server, timed,
+    wait_for_inbox, write_story,
+)
+
 WRITERS = int(os.environ.get("WRITERS", 2))
-local = threading.local()
-
-
-def call(token, method, path, body=None, expected=(200, 201, 204)):
-    if not hasattr(local, "connection"):
-        local.connection = http.client.HTTPConnection("127.0.0.1", int(os.environ["PORT"]), 150)
-    headers = {"content-type": "application/json"}
-    if token:
-        headers["authorization"] = f"Bearer {token}"
-    local.connection.request(method, path, json.dumps(body).encode() if body else None, headers)
-    reply = local.connection.getresponse()
-    text = reply.read()
-    assert reply.status in expected, (method, path, reply.status, text[:200])
-    return json.loads(text) if text else None
-
-
-def enter(path, name):
-    return call(None, "POST", path, {"name": name, "password": PASSWORD})["token"]
-
-
-def in_parallel(action, count):
-    with ThreadPoolExecutor(16) as pool:
-        return list(pool.map(action, range(count)))
-
-
-def all_items(token, path):
-    items, cursor = [], ""
-    while cursor is not None:
-        page = call(token, "GET", f"{path}?limit=200&from={cursor}")
-        items += page["items"]
-        cursor = page["next"]
-    return items
-
-
-def wait_for_inbox(reader, count):
-    deadline = time.time() + 300
-    while (found := len(all_items(reader, "/inbox"))) < count and time.time() < deadline:
-        time.sleep(0.5)
-    assert found == count, (found, count)
-
-
-@contextmanager
-def timed(name):
-    start = time.time()
-    yield
-    print(f"{time.time() - start:7.2f} s  {name}", flush=True)
-
-
-def propose(admin, kind, tag, target, source=None):
-    link = {"kind": kind, "tag": tag, "target": target, "source": source}
-    return "/links/" + call(admin, "POST", "/links", link)["id"]
-
-
-def connect(admin, *link):
-    call(admin, "POST", propose(admin, *link) + "/apply")
-
-
-def write_story(writer, title, sources, tags):
-    story = call(writer, "POST", "/stories", {"title": title, "sources": sources, "tags": tags})
-    assert story["tags"] == tags and story["sources"] == sources
-    return "/stories/" + story["id"]
-
-
-def publish(writer, story, text="Once.", expected=(201,)):
-    call(writer, "POST", story + "/chapters", {"title": "Next", "text": text}, expected)
 
 
 def largest_inputs(admin):
@@ -155,20 +87,6 @@ def busy_tag(admin):
         assert len(call(readers[0], "GET", "/feed")["items"]) == 50
 
 
-def main():
-    settings = {**os.environ, "ADMIN_NAME": "root", "ADMIN_PASSWORD": PASSWORD}
-    with open("server.log", "w") as log:
-        server = subprocess.Popen(
-            [os.environ["PROGRAM"]], env=settings, stdout=subprocess.PIPE, stderr=log
-        )
-    try:
-        assert server.stdout.readline(), "the server didn't start"
-        admin = enter("/login", "root")
-        largest_inputs(admin)
-        busy_tag(admin)
-    finally:
-        server.kill()
-        server.wait()
-
-
-main()
+with running_server() as root:
+    largest_inputs(root)
+    busy_tag(root)
