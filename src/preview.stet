@@ -9,7 +9,6 @@ import ./state { State }
 import ./tags { TagKey }
 
 const max_examples = 20
-const max_work = 500_000
 
 // Some stories: how many there are, and the ids of the newest few.
 pub data Tally { count: Int = 0, newest: List<Text> = [] }
@@ -21,9 +20,7 @@ fn Tally.add(edit self, story_id: Str) {
 
 pub data FeedChange { reader: Text, gains: Tally = Tally {}, losses: Tally = Tally {} }
 
-// Returns up to `limit` feeds that would change, for the readers whose ids come after `after`. Once
-// it has judged `max_work` pairs of a reader and a story, it takes no more readers, so a page may
-// be short and still have a `next`.
+// Returns a page of the feeds that would change, for the readers whose ids come after `after`.
 pub fn feed_changes(
   volunteer: Volunteer,
   state: State,
@@ -41,10 +38,28 @@ pub fn feed_changes(
   scope = scope_of(state, if link.status == :active { switched } else { state.links }, link)
 
   readers = scope.readers.filter(reader => reader > after)
-  var items = List<FeedChange>(), done = 0
-  while done < readers.size and items.size < limit and done * scope.stories.size < max_work {
+  page_of(readers, limit, batch => compare_feeds(volunteer, state, switched, batch, scope.stories))
+}
+
+// `work` counts the topics that were worked out, and the pairs of a reader and a story.
+data Comparison { changes: List<FeedChange>, work: Int }
+
+// Compares batches of readers until it has `limit` changes. Once it has done `max_work`, it takes
+// no more readers, so a page may be short or empty and still have a `next`.
+fn page_of(
+  readers: [Text],
+  limit: Size,
+  compare: fn([Text]) -> Comparison,
+  max_work: Int = 500_000,
+) -> store.Page<FeedChange> {
+  require limit >= 1, max_work >= 1
+
+  var items = List<FeedChange>(), done = 0, work = 0
+  while done < readers.size and items.size < limit and work < max_work {
     batch = readers[done..].first_items(limit)
-    items.append(compare_feeds(volunteer, state, switched, batch, scope.stories))
+    comparison = compare(batch)
+    items.extend(comparison.changes)
+    work += comparison.work
     done += batch.size
   }
 
@@ -87,12 +102,13 @@ fn compare_feeds(
   switched: Links,
   readers: [Text],
   story_ids: [Text],
-) -> List<FeedChange> {
+) -> Comparison {
   filters = readers.map(reader => access.sealed_filter(volunteer, state, reader))
-  var changes = readers.map(reader => FeedChange { reader })
+  var changes = readers.map(reader => FeedChange { reader }), work = 0
   for id in story_ids {
     story = state.stories.get(id) else panic("the index has just found it")
     (before, after) = (topics_of(state.links, story), topics_of(switched, story))
+    work += before.size + after.size + readers.size
     if before == after { continue }
 
     for at, filter in filters {
@@ -104,5 +120,8 @@ fn compare_feeds(
     }
   }
 
-  changes.filter(change => change.gains.count > 0 or change.losses.count > 0)
+  Comparison {
+    changes: changes.filter(change => change.gains.count > 0 or change.losses.count > 0),
+    work,
+  }
 }

@@ -82,6 +82,15 @@ with running_server() as admin:
     with timed(f"previewing a category for the most used idea, with {count_with(0):,}"):
         assert gains(call(admin, "GET", category + "/preview")) == [count_with(0)]
 
+    # A page that had to go through those stories again for each reader would run out of time.
+    with timed("the same with a limit of one, whose first page stops after one picky reader"):
+        page = call(admin, "GET", category + "/preview?limit=1")
+        assert page["items"] == [] and page["next"]
+
+    with timed("the rest of that preview"):
+        rest = call(admin, "GET", category + "/preview?from=" + page["next"])
+        assert gains(rest) == [count_with(0)] and rest["next"] is None
+
     with timed("applying it, and a page of the feed"):
         call(admin, "POST", category + "/apply")
         assert len(call(reader, "GET", "/feed")["items"]) == 50
