@@ -10,6 +10,8 @@ every change in what the tags mean. SPEC.md has the brief, and NOTES.md the deci
     ADMIN_NAME=root ADMIN_PASSWORD='a long passphrase' tmp/main
 
 It listens on `HOST` and `PORT` (127.0.0.1:8080), and keeps its data in the folder `DATA` (data/).
+A preview that takes longer than `PREVIEW_TIME_LIMIT` (2m) gets 504, and never a partial answer.
+
 Here Wren writes "h/c", Ann follows "Hurt/Comfort", and the admin merges the two:
 
 ```sh

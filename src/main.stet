@@ -32,12 +32,12 @@ claim never uses private_rows.read_as except [
   access.sealed_filter,
 ]
 
-fn add_routes(edit router: http.Router<Text>) {
+fn add_routes(edit router: http.Router<Text>, preview_time_limit: http.TimeLimit) {
   accounts.add_routes(edit router)
   writing.add_routes(edit router)
   tag_list.add_routes(edit router)
   linking.add_routes(edit router)
-  previewing.add_routes(edit router)
+  previewing.add_routes(edit router, preview_time_limit)
   following.add_routes(edit router)
   reading.add_routes(edit router)
   delivery.add_jobs(edit router)
@@ -53,6 +53,8 @@ pub fn main() {
   system.private_file_modes()  // so that this machine's other users can't read what it saves
   host = settings.host("HOST") else "127.0.0.1"
   port = settings.port("PORT") else 8080
+  preview_time_limit = http.TimeLimit.of(settings.duration("PREVIEW_TIME_LIMIT") else 2m)
+    else fail settings.invalid("PREVIEW_TIME_LIMIT", "must be more than 0")
   http_config = http.Config {
     max_body: 256 << 10,
     staff_role: roles.admin,
@@ -70,7 +72,7 @@ pub fn main() {
         http_config,
         sign_in,
         http.coded_errors,
-        add_routes,
+        router => add_routes(edit router, preview_time_limit),
         store: database.upkeep(),
       )
     })

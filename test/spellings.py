@@ -98,3 +98,15 @@ with running_server() as admin:
     with timed("filling the inbox"):
         wait_for_inbox(reader, count_with(0))
         assert len(all_items(reader, "/feed")) == count_with(0)
+
+with running_server(PREVIEW_TIME_LIMIT="100ms") as admin:
+    with timed("a preview that runs out of time is refused whole, and changes nothing"):
+        before = call(admin, "GET", "/links?tag=Comfort")
+        refusal = call(admin, "GET", category + "/preview", expected=(504,))
+        assert refusal == {"error": "unavailable", "message": "the request took too long"}
+        assert call(admin, "GET", "/links?tag=Comfort") == before
+
+    with timed("the link can still be undone"):
+        assert len(call(reader, "GET", "/feed")["items"]) == 50
+        call(admin, "POST", category + "/undo")
+        assert call(reader, "GET", "/feed")["items"] == []

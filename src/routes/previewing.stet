@@ -7,9 +7,9 @@ import ../preview { Tally }
 import ../state { database, State }
 import ./paging { PageQuery }
 
-pub fn add_routes(edit router: http.Router<Text>) {
-  // A link between popular tags has many stories to compare.
-  router.with(http.Options { time_limit: 2m, slow: :finish }, group => {
+// A link between popular tags has many stories to compare, so this has a time limit of its own.
+pub fn add_routes(edit router: http.Router<Text>, time_limit: http.TimeLimit) {
+  router.with(http.Options { time_limit, slow: :finish }, group => {
     group.read("GET /links/:id/preview", show)
   })
 }
