@@ -19,6 +19,7 @@
 5. Undoing a tag change gives me back the feed that I'd have had without it.
 6. A preview changes nothing, and shows just the feeds that the change would alter.
 7. Only volunteers connect tags, and only I can list or change my subscriptions and exclusions.
+   No reply to anyone else depends on those or on my inbox, apart from a volunteer's preview.
 
 ## Other rules
 - Tags that differ only in case, spacing, invisible characters or how an accent is encoded are the
@@ -36,7 +37,8 @@
   and not the stories, subscriptions or exclusions that have changed since.
 - A preview counts all of a reader's gains and losses, and names the newest 20 of each.
 - A feed has every matching story, newest first, even an old one or one with no chapters yet.
-- An inbox fills in the background, moments after a chapter or a tag change.
+- An inbox fills in the background, moments after a chapter or a tag change. An announcement's
+  time is in whole seconds, since how long delivery takes depends on what other readers follow.
 - An inbox shows only the stories that are in the feed now. The other announcements are hidden, and
   come back in their old place, read or not as they were. So do those of the chapters that came out
   while the story was excluded.

@@ -8,7 +8,7 @@ import server/jobs
 import server/saved_state { Tx }
 import server/store
 import ./access
-import ./inbox { Announcement }
+import ./inbox
 import ./interests { ReaderKey }
 import ./links { topics_of }
 import ./state { database, State }
@@ -20,7 +20,7 @@ pub fn add_jobs(edit router: http.Router<Text>) {
     jobs.when_due(
       database,
       state => state.deliveries.times(it => it.due),
-      (state, tx, key) => deliver(edit state, edit tx, key),
+      (state, tx, key) => deliver(edit state, tx, key),
     )
   })
 }
@@ -44,7 +44,7 @@ pub fn schedule(edit deliveries: Deliveries, now: Moment, story_id: Str, first_c
 }
 
 // Does the next batch of a delivery. Other changes wait for it, so it's about `batch` rows.
-fn deliver(edit state: State, edit tx: Tx, key: ChapterKey, batch: Size = 1_000) {
+fn deliver(edit state: State, tx: Tx, key: ChapterKey, batch: Size = 1_000) {
   (story_id, _) = key
   delivery = state.deliveries.get(key) else panic("a row that's due is there")
   state.deliveries.remove(key)
@@ -66,11 +66,8 @@ fn deliver(edit state: State, edit tx: Tx, key: ChapterKey, batch: Size = 1_000)
     if not access.subscription_matches(state, (reader, subscription_id), topics) { continue }
 
     for ((_, number), chapter) in chapters {
-      if chapter.id > subscription_id and not state.announcements.has((story_id, number, reader)) {
-        state.announcements.insert((story_id, number, reader), Announcement {
-          id: tx.new_id(),
-          at: tx.now,
-        })
+      if chapter.id > subscription_id {
+        inbox.announce(edit state.announcements, (story_id, number, reader), tx.now)
       }
     }
   }

@@ -70,10 +70,8 @@ test "whatever fails, each reader hears once of a chapter that's sent again" wit
 }
 
 fn deliver_all(edit state: State, batch: Size) {
-  var tx = saved_state.fake_tx("", Moment.epoch())
-  while state.deliveries.all().keys().first() is some(key) {
-    deliver(edit state, edit tx, key, batch)
-  }
+  tx = saved_state.fake_tx("", Moment.epoch())
+  while state.deliveries.all().keys().first() is some(key) { deliver(edit state, tx, key, batch) }
 }
 
 test "batches of any size reach every reader, and clear a deleted story" {

@@ -23,6 +23,33 @@ pub AnnouncementIndexes is store.Indexes<AnnouncementKey, Announcement> {
 pub type Announcements =
   store.Table<AnnouncementKey, Announcement, store.OnDisk, AnnouncementIndexes>
 
+// Does nothing if the reader has been told of this chapter already.
+pub fn announce(edit announcements: Announcements, key: AnnouncementKey, now: Moment) {
+  if announcements.has(key) { return }
+
+  // Milliseconds would show how many batches other readers' subscriptions had taken.
+  at = Moment.from_seconds(now.seconds())
+  (_, _, reader) = key
+  newest = last_ids(announcements, reader, only_unread: false, none, 1)
+  announcements.insert(key, Announcement { id: id_after(newest.first(), key, at), at })
+}
+
+const time_digits = 14
+
+// This has the form of `tx.new_id()`, and sorts with the saved ids that came from there. But those
+// have a counter, by which a reader could tell how many others were told of a chapter before them.
+fn id_after(newest: Text?, key: AnnouncementKey, at: Moment) -> Text {
+  var micros = at.micros()
+  if newest is some(id) {
+    last = id.first_bytes(time_digits).parse_digits(16) else panic("an id begins with its time")
+    micros = max(micros, Int(last) + 1)
+  }
+
+  // The rest keeps it apart from other readers' ids, and from those of a story that was deleted.
+  (story_id, _, reader) = key
+  micros.hex(time_digits) + story_id.last_bytes(9) + reader.last_bytes(9)
+}
+
 // Returns the ids of a reader's last `count` announcements before `before`, newest first.
 pub fn last_ids(
   announcements: Announcements,
