@@ -9,6 +9,8 @@ type Action =
   | write
   | retag
   | publish
+  | delete
+  | mark_read
   | subscribe
   | unsubscribe
   | exclude
@@ -22,7 +24,7 @@ data Account {
   client: TestClient,
   subscription_ids: List<Text> = [],
   exclusion_ids: List<Text> = [],
-  announced: Map<Text, Text> = Map(),
+  announced: Map<(Int, Int), Text> = Map(),
 }
 
 // Each id has the position of the same thing in `world`. A story's title is its position.
@@ -35,6 +37,12 @@ type Run {
 }
 
 fn borrowed(texts: [Text]) -> List<Str> { texts.map(text => text[..]) }
+
+fn Run.path_of(self, story: Int) -> Text { "/stories/{@story_ids[story]}" }
+
+fn Run.status_for(self, story: Int, usual: Int) -> Int {
+  if @world.stories[story].is_deleted { 404 } else { usual }
+}
 
 fn Run.take_step(edit self, edit rng: Rng, action: Action, step: Int) {
   who = rng.below(@accounts.size)
@@ -55,13 +63,24 @@ fn Run.take_step(edit self, edit rng: Rng, action: Action, step: Int) {
     :retag => {
       (at, story) = (rng.below(@story_ids.size), model.some_story(edit rng))
       body = story_json("{at}", borrowed(story.tags), borrowed(story.sources))
-      expect @volunteer.put("/stories/{@story_ids[at]}", body).status() == 200
-      @world.stories[at] = model.Story { ..story, chapters: @world.stories[at].chapters }
+      expect @volunteer.put(@path_of(at), body).status() == @status_for(at, 200)
+      (@world.stories[at].tags, @world.stories[at].sources) = (story.tags, story.sources)
     }
     :publish => {
       at = rng.below(@story_ids.size)
-      scenes.publish(@volunteer, @story_ids[at])
+      reply = @volunteer.post("{@path_of(at)}/chapters", scenes.chapter_json)
+      expect reply.status() == @status_for(at, 201)
       @world.stories[at].chapters.push(step)
+    }
+    :delete => {
+      at = rng.below(@story_ids.size)
+      expect @volunteer.delete(@path_of(at)).status() == @status_for(at, 204)
+      @world.stories[at].is_deleted = true
+    }
+    :mark_read => if rng.choice(@accounts[who].announced.entry_list()) is some(entry) {
+      // The announcement may be hidden by now, or its story may be gone.
+      expect client.post("/inbox/{entry.value}/read", "").status() == @status_for(entry.key.0, 204)
+      @world.readers[who].has_read.add(entry.key)
     }
     :subscribe => {
       tags = model.some_tags(edit rng)
@@ -132,20 +151,26 @@ fn Run.compare(edit self) {
     expect column(account.client.get("/feed"), "title") == @world.feed(reader).map(at => "{at}")
 
     inbox = account.client.get("/inbox")
-    var shown = List<Text>()
+    var shown = List<(Int, Int)>(), unread_ids = List<Text>()
     for i, id in column(inbox, "id") {
-      chapter = "{inbox.text_at("items.{i}.story.title")} {inbox.int_at("items.{i}.chapter")}"
+      story = inbox.text_at("items.{i}.story.title").to_int() else panic("a title is a position")
+      chapter = (story, inbox.int_at("items.{i}.chapter"))
       first_id = copy account.announced.get_or_insert(chapter, id)
       expect id == first_id
+      expect inbox.json_at("items.{i}.is_read") == "{reader.has_read.has(chapter)}"
       shown.push(chapter)
+      if not reader.has_read.has(chapter) { unread_ids.push(id) }
     }
 
-    expect shown.sorted() == @world.inbox(reader).map(((at, number)) => "{at} {number}").sorted()
+    expect shown.sorted() == @world.inbox(reader).sorted()
+    expect column(account.client.get("/inbox?unread=true"), "id") == unread_ids
   }
 }
 
 // These give the random steps something to work on.
 const opening: List<Action> = [
+  :write,
+  :write,
   :write,
   :write,
   :write,
@@ -171,7 +196,7 @@ test "the server agrees with the model" (seed: u64) with scenarios {
 
     // Generated values lean toward the first choice, and so miss bugs that even draws find.
     var rng = random.new(seed)
-    actions = List.filled_by(30, _ => Action.all[rng.below(Action.all.size)])
+    actions = List.filled_by(36, _ => Action.all[rng.below(Action.all.size)])
     for step, action in opening + actions {
       run.take_step(edit rng, action, step)
       run.world.announce()

@@ -6,13 +6,20 @@ pub type Kind = synonym | broader | meaning
 pub data Link { kind: Kind, tag: Text, target: Text, source: Text?, is_active: Bool }
 
 // `chapters` has the step at which each was published, and `since` the step of a subscription.
-pub data Story { sources: List<Text>, tags: List<Text>, chapters: List<Int> = [] }
+pub data Story {
+  sources: List<Text>,
+  tags: List<Text>,
+  chapters: List<Int> = [],
+  is_deleted: Bool = false,
+}
+
 pub data Subscription { tags: List<Text>, since: Int }
 
 pub data Reader {
   subscriptions: List<Subscription> = [],
   exclusions: List<Text> = [],
   told_of: Set<(Int, Int)> = Set(),  // a story's position and a chapter's number
+  has_read: Set<(Int, Int)> = Set(),
 }
 
 pub data World { links: List<Link> = [], stories: List<Story> = [], readers: List<Reader> = [] }
@@ -46,7 +53,8 @@ fn grown(start: [Text], arrows: [(Text, Text)]) -> Set<Text> {
 pub fn World.feed(self, reader: Reader) -> List<Int> {
   List.filled_by(@stories.size, at => at).reversed().filter(at => {
     topics = @topics(@stories[at])
-    reader.subscriptions.any(subscription => subscription.tags.all(tag => topics.has(tag)))
+    not @stories[at].is_deleted
+      and reader.subscriptions.any(subscription => subscription.tags.all(tag => topics.has(tag)))
       and not reader.exclusions.any(tag => topics.has(tag))
   })
 }
@@ -55,19 +63,30 @@ pub fn World.inbox(self, reader: Reader) -> List<(Int, Int)> {
   reader.told_of.keys().filter(((at, _)) => @feed(reader).has(at))
 }
 
-// Call this after every step.
-pub fn World.announce(edit self) {
+// Returns the chapters that the reader should have been told of, as things stand now.
+pub fn World.owed_to(self, reader: Reader) -> Set<(Int, Int)> {
+  var owed = Set<(Int, Int)>()
   for at, story in @stories {
+    if story.is_deleted { continue }
+
     topics = @topics(story)
-    for edit reader in @readers {
-      for subscription in reader.subscriptions {
-        for index, published in story.chapters {
-          if published > subscription.since and subscription.tags.all(tag => topics.has(tag)) {
-            reader.told_of.add((at, index + 1))
-          }
+    for subscription in reader.subscriptions {
+      for index, published in story.chapters {
+        if published > subscription.since and subscription.tags.all(tag => topics.has(tag)) {
+          owed.add((at, index + 1))
         }
       }
     }
+  }
+
+  owed
+}
+
+// Call this after every step.
+pub fn World.announce(edit self) {
+  for who in 0..@readers.size {
+    owed = @owed_to(@readers[who])
+    @readers[who].told_of.add_all(owed)
   }
 }
 
