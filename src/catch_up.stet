@@ -41,7 +41,8 @@ pub fn schedule(edit state: State, now: Moment, link: Link) {
   }
 }
 
-fn advance(edit state: State, tx: Tx, key: Str, batch: Size = 100) {
+// Does the next batch of a catch-up.
+pub fn advance(edit state: State, tx: Tx, key: Str, batch: Size = 100) {
   catch_up = state.catch_ups.get(key) else panic("a row that's due is there")
   tagged = state.stories.all_with_key(it => it.tag, key)
   ids = tagged.before(catch_up.last_done).reversed().limit(batch).keys()

@@ -44,7 +44,7 @@ pub fn schedule(edit deliveries: Deliveries, now: Moment, story_id: Str, first_c
 }
 
 // Does the next batch of a delivery. Other changes wait for it, so it's about `batch` rows.
-fn deliver(edit state: State, tx: Tx, key: ChapterKey, batch: Size = 1_000) {
+pub fn deliver(edit state: State, tx: Tx, key: ChapterKey, batch: Size = 1_000) {
   (story_id, _) = key
   delivery = state.deliveries.get(key) else panic("a row that's due is there")
   state.deliveries.remove(key)

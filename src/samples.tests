@@ -1,6 +1,7 @@
 // Short ways to write rows, for the tests that need no server.
 import server/store
 import ./links { Link, Links }
+import ./model
 import ./stories { Story }
 import ./tags { Tag }
 
@@ -24,6 +25,20 @@ pub fn broader(tag: Str, category: Str) -> Link {
 
 pub fn meaning(tag: Str, source: Str, target: Str) -> Link {
   Link { ..synonym(tag, target), relation: :meaning(Tag(source)) }
+}
+
+pub fn story_from(plain: model.Story) -> Story {
+  story(plain.tags.map(tag => tag[..]), plain.sources.map(source => source[..]))
+}
+
+pub fn link_from(plain: model.Link) -> Link {
+  link = match plain.kind {
+    :synonym => synonym(plain.tag, plain.target)
+    :broader => broader(plain.tag, plain.target)
+    :meaning => meaning(plain.tag, plain.source else panic("a meaning has a source"), plain.target)
+  }
+
+  Link { ..link, status: if plain.is_active { :active } else { :proposed } }
 }
 
 pub fn links_of(declared: [Link]) -> Links {

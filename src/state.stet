@@ -8,7 +8,7 @@ import ./inbox { Announcements }
 import ./interests { Exclusions, ReaderKey, Subscriptions }
 import ./links { Links }
 import ./roles
-import ./stories { Chapters, ChapterTexts, Stories }
+import ./stories { Chapter, ChapterKey, Chapters, ChapterText, ChapterTexts, Stories, Story }
 
 pub type State {
   pub stories: Stories = store.Table(),
@@ -26,6 +26,34 @@ pub type State {
 pub State is store.Tables
 
 pub const database = saved_state.Database<State>.new()
+
+pub fn State.revise_story(edit self, id: Str, story: Story, now: Moment) {
+  if @stories.get(id)?.written_keys() != story.written_keys() {
+    delivery.schedule(edit @deliveries, now, id)
+  }
+
+  @stories.put(id, story)
+}
+
+pub fn State.add_chapter(
+  edit self,
+  key: ChapterKey,
+  chapter: Chapter,
+  text: ChapterText,
+  now: Moment,
+) {
+  @chapters.insert(key, chapter)
+  @texts.insert(key, text)
+  delivery.schedule(edit @deliveries, now, key.0, first_chapter: key.1)
+}
+
+// Undoes a link if it's active, and otherwise applies it.
+pub fn State.switch_link(edit self, id: Str, now: Moment) {
+  link = @links.get(id) else panic("the caller has just found it")
+  if link.status != :active { catch_up.schedule(edit self, now, link) }
+  @links.put(id, link.switched())
+  @links_revision += 1
+}
 
 pub fn State.remove_story(edit self, id: Str, now: Moment) {
   @stories.remove(id)

@@ -4,7 +4,6 @@ import server/members
 import ./inbox { Announcement, AnnouncementKey }
 import ./interests { Exclusion, Subscription }
 import ./samples
-import ./stories { Chapter, Story }
 import ./tags { Tag }
 
 fn story_by(writer: Str) -> Story {

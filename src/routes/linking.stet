@@ -4,7 +4,6 @@ import json { Json }
 import server/http { Created, Reply, Request, Response }
 import server/verbs { Verbs }
 import ../access { Volunteer }
-import ../catch_up
 import ../links { Link, Relation, Status }
 import ../state { database }
 import ../tags { Tag, Wording }
@@ -120,9 +119,7 @@ fn set_status(
       fail error.conflict("The links have changed since that preview.", code: "stale_preview")
     }
 
-    if status == :active { catch_up.schedule(edit state, tx.now, link) }
-    state.links.put(id, switched)
-    state.links_revision += 1
+    state.switch_link(id, tx.now)
     http.json_of(200, LinkView(id, switched))
   })
 }

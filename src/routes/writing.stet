@@ -5,7 +5,6 @@ import server/http { Anyone, Created, Reply, Request, Response, SignedIn }
 import server/members
 import server/verbs { Verbs }
 import ../access
-import ../delivery
 import ../state { database, State }
 import ../stories { Chapter, ChapterText, max_chapters, Story, Title }
 import ../tags { Wording }
@@ -79,11 +78,7 @@ fn revise(caller: SignedIn<Text>, request: Request, id: Str, input: StoryInput) 
   database.write(request, caller, (state, tx) => {
     access.require_writer(state, tx, id)
     story = input.by(access.member_for(tx))
-    if state.stories.get(id)?.written_keys() != story.written_keys() {
-      delivery.schedule(edit state.deliveries, tx.now, id)
-    }
-
-    state.stories.put(id, story)
+    state.revise_story(id, story, tx.now)
     http.json_of(200, StoryView(state, id, story))
   })
 }
@@ -127,9 +122,7 @@ fn publish_chapter(
       text_bytes: input.text.size,
     }
 
-    state.chapters.insert((id, number), chapter)
-    state.texts.insert((id, number), input.text)
-    delivery.schedule(edit state.deliveries, tx.now, id, first_chapter: number)
+    state.add_chapter((id, number), chapter, input.text, tx.now)
     Created(ChapterView { number, title: input.title }).respond()
   })
 }

@@ -1,0 +1,153 @@
+// Draws changes that land in the middle of deliveries and catch-ups, which here take a row or two
+// at a time, in any order. An inbox then depends on how far they had come, so the model gives
+// bounds: nothing that was never owed, and once the work is done, all that's owed now.
+import random { Rng }
+import server/private_rows { Private }
+import server/saved_state { Tx }
+import ./catch_up
+import ./delivery
+import ./inbox { Announcement, AnnouncementKey }
+import ./interests { Subscription }
+import ./model { World }
+import ./samples
+import ./state { State }
+import ./stories { Chapter }
+import ./tags
+
+type Action = retag | publish | delete | subscribe | unsubscribe | link | switch_link | mark_read
+
+// The id of a story, a link or a reader is its position in `world`. That of a chapter or a
+// subscription is the step that made it.
+type Run {
+  rng: Rng,
+  state: State = State {},
+  world: World = World {},
+  step: Int = 0,
+  seen: Map<AnnouncementKey, Announcement> = Map(),
+}
+
+fn id_at(step: Int) -> Text { step.zero_pad(4) }
+
+fn position(id: Str) -> Int { id.to_int() else panic("an id is a position") }
+
+fn Run.new(seed: u64) -> Run {
+  var run = Run { rng: random.new(seed) }
+  run.world.readers = List.filled(4, model.Reader {})
+  for at in 0..5 {
+    run.world.stories.push(model.some_story(edit run.rng))
+    run.state.stories.insert("{at}", samples.story_from(run.world.stories[at]))
+  }
+
+  run
+}
+
+fn Run.take_step(edit self, action: Action, now: Moment) {
+  @step += 1
+  (who, at) = (@rng.below(@world.readers.size), @rng.below(@world.stories.size))
+  if action is :retag | :publish | :delete and @world.stories[at].is_deleted { return }
+
+  match action {
+    :retag => {
+      story = model.some_story(edit @rng)
+      @state.revise_story("{at}", samples.story_from(story), now)
+      @world.stories[at] = model.Story { ..story, chapters: @world.stories[at].chapters }
+    }
+    :publish => {
+      @world.stories[at].chapters.push(@step)
+      chapter = Chapter { id: id_at(@step), writer: "wren", title: "Next", text_bytes: 1 }
+      @state.add_chapter(("{at}", @world.stories[at].chapters.size), chapter, "a", now)
+    }
+    :delete => if @rng.below(3) == 0 {
+      @state.remove_story("{at}", now)
+      @world.stories[at].is_deleted = true
+    }
+    :subscribe => {
+      wanted = model.some_tags(edit @rng)
+      subscription = Subscription { tags: wanted.map(wording => tags.Tag(wording)) }
+      @state.subscriptions.insert(("{who}", id_at(@step)), Private("{who}", subscription))
+      @world.readers[who].subscriptions.push(model.Subscription { tags: wanted, since: @step })
+    }
+    :unsubscribe => if @world.readers[who].subscriptions.pop() is some(last) {
+      @state.subscriptions.remove(("{who}", id_at(last.since)))
+    }
+    :link => {
+      link = model.some_link(edit @rng, is_active: false)
+      id = "{@world.links.size}"
+      if not @state.links.has_conflict(id, samples.link_from(link)) {
+        @state.links.insert(id, samples.link_from(link))
+        @world.links.push(link)
+        @switch_link(@world.links.size - 1, now)
+      }
+    }
+    // The latest links are those whose work may still be under way.
+    :switch_link => if not @world.links.is_empty() {
+      @switch_link(@world.links.size - 1 - @rng.below(min(@world.links.size, 3)), now)
+    }
+    :mark_read => if @rng.choice(@state.announcements.all().keys()) is some(key) {
+      _ = @state.announcements.update(key, announcement => { announcement.is_read = true })
+      @seen[key].is_read = true
+    }
+  }
+
+  @world.announce()
+}
+
+fn Run.switch_link(edit self, at: Int, now: Moment) {
+  @state.switch_link("{at}", now)
+  @world.links[at].is_active = not @world.links[at].is_active
+}
+
+// Does one small batch of any waiting work. Returns false if there was none.
+fn work_on(edit state: State, edit rng: Rng, tx: Tx) -> Bool {
+  (deliveries, catch_ups) = (state.deliveries.all().keys(), state.catch_ups.all().keys())
+  if deliveries.is_empty() and catch_ups.is_empty() { return false }
+
+  (at, batch) = (rng.below(deliveries.size + catch_ups.size), 1 + rng.below(2))
+  if at < deliveries.size {
+    delivery.deliver(edit state, tx, deliveries[at], batch)
+  } else {
+    catch_up.advance(edit state, tx, catch_ups[at - deliveries.size], batch)
+  }
+
+  true
+}
+
+fn Run.expect_each_announced_once(edit self) {
+  for (key, announcement) in @state.announcements.all().to_list() {
+    (story_id, number, reader) = key
+    expect @world.readers[position(reader)].told_of.has((position(story_id), number))
+    first = copy @seen.get_or_insert(key, announcement)
+    expect announcement == first
+  }
+
+  for key, _ in @seen {
+    expect @state.announcements.has(key) or @world.stories[position(key.0)].is_deleted
+  }
+}
+
+// This finishes the work on a copy, so that the next step still finds it half done.
+fn Run.expect_none_missed(edit self, tx: Tx) {
+  var settled = copy @state
+  while work_on(edit settled, edit @rng, tx) {}
+  for who, reader in @world.readers {
+    for (at, number) in @world.owed_to(reader) {
+      expect settled.announcements.has(("{at}", number, "{who}"))
+    }
+  }
+
+  expect settled.announcements.all().keys().all(key => settled.stories.has(key.0))
+}
+
+test "whatever lands in the middle of a delivery, each chapter is announced, and once" (seed: u64) {
+  set_time_limit(5m)
+  tx = saved_state.fake_tx("", Clock.now())
+  var run = Run(seed)
+  opening = List.filled(10, Action.subscribe) + List.filled(6, Action.publish)
+  actions = List.filled_by(30, _ => Action.all[run.rng.below(Action.all.size)])
+  for action in opening + actions {
+    run.take_step(action, tx.now)
+    for _ in 0..run.rng.below(6) { _ = work_on(edit run.state, edit run.rng, tx) }
+    run.expect_each_announced_once()
+    run.expect_none_missed(tx)
+  }
+}
