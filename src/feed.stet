@@ -1,6 +1,6 @@
 // Which stories are in a reader's feed.
 import ./interests { Exclusion, Subscription }
-import ./links { is_chain, Links, Topics, topics_of }
+import ./links { chain_ends_in_a_topic, is_chain, is_chain_from, Links, Topics, topics_of }
 import ./spread { may_lead_to }
 import ./state { State }
 import ./stories { Story }
@@ -37,6 +37,21 @@ pub proof fn exclusion_covers_every_chain(
     or story.sources.any(tag => tag.key == chain[0])
   require filter.exclusions.any(exclusion => exclusion.tag.key == chain[chain.size - 1])
   claim not filter.admits(topics_of(links, story))
+}
+
+// That holds for a chain with meanings in it too, under any spelling of their tags and sources.
+pub proof fn exclusion_covers_every_meaning(
+  links: Links,
+  story: Story,
+  filter: Filter,
+  chain: [TagKey],
+  turn: Int,
+) {
+  require is_chain_from(links, story, chain, turn)
+  require filter.exclusions.any(exclusion => exclusion.tag.key == chain[chain.size - 1])
+  claim not filter.admits(topics_of(links, story))
+
+  chain_ends_in_a_topic(links, story, chain, turn)
 }
 
 // Returns tags of which every story in the feed has at least one written on it, so that a feed

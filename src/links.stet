@@ -2,7 +2,7 @@
 //
 // Nothing that follows from a link is stored. It's worked out from the active links each time, so a
 // merger rewrites no story or subscription, and undoing one has nothing to put back.
-part undo_proof
+part chains, undo_proof
 
 import server/store
 import ./stories { Story }
@@ -109,22 +109,6 @@ pub spec fn has_synonyms_and_categories(links: Links, keys: Set<TagKey>) -> Bool
         :broader => not keys.has(link.tag.key) or keys.has(link.target.key)
         :meaning(_) => true
       }
-    }
-  }
-}
-
-// Whether each tag after the first is a synonym or a category of the one before it.
-pub spec fn is_chain(links: Links, chain: [TagKey]) -> Bool {
-  every at in 1..chain.size { implies(links, chain[at - 1], chain[at]) }
-}
-
-spec fn implies(links: Links, from: Str, to: Str) -> Bool {
-  any id: Text {
-    links.row(id) is some(link) and link.status == :active and match link.relation {
-      :synonym => (link.tag.key == from and link.target.key == to)
-        or (link.tag.key == to and link.target.key == from)
-      :broader => link.tag.key == from and link.target.key == to
-      :meaning(_) => false
     }
   }
 }

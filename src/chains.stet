@@ -1,0 +1,105 @@
+// What it means for links to lead from one tag to another, said without the code that follows them.
+part of links
+
+// Whether each tag after the first is a synonym or a category of the one before it.
+pub spec fn is_chain(links: Links, chain: [TagKey]) -> Bool {
+  every at in 1..chain.size { implies(links, chain[at - 1], chain[at]) }
+}
+
+spec fn implies(links: Links, from: Str, to: Str) -> Bool {
+  any id: Text {
+    links.row(id) is some(link) and link.status == :active and match link.relation {
+      :synonym => (link.tag.key == from and link.target.key == to)
+        or (link.tag.key == to and link.target.key == from)
+      :broader => link.tag.key == from and link.target.key == to
+      :meaning(_) => false
+    }
+  }
+}
+
+// Whether the story names this source, or one of its spellings or parts.
+spec fn is_from(links: Links, story: Story, source: Str) -> Bool {
+  any chain: List<TagKey> {
+    not chain.is_empty()
+      and is_chain(links, chain)
+      and story.sources.any(it => it.key == chain[0])
+      and chain[chain.size - 1] == source
+  }
+}
+
+// Whether `name` means `target` in one of the story's sources.
+spec fn means(links: Links, story: Story, name: Str, target: Str) -> Bool {
+  any id: Text {
+    links.row(id) is some(link)
+      and link.status == :active
+      and link.relation is :meaning(source)
+      and link.tag.key == name
+      and link.target.key == target
+      and is_from(links, story, source.key)
+  }
+}
+
+// Whether the chain leads from something that the story's writer wrote, through synonyms,
+// categories and meanings. Those go from a name to its meaning as far as `turn`, and then back.
+pub spec fn is_chain_from(links: Links, story: Story, chain: [TagKey], turn: Int) -> Bool {
+  0 <= turn < chain.size
+    and (story.tags.any(it => it.key == chain[0]) or story.sources.any(it => it.key == chain[0]))
+    and every at in 1..chain.size {
+      implies(links, chain[at - 1], chain[at])
+        or (at <= turn and means(links, story, chain[at - 1], chain[at]))
+        or (at > turn and means(links, story, chain[at], chain[at - 1]))
+    }
+}
+
+pub proof fn chain_ends_in_a_topic(links: Links, story: Story, chain: [TagKey], turn: Int) {
+  require is_chain_from(links, story, chain, turn)
+  claim topics_of(links, story).has(chain[chain.size - 1])
+
+  sources = with_implied(links, tags.keys(story.sources))
+  prove every source: Text {
+    if is_from(links, story, source) { sources.has(source) }
+  } by {
+    has_every_source(links, story, sources, source)
+  }
+
+  meant = search(links, story.written_keys(), Way { sources, toward: :meaning })
+  topics = search(links, meant.keys(), Way { sources, toward: :name })
+  prove meant.has(chain[0])
+  prove every at in 1..=turn {
+    if meant.has(chain[at - 1]) { meant.has(chain[at]) }
+  }
+
+  stays_in(meant, chain, 0, turn)
+  prove every at in turn + 1..chain.size {
+    if topics.has(chain[at - 1]) { topics.has(chain[at]) }
+  }
+
+  stays_in(topics, chain, turn, chain.size - 1)
+}
+
+proof fn has_every_source(links: Links, story: Story, sources: Set<TagKey>, source: Str) {
+  require has_synonyms_and_categories(links, sources)
+  require every written in story.sources { sources.has(written.key) }
+  require is_from(links, story, source)
+  claim sources.has(source)
+
+  prove every chain: List<TagKey> {
+    if not chain.is_empty() and is_chain(links, chain) and sources.has(chain[0]) {
+      sources.has(chain[chain.size - 1])
+    }
+  } by {
+    stays_in(sources, chain, 0, chain.size - 1)
+  }
+}
+
+proof fn stays_in(keys: Set<TagKey>, chain: [TagKey], first: Int, last: Int) {
+  require 0 <= first <= last < chain.size, keys.has(chain[first])
+  require every at in first + 1..=last {
+    if keys.has(chain[at - 1]) { keys.has(chain[at]) }
+  }
+
+  claim keys.has(chain[last])
+  decreases last - first
+
+  if first < last { stays_in(keys, chain, first, last - 1) }
+}
