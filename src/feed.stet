@@ -57,6 +57,35 @@ pub proof fn exclusion_covers_every_meaning(
 // Returns tags of which every story in the feed has at least one written on it, so that a feed
 // needn't look at the other stories.
 pub fn Filter.search_keys(self, state: State) -> List<TagKey> {
+  claim every story: Story {
+    if @admits(topics_of(state.links, story)) { story.has_any_of(result) }
+  }
+
+  rarest = @rarest_keys(state)
+  written = rarest.flat_map(key => may_lead_to(state.links, key))
+  prove every key in rarest {
+    every story: Story {
+      if topics_of(state.links, story).has(key) { story.has_any_of(written) }
+    }
+  }
+
+  prove every story: Story {
+    if @admits(topics_of(state.links, story)) { story.has_any_of(written) }
+  } by {
+    prove any key in rarest { topics_of(state.links, story).has(key) }
+  }
+
+  keys = Set.of(written).keys()
+  prove every key in written { keys.has(key) }
+  keys
+}
+
+// A story needs all of a subscription's tags, so it's enough to search for the rarest.
+fn Filter.rarest_keys(self, state: State) -> List<TagKey> {
+  claim every subscription in @subscriptions {
+    any tag in subscription.tags { result.has(tag.key) }
+  }
+
   var story_counts = Map<TagKey, Int>()
   for key in @subscriptions.flat_map(subscription => tags.keys(subscription.tags)) {
     if story_counts.has(key) { continue }
@@ -65,11 +94,12 @@ pub fn Filter.search_keys(self, state: State) -> List<TagKey> {
       may_lead_to(state.links, key).sum(written => state.stories.count_by(it => it.tag, written))
   }
 
-  // A story needs all of a subscription's tags, so it's enough to search for the rarest.
-  rarest = Set.of(@subscriptions.map(subscription => {
-    keys = tags.keys(subscription.tags)
-    copy keys.min_by(key => story_counts[key]) else panic("a subscription has a tag")
-  }))
+  var rarest = Set<TagKey>()
+  for subscription in @subscriptions {
+    tag = subscription.tags.min_by(tag => story_counts[tag.key])
+      else panic("a subscription has a tag")
+    rarest.add(tag.key)
+  }
 
-  Set.of(rarest.keys().flat_map(key => may_lead_to(state.links, key))).keys()
+  rarest.keys()
 }

@@ -114,7 +114,7 @@ pub spec fn has_synonyms_and_categories(links: Links, keys: Set<TagKey>) -> Bool
 }
 
 // Which meanings a search follows, and in which direction. It always follows the other links.
-data Way { sources: Set<TagKey>, toward: MeaningEnd }
+pub data Way { sources: Set<TagKey>, toward: MeaningEnd }
 pub type MeaningEnd = name | meaning
 
 pub fn Link.points_from(self, key: Str, toward: MeaningEnd) -> Bool {
@@ -125,7 +125,7 @@ pub fn Link.points_from(self, key: Str, toward: MeaningEnd) -> Bool {
   }
 }
 
-fn Link.leads_from(self, key: Str, way: Way) -> Bool {
+pub fn Link.leads_from(self, key: Str, way: Way) -> Bool {
   if @status != :active { return false }
   if @relation is :meaning(source) and not way.sources.has(source.key) { return false }
 
@@ -133,10 +133,10 @@ fn Link.leads_from(self, key: Str, way: Way) -> Bool {
 }
 
 // Returns `starts` and every tag that they lead to, however distant, and no others.
-fn search(links: Links, starts: [TagKey], way: Way) -> Set<TagKey> {
+pub fn search(links: Links, starts: [TagKey], way: Way) -> Set<TagKey> {
   claim has_all_reached(links, result, starts, way)
-  claim every other: Set<TagKey> {
-    if has_all_reached(links, other, starts, way) { is_within(result, other) }
+  claim every group: List<TagKey> {
+    if is_closed_group(links, group, starts, way) { is_among(result, group) }
   }
 
   var found = Set.of(starts), waiting: List<TagKey> = copy starts
@@ -147,8 +147,8 @@ fn search(links: Links, starts: [TagKey], way: Way) -> Set<TagKey> {
     }
 
     invariant every key in waiting { found.has(key) }
-    invariant every other: Set<TagKey> {
-      if has_all_reached(links, other, starts, way) { is_within(found, other) }
+    invariant every group: List<TagKey> {
+      if is_closed_group(links, group, starts, way) { is_among(found, group) }
     }
 
     current = waiting.pop() else break
@@ -165,9 +165,9 @@ fn next_keys(links: Links, key: Str, way: Way) -> List<TagKey> {
     if links.row(id) is some(link) and link.leads_from(key, way) { result.has(link.other_end(key)) }
   }
 
-  claim every other: Set<TagKey> {
-    if has_next_keys(links, other, key, way) {
-      every next in result { other.has(next) }
+  claim every next in result {
+    any id: Text {
+      links.row(id) is some(link) and link.leads_from(key, way) and link.other_end(key) == next
     }
   }
 
@@ -181,9 +181,26 @@ spec fn has_next_keys(links: Links, keys: Set<TagKey>, key: Str, way: Way) -> Bo
   }
 }
 
-spec fn has_all_reached(links: Links, keys: Set<TagKey>, starts: [TagKey], way: Way) -> Bool {
+pub spec fn has_all_reached(links: Links, keys: Set<TagKey>, starts: [TagKey], way: Way) -> Bool {
   (every key in starts { keys.has(key) }) and every key: Text {
     if keys.has(key) { has_next_keys(links, keys, key, way) }
+  }
+}
+
+// Whether a group of tags has the starts, and no link leads out of it.
+pub spec fn is_closed_group(links: Links, group: [TagKey], starts: [TagKey], way: Way) -> Bool {
+  (every key in starts { group.has(key) }) and every key in group {
+    every id: Text {
+      if links.row(id) is some(link) and link.leads_from(key, way) {
+        group.has(link.other_end(key))
+      }
+    }
+  }
+}
+
+pub spec fn is_among(keys: Set<TagKey>, group: [TagKey]) -> Bool {
+  every key: Text {
+    if keys.has(key) { group.has(key) }
   }
 }
 

@@ -1,8 +1,13 @@
 // How far a link's effect can reach, so that nothing has to look at every story or every reader.
 // These searches take any meaning to hold, whatever its source. They may find too much, but never
 // too little.
-import graph
-import ./links { Link, Links, MeaningEnd, with_implied }
+part spread_proof
+
+import ./links {
+  has_all_reached, Link, Links, MeaningEnd, search, is_among, is_closed_group, topics_of, Way,
+  with_implied,
+}
+import ./stories { Story }
 import ./tags { TagKey }
 
 // The stories that have one of the `written` tags may gain some of these `topics`.
@@ -36,24 +41,64 @@ fn spread_along(links: Links, from: TagKey, to: TagKey) -> Spread {
 
 // Returns every topic that these tags could give a story, by the same steps as `topics_of`.
 fn may_follow_from(links: Links, keys: [TagKey]) -> Set<TagKey> {
-  meant = graph.reachable(keys, key => keys_after(links, key, :meaning))
-  graph.reachable(meant.keys(), key => keys_after(links, key, :name))
+  meant = reach(links, keys, :meaning, :forward)
+  reach(links, meant.keys(), :name, :forward)
 }
 
 // Returns every tag that could give a story this topic, by those steps in reverse.
 pub fn may_lead_to(links: Links, topic: TagKey) -> List<TagKey> {
-  meant = graph.reachable([topic], key => keys_before(links, key, :name))
-  graph.reachable(meant.keys(), key => keys_before(links, key, :meaning)).keys()
+  claim every story: Story {
+    if topics_of(links, story).has(topic) { story.has_any_of(result) }
+  } by {
+    may_lead_to_misses_no_story(links, story, topic)
+  }
+
+  meant = reach(links, [topic], :name, :backward)
+  reach(links, meant.keys(), :meaning, :backward).keys()
 }
 
-fn keys_after(links: Links, key: Str, toward: MeaningEnd) -> List<TagKey> {
-  leaving = links.all_with_key(it => it.leaving, key).values()
-  leaving.filter(link => link.points_from(key, toward)).map(link => link.other_end(key))
+type Direction = forward | backward
+
+// Returns `starts` and every tag that's any number of steps after them, or before them.
+fn reach(links: Links, starts: [TagKey], toward: MeaningEnd, direction: Direction) -> Set<TagKey> {
+  claim every key in starts { result.has(key) }
+  claim is_closed(links, result, toward, direction)
+
+  var found = Set.of(starts), waiting: List<TagKey> = copy starts
+  loop {
+    invariant every key in starts { found.has(key) }
+    invariant every key: Text {
+      if found.has(key) {
+        waiting.has(key) or has_neighbors(links, found, key, toward, direction)
+      }
+    }
+
+    current = waiting.pop() else break
+    unseen = neighbors(links, current, toward, direction).filter(key => not found.has(key))
+    found.extend(unseen)
+    waiting.extend(unseen)
+  }
+
+  found
 }
 
-fn keys_before(links: Links, key: Str, toward: MeaningEnd) -> List<TagKey> {
-  arriving = links.all_with_key(it => it.arriving, key).values()
-  arriving
-    .filter(link => link.points_from(link.other_end(key), toward))
-    .map(link => link.other_end(key))
+fn neighbors(links: Links, key: Str, toward: MeaningEnd, direction: Direction) -> List<TagKey> {
+  claim every id: Text {
+    if links.row(id) is some(link) and is_step(link, key, toward, direction) {
+      result.has(link.other_end(key))
+    }
+  }
+
+  crossed = match direction {
+    :forward => links
+      .all_with_key(it => it.leaving, key)
+      .values()
+      .filter(link => link.points_from(key, toward))
+    :backward => links
+      .all_with_key(it => it.arriving, key)
+      .values()
+      .filter(link => link.points_from(link.other_end(key), toward))
+  }
+
+  crossed.map(link => link.other_end(key))
 }

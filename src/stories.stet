@@ -12,6 +12,14 @@ pub data Story { writer: Text, byline: Text, title: Title, sources: List<Tag>, t
 // A source is a tag too, which readers can follow or exclude.
 pub fn Story.written_keys(self) -> List<TagKey> { tags.keys(@sources) + tags.keys(@tags) }
 
+pub spec fn Story.is_written_with(self, key: Str) -> Bool {
+  (any source in @sources { source.key == key }) or any tag in @tags { tag.key == key }
+}
+
+pub spec fn Story.has_any_of(self, keys: [TagKey]) -> Bool {
+  any key in keys { @is_written_with(key) }
+}
+
 pub data StoryIndexes { writer: store.Index<Text>, tag: store.Index<TagKey> }
 
 pub StoryIndexes is store.Indexes<Text, Story> {

@@ -45,7 +45,7 @@ proof fn search_grows(
   claim is_within(search(fewer, starts, way), search(more, more_starts, wider))
 
   // A search finds the smallest set that has all it reaches, and the wider one finds such a set.
-  prove has_all_reached(fewer, search(more, more_starts, wider), starts, way)
+  prove is_closed_group(fewer, search(more, more_starts, wider).keys(), starts, way)
 }
 
 // A link that's been undone leaves no trace, whatever else happened while it was active.
