@@ -204,7 +204,7 @@ pub spec fn is_among(keys: Set<TagKey>, group: [TagKey]) -> Bool {
   }
 }
 
-spec fn is_within(some_keys: Set<TagKey>, all_keys: Set<TagKey>) -> Bool {
+pub spec fn is_within(some_keys: Set<TagKey>, all_keys: Set<TagKey>) -> Bool {
   every key: Text {
     if some_keys.has(key) { all_keys.has(key) }
   }

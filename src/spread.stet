@@ -1,11 +1,11 @@
 // How far a link's effect can reach, so that nothing has to look at every story or every reader.
 // These searches take any meaning to hold, whatever its source. They may find too much, but never
 // too little.
-part spread_proof
+part gain_proof, spread_proof
 
 import ./links {
-  has_all_reached, Link, Links, MeaningEnd, search, is_among, is_closed_group, topics_of, Way,
-  with_implied,
+  has_all_reached, Link, Links, MeaningEnd, search, is_among, is_closed_group, is_within, topics_of,
+  Way, with_implied,
 }
 import ./stories { Story }
 import ./tags { TagKey }
@@ -23,26 +23,40 @@ pub fn spreads_of(links: Links, link: Link) -> List<Spread> {
 }
 
 fn spread_along(links: Links, from: TagKey, to: TagKey) -> Spread {
-  // A story that gains a source gains that source's meanings too.
-  var starts: List<TagKey> = [to]
-  for source in with_implied(links, [to]) {
-    for link in links.all_with_key(it => it.named, source).values() {
-      if link.status == :active and link.source()?.key == source {
-        starts.extend([link.tag.key, link.target.key])
-      }
-    }
-  }
-
   Spread {
     written: may_lead_to(links, from),
-    topics: may_follow_from(links, starts).difference(with_implied(links, [from])).keys(),
+    topics: wake_of(links, to).topics.difference(with_implied(links, [from])).keys(),
   }
 }
 
-// Returns every topic that these tags could give a story, by the same steps as `topics_of`.
-fn may_follow_from(links: Links, keys: [TagKey]) -> Set<TagKey> {
-  meant = reach(links, keys, :meaning, :forward)
-  reach(links, meant.keys(), :name, :forward)
+// All that a story could gain by gaining a tag, at each of the three steps in `topics_of`.
+data Wake { sources: Set<TagKey>, meant: Set<TagKey>, topics: Set<TagKey> }
+
+fn wake_of(links: Links, key: TagKey) -> Wake {
+  claim is_wake(links, result, key)
+
+  sources = with_implied(links, [key])
+  meant = reach(links, with_meanings(links, key, sources), :meaning, :forward)
+  Wake { topics: reach(links, meant.keys(), :name, :forward), sources, meant }
+}
+
+// A story that gains a source gains that source's meanings too.
+fn with_meanings(links: Links, key: TagKey, sources: Set<TagKey>) -> List<TagKey> {
+  claim result.has(key), has_meanings_in(links, sources, result)
+
+  [key] + sources.keys().flat_map(source => ends_of_meanings(links, source))
+}
+
+fn ends_of_meanings(links: Links, source: TagKey) -> List<TagKey> {
+  claim every id: Text {
+    if links.row(id) is some(link) and is_meaning_in(link, source) {
+      result.has(link.tag.key) and result.has(link.target.key)
+    }
+  }
+
+  naming = links.all_with_key(it => it.named, source).values()
+  meanings = naming.filter(link => link.status == :active and link.source()?.key == source)
+  meanings.map(link => link.tag.key) + meanings.map(link => link.target.key)
 }
 
 // Returns every tag that could give a story this topic, by those steps in reverse.

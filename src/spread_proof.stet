@@ -1,4 +1,4 @@
-// Why the shortcuts never find too little.
+// Why `may_lead_to` never finds too little.
 part of spread
 
 // Whether the link is active, and in some source leads away from this tag, or else to it.
