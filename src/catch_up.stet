@@ -6,10 +6,13 @@ import server/jobs
 import server/saved_state { Tx }
 import server/store
 import ./delivery
-import ./links { Link }
-import ./spread { spreads_of }
+import ./interests { is_followed, Subscriptions }
+import ./links { Link, Links, topics_of }
+import ./spread { adds_only, Spread, spreads_miss_no_gain, spreads_of }
 import ./state { database, State }
+import ./stories { Story }
 import ./tags { TagKey }
+import ./walks { is_before }
 
 pub fn add_jobs(edit router: http.Router<Text>) {
   router.background(() => {
@@ -32,20 +35,75 @@ pub CatchUpIndexes is store.Indexes<TagKey, CatchUp> {
 
 pub type CatchUps = store.Table<TagKey, CatchUp, store.InMemory, CatchUpIndexes>
 
-// Call this in the change that applies `link`, before it's made active.
-pub fn schedule(edit state: State, now: Moment, link: Link) {
-  for spread in spreads_of(state.links, link) {
-    if spread.topics.any(topic => state.subscriptions.count_by(it => it.tag, topic) > 0) {
-      for key in spread.written { state.catch_ups.put(key, CatchUp { due: now }) }
-    }
+// Whether a catch-up has yet to come to this story.
+pub spec fn is_waiting(catch_ups: CatchUps, id: Text, story: Story) -> Bool {
+  any key: Text {
+    story.is_written_with(key) and catch_ups.row(key) is some(row) and is_before(id, row.last_done)
   }
+}
+
+// Returns the tags whose stories need a catch-up when `link` is applied. Ask before it's active.
+pub fn keys_for(links: Links, subscriptions: Subscriptions, link: Link) -> List<TagKey> {
+  claim every more: Links {
+    every story: Story {
+      every topic: Text {
+        if adds_only(links, more, link)
+            and is_followed(subscriptions, topic)
+            and topics_of(more, story).has(topic)
+            and not topics_of(links, story).has(topic) {
+          story.has_any_of(result)
+        }
+      }
+    }
+  } by {
+    spreads_miss_no_gain(links, more, link, story, topic)
+  }
+
+  spreads_of(links, link).flat_map(spread => keys_if_followed(subscriptions, spread))
+}
+
+fn keys_if_followed(subscriptions: Subscriptions, spread: Spread) -> List<TagKey> {
+  claim if any topic in spread.topics { is_followed(subscriptions, topic) } {
+    result == spread.written
+  }
+
+  if spread.topics.any(topic => subscriptions.count_by(it => it.tag, topic) > 0) {
+    spread.written
+  } else {
+    []
+  }
+}
+
+// Starts each catch-up from the newest story, even one that's under way.
+pub fn schedule(edit catch_ups: CatchUps, now: Moment, keys: [TagKey]) {
+  claim every key: Text {
+    catch_ups.row(key)
+      == if keys.has(key) { some(CatchUp { due: now }) } else { (old catch_ups).row(key) }
+  }
+
+  for key in keys { catch_ups.put(key, CatchUp { due: now }) }
 }
 
 // Does the next batch of a catch-up.
 pub fn advance(edit state: State, tx: Tx, key: Str, batch: Size = 100) {
+  require batch >= 1
+
+  // A story stops waiting only when all of its chapters are to be delivered to everyone.
+  claim every id: Text {
+    if state.stories.row(id) is some(story) and is_waiting(old state.catch_ups, id, story) {
+      is_waiting(state.catch_ups, id, story) or delivery.is_due(state.deliveries, (id, 1))
+    }
+  }
+
+  claim delivery.drops_none(old state.deliveries, state.deliveries)
+  claim identical(state, State {
+    ..old state,
+    catch_ups: state.catch_ups,
+    deliveries: state.deliveries,
+  })
+
   catch_up = state.catch_ups.get(key) else panic("a row that's due is there")
-  tagged = state.stories.all_with_key(it => it.tag, key)
-  ids = tagged.before(catch_up.last_done).reversed().limit(batch).keys()
+  ids = walks.last_ids_of(state.stories, it => it.tag, key, catch_up.last_done, batch)
   for id in ids { delivery.schedule(edit state.deliveries, tx.now, id) }
 
   if ids.size == batch {

@@ -37,6 +37,16 @@ pub DeliveryIndexes is store.Indexes<ChapterKey, Delivery> {
 
 pub type Deliveries = store.Table<ChapterKey, Delivery, store.InMemory, DeliveryIndexes>
 
+// Whether this delivery has yet to come to any subscription.
+pub spec fn is_due(deliveries: Deliveries, key: ChapterKey) -> Bool {
+  deliveries.row(key) is some(delivery) and delivery.last_done is none
+}
+
+// Whether each delivery is where it was, or back at its start.
+pub spec fn drops_none(before: Deliveries, after: Deliveries) -> Bool {
+  every key: ChapterKey { after.row(key) == before.row(key) or is_due(after, key) }
+}
+
 // Has the inboxes brought up to date with a story, even one that's been deleted. It's always safe
 // to call this again.
 pub fn schedule(edit deliveries: Deliveries, now: Moment, story_id: Str, first_chapter: Int = 1) {

@@ -2,12 +2,13 @@
 import server/private_rows { Private }
 import server/saved_state { Tx }
 import server/store
-import ./catch_up { CatchUps }
+import ./catch_up { CatchUp, CatchUps }
 import ./delivery { Deliveries }
 import ./inbox { Announcements }
-import ./interests { Exclusions, ReaderKey, Subscriptions }
-import ./links { Links }
+import ./interests { contents, Exclusions, ReaderKey, Subscriptions }
+import ./links { is_within, Links, links_only_add_topics, topics_of }
 import ./roles
+import ./spread
 import ./stories { Chapter, ChapterKey, Chapters, ChapterText, ChapterTexts, Stories, Story }
 
 pub type State {
@@ -49,10 +50,36 @@ pub fn State.add_chapter(
 
 // Undoes a link if it's active, and otherwise applies it.
 pub fn State.switch_link(edit self, id: Str, now: Moment) {
+  // A catch-up will come to every story that a subscription matches now, and didn't before.
+  claim every story: Story {
+    every key: ReaderKey {
+      if @subscriptions.row(key) is some(stored)
+          and contents(stored).matches(topics_of(@links, story))
+          and not contents(stored).matches(topics_of(old @links, story)) {
+        any tag: Text {
+          story.is_written_with(tag) and @catch_ups.row(tag) == CatchUp { due: now }
+        }
+      }
+    }
+  }
+
   link = @links.get(id) else panic("the caller has just found it")
-  if link.status != :active { catch_up.schedule(edit self, now, link) }
+  if link.status != :active {
+    catch_up.schedule(edit @catch_ups, now, catch_up.keys_for(@links, @subscriptions, link))
+  }
+
   @links.put(id, link.switched())
   @links_revision += 1
+
+  prove every story: Story {
+    if link.status == :active {
+      is_within(topics_of(@links, story), topics_of(old @links, story))
+    }
+  } by {
+    links_only_add_topics(@links, old @links, story)
+  }
+
+  prove if link.status != :active { spread.adds_only(old @links, @links, link) }
 }
 
 pub fn State.remove_story(edit self, id: Str, now: Moment) {

@@ -10,7 +10,11 @@ pub type Title = Text
 pub data Story { writer: Text, byline: Text, title: Title, sources: List<Tag>, tags: List<Tag> }
 
 // A source is a tag too, which readers can follow or exclude.
-pub fn Story.written_keys(self) -> List<TagKey> { tags.keys(@sources) + tags.keys(@tags) }
+pub fn Story.written_keys(self) -> List<TagKey> {
+  claim every key: Text { result.has(key) == @is_written_with(key) }
+
+  tags.keys(@sources) + tags.keys(@tags)
+}
 
 pub spec fn Story.is_written_with(self, key: Str) -> Bool {
   (any source in @sources { source.key == key }) or any tag in @tags { tag.key == key }
@@ -24,6 +28,14 @@ pub data StoryIndexes { writer: store.Index<Text>, tag: store.Index<TagKey> }
 
 pub StoryIndexes is store.Indexes<Text, Story> {
   fn add_keys(edit self, _id: Text, story: Story) {
+    claim every key: Text {
+      @tag.has(key) == ((old @tag).has(key) or story.is_written_with(key))
+    }
+
+    claim every key: Text {
+      @writer.has(key) == ((old @writer).has(key) or key == story.writer)
+    }
+
     @writer.add(story.writer)
     for key in story.written_keys() { @tag.add(key) }
   }
