@@ -6,7 +6,7 @@ import server/private_rows { Private, Reader }
 import server/saved_state { Tx }
 import server/verbs
 import ./feed { Filter }
-import ./interests { ReaderKey }
+import ./interests { contents, ReaderKey, Subscriptions }
 import ./links { Topics }
 import ./roles
 import ./state { State }
@@ -61,8 +61,10 @@ pub fn Viewer.filter(self, state: State) -> Filter {
 }
 
 // This is all that delivery may learn of a subscription.
-pub fn subscription_matches(state: State, key: ReaderKey, topics: Topics) -> Bool {
-  stored = state.subscriptions.get(key) else panic("the caller has just found it")
+pub fn subscription_matches(subscriptions: Subscriptions, key: ReaderKey, topics: Topics) -> Bool {
+  claim subscriptions.row(key) is some(saved) and result == contents(saved).matches(topics)
+
+  stored = subscriptions.get(key) else panic("the caller has just found it")
   Viewer { reader: private_rows.read_as(stored.owner) }.open(stored).matches(topics)
 }
 

@@ -7,13 +7,13 @@ import server/http
 import server/jobs
 import server/saved_state { Tx }
 import server/store
-import ./access
-import ./inbox
-import ./interests { ReaderKey }
+import ./inbox { AnnouncementKey, Announcements }
+import ./interests { contents, ReaderKey }
 import ./links { topics_of }
+import ./matching
 import ./state { database, State }
-import ./stories { ChapterKey }
-import ./walks
+import ./stories { Chapter, ChapterKey, Chapters }
+import ./walks { is_before }
 
 pub fn add_jobs(edit router: http.Router<Text>) {
   router.background(() => {
@@ -53,8 +53,42 @@ pub fn schedule(edit deliveries: Deliveries, now: Moment, story_id: Str, first_c
   deliveries.put((story_id, first_chapter), Delivery { due: now })
 }
 
+// Whether the chapter came out after the subscription was made, and has all of its tags.
+spec fn is_owed(state: State, key: ChapterKey, subscription: ReaderKey) -> Bool {
+  state.stories.row(key.0) is some(story)
+    and state.chapters.row(key) is some(chapter)
+    and state.subscriptions.row(subscription) is some(stored)
+    and chapter.id > subscription.1
+    and contents(stored).matches(topics_of(state.links, story))
+}
+
 // Does the next batch of a delivery. Other changes wait for it, so it's about `batch` rows.
 pub fn deliver(edit state: State, tx: Tx, key: ChapterKey, batch: Size = 1_000) {
+  require batch >= 1
+
+  // The first batch announces each chapter that's owed, or leaves its subscription to the next.
+  claim every number: Int {
+    every subscription: ReaderKey {
+      if is_due(old state.deliveries, key)
+          and number >= key.1
+          and is_owed(old state, (key.0, number), subscription) {
+        state.announcements.row((key.0, number, subscription.0)) is not none
+          or (state.deliveries.row(key) is some(rest) and is_before(subscription, rest.last_done))
+      }
+    }
+  }
+
+  // No batch announces a chapter that isn't owed, or touches another delivery.
+  claim every made: AnnouncementKey {
+    if state.announcements.row(made) is not none and (old state.announcements).row(made) is none {
+      any subscription: ReaderKey {
+        subscription.0 == made.2 and is_owed(old state, (made.0, made.1), subscription)
+      }
+    }
+  }
+
+  claim state.deliveries.differs_only_at(old state.deliveries, key)
+
   (story_id, _) = key
   delivery = state.deliveries.get(key) else panic("a row that's due is there")
   state.deliveries.remove(key)
@@ -65,24 +99,78 @@ pub fn deliver(edit state: State, tx: Tx, key: ChapterKey, batch: Size = 1_000) 
     return
   }
 
-  chapters = state.chapters.all().under(story_id).from(key).to_list()
+  chapters = chapters_from(state.chapters, key)
   if chapters.is_empty() { return }
 
   topics = topics_of(state.links, story)
   count = batch.ceil_div(chapters.size)
-  found =
-    walks.last_ids_with(state.subscriptions, it => it.tag, topics.keys(), delivery.last_done, count)
-  for (reader, subscription_id) in found {
-    if not access.subscription_matches(state, (reader, subscription_id), topics) { continue }
+  (matched, last_done) = matching.next_batch(state.subscriptions, topics, delivery.last_done, count)
+  announce_all(edit state.announcements, matched, chapters, tx.now)
+  if last_done is not none {
+    state.deliveries.put(key, Delivery { due: tx.now + 1ms, last_done })
+  }
+}
 
-    for ((_, number), chapter) in chapters {
-      if chapter.id > subscription_id {
-        inbox.announce(edit state.announcements, (story_id, number, reader), tx.now)
-      }
+fn chapters_from(chapters: Chapters, first: ChapterKey) -> List<(ChapterKey, Chapter)> {
+  claim every number: Int {
+    if chapters.row((first.0, number)) is some(chapter) and number >= first.1 {
+      result.has(((first.0, number), chapter))
     }
   }
 
-  if found.size == count {
-    state.deliveries.put(key, Delivery { due: tx.now + 1ms, last_done: found.last() })
+  claim every (key, chapter) in result { key.0 == first.0 and chapters.row(key) == chapter }
+
+  chapters.all().under(first.0).from(first).to_list()
+}
+
+// Announces to each subscription's reader the chapters that are newer than it.
+fn announce_all(
+  edit announcements: Announcements,
+  subscriptions: [ReaderKey],
+  chapters: [(ChapterKey, Chapter)],
+  now: Moment,
+) {
+  claim every key: AnnouncementKey {
+    (announcements.row(key) is not none)
+      == ((old announcements).row(key) is not none or is_due_to(subscriptions, chapters, key))
+  }
+
+  for at, (reader, subscription_id) in subscriptions {
+    invariant every key: AnnouncementKey {
+      (announcements.row(key) is not none)
+        == ((old announcements).row(key) is not none
+          or is_due_to(subscriptions[..at], chapters, key))
+    }
+
+    for done, ((story_id, number), chapter) in chapters {
+      invariant every key: AnnouncementKey {
+        (announcements.row(key) is not none)
+          == ((old announcements).row(key) is not none
+            or is_due_to(subscriptions[..at], chapters, key)
+            or is_newer(chapters[..done], subscriptions[at], key))
+      }
+
+      if chapter.id > subscription_id {
+        inbox.announce(edit announcements, (story_id, number, reader), now)
+      }
+    }
+  }
+}
+
+spec fn is_due_to(
+  subscriptions: [ReaderKey],
+  chapters: [(ChapterKey, Chapter)],
+  key: AnnouncementKey,
+) -> Bool {
+  any subscription in subscriptions { is_newer(chapters, subscription, key) }
+}
+
+spec fn is_newer(
+  chapters: [(ChapterKey, Chapter)],
+  subscription: ReaderKey,
+  key: AnnouncementKey,
+) -> Bool {
+  subscription.0 == key.2 and any (place, chapter) in chapters {
+    place.0 == key.0 and place.1 == key.1 and chapter.id > subscription.1
   }
 }

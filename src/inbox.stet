@@ -25,6 +25,8 @@ pub type Announcements =
 
 // Does nothing if the reader has been told of this chapter already.
 pub fn announce(edit announcements: Announcements, key: AnnouncementKey, now: Moment) {
+  claim announcements.row(key) is not none, announcements.differs_only_at(old announcements, key)
+
   if announcements.has(key) { return }
 
   // Milliseconds would show how many batches other readers' subscriptions had taken.

@@ -52,7 +52,8 @@ pub fn last_ids_of<K: store.SavedKey + Ordered, V: Copy + Owned, By: store.Index
   rows.all_with_key(by, key).before(end).reversed().limit(count).keys()
 }
 
-fn merge<K: store.SavedKey + Ordered>(batches: [List<K>], count: Size) -> List<K> {
+// Returns the last `count` ids of several such batches.
+pub fn merge<K: store.SavedKey + Ordered>(batches: [List<K>], count: Size) -> List<K> {
   claim every batch in batches {
     every id: K {
       if batch.all_distinct(it => it) and has_or_leaves(batch, count, id) {
