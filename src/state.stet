@@ -126,7 +126,7 @@ pub State is saved_state.Stored {
     State {
       stories,
       chapters,
-      texts: _,
+      texts,
       links: _,
       links_revision: _,
       subscriptions,
@@ -144,12 +144,30 @@ pub State is saved_state.Stored {
     only_own_chapters = chapters.all_changes(before.chapters, ((story_id, _), _, _) => {
       before.stories.get(story_id)?.writer == tx.user_id
     })
+      and texts.all_changes(before.texts, ((story_id, _), _, _) => {
+        before.stories.get(story_id)?.writer == tx.user_id
+      })
 
-    tx.guard_rule("only its writer can change a story's chapters", only_own_chapters)
+    kept_chapters =
+      tx.keeps_rule("only its writer can change a story's chapters", only_own_chapters)
+    proved require kept_chapters
 
     only_volunteers =
       tx.role >= roles.volunteer or after.links.all_changes(before.links, (_, _, _) => false)
     tx.guard_rule("only volunteers connect tags", only_volunteers)
+
+    // Otherwise a story's topics could change with no preview, catch-up or new revision.
+    only_switched = after.links.all_changes(
+      before.links,
+      (_, earlier, later) => match (earlier, later) {
+        (some(was), some(link)) =>
+          link == was.switched() and after.links_revision > before.links_revision
+        (some(link), none) | (none, some(link)) => link.status != :active
+        (none, none) => true
+      },
+    )
+    kept_links = tx.keeps_rule("a link takes effect only by being applied or undone", only_switched)
+    proved require kept_links
 
     only_own_interests = subscriptions.all_changes(
       before.subscriptions,
@@ -168,6 +186,14 @@ pub State is saved_state.Stored {
     kept_announcements = tx.keeps_rule("no announcement is replaced by a new one", never_replaced)
     proved require kept_announcements
 
+    only_own_marks = announcements.all_changes(
+      before.announcements,
+      ((_, _, reader), earlier, later) => {
+        earlier is none or later is none or reader == tx.user_id
+      },
+    )
+    tx.guard_rule("only its reader can mark an announcement", only_own_marks)
+
     // One that was removed any sooner could be made again.
     never_forgotten = announcements.all_changes(
       before.announcements,
@@ -177,8 +203,26 @@ pub State is saved_state.Stored {
     )
     tx.guard_rule("an announcement lasts until its story or its reader is gone", never_forgotten)
 
+    all_scheduled = chapters.all_changes(before.chapters, (key, earlier, later) => {
+      earlier is not none or later is none or is_scheduled(after, key)
+    })
+      and stories.all_changes(before.stories, (id, earlier, later) => {
+        earlier is none
+          or later is none
+          or earlier?.written_keys() == later?.written_keys()
+          or is_scheduled(after, (id, 1))
+      })
+
+    kept_deliveries =
+      tx.keeps_rule("a new chapter or a change of tags starts a delivery", all_scheduled)
+    proved require kept_deliveries
+
     guard_quotas(after, edit tx)
   }
+}
+
+fn is_scheduled(state: State, key: ChapterKey) -> Bool {
+  state.deliveries.get(key) is some(row) and row.last_done is none
 }
 
 fn is_own<T>(tx: Tx, key: ReaderKey, row: Private<T>?) -> Bool {

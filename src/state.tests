@@ -3,6 +3,7 @@
 import server/members
 import ./inbox { Announcement, AnnouncementKey }
 import ./interests { Exclusion, Subscription }
+import ./links { Link }
 import ./samples
 import ./tags { Tag }
 
@@ -18,9 +19,13 @@ fn State.exclude(edit self, reader: Str, id: Str, owner: Str) {
   @exclusions.put((reader, id), Private(owner, Exclusion { tag: Tag("Spiders") }))
 }
 
+fn proposal(target: Str) -> Link { Link { ..samples.synonym("a", target), status: :proposed } }
+
 fn sample_state() -> State {
   var state = State {}
   state.stories.put("tea", story_by("wren"))
+  state.links.put("active", samples.synonym("a", "c"))
+  state.links.put("proposed", proposal("d"))
   state.subscribe("ann", "0", "ann")
   state.exclude("ann", "0", "ann")
   state.announcements.put(("tea", 1, "ann"), Announcement { id: "1", at: Moment.epoch() })
@@ -55,22 +60,68 @@ fn chapter_by(writer: Str, text_bytes: Size = 1) -> Chapter {
   Chapter { id: "1", writer, title: "One", text_bytes }
 }
 
+// This adds no text, so that each table's rule is tested by itself.
+fn State.publish(edit self, chapter: Chapter) {
+  @chapters.put(("tea", 1), chapter)
+  delivery.schedule(edit @deliveries, Moment.epoch(), "tea")
+}
+
 test "only its writer can change a story's chapters" {
   user = each("wren", "ann", "")
-  expect is_allowed(user, state => state.chapters.put(("tea", 1), chapter_by(user)))
-    == (user == "wren")
+  expect is_allowed(user, state => state.publish(chapter_by(user))) == (user == "wren")
+  expect is_allowed(user, state => state.texts.put(("tea", 1), "Forged.")) == (user == "wren")
+}
+
+test "a new chapter or a change of tags starts a delivery" {
+  (chapter, retagged) = (chapter_by("wren"), Story { ..story_by("wren"), tags: [Tag("Angst")] })
+  expect is_allowed("wren", state => state.add_chapter(("tea", 1), chapter, "a", Moment.epoch()))
+  expect is_allowed("wren", state => state.revise_story("tea", retagged, Moment.epoch()))
+
+  // One that's under way won't do, since it has passed some subscriptions.
+  is_under_way = each(false, true)
+  expect not is_allowed("wren", state => {
+    if each(true, false) {
+      state.chapters.put(("tea", 1), chapter)
+    } else {
+      state.stories.put("tea", retagged)
+    }
+
+    if is_under_way {
+      state.deliveries.put(("tea", 1), delivery.Delivery {
+        due: Moment.epoch(),
+        last_done: ("bo", "0"),
+      })
+    }
+  })
 }
 
 test "a writer has at most 100 MB of text" {
   size = each(100_000_000, 100_000_001)
-  allowed = is_allowed("wren", state => state.chapters.put(("tea", 1), chapter_by("wren", size)))
+  allowed = is_allowed("wren", state => state.publish(chapter_by("wren", size)))
   expect allowed == (size == 100_000_000)
 }
 
 test "only volunteers connect tags" {
   role = each(roles.member, roles.volunteer, roles.admin)
-  allowed = is_allowed("val", state => state.links.put("1", samples.synonym("a", "b")), role)
+  allowed = is_allowed("val", state => state.links.put("1", proposal("b")), role)
   expect allowed == (role != roles.member)
+  expect is_allowed("val", state => state.switch_link("active", Moment.epoch()), role) == allowed
+}
+
+fn volunteer_may(make_edit: fn(edit State)) -> Bool {
+  is_allowed("val", make_edit, roles.volunteer)
+}
+
+test "a link takes effect only by being applied or undone" {
+  expect volunteer_may(state => state.switch_link("proposed", Moment.epoch()))
+  expect volunteer_may(state => state.links.remove("proposed"))
+  expect not volunteer_may(state => state.links.remove("active"))
+  expect not volunteer_may(state => state.links.put("new", samples.synonym("a", "b")))
+  expect not volunteer_may(state => state.links.put("proposed", proposal("d").switched()))
+  expect not volunteer_may(state => {
+    state.links.put("active", samples.synonym("a", "b"))
+    state.links_revision += 1
+  })
 }
 
 test "only a reader can change their subscriptions and exclusions" {
@@ -101,6 +152,13 @@ test "no announcement is replaced by a new one" {
   announcement = Announcement { id, at: Moment.epoch(), is_read: true }
   expect is_allowed("ann", state => state.announcements.put(("tea", 1, "ann"), announcement))
     == (id == "1")
+}
+
+test "only its reader can mark an announcement" {
+  user = each("ann", "bo", "")
+  announcement = Announcement { id: "1", at: Moment.epoch(), is_read: true }
+  expect is_allowed(user, state => state.announcements.put(("tea", 1, "ann"), announcement))
+    == (user == "ann")
 }
 
 test "an announcement lasts until its story or its reader is gone" {

@@ -45,6 +45,17 @@ def largest_inputs(admin):
         call(writer, "DELETE", story)
 
 
+def longest_story():
+    writer = enter("/join", "tolstoy")
+    with timed("writing a story of 100 MB"):
+        story = write_story(writer, "War", [], [])
+        for _ in range(200):
+            publish(writer, story, "a" * 500_000)
+
+    with timed("deleting it"):
+        call(writer, "DELETE", story)
+
+
 def busy_tag(admin):
     readers = [enter("/join", f"reader{i}") for i in range(10)]
     for reader in readers:
@@ -89,4 +100,5 @@ def busy_tag(admin):
 
 with running_server() as root:
     largest_inputs(root)
+    longest_story()
     busy_tag(root)
