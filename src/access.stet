@@ -4,6 +4,7 @@ import server/http
 import server/members
 import server/private_rows { Private, Reader }
 import server/saved_state { Tx }
+import server/store
 import server/verbs
 import ./feed { Filter }
 import ./interests { contents, ReaderKey, Subscriptions }
@@ -51,13 +52,32 @@ pub fn Viewer.filter(self, state: State) -> Filter {
     }
   }
 
-  Filter {
-    subscriptions: state.subscriptions.all()
-      .under(@id())
-      .values()
-      .map(stored => copy @open(stored)),
-    exclusions: state.exclusions.all().under(@id()).values().map(stored => copy @open(stored)),
+  // It goes by all of this reader's rows, and by nobody else's.
+  claim every topics: Topics { result.admits(topics) == feed.wants(state, @id(), topics) }
+
+  Filter { subscriptions: @own(state.subscriptions), exclusions: @own(state.exclusions) }
+}
+
+fn Viewer.own<T: Copy + Owned + Equal, By: store.Indexes<ReaderKey, Private<T>>>(
+  self,
+  rows: store.Table<ReaderKey, Private<T>, store.InMemory, By>,
+) -> List<T> {
+  claim every id: Text {
+    if rows.row((@id(), id)) is some(stored) {
+      stored.owner == @id() and result.has(contents(stored))
+    }
   }
+
+  claim every row in result {
+    any id: Text {
+      rows.row((@id(), id)) is some(stored) and contents(stored) == row
+    }
+  }
+
+  found = rows.all().under(@id()).to_list()
+  prove every (key, stored) in found { key.0 == @id() and rows.row((@id(), key.1)) == stored }
+
+  found.map(((_, stored)) => copy @open(stored))
 }
 
 // This is all that delivery may learn of a subscription.

@@ -1,10 +1,28 @@
 // Which stories are in a reader's feed.
-import ./interests { Exclusion, Subscription }
+import ./interests { contents, Exclusion, Subscription }
 import ./links { chain_ends_in_a_topic, is_chain, is_chain_from, Links, Topics, topics_of }
 import ./spread { may_lead_to }
 import ./state { State }
 import ./stories { Story }
 import ./tags { TagKey }
+
+// Whether a story with these topics belongs in the reader's feed, going by their saved rows.
+pub spec fn wants(state: State, reader: Str, topics: Topics) -> Bool {
+  is_subscribed = any id: Text {
+    state.subscriptions.row((reader, id)) is some(stored)
+      and every tag in contents(stored).tags { topics.has(tag.key) }
+  }
+
+  is_excluded = any id: Text {
+    state.exclusions.row((reader, id)) is some(stored) and topics.has(contents(stored).tag.key)
+  }
+
+  is_subscribed and not is_excluded
+}
+
+pub spec fn is_in_feed(state: State, reader: Str, story_id: Str) -> Bool {
+  state.stories.row(story_id) is some(story) and wants(state, reader, topics_of(state.links, story))
+}
 
 // All of one reader's subscriptions and exclusions.
 pub data Filter { subscriptions: List<Subscription>, exclusions: List<Exclusion> }

@@ -18,7 +18,7 @@ const scan_batch = 250
 // Returns a page of a list that leaves out some rows, newest first. `older_ids` gives up to so many
 // ids, from before the one that it's passed. To limit a request's work, a page ends once `max_rows`
 // have been looked at, so it may be short or empty and still have a `next`.
-pub fn scan<Item: Owned>(
+pub inline fn scan<Item: Owned>(
   wanted: PageQuery,
   older_ids: fn(Text?, Size) -> List<Text>,
   to_item: fn(Str) -> Item?,

@@ -3,8 +3,8 @@ import error
 import json { Json }
 import server/http { Request, Response, SignedIn }
 import server/verbs { Verbs }
-import ../access
-import ../feed { Filter }
+import ../access { Viewer }
+import ../feed { Filter, is_in_feed }
 import ../inbox
 import ../interests { ReaderKey }
 import ../links { topics_of }
@@ -20,15 +20,23 @@ pub fn add_routes(edit router: http.Router<Text>) {
 }
 
 fn list_feed(caller: SignedIn<Text>, request: Request, wanted: PageQuery) -> Page<StoryView> {
-  database.read(request, state => {
-    filter = access.viewer_for(caller).filter(state)
-    keys = filter.search_keys(state)
-    paging.scan(
-      wanted,
-      (before, count) => walks.last_ids_with(state.stories, it => it.tag, keys, before, count),
-      id => visible_story(state, filter, id),
-    )
-  })
+  claim if succeeds {
+    any feed_page(_, viewer, _) returned page { viewer.id() == caller.id and page == result }
+  }
+
+  database.read(request, state => feed_page(state, access.viewer_for(caller), wanted))
+}
+
+fn feed_page(state: State, viewer: Viewer, wanted: PageQuery) -> Page<StoryView> {
+  claim every story in result.items { is_in_feed(state, viewer.id(), story.id) }
+
+  filter = viewer.filter(state)
+  keys = filter.search_keys(state)
+  paging.scan(
+    wanted,
+    (before, count) => walks.last_ids_with(state.stories, it => it.tag, keys, before, count),
+    id => visible_story(state, filter, id),
+  )
 }
 
 data InboxQuery is http.Query { unread: Bool = false, from: Text = "", limit: PageSize = 50 }
@@ -47,17 +55,39 @@ fn list_inbox(
   request: Request,
   wanted: InboxQuery,
 ) -> Page<AnnouncementView> {
-  database.read(request, state => {
-    filter = access.viewer_for(caller).filter(state)
-    var judged = Map<Text, StoryView?>()
-    paging.scan(
-      PageQuery { from: wanted.from, limit: wanted.limit },
-      (before, count) => inbox.last_ids(
-        state.announcements, caller.id, wanted.unread, before, count,
-      ),
-      id => visible_announcement(state, filter, (caller.id, id), edit judged),
-    )
-  })
+  claim if succeeds {
+    any inbox_page(_, viewer, _) returned page { viewer.id() == caller.id and page == result }
+  }
+
+  database.read(request, state => inbox_page(state, access.viewer_for(caller), wanted))
+}
+
+fn inbox_page(state: State, viewer: Viewer, wanted: InboxQuery) -> Page<AnnouncementView> {
+  claim every item in result.items { is_in_feed(state, viewer.id(), item.story.id) }
+
+  filter = viewer.filter(state)
+  var judged = Map<Text, StoryView?>()
+  paging.scan(
+    PageQuery { from: wanted.from, limit: wanted.limit },
+    (before, count) => inbox.last_ids(
+      state.announcements,
+      viewer.id(),
+      wanted.unread,
+      before,
+      count,
+    ),
+    id => visible_announcement(state, filter, (viewer.id(), id), edit judged),
+  )
+}
+
+spec fn is_admitted(state: State, filter: Filter, id: Str) -> Bool {
+  state.stories.row(id) is some(story) and filter.admits(topics_of(state.links, story))
+}
+
+spec fn shows_only_admitted(state: State, filter: Filter, judged: Map<Text, StoryView?>) -> Bool {
+  every id: Text {
+    if judged.get(id) is some(some(story)) { is_admitted(state, filter, story.id) }
+  }
 }
 
 // `judged` has the stories that this page has already met, since one may have many chapters.
@@ -67,6 +97,11 @@ fn visible_announcement(
   key: ReaderKey,
   edit judged: Map<Text, StoryView?>,
 ) -> AnnouncementView? {
+  claim if shows_only_admitted(state, filter, old judged) {
+    shows_only_admitted(state, filter, judged)
+      and if result is some(item) { is_admitted(state, filter, item.story.id) } else { true }
+  }
+
   ((story_id, number, _), announcement) =
     state.announcements.find(it => it.all, key) else panic("the index has just found it")
   story = try judged.get_or_insert_by(story_id, () => visible_story(state, filter, story_id))
@@ -86,6 +121,7 @@ fn visible_announcement(
 fn visible_story(state: State, filter: Filter, id: Str) -> StoryView? {
   claim (result is not none)
     == (state.stories.get(id) is some(saved) and filter.admits(topics_of(state.links, saved)))
+  claim if result is some(view) { view.id == id }
 
   story = try state.stories.get(id)
   if filter.admits(topics_of(state.links, story)) { StoryView(state, id, story) } else { none }
