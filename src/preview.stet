@@ -3,10 +3,9 @@
 import error
 import server/store
 import ./access { Volunteer }
-import ./links { Link, Links, topics_of }
-import ./spread { spreads_of }
+import ./links { Links, topics_of }
+import ./scope { scope_of }
 import ./state { State }
-import ./tags { TagKey }
 
 const max_examples = 20
 
@@ -35,7 +34,7 @@ pub fn feed_changes(
 
   // allow(lost-edit): a preview is a dry run.
   switched.put(link_id, link.switched())
-  scope = scope_of(state, if link.status == :active { switched } else { state.links }, link)
+  scope = scope_of(state, link_id, link, switched)
 
   readers = scope.readers.filter(reader => reader > after)
   page_of(readers, limit, batch => compare_feeds(volunteer, state, switched, batch, scope.stories))
@@ -69,31 +68,6 @@ fn page_of(
   }
 
   store.Page { items, next: if done < readers.size { readers[done - 1] } else { none } }
-}
-
-// The readers and the stories that a link may matter to. The stories go from newest to oldest.
-data Scope { readers: List<Text>, stories: List<Text> }
-
-fn scope_of(state: State, other_links: Links, link: Link) -> Scope {
-  var readers = Set<Text>(), stories = Set<Text>()
-  for spread in spreads_of(other_links, link) {
-    interested = spread.topics.flat_map(topic => readers_naming(state, topic))
-    if interested.is_empty() { continue }
-
-    tagged = spread.written.flat_map(key => state.stories.all_with_key(it => it.tag, key).keys())
-    if tagged.is_empty() { continue }
-
-    readers.extend(interested)
-    stories.extend(tagged)
-  }
-
-  Scope { readers: readers.keys().sorted(), stories: stories.keys().sorted().reversed() }
-}
-
-fn readers_naming(state: State, topic: TagKey) -> List<Text> {
-  keys = state.subscriptions.all_with_key(it => it.tag, topic).keys()
-    + state.exclusions.all_with_key(it => it.tag, topic).keys()
-  keys.map(((reader, _)) => reader)
 }
 
 fn compare_feeds(

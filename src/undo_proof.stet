@@ -2,7 +2,7 @@
 part of links
 
 // Whether every link that's active in `fewer` is active in `more` too.
-spec fn is_active_within(fewer: Links, more: Links) -> Bool {
+pub spec fn is_active_within(fewer: Links, more: Links) -> Bool {
   every id: Text {
     if fewer.row(id)?.status == :active { more.row(id) == fewer.row(id) }
   }

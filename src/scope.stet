@@ -1,0 +1,181 @@
+// Which readers and stories a preview has to compare.
+import ./feed { wants }
+import ./interests { contents }
+import ./links { is_active_within, Link, Links, links_only_add_topics, topics_of }
+import ./spread { adds_only, Spread, spreads_miss_no_gain, spreads_of }
+import ./state { State }
+import ./stories { Story }
+import ./tags { TagKey }
+
+// The readers and the stories that a link may matter to. The stories go from newest to oldest.
+pub data Scope { readers: List<Text>, stories: List<Text> }
+
+// `switched` is the links with this one applied, or undone if it's active.
+pub fn scope_of(state: State, link_id: Text, link: Link, switched: Links) -> Scope {
+  proved require state.links.row(link_id) == link, switched.row(link_id) == link.switched()
+  proved require switched.differs_only_at(state.links, link_id)
+
+  // It has every reader and story for which the switch makes a difference.
+  claim every reader: Text {
+    every id: Text {
+      if state.stories.row(id) is some(story)
+          and wants(state, reader, topics_of(state.links, story))
+            != wants(state, reader, topics_of(switched, story)) {
+        result.readers.has(reader) and result.stories.has(id)
+      }
+    }
+  }
+
+  if link.status == :active {
+    scope_of_adding(state, switched, proof_only(state.links), link)
+  } else {
+    scope_of_adding(state, state.links, proof_only(switched), link)
+  }
+}
+
+fn scope_of_adding(state: State, fewer: Links, more: ProofOnly<Links>, link: Link) -> Scope {
+  proved require adds_only(fewer, more, link), is_active_within(fewer, more)
+  claim every reader: Text {
+    every id: Text {
+      if state.stories.row(id) is some(story)
+          and wants(state, reader, topics_of(fewer, story))
+            != wants(state, reader, topics_of(more, story)) {
+        result.readers.has(reader) and result.stories.has(id)
+      }
+    }
+  } by {
+    if state.stories.row(id) is some(story) {
+      change_is_in_a_spread(state, fewer, more, link, reader, story)
+    }
+  }
+
+  scope_of_spreads(state, spreads_of(fewer, link))
+}
+
+fn scope_of_spreads(state: State, spreads: [Spread]) -> Scope {
+  claim every spread in spreads {
+    every reader: Text {
+      every id: Text {
+        if state.stories.row(id) is some(story) and concerns(state, spread, reader, story) {
+          result.readers.has(reader) and result.stories.has(id)
+        }
+      }
+    }
+  }
+
+  var readers = Set<Text>(), stories = Set<Text>()
+  for at, spread in spreads {
+    invariant every earlier in spreads[..at] {
+      every reader: Text {
+        every id: Text {
+          if state.stories.row(id) is some(story) and concerns(state, earlier, reader, story) {
+            readers.has(reader) and stories.has(id)
+          }
+        }
+      }
+    }
+
+    interested = readers_naming_any(state, spread.topics)
+    if interested.is_empty() { continue }
+
+    tagged = stories_with_any(state, spread.written)
+    if tagged.is_empty() { continue }
+
+    readers.extend(interested)
+    stories.extend(tagged)
+  }
+
+  Scope { readers: readers.keys().sorted(), stories: stories.keys().sorted().reversed() }
+}
+
+fn readers_naming_any(state: State, topics: [TagKey]) -> List<Text> {
+  claim every topic in topics {
+    every reader: Text {
+      if names(state, reader, topic) { result.has(reader) }
+    }
+  }
+
+  topics.flat_map(topic => readers_naming(state, topic))
+}
+
+fn readers_naming(state: State, topic: TagKey) -> List<Text> {
+  claim every reader: Text {
+    if names(state, reader, topic) { result.has(reader) }
+  }
+
+  keys = state.subscriptions.all_with_key(it => it.tag, topic).keys()
+    + state.exclusions.all_with_key(it => it.tag, topic).keys()
+  prove every reader: Text {
+    if names(state, reader, topic) {
+      any key in keys { key.0 == reader }
+    }
+  }
+
+  keys.map(key => key.0)
+}
+
+fn stories_with_any(state: State, keys: [TagKey]) -> List<Text> {
+  claim every id: Text {
+    if state.stories.row(id) is some(story) and story.has_any_of(keys) { result.has(id) }
+  }
+
+  keys.flat_map(key => stories_with(state, key))
+}
+
+fn stories_with(state: State, key: TagKey) -> List<Text> {
+  claim every id: Text {
+    if state.stories.row(id) is some(story) and story.is_written_with(key) { result.has(id) }
+  }
+
+  state.stories.all_with_key(it => it.tag, key).keys()
+}
+
+// Links only add topics, so a feed changes only if the story gains one that the reader names.
+proof fn change_is_in_a_spread(
+  state: State,
+  fewer: Links,
+  more: Links,
+  link: Link,
+  reader: Text,
+  story: Story,
+) {
+  require adds_only(fewer, more, link), is_active_within(fewer, more)
+  claim if spreads_of(fewer, link) returns spreads
+      and wants(state, reader, topics_of(fewer, story))
+        != wants(state, reader, topics_of(more, story)) {
+    any spread in spreads { concerns(state, spread, reader, story) }
+  }
+
+  links_only_add_topics(fewer, more, story)
+  if spreads_of(fewer, link) returns spreads
+      and topics_of(fewer, story) returns before
+      and topics_of(more, story) returns after
+      and wants(state, reader, before) != wants(state, reader, after) {
+    prove any topic: Text {
+      after.has(topic) and not before.has(topic) and names(state, reader, topic)
+    }
+
+    prove every topic: Text {
+      if after.has(topic) and not before.has(topic) and names(state, reader, topic) {
+        any spread in spreads { concerns(state, spread, reader, story) }
+      }
+    } by {
+      spreads_miss_no_gain(fewer, more, link, story, topic)
+    }
+  }
+}
+
+// Whether the spread could give the story a topic that the reader names.
+spec fn concerns(state: State, spread: Spread, reader: Text, story: Story) -> Bool {
+  story.has_any_of(spread.written) and any topic in spread.topics { names(state, reader, topic) }
+}
+
+// Whether the topic is in one of the reader's subscriptions or exclusions.
+spec fn names(state: State, reader: Text, topic: Text) -> Bool {
+  any id: Text {
+    (state.subscriptions.row((reader, id)) is some(stored)
+        and contents(stored).tags.any(tag => tag.key == topic))
+      or (state.exclusions.row((reader, id)) is some(excluded)
+        and contents(excluded).tag.key == topic)
+  }
+}
