@@ -1,4 +1,6 @@
 // Who may do what. Handlers ask here, and don't test the caller themselves.
+part filter_proof
+
 import error
 import server/http
 import server/members
@@ -74,10 +76,37 @@ fn Viewer.own<T: Copy + Owned + Equal, By: store.Indexes<ReaderKey, Private<T>>>
     }
   }
 
-  found = rows.all().under(@id()).to_list()
-  prove every (key, stored) in found { key.0 == @id() and rows.row((@id(), key.1)) == stored }
+  @open_all(rows_of(rows, @id()))
+}
 
-  found.map(((_, stored)) => copy @open(stored))
+fn Viewer.open_all<T: Copy + Owned + Equal>(self, rows: [(ReaderKey, Private<T>)]) -> List<T> {
+  claim result.size == rows.size
+  claim every at, (_, stored) in rows {
+    stored.owner == @id() and identical(result[at], contents(stored))
+  }
+
+  rows.map(((_, stored)) => copy @open(stored))
+}
+
+fn rows_of<T: Copy + Owned + Equal, By: store.Indexes<ReaderKey, Private<T>>>(
+  rows: store.Table<ReaderKey, Private<T>, store.InMemory, By>,
+  reader: Str,
+) -> List<(ReaderKey, Private<T>)> {
+  claim every j in 0..result.size {
+    every i in 0..j { result[i].0 < result[j].0 }
+  }
+
+  claim every (key, stored) in result {
+    key.0 == reader and identical(rows.row((reader, key.1)), some(stored))
+  }
+
+  claim every id: Text {
+    if rows.row((reader, id)) is some(stored) {
+      any row in result { row.0 == (reader, id) and identical(row.1, stored) }
+    }
+  }
+
+  rows.all().under(reader).to_list()
 }
 
 // This is all that delivery may learn of a subscription.

@@ -2,7 +2,7 @@
 import ./interests { contents, Exclusion, Subscription }
 import ./links { chain_ends_in_a_topic, is_chain, is_chain_from, Links, Topics, topics_of }
 import ./spread { may_lead_to }
-import ./state { State }
+import ./state { Catalog, State }
 import ./stories { Story }
 import ./tags { TagKey }
 
@@ -74,23 +74,23 @@ pub proof fn exclusion_covers_every_meaning(
 
 // Returns tags of which every story in the feed has at least one written on it, so that a feed
 // needn't look at the other stories.
-pub fn Filter.search_keys(self, state: State) -> List<TagKey> {
+pub fn Filter.search_keys(self, catalog: Catalog) -> List<TagKey> {
   claim every story: Story {
-    if @admits(topics_of(state.links, story)) { story.has_any_of(result) }
+    if @admits(topics_of(catalog.links, story)) { story.has_any_of(result) }
   }
 
-  rarest = @rarest_keys(state)
-  written = rarest.flat_map(key => may_lead_to(state.links, key))
+  rarest = @rarest_keys(catalog)
+  written = rarest.flat_map(key => may_lead_to(catalog.links, key))
   prove every key in rarest {
     every story: Story {
-      if topics_of(state.links, story).has(key) { story.has_any_of(written) }
+      if topics_of(catalog.links, story).has(key) { story.has_any_of(written) }
     }
   }
 
   prove every story: Story {
-    if @admits(topics_of(state.links, story)) { story.has_any_of(written) }
+    if @admits(topics_of(catalog.links, story)) { story.has_any_of(written) }
   } by {
-    prove any key in rarest { topics_of(state.links, story).has(key) }
+    prove any key in rarest { topics_of(catalog.links, story).has(key) }
   }
 
   keys = Set.of(written).keys()
@@ -99,7 +99,7 @@ pub fn Filter.search_keys(self, state: State) -> List<TagKey> {
 }
 
 // A story needs all of a subscription's tags, so it's enough to search for the rarest.
-fn Filter.rarest_keys(self, state: State) -> List<TagKey> {
+fn Filter.rarest_keys(self, catalog: Catalog) -> List<TagKey> {
   claim every subscription in @subscriptions {
     any tag in subscription.tags { result.has(tag.key) }
   }
@@ -108,8 +108,8 @@ fn Filter.rarest_keys(self, state: State) -> List<TagKey> {
   for key in @subscriptions.flat_map(subscription => tags.keys(subscription.tags)) {
     if story_counts.has(key) { continue }
 
-    story_counts[key] =
-      may_lead_to(state.links, key).sum(written => state.stories.count_by(it => it.tag, written))
+    story_counts[key] = may_lead_to(catalog.links, key)
+      .sum(written => catalog.stories.count_by(it => it.tag, written))
   }
 
   var rarest = Set<TagKey>()

@@ -26,6 +26,13 @@ pub type State {
 
 pub State is store.Tables
 
+// The tables that hold nothing of any reader's. Code that's given only these can't leak that.
+pub data Catalog { stories: read Stories, chapters: read Chapters, links: read Links }
+
+pub fn State.catalog(self) -> Catalog {
+  Catalog { stories: @stories, chapters: @chapters, links: @links }
+}
+
 pub const database = saved_state.Database<State>.new()
 
 pub fn State.revise_story(edit self, id: Str, story: Story, now: Moment) {

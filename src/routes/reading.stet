@@ -1,14 +1,15 @@
 // What a reader is shown. It's worked out at each request, from the links that are active then.
+part privacy_proof
+
 import error
 import json { Json }
 import server/http { Request, Response, SignedIn }
 import server/verbs { Verbs }
 import ../access { Viewer }
 import ../feed { Filter, is_in_feed }
-import ../inbox
-import ../interests { ReaderKey }
+import ../inbox { Announcement, AnnouncementKey, Announcements }
 import ../links { topics_of }
-import ../state { database, State }
+import ../state { Catalog, database, State }
 import ../walks
 import ./paging { Page, PageQuery, PageSize }
 import ./writing { StoryView }
@@ -27,15 +28,27 @@ fn list_feed(caller: SignedIn<Text>, request: Request, wanted: PageQuery) -> Pag
   database.read(request, state => feed_page(state, access.viewer_for(caller), wanted))
 }
 
-fn feed_page(state: State, viewer: Viewer, wanted: PageQuery) -> Page<StoryView> {
+// The proof of privacy compares pages, so it would miss a refusal that gave something away.
+fn feed_page(state: State, viewer: Viewer, wanted: PageQuery) -> Page<StoryView> fails nothing {
   claim every story in result.items { is_in_feed(state, viewer.id(), story.id) }
 
   filter = viewer.filter(state)
-  keys = filter.search_keys(state)
+  page = scan_feed(state.catalog(), filter, wanted)
+  prove every story in page.items { is_in_feed(state, viewer.id(), story.id) } by {
+    prove is_admitted(state.catalog(), filter, story.id)
+  }
+
+  page
+}
+
+fn scan_feed(catalog: Catalog, filter: Filter, wanted: PageQuery) -> Page<StoryView> {
+  claim every story in result.items { is_admitted(catalog, filter, story.id) }
+
+  keys = filter.search_keys(catalog)
   paging.scan(
     wanted,
-    (before, count) => walks.last_ids_with(state.stories, it => it.tag, keys, before, count),
-    id => visible_story(state, filter, id),
+    (before, count) => walks.last_ids_with(catalog.stories, it => it.tag, keys, before, count),
+    id => visible_story(catalog, filter, id),
   )
 }
 
@@ -65,48 +78,60 @@ fn list_inbox(
 fn inbox_page(state: State, viewer: Viewer, wanted: InboxQuery) -> Page<AnnouncementView> {
   claim every item in result.items { is_in_feed(state, viewer.id(), item.story.id) }
 
-  filter = viewer.filter(state)
+  scan_inbox(state.catalog(), state.announcements, viewer.id(), viewer.filter(state), wanted)
+}
+
+fn scan_inbox(
+  catalog: Catalog,
+  announcements: Announcements,
+  reader: Str,
+  filter: Filter,
+  wanted: InboxQuery,
+) -> Page<AnnouncementView> {
+  claim every item in result.items { is_admitted(catalog, filter, item.story.id) }
+
   var judged = Map<Text, StoryView?>()
   paging.scan(
     PageQuery { from: wanted.from, limit: wanted.limit },
-    (before, count) => inbox.last_ids(
-      state.announcements,
-      viewer.id(),
-      wanted.unread,
-      before,
-      count,
-    ),
-    id => visible_announcement(state, filter, (viewer.id(), id), edit judged),
+    (before, count) => inbox.last_ids(announcements, reader, wanted.unread, before, count),
+    id => {
+      found =
+        announcements.find(it => it.all, (reader, id)) else panic("the index has just found it")
+      visible_announcement(catalog, filter, found, edit judged)
+    },
   )
 }
 
-spec fn is_admitted(state: State, filter: Filter, id: Str) -> Bool {
-  state.stories.row(id) is some(story) and filter.admits(topics_of(state.links, story))
+spec fn is_admitted(catalog: Catalog, filter: Filter, id: Str) -> Bool {
+  catalog.stories.row(id) is some(story) and filter.admits(topics_of(catalog.links, story))
 }
 
-spec fn shows_only_admitted(state: State, filter: Filter, judged: Map<Text, StoryView?>) -> Bool {
+spec fn shows_only_admitted(
+  catalog: Catalog,
+  filter: Filter,
+  judged: Map<Text, StoryView?>,
+) -> Bool {
   every id: Text {
-    if judged.get(id) is some(some(story)) { is_admitted(state, filter, story.id) }
+    if judged.get(id) is some(some(story)) { is_admitted(catalog, filter, story.id) }
   }
 }
 
 // `judged` has the stories that this page has already met, since one may have many chapters.
 fn visible_announcement(
-  state: State,
+  catalog: Catalog,
   filter: Filter,
-  key: ReaderKey,
+  found: (AnnouncementKey, Announcement),
   edit judged: Map<Text, StoryView?>,
 ) -> AnnouncementView? {
-  claim if shows_only_admitted(state, filter, old judged) {
-    shows_only_admitted(state, filter, judged)
-      and if result is some(item) { is_admitted(state, filter, item.story.id) } else { true }
+  claim if shows_only_admitted(catalog, filter, old judged) {
+    shows_only_admitted(catalog, filter, judged)
+      and if result is some(item) { is_admitted(catalog, filter, item.story.id) } else { true }
   }
 
-  ((story_id, number, _), announcement) =
-    state.announcements.find(it => it.all, key) else panic("the index has just found it")
-  story = try judged.get_or_insert_by(story_id, () => visible_story(state, filter, story_id))
+  ((story_id, number, _), announcement) = found
+  story = try judged.get_or_insert_by(story_id, () => visible_story(catalog, filter, story_id))
   chapter =
-    state.chapters.get((story_id, number)) else panic("a chapter lasts as long as its story")
+    catalog.chapters.get((story_id, number)) else panic("a chapter lasts as long as its story")
   AnnouncementView {
     id: announcement.id,
     announced_at: announcement.at,
@@ -118,13 +143,17 @@ fn visible_announcement(
 }
 
 // Both the feed and the inbox show a story only through this.
-fn visible_story(state: State, filter: Filter, id: Str) -> StoryView? {
+fn visible_story(catalog: Catalog, filter: Filter, id: Str) -> StoryView? {
   claim (result is not none)
-    == (state.stories.get(id) is some(saved) and filter.admits(topics_of(state.links, saved)))
+    == (catalog.stories.get(id) is some(saved) and filter.admits(topics_of(catalog.links, saved)))
   claim if result is some(view) { view.id == id }
 
-  story = try state.stories.get(id)
-  if filter.admits(topics_of(state.links, story)) { StoryView(state, id, story) } else { none }
+  story = try catalog.stories.get(id)
+  if filter.admits(topics_of(catalog.links, story)) {
+    StoryView(catalog.chapters, id, story)
+  } else {
+    none
+  }
 }
 
 fn mark_read(caller: SignedIn<Text>, request: Request, id: Str) -> Response {

@@ -5,8 +5,8 @@ import server/http { Anyone, Created, Reply, Request, Response, SignedIn }
 import server/members
 import server/verbs { Verbs }
 import ../access
-import ../state { database, State }
-import ../stories { Chapter, ChapterText, max_chapters, Story, Title }
+import ../state { database }
+import ../stories { Chapter, Chapters, ChapterText, max_chapters, Story, Title }
 import ../tags { Wording }
 import ./paging { Page, PageQuery }
 
@@ -49,7 +49,7 @@ pub data StoryView is Json {
   chapters: Int,
 }
 
-pub fn StoryView.new(state: State, id: Str, story: Story) -> StoryView {
+pub fn StoryView.new(chapters: Chapters, id: Str, story: Story) -> StoryView {
   claim result.tags == tags.wordings(story.tags), result.sources == tags.wordings(story.sources)
 
   StoryView {
@@ -58,7 +58,7 @@ pub fn StoryView.new(state: State, id: Str, story: Story) -> StoryView {
     title: story.title,
     sources: tags.wordings(story.sources),
     tags: tags.wordings(story.tags),
-    chapters: state.chapters.count_under(id),
+    chapters: chapters.count_under(id),
   }
 }
 
@@ -66,12 +66,12 @@ fn create(caller: SignedIn<Text>, request: Request, input: StoryInput) -> Respon
   database.write(request, caller, (state, tx) => {
     (id, story) = (tx.new_id(), input.by(access.member_for(tx)))
     state.stories.insert(id, story)
-    Created(StoryView(state, id, story)).respond()
+    Created(StoryView(state.chapters, id, story)).respond()
   })
 }
 
 fn show(_: Anyone, request: Request, id: Str) -> StoryView {
-  database.read(request, state => StoryView(state, id, error.found(state.stories.get(id))))
+  database.read(request, state => StoryView(state.chapters, id, error.found(state.stories.get(id))))
 }
 
 fn revise(caller: SignedIn<Text>, request: Request, id: Str, input: StoryInput) -> Response {
@@ -79,7 +79,7 @@ fn revise(caller: SignedIn<Text>, request: Request, id: Str, input: StoryInput) 
     access.require_writer(state, tx, id)
     story = input.by(access.member_for(tx))
     state.revise_story(id, story, tx.now)
-    http.json_of(200, StoryView(state, id, story))
+    http.json_of(200, StoryView(state.chapters, id, story))
   })
 }
 
@@ -94,7 +94,9 @@ fn delete(caller: SignedIn<Text>, request: Request, id: Str) -> Response {
 fn list_own(caller: SignedIn<Text>, request: Request, wanted: PageQuery) -> Page<StoryView> {
   database.read(request, state => {
     own = state.stories.all_with_key(it => it.writer, caller.id).reversed()
-    paging.reply(own.page(wanted.from, wanted.limit, (id, story) => StoryView(state, id, story)))
+    paging.reply(
+      own.page(wanted.from, wanted.limit, (id, story) => StoryView(state.chapters, id, story))
+    )
   })
 }
 
