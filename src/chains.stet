@@ -82,14 +82,6 @@ proof fn has_every_source(links: Links, story: Story, sources: Set<TagKey>, sour
   require every written in story.sources { sources.has(written.key) }
   require is_from(links, story, source)
   claim sources.has(source)
-
-  prove every chain: List<TagKey> {
-    if not chain.is_empty() and is_chain(links, chain) and sources.has(chain[0]) {
-      sources.has(chain[chain.size - 1])
-    }
-  } by {
-    stays_in(sources, chain, 0, chain.size - 1)
-  }
 }
 
 proof fn stays_in(keys: Set<TagKey>, chain: [TagKey], first: Int, last: Int) {

@@ -136,12 +136,6 @@ fn announce_all(
   }
 
   for at, (reader, subscription_id) in subscriptions {
-    invariant every key: AnnouncementKey {
-      (announcements.row(key) is not none)
-        == ((old announcements).row(key) is not none
-          or is_due_to(subscriptions[..at], chapters, key))
-    }
-
     for done, ((story_id, number), chapter) in chapters {
       invariant every key: AnnouncementKey {
         (announcements.row(key) is not none)

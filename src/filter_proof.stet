@@ -31,15 +31,6 @@ proof fn own_rows_agree<T: Copy + Owned + Equal, By: store.Indexes<ReaderKey, Pr
   }
 
   if rows_of(one, viewer.id()) returns first and rows_of(other, viewer.id()) returns second {
-    prove every x in first {
-      any y in second { identical(x, y) }
-    }
-
-    prove every x in second {
-      any y in first { identical(x, y) }
-    }
-
     same_members_sorted(first, second, (a, b) => a.0 < b.0)
-    prove identical(first, second)
   }
 }

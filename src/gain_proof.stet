@@ -88,7 +88,6 @@ proof fn implied_stay_in(links: Links, starts: [TagKey], keys: Set<TagKey>, way:
   }
 
   general = Way { sources: Set(), toward: :meaning }
-  prove has_all_reached(links, keys, starts, general)
   prove is_closed_group(links, keys.keys(), starts, general)
 }
 
@@ -150,8 +149,6 @@ proof fn gain_is_in_a_wake(
     way = Way { sources, toward: :meaning }
     wider = Way { sources: more_sources, toward: :meaning }
     meanings_are_past(fewer, link, way, wider, meant, ahead, behind, ahead.meant, behind.meant)
-    closed_in_any_source(fewer, ahead.meant, wider)
-    closed_in_any_source(fewer, behind.meant, wider)
     search_gains(fewer, more, link, meant, written, way, wider, ahead.meant, behind.meant)
 
     back = Way { sources, toward: :name }
@@ -159,8 +156,6 @@ proof fn gain_is_in_a_wake(
     meanings_are_past(
       fewer, link, back, wider_back, topics, ahead, behind, ahead.topics, behind.topics,
     )
-    closed_in_any_source(fewer, ahead.topics, wider_back)
-    closed_in_any_source(fewer, behind.topics, wider_back)
     prove every key in more_meant.keys() {
       is_found_or_past(key, topics, link, ahead.topics, behind.topics)
     } by {
@@ -179,11 +174,6 @@ proof fn gain_is_in_a_wake(
       behind.topics,
     )
   }
-}
-
-proof fn closed_in_any_source(links: Links, keys: Set<TagKey>, way: Way) {
-  require is_closed(links, keys, way.toward, :forward)
-  claim has_all_reached(links, keys, [], way)
 }
 
 // Whether both ends of each meaning that only the wider way follows are found or past the link.

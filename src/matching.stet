@@ -36,12 +36,7 @@ pub fn next_batch(
       walks.has_or_leaves(found, count, key)
     }
   } by {
-    if subscriptions.row(key) is some(stored) {
-      prove keys.has(contents(stored).tags[0].key)
-      prove any at in 0..keys.size {
-        batches[at].all_distinct(it => it) and walks.has_or_leaves(batches[at], count, key)
-      }
-    }
+    if subscriptions.row(key) is some(stored) { prove keys.has(contents(stored).tags[0].key) }
   }
 
   matched = found.filter(key => access.subscription_matches(subscriptions, key, topics))

@@ -80,7 +80,6 @@ fn reach(links: Links, starts: [TagKey], toward: MeaningEnd, direction: Directio
 
   var found = Set.of(starts), waiting: List<TagKey> = copy starts
   loop {
-    invariant every key in starts { found.has(key) }
     invariant every key: Text {
       if found.has(key) {
         waiting.has(key) or has_neighbors(links, found, key, toward, direction)

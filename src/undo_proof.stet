@@ -53,6 +53,7 @@ pub proof fn only_active_links_count(before: Links, after: Links, story: Story, 
   require is_active_within(before, after), is_active_within(after, before)
   claim topics_of(before, story).has(topic) == topics_of(after, story).has(topic)
 
+  // No topic is lost from before to after.
   links_only_add_topics(before, after, story)
-  links_only_add_topics(after, before, story)
+  links_only_add_topics(after, before, story)  // And the other way round.
 }

@@ -18,19 +18,7 @@ pub fn last_ids_with<K: store.SavedKey + Ordered, V: Copy + Owned, By: store.Ind
     }
   }
 
-  batches = keys.map(key => last_ids_of(rows, by, key, before, count))
-  merged = merge(batches, count)
-  prove every at, key in keys {
-    every id: K {
-      if rows.rows_with(by, key).has(id) and is_known_before(id, before) {
-        has_or_leaves(merged, count, id)
-      }
-    }
-  } by {
-    prove batches[at].all_distinct(it => it) and has_or_leaves(batches[at], count, id)
-  }
-
-  merged
+  merge(keys.map(key => last_ids_of(rows, by, key, before, count)), count)
 }
 
 // The same for one key.

@@ -35,7 +35,7 @@ fn feed_page(state: State, viewer: Viewer, wanted: PageQuery) -> Page<StoryView>
   filter = viewer.filter(state)
   page = scan_feed(state.catalog(), filter, wanted)
   prove every story in page.items { is_in_feed(state, viewer.id(), story.id) } by {
-    prove is_admitted(state.catalog(), filter, story.id)
+    admitted_is_in_feed(state, viewer.id(), filter, story.id)
   }
 
   page
@@ -104,6 +104,12 @@ fn scan_inbox(
 
 spec fn is_admitted(catalog: Catalog, filter: Filter, id: Str) -> Bool {
   catalog.stories.row(id) is some(story) and filter.admits(topics_of(catalog.links, story))
+}
+
+proof fn admitted_is_in_feed(state: State, reader: Str, filter: Filter, id: Str) {
+  require every topics: links.Topics { filter.admits(topics) == feed.wants(state, reader, topics) }
+  require is_admitted(state.catalog(), filter, id)
+  claim is_in_feed(state, reader, id)
 }
 
 spec fn shows_only_admitted(
