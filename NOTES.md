@@ -8,7 +8,9 @@
   exclusion covers every synonym without exception. If "Robin" was merged with one character and
   turns out to name two, declare both meanings, and then undo the merger.
 - **How much may volunteers learn about readers?** A preview names the readers and the stories, as
-  SPEC.md asks. It never shows a subscription or an exclusion, but a volunteer can infer some.
+  SPEC.md asks. It never shows a subscription or an exclusion, but a volunteer can infer some. The
+  `next` of a page that's cut short is the id of a reader who names a tag that the link leads to,
+  even if their feed wouldn't change.
 
 ## What must always hold
 1. I'm never shown a story that I've excluded, under any synonym or narrower tag, whatever I
@@ -36,6 +38,7 @@
 - Nothing forces a volunteer to look at a preview, and `revision` is optional. It covers the links,
   and not the stories, subscriptions or exclusions that have changed since.
 - A preview counts all of a reader's gains and losses, and names the newest 20 of each.
+- A link can be applied or undone even if its preview runs out of time.
 - A feed has every matching story, newest first, even an old one or one with no chapters yet.
 - An inbox fills in the background, moments after a chapter or a tag change. An announcement's
   time is in whole seconds, since how long delivery takes depends on what other readers follow.

@@ -66,34 +66,66 @@ empty, and still have a `next`,** because a request looks at only so many rows. 
 
 ## What's proved, and what's tested
 
-The numbers are those of the rules in NOTES.md. The proofs trust the store and sign-in.
+The numbers are those of the rules in NOTES.md. The proofs trust the store and sign-in, and cover
+the calls that return. A story's *topics* are all the tags that it counts as having. That it has no
+more of them than its links give, and which wordings are the same tag, is only tested.
 
-1. **Exclusions.** Proved: the test that lets a story into a feed or an inbox refuses it if any chain
-   of synonyms and categories leads from its tags or sources to an excluded tag, whatever the
-   subscriptions, and none of the reader's saved exclusions is left out of that test. A tag also
-   counts as its meaning in a source that the story names. That the two routes use this test, and
-   that meanings hold under other spellings of the tag or the source, is only tested.
+1. **Exclusions.** Proved: every story on a page of `GET /feed` or `GET /inbox` has all the tags of
+   one of the caller's saved subscriptions among its topics, and none of their exclusions. Its topics
+   have the end of any chain of synonyms, categories and meanings from its tags or sources, under any
+   spelling of a meaning's tag or source. That an exclusion is saved as it was sent is only tested.
 2. **Wording.** Proved: turning a request into a story, and a story into a reply, keeps each tag's
-   wording and place, and no route or job changes a story's title or tags except for its writer.
-   The same rule for adding and removing chapters is checked at every change.
+   wording and place, and no route or job changes a story's title, tags or chapters except for its
+   writer.
 3. **Never twice.** A reader and a chapter have room for one announcement. Proved: no route or job
    replaces it with a new one. That it's removed only with its story or reader is checked at every
    change.
-4. **Every chapter.** Proved: with no exclusion in the way, a story passes the test exactly when it
-   counts as having all of some subscription's tags. Finding those stories and delivering their
-   chapters is only tested, including under crashes, disk faults and races.
-5. **Undoing.** Proved: the tags that a story counts as having depend only on the links that are
-   active, so an undone one leaves no trace. The route that undoes a link is only tested.
-6. **Previews.** The compiler checks that one saves nothing. What it shows is only tested.
+4. **Every chapter.** Each of these steps is proved by itself:
+   - In every route and job, a new chapter or a change of a story's tags starts a delivery.
+   - Applying or undoing a link starts a catch-up for every story that it brings to a subscription,
+     and a catch-up passes no story without starting a delivery for it.
+   - A delivery announces only chapters that a reader subscribed to in time. Its first batch
+     announces all of those, apart from the subscriptions that it leaves to the next.
+   - With no exclusion in the way, a story is let into a feed exactly when it has all of some
+     subscription's tags. The tags that a feed searches by miss no such story.
+
+   Only tested: that a delivery's later batches skip nobody, that the steps add up and come to an
+   end, and that the pages of a feed or an inbox leave nothing out. The tests have crashes, disk
+   faults, races, and changes in the middle of a delivery.
+5. **Undoing.** Proved: a story's topics depend only on the links that are active, so an undone one
+   leaves no trace. No route or job rewrites a link, adds or removes an active one, or switches one
+   without a new revision. That the undo route switches the link it's given is only tested.
+6. **Previews.** The compiler checks that one saves nothing. Proved: the readers and stories that it
+   picks to compare include all for which the link makes a difference. Its counts, its pages, even
+   those that are cut short, and its 504 are only tested.
 7. **Access.** Proved: no route or job changes a subscription or an exclusion except for its reader.
-   That only volunteers change links is checked at every change. Who can list what is only tested.
+   A page of a feed, with its order and cursor, is the same whatever other readers follow, exclude or
+   have in their inboxes. Checked at every change: only volunteers change links, and only its reader
+   marks an announcement. Only tested: who can list what, and that no other reply but a preview
+   depends on another reader's rows. Nothing hides how long things take, so on a busy server, when
+   and in what order announcements come can depend on how much others follow.
 
 src/against_model.tests compares feeds, inboxes and previews with a plain model after each of many
-random steps. test/sizes.py runs the largest inputs through the built server. With 140,000 stories
-under one tag, a preview that reached them all took 13 s, and filling ten inboxes took 47 s.
+random steps, and src/midway.tests takes such steps while deliveries are half done.
+src/privacy.tests plays scenes with and without a reader's secret, and compares what others are sent.
+
+## How long it takes
+
+test/sizes.py and test/spellings.py run the largest inputs through the built server, and smaller
+versions of these two cases. `WRITERS=70` gives the first, and slow/spellings.sh the second.
+
+| Stories | Preview | Filling inboxes |
+|-|-|-|
+| 140,000 under one tag with few synonyms, all of which a merger reaches | 15 s | 47 to 100 s, for ten |
+| 20,000 of 10 tags, with 300 spellings of the five most used ideas. A merger reaches a tenth | 7 to 14 s | |
+| The same, where a category reaches most of them | 55 to 78 s | 115 s, for one |
+
+Each page of a preview goes through those stories again, so a small `limit` makes the whole slower.
+At about twice the last size, a preview needs a longer `PREVIEW_TIME_LIMIT`.
 
 ## The code
 
 Start with src/links.stet, which says what a story's tags mean, and src/feed.stet, which says who
 sees it. src/state.stet has the tables and the rules on them, src/access.stet says who may do what,
 and the handlers are in src/routes/. src/delivery.stet and src/catch_up.stet fill the inboxes.
+src/spread.stet and src/scope.stet have the shortcuts that spare them and previews most stories.
