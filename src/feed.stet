@@ -21,6 +21,8 @@ pub spec fn wants(state: State, reader: Str, topics: Topics) -> Bool {
 }
 
 pub spec fn is_in_feed(state: State, reader: Str, story_id: Str) -> Bool {
+  opaque
+
   state.stories.row(story_id) is some(story) and wants(state, reader, topics_of(state.links, story))
 }
 

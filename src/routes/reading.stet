@@ -33,12 +33,8 @@ fn feed_page(state: State, viewer: Viewer, wanted: PageQuery) -> Page<StoryView>
   claim every story in result.items { is_in_feed(state, viewer.id(), story.id) }
 
   filter = viewer.filter(state)
-  page = scan_feed(state.catalog(), filter, wanted)
-  prove every story in page.items { is_in_feed(state, viewer.id(), story.id) } by {
-    admitted_is_in_feed(state, viewer.id(), filter, story.id)
-  }
-
-  page
+  proof admits_only_the_feed(state, viewer.id(), filter)
+  scan_feed(state.catalog(), filter, wanted)
 }
 
 fn scan_feed(catalog: Catalog, filter: Filter, wanted: PageQuery) -> Page<StoryView> {
@@ -78,7 +74,9 @@ fn list_inbox(
 fn inbox_page(state: State, viewer: Viewer, wanted: InboxQuery) -> Page<AnnouncementView> {
   claim every item in result.items { is_in_feed(state, viewer.id(), item.story.id) }
 
-  scan_inbox(state.catalog(), state.announcements, viewer.id(), viewer.filter(state), wanted)
+  filter = viewer.filter(state)
+  proof admits_only_the_feed(state, viewer.id(), filter)
+  scan_inbox(state.catalog(), state.announcements, viewer.id(), filter, wanted)
 }
 
 fn scan_inbox(
@@ -103,13 +101,16 @@ fn scan_inbox(
 }
 
 spec fn is_admitted(catalog: Catalog, filter: Filter, id: Str) -> Bool {
+  opaque
+
   catalog.stories.row(id) is some(story) and filter.admits(topics_of(catalog.links, story))
 }
 
-proof fn admitted_is_in_feed(state: State, reader: Str, filter: Filter, id: Str) {
+proof fn admits_only_the_feed(state: State, reader: Str, filter: Filter) {
   require every topics: links.Topics { filter.admits(topics) == feed.wants(state, reader, topics) }
-  require is_admitted(state.catalog(), filter, id)
-  claim is_in_feed(state, reader, id)
+  claim every id: Text {
+    if is_admitted(state.catalog(), filter, id) { is_in_feed(state, reader, id) }
+  }
 }
 
 spec fn shows_only_admitted(
