@@ -16,3 +16,21 @@ test "tags are listed in order, with their stories and links" with scenarios {
     expect column(second, "tag") == ["fluffy"] and second.json_at("next") == "null"
   })
 }
+
+// Most HTTP libraries escape each value in a query, and a person with curl doesn't.
+test "the pages have each tag once, whether or not the client escapes `next`" with scenarios {
+  is_escaped = each(false, true)
+  with_server(() => {
+    val = new_volunteer("val")
+    written: List<Str> = ["100%", "a+b", "fluff & angst", "fluff and tea", "fluffy", "日本", "鬼滅"]
+    _ = write_story(val, "Tea", written)
+
+    var from = ""
+    for tag in written {
+      page = val.get("/tags?limit=1&from={if is_escaped { from.percent_encode() } else { from }}")
+      expect column(page, "tag") == [tag]
+      expect (page.json_at("next") == "null") == (tag == written.last())
+      if tag != written.last() { from = page.text_at("next") }
+    }
+  })
+}
