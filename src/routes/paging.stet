@@ -6,7 +6,10 @@ import server/store
 pub type PageSize = Int where 1 <= it <= 200
 pub data PageQuery is http.Query { from: Text = "", limit: PageSize = 50 }
 
-pub data Page<Item> { items: List<Item>, next: Text? }
+// Some clients escape what they put in a URL and some don't, so that mustn't make a difference.
+pub type Cursor = Text where it.percent_encode() == it
+
+pub data Page<Item> { items: List<Item>, next: Cursor? }
 pub Page<Item: Json> is Json { writes_null = true }
 
 pub fn reply<Item: Owned>(take page: store.Page<Item>) -> Page<Item> {

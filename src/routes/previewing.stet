@@ -5,7 +5,7 @@ import server/verbs { Verbs }
 import ../access { Volunteer }
 import ../preview { Tally }
 import ../state { database, State }
-import ./paging { PageQuery }
+import ./paging { Cursor, PageQuery }
 
 // A link between popular tags has many stories to compare, so this has a time limit of its own.
 pub fn add_routes(edit router: http.Router<Text>, time_limit: http.TimeLimit) {
@@ -25,7 +25,7 @@ fn TallyView.new(state: State, tally: Tally) -> TallyView {
 
 data FeedChangeView is Json { reader: Text, gains: TallyView, losses: TallyView }
 
-data PreviewView { revision: Int, items: List<FeedChangeView>, next: Text? }
+data PreviewView { revision: Int, items: List<FeedChangeView>, next: Cursor? }
 PreviewView is Json { writes_null = true }
 
 fn show(volunteer: Volunteer, request: Request, id: Str, wanted: PageQuery) -> PreviewView {
