@@ -1,4 +1,6 @@
 // The tags that writers have used, so that volunteers can find the ones to connect.
+import codec
+import error
 import json { Json }
 import server/http { Request }
 import server/verbs { Verbs }
@@ -22,13 +24,15 @@ fn TagView.new(state: State, tag: TagKey) -> TagView {
   }
 }
 
-// The cursor is the last tag of the page before, escaped so that it can go in a URL as it is.
+// The cursor is the last tag of the page before, in hex.
 fn list(_: Volunteer, request: Request, wanted: TagQuery) -> Page<TagView> {
   prefix = tags.key_of(wanted.prefix)
+  after = codec.from_hex(wanted.from)?.into_text()
+    else fail error.bad_request("`from` has to be the `next` of an earlier page.")
   database.read(request, state => {
-    var items = List<TagView>(), last = wanted.from
+    var items = List<TagView>(), last = after
     while next_tag(state, prefix, last) is some(tag) {
-      if items.size == wanted.limit { return Page { items, next: last.percent_encode() } }
+      if items.size == wanted.limit { return Page { items, next: codec.hex(last) } }
 
       items.push(TagView(state, tag))
       last = tag

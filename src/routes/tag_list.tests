@@ -14,6 +14,7 @@ test "tags are listed in order, with their stories and links" with scenarios {
     expect column(first, "stories") == ["2", "1"] and column(first, "links") == ["1", "0"]
     second = val.get("/tags?prefix=FL&limit=2&from={first.text_at("next")}")
     expect column(second, "tag") == ["fluffy"] and second.json_at("next") == "null"
+    for from in ["fluff", "ff"] { expect val.get("/tags?from={from}").status() == 400 }
   })
 }
 
