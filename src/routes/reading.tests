@@ -71,3 +71,27 @@ test "one name reaches the followers of two characters, by its source" with scen
     expect feed_titles(bo) == "Ruins, Sea"
   })
 }
+
+// U+009D is what's left of a closing quote that has been through the wrong encoding.
+test "an exclusion covers a tag that looks the same" with scenarios {
+  written = each("Spiders\u{9d}", "Spi\u{7f}ders", "Spiders\u{0}", "Spiders\u{2800}")
+  with_server(() => {
+    (wren, ann) = (sign_up("wren"), sign_up("ann"))
+    _ = write_story(wren, "Web", ["Fluff", written])
+    _ = subscribe(ann, ["Fluff"])
+    _ = exclude(ann, "Spiders")
+    expect feed_titles(ann) == ""
+  })
+}
+
+test "the flags of England and Scotland are different tags" with scenarios {
+  england = "\u{1f3f4}\u{e0067}\u{e0062}\u{e0065}\u{e006e}\u{e0067}\u{e007f}"
+  scotland = "\u{1f3f4}\u{e0067}\u{e0062}\u{e0073}\u{e0063}\u{e0074}\u{e007f}"
+  with_server(() => {
+    (wren, ann) = (sign_up("wren"), sign_up("ann"))
+    _ = write_story(wren, "Rose", [england])
+    _ = write_story(wren, "Thistle", [scotland])
+    _ = subscribe(ann, [scotland])
+    expect feed_titles(ann) == "Thistle"
+  })
+}
