@@ -24,8 +24,8 @@
    No reply to anyone else depends on those or on my inbox, apart from a volunteer's preview.
 
 ## Other rules
-- Tags that differ only in case, spacing, invisible characters or how an accent is encoded are the
-  same tag, with no link.
+- Tags that differ only in case, extra spaces, invisible characters or how an accent is encoded are
+  the same tag, with no link. "Slow Burn" and "Slowburn" need one. Each flag is a tag of its own.
 - A story's sources count as tags too. A source that's only written among the tags brings no
   meanings with it.
 - A meaning holds under the synonyms and narrower tags of both its tag and its source.

@@ -62,3 +62,9 @@ test "a key is never empty, and finds its own tag" (wording: Wording) {
   key = Tag(wording).key
   expect not key.is_empty() and key_of(key) == key
 }
+
+test "a tag that was saved earlier gets today's key, and keeps its wording" {
+  (wording, key) = each(("Spiders\u{9d}", "spiders"), ("\u{1}", ""))
+  tag = Tag.upgrade(TagV1 { wording, key: wording.lower_ascii() })
+  expect tag.wording == wording and tag.key == key
+}

@@ -21,7 +21,7 @@ pub fn add_routes(edit router: http.Router<Text>) {
 
 type Combination = List<Wording> where 1 <= it.size <= 10
 data SubscriptionInput is Json { tags: Combination }
-data SubscriptionView is Json { id: Text, tags: List<Wording> }
+data SubscriptionView is Json { id: Text, tags: List<Text> }
 
 fn subscribe(caller: SignedIn<Text>, request: Request, input: SubscriptionInput) -> Response {
   subscription = Subscription { tags: tags.from_wordings(input.tags) }
@@ -56,7 +56,7 @@ fn unsubscribe(caller: SignedIn<Text>, request: Request, id: Str) -> Response {
 }
 
 data ExclusionInput is Json { tag: Wording }
-data ExclusionView is Json { id: Text, tag: Wording }
+data ExclusionView is Json { id: Text, tag: Text }
 
 fn exclude(caller: SignedIn<Text>, request: Request, input: ExclusionInput) -> Response {
   exclusion = Exclusion { tag: Tag(input.tag) }

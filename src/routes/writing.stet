@@ -44,8 +44,8 @@ pub data StoryView is Json {
   id: Text,
   writer: Text,
   title: Text,
-  sources: List<Wording>,
-  tags: List<Wording>,
+  sources: List<Text>,
+  tags: List<Text>,
   chapters: Int,
 }
 
