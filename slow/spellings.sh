@@ -5,4 +5,5 @@ project=$(cd "$(dirname "$0")/.." && pwd)
 folder=$(mktemp -d)
 trap 'rm -r "$folder"' EXIT
 cd "$folder"
+export PREVIEW_TIME_LIMIT=15s  # A volunteer is waiting for each page.
 STORIES=20000 PROGRAM="$project/tmp/main" PORT="${PORT:-8080}" "$project/test/spellings.py"
