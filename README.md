@@ -100,8 +100,8 @@ more of them than its links give, and which wordings are the same tag, is only t
    leaves no trace. No route or job rewrites a link, adds or removes an active one, or switches one
    without a new revision. That the undo route switches the link it's given is only tested.
 6. **Previews.** The compiler checks that one saves nothing. Proved: the readers and stories that it
-   picks to compare include all for which the link makes a difference. Its counts, its pages, even
-   those that are cut short, and its 504 are only tested.
+   picks to compare include all for which the link makes a difference. That it judges them as a feed
+   would is only tested, and so are its counts, its pages, even those that are cut short, and its 504.
 7. **Access.** Proved: no route or job changes a subscription or an exclusion except for its reader.
    A page of a feed, with its order and cursor, is the same whatever other readers follow, exclude or
    have in their inboxes. Checked at every change: only volunteers change links, and only its reader
@@ -118,18 +118,21 @@ src/privacy.tests plays scenes with and without a reader's secret, and compares 
 test/sizes.py and test/spellings.py run the largest inputs through the built server, and smaller
 versions of these two cases. `WRITERS=70` gives the first, and slow/spellings.sh the second.
 
-| Stories | Preview | Filling inboxes |
+| Stories | A page of a preview | Filling inboxes |
 |-|-|-|
-| 140,000 under one tag with few synonyms, all of which a merger reaches | 15 s | 47 to 100 s, for ten |
-| 20,000 of 10 tags, with 300 spellings of the five most used ideas. A merger reaches a tenth | 7 to 14 s | |
-| The same, where a category reaches most of them | 55 to 78 s | 115 s, for one |
+| 140,000 under one tag with few synonyms, all of which a merger reaches | 3 s | 47 to 100 s, for ten |
+| 20,000 of 10 tags, with 300 spellings of the five most used ideas. A merger reaches a tenth | 0.1 s | |
+| The same, where a category reaches most of them | 0.3 s | 115 to 140 s, for one |
 
 Each page of a preview goes through those stories again, so a small `limit` makes the whole slower.
-At about twice the last size, a preview needs a longer `PREVIEW_TIME_LIMIT`.
+More spellings don't slow a preview, as test/preview_cost.py checks, but they do slow deliveries and
+feeds. In the last case a page of a feed that excludes most stories takes up to 2 s, and when 72
+were asked for at once, a quarter got 429.
 
 ## The code
 
 Start with src/links.stet, which says what a story's tags mean, and src/feed.stet, which says who
 sees it. src/state.stet has the tables and the rules on them, src/access.stet says who may do what,
 and the handlers are in src/routes/. src/delivery.stet and src/catch_up.stet fill the inboxes.
-src/spread.stet and src/scope.stet have the shortcuts that spare them and previews most stories.
+src/spread.stet and src/scope.stet have the shortcuts that spare them and previews most stories,
+and src/folding.stet lets a preview take all the spellings of a tag as one.

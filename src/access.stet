@@ -9,6 +9,7 @@ import server/saved_state { Tx }
 import server/store
 import server/verbs
 import ./feed { Filter }
+import ./folding { Folding }
 import ./interests { contents, ReaderKey, Subscriptions }
 import ./links { Topics }
 import ./roles
@@ -117,11 +118,12 @@ pub fn subscription_matches(subscriptions: Subscriptions, key: ReaderKey, topics
   Viewer { reader: private_rows.read_as(stored.owner) }.open(stored).matches(topics)
 }
 
-// A reader's filter, which a preview can try on a story but can't look inside.
+// A reader's filter, which a preview can try on a folded story but can't look inside.
 pub check SealedFilter { filter: Filter }
 
-pub fn sealed_filter(_: Volunteer, state: State, reader: Str) -> SealedFilter {
-  SealedFilter { filter: Viewer { reader: private_rows.read_as(reader) }.filter(state) }
+pub fn sealed_filter(_: Volunteer, state: State, reader: Str, folding: Folding) -> SealedFilter {
+  filter = Viewer { reader: private_rows.read_as(reader) }.filter(state)
+  SealedFilter { filter: folding.filter(filter) }
 }
 
 pub fn SealedFilter.admits(self, topics: Topics) -> Bool { @filter.admits(topics) }

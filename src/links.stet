@@ -88,12 +88,17 @@ pub fn topics_of(links: Links, story: Story) -> Topics {
     }
   }
 
-  sources = with_implied(links, tags.keys(story.sources))
-  meant = search(links, story.written_keys(), Way { sources, toward: :meaning })
+  topics_by(story, (starts, way) => search(links, starts, way))
+}
+
+// Works out a story's topics with any search that follows links as `search` does.
+pub inline fn topics_by(story: Story, follow: fn([TagKey], Way) -> Set<TagKey>) -> Topics {
+  sources = follow(tags.keys(story.sources), Way { sources: Set(), toward: :meaning })
+  meant = follow(story.written_keys(), Way { sources, toward: :meaning })
 
   // A story about Nico Robin is also found under "Robin". This comes last, or in a crossover that
   // name would lead on to the other Robin, who isn't in the story.
-  search(links, meant.keys(), Way { sources, toward: :name })
+  follow(meant.keys(), Way { sources, toward: :name })
 }
 
 // Returns these tags with all of their synonyms and categories, which they have in any source.

@@ -1,11 +1,15 @@
 // Whose feeds would gain or lose stories if a link were applied, or undone if it's active. This
-// makes the change to a copy of the links, and judges each story just as a feed does.
+// makes the change to a copy of the links, folds their spellings, and then judges each story just
+// as a feed does.
 import error
 import server/store
 import ./access { Volunteer }
-import ./links { Links, topics_of }
+import ./folding { FoldedLinks, Folding }
+import ./links { Link, Links }
 import ./scope { scope_of }
 import ./state { State }
+import ./stories { Story }
+import ./tags { Tag, TagKey }
 
 const max_examples = 20
 
@@ -37,7 +41,31 @@ pub fn feed_changes(
   scope = scope_of(state, link_id, link, switched)
 
   readers = scope.readers.filter(reader => reader > after)
-  page_of(readers, limit, batch => compare_feeds(volunteer, state, switched, batch, scope.stories))
+  switch = Switch(state, link, switched, scope.stories)
+  page_of(readers, limit, batch => compare_feeds(volunteer, state, switch, batch, scope.stories))
+}
+
+// The folded links on each side of the change.
+data Switch { folding: Folding, before: FoldedLinks, after: FoldedLinks }
+
+fn Switch.new(state: State, link: Link, switched: Links, story_ids: [Text]) -> Switch {
+  var written = Map<TagKey, Tag>()
+  for id in story_ids {
+    story = saved_story(state, id)
+    for tag in story.sources + story.tags { written[tag.key] = tag }
+  }
+
+  // Only the mergers that hold on both sides can be folded.
+  is_undo = link.status == :active
+  starts = written.values() + [link.tag, link.target]
+  folding = if is_undo { Folding(switched, starts) } else { Folding(state.links, starts) }
+  (fewer, more) = (folding.links(), folding.links([link]))
+  (before, after) = if is_undo { (more, fewer) } else { (fewer, more) }
+  Switch { folding, before, after }
+}
+
+fn saved_story(state: State, id: Str) -> Story {
+  state.stories.get(id) else panic("the index has just found it")
 }
 
 // `work` counts the topics that were worked out, and the pairs of a reader and a story.
@@ -73,15 +101,15 @@ fn page_of(
 fn compare_feeds(
   volunteer: Volunteer,
   state: State,
-  switched: Links,
+  switch: Switch,
   readers: [Text],
   story_ids: [Text],
 ) -> Comparison {
-  filters = readers.map(reader => access.sealed_filter(volunteer, state, reader))
+  filters = readers.map(reader => access.sealed_filter(volunteer, state, reader, switch.folding))
   var changes = readers.map(reader => FeedChange { reader }), work = 0
   for id in story_ids {
-    story = state.stories.get(id) else panic("the index has just found it")
-    (before, after) = (topics_of(state.links, story), topics_of(switched, story))
+    story = switch.folding.story(saved_story(state, id))
+    (before, after) = (switch.before.topics_of(story), switch.after.topics_of(story))
     work += before.size + after.size + readers.size
     if before == after { continue }
 

@@ -13,7 +13,7 @@ from harness import (
 )
 
 STORIES = int(os.environ.get("STORIES", 1_000))
-IDEAS, READERS, SOURCES = 300, 8, 20
+IDEAS, READERS, SOURCES = 300, 40, 20
 rng = random.Random(1)
 
 
@@ -83,7 +83,7 @@ with running_server() as admin:
         assert gains(call(admin, "GET", category + "/preview")) == [count_with(0)]
 
     # A page that had to go through those stories again for each reader would run out of time.
-    with timed("the same with a limit of one, whose first page stops after one picky reader"):
+    with timed("the same with a limit of one, whose first page stops among the picky readers"):
         page = call(admin, "GET", category + "/preview?limit=1")
         assert page["items"] == [] and page["next"]
 
@@ -99,7 +99,7 @@ with running_server() as admin:
         wait_for_inbox(reader, count_with(0))
         assert len(all_items(reader, "/feed")) == count_with(0)
 
-with running_server(PREVIEW_TIME_LIMIT="100ms") as admin:
+with running_server(PREVIEW_TIME_LIMIT="1ms") as admin:
     with timed("a preview that runs out of time is refused whole, and changes nothing"):
         before = call(admin, "GET", "/links?tag=Comfort")
         refusal = call(admin, "GET", category + "/preview", expected=(504,))
