@@ -32,6 +32,7 @@ fn list(_: Volunteer, request: Request, wanted: TagQuery) -> Page<TagView> {
   database.read(request, state => {
     var items = List<TagView>(), last = after
     while next_tag(state, prefix, last) is some(tag) {
+      // allow(slow-guard): a page has just one cursor, and it's short.
       if items.size == wanted.limit { return Page { items, next: codec.hex(last) } }
 
       items.push(TagView(state, tag))
