@@ -76,8 +76,9 @@ more of them than its links give, and which wordings are the same tag, is only t
 
 1. **Exclusions.** Proved: every story on a page of `GET /feed` or `GET /inbox` has all the tags of
    one of the caller's saved subscriptions among its topics, and none of their exclusions. Its topics
-   have the end of any chain of synonyms, categories and meanings from its tags or sources, under any
-   spelling of a meaning's tag or source. That an exclusion is saved as it was sent is only tested.
+   have all that its tags and sources lead to by synonyms, categories and meanings, under any spelling
+   of a meaning's tag or source, and the ambiguous names for those. That an exclusion is saved as it
+   was sent is only tested.
 2. **Wording.** Proved: turning a request into a story, and a story into a reply, keeps each tag's
    wording and place, and no route or job changes a story's title, tags or chapters except for its
    writer.
