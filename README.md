@@ -12,6 +12,9 @@ every change in what the tags mean. SPEC.md has the brief, and NOTES.md the deci
 It listens on `HOST` and `PORT` (127.0.0.1:8080), and keeps its data in the folder `DATA` (data/).
 A preview that takes longer than `PREVIEW_TIME_LIMIT` (2m) gets 504, and never a partial answer.
 
+**Appoint only volunteers whom you'd trust with readers' tastes.** A preview names readers, so a
+volunteer can learn who follows or excludes any tag, by previewing a link to it from their own story.
+
 Back up before you first start it on data from an earlier build, since there's no going back. If
 two saved links differ only by a control character or a Braille blank, it changes nothing, logs their
 ids and won't start. Undo and discard one of them with the earlier build.
