@@ -14,6 +14,7 @@ import ./interests { contents, ReaderKey, Subscriptions }
 import ./links { Topics }
 import ./roles
 import ./state { State }
+import ./tags { TagKey }
 
 pub type Volunteer = verbs.HasRole<Text, roles.volunteer>
 
@@ -111,7 +112,11 @@ fn rows_of<T: Copy + Owned + Equal, By: store.Indexes<ReaderKey, Private<T>>>(
 }
 
 // This is all that delivery may learn of a subscription.
-pub fn subscription_matches(subscriptions: Subscriptions, key: ReaderKey, topics: Topics) -> Bool {
+pub fn subscription_matches(
+  subscriptions: Subscriptions,
+  key: ReaderKey,
+  topics: Set<TagKey>,
+) -> Bool {
   claim subscriptions.row(key) is some(saved) and result == contents(saved).matches(topics)
 
   stored = subscriptions.get(key) else panic("the caller has just found it")

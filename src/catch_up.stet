@@ -49,14 +49,14 @@ pub fn keys_for(links: Links, subscriptions: Subscriptions, link: Link) -> List<
       every topic: Text {
         if adds_only(links, more, link)
             and is_followed(subscriptions, topic)
-            and topics_of(more, story).has(topic)
-            and not topics_of(links, story).has(topic) {
+            and topics_of(more, story).followed.has(topic)
+            and not topics_of(links, story).followed.has(topic) {
           story.has_any_of(result)
         }
       }
     }
   } by {
-    spreads_miss_no_gain(links, more, link, story, topic)
+    spreads_miss_no_gain(links, more, link, story, :bare_name, topic)
   }
 
   spreads_of(links, link).flat_map(spread => keys_if_followed(subscriptions, spread))

@@ -53,7 +53,7 @@ pub spec fn is_chain_from(links: Links, story: Story, chain: [TagKey], turn: Int
 
 pub proof fn chain_ends_in_a_topic(links: Links, story: Story, chain: [TagKey], turn: Int) {
   require is_chain_from(links, story, chain, turn)
-  claim topics_of(links, story).has(chain[chain.size - 1])
+  claim topics_of(links, story).excluded.has(chain[chain.size - 1])
 
   sources = with_implied(links, tags.keys(story.sources))
   prove every source: Text {
@@ -94,4 +94,42 @@ proof fn stays_in(keys: Set<TagKey>, chain: [TagKey], first: Int, last: Int) {
   decreases last - first
 
   if first < last { stays_in(keys, chain, first, last - 1) }
+}
+
+// A set that has the synonyms of its tags has all of a tag's spellings, or none of them.
+pub proof fn spellings_go_together(links: Links, key: TagKey, keys: Set<TagKey>) {
+  require has_synonyms_and_categories(links, keys)
+  claim if spellings_of(links, key) returns spellings {
+    every other: Text {
+      if spellings.has(other) { keys.has(other) == keys.has(key) }
+    }
+  }
+
+  if spellings_of(links, key) returns spellings {
+    alike = spellings.keys().filter(other => keys.has(other) == keys.has(key))
+    prove every other: Text {
+      alike.has(other) == (spellings.has(other) and keys.has(other) == keys.has(key))
+    }
+
+    prove is_closed_group(links, alike, [key], Way { sources: Set(), toward: :bare_name })
+    prove is_among(spellings, alike)
+  }
+}
+
+// A search stays inside any set that has its starts, and that its way doesn't lead out of.
+pub proof fn search_stays_in(links: Links, starts: [TagKey], way: Way, keys: Set<TagKey>) {
+  require has_all_reached(links, keys, starts, way)
+  claim if search(links, starts, way) returns found { is_within(found, keys) }
+
+  prove is_closed_group(links, keys.keys(), starts, way)
+}
+
+// So a reader who follows and excludes the same tag is never shown a story for it.
+pub proof fn followed_topics_exclude_too(links: Links, story: Story) {
+  claim is_within(topics_of(links, story).followed, topics_of(links, story).excluded)
+
+  sources = with_implied(links, tags.keys(story.sources))
+  meant = search(links, story.written_keys(), Way { sources, toward: :meaning }).keys()
+  excluded = search(links, meant, Way { sources, toward: :name })
+  search_stays_in(links, meant, Way { sources, toward: :bare_name }, excluded)
 }

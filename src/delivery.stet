@@ -59,7 +59,7 @@ spec fn is_owed(state: State, key: ChapterKey, subscription: ReaderKey) -> Bool 
     and state.chapters.row(key) is some(chapter)
     and state.subscriptions.row(subscription) is some(stored)
     and chapter.id > subscription.1
-    and contents(stored).matches(topics_of(state.links, story))
+    and contents(stored).matches(topics_of(state.links, story).followed)
 }
 
 // Does the next batch of a delivery. Other changes wait for it, so it's about `batch` rows.
@@ -102,7 +102,7 @@ pub fn deliver(edit state: State, tx: Tx, key: ChapterKey, batch: Size = 1_000) 
   chapters = chapters_from(state.chapters, key)
   if chapters.is_empty() { return }
 
-  topics = topics_of(state.links, story)
+  topics = topics_of(state.links, story).followed
   count = batch.ceil_div(chapters.size)
   (matched, last_done) = matching.next_batch(state.subscriptions, topics, delivery.last_done, count)
   announce_all(edit state.announcements, matched, chapters, tx.now)

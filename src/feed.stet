@@ -10,11 +10,12 @@ import ./tags { TagKey }
 pub spec fn wants(state: State, reader: Str, topics: Topics) -> Bool {
   is_subscribed = any id: Text {
     state.subscriptions.row((reader, id)) is some(stored)
-      and every tag in contents(stored).tags { topics.has(tag.key) }
+      and every tag in contents(stored).tags { topics.followed.has(tag.key) }
   }
 
   is_excluded = any id: Text {
-    state.exclusions.row((reader, id)) is some(stored) and topics.has(contents(stored).tag.key)
+    state.exclusions.row((reader, id)) is some(stored)
+      and topics.excluded.has(contents(stored).tag.key)
   }
 
   is_subscribed and not is_excluded
@@ -31,17 +32,17 @@ pub data Filter { subscriptions: List<Subscription>, exclusions: List<Exclusion>
 
 pub fn Filter.admits(self, topics: Topics) -> Bool {
   claim every exclusion in @exclusions {
-    if topics.has(exclusion.tag.key) { not result }
+    if topics.excluded.has(exclusion.tag.key) { not result }
   }
 
-  claim if every exclusion in @exclusions { not topics.has(exclusion.tag.key) } {
+  claim if every exclusion in @exclusions { not topics.excluded.has(exclusion.tag.key) } {
     result == any subscription in @subscriptions {
-      every tag in subscription.tags { topics.has(tag.key) }
+      every tag in subscription.tags { topics.followed.has(tag.key) }
     }
   }
 
-  @subscriptions.any(subscription => subscription.matches(topics))
-    and not @exclusions.any(exclusion => topics.has(exclusion.tag.key))
+  @subscriptions.any(subscription => subscription.matches(topics.followed))
+    and not @exclusions.any(exclusion => topics.excluded.has(exclusion.tag.key))
 }
 
 // A story is kept out if any chain of synonyms and categories, however long, leads from something
@@ -82,17 +83,17 @@ pub fn Filter.search_keys(self, catalog: Catalog) -> List<TagKey> {
   }
 
   rarest = @rarest_keys(catalog)
-  written = rarest.flat_map(key => may_lead_to(catalog.links, key))
+  written = rarest.flat_map(key => may_lead_to(catalog.links, key, :bare_name))
   prove every key in rarest {
     every story: Story {
-      if topics_of(catalog.links, story).has(key) { story.has_any_of(written) }
+      if topics_of(catalog.links, story).followed.has(key) { story.has_any_of(written) }
     }
   }
 
   prove every story: Story {
     if @admits(topics_of(catalog.links, story)) { story.has_any_of(written) }
   } by {
-    prove any key in rarest { topics_of(catalog.links, story).has(key) }
+    prove any key in rarest { topics_of(catalog.links, story).followed.has(key) }
   }
 
   keys = Set.of(written).keys()
@@ -110,7 +111,7 @@ fn Filter.rarest_keys(self, catalog: Catalog) -> List<TagKey> {
   for key in @subscriptions.flat_map(subscription => tags.keys(subscription.tags)) {
     if story_counts.has(key) { continue }
 
-    story_counts[key] = may_lead_to(catalog.links, key)
+    story_counts[key] = may_lead_to(catalog.links, key, :bare_name)
       .sum(written => catalog.stories.count_by(it => it.tag, written))
   }
 

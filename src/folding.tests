@@ -31,7 +31,7 @@ test "a folded filter lets in the stories that the model does, with one more lin
         }
 
         expect folding.filter(filter).admits(topics)
-          == (wanted.all(tag => expected.has(tag)) and not expected.has(unwanted))
+          == (wanted.all(tag => expected.followed.has(tag)) and not expected.excluded.has(unwanted))
       }
     }
   }

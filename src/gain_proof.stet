@@ -37,24 +37,25 @@ pub proof fn spreads_miss_no_gain(
   more: Links,
   link: Link,
   story: Story,
+  last: Heading,
   topic: TagKey,
 ) {
-  require adds_only(fewer, more, link)
+  require adds_only(fewer, more, link), last is not :meaning
   claim if spreads_of(fewer, link) returns spreads
-      and topics_of(more, story).has(topic)
-      and not topics_of(fewer, story).has(topic) {
+      and topics_of(more, story).toward(last).has(topic)
+      and not topics_of(fewer, story).toward(last).has(topic) {
     any spread in spreads {
       spread.topics.has(topic) and story.has_any_of(spread.written)
     }
   }
 
-  spread_along_misses_no_gain(fewer, story, link.tag.key, link.target.key, topic)
-  spread_along_misses_no_gain(fewer, story, link.target.key, link.tag.key, topic)
+  spread_along_misses_no_gain(fewer, story, last, link.tag.key, link.target.key, topic)
+  spread_along_misses_no_gain(fewer, story, last, link.target.key, link.tag.key, topic)
   if wake_of(fewer, link.target.key) returns ahead {
     if link.relation is :broader {
-      gain_is_in_a_wake(fewer, more, link, story, ahead, ahead)
+      gain_is_in_a_wake(fewer, more, link, story, last, ahead, ahead)
     } else if wake_of(fewer, link.tag.key) returns behind {
-      gain_is_in_a_wake(fewer, more, link, story, ahead, behind)
+      gain_is_in_a_wake(fewer, more, link, story, last, ahead, behind)
     }
   }
 }
@@ -62,33 +63,51 @@ pub proof fn spreads_miss_no_gain(
 proof fn spread_along_misses_no_gain(
   links: Links,
   story: Story,
+  last: Heading,
   from: TagKey,
   to: TagKey,
   topic: TagKey,
 ) {
+  require last is not :meaning
   claim if spread_along(links, from, to) returns spread and topics_of(links, story) returns topics {
-    if topics.has(from) and not topics.has(topic) and wake_of(links, to).topics.has(topic) {
+    if topics.toward(last).has(from)
+        and not topics.toward(last).has(topic)
+        and wake_of(links, to).topics.has(topic) {
       spread.topics.has(topic) and story.has_any_of(spread.written)
     }
   }
 
-  if topics_of(links, story) returns topics and topics.has(from) {
-    general = Way { sources: Set(), toward: :meaning }
-    prove has_all_reached(links, topics, [from], general)
-    implied_stay_in(links, [from], topics, general)
-  }
+  has_what_comes_with(links, story, last, from)
+  followed_topics_exclude_too(links, story)
 }
 
-proof fn implied_stay_in(links: Links, starts: [TagKey], keys: Set<TagKey>, way: Way) {
-  require has_all_reached(links, keys, starts, way)
-  claim if with_implied(links, starts) returns implied {
-    every key: Text {
-      if implied.has(key) { keys.has(key) }
-    }
+proof fn has_what_comes_with(links: Links, story: Story, last: Heading, key: TagKey) {
+  require last is not :meaning
+  claim if topics_of(links, story) returns topics
+      and comes_with(links, key) returns others
+      and topics.toward(last).has(key) {
+    is_within(others, topics.toward(last))
   }
 
-  general = Way { sources: Set(), toward: :meaning }
-  prove is_closed_group(links, keys.keys(), starts, general)
+  (merged, general) =
+    (Way { sources: Set(), toward: :bare_name }, Way { sources: Set(), toward: :meaning })
+  if search(links, tags.keys(story.sources), general) returns sources
+      and search(links, story.written_keys(), Way { sources, toward: :meaning }) returns meant
+      and search(links, meant.keys(), Way { sources, toward: last }) returns topics
+      and topics.has(key)
+      and spellings_of(links, key) returns spellings
+      and reach(links, [key], :bare_name, :backward) returns earlier {
+    search_stays_in(links, [key], merged, topics)
+    if last is :name {
+      search_stays_in(links, [key], general, topics)
+    } else if spellings.has_all(earlier) {
+      // Nothing but its spellings leads back to this tag, so the story had it before that step.
+      search_comes_from(links, meant.keys(), Way { sources, toward: last }, earlier)
+      spellings_go_together(links, key, meant)
+      prove meant.has(key)
+      search_stays_in(links, [key], general, meant)
+    }
+  }
 }
 
 spec fn is_wake(links: Links, wake: Wake, key: TagKey) -> Bool {
@@ -119,10 +138,11 @@ proof fn gain_is_in_a_wake(
   more: Links,
   link: Link,
   story: Story,
+  last: Heading,
   ahead: Wake,
   behind: Wake,
 ) {
-  require adds_only(fewer, more, link), is_wake(fewer, ahead, link.target.key)
+  require last is not :meaning, adds_only(fewer, more, link), is_wake(fewer, ahead, link.target.key)
   require is_wake(
     fewer,
     behind,
@@ -130,8 +150,8 @@ proof fn gain_is_in_a_wake(
   )
   claim if topics_of(fewer, story) returns before and topics_of(more, story) returns after {
     every key: Text {
-      if after.has(key) {
-        is_found_or_past(key, before, link, ahead.topics, behind.topics)
+      if after.toward(last).has(key) {
+        is_found_or_past(key, before.toward(last), link, ahead.topics, behind.topics)
       }
     }
   }
@@ -142,17 +162,17 @@ proof fn gain_is_in_a_wake(
       and search(more, named, general) returns more_sources
       and search(fewer, written, Way { sources, toward: :meaning }) returns meant
       and search(more, written, Way { sources: more_sources, toward: :meaning }) returns more_meant
-      and search(fewer, meant.keys(), Way { sources, toward: :name }) returns topics {
+      and search(fewer, meant.keys(), Way { sources, toward: last }) returns topics {
     search_gains(fewer, more, link, sources, named, general, general, ahead.sources, behind.sources)
 
-    implied_stay_in(fewer, named, meant, Way { sources, toward: :meaning })
+    search_stays_in(fewer, named, general, meant)
     way = Way { sources, toward: :meaning }
     wider = Way { sources: more_sources, toward: :meaning }
     meanings_are_past(fewer, link, way, wider, meant, ahead, behind, ahead.meant, behind.meant)
     search_gains(fewer, more, link, meant, written, way, wider, ahead.meant, behind.meant)
 
-    back = Way { sources, toward: :name }
-    wider_back = Way { sources: more_sources, toward: :name }
+    back = Way { sources, toward: last }
+    wider_back = Way { sources: more_sources, toward: last }
     meanings_are_past(
       fewer, link, back, wider_back, topics, ahead, behind, ahead.topics, behind.topics,
     )

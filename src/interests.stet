@@ -1,13 +1,14 @@
 // What readers ask for, and what they never want to see.
 import server/private_rows { Private }
 import server/store
-import ./links { Topics }
 import ./tags { Tag, TagKey }
 
 // A subscription matches the stories that have all of its tags.
 pub data Subscription { tags: List<Tag> } where not tags.is_empty()
 
-pub fn Subscription.matches(self, topics: Topics) -> Bool { @tags.all(tag => topics.has(tag.key)) }
+pub fn Subscription.matches(self, followed: Set<TagKey>) -> Bool {
+  @tags.all(tag => followed.has(tag.key))
+}
 
 pub data Exclusion { tag: Tag }
 

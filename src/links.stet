@@ -70,20 +70,27 @@ pub fn Link.other_end(self, key: Str) -> TagKey {
   if @tag.key == key { @target.key } else { @tag.key }
 }
 
-// Every tag that a story counts as having. Subscriptions and exclusions are compared with these.
-pub type Topics = Set<TagKey>
+// The tags that a story counts as having. Subscriptions are compared with `followed`, and
+// exclusions with `excluded`, which also has the categories of the names that the story has only by
+// meaning.
+pub data Topics { followed: Set<TagKey>, excluded: Set<TagKey> }
+
+// The topics that the last step in `topics_by` finds with this heading.
+pub spec fn Topics.toward(self, last: Heading) -> Set<TagKey> {
+  if last is :bare_name { @followed } else { @excluded }
+}
 
 pub fn topics_of(links: Links, story: Story) -> Topics {
-  claim every tag in story.tags { result.has(tag.key) }
-  claim every source in story.sources { result.has(source.key) }
-  claim has_synonyms_and_categories(links, result)
+  claim every tag in story.tags { result.followed.has(tag.key) }
+  claim every source in story.sources { result.followed.has(source.key) }
+  claim has_synonyms_and_categories(links, result.excluded)
   claim every id: Text {
     if links.row(id) is some(link)
         and link.status == :active
         and link.relation is :meaning(source) {
       if story.sources.any(it => it.key == source.key)
           and story.tags.any(it => it.key == link.tag.key) {
-        result.has(link.target.key)
+        result.followed.has(link.target.key)
       }
     }
   }
@@ -97,13 +104,22 @@ pub inline fn topics_by(story: Story, follow: fn([TagKey], Way) -> Set<TagKey>) 
   meant = follow(story.written_keys(), Way { sources, toward: :meaning })
 
   // A story about Nico Robin is also found under "Robin". This comes last, or in a crossover that
-  // name would lead on to the other Robin, who isn't in the story.
-  follow(meant.keys(), Way { sources, toward: :name })
+  // name would lead on to the other Robin, who isn't in the story. The name's categories may be
+  // about that other Robin too, so they can hide the story, but they bring it to nobody.
+  Topics {
+    followed: follow(meant.keys(), Way { sources, toward: :bare_name }),
+    excluded: follow(meant.keys(), Way { sources, toward: :name }),
+  }
 }
 
 // Returns these tags with all of their synonyms and categories, which they have in any source.
 pub fn with_implied(links: Links, keys: [TagKey]) -> Set<TagKey> {
   search(links, keys, Way { sources: Set(), toward: :meaning })
+}
+
+// Returns this tag and all that are merged with it.
+pub fn spellings_of(links: Links, key: TagKey) -> Set<TagKey> {
+  search(links, [key], Way { sources: Set(), toward: :bare_name })
 }
 
 pub spec fn has_synonyms_and_categories(links: Links, keys: Set<TagKey>) -> Bool {
@@ -118,15 +134,20 @@ pub spec fn has_synonyms_and_categories(links: Links, keys: Set<TagKey>) -> Bool
   }
 }
 
-// Which meanings a search follows, and in which direction. It always follows the other links.
-pub data Way { sources: Set<TagKey>, toward: MeaningEnd }
-pub type MeaningEnd = name | meaning
+// Which links a search follows. It takes only the meanings in `sources`, and always takes synonyms.
+pub data Way { sources: Set<TagKey>, toward: Heading }
 
-pub fn Link.points_from(self, key: Str, toward: MeaningEnd) -> Bool {
+pub type Heading =
+  | meaning    // from a name to its meaning, and from a tag to its categories
+  | name       // from a meaning back to its name, and from a tag to its categories
+  | bare_name  // from a meaning back to its name, and to no category
+
+pub fn Link.points_from(self, key: Str, toward: Heading) -> Bool {
   match (@relation, toward) {
     (:synonym, _) => key == @tag.key or key == @target.key
+    (:broader, :bare_name) => false
     (:broader, _) | (:meaning(_), :meaning) => key == @tag.key
-    (:meaning(_), :name) => key == @target.key
+    (:meaning(_), :name | :bare_name) => key == @target.key
   }
 }
 

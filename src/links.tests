@@ -1,7 +1,11 @@
 import ./samples { broader, links_of, meaning, synonym }
 
+// Lists the tags that a story is followed under, and after a semicolon any more that exclude it.
 fn topics(declared: [Link], written: [Str], sources: [Str] = []) -> Text {
-  topics_of(links_of(declared), samples.story(written, sources)).keys().sorted().join(", ")
+  Topics { followed, excluded } = topics_of(links_of(declared), samples.story(written, sources))
+  expect excluded.has_all(followed)
+  groups = [followed, excluded.difference(followed)].filter(group => not group.is_empty())
+  groups.map(group => group.keys().sorted().join(", ")).join("; ")
 }
 
 test "synonyms work both ways, and through each other" {
@@ -51,4 +55,29 @@ test "a meaning covers the name's spellings and the source's parts, and has cate
   declared =
     robins() + [synonym("Robyn", "Robin"), broader("Year One", "Batman"), broader("Dick", "Heroes")]
   expect topics(declared, ["Robyn"], ["Year One"]) == "batman, dick, heroes, robin, robyn, year one"
+}
+
+test "a name that a story has only by meaning brings its synonyms, and its categories only exclude" {
+  declared = robins() + [synonym("Robbin", "Robin"), broader(each("Robin", "Robbin"), "Bats")]
+  expect topics(declared, ["Nico"], ["One Piece"]) == "nico, one piece, robbin, robin; bats"
+  expect topics(declared, ["Robin"], ["One Piece"]) == "bats, nico, one piece, robbin, robin"
+  expect topics(declared + [broader("Nico", "Bats")], ["Nico"], ["One Piece"])
+    == "bats, nico, one piece, robbin, robin"
+}
+
+test "the same goes for a name that means that name, but not for one that means its category" {
+  declared = robins() + [
+    synonym("Robbin", "Robin"),
+    meaning("R", "One Piece", "Robbin"),
+    broader("R", "Letters"),
+    broader("Robin", "Bats"),
+    meaning("B", "One Piece", "Bats"),
+  ]
+  expect topics(declared, ["Nico"], ["One Piece"])
+    == "nico, one piece, r, robbin, robin; b, bats, letters"
+}
+
+test "a circle of categories isn't followed from such a name" {
+  declared = robins() + [broader("Robin", "Bats"), broader("Bats", "Robin")]
+  expect topics(declared, ["Nico"], ["One Piece"]) == "nico, one piece, robin; bats"
 }

@@ -2,14 +2,14 @@
 // first batch is proved to skip none.
 import ./access
 import ./interests { contents, ReaderKey, Subscriptions }
-import ./links { Topics }
+import ./tags { TagKey }
 import ./walks
 
 // Tries `count` subscriptions. Returns those that match, and the last one tried if there may be
 // more.
 pub fn next_batch(
   subscriptions: Subscriptions,
-  topics: Topics,
+  topics: Set<TagKey>,
   before: ReaderKey?,
   count: Size,
 ) -> (List<ReaderKey>, ReaderKey?) {

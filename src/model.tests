@@ -24,18 +24,28 @@ pub data Reader {
 
 pub data World { links: List<Link> = [], stories: List<Story> = [], readers: List<Reader> = [] }
 
-pub fn World.topics(self, story: Story) -> Set<Text> {
-  var general = List<(Text, Text)>()
+// The tags under which a story is followed, and those under which it's excluded.
+pub data Topics { followed: Set<Text>, excluded: Set<Text> }
+
+pub fn World.topics(self, story: Story) -> Topics {
+  var synonyms = List<(Text, Text)>(), categories = List<(Text, Text)>()
   for link in @links.filter(it => it.is_active) {
-    if link.kind != :meaning { general.push((link.tag, link.target)) }
-    if link.kind == :synonym { general.push((link.target, link.tag)) }
+    if link.kind == :broader { categories.push((link.tag, link.target)) }
+    if link.kind == :synonym {
+      synonyms.extend([(link.tag, link.target), (link.target, link.tag)])
+    }
   }
 
+  general = synonyms + categories
   sources = grown(story.sources, general)
   local =
     @links.filter(link => link.is_active and link.source is some(source) and sources.has(source))
   meant = grown(story.sources + story.tags, general + local.map(link => (link.tag, link.target)))
-  grown(meant.keys(), general + local.map(link => (link.target, link.tag)))
+  names = local.map(link => (link.target, link.tag))
+  Topics {
+    followed: grown(meant.keys(), synonyms + names),
+    excluded: grown(meant.keys(), general + names),
+  }
 }
 
 fn grown(start: [Text], arrows: [(Text, Text)]) -> Set<Text> {
@@ -54,8 +64,10 @@ pub fn World.feed(self, reader: Reader) -> List<Int> {
   List.filled_by(@stories.size, at => at).reversed().filter(at => {
     topics = @topics(@stories[at])
     not @stories[at].is_deleted
-      and reader.subscriptions.any(subscription => subscription.tags.all(tag => topics.has(tag)))
-      and not reader.exclusions.any(tag => topics.has(tag))
+      and reader.subscriptions.any(
+        subscription => subscription.tags.all(tag => topics.followed.has(tag))
+      )
+      and not reader.exclusions.any(tag => topics.excluded.has(tag))
   })
 }
 
@@ -72,7 +84,8 @@ pub fn World.owed_to(self, reader: Reader) -> Set<(Int, Int)> {
     topics = @topics(story)
     for subscription in reader.subscriptions {
       for index, published in story.chapters {
-        if published > subscription.since and subscription.tags.all(tag => topics.has(tag)) {
+        if published > subscription.since
+            and subscription.tags.all(tag => topics.followed.has(tag)) {
           owed.add((at, index + 1))
         }
       }

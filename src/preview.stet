@@ -110,7 +110,7 @@ fn compare_feeds(
   for id in story_ids {
     story = switch.folding.story(saved_story(state, id))
     (before, after) = (switch.before.topics_of(story), switch.after.topics_of(story))
-    work += before.size + after.size + readers.size
+    work += before.excluded.size + after.excluded.size + readers.size
     if before == after { continue }
 
     for at, filter in filters {

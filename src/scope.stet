@@ -1,7 +1,7 @@
 // Which readers and stories a preview has to compare.
 import ./feed { wants }
 import ./interests { contents }
-import ./links { is_active_within, Link, Links, links_only_add_topics, topics_of }
+import ./links { is_active_within, Link, Links, links_only_add_topics, Topics, topics_of }
 import ./spread { adds_only, Spread, spreads_miss_no_gain, spreads_of }
 import ./state { State }
 import ./stories { Story }
@@ -152,17 +152,23 @@ proof fn change_is_in_a_spread(
       and topics_of(more, story) returns after
       and wants(state, reader, before) != wants(state, reader, after) {
     prove any topic: Text {
-      after.has(topic) and not before.has(topic) and names(state, reader, topic)
+      is_gained(before, after, topic) and names(state, reader, topic)
     }
 
     prove every topic: Text {
-      if after.has(topic) and not before.has(topic) and names(state, reader, topic) {
+      if is_gained(before, after, topic) and names(state, reader, topic) {
         any spread in spreads { concerns(state, spread, reader, story) }
       }
     } by {
-      spreads_miss_no_gain(fewer, more, link, story, topic)
+      spreads_miss_no_gain(fewer, more, link, story, :bare_name, topic)
+      spreads_miss_no_gain(fewer, more, link, story, :name, topic)
     }
   }
+}
+
+spec fn is_gained(before: Topics, after: Topics, topic: Text) -> Bool {
+  (after.followed.has(topic) and not before.followed.has(topic))
+    or (after.excluded.has(topic) and not before.excluded.has(topic))
 }
 
 // Whether the spread could give the story a topic that the reader names.

@@ -4,8 +4,9 @@
 part gain_proof, spread_proof
 
 import ./links {
-  has_all_reached, Link, Links, MeaningEnd, search, is_among, is_closed_group, is_within, topics_of,
-  Way, with_implied,
+  followed_topics_exclude_too, has_all_reached, Link, Links, Heading, search, is_among,
+  is_closed_group, is_within, topics_of, search_stays_in, spellings_go_together, spellings_of, Way,
+  with_implied,
 }
 import ./stories { Story }
 import ./tags { TagKey }
@@ -24,9 +25,17 @@ pub fn spreads_of(links: Links, link: Link) -> List<Spread> {
 
 fn spread_along(links: Links, from: TagKey, to: TagKey) -> Spread {
   Spread {
-    written: may_lead_to(links, from),
-    topics: wake_of(links, to).topics.difference(with_implied(links, [from])).keys(),
+    written: may_lead_to(links, from, :name),
+    topics: wake_of(links, to).topics.difference(comes_with(links, from)).keys(),
   }
+}
+
+// Returns the topics that any story with this one has already. If it's an ambiguous name, a story
+// may have it without being followed under its categories.
+fn comes_with(links: Links, key: TagKey) -> Set<TagKey> {
+  spellings = spellings_of(links, key)
+  is_ambiguous = not spellings.has_all(reach(links, [key], :bare_name, :backward))
+  if is_ambiguous { spellings } else { with_implied(links, [key]) }
 }
 
 // All that a story could gain by gaining a tag, at each of the three steps in `topics_of`.
@@ -60,21 +69,22 @@ fn ends_of_meanings(links: Links, source: TagKey) -> List<TagKey> {
 }
 
 // Returns every tag that could give a story this topic, by those steps in reverse.
-pub fn may_lead_to(links: Links, topic: TagKey) -> List<TagKey> {
+pub fn may_lead_to(links: Links, topic: TagKey, last: Heading) -> List<TagKey> {
+  proved require last is not :meaning
   claim every story: Story {
-    if topics_of(links, story).has(topic) { story.has_any_of(result) }
+    if topics_of(links, story).toward(last).has(topic) { story.has_any_of(result) }
   } by {
-    may_lead_to_misses_no_story(links, story, topic)
+    may_lead_to_misses_no_story(links, story, topic, last)
   }
 
-  meant = reach(links, [topic], :name, :backward)
+  meant = reach(links, [topic], last, :backward)
   reach(links, meant.keys(), :meaning, :backward).keys()
 }
 
 type Direction = forward | backward
 
 // Returns `starts` and every tag that's any number of steps after them, or before them.
-fn reach(links: Links, starts: [TagKey], toward: MeaningEnd, direction: Direction) -> Set<TagKey> {
+fn reach(links: Links, starts: [TagKey], toward: Heading, direction: Direction) -> Set<TagKey> {
   claim every key in starts { result.has(key) }
   claim is_closed(links, result, toward, direction)
 
@@ -95,7 +105,7 @@ fn reach(links: Links, starts: [TagKey], toward: MeaningEnd, direction: Directio
   found
 }
 
-fn neighbors(links: Links, key: Str, toward: MeaningEnd, direction: Direction) -> List<TagKey> {
+fn neighbors(links: Links, key: Str, toward: Heading, direction: Direction) -> List<TagKey> {
   claim every id: Text {
     if links.row(id) is some(link) and is_step(link, key, toward, direction) {
       result.has(link.other_end(key))

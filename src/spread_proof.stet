@@ -2,7 +2,7 @@
 part of spread
 
 // Whether the link is active, and in some source leads away from this tag, or else to it.
-spec fn is_step(link: Link, key: Str, toward: MeaningEnd, direction: Direction) -> Bool {
+spec fn is_step(link: Link, key: Str, toward: Heading, direction: Direction) -> Bool {
   link.status == :active and (key == link.tag.key or key == link.target.key) and match direction {
     :forward => link.points_from(key, toward)
     :backward => link.points_from(link.other_end(key), toward)
@@ -13,7 +13,7 @@ spec fn has_neighbors(
   links: Links,
   keys: Set<TagKey>,
   key: Str,
-  toward: MeaningEnd,
+  toward: Heading,
   direction: Direction,
 ) -> Bool {
   every id: Text {
@@ -23,29 +23,25 @@ spec fn has_neighbors(
   }
 }
 
-spec fn is_closed(
-  links: Links,
-  keys: Set<TagKey>,
-  toward: MeaningEnd,
-  direction: Direction,
-) -> Bool {
+spec fn is_closed(links: Links, keys: Set<TagKey>, toward: Heading, direction: Direction) -> Bool {
   every key: Text {
     if keys.has(key) { has_neighbors(links, keys, key, toward, direction) }
   }
 }
 
-proof fn may_lead_to_misses_no_story(links: Links, story: Story, topic: TagKey) {
-  claim if topics_of(links, story).has(topic)
-      and reach(links, [topic], :name, :backward) returns meant
+proof fn may_lead_to_misses_no_story(links: Links, story: Story, topic: TagKey, last: Heading) {
+  require last is not :meaning
+  claim if topics_of(links, story).toward(last).has(topic)
+      and reach(links, [topic], last, :backward) returns meant
       and reach(links, meant.keys(), :meaning, :backward) returns found {
     story.has_any_of(found.keys())
   }
 
   sources = with_implied(links, tags.keys(story.sources))
   meant = search(links, story.written_keys(), Way { sources, toward: :meaning })
-  names = reach(links, [topic], :name, :backward)
+  names = reach(links, [topic], last, :backward)
   written = reach(links, names.keys(), :meaning, :backward)
-  search_comes_from(links, meant.keys(), Way { sources, toward: :name }, names)
+  search_comes_from(links, meant.keys(), Way { sources, toward: last }, names)
   search_comes_from(links, story.written_keys(), Way { sources, toward: :meaning }, written)
 }
 

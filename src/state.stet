@@ -61,8 +61,8 @@ pub fn State.switch_link(edit self, id: Str, now: Moment) {
   claim every story: Story {
     every key: ReaderKey {
       if @subscriptions.row(key) is some(stored)
-          and contents(stored).matches(topics_of(@links, story))
-          and not contents(stored).matches(topics_of(old @links, story)) {
+          and contents(stored).matches(topics_of(@links, story).followed)
+          and not contents(stored).matches(topics_of(old @links, story).followed) {
         any tag: Text {
           story.is_written_with(tag) and @catch_ups.row(tag) == CatchUp { due: now }
         }
@@ -80,7 +80,7 @@ pub fn State.switch_link(edit self, id: Str, now: Moment) {
 
   prove every story: Story {
     if link.status == :active {
-      is_within(topics_of(@links, story), topics_of(old @links, story))
+      is_within(topics_of(@links, story).followed, topics_of(old @links, story).followed)
     }
   } by {
     links_only_add_topics(@links, old @links, story)

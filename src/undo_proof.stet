@@ -11,7 +11,8 @@ pub spec fn is_active_within(fewer: Links, more: Links) -> Bool {
 // So applying a link never lifts an exclusion, and undoing one never makes a subscription match.
 pub proof fn links_only_add_topics(fewer: Links, more: Links, story: Story) {
   require is_active_within(fewer, more)
-  claim is_within(topics_of(fewer, story), topics_of(more, story))
+  claim is_within(topics_of(fewer, story).followed, topics_of(more, story).followed)
+  claim is_within(topics_of(fewer, story).excluded, topics_of(more, story).excluded)
 
   general = Way { sources: Set(), toward: :meaning }
   search_grows(fewer, more, tags.keys(story.sources), tags.keys(story.sources), general, general)
@@ -29,6 +30,14 @@ pub proof fn links_only_add_topics(fewer: Links, more: Links, story: Story) {
     more_meant,
     Way { ..way, toward: :name },
     Way { ..wider, toward: :name },
+  )
+  search_grows(
+    fewer,
+    more,
+    meant,
+    more_meant,
+    Way { ..way, toward: :bare_name },
+    Way { ..wider, toward: :bare_name },
   )
 }
 
@@ -51,7 +60,8 @@ proof fn search_grows(
 // A link that's been undone leaves no trace, whatever else happened while it was active.
 pub proof fn only_active_links_count(before: Links, after: Links, story: Story, topic: TagKey) {
   require is_active_within(before, after), is_active_within(after, before)
-  claim topics_of(before, story).has(topic) == topics_of(after, story).has(topic)
+  claim topics_of(before, story).followed.has(topic) == topics_of(after, story).followed.has(topic)
+  claim topics_of(before, story).excluded.has(topic) == topics_of(after, story).excluded.has(topic)
 
   // No topic is lost from before to after.
   links_only_add_topics(before, after, story)
