@@ -9,7 +9,7 @@ import server/saved_state { Tx }
 import server/store
 import server/verbs
 import ./feed { Filter }
-import ./folding { Folding }
+import ./folding { FoldedTopics, Folding }
 import ./interests { contents, ReaderKey, Subscriptions }
 import ./links { Topics }
 import ./roles
@@ -126,9 +126,10 @@ pub fn subscription_matches(
 // A reader's filter, which a preview can try on a folded story but can't look inside.
 pub check SealedFilter { filter: Filter }
 
-pub fn sealed_filter(_: Volunteer, state: State, reader: Str, folding: Folding) -> SealedFilter {
-  filter = Viewer { reader: private_rows.read_as(reader) }.filter(state)
-  SealedFilter { filter: folding.filter(filter) }
+pub fn sealed_filter(_: Volunteer, state: State, reader: Str) -> SealedFilter {
+  SealedFilter { filter: Viewer { reader: private_rows.read_as(reader) }.filter(state) }
 }
 
-pub fn SealedFilter.admits(self, topics: Topics) -> Bool { @filter.admits(topics) }
+pub fn SealedFilter.admits(self, folding: Folding, topics: FoldedTopics) -> Bool {
+  @filter.admits_folded(folding, topics)
+}

@@ -1,4 +1,5 @@
 // Which stories are in a reader's feed.
+import ./folding { FoldedTopics, Folding }
 import ./interests { contents, Exclusion, Subscription }
 import ./links { chain_ends_in_a_topic, is_chain, is_chain_from, Links, Topics, topics_of }
 import ./spread { may_lead_to }
@@ -43,6 +44,12 @@ pub fn Filter.admits(self, topics: Topics) -> Bool {
 
   @subscriptions.any(subscription => subscription.matches(topics.followed))
     and not @exclusions.any(exclusion => topics.excluded.has(exclusion.tag.key))
+}
+
+// The same for topics that this folding has worked out.
+pub fn Filter.admits_folded(self, folding: Folding, topics: FoldedTopics) -> Bool {
+  @subscriptions.any(it => it.tags.all(tag => folding.has(topics.followed, tag.key)))
+    and not @exclusions.any(it => folding.has(topics.excluded, it.tag.key))
 }
 
 // A story is kept out if any chain of synonyms and categories, however long, leads from something

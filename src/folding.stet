@@ -1,101 +1,100 @@
-// Takes all the merged spellings of a tag as one. A story with ten popular tags has thousands of
-// topics, but only tens once it's folded, and a folded filter lets in just the same stories.
-import ./feed { Filter }
-import ./interests { Exclusion, Subscription }
-import ./links { Link, Links, Relation, Statement, Topics, topics_by, Way }
+// Works out the topics of many stories quickly, by taking all the merged spellings of a tag as one
+// idea. A story with ten popular tags has thousands of topics, but only tens of ideas, and an
+// idea's spellings are walked just once, when the first story comes to it.
+import ./links { Heading, Link, Links, spellings_of }
 import ./stories { Story }
-import ./tags { Tag, TagKey }
+import ./tags { TagKey }
 
-// It has only the tags that some stories can reach, so its size doesn't depend on the other links.
+// It has the links as they were when it was made, so make one for each request or change.
 pub type Folding {
-  stand_ins: Map<TagKey, Tag> = Map(),  // the one spelling that's used for each
-  crossings: Map<Text, Link> = Map(),   // the categories and meanings, by id
+  pub readonly links: read Links,
+  pub readonly ideas: List<Idea> = [],
+  positions: Map<TagKey, Size> = Map(),  // where each spelling's idea is in `ideas`
+  pub readonly steps: Int = 0,           // the spellings and ideas that it has visited
 }
 
-// Folds all that `starts` can reach by the active links.
-pub fn Folding.new(links: Links, take starts: List<Tag>) -> Folding {
-  var folding = Folding {}, waiting = starts
-  while waiting.pop() is some(tag) {
-    if not folding.stand_ins.has(tag.key) { waiting.append(folding.add_spellings(links, tag)) }
+pub type Idea { pub readonly spellings: Set<TagKey>, exits: List<Exit> }
+
+// A category or a meaning, as it looks from one end. Only a meaning has a source.
+data Exit { to: TagKey, source: TagKey?, is_forward: Bool }
+
+// Some of a Folding's ideas, by their positions.
+pub type Ideas = Set<Size>
+
+pub data FoldedTopics { followed: Ideas, excluded: Ideas }
+
+pub fn Folding.new(links: Links) -> Folding { Folding { links } }
+
+// Takes the same steps as `links.topics_of`.
+pub fn Folding.topics_of(edit self, story: Story) -> FoldedTopics {
+  named = @ideas_of(tags.keys(story.sources))
+  sources = @search(named, Set(), :meaning)
+  written = @ideas_of(story.written_keys())
+  meant = @search(written, sources, :meaning)
+  followed = @search(meant, sources, :bare_name)
+  FoldedTopics { followed, excluded: @search(meant, sources, :name) }
+}
+
+// Whether the tag is a spelling of one of these ideas.
+pub fn Folding.has(self, ideas: Ideas, key: Str) -> Bool {
+  @positions.get(key) is some(at) and ideas.has(at)
+}
+
+pub fn Folding.count_spellings(self, topics: FoldedTopics) -> Int {
+  (topics.followed.keys() + topics.excluded.keys()).sum(at => @ideas[at].spellings.size)
+}
+
+fn Folding.search(edit self, starts: Ideas, sources: Ideas, toward: Heading) -> Ideas {
+  var found = copy starts, waiting = starts.keys()
+  while waiting.pop() is some(current) {
+    next = @ideas_of(@next_keys(current, sources, toward))
+    unseen = next.keys().filter(at => not found.has(at))
+    found.extend(unseen)
+    waiting.extend(unseen)
   }
 
-  folding
-}
-
-// Has `first` stand in for all of its synonyms. Returns the ends of their other links.
-fn Folding.add_spellings(edit self, links: Links, first: Tag) -> List<Tag> {
-  var waiting: List<TagKey> = [first.key], ends = List<Tag>()
-  while waiting.pop() is some(key) {
-    if @stand_ins.has(key) { continue }
-
-    @stand_ins[key] = first
-    for (id, link) in links.all_with_key(it => it.leaving, key).to_list() {
-      if link.relation is :synonym {
-        waiting.push(link.other_end(key))
-      } else {
-        @crossings[id] = link
-        ends.extend([link.tag, link.target])
-      }
-    }
-  }
-
-  ends
-}
-
-// A tag that wasn't reached is no story's topic, so it can stay as it is.
-fn Folding.tag(self, written: Tag) -> Tag { @stand_ins.get(written.key) else written }
-
-fn Folding.tags(self, written: [Tag]) -> List<Tag> { written.map(tag => @tag(tag)) }
-
-pub fn Folding.story(self, story: Story) -> Story {
-  Story { ..story, sources: @tags(story.sources), tags: @tags(story.tags) }
-}
-
-pub fn Folding.filter(self, filter: Filter) -> Filter {
-  Filter {
-    subscriptions: filter.subscriptions.map(it => Subscription { tags: @tags(it.tags) }),
-    exclusions: filter.exclusions.map(it => Exclusion { tag: @tag(it.tag) }),
-  }
-}
-
-// Links by each end that they can lead away from. A table that isn't saved would be slower to walk.
-pub type FoldedLinks { leaving: Map<TagKey, List<Link>> }
-
-// Returns the folded links, with `added` active too. Their ends have to be among the starts.
-pub fn Folding.links(self, added: [Link] = []) -> FoldedLinks {
-  var leaving = Map<TagKey, List<Link>>(), said = Set<Statement>()
-  for link in @crossings.values() + added {
-    relation: Relation = if link.relation is :meaning(source) {
-      :meaning(@tag(source))
-    } else {
-      link.relation
-    }
-
-    folded = Link { tag: @tag(link.tag), relation, target: @tag(link.target), status: :active }
-
-    // Links between different spellings may now say the same.
-    if not said.add(folded.statement()) { continue }
-
-    leaving.get_or_insert(folded.tag.key, []).push(folded)
-    if relation is not :broader { leaving.get_or_insert(folded.target.key, []).push(folded) }
-  }
-
-  FoldedLinks { leaving }
-}
-
-pub fn FoldedLinks.topics_of(self, folded: Story) -> Topics {
-  topics_by(folded, (starts, way) => @search(starts, way))
-}
-
-fn FoldedLinks.search(self, starts: [TagKey], way: Way) -> Set<TagKey> {
-  var found = Set<TagKey>(), waiting: List<TagKey> = copy starts
-  while waiting.pop() is some(key) {
-    if found.add(key) and @leaving.get(key) is some(links) {
-      for link in links {
-        if link.leads_from(key, way) { waiting.push(link.other_end(key)) }
-      }
-    }
-  }
-
+  @steps += found.size
   found
+}
+
+fn Folding.next_keys(self, at: Size, sources: Ideas, toward: Heading) -> List<TagKey> {
+  @ideas[at].exits.filter(exit => @is_open(exit, sources, toward)).map(exit => exit.to)
+}
+
+fn Folding.is_open(self, exit: Exit, sources: Ideas, toward: Heading) -> Bool {
+  source = exit.source else return toward is not :bare_name
+  exit.is_forward == (toward is :meaning) and @has(sources, source)
+}
+
+fn Folding.ideas_of(edit self, keys: [TagKey]) -> Ideas {
+  var ideas = Set<Size>()
+  for key in keys { ideas.add(@position_of(key)) }
+  ideas
+}
+
+fn Folding.position_of(edit self, key: TagKey) -> Size {
+  if @positions.get(key) is some(known) { return known }
+
+  (at, idea) = (@ideas.size, Idea(@links, key))
+  for spelling in idea.spellings { @positions[spelling] = at }
+  @steps += idea.spellings.size
+  @ideas.push(idea)
+  at
+}
+
+fn Idea.new(links: Links, key: TagKey) -> Idea {
+  spellings = spellings_of(links, key)
+  exits = spellings.keys().flat_map(spelling => exits_from(links, spelling))
+
+  // Many spellings may have been put in the same category before they were merged.
+  Idea { exits: Set.of(exits).keys(), spellings }
+}
+
+fn exits_from(links: Links, key: TagKey) -> List<Exit> {
+  crossing = links.all_with_key(it => it.leaving, key).values()
+  crossing.filter(link => link.relation is not :synonym).map(link => Exit(link, key))
+}
+
+fn Exit.new(link: Link, from: TagKey) -> Exit {
+  Exit { to: link.other_end(from), source: link.source()?.key, is_forward: from == link.tag.key }
 }

@@ -4,35 +4,36 @@ import ./samples
 
 type LinkCount = Int where 0 <= it <= 12
 
-test "a folded filter lets in the stories that the model does, with one more link or without" (
+test "a folding gives each story the model's topics, whichever it has seen before" (
   seed: u64,
   count: LinkCount,
 ) {
   var rng = random.new(seed)
   for _ in 0..20 {
     declared = List.filled_by(count, _ => model.some_link(edit rng, is_active: rng.below(4) > 0))
-    (added, plain) = (model.some_link(edit rng, is_active: true), model.some_story(edit rng))
-    (link, story) = (samples.link_from(added), samples.story_from(plain))
-    folding = Folding(
-      samples.links_of(declared.map(it => samples.link_from(it))),
-      story.sources + story.tags + [link.tag, link.target],
-    )
-
-    for (folded, world) in [
-      (folding.links(), World { links: declared }),
-      (folding.links([link]), World { links: declared + [added] }),
-    ] {
-      (topics, expected) = (folded.topics_of(folding.story(story)), world.topics(plain))
-      for _ in 0..10 {
-        (wanted, unwanted) = (model.some_tags(edit rng), model.some_tag(edit rng))
-        filter = Filter {
-          subscriptions: [Subscription { tags: wanted.map(wording => Tag(wording)) }],
-          exclusions: [Exclusion { tag: Tag(unwanted) }],
-        }
-
-        expect folding.filter(filter).admits(topics)
-          == (wanted.all(tag => expected.followed.has(tag)) and not expected.excluded.has(unwanted))
+    links = samples.links_of(declared.map(it => samples.link_from(it)))
+    var folding = Folding(links)
+    for _ in 0..4 {
+      plain = model.some_story(edit rng)
+      topics = folding.topics_of(samples.story_from(plain))
+      expected = World { links: declared }.topics(plain)
+      expect folding.count_spellings(topics) == expected.followed.size + expected.excluded.size
+      for tag in model.letters {
+        expect folding.has(topics.followed, tag) == expected.followed.has(tag)
+        expect folding.has(topics.excluded, tag) == expected.excluded.has(tag)
       }
     }
   }
+}
+
+test "only the first story pays for a tag's spellings" {
+  mergers = List.filled_by(299, n => samples.synonym("s{n}", "s{n + 1}"))
+  links = samples.links_of(mergers + List.filled_by(300, n => samples.broader("s{n}", "Tea")))
+  var folding = Folding(links)
+  _ = folding.topics_of(samples.story(["s0"]))
+  expect folding.ideas[0].exits.size == 1
+
+  earlier = folding.steps
+  _ = folding.topics_of(samples.story(["s150"]))
+  expect earlier > 300 and folding.steps - earlier < 10
 }

@@ -75,7 +75,7 @@ pub fn Link.other_end(self, key: Str) -> TagKey {
 // meaning.
 pub data Topics { followed: Set<TagKey>, excluded: Set<TagKey> }
 
-// The topics that the last step in `topics_by` finds with this heading.
+// The topics that the last step in `topics_of` finds with this heading.
 pub spec fn Topics.toward(self, last: Heading) -> Set<TagKey> {
   if last is :bare_name { @followed } else { @excluded }
 }
@@ -95,20 +95,15 @@ pub fn topics_of(links: Links, story: Story) -> Topics {
     }
   }
 
-  topics_by(story, (starts, way) => search(links, starts, way))
-}
-
-// Works out a story's topics with any search that follows links as `search` does.
-pub inline fn topics_by(story: Story, follow: fn([TagKey], Way) -> Set<TagKey>) -> Topics {
-  sources = follow(tags.keys(story.sources), Way { sources: Set(), toward: :meaning })
-  meant = follow(story.written_keys(), Way { sources, toward: :meaning })
+  sources = search(links, tags.keys(story.sources), Way { sources: Set(), toward: :meaning })
+  meant = search(links, story.written_keys(), Way { sources, toward: :meaning })
 
   // A story about Nico Robin is also found under "Robin". This comes last, or in a crossover that
   // name would lead on to the other Robin, who isn't in the story. The name's categories may be
   // about that other Robin too, so they can hide the story, but they bring it to nobody.
   Topics {
-    followed: follow(meant.keys(), Way { sources, toward: :bare_name }),
-    excluded: follow(meant.keys(), Way { sources, toward: :name }),
+    followed: search(links, meant.keys(), Way { sources, toward: :bare_name }),
+    excluded: search(links, meant.keys(), Way { sources, toward: :name }),
   }
 }
 

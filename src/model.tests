@@ -104,7 +104,7 @@ pub fn World.announce(edit self) {
 }
 
 // Any letter can be a tag, but the last three are mostly used as sources.
-const letters: List<Text> = ["a", "b", "c", "d", "e", "x", "y", "z"]
+pub const letters: List<Text> = ["a", "b", "c", "d", "e", "x", "y", "z"]
 
 pub fn some_tag(edit rng: Rng) -> Text { letters[rng.below(letters.size)] }
 

@@ -1,15 +1,11 @@
 // Whose feeds would gain or lose stories if a link were applied, or undone if it's active. This
-// makes the change to a copy of the links, folds their spellings, and then judges each story just
-// as a feed does.
+// makes the change to a copy of the links, and then judges each story just as a feed does.
 import error
 import server/store
 import ./access { Volunteer }
-import ./folding { FoldedLinks, Folding }
-import ./links { Link, Links }
+import ./folding { Folding }
 import ./scope { scope_of }
 import ./state { State }
-import ./stories { Story }
-import ./tags { Tag, TagKey }
 
 const max_examples = 20
 
@@ -41,34 +37,18 @@ pub fn feed_changes(
   scope = scope_of(state, link_id, link, switched)
 
   readers = scope.readers.filter(reader => reader > after)
-  switch = Switch(state, link, switched, scope.stories)
-  page_of(readers, limit, batch => compare_feeds(volunteer, state, switch, batch, scope.stories))
+  var switch = Switch { before: Folding(state.links), after: Folding(switched) }
+  page_of(
+    readers,
+    limit,
+    batch => compare_feeds(volunteer, state, edit switch, batch, scope.stories),
+  )
 }
 
-// The folded links on each side of the change.
-data Switch { folding: Folding, before: FoldedLinks, after: FoldedLinks }
+// The links on each side of the change.
+data Switch { before: Folding, after: Folding }
 
-fn Switch.new(state: State, link: Link, switched: Links, story_ids: [Text]) -> Switch {
-  var written = Map<TagKey, Tag>()
-  for id in story_ids {
-    story = saved_story(state, id)
-    for tag in story.sources + story.tags { written[tag.key] = tag }
-  }
-
-  // Only the mergers that hold on both sides can be folded.
-  is_undo = link.status == :active
-  starts = written.values() + [link.tag, link.target]
-  folding = if is_undo { Folding(switched, starts) } else { Folding(state.links, starts) }
-  (fewer, more) = (folding.links(), folding.links([link]))
-  (before, after) = if is_undo { (more, fewer) } else { (fewer, more) }
-  Switch { folding, before, after }
-}
-
-fn saved_story(state: State, id: Str) -> Story {
-  state.stories.get(id) else panic("the index has just found it")
-}
-
-// `work` counts the topics that were worked out, and the pairs of a reader and a story.
+// `work` counts the ideas that were worked out, and the pairs of a reader and a story.
 data Comparison { changes: List<FeedChange>, work: Int }
 
 // Compares batches of readers until it has `limit` changes. Once it has done `max_work`, it takes
@@ -101,20 +81,22 @@ fn page_of(
 fn compare_feeds(
   volunteer: Volunteer,
   state: State,
-  switch: Switch,
+  edit switch: Switch,
   readers: [Text],
   story_ids: [Text],
 ) -> Comparison {
-  filters = readers.map(reader => access.sealed_filter(volunteer, state, reader, switch.folding))
+  filters = readers.map(reader => access.sealed_filter(volunteer, state, reader))
   var changes = readers.map(reader => FeedChange { reader }), work = 0
   for id in story_ids {
-    story = switch.folding.story(saved_story(state, id))
+    story = state.stories.get(id) else panic("the index has just found it")
     (before, after) = (switch.before.topics_of(story), switch.after.topics_of(story))
     work += before.excluded.size + after.excluded.size + readers.size
-    if before == after { continue }
+
+    // A link only adds topics, so if there are as many on each side, they're the same.
+    if switch.before.count_spellings(before) == switch.after.count_spellings(after) { continue }
 
     for at, filter in filters {
-      match (filter.admits(before), filter.admits(after)) {
+      match (filter.admits(switch.before, before), filter.admits(switch.after, after)) {
         (false, true) => changes[at].gains.add(id)
         (true, false) => changes[at].losses.add(id)
         (false, false) | (true, true) => {}
