@@ -1,7 +1,9 @@
 // Which stories are in a reader's feed.
 import ./folding { FoldedTopics, Folding }
 import ./interests { contents, Exclusion, Subscription }
-import ./links { chain_ends_in_a_topic, is_chain, is_chain_from, Links, Topics, topics_of }
+import ./links {
+  chain_ends_in_a_topic, is_chain, is_chain_from, Links, spellings_of, Topics, topics_of,
+}
 import ./spread { may_lead_to }
 import ./state { Catalog, State }
 import ./stories { Story }
@@ -89,23 +91,7 @@ pub fn Filter.search_keys(self, catalog: Catalog) -> List<TagKey> {
     if @admits(topics_of(catalog.links, story)) { story.has_any_of(result) }
   }
 
-  rarest = @rarest_keys(catalog)
-  written = rarest.flat_map(key => may_lead_to(catalog.links, key, :bare_name))
-  prove every key in rarest {
-    every story: Story {
-      if topics_of(catalog.links, story).followed.has(key) { story.has_any_of(written) }
-    }
-  }
-
-  prove every story: Story {
-    if @admits(topics_of(catalog.links, story)) { story.has_any_of(written) }
-  } by {
-    prove any key in rarest { topics_of(catalog.links, story).followed.has(key) }
-  }
-
-  keys = Set.of(written).keys()
-  prove every key in written { keys.has(key) }
-  keys
+  may_lead_to(catalog.links, @rarest_keys(catalog), :bare_name)
 }
 
 // A story needs all of a subscription's tags, so it's enough to search for the rarest.
@@ -118,8 +104,9 @@ fn Filter.rarest_keys(self, catalog: Catalog) -> List<TagKey> {
   for key in @subscriptions.flat_map(subscription => tags.keys(subscription.tags)) {
     if story_counts.has(key) { continue }
 
-    story_counts[key] = may_lead_to(catalog.links, key, :bare_name)
+    count = may_lead_to(catalog.links, [key], :bare_name)
       .sum(written => catalog.stories.count_by(it => it.tag, written))
+    for spelling in spellings_of(catalog.links, key) { story_counts[spelling] = count }
   }
 
   var rarest = Set<TagKey>()

@@ -25,7 +25,7 @@ pub fn spreads_of(links: Links, link: Link) -> List<Spread> {
 
 fn spread_along(links: Links, from: TagKey, to: TagKey) -> Spread {
   Spread {
-    written: may_lead_to(links, from, :name),
+    written: may_lead_to(links, [from], :name),
     topics: wake_of(links, to).topics.difference(comes_with(links, from)).keys(),
   }
 }
@@ -68,16 +68,18 @@ fn ends_of_meanings(links: Links, source: TagKey) -> List<TagKey> {
   meanings.map(link => link.tag.key) + meanings.map(link => link.target.key)
 }
 
-// Returns every tag that could give a story this topic, by those steps in reverse.
-pub fn may_lead_to(links: Links, topic: TagKey, last: Heading) -> List<TagKey> {
+// Returns every tag that could give a story one of these topics, by those steps in reverse.
+pub fn may_lead_to(links: Links, topics: [TagKey], last: Heading) -> List<TagKey> {
   proved require last is not :meaning
   claim every story: Story {
-    if topics_of(links, story).toward(last).has(topic) { story.has_any_of(result) }
+    if any topic in topics { topics_of(links, story).toward(last).has(topic) } {
+      story.has_any_of(result)
+    }
   } by {
-    may_lead_to_misses_no_story(links, story, topic, last)
+    may_lead_to_misses_no_story(links, story, topics, last)
   }
 
-  meant = reach(links, [topic], last, :backward)
+  meant = reach(links, topics, last, :backward)
   reach(links, meant.keys(), :meaning, :backward).keys()
 }
 

@@ -28,7 +28,7 @@ test "topics are the model's, and a spread covers all that a link changes" (
       (Heading.name, before.excluded, after.excluded),
     ] {
       expect has.has_all(had)
-      expect had.all(topic => may_lead_to(links, topic, last).any(key => written.has(key)))
+      expect had.all(topic => may_lead_to(links, [topic], last).any(key => written.has(key)))
       for gained in has.difference(had) {
         expect spreads.any(
           spread => spread.topics.has(gained) and spread.written.any(key => written.has(key))

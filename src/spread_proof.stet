@@ -29,17 +29,17 @@ spec fn is_closed(links: Links, keys: Set<TagKey>, toward: Heading, direction: D
   }
 }
 
-proof fn may_lead_to_misses_no_story(links: Links, story: Story, topic: TagKey, last: Heading) {
+proof fn may_lead_to_misses_no_story(links: Links, story: Story, topics: [TagKey], last: Heading) {
   require last is not :meaning
-  claim if topics_of(links, story).toward(last).has(topic)
-      and reach(links, [topic], last, :backward) returns meant
+  claim if (any topic in topics { topics_of(links, story).toward(last).has(topic) })
+      and reach(links, topics, last, :backward) returns meant
       and reach(links, meant.keys(), :meaning, :backward) returns found {
     story.has_any_of(found.keys())
   }
 
   sources = with_implied(links, tags.keys(story.sources))
   meant = search(links, story.written_keys(), Way { sources, toward: :meaning })
-  names = reach(links, [topic], last, :backward)
+  names = reach(links, topics, last, :backward)
   written = reach(links, names.keys(), :meaning, :backward)
   search_comes_from(links, meant.keys(), Way { sources, toward: last }, names)
   search_comes_from(links, story.written_keys(), Way { sources, toward: :meaning }, written)

@@ -7,6 +7,7 @@ import server/http { Request, Response, SignedIn }
 import server/verbs { Verbs }
 import ../access { Viewer }
 import ../feed { Filter, is_in_feed }
+import ../folding { Folding }
 import ../inbox { Announcement, AnnouncementKey, Announcements }
 import ../links { topics_of }
 import ../state { Catalog, database, State }
@@ -41,10 +42,11 @@ fn scan_feed(catalog: Catalog, filter: Filter, wanted: PageQuery) -> Page<StoryV
   claim every story in result.items { is_admitted(catalog, filter, story.id) }
 
   keys = filter.search_keys(catalog)
+  var folding = Folding(catalog.links)
   paging.scan(
     wanted,
     (before, count) => walks.last_ids_with(catalog.stories, it => it.tag, keys, before, count),
-    id => visible_story(catalog, filter, id),
+    id => visible_story(catalog, filter, id, edit folding),
   )
 }
 
@@ -88,14 +90,14 @@ fn scan_inbox(
 ) -> Page<AnnouncementView> {
   claim every item in result.items { is_admitted(catalog, filter, item.story.id) }
 
-  var judged = Map<Text, StoryView?>()
+  var folding = Folding(catalog.links), judged = Map<Text, StoryView?>()
   paging.scan(
     PageQuery { from: wanted.from, limit: wanted.limit },
     (before, count) => inbox.last_ids(announcements, reader, wanted.unread, before, count),
     id => {
       found =
         announcements.find(it => it.all, (reader, id)) else panic("the index has just found it")
-      visible_announcement(catalog, filter, found, edit judged)
+      visible_announcement(catalog, filter, found, edit folding, edit judged)
     },
   )
 }
@@ -128,6 +130,7 @@ fn visible_announcement(
   catalog: Catalog,
   filter: Filter,
   found: (AnnouncementKey, Announcement),
+  edit folding: Folding,
   edit judged: Map<Text, StoryView?>,
 ) -> AnnouncementView? {
   claim if shows_only_admitted(catalog, filter, old judged) {
@@ -136,7 +139,10 @@ fn visible_announcement(
   }
 
   ((story_id, number, _), announcement) = found
-  story = try judged.get_or_insert_by(story_id, () => visible_story(catalog, filter, story_id))
+  story = try judged.get_or_insert_by(
+    story_id,
+    () => visible_story(catalog, filter, story_id, edit folding),
+  )
   chapter =
     catalog.chapters.get((story_id, number)) else panic("a chapter lasts as long as its story")
   AnnouncementView {
@@ -150,17 +156,14 @@ fn visible_announcement(
 }
 
 // Both the feed and the inbox show a story only through this.
-fn visible_story(catalog: Catalog, filter: Filter, id: Str) -> StoryView? {
+fn visible_story(catalog: Catalog, filter: Filter, id: Str, edit folding: Folding) -> StoryView? {
   claim (result is not none)
     == (catalog.stories.get(id) is some(saved) and filter.admits(topics_of(catalog.links, saved)))
   claim if result is some(view) { view.id == id }
 
   story = try catalog.stories.get(id)
-  if filter.admits(topics_of(catalog.links, story)) {
-    StoryView(catalog.chapters, id, story)
-  } else {
-    none
-  }
+  topics = folding.topics_of(story)
+  if filter.admits_folded(folding, topics) { StoryView(catalog.chapters, id, story) } else { none }
 }
 
 fn mark_read(caller: SignedIn<Text>, request: Request, id: Str) -> Response {

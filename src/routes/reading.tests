@@ -1,7 +1,7 @@
 import server/scenarios
 import ../scenes {
-  apply, exclude, feed_titles, new_volunteer, propose, sign_up, subscribe, undo, with_server,
-  write_story,
+  apply, exclude, feed_titles, inbox_entries, new_volunteer, propose, publish, sign_up, subscribe,
+  undo, with_server, write_story,
 }
 
 test "a feed has the stories with all the tags of any subscription, newest first" with scenarios {
@@ -93,5 +93,30 @@ test "the flags of England and Scotland are different tags" with scenarios {
     _ = write_story(wren, "Thistle", [scotland])
     _ = subscribe(ann, [scotland])
     expect feed_titles(ann) == "Thistle"
+  })
+}
+
+test "a merger in the middle of 300 spellings counts for the very next request" with scenarios {
+  set_time_limit(5m)
+  with_server(() => {
+    (eve, val) = (sign_up("eve"), new_volunteer("val"))
+    mergers = List.filled_by(299, n => propose(val, "synonym", "s{n + 1}", "s{n + 2}"))
+    for merger in mergers { apply(val, merger) }
+    _ = subscribe(eve, ["Tea"])
+    _ = exclude(eve, "s300")
+    publish(val, write_story(val, "Oolong", ["Tea", "s1"]))
+    expect inbox_entries(eve) == "" and feed_titles(eve) == ""
+
+    middle = mergers[149]  // of s150 and s151
+    undo(val, middle)
+    expect feed_titles(eve) == "Oolong" and eve.get("/inbox").int_at("items.size") == 1
+    expect val.get("/links/{middle}/preview").int_at("items.0.losses.count") == 1
+
+    apply(val, middle)
+    expect feed_titles(eve) == "" and eve.get("/inbox").int_at("items.size") == 0
+    scenarios.kill()
+    scenarios.start([])
+    expect feed_titles(eve) == "" and inbox_entries(eve) == ""
+    expect val.get("/links/{middle}/preview").int_at("items.0.gains.count") == 1
   })
 }
