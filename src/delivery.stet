@@ -10,7 +10,7 @@ import server/store
 import ./inbox { AnnouncementKey, Announcements }
 import ./interests { contents, ReaderKey }
 import ./links { topics_of }
-import ./matching
+import ./matching { Demand }
 import ./state { database, State }
 import ./stories { Chapter, ChapterKey, Chapters }
 import ./walks { is_before }
@@ -62,8 +62,35 @@ spec fn is_owed(state: State, key: ChapterKey, subscription: ReaderKey) -> Bool 
     and contents(stored).matches(topics_of(state.links, story).followed)
 }
 
-// Does the next batch of a delivery. Other changes wait for it, so it's about `batch` rows.
+// A step along the links takes at most about a hundredth as long as announcing a chapter.
+const steps_per_row = 100
+
+// Does the next batch of a delivery, and then of those that are due after it, so that they share
+// the work on their tags' spellings. Other changes wait for it, so it stops after about `batch`
+// rows.
 pub fn deliver(edit state: State, tx: Tx, key: ChapterKey, batch: Size = 1_000) {
+  require batch >= 1
+
+  first = state.deliveries.get(key) else panic("a row that's due is there")
+  due = state.deliveries.all_by(it => it.due.index).from(first.due).through(tx.now)
+  queue = [key] + due.limit(batch).keys().filter(other => other != key)
+
+  (links, subscriptions) = (copy state.links, copy state.subscriptions)
+  var demand = Demand(links, subscriptions), rows = 0
+  for next in queue {
+    rows += deliver_one(edit state, tx, next, edit demand, batch)
+    if max(rows, demand.folding.steps / steps_per_row) >= batch { break }
+  }
+}
+
+// Does the next batch of one delivery, and returns about how many rows that took.
+fn deliver_one(
+  edit state: State,
+  tx: Tx,
+  key: ChapterKey,
+  edit demand: Demand,
+  batch: Size,
+) -> Int {
   require batch >= 1
 
   // The first batch announces each chapter that's owed, or leaves its subscription to the next.
@@ -96,19 +123,21 @@ pub fn deliver(edit state: State, tx: Tx, key: ChapterKey, batch: Size = 1_000) 
   story = state.stories.get(story_id) else {
     removed = state.announcements.remove_range(:under(story_id), limit: batch)
     if removed.size == batch { state.deliveries.put(key, Delivery { due: tx.now + 1ms }) }
-    return
+    return removed.size
   }
 
   chapters = chapters_from(state.chapters, key)
-  if chapters.is_empty() { return }
+  if chapters.is_empty() { return 0 }
 
-  topics = topics_of(state.links, story).followed
+  topics = demand.topics_of(story)
   count = batch.ceil_div(chapters.size)
-  (matched, last_done) = matching.next_batch(state.subscriptions, topics, delivery.last_done, count)
-  announce_all(edit state.announcements, matched, chapters, tx.now)
-  if last_done is not none {
-    state.deliveries.put(key, Delivery { due: tx.now + 1ms, last_done })
+  next = matching.next_batch(state.subscriptions, topics, delivery.last_done, count)
+  announce_all(edit state.announcements, next.matched, chapters, tx.now)
+  if next.last_tried is not none {
+    state.deliveries.put(key, Delivery { due: tx.now + 1ms, last_done: next.last_tried })
   }
+
+  chapters.size * max(next.tried, 1)
 }
 
 fn chapters_from(chapters: Chapters, first: ChapterKey) -> List<(ChapterKey, Chapter)> {

@@ -73,18 +73,15 @@ fn deliver_all(edit state: State, batch: Size) {
   while state.deliveries.all().keys().first() is some(key) { deliver(edit state, tx, key, batch) }
 }
 
+fn late_chapter() -> Chapter {
+  Chapter { id: "z", writer: "wren", title: "Next", text_bytes: 1 }
+}
+
 test "batches of any size reach every reader, and clear a deleted story" {
   batch = each(1..8)
   var state = State {}
   state.stories.put("tea", samples.story(["a", "b"]))
-  for number in 1..=2 {
-    state.chapters.put(("tea", number), Chapter {
-      id: "z",
-      writer: "wren",
-      title: "Next",
-      text_bytes: 1,
-    })
-  }
+  for number in 1..=2 { state.chapters.put(("tea", number), late_chapter()) }
 
   for reader, tag in ["a", "b", "b", "c", "a", "b"] {
     state.subscriptions.put(("{reader}", "1"), Private("{reader}", Subscription {
@@ -99,4 +96,35 @@ test "batches of any size reach every reader, and clear a deleted story" {
   state.remove_story("tea", Moment.epoch())
   deliver_all(edit state, batch)
   expect state.announcements.size() == 0
+}
+
+// Ann follows every story. The last of them is the first to be due, and the first is the last.
+fn backlog(stories: Size) -> State {
+  var state = State {}
+  state.subscriptions.put(("ann", "1"), Private("ann", Subscription { tags: [Tag("s0")] }))
+  for at in 0..stories {
+    state.stories.put("{at}", samples.story(["s0"]))
+    state.add_chapter(("{at}", 1), late_chapter(), "a", Moment.from_seconds(stories - at))
+  }
+
+  state
+}
+
+fn announced(state: State) -> List<Text> {
+  state.announcements.all().to_list().sorted_by(((_, it)) => it.id[..]).map(((key, _)) => key.0)
+}
+
+test "a step goes on to the deliveries that are due next, in order, until its batch is full" {
+  batch = each(1..=6)
+  var state = backlog(5)
+  deliver(edit state, saved_state.fake_tx("", Moment.from_seconds(4)), ("4", 1), batch)
+  due: List<Text> = ["4", "3", "2", "1"]
+  expect announced(state) == due.first_items(batch)
+}
+
+test "a step that has walked many links takes no more deliveries" {
+  var state = backlog(2)
+  for n in 0..300 { state.links.put("{n}", samples.synonym("s{n}", "s{n + 1}")) }
+  deliver(edit state, saved_state.fake_tx("", Moment.from_seconds(2)), ("1", 1), batch: 3)
+  expect announced(state) == ["1"]
 }
