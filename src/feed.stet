@@ -100,21 +100,27 @@ fn Filter.rarest_keys(self, catalog: Catalog) -> List<TagKey> {
     any tag in subscription.tags { result.has(tag.key) }
   }
 
-  var story_counts = Map<TagKey, Int>()
-  for key in @subscriptions.flat_map(subscription => tags.keys(subscription.tags)) {
-    if story_counts.has(key) { continue }
-
-    count = may_lead_to(catalog.links, [key], :bare_name)
-      .sum(written => catalog.stories.count_by(it => it.tag, written))
-    for spelling in spellings_of(catalog.links, key) { story_counts[spelling] = count }
-  }
-
-  var rarest = Set<TagKey>()
+  var rarest = Set<TagKey>(), story_counts = Map<TagKey, Int>()
   for subscription in @subscriptions {
+    if subscription.tags is [only] {
+      rarest.add(only.key)
+      continue
+    }
+
+    for tag in subscription.tags { count_stories(catalog, tag.key, edit story_counts) }
     tag = subscription.tags.min_by(tag => story_counts[tag.key])
       else panic("a subscription has a tag")
     rarest.add(tag.key)
   }
 
   rarest.keys()
+}
+
+// Notes about how many stories are followed under this tag, for each of its spellings.
+fn count_stories(catalog: Catalog, key: TagKey, edit counts: Map<TagKey, Int>) {
+  if counts.has(key) { return }
+
+  count = may_lead_to(catalog.links, [key], :bare_name)
+    .sum(written => catalog.stories.count_by(it => it.tag, written))
+  for spelling in spellings_of(catalog.links, key) { counts[spelling] = count }
 }

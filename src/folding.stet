@@ -91,8 +91,7 @@ fn Idea.new(links: Links, key: TagKey) -> Idea {
 }
 
 fn exits_from(links: Links, key: TagKey) -> List<Exit> {
-  crossing = links.all_with_key(it => it.leaving, key).values()
-  crossing.filter(link => link.relation is not :synonym).map(link => Exit(link, key))
+  links.all_with_key(it => it.crossing, key).values().map(link => Exit(link, key))
 }
 
 fn Exit.new(link: Link, from: TagKey) -> Exit {

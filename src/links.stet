@@ -33,6 +33,7 @@ pub data LinkIndexes {
   named: store.Index<TagKey>,     // any link, by both ends and its source
   leaving: store.Index<TagKey>,   // an active link, by each end that it can lead away from
   arriving: store.Index<TagKey>,  // an active link, by each end that it can lead to
+  crossing: store.Index<TagKey>,  // the same as `leaving`, without the mergers
 }
 
 pub LinkIndexes is store.Indexes<Text, Link> {
@@ -49,6 +50,9 @@ pub LinkIndexes is store.Indexes<Text, Link> {
       @leaving.add(link.target.key)
       @arriving.add(link.tag.key)
     }
+
+    if link.relation is not :synonym { @crossing.add(link.tag.key) }
+    if link.relation is :meaning(_) { @crossing.add(link.target.key) }
   }
 }
 
