@@ -17,6 +17,16 @@ spec fn implies(links: Links, from: Str, to: Str) -> Bool {
   }
 }
 
+spec fn are_merged(links: Links, one: Str, other: Str) -> Bool {
+  any id: Text {
+    links.row(id) is some(link)
+      and link.status == :active
+      and link.relation is :synonym
+      and ((link.tag.key == one and link.target.key == other)
+        or (link.tag.key == other and link.target.key == one))
+  }
+}
+
 // Whether the story names this source, or one of its spellings or parts.
 spec fn is_from(links: Links, story: Story, source: Str) -> Bool {
   any chain: List<TagKey> {
@@ -51,9 +61,24 @@ pub spec fn is_chain_from(links: Links, story: Story, chain: [TagKey], turn: Int
     }
 }
 
-pub proof fn chain_ends_in_a_topic(links: Links, story: Story, chain: [TagKey], turn: Int) {
+// Whether the chain goes to no category once it has turned back.
+spec fn ends_in_names(links: Links, story: Story, chain: [TagKey], turn: Int) -> Bool {
+  turn >= 0 and every at in turn + 1..chain.size {
+    are_merged(links, chain[at - 1], chain[at]) or means(links, story, chain[at], chain[at - 1])
+  }
+}
+
+// A story is excluded under the end of any such chain, and followed under it if it ends in names.
+pub proof fn chain_ends_in_a_topic(
+  links: Links,
+  story: Story,
+  chain: [TagKey],
+  turn: Int,
+  last: Heading,
+) {
   require is_chain_from(links, story, chain, turn)
-  claim topics_of(links, story).excluded.has(chain[chain.size - 1])
+  require last is :name or (last is :bare_name and ends_in_names(links, story, chain, turn))
+  claim topics_of(links, story).toward(last).has(chain[chain.size - 1])
 
   sources = with_implied(links, tags.keys(story.sources))
   prove every source: Text {
@@ -63,7 +88,7 @@ pub proof fn chain_ends_in_a_topic(links: Links, story: Story, chain: [TagKey], 
   }
 
   meant = search(links, story.written_keys(), Way { sources, toward: :meaning })
-  topics = search(links, meant.keys(), Way { sources, toward: :name })
+  topics = search(links, meant.keys(), Way { sources, toward: last })
   prove meant.has(chain[0])
   prove every at in 1..=turn {
     if meant.has(chain[at - 1]) { meant.has(chain[at]) }
@@ -75,6 +100,18 @@ pub proof fn chain_ends_in_a_topic(links: Links, story: Story, chain: [TagKey], 
   }
 
   stays_in(topics, chain, turn, chain.size - 1)
+}
+
+// Excluding a tag hides every story that excluding any of its synonyms or narrower tags would.
+pub proof fn wider_exclusion_hides_as_much(links: Links, story: Story, chain: [TagKey]) {
+  require not chain.is_empty(), is_chain(links, chain)
+  claim if topics_of(links, story).excluded.has(chain[0]) {
+    topics_of(links, story).excluded.has(chain[chain.size - 1])
+  }
+
+  if topics_of(links, story) returns topics and topics.excluded.has(chain[0]) {
+    stays_in(topics.excluded, chain, 0, chain.size - 1)
+  }
 }
 
 proof fn has_every_source(links: Links, story: Story, sources: Set<TagKey>, source: Str) {
@@ -98,7 +135,7 @@ proof fn stays_in(keys: Set<TagKey>, chain: [TagKey], first: Int, last: Int) {
 
 // A set that has the synonyms of its tags has all of a tag's spellings, or none of them.
 pub proof fn spellings_go_together(links: Links, key: TagKey, keys: Set<TagKey>) {
-  require has_synonyms_and_categories(links, keys)
+  require has_synonyms(links, keys)
   claim if spellings_of(links, key) returns spellings {
     every other: Text {
       if spellings.has(other) { keys.has(other) == keys.has(key) }

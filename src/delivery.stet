@@ -9,7 +9,7 @@ import server/saved_state { Tx }
 import server/store
 import ./inbox { AnnouncementKey, Announcements }
 import ./interests { contents, ReaderKey }
-import ./links { topics_of }
+import ./links { Topics, topics_of }
 import ./matching { Demand }
 import ./state { database, State }
 import ./stories { Chapter, ChapterKey, Chapters }
@@ -54,12 +54,56 @@ pub fn schedule(edit deliveries: Deliveries, now: Moment, story_id: Str, first_c
 }
 
 // Whether the chapter came out after the subscription was made, and has all of its tags.
-spec fn is_owed(state: State, key: ChapterKey, subscription: ReaderKey) -> Bool {
-  state.stories.row(key.0) is some(story)
-    and state.chapters.row(key) is some(chapter)
+spec fn is_owed(state: State, key: ChapterKey, topics: Topics, subscription: ReaderKey) -> Bool {
+  state.chapters.row(key) is some(chapter)
     and state.subscriptions.row(subscription) is some(stored)
     and chapter.id > subscription.1
-    and contents(stored).matches(topics_of(state.links, story).followed)
+    and contents(stored).matches(topics.followed)
+}
+
+// Whether a delivery that hadn't begun has announced each chapter that's owed, or has yet to come
+// to its subscription.
+spec fn skips_nobody(before: State, after: State, key: ChapterKey) -> Bool {
+  every number: Int {
+    every subscription: ReaderKey {
+      if is_due(before.deliveries, key)
+          and number >= key.1
+          and before.stories.row(key.0) is some(story)
+          and topics_of(before.links, story) returns topics
+          and is_owed(before, (key.0, number), topics, subscription) {
+        after.announcements.row((key.0, number, subscription.0)) is not none
+          or (after.deliveries.row(key) is some(rest) and is_before(subscription, rest.last_done))
+      }
+    }
+  }
+}
+
+spec fn announces_only_owed(before: State, after: State) -> Bool {
+  every made: AnnouncementKey {
+    if after.announcements.row(made) is not none and before.announcements.row(made) is none {
+      before.stories.row(made.0) is some(story)
+        and if topics_of(before.links, story) returns topics {
+          any subscription: ReaderKey {
+            subscription.0 == made.2 and is_owed(before, (made.0, made.1), topics, subscription)
+          }
+        }
+    }
+  }
+}
+
+// Whether all is as it was, but for the deliveries, new announcements and those of deleted stories.
+spec fn keeps_the_rest(before: State, after: State) -> Bool {
+  identical(after, State {
+    ..before,
+    announcements: after.announcements,
+    deliveries: after.deliveries,
+  })
+    and every made: AnnouncementKey {
+      if before.announcements.row(made) is some(announcement) {
+        after.announcements.row(made) == announcement
+          or (after.announcements.row(made) is none and before.stories.row(made.0) is none)
+      }
+    }
 }
 
 // A step along the links takes at most about a hundredth as long as announcing a chapter.
@@ -70,14 +114,25 @@ const steps_per_row = 100
 // rows.
 pub fn deliver(edit state: State, tx: Tx, key: ChapterKey, batch: Size = 1_000) {
   require batch >= 1
+  claim every other: ChapterKey { skips_nobody(old state, state, other) }
+  claim announces_only_owed(old state, state), keeps_the_rest(old state, state)
 
   first = state.deliveries.get(key) else panic("a row that's due is there")
   due = state.deliveries.all_by(it => it.due.index).from(first.due).through(tx.now)
-  queue = [key] + due.limit(batch).keys().filter(other => other != key)
+  queue = Set.of([key] + due.limit(batch).keys())
 
   (links, subscriptions) = (copy state.links, copy state.subscriptions)
   var demand = Demand(links, subscriptions), rows = 0
   for next in queue {
+    invariant demand.is_of(state.links, state.subscriptions)
+    invariant announces_only_owed(old state, state), keeps_the_rest(old state, state)
+    invariant every other: ChapterKey { skips_nobody(old state, state, other) }
+    invariant every other: ChapterKey {
+      if _rest.has(other) {
+        state.deliveries.row(other) == (old state.deliveries).row(other)
+      }
+    }
+
     rows += deliver_one(edit state, tx, next, edit demand, batch)
     if max(rows, demand.folding.steps / steps_per_row) >= batch { break }
   }
@@ -92,28 +147,10 @@ fn deliver_one(
   batch: Size,
 ) -> Int {
   require batch >= 1
-
-  // The first batch announces each chapter that's owed, or leaves its subscription to the next.
-  claim every number: Int {
-    every subscription: ReaderKey {
-      if is_due(old state.deliveries, key)
-          and number >= key.1
-          and is_owed(old state, (key.0, number), subscription) {
-        state.announcements.row((key.0, number, subscription.0)) is not none
-          or (state.deliveries.row(key) is some(rest) and is_before(subscription, rest.last_done))
-      }
-    }
-  }
-
-  // No batch announces a chapter that isn't owed, or touches another delivery.
-  claim every made: AnnouncementKey {
-    if state.announcements.row(made) is not none and (old state.announcements).row(made) is none {
-      any subscription: ReaderKey {
-        subscription.0 == made.2 and is_owed(old state, (made.0, made.1), subscription)
-      }
-    }
-  }
-
+  proved require demand.is_of(state.links, state.subscriptions)
+  claim demand.is_of(state.links, state.subscriptions)
+  claim skips_nobody(old state, state, key), announces_only_owed(old state, state)
+  claim keeps_the_rest(old state, state)
   claim state.deliveries.differs_only_at(old state.deliveries, key)
 
   (story_id, _) = key
@@ -132,6 +169,13 @@ fn deliver_one(
   topics = demand.topics_of(story)
   count = batch.ceil_div(chapters.size)
   next = matching.next_batch(state.subscriptions, topics, delivery.last_done, count)
+  prove every subscription in next.matched {
+    if topics_of(state.links, story) returns plain {
+      state.subscriptions.row(subscription) is some(stored)
+        and contents(stored).matches(plain.followed)
+    }
+  }
+
   announce_all(edit state.announcements, next.matched, chapters, tx.now)
   if next.last_tried is not none {
     state.deliveries.put(key, Delivery { due: tx.now + 1ms, last_done: next.last_tried })
@@ -162,6 +206,10 @@ fn announce_all(
   claim every key: AnnouncementKey {
     (announcements.row(key) is not none)
       == ((old announcements).row(key) is not none or is_due_to(subscriptions, chapters, key))
+  }
+
+  claim every key: AnnouncementKey {
+    if (old announcements).row(key) is some(earlier) { announcements.row(key) == earlier }
   }
 
   for at, (reader, subscription_id) in subscriptions {

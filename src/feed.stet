@@ -27,7 +27,8 @@ pub spec fn wants(state: State, reader: Str, topics: Topics) -> Bool {
 pub spec fn is_in_feed(state: State, reader: Str, story_id: Str) -> Bool {
   opaque
 
-  state.stories.row(story_id) is some(story) and wants(state, reader, topics_of(state.links, story))
+  state.stories.row(story_id) is some(story)
+    and if topics_of(state.links, story) returns topics { wants(state, reader, topics) }
 }
 
 // All of one reader's subscriptions and exclusions.
@@ -50,6 +51,13 @@ pub fn Filter.admits(self, topics: Topics) -> Bool {
 
 // The same for topics that this folding has worked out.
 pub fn Filter.admits_folded(self, folding: Folding, topics: FoldedTopics) -> Bool {
+  claim every plain: Topics {
+    if folding.stands_for(topics.followed, plain.followed)
+        and folding.stands_for(topics.excluded, plain.excluded) {
+      result == @admits(plain)
+    }
+  }
+
   @subscriptions.any(it => it.tags.all(tag => folding.has(topics.followed, tag.key)))
     and not @exclusions.any(it => folding.has(topics.excluded, it.tag.key))
 }
@@ -81,7 +89,7 @@ pub proof fn exclusion_covers_every_meaning(
   require filter.exclusions.any(exclusion => exclusion.tag.key == chain[chain.size - 1])
   claim not filter.admits(topics_of(links, story))
 
-  chain_ends_in_a_topic(links, story, chain, turn)
+  chain_ends_in_a_topic(links, story, chain, turn, :name)
 }
 
 // Returns tags of which every story in the feed has at least one written on it, so that a feed

@@ -26,6 +26,7 @@ pub type Announcements =
 // Does nothing if the reader has been told of this chapter already.
 pub fn announce(edit announcements: Announcements, key: AnnouncementKey, now: Moment) {
   claim announcements.row(key) is not none, announcements.differs_only_at(old announcements, key)
+  claim if (old announcements).row(key) is some(earlier) { announcements.row(key) == earlier }
 
   if announcements.has(key) { return }
 

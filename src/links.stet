@@ -121,6 +121,14 @@ pub fn spellings_of(links: Links, key: TagKey) -> Set<TagKey> {
   search(links, [key], Way { sources: Set(), toward: :bare_name })
 }
 
+pub spec fn has_synonyms(links: Links, keys: Set<TagKey>) -> Bool {
+  every id: Text {
+    if links.row(id) is some(link) and link.status == :active and link.relation is :synonym {
+      keys.has(link.tag.key) == keys.has(link.target.key)
+    }
+  }
+}
+
 pub spec fn has_synonyms_and_categories(links: Links, keys: Set<TagKey>) -> Bool {
   every id: Text {
     if links.row(id) is some(link) and link.status == :active {

@@ -1,9 +1,9 @@
 // Finding the subscriptions that a story matches, a batch at a time. walks.stet says why only the
 // first batch is proved to skip none.
 import ./access
-import ./folding { Folding }
-import ./interests { contents, ReaderKey, Subscriptions }
-import ./links { Links }
+import ./folding { Folding, Idea }
+import ./interests { contents, is_followed, ReaderKey, Subscriptions }
+import ./links { Links, topics_of }
 import ./stories { Story }
 import ./tags { TagKey }
 import ./walks
@@ -14,18 +14,55 @@ pub type Demand {
   pub readonly subscriptions: read Subscriptions,
   named: List<List<TagKey>> = [],  // those of each idea's spellings
 }
+  claim @named.size <= @folding.ideas.size
+  claim every at in 0..@named.size { has_named(@subscriptions, @folding.ideas[at], @named[at]) }
+
+spec fn has_named(subscriptions: Subscriptions, idea: Idea, named: [TagKey]) -> Bool {
+  (every key in named { idea.spellings.has(key) }) and every key: Text {
+    if idea.spellings.has(key) and is_followed(subscriptions, key) { named.has(key) }
+  }
+}
+
+pub spec fn Demand.is_of(self, links: Links, subscriptions: Subscriptions) -> Bool {
+  identical(@folding.links, links) and identical(@subscriptions, subscriptions)
+}
 
 pub fn Demand.new(links: Links, subscriptions: Subscriptions) -> Demand {
+  claim result.is_of(links, subscriptions)
+
   Demand { folding: Folding(links), subscriptions }
 }
 
 pub fn Demand.topics_of(edit self, story: Story) -> Set<TagKey> {
-  followed = @folding.topics_of(story).followed
-  for idea in @folding.ideas[@named.size..] {
-    @named.push(idea.spellings.keys().filter(key => @subscriptions.count_by(it => it.tag, key) > 0))
+  claim @is_of(old @folding.links, old @subscriptions)
+  claim every key: Text {
+    if result.has(key) { topics_of(@folding.links, story).followed.has(key) }
   }
 
-  Set.of(followed.keys().flat_map(at => @named[at]))
+  claim every key: Text {
+    if is_followed(@subscriptions, key) and topics_of(@folding.links, story).followed.has(key) {
+      result.has(key)
+    }
+  }
+
+  followed = @folding.topics_of(story).followed
+  while @folding.ideas.get(@named.size) is some(idea) {
+    @named.push(named_spellings(@subscriptions, idea))
+  }
+
+  topics = followed.keys().flat_map(at => @named[at])
+  prove every key in topics { @folding.has(followed, key) }
+  prove every key: Text {
+    if is_followed(@subscriptions, key) and @folding.has(followed, key) { topics.has(key) }
+  }
+
+  Set.of(topics)
+}
+
+fn named_spellings(subscriptions: Subscriptions, idea: Idea) -> List<TagKey> {
+  claim has_named(subscriptions, idea, result)
+
+  idea.spellings.keys().filter(key => subscriptions.count_by(it => it.tag, key) > 0)
 }
 
 // `last_tried` is none if there are no more to try.

@@ -37,12 +37,13 @@ proof fn may_lead_to_misses_no_story(links: Links, story: Story, topics: [TagKey
     story.has_any_of(found.keys())
   }
 
-  sources = with_implied(links, tags.keys(story.sources))
-  meant = search(links, story.written_keys(), Way { sources, toward: :meaning })
-  names = reach(links, topics, last, :backward)
-  written = reach(links, names.keys(), :meaning, :backward)
-  search_comes_from(links, meant.keys(), Way { sources, toward: last }, names)
-  search_comes_from(links, story.written_keys(), Way { sources, toward: :meaning }, written)
+  if with_implied(links, tags.keys(story.sources)) returns sources
+      and search(links, story.written_keys(), Way { sources, toward: :meaning }) returns meant
+      and reach(links, topics, last, :backward) returns names
+      and reach(links, names.keys(), :meaning, :backward) returns written {
+    search_comes_from(links, meant.keys(), Way { sources, toward: last }, names)
+    search_comes_from(links, story.written_keys(), Way { sources, toward: :meaning }, written)
+  }
 }
 
 // A search that starts outside such a set never gets into it.

@@ -105,7 +105,8 @@ fn scan_inbox(
 spec fn is_admitted(catalog: Catalog, filter: Filter, id: Str) -> Bool {
   opaque
 
-  catalog.stories.row(id) is some(story) and filter.admits(topics_of(catalog.links, story))
+  catalog.stories.row(id) is some(story)
+    and if topics_of(catalog.links, story) returns topics { filter.admits(topics) }
 }
 
 proof fn admits_only_the_feed(state: State, reader: Str, filter: Filter) {
@@ -133,6 +134,8 @@ fn visible_announcement(
   edit folding: Folding,
   edit judged: Map<Text, StoryView?>,
 ) -> AnnouncementView? {
+  proved require identical(folding.links, catalog.links)
+  claim identical(folding.links, catalog.links)
   claim if shows_only_admitted(catalog, filter, old judged) {
     shows_only_admitted(catalog, filter, judged)
       and if result is some(item) { is_admitted(catalog, filter, item.story.id) } else { true }
@@ -157,9 +160,11 @@ fn visible_announcement(
 
 // Both the feed and the inbox show a story only through this.
 fn visible_story(catalog: Catalog, filter: Filter, id: Str, edit folding: Folding) -> StoryView? {
+  proved require identical(folding.links, catalog.links)
+  claim identical(folding.links, catalog.links)
   claim (result is not none)
     == (catalog.stories.get(id) is some(saved) and filter.admits(topics_of(catalog.links, saved)))
-  claim if result is some(view) { view.id == id }
+  claim if result is some(view) { view.id == id and is_admitted(catalog, filter, id) }
 
   story = try catalog.stories.get(id)
   topics = folding.topics_of(story)
