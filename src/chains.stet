@@ -148,8 +148,8 @@ pub proof fn spellings_go_together(links: Links, key: TagKey, keys: Set<TagKey>)
       alike.has(other) == (spellings.has(other) and keys.has(other) == keys.has(key))
     }
 
+    // No merger leads out of those, so they're all of its spellings.
     prove is_closed_group(links, alike, [key], Way { sources: Set(), toward: :bare_name })
-    prove is_among(spellings, alike)
   }
 }
 

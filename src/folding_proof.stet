@@ -139,10 +139,6 @@ proof fn search_lasts(
   claim later.has_searched(found, starts, sources, toward)
 
   prove every way: Way {
-    if later.is_way(sources, toward, way) { earlier.is_way(sources, toward, way) }
-  }
-
-  prove every way: Way {
     if earlier.is_search(found, starts, way) { later.is_search(found, starts, way) }
   }
 }

@@ -84,6 +84,7 @@ pub spec fn Topics.toward(self, last: Heading) -> Set<TagKey> {
   if last is :bare_name { @followed } else { @excluded }
 }
 
+// The plain way to work them out, which the claims go by. The server runs folding.stet's.
 pub fn topics_of(links: Links, story: Story) -> Topics {
   claim every tag in story.tags { result.followed.has(tag.key) }
   claim every source in story.sources { result.followed.has(source.key) }
