@@ -106,8 +106,9 @@ spec fn keeps_the_rest(before: State, after: State) -> Bool {
     }
 }
 
-// A step along the links takes at most about a hundredth as long as announcing a chapter.
+// About how many steps of a folding, or tries of a subscription, take as long as one announcement.
 const steps_per_row = 100
+const tries_per_row = 10
 
 // Does the next batch of a delivery, and then of those that are due after it, so that they share
 // the work on their tags' spellings. Other changes wait for it, so it stops after about `batch`
@@ -181,7 +182,7 @@ fn deliver_one(
     state.deliveries.put(key, Delivery { due: tx.now + 1ms, last_done: next.last_tried })
   }
 
-  chapters.size * max(next.tried, 1)
+  chapters.size * max(next.matched.size, 1) + next.tried / tries_per_row
 }
 
 fn chapters_from(chapters: Chapters, first: ChapterKey) -> List<(ChapterKey, Chapter)> {
