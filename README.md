@@ -64,7 +64,8 @@ A link's `kind` is one of these:
 - `synonym`: the tag and the target are the same idea. This is a merger.
 - `broader`: the target is a category that includes the tag.
 - `meaning`: in stories from `source`, the tag means the target, as "Robin" means "Nico Robin" in
-  One Piece.
+  One Piece. A story that's tagged only "Nico Robin" then reaches those who follow "Robin", but not
+  those who follow a category of "Robin". Excluding either one hides it.
 
 A list comes as `{"items": […], "next": …}`, with up to `?limit=` items (50, and at most 200). Pass
 `next` as `?from=` until it's null. **A page of a feed, an inbox or a preview can be short, or even
@@ -74,14 +75,18 @@ empty, and still have a `next`,** because a request looks at only so many rows. 
 ## What's proved, and what's tested
 
 The numbers are those of the rules in NOTES.md. The proofs trust the store and sign-in, and cover
-the calls that return. A story's *topics* are all the tags that it counts as having. That it has no
-more of them than its links give, and which wordings are the same tag, is only tested.
+the calls that return. A story's *topics* are the tags that it's followed under, and those that it's
+excluded under, which include them. The claims go by a plain search for topics, and suppose that it
+would return. The quicker one that the server runs is proved to find the same. Only tested: which
+wordings are the same tag, and that a story has no more topics than its links give, and so isn't
+followed under the categories of a name that it has only by meaning.
 
-1. **Exclusions.** Proved: every story on a page of `GET /feed` or `GET /inbox` has all the tags of
-   one of the caller's saved subscriptions among its topics, and none of their exclusions. Its topics
-   have all that its tags and sources lead to by synonyms, categories and meanings, under any spelling
-   of a meaning's tag or source, and the ambiguous names for those. That an exclusion is saved as it
-   was sent is only tested.
+1. **Exclusions.** Proved: every story on a page of `GET /feed` or `GET /inbox` is followed under all
+   the tags of one of the caller's saved subscriptions, and excluded under none of their exclusions.
+   It's excluded under all that its tags and sources lead to by synonyms, categories and meanings,
+   under any spelling of a meaning's tag or source, and under the ambiguous names for those. If it's
+   excluded under a tag, it's excluded under that tag's synonyms and categories. That an exclusion is
+   saved as it was sent is only tested.
 2. **Wording.** Proved: turning a request into a story, and a story into a reply, keeps each tag's
    wording and place, and no route or job changes a story's title, tags or chapters except for its
    writer.
@@ -94,8 +99,10 @@ more of them than its links give, and which wordings are the same tag, is only t
      and a catch-up passes no story without starting a delivery for it.
    - A delivery announces only chapters that a reader subscribed to in time. Its first batch
      announces all of those, apart from the subscriptions that it leaves to the next.
-   - With no exclusion in the way, a story is let into a feed exactly when it has all of some
-     subscription's tags. The tags that a feed searches by miss no such story.
+   - A story is followed under all that its tags and sources lead to, and under the ambiguous names
+     for those, their synonyms, and the names for those in turn.
+   - With no exclusion in the way, a story is let into a feed exactly when it's followed under all of
+     some subscription's tags. The tags that a feed searches by miss no such story.
 
    Only tested: that a delivery's later batches skip nobody, that the steps add up and come to an
    end, and that the pages of a feed or an inbox leave nothing out. The tests have crashes, disk
@@ -112,6 +119,9 @@ more of them than its links give, and which wordings are the same tag, is only t
    marks an announcement. Only tested: who can list what, and that no other reply but a preview
    depends on another reader's rows. Nothing hides how long things take, so on a busy server, when
    and in what order announcements come can depend on how much others follow.
+8. **No stale links.** Proved: a page of a feed or an inbox, and a step of a delivery, go by the links
+   in the state that they're given. Nothing that's worked out from links outlasts a request or a step.
+   Only tested: the same for a preview, and that the very next request sees a change, even after a kill.
 
 src/against_model.tests compares feeds, inboxes and previews with a plain model after each of many
 random steps, and src/midway.tests takes such steps while deliveries are half done.
@@ -119,19 +129,32 @@ src/privacy.tests plays scenes with and without a reader's secret, and compares 
 
 ## How long it takes
 
+These times are from four cores. slow/feed_cost.sh builds 20,000 stories of ten ideas, and gives the
+five most used ideas 10 spellings or 300. Bob excludes nearly all that he follows, so each of his
+pages looks at 1,000 stories, which is the most that one does.
+
+| | 10 spellings | 300, all merged with one | 300, each with the next |
+|-|-|-|-|
+| A page of Bob's feed | 8 ms | 10 ms | 11 ms |
+| A page of his inbox | 11 ms | 12 ms | 12 ms |
+| Answering all of 72 requests for his feed at once | 0.2 s | 0.25 s | 0.25 s |
+| Filling an inbox with 17,000 chapters after a link, and listing it | 1.3 s | 1.5 s | 1.5 s |
+
+A page walks each spelling that its stories lead to once, and so does each batch of deliveries. A
+feed also reads the newest stories under each spelling, so if writers use all 300, Bob's page takes
+27 ms. Applying or undoing a link among 300 spellings takes about 3 ms.
+
 test/sizes.py and test/spellings.py run the largest inputs through the built server, and smaller
-versions of these two cases. `WRITERS=70` gives the first, and slow/spellings.sh the second.
+versions of the next cases. `WRITERS=70` gives the first, and slow/spellings.sh the others.
 
 | Stories | A page of a preview | Filling inboxes |
 |-|-|-|
-| 140,000 under one tag with few synonyms, all of which a merger reaches | 3 s | 47 to 100 s, for ten |
-| 20,000 of 10 tags, with 300 spellings of the five most used ideas. A merger reaches a tenth | 0.1 s | |
-| The same, where a category reaches most of them | 0.3 s | 115 to 140 s, for one |
+| 140,000 under one tag with few synonyms, all of which a merger reaches | 2 s | 50 s, for ten |
+| 20,000 of 10 tags, with 300 spellings of the five most used ideas. A merger reaches a tenth | 0.03 s | |
+| The same, where a category reaches most of them | 0.15 s | 3 s, for one |
 
 Each page of a preview goes through those stories again, so a small `limit` makes the whole slower.
-More spellings don't slow a preview, as test/preview_cost.py checks, but they do slow deliveries and
-feeds. In the last case a page of a feed that excludes most stories takes up to 2 s, and when 72
-were asked for at once, a quarter got 429.
+test/feed_cost.py and test/spelling_cost.py check that spellings slow none of these jobs by much.
 
 ## The code
 
@@ -139,4 +162,4 @@ Start with src/links.stet, which says what a story's tags mean, and src/feed.ste
 sees it. src/state.stet has the tables and the rules on them, src/access.stet says who may do what,
 and the handlers are in src/routes/. src/delivery.stet and src/catch_up.stet fill the inboxes.
 src/spread.stet and src/scope.stet have the shortcuts that spare them and previews most stories,
-and src/folding.stet lets a preview take all the spellings of a tag as one.
+and src/folding.stet lets feeds, deliveries and previews take all the spellings of a tag as one.
