@@ -99,8 +99,8 @@ followed under the categories of a name that it has only by meaning.
      and a catch-up passes no story without starting a delivery for it.
    - A delivery announces only chapters that a reader subscribed to in time. Its first batch
      announces all of those, apart from the subscriptions that it leaves to the next.
-   - A story is followed under all that its tags and sources lead to, and under the ambiguous names
-     for those, their synonyms, and the names for those in turn.
+   - A story is followed under all that its tags and sources lead to by synonyms, categories and
+     meanings, and under the ambiguous names for those, their synonyms, and their names in turn.
    - With no exclusion in the way, a story is let into a feed exactly when it's followed under all of
      some subscription's tags. The tags that a feed searches by miss no such story.
 
