@@ -15,6 +15,11 @@ None.
    No reply to anyone else depends on those or on my inbox, apart from a volunteer's preview.
 8. Once a link has been applied or undone, no later feed, inbox or preview goes by the links as they
    were, even after a crash.
+9. A change takes effect whole or not at all. No feed, announcement or preview ever goes by part of
+   one, even after a crash.
+10. Undoing a change leaves each link active or not just as if that change had never been applied,
+    whatever was done since.
+11. Every switch of a link since the history began is in it, once.
 
 ## Other rules
 - Tags that differ only in case, extra spaces, invisible characters or how an accent is encoded are
@@ -34,13 +39,23 @@ None.
 - Categories may form a circle, whose tags then imply each other. They're still categories, so a
   story isn't followed round a circle from a name that it has only by its meaning.
 - Proposing a link that's already there returns that link. Any volunteer may apply, undo or discard
-  any link, in any order, but an active one has to be undone before it's discarded.
-- Nothing forces a volunteer to look at a preview, and `revision` is optional.
+  any link or change, in any order, but an active one has to be undone before it's discarded.
+- A link is active or not as its latest standing decision says, and isn't if it has none. An active
+  change that names it is a decision, dated from its latest apply. So is each apply or undo of that
+  link alone, even one from before there were changes. A request that's refused decides nothing.
+- A link that has never been active stays `proposed`, even when a change undoes it.
+- An inactive link can't be discarded while any change names it. Discarding a change leaves its links.
+- A change that names a link twice gets 400, even if it also has an unknown id.
+- A change's note is kept as it was written, even if it's only spaces.
+- The history still names a volunteer who was dismissed, until they leave. Someone who then takes
+  their name doesn't get their entries.
+- Nothing forces a volunteer to look at a preview, and `revision` is optional. Applying or undoing a
+  change makes every earlier one stale, even if it switches no link.
 - `revision` covers only the links, so applying a link can change the feed of someone who subscribed
   after its preview.
 - A preview names readers, and a page's `next` may be any reader's id.
 - A preview counts all of a reader's gains and losses, and names the newest 20 of each.
-- A link can be applied or undone even if its preview runs out of time.
+- A link or a change can be applied or undone even if its preview runs out of time.
 - A feed has every matching story, newest first, even an old one or one with no chapters yet.
 - An inbox fills in the background, moments after a chapter or a tag change. An announcement's
   time is in whole seconds, since how long delivery takes may depend on what other readers follow.
