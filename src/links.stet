@@ -39,9 +39,7 @@ pub data LinkIndexes {
 pub LinkIndexes is store.Indexes<Text, Link> {
   fn add_keys(edit self, _id: Text, link: Link) {
     @statement.add_unique(link.statement())
-    @named.add(link.tag.key)
-    @named.add(link.target.key)
-    if link.relation is :meaning(source) { @named.add(source.key) }
+    link.add_names(edit @named)
     if link.status != :active { return }
 
     @leaving.add(link.tag.key)
@@ -56,7 +54,16 @@ pub LinkIndexes is store.Indexes<Text, Link> {
   }
 }
 
+pub fn Link.add_names(self, edit index: store.Index<TagKey>) {
+  index.add(@tag.key)
+  index.add(@target.key)
+  if @relation is :meaning(source) { index.add(source.key) }
+}
+
 pub type Links = store.Table<Text, Link, store.InMemory, LinkIndexes>
+
+// The links that one step switches, by their ids, each as it is afterwards.
+pub type Switches = Map<Text, Link>
 
 // A link's kind, its two ends, and its source or "".
 pub type Statement = (Text, TagKey, TagKey, TagKey)

@@ -18,6 +18,7 @@ import ./delivery
 import ./roles
 import ./routes/accounts
 import ./routes/following
+import ./routes/history_list
 import ./routes/linking
 import ./routes/previewing
 import ./routes/reading
@@ -37,6 +38,7 @@ fn add_routes(edit router: http.Router<Text>, preview_time_limit: http.TimeLimit
   writing.add_routes(edit router)
   tag_list.add_routes(edit router)
   linking.add_routes(edit router)
+  history_list.add_routes(edit router)
   previewing.add_routes(edit router, preview_time_limit)
   following.add_routes(edit router)
   reading.add_routes(edit router)

@@ -26,7 +26,7 @@ fn set_up_member(name: Str) -> Customer {
     people: [member],
     leavers: [(spare, spare.new_request("POST", "/logout", ""))],
     staff: [log_in("root"), volunteer],
-    staff_only: ["/links/*", "/tags", "/volunteers/*"],
+    staff_only: ["/history", "/links/*", "/tags", "/volunteers/*"],
     refused: [(volunteer, "/volunteers/*")],
   }
 }

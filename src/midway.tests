@@ -41,7 +41,8 @@ fn Run.new(seed: u64) -> Run {
   run
 }
 
-fn Run.take_step(edit self, action: Action, now: Moment) {
+fn Run.take_step(edit self, action: Action, tx: Tx) {
+  now = tx.now
   @step += 1
   (who, at) = (@rng.below(@world.readers.size), @rng.below(@world.stories.size))
   if action is :retag | :publish | :delete and @world.stories[at].is_deleted { return }
@@ -76,12 +77,12 @@ fn Run.take_step(edit self, action: Action, now: Moment) {
       if not @state.links.has_conflict(id, samples.link_from(link)) {
         @state.links.insert(id, samples.link_from(link))
         @world.links.push(link)
-        @switch_link(@world.links.size - 1, now)
+        @switch_link(@world.links.size - 1, tx)
       }
     }
     // The latest links are those whose work may still be under way.
     :switch_link => if not @world.links.is_empty() {
-      @switch_link(@world.links.size - 1 - @rng.below(min(@world.links.size, 3)), now)
+      @switch_link(@world.links.size - 1 - @rng.below(min(@world.links.size, 3)), tx)
     }
     :mark_read => if @rng.choice(@state.announcements.all().keys()) is some(key) {
       _ = @state.announcements.update(key, announcement => { announcement.is_read = true })
@@ -92,8 +93,8 @@ fn Run.take_step(edit self, action: Action, now: Moment) {
   @world.announce()
 }
 
-fn Run.switch_link(edit self, at: Int, now: Moment) {
-  @state.switch_link("{at}", now)
+fn Run.switch_link(edit self, at: Int, tx: Tx) {
+  @state.switch_link("{at}", tx)
   @world.links[at].is_active = not @world.links[at].is_active
 }
 
@@ -145,7 +146,7 @@ test "whatever lands in the middle of a delivery, each chapter is announced, and
   opening = List.filled(10, Action.subscribe) + List.filled(6, Action.publish)
   actions = List.filled_by(30, _ => Action.all[run.rng.below(Action.all.size)])
   for action in opening + actions {
-    run.take_step(action, tx.now)
+    run.take_step(action, tx)
     for _ in 0..run.rng.below(6) { _ = work_on(edit run.state, edit run.rng, tx) }
     run.expect_each_announced_once()
     run.expect_none_missed(tx)

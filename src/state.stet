@@ -4,6 +4,7 @@ import server/saved_state { Tx }
 import server/store
 import ./catch_up { CatchUp, CatchUps }
 import ./delivery { Deliveries }
+import ./history { Entry, History }
 import ./inbox { Announcements }
 import ./interests { contents, Exclusions, ReaderKey, Subscriptions }
 import ./links { is_within, Links, links_only_add_topics, topics_of }
@@ -17,6 +18,7 @@ pub type State {
   pub texts: ChapterTexts = store.Table(),
   pub links: Links = store.Table(),
   pub links_revision: Int = 0,  // how many times a link has been applied or undone
+  pub history: History = store.Table(),
   pub subscriptions: Subscriptions = store.Table(),
   pub exclusions: Exclusions = store.Table(),
   pub announcements: Announcements = store.Table(),
@@ -56,7 +58,7 @@ pub fn State.add_chapter(
 }
 
 // Undoes a link if it's active, and otherwise applies it.
-pub fn State.switch_link(edit self, id: Str, now: Moment) {
+pub fn State.switch_link(edit self, id: Str, tx: Tx) {
   // A catch-up will come to every story that a subscription matches now, and didn't before.
   claim every story: Story {
     every key: ReaderKey {
@@ -64,7 +66,7 @@ pub fn State.switch_link(edit self, id: Str, now: Moment) {
           and contents(stored).matches(topics_of(@links, story).followed)
           and not contents(stored).matches(topics_of(old @links, story).followed) {
         any tag: Text {
-          story.is_written_with(tag) and @catch_ups.row(tag) == CatchUp { due: now }
+          story.is_written_with(tag) and @catch_ups.row(tag) == CatchUp { due: tx.now }
         }
       }
     }
@@ -72,11 +74,17 @@ pub fn State.switch_link(edit self, id: Str, now: Moment) {
 
   link = @links.get(id) else panic("the caller has just found it")
   if link.status != :active {
-    catch_up.schedule(edit @catch_ups, now, catch_up.keys_for(@links, @subscriptions, link))
+    catch_up.schedule(edit @catch_ups, tx.now, catch_up.keys_for(@links, @subscriptions, link))
   }
 
   @links.put(id, link.switched())
   @links_revision += 1
+  @history.insert(@links_revision, Entry {
+    at: tx.now,
+    by: tx.user_id,
+    action: if link.status == :active { :undo } else { :apply },
+    links: Map.of_pairs([(id, link.switched())]),
+  })
 
   prove every story: Story {
     if link.status == :active {
@@ -106,6 +114,7 @@ pub fn State.remove_member(edit self, edit tx: Tx, _member_id: Str) -> Bool {
     texts: _,
     links: _,
     links_revision: _,
+    history: _,
     subscriptions: _,
     exclusions: _,
     announcements: _,
@@ -136,6 +145,7 @@ pub State is saved_state.Stored {
       texts,
       links: _,
       links_revision: _,
+      history: _,
       subscriptions,
       exclusions,
       announcements,
@@ -175,6 +185,12 @@ pub State is saved_state.Stored {
     )
     kept_links = tx.keeps_rule("a link takes effect only by being applied or undone", only_switched)
     proved require kept_links
+
+    kept_history = tx.keeps_rule(
+      "every switch of a link is in the history, once",
+      records_every_switch(before, after) and records_nothing_else(before, after, tx),
+    )
+    proved require kept_history
 
     only_own_interests = subscriptions.all_changes(
       before.subscriptions,
@@ -226,6 +242,28 @@ pub State is saved_state.Stored {
 
     guard_quotas(after, edit tx)
   }
+}
+
+fn records_every_switch(before: State, after: State) -> Bool {
+  if after.links_revision == before.links_revision { return true }  // Then no link is switched.
+
+  entry = after.history.get(after.links_revision) else return false
+  after.links.all_changes(before.links, (id, earlier, later) => {
+    earlier is none or later is none or entry.links.get(id) == later
+  })
+}
+
+// No entry is ever edited or removed, and a new one has only what its volunteer has just switched.
+fn records_nothing_else(before: State, after: State, tx: Tx) -> Bool {
+  after.history.all_changes(before.history, (revision, earlier, later) => {
+    earlier is none
+      and revision == after.links_revision
+      and later is some(entry)
+      and entry.by == tx.user_id
+      and entry.links.all((id, link) => {
+        after.links.get(id) == link and before.links.get(id)?.switched() == link
+      })
+  })
 }
 
 fn is_scheduled(state: State, key: ChapterKey) -> Bool {

@@ -26,19 +26,25 @@ fn sample_state() -> State {
   state.stories.put("tea", story_by("wren"))
   state.links.put("active", samples.synonym("a", "c"))
   state.links.put("proposed", proposal("d"))
+  state.links.put("undone", Link { ..proposal("e"), status: :active })
+  state.switch_link("undone", by_val())
   state.subscribe("ann", "0", "ann")
   state.exclude("ann", "0", "ann")
   state.announcements.put(("tea", 1, "ann"), Announcement { id: "1", at: Moment.epoch() })
   state
 }
 
-// Returns whether the rules let `user_id` make this edit to the sample state.
-fn is_allowed(user_id: Str, make_edit: fn(edit State), role: Int = roles.member) -> Bool {
+// Returns the first rule that `user_id` would break by making this edit to the sample state.
+fn rule_broken_by(user_id: Str, make_edit: fn(edit State), role: Int) -> Text? {
   before = sample_state()
   var after = copy before, tx = saved_state.fake_tx(user_id, Moment.epoch(), role)
   make_edit(edit after)
   saved_state.run_rules(before, after, edit tx)
-  tx.broken_rule is none
+  tx.broken_rule.map(rule => "{rule.text()}")
+}
+
+fn is_allowed(user_id: Str, make_edit: fn(edit State), role: Int = roles.member) -> Bool {
+  rule_broken_by(user_id, make_edit, role) is none
 }
 
 test "only its writer can change a story or its tags" {
@@ -101,11 +107,13 @@ test "a writer has at most 100 MB of text" {
   expect allowed == (size == 100_000_000)
 }
 
+fn by_val() -> Tx { saved_state.fake_tx("val", Moment.epoch(), roles.volunteer) }
+
 test "only volunteers connect tags" {
   role = each(roles.member, roles.volunteer, roles.admin)
   allowed = is_allowed("val", state => state.links.put("1", proposal("b")), role)
   expect allowed == (role != roles.member)
-  expect is_allowed("val", state => state.switch_link("active", Moment.epoch()), role) == allowed
+  expect is_allowed("val", state => state.switch_link("active", by_val()), role) == allowed
 }
 
 fn volunteer_may(make_edit: fn(edit State)) -> Bool {
@@ -113,14 +121,41 @@ fn volunteer_may(make_edit: fn(edit State)) -> Bool {
 }
 
 test "a link takes effect only by being applied or undone" {
-  expect volunteer_may(state => state.switch_link("proposed", Moment.epoch()))
+  expect volunteer_may(state => state.switch_link("proposed", by_val()))
   expect volunteer_may(state => state.links.remove("proposed"))
   expect not volunteer_may(state => state.links.remove("active"))
   expect not volunteer_may(state => state.links.put("new", samples.synonym("a", "b")))
   expect not volunteer_may(state => state.links.put("proposed", proposal("d").switched()))
-  expect not volunteer_may(state => {
+
+  // This breaks the history's rule too.
+  expect rule_broken_by("val", state => {
     state.links.put("active", samples.synonym("a", "b"))
     state.links_revision += 1
+  }, roles.volunteer) == "a link takes effect only by being applied or undone"
+}
+
+// Returns whether Val may apply a link if its entry is then edited like this.
+fn may_record(make_edit: fn(edit Entry)) -> Bool {
+  volunteer_may(state => {
+    state.switch_link("proposed", by_val())
+    _ = state.history.update(state.links_revision, entry => make_edit(edit entry))
+  })
+}
+
+test "every switch of a link is in the history, once" {
+  expect may_record(_ => {})
+  expect not may_record(entry => entry.links = Map())
+  expect not may_record(entry => entry.links["proposed"] = proposal("d"))
+  expect not may_record(entry => entry.links["active"] = samples.synonym("a", "c"))
+  expect not may_record(entry => entry.by = "vic")
+  expect not volunteer_may(state => state.history.remove(1))
+  expect not volunteer_may(state => { _ = state.history.update(1, it => it.links = Map()) })
+
+  is_repeated = each(true, false)
+  expect not volunteer_may(state => {
+    state.switch_link("proposed", by_val())
+    entry = state.history.get(2) else panic("the switch has just made it")
+    if is_repeated { state.history.put(3, entry) } else { state.history.remove(2) }
   })
 }
 

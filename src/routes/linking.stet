@@ -17,7 +17,7 @@ pub fn add_routes(edit router: http.Router<Text>) {
   router.write("DELETE /links/:id", discard)
 }
 
-type Kind = synonym | broader | meaning
+pub type Kind = synonym | broader | meaning
 data LinkInput is Json { kind: Kind, tag: Wording, target: Wording, source: Wording? }
 
 fn LinkInput.link(self) -> Link {
@@ -34,7 +34,7 @@ fn LinkInput.link(self) -> Link {
   link
 }
 
-data LinkView is Json {
+pub data LinkView is Json {
   id: Text,
   kind: Kind,
   tag: Text,
@@ -43,7 +43,7 @@ data LinkView is Json {
   status: Status,
 }
 
-fn LinkView.new(id: Str, link: Link) -> LinkView {
+pub fn LinkView.new(id: Str, link: Link) -> LinkView {
   kind: Kind = match link.relation {
     :synonym => :synonym
     :broader => :broader
@@ -74,7 +74,7 @@ fn propose(volunteer: Volunteer, request: Request, input: LinkInput) -> Response
   })
 }
 
-data LinkQuery is http.Query { tag: Wording?, from: Text = "", limit: PageSize = 50 }
+pub data LinkQuery is http.Query { tag: Wording?, from: Text = "", limit: PageSize = 50 }
 
 fn list(_: Volunteer, request: Request, wanted: LinkQuery) -> Page<LinkView> {
   database.read(request, state => {
@@ -119,7 +119,7 @@ fn set_status(
       fail error.conflict("The links have changed since that preview.", code: "stale_preview")
     }
 
-    state.switch_link(id, tx.now)
+    state.switch_link(id, tx)
     http.json_of(200, LinkView(id, switched))
   })
 }
