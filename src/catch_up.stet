@@ -1,4 +1,4 @@
-// When a link is applied, this finds the stories that it may have brought into a feed, and has
+// When links are applied, this finds the stories that they may have brought into a feed, and has
 // their chapters delivered. Undoing a link needs nothing, since that never makes a subscription
 // match.
 import server/http
@@ -7,7 +7,7 @@ import server/saved_state { Tx }
 import server/store
 import ./delivery
 import ./interests { is_followed, Subscriptions }
-import ./links { Link, Links, topics_of }
+import ./links { Links, topics_of }
 import ./spread { adds_only, Spread, spreads_miss_no_gain, spreads_of }
 import ./state { database, State }
 import ./stories { Story }
@@ -42,24 +42,27 @@ pub spec fn is_waiting(catch_ups: CatchUps, id: Text, story: Story) -> Bool {
   }
 }
 
-// Returns the tags whose stories need a catch-up when `link` is applied. Ask before it's active.
-pub fn keys_for(links: Links, subscriptions: Subscriptions, link: Link) -> List<TagKey> {
-  claim every more: Links {
-    every story: Story {
-      every topic: Text {
-        if adds_only(links, more, link)
-            and is_followed(subscriptions, topic)
-            and topics_of(more, story).followed.has(topic)
-            and not topics_of(links, story).followed.has(topic) {
-          story.has_any_of(result)
-        }
+// Returns the tags whose stories need a catch-up when the links with these ids have been switched.
+pub fn keys_for(
+  before: Links,
+  after: Links,
+  ids: [Text],
+  subscriptions: Subscriptions,
+) -> List<TagKey> {
+  proved require adds_only(before, after, ids)
+  claim every story: Story {
+    every topic: Text {
+      if is_followed(subscriptions, topic)
+          and topics_of(after, story).followed.has(topic)
+          and not topics_of(before, story).followed.has(topic) {
+        story.has_any_of(result)
       }
     }
   } by {
-    spreads_miss_no_gain(links, more, link, story, :bare_name, topic)
+    spreads_miss_no_gain(before, after, ids, story, :bare_name, topic)
   }
 
-  spreads_of(links, link).flat_map(spread => keys_if_followed(subscriptions, spread))
+  spreads_of(before, after, ids).flat_map(spread => keys_if_followed(subscriptions, spread))
 }
 
 fn keys_if_followed(subscriptions: Subscriptions, spread: Spread) -> List<TagKey> {

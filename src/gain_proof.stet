@@ -1,5 +1,5 @@
-// Why `spreads_of` never finds too little. A search with the new link finds no more than it did
-// without, and the wake of each end of the link whose other end it had found.
+// Why `spreads_of` never finds too little. A search with the new links finds no more than it did
+// without, and the wake of each crossing whose start it had found.
 part of spread
 
 spec fn is_meaning_in(link: Link, source: Str) -> Bool {
@@ -18,44 +18,42 @@ spec fn has_meanings_in(links: Links, sources: Set<TagKey>, keys: [TagKey]) -> B
   }
 }
 
-// Whether all that's active in `more` is either `added` or active in `fewer`.
-pub spec fn adds_only(fewer: Links, more: Links, added: Link) -> Bool {
+// Whether all that's active in `after` either has one of these ids, or was active `before`.
+pub spec fn adds_only(before: Links, after: Links, ids: [Text]) -> Bool {
   every id: Text {
-    if more.row(id) is some(link) and link.status == :active {
-      fewer.row(id) == some(link)
-        or (link.tag == added.tag
-          and link.relation == added.relation
-          and link.target == added.target)
-    }
+    if after.row(id)?.status == :active { before.row(id) == after.row(id) or ids.has(id) }
   }
 }
 
-// Whatever topic a story gains by a link, one of that link's spreads has both the topic and a tag
+// Whatever topic a story gains by some links, one of their spreads has both the topic and a tag
 // that's written on the story.
 pub proof fn spreads_miss_no_gain(
-  fewer: Links,
-  more: Links,
-  link: Link,
+  before: Links,
+  after: Links,
+  ids: [Text],
   story: Story,
   last: Heading,
   topic: TagKey,
 ) {
-  require adds_only(fewer, more, link), last is not :meaning
-  claim if spreads_of(fewer, link) returns spreads
-      and topics_of(more, story).toward(last).has(topic)
-      and not topics_of(fewer, story).toward(last).has(topic) {
+  require adds_only(before, after, ids), last is not :meaning
+  claim if spreads_of(before, after, ids) returns spreads
+      and topics_of(after, story).toward(last).has(topic)
+      and not topics_of(before, story).toward(last).has(topic) {
     any spread in spreads {
       spread.topics.has(topic) and story.has_any_of(spread.written)
     }
   }
 
-  spread_along_misses_no_gain(fewer, story, last, link.tag.key, link.target.key, topic)
-  spread_along_misses_no_gain(fewer, story, last, link.target.key, link.tag.key, topic)
-  if wake_of(fewer, link.target.key) returns ahead {
-    if link.relation is :broader {
-      gain_is_in_a_wake(fewer, more, link, story, last, ahead, ahead)
-    } else if wake_of(fewer, link.tag.key) returns behind {
-      gain_is_in_a_wake(fewer, more, link, story, last, ahead, behind)
+  if crossings_of(after, ids) returns crossings and topics_of(before, story) returns topics {
+    gain_is_in_a_wake(before, after, crossings, story, last)
+    prove every crossing in crossings {
+      if spread_along(before, crossing) returns spread
+          and crossing.leads_to(topic, topics.toward(last), :topics)
+          and not topics.toward(last).has(topic) {
+        spread.topics.has(topic) and story.has_any_of(spread.written)
+      }
+    } by {
+      spread_along_misses_no_gain(before, story, last, crossing, topic)
     }
   }
 }
@@ -64,20 +62,18 @@ proof fn spread_along_misses_no_gain(
   links: Links,
   story: Story,
   last: Heading,
-  from: TagKey,
-  to: TagKey,
+  crossing: Crossing,
   topic: TagKey,
 ) {
   require last is not :meaning
-  claim if spread_along(links, from, to) returns spread and topics_of(links, story) returns topics {
-    if topics.toward(last).has(from)
-        and not topics.toward(last).has(topic)
-        and wake_of(links, to).topics.has(topic) {
+  claim if spread_along(links, crossing) returns spread and topics_of(links, story) returns topics {
+    if crossing.leads_to(topic, topics.toward(last), :topics)
+        and not topics.toward(last).has(topic) {
       spread.topics.has(topic) and story.has_any_of(spread.written)
     }
   }
 
-  has_what_comes_with(links, story, last, from)
+  if crossing.starts is [only] { has_what_comes_with(links, story, last, only) }
   followed_topics_exclude_too(links, story)
 }
 
@@ -110,180 +106,213 @@ proof fn has_what_comes_with(links: Links, story: Story, last: Heading, key: Tag
   }
 }
 
-spec fn is_wake(links: Links, wake: Wake, key: TagKey) -> Bool {
-  wake.sources.has(key)
-    and has_all_reached(links, wake.sources, [], Way { sources: Set(), toward: :meaning })
-    and wake.meant.has(key)
+// The three steps in `topics_of`.
+type Step = sources | meant | topics
+
+spec fn Wake.at(self, step: Step) -> Set<TagKey> {
+  match step {
+    :sources => @sources
+    :meant => @meant
+    :topics => @topics
+  }
+}
+
+spec fn Wake.has(self, key: Str) -> Bool {
+  @sources.has(key) and @meant.has(key) and @topics.has(key)
+}
+
+spec fn is_wake(links: Links, wake: Wake) -> Bool {
+  has_all_reached(links, wake.sources, [], Way { sources: Set(), toward: :meaning })
     and has_meanings_in(links, wake.sources, wake.meant.keys())
     and is_closed(links, wake.meant, :meaning, :forward)
     and is_within(wake.meant, wake.topics)
     and is_closed(links, wake.topics, :name, :forward)
 }
 
-// Whether a tag was found without the link, or lies past an end of it whose other end was.
-spec fn is_found_or_past(
-  key: Str,
-  found: Set<TagKey>,
-  link: Link,
-  ahead: Set<TagKey>,
-  behind: Set<TagKey>,
-) -> Bool {
-  found.has(key)
-    or (found.has(link.tag.key) and ahead.has(key))
-    or (link.relation is not :broader and found.has(link.target.key) and behind.has(key))
+// Whether each direction of the link has a crossing.
+spec fn is_crossed(crossings: [Crossing], link: Link) -> Bool {
+  (any it in crossings { it.starts.has(link.tag.key) and it.wake.has(link.target.key) })
+    and (link.relation is :broader
+      or any it in crossings { it.starts.has(link.target.key) and it.wake.has(link.tag.key) })
+}
+
+// Whether the tag is in the wake, or is the only start, which a story that crosses has already.
+spec fn Crossing.covers(self, key: Str, step: Step) -> Bool {
+  @wake.at(step).has(key) or (@starts.size == 1 and @starts[0] == key)
+}
+
+// Whether a search leaves the wake only to go back to where the crossing started.
+spec fn Crossing.contains(self, links: Links, step: Step, way: Way) -> Bool {
+  every key: Text {
+    every id: Text {
+      if @wake.at(step).has(key) and links.row(id) is some(link) and link.leads_from(key, way) {
+        @covers(link.other_end(key), step)
+      }
+    }
+  }
+}
+
+spec fn Step.follows(self, way: Way) -> Bool {
+  match self {
+    :sources => way.toward is :meaning and every key: Text { not way.sources.has(key) }
+    :meant => way.toward is :meaning
+    :topics => way.toward is not :meaning
+  }
+}
+
+// Whether a crossing's wake has all that comes of it, by these links.
+spec fn is_whole(links: Links, crossing: Crossing) -> Bool {
+  is_within(crossing.wake.meant, crossing.wake.topics)
+    and (every step: Step {
+      every way: Way {
+        if step.follows(way) { crossing.contains(links, step, way) }
+      }
+    })
+    and every id: Text {
+      if links.row(id) is some(link)
+          and link.status == :active
+          and link.relation is :meaning(source)
+          and crossing.wake.sources.has(source.key) {
+        crossing.covers(link.tag.key, :meant) and crossing.covers(link.target.key, :meant)
+      }
+    }
+}
+
+spec fn Crossing.leads_to(self, key: Str, found: Set<TagKey>, step: Step) -> Bool {
+  @wake.at(step).has(key) and any start in @starts { found.has(start) }
+}
+
+// Whether a tag was found without the new links, or lies past a crossing whose start was.
+spec fn is_found_or_past(key: Str, found: Set<TagKey>, crossings: [Crossing], step: Step) -> Bool {
+  found.has(key) or any crossing in crossings { crossing.leads_to(key, found, step) }
+}
+
+spec fn crosses_new_links(before: Links, after: Links, crossings: [Crossing]) -> Bool {
+  every id: Text {
+    if after.row(id) is some(link) and link.status == :active {
+      before.row(id) == some(link) or is_crossed(crossings, link)
+    }
+  }
 }
 
 proof fn gain_is_in_a_wake(
-  fewer: Links,
-  more: Links,
-  link: Link,
+  before: Links,
+  after: Links,
+  crossings: [Crossing],
   story: Story,
   last: Heading,
-  ahead: Wake,
-  behind: Wake,
 ) {
-  require last is not :meaning, adds_only(fewer, more, link), is_wake(fewer, ahead, link.target.key)
-  require is_wake(
-    fewer,
-    behind,
-    if link.relation is :broader { link.target.key } else { link.tag.key },
-  )
-  claim if topics_of(fewer, story) returns before and topics_of(more, story) returns after {
+  require last is not :meaning, crosses_new_links(before, after, crossings)
+  require every crossing in crossings { is_whole(after, crossing) }
+  claim if topics_of(before, story) returns had and topics_of(after, story) returns has {
     every key: Text {
-      if after.toward(last).has(key) {
-        is_found_or_past(key, before.toward(last), link, ahead.topics, behind.topics)
-      }
+      if has.toward(last).has(key) { is_found_or_past(key, had.toward(last), crossings, :topics) }
     }
   }
 
   general = Way { sources: Set(), toward: :meaning }
   (named, written) = (tags.keys(story.sources), story.written_keys())
-  if search(fewer, named, general) returns sources
-      and search(more, named, general) returns more_sources
-      and search(fewer, written, Way { sources, toward: :meaning }) returns meant
-      and search(more, written, Way { sources: more_sources, toward: :meaning }) returns more_meant
-      and search(fewer, meant.keys(), Way { sources, toward: last }) returns topics {
-    search_gains(fewer, more, link, sources, named, general, general, ahead.sources, behind.sources)
+  if search(before, named, general) returns sources
+      and search(after, named, general) returns new_sources
+      and search(before, written, Way { sources, toward: :meaning }) returns meant
+      and search(after, written, Way { sources: new_sources, toward: :meaning }) returns new_meant
+      and search(before, meant.keys(), Way { sources, toward: last }) returns topics {
+    search_gains(before, after, crossings, :sources, sources, named, general, general)
 
-    search_stays_in(fewer, named, general, meant)
+    search_stays_in(before, named, general, meant)
     way = Way { sources, toward: :meaning }
-    wider = Way { sources: more_sources, toward: :meaning }
-    meanings_are_past(fewer, link, way, wider, meant, ahead, behind, ahead.meant, behind.meant)
-    search_gains(fewer, more, link, meant, written, way, wider, ahead.meant, behind.meant)
+    new_way = Way { sources: new_sources, toward: :meaning }
+    meanings_are_past(after, crossings, :meant, meant, way, new_way)
+    search_gains(before, after, crossings, :meant, meant, written, way, new_way)
 
     back = Way { sources, toward: last }
-    wider_back = Way { sources: more_sources, toward: last }
-    meanings_are_past(
-      fewer, link, back, wider_back, topics, ahead, behind, ahead.topics, behind.topics,
-    )
-    prove every key in more_meant.keys() {
-      is_found_or_past(key, topics, link, ahead.topics, behind.topics)
-    } by {
-      prove is_found_or_past(key, meant, link, ahead.meant, behind.meant)
+    new_back = Way { sources: new_sources, toward: last }
+    meanings_are_past(after, crossings, :topics, topics, back, new_back)
+    prove every key in new_meant.keys() { is_found_or_past(key, topics, crossings, :topics) } by {
+      prove is_found_or_past(key, meant, crossings, :meant)
     }
 
-    search_gains(
-      fewer,
-      more,
-      link,
-      topics,
-      more_meant.keys(),
-      back,
-      wider_back,
-      ahead.topics,
-      behind.topics,
-    )
+    search_gains(before, after, crossings, :topics, topics, new_meant.keys(), back, new_back)
   }
 }
 
-// Whether both ends of each meaning that only the wider way follows are found or past the link.
+// Whether both ends of each meaning that only the new way follows are found or past a crossing.
 spec fn covers_new_meanings(
   links: Links,
-  link: Link,
-  way: Way,
-  wider: Way,
+  crossings: [Crossing],
+  step: Step,
   found: Set<TagKey>,
-  ahead: Set<TagKey>,
-  behind: Set<TagKey>,
+  way: Way,
+  new_way: Way,
 ) -> Bool {
   every id: Text {
-    if links.row(id) is some(other)
-        and other.status == :active
-        and other.relation is :meaning(source)
-        and wider.sources.has(source.key)
+    if links.row(id) is some(link)
+        and link.status == :active
+        and link.relation is :meaning(source)
+        and new_way.sources.has(source.key)
         and not way.sources.has(source.key) {
-      is_found_or_past(other.tag.key, found, link, ahead, behind)
-        and is_found_or_past(other.target.key, found, link, ahead, behind)
+      is_found_or_past(link.tag.key, found, crossings, step)
+        and is_found_or_past(link.target.key, found, crossings, step)
     }
   }
 }
 
 proof fn meanings_are_past(
   links: Links,
-  link: Link,
-  way: Way,
-  wider: Way,
+  crossings: [Crossing],
+  step: Step,
   found: Set<TagKey>,
-  ahead: Wake,
-  behind: Wake,
-  ahead_keys: Set<TagKey>,
-  behind_keys: Set<TagKey>,
+  way: Way,
+  new_way: Way,
 ) {
-  require has_meanings_in(links, ahead.sources, ahead.meant.keys())
-  require has_meanings_in(links, behind.sources, behind.meant.keys())
-  require is_within(way.sources, found)
-  require is_within(ahead.meant, ahead_keys), is_within(behind.meant, behind_keys)
+  require step is not :sources, is_within(way.sources, found)
+  require every crossing in crossings { is_whole(links, crossing) }
   require every key: Text {
-    if wider.sources.has(key) {
-      is_found_or_past(key, way.sources, link, ahead.sources, behind.sources)
-    }
+    if new_way.sources.has(key) { is_found_or_past(key, way.sources, crossings, :sources) }
   }
 
-  claim covers_new_meanings(links, link, way, wider, found, ahead_keys, behind_keys)
+  claim covers_new_meanings(links, crossings, step, found, way, new_way)
 }
 
-// `found` is what one search found without the link, and this bounds what it finds with it.
+// `found` is what one search found without the new links, and this bounds what it finds with them.
 proof fn search_gains(
-  fewer: Links,
-  more: Links,
-  link: Link,
+  before: Links,
+  after: Links,
+  crossings: [Crossing],
+  step: Step,
   found: Set<TagKey>,
   starts: [TagKey],
   way: Way,
-  wider: Way,
-  ahead: Set<TagKey>,
-  behind: Set<TagKey>,
+  new_way: Way,
 ) {
-  require adds_only(fewer, more, link), way.toward == wider.toward
-  require has_all_reached(fewer, found, [], way)
-  require ahead.has(link.target.key), has_all_reached(fewer, ahead, [], wider)
-  require link.relation is :broader
-    or (behind.has(link.tag.key) and has_all_reached(fewer, behind, [], wider))
-  require every key in starts { is_found_or_past(key, found, link, ahead, behind) }
-  require covers_new_meanings(fewer, link, way, wider, found, ahead, behind)
-  claim if search(more, starts, wider) returns more_found {
+  require crosses_new_links(before, after, crossings), way.toward == new_way.toward
+  require has_all_reached(before, found, [], way)
+  require every crossing in crossings { crossing.contains(after, step, new_way) }
+  require every key in starts { is_found_or_past(key, found, crossings, step) }
+  require covers_new_meanings(after, crossings, step, found, way, new_way)
+  claim if search(after, starts, new_way) returns new_found {
     every key: Text {
-      if more_found.has(key) { is_found_or_past(key, found, link, ahead, behind) }
+      if new_found.has(key) { is_found_or_past(key, found, crossings, step) }
     }
   }
 
-  if search(more, starts, wider) returns more_found {
-    group = more_found.keys().filter(key => is_found_or_past(key, found, link, ahead, behind))
+  if search(after, starts, new_way) returns new_found {
+    group = new_found.keys().filter(key => is_found_or_past(key, found, crossings, step))
     prove every key: Text {
-      group.has(key) == (more_found.has(key) and is_found_or_past(key, found, link, ahead, behind))
+      group.has(key) == (new_found.has(key) and is_found_or_past(key, found, crossings, step))
     }
 
     prove every key: Text {
       every id: Text {
-        if more.row(id) is some(other)
-            and other.leads_from(key, wider)
-            and is_found_or_past(key, found, link, ahead, behind) {
-          is_found_or_past(other.other_end(key), found, link, ahead, behind)
+        if after.row(id) is some(link)
+            and link.leads_from(key, new_way)
+            and is_found_or_past(key, found, crossings, step) {
+          is_found_or_past(link.other_end(key), found, crossings, step)
         }
       }
     }
 
-    prove is_closed_group(more, group, starts, wider)
-    prove is_among(more_found, group)
+    prove is_closed_group(after, group, starts, new_way)
+    prove is_among(new_found, group)
   }
 }

@@ -65,6 +65,17 @@ pub type Links = store.Table<Text, Link, store.InMemory, LinkIndexes>
 // The links that one step switches, by their ids, each as it is afterwards.
 pub type Switches = Map<Text, Link>
 
+pub fn switch_all(edit links: Links, switches: Switches) {
+  claim every id: Text {
+    links.row(id) == if switches.has(id) { switches.get(id) } else { (old links).row(id) }
+  }
+
+  for id, link in switches { links.put(id, link) }
+}
+
+// Undoes one link if it's active, and otherwise applies it.
+pub fn lone_switch(id: Str, link: Link) -> Switches { Map.of_pairs([("{id}", link.switched())]) }
+
 // A link's kind, its two ends, and its source or "".
 pub type Statement = (Text, TagKey, TagKey, TagKey)
 

@@ -1,9 +1,9 @@
-// Whose feeds would gain or lose stories if a link were applied, or undone if it's active. This
-// makes the change to a copy of the links, and then judges each story just as a feed does.
-import error
+// Whose feeds would gain or lose stories if some links were applied or undone together. This
+// switches them in a copy of the links, and then judges each story just as a feed does.
 import server/store
 import ./access { Volunteer }
 import ./folding { Folding }
+import ./links { switch_all, Switches }
 import ./scope { scope_of }
 import ./state { State }
 
@@ -23,21 +23,26 @@ pub data FeedChange { reader: Text, gains: Tally = Tally {}, losses: Tally = Tal
 pub fn feed_changes(
   volunteer: Volunteer,
   state: State,
-  link_id: Str,
+  switches: Switches,
   after: Str,
   limit: Size,
 ) -> store.Page<FeedChange> {
   require limit >= 1
 
-  link = error.found(state.links.get(link_id))
   var switched = copy state.links
 
   // allow(lost-edit): a preview is a dry run.
-  switched.put(link_id, link.switched())
-  scope = scope_of(state, link_id, link, switched)
+  switch_all(edit switched, switches)
+  scope = scope_of(state, switched, switches.keys())
 
   readers = scope.readers.filter(reader => reader > after)
-  var switch = Switch { before: Folding(state.links), after: Folding(switched) }
+  applied = switches.count((_, link) => link.status == :active)
+  var switch = Switch {
+    before: Folding(state.links),
+    after: Folding(switched),
+    is_one_way: applied == 0 or applied == switches.size,
+  }
+
   page_of(
     readers,
     limit,
@@ -45,8 +50,8 @@ pub fn feed_changes(
   )
 }
 
-// The links on each side of the change.
-data Switch { before: Folding, after: Folding }
+// The links on each side of the step. It's one-way if it only applies links, or only undoes them.
+data Switch { before: Folding, after: Folding, is_one_way: Bool }
 
 // `work` counts the ideas that were worked out, and the pairs of a reader and a story.
 data Comparison { changes: List<FeedChange>, work: Int }
@@ -92,8 +97,11 @@ fn compare_feeds(
     (before, after) = (switch.before.topics_of(story), switch.after.topics_of(story))
     work += before.excluded.size + after.excluded.size + readers.size
 
-    // A link only adds topics, so if there are as many on each side, they're the same.
-    if switch.before.count_spellings(before) == switch.after.count_spellings(after) { continue }
+    // Links only add topics, so if a one-way step leaves as many, they're the same.
+    if switch.is_one_way
+        and switch.before.count_spellings(before) == switch.after.count_spellings(after) {
+      continue
+    }
 
     for at, filter in filters {
       match (filter.admits(switch.before, before), filter.admits(switch.after, after)) {

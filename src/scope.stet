@@ -1,19 +1,18 @@
 // Which readers and stories a preview has to compare.
 import ./feed { wants }
 import ./interests { contents }
-import ./links { is_active_within, Link, Links, links_only_add_topics, Topics, topics_of }
+import ./links { Links, Topics, topics_of }
 import ./spread { adds_only, Spread, spreads_miss_no_gain, spreads_of }
 import ./state { State }
 import ./stories { Story }
 import ./tags { TagKey }
 
-// The readers and the stories that a link may matter to. The stories go from newest to oldest.
+// The readers and the stories that a step may matter to. The stories go from newest to oldest.
 pub data Scope { readers: List<Text>, stories: List<Text> }
 
-// `switched` is the links with this one applied, or undone if it's active.
-pub fn scope_of(state: State, link_id: Text, link: Link, switched: Links) -> Scope {
-  proved require state.links.row(link_id) == link, switched.row(link_id) == link.switched()
-  proved require switched.differs_only_at(state.links, link_id)
+// `switched` is the links after those with these ids have been applied or undone.
+pub fn scope_of(state: State, switched: Links, ids: [Text]) -> Scope {
+  proved require adds_only(state.links, switched, ids), adds_only(switched, state.links, ids)
 
   // It has every reader and story for which the switch makes a difference.
   claim every reader: Text {
@@ -24,32 +23,15 @@ pub fn scope_of(state: State, link_id: Text, link: Link, switched: Links) -> Sco
         result.readers.has(reader) and result.stories.has(id)
       }
     }
-  }
-
-  if link.status == :active {
-    scope_of_adding(state, switched, proof_only(state.links), link)
-  } else {
-    scope_of_adding(state, state.links, proof_only(switched), link)
-  }
-}
-
-fn scope_of_adding(state: State, fewer: Links, more: ProofOnly<Links>, link: Link) -> Scope {
-  proved require adds_only(fewer, more, link), is_active_within(fewer, more)
-  claim every reader: Text {
-    every id: Text {
-      if state.stories.row(id) is some(story)
-          and wants(state, reader, topics_of(fewer, story))
-            != wants(state, reader, topics_of(more, story)) {
-        result.readers.has(reader) and result.stories.has(id)
-      }
-    }
   } by {
     if state.stories.row(id) is some(story) {
-      change_is_in_a_spread(state, fewer, more, link, reader, story)
+      change_is_in_a_spread(state, switched, ids, reader, story)
     }
   }
 
-  scope_of_spreads(state, spreads_of(fewer, link))
+  gains = spreads_of(state.links, switched, ids)
+  losses = spreads_of(switched, state.links, ids)
+  scope_of_spreads(state, gains + losses)
 }
 
 fn scope_of_spreads(state: State, spreads: [Spread]) -> Scope {
@@ -130,38 +112,48 @@ fn stories_with(state: State, key: TagKey) -> List<Text> {
   state.stories.all_with_key(it => it.tag, key).keys()
 }
 
-// Links only add topics, so a feed changes only if the story gains one that the reader names.
+// A feed changes only if the story gains or loses a topic that the reader names.
 proof fn change_is_in_a_spread(
   state: State,
-  fewer: Links,
-  more: Links,
-  link: Link,
+  switched: Links,
+  ids: [Text],
   reader: Text,
   story: Story,
 ) {
-  require adds_only(fewer, more, link), is_active_within(fewer, more)
-  claim if spreads_of(fewer, link) returns spreads
-      and wants(state, reader, topics_of(fewer, story))
-        != wants(state, reader, topics_of(more, story)) {
-    any spread in spreads { concerns(state, spread, reader, story) }
+  require adds_only(state.links, switched, ids), adds_only(switched, state.links, ids)
+  claim if spreads_of(state.links, switched, ids) returns gains
+      and spreads_of(switched, state.links, ids) returns losses
+      and wants(state, reader, topics_of(state.links, story))
+        != wants(state, reader, topics_of(switched, story)) {
+    any spread in gains + losses { concerns(state, spread, reader, story) }
   }
 
-  links_only_add_topics(fewer, more, story)
-  if spreads_of(fewer, link) returns spreads
-      and topics_of(fewer, story) returns before
-      and topics_of(more, story) returns after
+  if spreads_of(state.links, switched, ids) returns gains
+      and spreads_of(switched, state.links, ids) returns losses
+      and topics_of(state.links, story) returns before
+      and topics_of(switched, story) returns after
       and wants(state, reader, before) != wants(state, reader, after) {
     prove any topic: Text {
-      is_gained(before, after, topic) and names(state, reader, topic)
+      (is_gained(before, after, topic) or is_gained(after, before, topic))
+        and names(state, reader, topic)
     }
 
     prove every topic: Text {
       if is_gained(before, after, topic) and names(state, reader, topic) {
-        any spread in spreads { concerns(state, spread, reader, story) }
+        any spread in gains { concerns(state, spread, reader, story) }
       }
     } by {
-      spreads_miss_no_gain(fewer, more, link, story, :bare_name, topic)
-      spreads_miss_no_gain(fewer, more, link, story, :name, topic)
+      spreads_miss_no_gain(state.links, switched, ids, story, :bare_name, topic)
+      spreads_miss_no_gain(state.links, switched, ids, story, :name, topic)
+    }
+
+    prove every topic: Text {
+      if is_gained(after, before, topic) and names(state, reader, topic) {
+        any spread in losses { concerns(state, spread, reader, story) }
+      }
+    } by {
+      spreads_miss_no_gain(switched, state.links, ids, story, :bare_name, topic)
+      spreads_miss_no_gain(switched, state.links, ids, story, :name, topic)
     }
   }
 }

@@ -1,4 +1,4 @@
-// How far a link's effect can reach, so that nothing has to look at every story or every reader.
+// How far new links' effect can reach, so that nothing has to look at every story or every reader.
 // These searches take any meaning to hold, whatever its source. They may find too much, but never
 // too little.
 part gain_proof, spread_proof
@@ -14,19 +14,67 @@ import ./tags { TagKey }
 // The stories that have one of the `written` tags may gain some of these `topics`.
 pub data Spread { written: List<TagKey>, topics: List<TagKey> }
 
-// Returns all that adding `link` to `links` could change. Each direction has its own Spread, since
-// merging a typo into a popular tag gives few stories a topic that anyone follows.
-pub fn spreads_of(links: Links, link: Link) -> List<Spread> {
-  forward = spread_along(links, link.tag.key, link.target.key)
-  if link.relation is :broader { return [forward] }
-
-  [forward, spread_along(links, link.target.key, link.tag.key)]
+// Returns all that stories could gain in going from the links `before` to those `after`, which
+// differ at these ids. To find what they could lose, swap the two.
+pub fn spreads_of(before: Links, after: Links, ids: [Text]) -> List<Spread> {
+  crossings_of(after, ids).map(crossing => spread_along(before, crossing))
 }
 
-fn spread_along(links: Links, from: TagKey, to: TagKey) -> Spread {
+// A story that has one of the `starts` crosses new links from there, and may gain their wake.
+data Crossing { starts: List<TagKey>, wake: Wake }
+
+// Links that are taken apart spare the most stories, but each has to walk its tags' spellings and
+// categories again. More than this are taken together, in one walk.
+const max_links_apart = 10
+
+fn crossings_of(links: Links, ids: [Text]) -> List<Crossing> {
+  claim every crossing in result { is_whole(links, crossing) }
+  claim every id in ids {
+    if links.row(id) is some(link) and link.status == :active { is_crossed(result, link) }
+  }
+
+  added = ids.filter(id => links.get(id)?.status == :active)
+  if added.size > max_links_apart { return [crossing_over_all(links, added)] }
+
+  added.flat_map(id => crossings_over(links, id))
+}
+
+// Each direction has its own Crossing, since merging a typo into a popular tag gives few stories a
+// topic that anyone follows.
+fn crossings_over(links: Links, id: Text) -> List<Crossing> {
+  claim every crossing in result { is_whole(links, crossing) }
+  claim links.row(id) is some(crossed) and is_crossed(result, crossed)
+
+  link = links.get(id) else panic("the caller has just found it")
+  var others = copy links
+
+  // allow(lost-edit): a story gains nothing by crossing back.
+  others.remove(id)
+  forward = Crossing { starts: [link.tag.key], wake: wake_of(others, [link.target.key]) }
+  if link.relation is :broader { return [forward] }
+
+  [forward, Crossing { starts: [link.target.key], wake: wake_of(others, [link.tag.key]) }]
+}
+
+fn crossing_over_all(links: Links, ids: [Text]) -> Crossing {
+  claim is_whole(links, result)
+  claim every id in ids {
+    if links.row(id) is some(link) { is_crossed([result], link) }
+  }
+
+  added = ids.filter_map(id => links.get(id))
+  two_way = added.filter(link => link.relation is not :broader)
+  Crossing {
+    starts: added.map(link => link.tag.key) + two_way.map(link => link.target.key),
+    wake: wake_of(links, added.map(link => link.target.key) + two_way.map(link => link.tag.key)),
+  }
+}
+
+fn spread_along(links: Links, crossing: Crossing) -> Spread {
+  had = if crossing.starts is [only] { comes_with(links, only) } else { Set<TagKey>() }
   Spread {
-    written: may_lead_to(links, [from], :name),
-    topics: wake_of(links, to).topics.difference(comes_with(links, from)).keys(),
+    written: may_lead_to(links, crossing.starts, :name),
+    topics: crossing.wake.topics.difference(had).keys(),
   }
 }
 
@@ -38,22 +86,23 @@ fn comes_with(links: Links, key: TagKey) -> Set<TagKey> {
   if is_ambiguous { spellings } else { with_implied(links, [key]) }
 }
 
-// All that a story could gain by gaining a tag, at each of the three steps in `topics_of`.
+// All that a story could gain by gaining some tags, at each of the three steps in `topics_of`.
 data Wake { sources: Set<TagKey>, meant: Set<TagKey>, topics: Set<TagKey> }
 
-fn wake_of(links: Links, key: TagKey) -> Wake {
-  claim is_wake(links, result, key)
+fn wake_of(links: Links, keys: [TagKey]) -> Wake {
+  claim is_wake(links, result), every key in keys { result.has(key) }
 
-  sources = with_implied(links, [key])
-  meant = reach(links, with_meanings(links, key, sources), :meaning, :forward)
+  sources = with_implied(links, keys)
+  meant = reach(links, with_meanings(links, keys, sources), :meaning, :forward)
   Wake { topics: reach(links, meant.keys(), :name, :forward), sources, meant }
 }
 
 // A story that gains a source gains that source's meanings too.
-fn with_meanings(links: Links, key: TagKey, sources: Set<TagKey>) -> List<TagKey> {
-  claim result.has(key), has_meanings_in(links, sources, result)
+fn with_meanings(links: Links, keys: [TagKey], sources: Set<TagKey>) -> List<TagKey> {
+  claim every key in keys { result.has(key) }
+  claim has_meanings_in(links, sources, result)
 
-  [key] + sources.keys().flat_map(source => ends_of_meanings(links, source))
+  sources.keys().flat_map(source => ends_of_meanings(links, source)) + keys
 }
 
 fn ends_of_meanings(links: Links, source: TagKey) -> List<TagKey> {

@@ -7,9 +7,8 @@ import ./delivery { Deliveries }
 import ./history { Entry, History }
 import ./inbox { Announcements }
 import ./interests { contents, Exclusions, ReaderKey, Subscriptions }
-import ./links { is_within, Links, links_only_add_topics, topics_of }
+import ./links { Links, lone_switch, switch_all, topics_of }
 import ./roles
-import ./spread
 import ./stories { Chapter, ChapterKey, Chapters, ChapterText, ChapterTexts, Stories, Story }
 
 pub type State {
@@ -59,42 +58,44 @@ pub fn State.add_chapter(
 
 // Undoes a link if it's active, and otherwise applies it.
 pub fn State.switch_link(edit self, id: Str, tx: Tx) {
-  // A catch-up will come to every story that a subscription matches now, and didn't before.
-  claim every story: Story {
+  claim catches_up(old self, self, tx.now)
+
+  link = @links.get(id) else panic("the caller has just found it")
+  @take_step(Entry {
+    at: tx.now,
+    by: tx.user_id,
+    action: if link.status == :active { :undo } else { :apply },
+    links: lone_switch(id, link),
+  })
+}
+
+// Switches the entry's links all at once, and records it.
+fn State.take_step(edit self, entry: Entry) {
+  claim catches_up(old self, self, entry.at)
+
+  before = copy @links
+  switch_all(edit @links, entry.links)
+  keys = catch_up.keys_for(before, @links, entry.links.keys(), @subscriptions)
+  catch_up.schedule(edit @catch_ups, entry.at, keys)
+  @links_revision += 1
+  @history.insert(@links_revision, entry)
+}
+
+// Whether a catch-up will come to every story that a subscription matches now, and didn't before.
+spec fn catches_up(before: State, after: State, now: Moment) -> Bool {
+  every story: Story {
     every key: ReaderKey {
-      if @subscriptions.row(key) is some(stored)
-          and contents(stored).matches(topics_of(@links, story).followed)
-          and not contents(stored).matches(topics_of(old @links, story).followed) {
+      if after.subscriptions.row(key) is some(stored)
+          and topics_of(before.links, story) returns had
+          and topics_of(after.links, story) returns has
+          and contents(stored).matches(has.followed)
+          and not contents(stored).matches(had.followed) {
         any tag: Text {
-          story.is_written_with(tag) and @catch_ups.row(tag) == CatchUp { due: tx.now }
+          story.is_written_with(tag) and after.catch_ups.row(tag) == CatchUp { due: now }
         }
       }
     }
   }
-
-  link = @links.get(id) else panic("the caller has just found it")
-  if link.status != :active {
-    catch_up.schedule(edit @catch_ups, tx.now, catch_up.keys_for(@links, @subscriptions, link))
-  }
-
-  @links.put(id, link.switched())
-  @links_revision += 1
-  @history.insert(@links_revision, Entry {
-    at: tx.now,
-    by: tx.user_id,
-    action: if link.status == :active { :undo } else { :apply },
-    links: Map.of_pairs([(id, link.switched())]),
-  })
-
-  prove every story: Story {
-    if link.status == :active {
-      is_within(topics_of(@links, story).followed, topics_of(old @links, story).followed)
-    }
-  } by {
-    links_only_add_topics(@links, old @links, story)
-  }
-
-  prove if link.status != :active { spread.adds_only(old @links, @links, link) }
 }
 
 pub fn State.remove_story(edit self, id: Str, now: Moment) {

@@ -1,8 +1,10 @@
 // Shows a volunteer what applying or undoing a link would do.
+import error
 import json { Json }
 import server/http { Request }
 import server/verbs { Verbs }
 import ../access { Volunteer }
+import ../links { lone_switch }
 import ../preview { Tally }
 import ../state { database, State }
 import ./paging { Cursor, PageQuery }
@@ -31,7 +33,8 @@ PreviewView is Json { writes_null = true }
 fn show(volunteer: Volunteer, request: Request, id: Str, wanted: PageQuery) -> PreviewView {
   accounts = database.members()
   database.read(request, state => {
-    page = preview.feed_changes(volunteer, state, id, wanted.from, wanted.limit)
+    switches = lone_switch(id, error.found(state.links.get(id)))
+    page = preview.feed_changes(volunteer, state, switches, wanted.from, wanted.limit)
     items = page.items.filter_map(change => {
       member = try accounts.get(change.reader)  // Someone who has just left may still have rows.
       some(FeedChangeView {
