@@ -17,6 +17,7 @@ import ./catch_up
 import ./delivery
 import ./roles
 import ./routes/accounts
+import ./routes/changing
 import ./routes/following
 import ./routes/history_list
 import ./routes/linking
@@ -38,6 +39,7 @@ fn add_routes(edit router: http.Router<Text>, preview_time_limit: http.TimeLimit
   writing.add_routes(edit router)
   tag_list.add_routes(edit router)
   linking.add_routes(edit router)
+  changing.add_routes(edit router)
   history_list.add_routes(edit router)
   previewing.add_routes(edit router, preview_time_limit)
   following.add_routes(edit router)

@@ -21,12 +21,14 @@ fn set_up_member(name: Str) -> Customer {
   expect volunteer.post("/links/{link}/undo?revision={revision}", "").status() == 200
   apply(volunteer, propose(volunteer, "broader", "Fluff", "{name} moods"))
   apply(volunteer, propose(volunteer, "meaning", "Fluff", "{name} cat", "Pets"))
+  meaning = scenes.link_json("meaning", "Tea", "{name} tea", "Pets")
+  _ = scenes.propose_change(volunteer, [meaning], [link])
 
   Customer {
     people: [member],
     leavers: [(spare, spare.new_request("POST", "/logout", ""))],
     staff: [log_in("root"), volunteer],
-    staff_only: ["/history", "/links/*", "/tags", "/volunteers/*"],
+    staff_only: ["/changes/*", "/history", "/links/*", "/tags", "/volunteers/*"],
     refused: [(volunteer, "/volunteers/*")],
   }
 }

@@ -64,6 +64,16 @@ pub fn undo(volunteer: TestClient, link: Str) {
   expect volunteer.post("/links/{link}/undo", "").text_at("status") == "undone"
 }
 
+// `apply` has what `link_json` returns, and `undo` has ids.
+pub fn change_json(apply: [Text], undo: [Text] = [], note: Str = "Tidy") -> Text {
+  "\{\"note\":{json.quote(note)},\"apply\":[{apply.join(",")}],\"undo\":{json.encode(undo)}}"
+}
+
+// Returns the change's path.
+pub fn propose_change(volunteer: TestClient, apply: [Text], undo: [Text] = []) -> Text {
+  "/changes/{volunteer.post("/changes", change_json(apply, undo)).text_at("id")}"
+}
+
 // Returns the subscription's id.
 pub fn subscribe(reader: TestClient, tags: [Str]) -> Text {
   reader.post("/subscriptions", json.object().put("tags", tags).finish()).text_at("id")

@@ -3,6 +3,7 @@ import server/private_rows { Private }
 import server/saved_state { Tx }
 import server/store
 import ./catch_up { CatchUp, CatchUps }
+import ./changes { Changes }
 import ./delivery { Deliveries }
 import ./history { Entry, History }
 import ./inbox { Announcements }
@@ -17,6 +18,7 @@ pub type State {
   pub texts: ChapterTexts = store.Table(),
   pub links: Links = store.Table(),
   pub links_revision: Int = 0,  // how many times a link has been applied or undone
+  pub changes: Changes = store.Table(),
   pub history: History = store.Table(),
   pub subscriptions: Subscriptions = store.Table(),
   pub exclusions: Exclusions = store.Table(),
@@ -115,6 +117,7 @@ pub fn State.remove_member(edit self, edit tx: Tx, _member_id: Str) -> Bool {
     texts: _,
     links: _,
     links_revision: _,
+    changes: _,
     history: _,
     subscriptions: _,
     exclusions: _,
@@ -146,6 +149,7 @@ pub State is saved_state.Stored {
       texts,
       links: _,
       links_revision: _,
+      changes: _,
       history: _,
       subscriptions,
       exclusions,
@@ -170,9 +174,21 @@ pub State is saved_state.Stored {
       tx.keeps_rule("only its writer can change a story's chapters", only_own_chapters)
     proved require kept_chapters
 
-    only_volunteers =
-      tx.role >= roles.volunteer or after.links.all_changes(before.links, (_, _, _) => false)
+    only_volunteers = tx.role >= roles.volunteer
+      or (after.links.all_changes(before.links, (_, _, _) => false)
+        and after.changes.all_changes(before.changes, (_, _, _) => false))
     tx.guard_rule("only volunteers connect tags", only_volunteers)
+
+    no_link_missing = after.changes.all_new_values(
+      before.changes,
+      change => change.link_ids(),
+      ids => ids.all(id => after.links.has(id)),
+    )
+      and after.links.all_changes(before.links, (id, _, later) => {
+        later is not none or after.changes.count_by(it => it.link, id) == 0
+      })
+
+    tx.guard_rule("a link lasts as long as a change names it", no_link_missing)
 
     // Otherwise a story's topics could change with no preview, catch-up or new revision.
     only_switched = after.links.all_changes(

@@ -1,6 +1,7 @@
 // These tests break each rule in `State.rules` on purpose. The routes never do, so nothing else
 // would notice if a rule were weakened or removed.
 import server/members
+import ./changes { Change }
 import ./inbox { Announcement, AnnouncementKey }
 import ./interests { Exclusion, Subscription }
 import ./links { Link }
@@ -28,6 +29,7 @@ fn sample_state() -> State {
   state.links.put("proposed", proposal("d"))
   state.links.put("undone", Link { ..proposal("e"), status: :active })
   state.switch_link("undone", by_val())
+  state.changes.put("revive", Change { note: "Revive", apply: ["undone"], undo: [] })
   state.subscribe("ann", "0", "ann")
   state.exclude("ann", "0", "ann")
   state.announcements.put(("tea", 1, "ann"), Announcement { id: "1", at: Moment.epoch() })
@@ -114,6 +116,7 @@ test "only volunteers connect tags" {
   allowed = is_allowed("val", state => state.links.put("1", proposal("b")), role)
   expect allowed == (role != roles.member)
   expect is_allowed("val", state => state.switch_link("active", by_val()), role) == allowed
+  expect is_allowed("val", state => state.changes.remove("revive"), role) == allowed
 }
 
 fn volunteer_may(make_edit: fn(edit State)) -> Bool {
@@ -132,6 +135,13 @@ test "a link takes effect only by being applied or undone" {
     state.links.put("active", samples.synonym("a", "b"))
     state.links_revision += 1
   }, roles.volunteer) == "a link takes effect only by being applied or undone"
+}
+
+test "a link lasts as long as a change names it" {
+  id = each("active", "missing")
+  change = Change { note: "Drop", apply: [], undo: [id] }
+  expect volunteer_may(state => state.changes.put("drop", change)) == (id == "active")
+  expect not volunteer_may(state => state.links.remove("undone"))
 }
 
 // Returns whether Val may apply a link if its entry is then edited like this.

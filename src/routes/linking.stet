@@ -2,9 +2,10 @@
 import error
 import json { Json }
 import server/http { Created, Reply, Request, Response }
+import server/saved_state { Tx }
 import server/verbs { Verbs }
 import ../access { Volunteer }
-import ../links { Link, Relation, Status }
+import ../links { Link, Links, Relation, Status }
 import ../state { database }
 import ../tags { Tag, Wording }
 import ./paging { Page, PageSize }
@@ -18,9 +19,9 @@ pub fn add_routes(edit router: http.Router<Text>) {
 }
 
 pub type Kind = synonym | broader | meaning
-data LinkInput is Json { kind: Kind, tag: Wording, target: Wording, source: Wording? }
+pub data LinkInput is Json { kind: Kind, tag: Wording, target: Wording, source: Wording? }
 
-fn LinkInput.link(self) -> Link {
+pub fn LinkInput.link(self) -> Link {
   relation: Relation = match (@kind, @source) {
     (:synonym, none) => :synonym
     (:broader, none) => :broader
@@ -74,6 +75,15 @@ fn propose(volunteer: Volunteer, request: Request, input: LinkInput) -> Response
   })
 }
 
+// Returns the id of the link that says the same as this one, which is proposed if there's none.
+pub fn find_or_propose(edit links: Links, edit tx: Tx, link: Link) -> Text {
+  if links.find(it => it.statement, link.statement()) is some((known_id, _)) { return known_id }
+
+  id = tx.new_id()
+  links.insert(id, link)
+  id
+}
+
 pub data LinkQuery is http.Query { tag: Wording?, from: Text = "", limit: PageSize = 50 }
 
 fn list(_: Volunteer, request: Request, wanted: LinkQuery) -> Page<LinkView> {
@@ -114,7 +124,7 @@ fn set_status(
   database.write(request, volunteer.caller, (state, tx) => {
     link = error.found(state.links.get(id))
     switched = link.switched()
-    if switched.status != status { fail wrong_status(link) }
+    if switched.status != status { fail wrong_status("link", link.status) }
     if previewed.revision is some(revision) and revision != state.links_revision {
       fail error.conflict("The links have changed since that preview.", code: "stale_preview")
     }
@@ -128,13 +138,16 @@ fn set_status(
 fn discard(volunteer: Volunteer, request: Request, id: Str) -> Response {
   database.write(request, volunteer.caller, (state, _) => {
     link = error.found(state.links.get(id))
-    if link.status == :active { fail wrong_status(link) }
+    if link.status == :active { fail wrong_status("link", link.status) }
+    if state.changes.count_by(it => it.link, id) > 0 {
+      fail error.conflict("A change names that link.", code: "in_change")
+    }
 
     state.links.remove(id)
     http.empty(204)
   })
 }
 
-fn wrong_status(link: Link) -> error.Error {
-  error.conflict("That link is {link.status}.", code: "wrong_status")
+pub fn wrong_status(what: Literal, status: Status) -> error.Error {
+  error.conflict("That {what} is {status}.", code: "wrong_status")
 }

@@ -1,0 +1,79 @@
+// The volunteers' routes for changes. Like a link, a change starts as a proposal.
+import error
+import json { Json }
+import server/http { Created, Reply, Request, Response }
+import server/verbs { Verbs }
+import ../access { Volunteer }
+import ../changes { Change, max_links, Note }
+import ../links { Link, Links, Status }
+import ../state { database }
+import ./linking { find_or_propose, LinkInput, LinkView, wrong_status }
+import ./paging { Page, PageQuery }
+
+pub fn add_routes(edit router: http.Router<Text>) {
+  // JSON may take twelve bytes for each character of a change's 600 tags.
+  router.with(http.Options { max_body: 2 << 20 }, group => group.write("POST /changes", propose))
+  router.read("GET /changes", list)
+  router.read("GET /changes/:id", show)
+  router.write("DELETE /changes/:id", discard)
+}
+
+data ChangeInput is Json { note: Note, apply: List<LinkInput> = [], undo: List<Text> = [] }
+
+data ChangeView is Json {
+  id: Text,
+  note: Text,
+  status: Status,
+  apply: List<LinkView>,
+  undo: List<LinkView>,
+}
+
+fn ChangeView.new(links: Links, id: Str, change: Change) -> ChangeView {
+  ChangeView {
+    id,
+    note: change.note,
+    status: change.status,
+    apply: change.apply.map(link_id => LinkView(link_id, changes.link_in(links, link_id))),
+    undo: change.undo.map(link_id => LinkView(link_id, changes.link_in(links, link_id))),
+  }
+}
+
+fn propose(volunteer: Volunteer, request: Request, input: ChangeInput) -> Response {
+  count = input.apply.size + input.undo.size
+  error.check(1 <= count <= max_links, "A change names 1 to 200 links.")
+  to_apply = input.apply.map(link => link.link())
+  database.write(request, volunteer.caller, (state, tx) => {
+    applied = to_apply.map(link => find_or_propose(edit state.links, edit tx, link))
+    change = Change { note: input.note, apply: applied, undo: input.undo }
+    error.check(Set.of(change.link_ids()).size == count, "A change can't name a link twice.")
+    if not change.undo.all(link_id => state.links.has(link_id)) { fail error.not_found() }
+
+    id = tx.new_id()
+    state.changes.insert(id, change)
+    Created(ChangeView(state.links, id, change)).respond()
+  })
+}
+
+fn list(_: Volunteer, request: Request, wanted: PageQuery) -> Page<ChangeView> {
+  database.read(request, state => {
+    newest = state.changes.all().reversed()
+    paging.reply(
+      newest.page(wanted.from, wanted.limit, (id, change) => ChangeView(state.links, id, change))
+    )
+  })
+}
+
+fn show(_: Volunteer, request: Request, id: Str) -> ChangeView {
+  database.read(request, state => ChangeView(state.links, id, error.found(state.changes.get(id))))
+}
+
+// An active change has to be undone first. Its links stay.
+fn discard(volunteer: Volunteer, request: Request, id: Str) -> Response {
+  database.write(request, volunteer.caller, (state, _) => {
+    change = error.found(state.changes.get(id))
+    if change.status == :active { fail wrong_status("change", change.status) }
+
+    state.changes.remove(id)
+    http.empty(204)
+  })
+}
