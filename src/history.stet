@@ -1,13 +1,20 @@
 // Who applied or undid what. An entry has its own copy of all that it shows, apart from its
-// volunteer's name, so it outlasts the links that it's about.
+// volunteer's name, so it outlasts the links and the change that it's about.
+import json { Json }
 import server/store
-import ./links { Switches }
+import ./links { Status, Switches }
 import ./tags { TagKey }
 
 pub type Action = apply | undo
 
-// `by` is a member's id.
-pub data Entry { at: Moment, by: Text, action: Action, links: Switches }
+pub fn action_on(status: Status) -> Action {
+  if status == :active { :undo } else { :apply }
+}
+
+pub data ChangeName is Json { id: Text, note: Text }
+
+// `by` is a member's id, and `change` is none for a lone link.
+pub data Entry { at: Moment, by: Text, action: Action, change: ChangeName?, links: Switches }
 
 pub data EntryIndexes { named: store.Index<TagKey> }
 

@@ -15,6 +15,10 @@ pub type Relation =
 
 pub type Status = proposed | active | undone
 
+pub fn Status.switched(self) -> Status {
+  if self == :active { :undone } else { :active }
+}
+
 pub data Link { tag: Tag, relation: Relation, target: Tag, status: Status = :proposed }
 
 pub fn Link.source(self) -> Tag? {
@@ -22,9 +26,7 @@ pub fn Link.source(self) -> Tag? {
 }
 
 // Returns the link undone if it's active, and otherwise applied.
-pub fn Link.switched(self) -> Link {
-  Link { ..self, status: if @status == :active { :undone } else { :active } }
-}
+pub fn Link.switched(self) -> Link { Link { ..self, status: @status.switched() } }
 
 pub data LinkIndexes {
   // No two links say the same thing, or undoing one would leave the other in force.

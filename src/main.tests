@@ -22,7 +22,15 @@ fn set_up_member(name: Str) -> Customer {
   apply(volunteer, propose(volunteer, "broader", "Fluff", "{name} moods"))
   apply(volunteer, propose(volunteer, "meaning", "Fluff", "{name} cat", "Pets"))
   meaning = scenes.link_json("meaning", "Tea", "{name} tea", "Pets")
-  _ = scenes.propose_change(volunteer, [meaning], [link])
+  change = scenes.propose_change(volunteer, [meaning], [link])
+  scenes.apply_change(volunteer, change)
+  scenes.undo_change(volunteer, change)
+  for action in ["apply", "undo"] {
+    latest = volunteer.get("/links/{link}/preview").int_at("revision")
+    expect volunteer.post("{change}/{action}?revision={latest}", "").status() == 200
+  }
+
+  scenes.apply_change(volunteer, scenes.propose_change(volunteer, [], [link]))
 
   Customer {
     people: [member],

@@ -74,6 +74,14 @@ pub fn propose_change(volunteer: TestClient, apply: [Text], undo: [Text] = []) -
   "/changes/{volunteer.post("/changes", change_json(apply, undo)).text_at("id")}"
 }
 
+pub fn apply_change(volunteer: TestClient, change: Str) {
+  expect volunteer.post("{change}/apply", "").text_at("status") == "active"
+}
+
+pub fn undo_change(volunteer: TestClient, change: Str) {
+  expect volunteer.post("{change}/undo", "").text_at("status") == "undone"
+}
+
 // Returns the subscription's id.
 pub fn subscribe(reader: TestClient, tags: [Str]) -> Text {
   reader.post("/subscriptions", json.object().put("tags", tags).finish()).text_at("id")

@@ -3,9 +3,10 @@ import server/private_rows { Private }
 import server/saved_state { Tx }
 import server/store
 import ./catch_up { CatchUp, CatchUps }
-import ./changes { Changes }
+import ./changes { Change, Changes }
+import ./decisions { Decisions }
 import ./delivery { Deliveries }
-import ./history { Entry, History }
+import ./history { ChangeName, Entry, History }
 import ./inbox { Announcements }
 import ./interests { contents, Exclusions, ReaderKey, Subscriptions }
 import ./links { Links, lone_switch, switch_all, topics_of }
@@ -17,8 +18,9 @@ pub type State {
   pub chapters: Chapters = store.Table(),
   pub texts: ChapterTexts = store.Table(),
   pub links: Links = store.Table(),
-  pub links_revision: Int = 0,  // how many times a link has been applied or undone
+  pub links_revision: Int = 0,  // how many times a link or a change has been applied or undone
   pub changes: Changes = store.Table(),
+  pub decisions: Decisions = store.Table(),
   pub history: History = store.Table(),
   pub subscriptions: Subscriptions = store.Table(),
   pub exclusions: Exclusions = store.Table(),
@@ -63,11 +65,30 @@ pub fn State.switch_link(edit self, id: Str, tx: Tx) {
   claim catches_up(old self, self, tx.now)
 
   link = @links.get(id) else panic("the caller has just found it")
+  decisions.forget(edit @decisions, id)
   @take_step(Entry {
     at: tx.now,
     by: tx.user_id,
-    action: if link.status == :active { :undo } else { :apply },
+    action: history.action_on(link.status),
+    change: none,
     links: lone_switch(id, link),
+  })
+}
+
+// Undoes a change if it's active, and otherwise applies it.
+pub fn State.switch_change(edit self, id: Str, tx: Tx) {
+  claim catches_up(old self, self, tx.now)
+
+  change = @changes.get(id) else panic("the caller has just found it")
+  revision = @links_revision + 1
+  switches = changes.decide(edit @decisions, @links, change, revision)
+  @changes.put(id, Change { ..change, status: change.status.switched(), revision })
+  @take_step(Entry {
+    at: tx.now,
+    by: tx.user_id,
+    action: history.action_on(change.status),
+    change: ChangeName { id, note: change.note },
+    links: switches,
   })
 }
 
@@ -118,6 +139,7 @@ pub fn State.remove_member(edit self, edit tx: Tx, _member_id: Str) -> Bool {
     links: _,
     links_revision: _,
     changes: _,
+    decisions: _,
     history: _,
     subscriptions: _,
     exclusions: _,
@@ -150,6 +172,7 @@ pub State is saved_state.Stored {
       links: _,
       links_revision: _,
       changes: _,
+      decisions: _,
       history: _,
       subscriptions,
       exclusions,
@@ -202,6 +225,10 @@ pub State is saved_state.Stored {
     )
     kept_links = tx.keeps_rule("a link takes effect only by being applied or undone", only_switched)
     proved require kept_links
+
+    all_as_decided = after.links.all_changes(before.links, (id, _, _) => is_as_decided(after, id))
+      and after.decisions.all_changes(before.decisions, ((id, _), _, _) => is_as_decided(after, id))
+    tx.guard_rule("a link is as its latest standing decision says", all_as_decided)
 
     kept_history = tx.keeps_rule(
       "every switch of a link is in the history, once",
@@ -259,6 +286,11 @@ pub State is saved_state.Stored {
 
     guard_quotas(after, edit tx)
   }
+}
+
+fn is_as_decided(state: State, id: Str) -> Bool {
+  link = state.links.get(id) else return state.decisions.count_under(id) == 0
+  not decisions.go_against(state.decisions, id, link)
 }
 
 fn records_every_switch(before: State, after: State) -> Bool {

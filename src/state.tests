@@ -144,6 +144,17 @@ test "a link lasts as long as a change names it" {
   expect not volunteer_may(state => state.links.remove("undone"))
 }
 
+test "a link is as its latest standing decision says" {
+  is_active = each(true, false)
+  expect volunteer_may(state => state.decisions.put(("active", 1), is_active)) == is_active
+  expect not volunteer_may(state => state.decisions.put(("missing", 1), is_active))
+  expect volunteer_may(state => state.switch_change("revive", by_val()))
+  expect not volunteer_may(state => {
+    state.switch_change("revive", by_val())
+    state.decisions.remove(("undone", state.links_revision))
+  })
+}
+
 // Returns whether Val may apply a link if its entry is then edited like this.
 fn may_record(make_edit: fn(edit Entry)) -> Bool {
   volunteer_may(state => {

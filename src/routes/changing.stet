@@ -7,7 +7,7 @@ import ../access { Volunteer }
 import ../changes { Change, max_links, Note }
 import ../links { Link, Links, Status }
 import ../state { database }
-import ./linking { find_or_propose, LinkInput, LinkView, wrong_status }
+import ./linking { find_or_propose, LinkInput, LinkView, Previewed, wrong_status }
 import ./paging { Page, PageQuery }
 
 pub fn add_routes(edit router: http.Router<Text>) {
@@ -15,6 +15,8 @@ pub fn add_routes(edit router: http.Router<Text>) {
   router.with(http.Options { max_body: 2 << 20 }, group => group.write("POST /changes", propose))
   router.read("GET /changes", list)
   router.read("GET /changes/:id", show)
+  router.write("POST /changes/:id/apply", apply)
+  router.write("POST /changes/:id/undo", undo)
   router.write("DELETE /changes/:id", discard)
 }
 
@@ -65,6 +67,31 @@ fn list(_: Volunteer, request: Request, wanted: PageQuery) -> Page<ChangeView> {
 
 fn show(_: Volunteer, request: Request, id: Str) -> ChangeView {
   database.read(request, state => ChangeView(state.links, id, error.found(state.changes.get(id))))
+}
+
+fn apply(volunteer: Volunteer, request: Request, id: Str, previewed: Previewed) -> Response {
+  set_status(volunteer, request, id, previewed, :active)
+}
+
+fn undo(volunteer: Volunteer, request: Request, id: Str, previewed: Previewed) -> Response {
+  set_status(volunteer, request, id, previewed, :undone)
+}
+
+fn set_status(
+  volunteer: Volunteer,
+  request: Request,
+  id: Str,
+  previewed: Previewed,
+  status: Status,
+) -> Response {
+  database.write(request, volunteer.caller, (state, tx) => {
+    change = error.found(state.changes.get(id))
+    if change.status.switched() != status { fail wrong_status("change", change.status) }
+    previewed.require_fresh(state)
+
+    state.switch_change(id, tx)
+    http.json_of(200, ChangeView(state.links, id, Change { ..change, status }))
+  })
 }
 
 // An active change has to be undone first. Its links stay.

@@ -4,7 +4,7 @@ import server/http { Request }
 import server/members { Members }
 import server/verbs { Verbs }
 import ../access { Volunteer }
-import ../history { Action, Entry }
+import ../history { Action, ChangeName, Entry }
 import ../state { database }
 import ./linking { LinkQuery, LinkView }
 import ./paging { Page }
@@ -12,7 +12,7 @@ import ../tags
 
 pub fn add_routes(edit router: http.Router<Text>) { router.read("GET /history", list) }
 
-data EntryView { at: Moment, by: Text?, action: Action, links: List<LinkView> }
+data EntryView { at: Moment, by: Text?, action: Action, change: ChangeName?, links: List<LinkView> }
 EntryView is Json { writes_null = true }
 
 fn EntryView.new(accounts: Members, entry: Entry) -> EntryView {
@@ -20,6 +20,7 @@ fn EntryView.new(accounts: Members, entry: Entry) -> EntryView {
     at: entry.at,
     by: accounts.get(entry.by)?.name,
     action: entry.action,
+    change: entry.change,
     links: entry.links.map((id, link) => LinkView(id, link)),
   }
 }

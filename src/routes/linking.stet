@@ -6,9 +6,10 @@ import server/saved_state { Tx }
 import server/verbs { Verbs }
 import ../access { Volunteer }
 import ../links { Link, Links, Relation, Status }
-import ../state { database }
+import ../state { database, State }
 import ../tags { Tag, Wording }
 import ./paging { Page, PageSize }
+import ../decisions
 
 pub fn add_routes(edit router: http.Router<Text>) {
   router.write("POST /links", propose)
@@ -101,10 +102,16 @@ fn list(_: Volunteer, request: Request, wanted: LinkQuery) -> Page<LinkView> {
   })
 }
 
-// With the `revision` from a preview, the change is refused if any link has been applied or undone
-// since. Two links that are harmless apart may not be together.
-data Previewed { revision: Int? }
+// With the `revision` from a preview, the step is refused if any link or change has been applied or
+// undone since. Two links that are harmless apart may not be together.
+pub data Previewed { revision: Int? }
 Previewed is http.Query { null_is_none = false }
+
+pub fn Previewed.require_fresh(self, state: State) {
+  if @revision is some(revision) and revision != state.links_revision {
+    fail error.conflict("The links have changed since that preview.", code: "stale_preview")
+  }
+}
 
 fn apply(volunteer: Volunteer, request: Request, id: Str, previewed: Previewed) -> Response {
   set_status(volunteer, request, id, previewed, :active)
@@ -125,9 +132,7 @@ fn set_status(
     link = error.found(state.links.get(id))
     switched = link.switched()
     if switched.status != status { fail wrong_status("link", link.status) }
-    if previewed.revision is some(revision) and revision != state.links_revision {
-      fail error.conflict("The links have changed since that preview.", code: "stale_preview")
-    }
+    previewed.require_fresh(state)
 
     state.switch_link(id, tx)
     http.json_of(200, LinkView(id, switched))
@@ -144,6 +149,7 @@ fn discard(volunteer: Volunteer, request: Request, id: Str) -> Response {
     }
 
     state.links.remove(id)
+    decisions.forget(edit state.decisions, id)
     http.empty(204)
   })
 }
