@@ -26,11 +26,13 @@ fn set_up_member(name: Str) -> Customer {
   scenes.apply_change(volunteer, change)
   scenes.undo_change(volunteer, change)
   for action in ["apply", "undo"] {
-    latest = volunteer.get("/links/{link}/preview").int_at("revision")
+    latest = volunteer.get("{change}/preview").int_at("revision")
     expect volunteer.post("{change}/{action}?revision={latest}", "").status() == 200
   }
 
-  scenes.apply_change(volunteer, scenes.propose_change(volunteer, [], [link]))
+  // One is left to be undone, and one to be applied.
+  scenes.apply_change(volunteer, change)
+  _ = volunteer.get("{scenes.propose_change(volunteer, [], [link])}/preview")
 
   Customer {
     people: [member],

@@ -1,18 +1,20 @@
-// Shows a volunteer what applying or undoing a link would do.
+// Shows a volunteer what applying or undoing a link or a change would do.
 import error
 import json { Json }
 import server/http { Request }
 import server/verbs { Verbs }
 import ../access { Volunteer }
-import ../links { lone_switch }
+import ../links { lone_switch, Switches }
 import ../preview { Tally }
 import ../state { database, State }
 import ./paging { Cursor, PageQuery }
+import ../changes
 
 // A link between popular tags has many stories to compare, so this has a time limit of its own.
 pub fn add_routes(edit router: http.Router<Text>, time_limit: http.TimeLimit) {
   router.with(http.Options { time_limit, slow: :finish }, group => {
-    group.read("GET /links/:id/preview", show)
+    group.read("GET /links/:id/preview", show_link)
+    group.read("GET /changes/:id/preview", show_change)
   })
 }
 
@@ -30,11 +32,29 @@ data FeedChangeView is Json { reader: Text, gains: TallyView, losses: TallyView 
 data PreviewView { revision: Int, items: List<FeedChangeView>, next: Cursor? }
 PreviewView is Json { writes_null = true }
 
-fn show(volunteer: Volunteer, request: Request, id: Str, wanted: PageQuery) -> PreviewView {
+fn show_link(volunteer: Volunteer, request: Request, id: Str, wanted: PageQuery) -> PreviewView {
+  show(volunteer, request, wanted, state => lone_switch(id, error.found(state.links.get(id))))
+}
+
+fn show_change(volunteer: Volunteer, request: Request, id: Str, wanted: PageQuery) -> PreviewView {
+  show(volunteer, request, wanted, state => {
+    change = error.found(state.changes.get(id))
+    var decisions = copy state.decisions
+
+    // allow(lost-edit): a preview is a dry run.
+    changes.decide(edit decisions, state.links, change, state.links_revision + 1)
+  })
+}
+
+fn show(
+  volunteer: Volunteer,
+  request: Request,
+  wanted: PageQuery,
+  switches_in: fn(State) -> Switches fails error.Error,
+) -> PreviewView {
   accounts = database.members()
   database.read(request, state => {
-    switches = lone_switch(id, error.found(state.links.get(id)))
-    page = preview.feed_changes(volunteer, state, switches, wanted.from, wanted.limit)
+    page = preview.feed_changes(volunteer, state, switches_in(state), wanted.from, wanted.limit)
     items = page.items.filter_map(change => {
       member = try accounts.get(change.reader)  // Someone who has just left may still have rows.
       some(FeedChangeView {
