@@ -1,7 +1,7 @@
 // Takes the same random steps on the server and in the model. After each, it compares every feed
 // and inbox, and before each tag change, the preview.
 import random { Rng }
-import server/scenarios { kill, start, TestClient, wait }
+import server/scenarios { kill, Reply, start, TestClient, wait }
 import ./model { World }
 import ./scenes { column, story_json }
 
@@ -17,6 +17,8 @@ type Action =
   | lift
   | link
   | switch_link
+  | change
+  | switch_change
   | crash
 
 // A reader's side of the server. `announced` has the id under which they were shown each chapter.
@@ -34,6 +36,7 @@ type Run {
   world: World,
   story_ids: List<Text> = [],
   link_ids: List<Text> = [],
+  change_paths: List<Text> = [],
 }
 
 fn borrowed(texts: [Text]) -> List<Str> { texts.map(text => text[..]) }
@@ -110,6 +113,19 @@ fn Run.take_step(edit self, edit rng: Rng, action: Action, step: Int) {
       }
     }
     :switch_link => if not @link_ids.is_empty() { @switch_link(rng.below(@link_ids.size)) }
+    :change => {
+      change = model.some_change(edit rng, @link_ids.size)
+      apply = change.apply.map(at => {
+        link = @world.links[at]
+        scenes.link_json(link.kind.name, link.tag, link.target, link.source)
+      })
+
+      undo = change.undo.map(at => @link_ids[at])
+      @change_paths.push(scenes.propose_change(@volunteer, apply, undo))
+      @world.changes.push(change)
+      @switch_change(@change_paths.size - 1)
+    }
+    :switch_change => @switch_change(rng.below(@change_paths.size))
     :crash => {
       kill()
       start([])
@@ -122,8 +138,24 @@ fn Run.switch_link(edit self, at: Int) {
   preview = @volunteer.get("/links/{id}/preview")
   was_active = before.links[at].is_active
   if was_active { scenes.undo(@volunteer, id) } else { scenes.apply(@volunteer, id) }
-  @world.links[at].is_active = not was_active
+  @world.switch_link(at)
+  @compare_preview(preview, before)
+}
 
+fn Run.switch_change(edit self, at: Int) {
+  (path, before) = (@change_paths[at], copy @world)
+  preview = @volunteer.get("{path}/preview")
+  if before.changes[at].is_active {
+    scenes.undo_change(@volunteer, path)
+  } else {
+    scenes.apply_change(@volunteer, path)
+  }
+
+  @world.switch_change(at)
+  @compare_preview(preview, before)
+}
+
+fn Run.compare_preview(self, preview: Reply, before: World) {
   var row = 0
   for who, reader in @world.readers {
     (old_feed, new_feed) = (before.feed(reader), @world.feed(reader))
@@ -183,6 +215,7 @@ const opening: List<Action> = [
   :link,
   :link,
   :link,
+  :change,
 ]
 
 test "the server agrees with the model" (seed: u64) with scenarios {
@@ -196,7 +229,7 @@ test "the server agrees with the model" (seed: u64) with scenarios {
 
     // Generated values lean toward the first choice, and so miss bugs that even draws find.
     var rng = random.new(seed)
-    actions = List.filled_by(36, _ => Action.all[rng.below(Action.all.size)])
+    actions = List.filled_by(42, _ => Action.all[rng.below(Action.all.size)])
     for step, action in opening + actions {
       run.take_step(edit rng, action, step)
       run.world.announce()

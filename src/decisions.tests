@@ -1,12 +1,15 @@
+import random
 import tasks
 import server/saved_state
 import server/scenarios { kill, start, TestClient }
 import ./changes { Change }
+import ./model { World }
 import ./samples
 import ./scenes {
   apply_change, column, link_json, new_volunteer, propose, propose_change, undo_change, with_server,
 }
 import ./state { State }
+import ./roles
 
 // The status of each link, from the oldest.
 fn statuses(volunteer: TestClient) -> Text {
@@ -113,4 +116,57 @@ test "volunteers who work on one link at once leave it as the last decision says
     expect history.int_at("items.size") == 4
     expect (statuses(val) == "active") == (standing[0] == "val")
   })
+}
+
+// Four links, of which some may have been applied before there was a history, and five changes.
+fn drawn_start(edit rng: random.Rng) -> (State, World) {
+  var state = State { links_revision: 4 }, world = World {}
+  for at in 0..4 {
+    world.links.push(model.Link {
+      kind: :broader,
+      tag: "{at}",
+      target: "a",
+      source: none,
+      is_active: false,
+    })
+
+    if rng.below(2) == 0 { world.switch_link(at) }
+    state.links.insert("{at}", samples.link_from(world.links[at]))
+  }
+
+  for at in 0..5 {
+    world.changes.push(model.some_change(edit rng, world.links.size))
+    state.changes.insert("{at}", samples.change_from(world.changes[at]))
+  }
+
+  (state, world)
+}
+
+test "however steps overlap, links are as the model says, and so is the history" (seed: u64) {
+  var rng = random.new(seed), tx = saved_state.fake_tx("val", Moment.epoch(), roles.volunteer)
+  var (state, world) = drawn_start(edit rng)
+  for step in 1..=40 {
+    (before, was) = (copy state, copy world.links)
+    var named: List<Int> = [rng.below(world.links.size)]
+    if rng.below(4) == 0 {
+      state.switch_link("{named[0]}", tx)
+      world.switch_link(named[0])
+    } else {
+      at = rng.below(world.changes.size)
+      state.switch_change("{at}", tx)
+      world.switch_change(at)
+      named = world.changes[at].apply + world.changes[at].undo
+    }
+
+    saved_state.run_rules(before, state, edit tx)
+    expect tx.broken_rule is none
+    links = state.links.all().values()
+    expect links.map(link => link.status == :active) == world.links.map(link => link.is_active)
+
+    switched = named.filter(at => was[at].is_active != world.links[at].is_active)
+    entries = state.history.all().values()
+    expect entries.size == step
+    expect entries[step - 1].links.map((id, link) => (id, link))
+      == switched.map(at => ("{at}", links[at]))
+  }
 }

@@ -14,10 +14,20 @@ import ./state { State }
 import ./stories { Chapter }
 import ./tags
 
-type Action = retag | publish | delete | subscribe | unsubscribe | link | switch_link | mark_read
+type Action =
+  | retag
+  | publish
+  | delete
+  | subscribe
+  | unsubscribe
+  | link
+  | switch_link
+  | change
+  | switch_change
+  | mark_read
 
-// The id of a story, a link or a reader is its position in `world`. That of a chapter or a
-// subscription is the step that made it.
+// The id of a story, a link, a change or a reader is its position in `world`. That of a chapter or
+// a subscription is the step that made it.
 type Run {
   rng: Rng,
   state: State = State {},
@@ -84,6 +94,15 @@ fn Run.take_step(edit self, action: Action, tx: Tx) {
     :switch_link => if not @world.links.is_empty() {
       @switch_link(@world.links.size - 1 - @rng.below(min(@world.links.size, 3)), tx)
     }
+    :change => if not @world.links.is_empty() {
+      change = model.some_change(edit @rng, @world.links.size)
+      @state.changes.insert("{@world.changes.size}", samples.change_from(change))
+      @world.changes.push(change)
+      @switch_change(@world.changes.size - 1, tx)
+    }
+    :switch_change => if not @world.changes.is_empty() {
+      @switch_change(@rng.below(@world.changes.size), tx)
+    }
     :mark_read => if @rng.choice(@state.announcements.all().keys()) is some(key) {
       _ = @state.announcements.update(key, announcement => { announcement.is_read = true })
       @seen[key].is_read = true
@@ -95,7 +114,12 @@ fn Run.take_step(edit self, action: Action, tx: Tx) {
 
 fn Run.switch_link(edit self, at: Int, tx: Tx) {
   @state.switch_link("{at}", tx)
-  @world.links[at].is_active = not @world.links[at].is_active
+  @world.switch_link(at)
+}
+
+fn Run.switch_change(edit self, at: Int, tx: Tx) {
+  @state.switch_change("{at}", tx)
+  @world.switch_change(at)
 }
 
 // Does one small batch of any waiting work. Returns false if there was none.
@@ -144,7 +168,7 @@ test "whatever lands in the middle of a delivery, each chapter is announced, and
   tx = saved_state.fake_tx("", Clock.now())
   var run = Run(seed)
   opening = List.filled(10, Action.subscribe) + List.filled(6, Action.publish)
-  actions = List.filled_by(30, _ => Action.all[run.rng.below(Action.all.size)])
+  actions = List.filled_by(38, _ => Action.all[run.rng.below(Action.all.size)])
   for action in opening + actions {
     run.take_step(action, tx)
     for _ in 0..run.rng.below(6) { _ = work_on(edit run.state, edit run.rng, tx) }

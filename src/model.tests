@@ -22,7 +22,45 @@ pub data Reader {
   has_read: Set<(Int, Int)> = Set(),
 }
 
-pub data World { links: List<Link> = [], stories: List<Story> = [], readers: List<Reader> = [] }
+// These name links and changes by their positions.
+pub data Change { apply: List<Int>, undo: List<Int>, is_active: Bool = false }
+pub data Decision { link: Int, is_active: Bool, change: Int? = none }
+
+pub data World {
+  links: List<Link> = [],
+  changes: List<Change> = [],
+  decisions: List<Decision> = [],  // those that stand, from the earliest
+  stories: List<Story> = [],
+  readers: List<Reader> = [],
+}
+
+pub fn World.switch_link(edit self, link: Int) {
+  @decisions.push(Decision { link, is_active: not @links[link].is_active })
+  @follow_decisions()
+}
+
+pub fn World.switch_change(edit self, at: Int) {
+  change = @changes[at]
+  if change.is_active {
+    @decisions.retain(decision => decision.change != at)
+  } else {
+    for link in change.apply {
+      @decisions.push(Decision { link, is_active: true, change: at })
+    }
+
+    for link in change.undo {
+      @decisions.push(Decision { link, is_active: false, change: at })
+    }
+  }
+
+  @changes[at].is_active = not change.is_active
+  @follow_decisions()
+}
+
+fn World.follow_decisions(edit self) {
+  for edit link in @links { link.is_active = false }
+  for decision in @decisions { @links[decision.link].is_active = decision.is_active }
+}
 
 // The tags under which a story is followed, and those under which it's excluded.
 pub data Topics { followed: Set<Text>, excluded: Set<Text> }
@@ -130,4 +168,13 @@ pub fn some_link(edit rng: Rng, is_active: Bool) -> Link {
     source: if kind == :meaning { some_source(edit rng) } else { none },
     is_active,
   }
+}
+
+// Returns a change of up to four of the first `link_count` links.
+pub fn some_change(edit rng: Rng, link_count: Int) -> Change {
+  var links = List.filled_by(link_count, at => at)
+  rng.shuffle(edit links)
+  links.truncate(1 + rng.below(4))
+  undo = links.split_off(rng.below(links.size + 1))
+  Change { apply: links, undo }
 }

@@ -1,5 +1,6 @@
 // Short ways to write rows, for the tests that need no server.
 import server/store
+import ./changes { Change }
 import ./links { Link, Links }
 import ./model
 import ./stories { Story }
@@ -45,4 +46,9 @@ pub fn links_of(declared: [Link]) -> Links {
   var links: Links = store.Table()
   for at, link in declared { links.put("{at}", link) }
   links
+}
+
+// A link's id is its position.
+pub fn change_from(plain: model.Change) -> Change {
+  Change { note: "Tidy", apply: plain.apply.map(at => "{at}"), undo: plain.undo.map(at => "{at}") }
 }
