@@ -19,6 +19,22 @@ pub fn forget(edit decisions: Decisions, id: Str) { _ = decisions.remove_range(:
 
 // Whether the link is active and shouldn't be, or the other way round.
 pub fn go_against(decisions: Decisions, id: Str, link: Link) -> Bool {
-  [is_active] = decisions.all().under(id).reversed().limit(1).values() else return false
+  claim is_as_decided(decisions, id, if result { link.switched() } else { link })
+
+  [(latest, is_active)] = decisions.all().under(id).reversed().limit(1).to_list() else return false
+  prove decisions.row((id, latest.1)) == is_active
+  prove every revision: Int {
+    revision <= latest.1 or decisions.row((id, revision)) is none
+  }
+
   is_active != (link.status == :active)
+}
+
+// Whether the link is as its row with the latest date says, if it has any.
+pub spec fn is_as_decided(decisions: Decisions, id: Text, link: Link) -> Bool {
+  every revision: Int {
+    if decisions.row((id, revision)) is some(is_active) and is_active != (link.status == :active) {
+      any later: Int { later > revision and decisions.row((id, later)) is not none }
+    }
+  }
 }

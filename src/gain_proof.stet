@@ -178,6 +178,24 @@ spec fn is_whole(links: Links, crossing: Crossing) -> Bool {
     }
 }
 
+// A wake may leave out the link that's crossed, which leads only into it or back to the start.
+proof fn whole_but_for_its_link(links: Links, others: Links, id: Text, crossing: Crossing) {
+  require others.differs_only_at(links, id), is_wake(others, crossing.wake)
+  require links.row(id) is some(link) and every step: Step {
+    crossing.covers(link.tag.key, step) and crossing.covers(link.target.key, step)
+  }
+
+  claim is_whole(links, crossing)
+
+  prove every step: Step {
+    every way: Way {
+      if step.follows(way) { crossing.contains(links, step, way) }
+    }
+  } by {
+    cases step
+  }
+}
+
 spec fn Crossing.leads_to(self, key: Str, found: Set<TagKey>, step: Step) -> Bool {
   @wake.at(step).has(key) and any start in @starts { found.has(start) }
 }

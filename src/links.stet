@@ -67,6 +67,12 @@ pub type Links = store.Table<Text, Link, store.InMemory, LinkIndexes>
 // The links that one step switches, by their ids, each as it is afterwards.
 pub type Switches = Map<Text, Link>
 
+pub spec fn only_switches(links: Links, switches: Switches) -> Bool {
+  every id: Text {
+    if switches.get(id) is some(link) { links.row(id) is some(was) and link == was.switched() }
+  }
+}
+
 pub fn switch_all(edit links: Links, switches: Switches) {
   claim every id: Text {
     links.row(id) == if switches.has(id) { switches.get(id) } else { (old links).row(id) }

@@ -51,9 +51,12 @@ fn crossings_over(links: Links, id: Text) -> List<Crossing> {
   // allow(lost-edit): a story gains nothing by crossing back.
   others.remove(id)
   forward = Crossing { starts: [link.tag.key], wake: wake_of(others, [link.target.key]) }
+  proof whole_but_for_its_link(links, others, id, forward)
   if link.relation is :broader { return [forward] }
 
-  [forward, Crossing { starts: [link.target.key], wake: wake_of(others, [link.tag.key]) }]
+  backward = Crossing { starts: [link.target.key], wake: wake_of(others, [link.tag.key]) }
+  proof whole_but_for_its_link(links, others, id, backward)
+  [forward, backward]
 }
 
 fn crossing_over_all(links: Links, ids: [Text]) -> Crossing {

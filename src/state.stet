@@ -78,6 +78,23 @@ pub fn State.switch_link(edit self, id: Str, tx: Tx) {
 // Undoes a change if it's active, and otherwise applies it.
 pub fn State.switch_change(edit self, id: Str, tx: Tx) {
   claim catches_up(old self, self, tx.now)
+  claim if (old @changes).row(id) is some(was) {
+    if was.status == :active {
+      changes.withdraws_only(old @decisions, @decisions, was)
+    } else {
+      changes.has_made(old @decisions, @decisions, was, @links_revision)
+        and @changes.row(id) == Change { ..was, status: :active, revision: @links_revision }
+    }
+  }
+
+  // All of its links are settled in this one step, and no other is touched.
+  claim every link_id: Text {
+    if (old @changes).row(id) is some(was) and was.names(link_id) {
+      @links.row(link_id) is some(link) and decisions.is_as_decided(@decisions, link_id, link)
+    } else {
+      @links.row(link_id) == (old @links).row(link_id)
+    }
+  }
 
   change = @changes.get(id) else panic("the caller has just found it")
   revision = @links_revision + 1
@@ -226,8 +243,14 @@ pub State is saved_state.Stored {
     kept_links = tx.keeps_rule("a link takes effect only by being applied or undone", only_switched)
     proved require kept_links
 
-    all_as_decided = after.links.all_changes(before.links, (id, _, _) => is_as_decided(after, id))
-      and after.decisions.all_changes(before.decisions, ((id, _), _, _) => is_as_decided(after, id))
+    all_as_decided = after.links.all_changes(
+      before.links,
+      (id, _, _) => follows_decisions(after, id),
+    )
+      and after.decisions.all_changes(
+        before.decisions,
+        ((id, _), _, _) => follows_decisions(after, id),
+      )
     tx.guard_rule("a link is as its latest standing decision says", all_as_decided)
 
     kept_history = tx.keeps_rule(
@@ -288,7 +311,7 @@ pub State is saved_state.Stored {
   }
 }
 
-fn is_as_decided(state: State, id: Str) -> Bool {
+fn follows_decisions(state: State, id: Str) -> Bool {
   link = state.links.get(id) else return state.decisions.count_under(id) == 0
   not decisions.go_against(state.decisions, id, link)
 }

@@ -2,12 +2,13 @@
 import error
 import json { Json }
 import server/http { Created, Reply, Request, Response }
+import server/saved_state { Tx }
 import server/verbs { Verbs }
 import ../access { Volunteer }
 import ../changes { Change, max_links, Note }
 import ../links { Link, Links, Status }
 import ../state { database }
-import ./linking { find_or_propose, LinkInput, LinkView, Previewed, wrong_status }
+import ./linking { LinkInput, LinkView, Previewed, wrong_status }
 import ./paging { Page, PageQuery }
 
 pub fn add_routes(edit router: http.Router<Text>) {
@@ -45,7 +46,7 @@ fn propose(volunteer: Volunteer, request: Request, input: ChangeInput) -> Respon
   error.check(1 <= count <= max_links, "A change names 1 to 200 links.")
   to_apply = input.apply.map(link => link.link())
   database.write(request, volunteer.caller, (state, tx) => {
-    applied = to_apply.map(link => find_or_propose(edit state.links, edit tx, link))
+    applied = find_or_propose(edit state.links, edit tx, to_apply)
     change = Change { note: input.note, apply: applied, undo: input.undo }
     error.check(Set.of(change.link_ids()).size == count, "A change can't name a link twice.")
     if not change.undo.all(link_id => state.links.has(link_id)) { fail error.not_found() }
@@ -54,6 +55,27 @@ fn propose(volunteer: Volunteer, request: Request, input: ChangeInput) -> Respon
     state.changes.insert(id, change)
     Created(ChangeView(state.links, id, change)).respond()
   })
+}
+
+// Returns the id of the link that says the same as each of these, and adds those that are missing.
+fn find_or_propose(edit links: Links, edit tx: Tx, wanted: [Link]) -> List<Text> {
+  claim every id: Text {
+    links.row(id) == (old links).row(id)
+      or ((old links).row(id) is none and links.row(id)?.status == :proposed)
+  }
+
+  var ids = List<Text>()
+  for link in wanted {
+    if links.find(it => it.statement, link.statement()) is some((known_id, _)) {
+      ids.push(known_id)
+    } else {
+      id = tx.new_id()
+      links.insert(id, Link { ..link, status: :proposed })
+      ids.push(id)
+    }
+  }
+
+  ids
 }
 
 fn list(_: Volunteer, request: Request, wanted: PageQuery) -> Page<ChangeView> {

@@ -2,10 +2,9 @@
 import error
 import json { Json }
 import server/http { Created, Reply, Request, Response }
-import server/saved_state { Tx }
 import server/verbs { Verbs }
 import ../access { Volunteer }
-import ../links { Link, Links, Relation, Status }
+import ../links { Link, Relation, Status }
 import ../state { database, State }
 import ../tags { Tag, Wording }
 import ./paging { Page, PageSize }
@@ -74,15 +73,6 @@ fn propose(volunteer: Volunteer, request: Request, input: LinkInput) -> Response
     state.links.insert(id, link)
     Created(LinkView(id, link)).respond()
   })
-}
-
-// Returns the id of the link that says the same as this one, which is proposed if there's none.
-pub fn find_or_propose(edit links: Links, edit tx: Tx, link: Link) -> Text {
-  if links.find(it => it.statement, link.statement()) is some((known_id, _)) { return known_id }
-
-  id = tx.new_id()
-  links.insert(id, link)
-  id
 }
 
 pub data LinkQuery is http.Query { tag: Wording?, from: Text = "", limit: PageSize = 50 }
