@@ -55,7 +55,7 @@ fn crossings_over(links: Links, id: Text) -> List<Crossing> {
   if link.relation is :broader { return [forward] }
 
   backward = Crossing { starts: [link.target.key], wake: wake_of(others, [link.tag.key]) }
-  proof whole_but_for_its_link(links, others, id, backward)
+  proof whole_but_for_its_link(links, others, id, backward)  // And the other way round.
   [forward, backward]
 }
 
