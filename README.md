@@ -39,6 +39,24 @@ api $root /links/$link/undo '{}'
 api $ann /feed                      # It's empty again.
 ```
 
+A *change* applies and undoes up to 200 links in one step, so no reader is ever served by half of it.
+Here "MCD" was merged with the wrong idea, and the admin moves it:
+
+```sh
+wrong=$(api $root /links '{"kind": "synonym", "tag": "MCD", "target": "Major Character Death"}' | field id)
+api $root /links/$wrong/apply '{}'
+
+change=$(api $root /changes '{
+  "note": "Move MCD",
+  "apply": [{"kind": "synonym", "tag": "MCD", "target": "Minor Character Death"}],
+  "undo": ["'$wrong'"]
+}' | cut -d'"' -f4)
+api $root /changes/$change/preview      # Who would gain or lose stories by the whole move.
+api $root /changes/$change/apply '{}'   # "MCD" now goes with the Minor, and not the Major.
+api $root '/history?tag=MCD'            # Who moved it, and who made the wrong link.
+api $root /changes/$change/undo '{}'    # It's back, unless someone has decided otherwise since.
+```
+
 ## Routes
 
 | Who | Route | Body or query |
@@ -57,7 +75,11 @@ api $ann /feed                      # It's empty again.
 | | `POST /links`, which only proposes one | `kind`, `tag`, `target`, and a meaning's `source` |
 | | `GET /links`, `DELETE /links/:id` | `?tag=` |
 | | `GET /links/:id/preview`, of applying it, or of undoing it if it's active | |
-| | `POST /links/:id/apply`, `POST /links/:id/undo` | `?revision=` from the preview, to get 409 if any link has been applied or undone since |
+| | `POST /links/:id/apply`, `POST /links/:id/undo` | `?revision=` from the preview, to get 409 if any link or change has been applied or undone since |
+| | `POST /changes`, which only proposes one | `note`, `apply` (links, as for `POST /links`), `undo` (their ids) |
+| | `GET /changes`, `GET` or `DELETE /changes/:id` | |
+| | `GET /changes/:id/preview`, `POST /changes/:id/apply` or `/undo` | As for a link |
+| | `GET /history`, of every apply and undo | `?tag=` |
 | The admin | `PUT` or `DELETE /volunteers/:name` | |
 
 A link's `kind` is one of these:
@@ -67,10 +89,19 @@ A link's `kind` is one of these:
   One Piece. A story that's tagged only "Nico Robin" then reaches those who follow "Robin", but not
   those who follow a category of "Robin". Excluding either one hides it.
 
+A change names 1 to 200 links, none twice, and its `note` has 1 to 500 characters. A link is active or
+not as the latest decision on it says, whether that's an active change or an apply or undo of that
+link alone. Undoing a change withdraws only its own decisions. A link that a change names can't be
+discarded, and gets 409 `in_change` if it's inactive.
+
+An entry in the history has `at`, `by` (null once that volunteer has left), `action`, `change` (null
+for a lone link) and the `links` that it really switched, each as it was just afterwards.
+
 A list comes as `{"items": […], "next": …}`, with up to `?limit=` items (50, and at most 200). Pass
 `next` as `?from=` until it's null. **A page of a feed, an inbox or a preview can be short, or even
-empty, and still have a `next`,** because a request looks at only so many rows. An error comes as
-`{"error": code, "message": text}`. A write that repeats an `Idempotency-Key` header is done once.
+empty, and still have a `next`,** because a request looks at only so many rows. A page of very large
+changes or history entries can be short too. An error comes as `{"error": code, "message": text}`. A
+write that repeats an `Idempotency-Key` header is done once.
 
 ## What's proved, and what's tested
 
@@ -95,8 +126,8 @@ followed under the categories of a name that it has only by meaning.
    change.
 4. **Every chapter.** Each of these steps is proved by itself:
    - In every route and job, a new chapter or a change of a story's tags starts a delivery.
-   - Applying or undoing a link starts a catch-up for every story that it brings to a subscription,
-     and a catch-up passes no story without starting a delivery for it.
+   - Applying or undoing a link or a change starts a catch-up for every story that it brings to a
+     subscription, and a catch-up passes no story without starting a delivery for it.
    - A delivery announces only chapters that a reader subscribed to in time. Its first batch
      announces all of those, apart from the subscriptions that it leaves to the next.
    - A story is followed under all that its tags and sources lead to by synonyms, categories and
@@ -111,17 +142,28 @@ followed under the categories of a name that it has only by meaning.
    leaves no trace. No route or job rewrites a link, adds or removes an active one, or switches one
    without a new revision. That the undo route switches the link it's given is only tested.
 6. **Previews.** The compiler checks that one saves nothing. Proved: the readers and stories that it
-   picks to compare include all for which the link makes a difference. That it judges them as a feed
-   would is only tested, and so are its counts, its pages, even those that are cut short, and its 504.
+   picks to compare include all for which the switched links make a difference. That those are the
+   links that the step would switch, and that it judges as a feed would, are only tested. So are its
+   counts, its pages, even those that are cut short, and its 504.
 7. **Access.** Proved: no route or job changes a subscription or an exclusion except for its reader.
    A page of a feed, with its order and cursor, is the same whatever other readers follow, exclude or
-   have in their inboxes. Checked at every change: only volunteers change links, and only its reader
-   marks an announcement. Only tested: who can list what, and that no other reply but a preview
-   depends on another reader's rows. Nothing hides how long things take, so on a busy server, when
-   and in what order announcements come can depend on how much others follow.
+   have in their inboxes. Checked at every change: only volunteers edit links and changes, and only
+   its reader marks an announcement. Only tested: who can list what, and that no other reply but a
+   preview depends on another reader's rows. Nothing hides how long things take, so on a busy server,
+   when and in what order announcements come can depend on how much others follow.
 8. **No stale links.** Proved: a page of a feed or an inbox, and a step of a delivery, go by the links
    in the state that they're given. Nothing that's worked out from links outlasts a request or a step.
    Only tested: the same for a preview, and that the very next request sees a change, even after a kill.
+9. **Whole changes.** Proved: one call leaves each link of a change as its latest decision says, and
+   touches no other link. The store saves that call whole or not at all. Only tested: that readers
+   see no half of it, with crashes, disk faults and reads at the same time.
+10. **Overlapping work.** Proved: applying a change adds its decisions and keeps the earlier ones, and
+    undoing it removes its own and no others. Checked whenever anything is saved: a link is as its
+    latest decision says. Only tested, against a model: that with lone applies and undos, including
+    those from before there were changes, this adds up to the change never having been applied.
+11. **History.** Proved: no route or job switches a link without a new entry that has it. An entry has
+    no link that it didn't switch, names the caller, and is never edited or removed. Only tested: its
+    time, action, change and order of links, the entries that have no links, and how it's listed.
 
 src/against_model.tests compares feeds, inboxes and previews with a plain model after each of many
 random steps, and src/midway.tests takes such steps while deliveries are half done.
@@ -153,6 +195,13 @@ versions of the next cases. `WRITERS=70` gives the first, and slow/spellings.sh 
 | 20,000 of 10 tags, with 300 spellings of the five most used ideas. A merger reaches a tenth | 0.03 s | |
 | The same, where a category reaches most of them | 0.15 s | 3 s, for one |
 
+test/changes.py runs the largest changes, and slow/changes.sh does so among 20,000 stories with 300
+spellings of the five most used ideas. For one that undoes 100 mergers and adds 100 categories, a
+page of the preview takes 0.12 s, the apply 0.01 s and the undo 0.03 s. Filling an inbox with the
+20,000 chapters that it brings takes about 4 s. A step that makes more than ten links active walks
+their tags once for all of them. If anyone follows a tag that they lead to, its catch-up then goes
+through every story at either end of its mergers, even those that only gain a rare spelling.
+
 Each page of a preview goes through those stories again, so a small `limit` makes the whole slower.
 test/feed_cost.py and test/spelling_cost.py check that spellings slow none of these jobs by much.
 
@@ -160,6 +209,7 @@ test/feed_cost.py and test/spelling_cost.py check that spellings slow none of th
 
 Start with src/links.stet, which says what a story's tags mean, and src/feed.stet, which says who
 sees it. src/state.stet has the tables and the rules on them, src/access.stet says who may do what,
-and the handlers are in src/routes/. src/delivery.stet and src/catch_up.stet fill the inboxes.
+and the handlers are in src/routes/. src/changes.stet and src/decisions.stet say which links a change
+switches, and src/history.stet records it. src/delivery.stet and src/catch_up.stet fill the inboxes.
 src/spread.stet and src/scope.stet have the shortcuts that spare them and previews most stories,
 and src/folding.stet lets feeds, deliveries and previews take all the spellings of a tag as one.
