@@ -198,7 +198,7 @@ versions of the next cases. `WRITERS=70` gives the first, and slow/spellings.sh 
 test/changes.py runs the largest changes, and slow/changes.sh does so among 20,000 stories with 300
 spellings of the five most used ideas. For one that undoes 100 mergers and adds 100 categories, a
 page of the preview takes 0.12 s, the apply 0.01 s and the undo 0.03 s. Filling an inbox with the
-20,000 chapters that it brings takes about 4 s. A step that makes more than ten links active walks
+20,000 chapters that it brings takes 4 to 5 s. A step that makes more than ten links active walks
 their tags once for all of them. If anyone follows a tag that they lead to, its catch-up then goes
 through every story at either end of its mergers, even those that only gain a rare spelling.
 
