@@ -7,7 +7,7 @@ None.
 1. I'm never shown a story that I've excluded, under any synonym or narrower tag, whatever I
    subscribe to. Excluding a tag hides at least every story that excluding any of those would.
 2. My tags stay exactly as I wrote them, and nobody else can change my story.
-3. No chapter is announced to me twice.
+3. No chapter is announced to me twice, even if I've removed its announcement.
 4. I hear of every new chapter of what I subscribe to, however its writer spelled the tags.
 5. Undoing a tag change gives me back the feed that I'd have had without it.
 6. A preview changes nothing, and shows just the feeds that the change would alter.
@@ -20,6 +20,9 @@ None.
 10. Undoing a change leaves each link active or not just as if that change had never been applied,
     whatever was done since.
 11. Every switch of a link since the history began is in it, once.
+12. Only I can remove my announcements.
+13. Removing changes nothing else. My other announcements keep their ids, their order and whether
+    they're read, and every feed, every preview and everyone else's inbox stays as it was.
 
 ## Other rules
 - Tags that differ only in case, extra spaces, invisible characters or how an accent is encoded are
@@ -63,6 +66,10 @@ None.
 - An inbox shows only the stories that are in the feed now. The other announcements are hidden, and
   come back in their old place, read or not as they were. So do those of the chapters that came out
   while the story was excluded.
+- A removed announcement never comes back, whatever happens to tags, links or subscriptions, and a
+  later one never gets its id.
+- Removing by story takes only the announcements that have arrived. A chapter that's still on its
+  way is announced afterwards, even if it came out before.
 - A writer's change of tags announces chapters just as a volunteer's link does.
 - Every story is public, and an exclusion doesn't stop a reader from opening one by its id.
 - A member's name is shown on their stories, so it can't be an email address.
