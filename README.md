@@ -71,6 +71,7 @@ api $root /changes/$change/undo '{}'    # It's back, unless someone has decided 
 | | `POST` or `GET /exclusions`, `DELETE /exclusions/:id` | `tag` |
 | | `GET /feed` | |
 | | `GET /inbox`, `POST /inbox/:id/read` | `?unread=true` |
+| | `DELETE /inbox/:id`, which removes one announcement | |
 | Volunteers | `GET /tags` | `?prefix=` |
 | | `POST /links`, which only proposes one | `kind`, `tag`, `target`, and a meaning's `source` |
 | | `GET /links`, `DELETE /links/:id` | `?tag=` |

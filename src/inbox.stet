@@ -2,21 +2,34 @@
 //
 // An announcement is kept while its story is out of the reader's feed, and is only hidden. If the
 // story comes back, so does the same announcement, in its old place and still read if it was.
+//
+// One that its reader has removed keeps its row too, or a later delivery would make it again.
 import server/store
+import ./walks
 
 // A story's id, a chapter's number and a reader's id, so there's no room for a second announcement.
 pub type AnnouncementKey = (Text, Int, Text)
 
-pub data Announcement { id: Text, at: Moment, is_read: Bool = false }
+pub data Announcement { id: Text, at: Moment, is_read: Bool = false, is_removed: Bool = false }
 
-// Both are by the reader's id and then the announcement's.
-pub data AnnouncementIndexes { all: store.Index<(Text, Text)>, unread: store.Index<(Text, Text)> }
+// By the reader's id and then the announcement's.
+pub type InboxIndex = store.Index<(Text, Text)>
+
+// Only `all` has the removed ones, so a page never steps over them. A page merges the other two,
+// since an index of both would be one more for every delivery to write.
+pub data AnnouncementIndexes { all: InboxIndex, unread: InboxIndex, already_read: InboxIndex }
 
 pub AnnouncementIndexes is store.Indexes<AnnouncementKey, Announcement> {
   fn add_keys(edit self, key: AnnouncementKey, announcement: Announcement) {
     (_, _, reader) = key
     @all.add_unique((reader, announcement.id))
-    if not announcement.is_read { @unread.add((reader, announcement.id)) }
+    if announcement.is_removed { return }
+
+    if announcement.is_read {
+      @already_read.add((reader, announcement.id))
+    } else {
+      @unread.add((reader, announcement.id))
+    }
   }
 }
 
@@ -33,7 +46,9 @@ pub fn announce(edit announcements: Announcements, key: AnnouncementKey, now: Mo
   // Milliseconds would show how many batches other readers' subscriptions had taken.
   at = Moment.from_seconds(now.seconds())
   (_, _, reader) = key
-  newest = last_ids(announcements, reader, only_unread: false, none, 1)
+
+  // The removed ones count, so that no id is used again, or sorts before a `next` that was sent.
+  newest = last_ids_in(announcements, it => it.all, reader, none, 1)
   announcements.insert(key, Announcement { id: id_after(newest.first(), key, at), at })
 }
 
@@ -53,7 +68,19 @@ fn id_after(newest: Text?, key: AnnouncementKey, at: Moment) -> Text {
   micros.hex(time_digits) + story_id.last_bytes(9) + reader.last_bytes(9)
 }
 
-// Returns the ids of a reader's last `count` announcements before `before`, newest first.
+// Returns the key of the reader's announcement with this id, unless they've removed it.
+pub fn key_of(announcements: Announcements, reader: Str, id: Str) -> AnnouncementKey? {
+  (key, announcement) = try announcements.find(it => it.all, (reader, id))
+  if announcement.is_removed { none } else { key }
+}
+
+// Does nothing if there's no such announcement, so that its chapter can still be announced.
+pub fn remove(edit announcements: Announcements, key: AnnouncementKey) {
+  _ = announcements.update(key, announcement => { announcement.is_removed = true })
+}
+
+// Returns the ids of the last `count` announcements before `before` that a reader hasn't removed,
+// newest first.
 pub fn last_ids(
   announcements: Announcements,
   reader: Str,
@@ -61,12 +88,21 @@ pub fn last_ids(
   before: Text?,
   count: Size,
 ) -> List<Text> {
-  walk = if only_unread {
-    announcements.all_by(it => it.unread)
-  } else {
-    announcements.all_by(it => it.all)
-  }
+  unread = last_ids_in(announcements, it => it.unread, reader, before, count)
+  if only_unread { return unread }
 
+  already_read = last_ids_in(announcements, it => it.already_read, reader, before, count)
+  walks.merge([unread, already_read], count)
+}
+
+fn last_ids_in(
+  announcements: Announcements,
+  index: pure fn(AnnouncementIndexes) -> InboxIndex,
+  reader: Str,
+  before: Text?,
+  count: Size,
+) -> List<Text> {
   end: (Text, Text)? = if before is some(id) { (reader, id) } else { none }
-  walk.under(reader).before(end).reversed().limit(count).map(row => row.walk_key().1)
+  walk = announcements.all_by(index).under(reader).before(end)
+  walk.reversed().limit(count).map(row => row.walk_key().1)
 }

@@ -17,3 +17,36 @@ test "an id from `new_id` begins with the time, as those made here do" {
   var tx = saved_state.fake_tx("", now)
   expect tx.new_id().first_bytes(time_digits) == id_after(none, ("", 1, ""), now)
 }
+
+test "a new announcement's id comes after that of one which was removed in the same second" {
+  now = Clock.now()
+  var announcements: Announcements = store.Table()
+  announce(edit announcements, ("tea", 1, "ann"), now)
+  remove(edit announcements, ("tea", 1, "ann"))
+  announce(edit announcements, ("tea", 2, "ann"), now)
+
+  [removed, new] = announcements.all().values() else panic("a removed one keeps its row")
+  expect removed.id < new.id
+}
+
+test "batches of any size list the read and the unread in one order, without the removed" {
+  (count, only_unread) = (each(1..=7), each(false, true))
+  var announcements: Announcements = store.Table()
+  for number in 1..=9 {
+    announcements.insert(("tea", number, "ann"), Announcement {
+      id: "{number}",
+      at: Moment.epoch(),
+      is_read: number is 2 | 3 | 4 | 8,
+      is_removed: number is 3 | 6 | 9,
+    })
+  }
+
+  var ids = List<Text>()
+  loop {
+    batch = last_ids(announcements, "ann", only_unread, ids.last(), count)
+    ids.extend(batch)
+    if batch.size < count { break }
+  }
+
+  expect ids.join("") == if only_unread { "751" } else { "875421" }
+}

@@ -198,6 +198,7 @@ test "a reader has at most 200 subscriptions and 1,000 exclusions" {
 
 test "a removed member's subscriptions, exclusions and inbox are deleted" {
   var state = sample_state(), tx = saved_state.fake_tx("ann", Moment.epoch())
+  state.announcements.put(("tea", 2, "ann"), Announcement { id: "2", at: tx.now, is_removed: true })
   while state.remove_member(edit tx, "ann") {}
   expect state.subscriptions.size() == 0 and state.exclusions.size() == 0
   expect state.announcements.size() == 0

@@ -19,6 +19,7 @@ pub fn add_routes(edit router: http.Router<Text>) {
   router.read("GET /feed", list_feed)
   router.read("GET /inbox", list_inbox)
   router.write("POST /inbox/:id/read", mark_read)
+  router.write("DELETE /inbox/:id", remove_announcement)
 }
 
 fn list_feed(caller: SignedIn<Text>, request: Request, wanted: PageQuery) -> Page<StoryView> {
@@ -173,8 +174,16 @@ fn visible_story(catalog: Catalog, filter: Filter, id: Str, edit folding: Foldin
 
 fn mark_read(caller: SignedIn<Text>, request: Request, id: Str) -> Response {
   database.write(request, caller, (state, tx) => {
-    (key, _) = error.found(state.announcements.find(it => it.all, (tx.user_id, id)))
+    key = error.found(inbox.key_of(state.announcements, tx.user_id, id))
     _ = state.announcements.update(key, announcement => { announcement.is_read = true })
+    http.empty(204)
+  })
+}
+
+fn remove_announcement(caller: SignedIn<Text>, request: Request, id: Str) -> Response {
+  database.write(request, caller, (state, tx) => {
+    key = error.found(inbox.key_of(state.announcements, tx.user_id, id))
+    inbox.remove(edit state.announcements, key)
     http.empty(204)
   })
 }
