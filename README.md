@@ -72,6 +72,7 @@ api $root /changes/$change/undo '{}'    # It's back, unless someone has decided 
 | | `GET /feed` | |
 | | `GET /inbox`, `POST /inbox/:id/read` | `?unread=true` |
 | | `DELETE /inbox/:id`, which removes one announcement | |
+| | `DELETE /inbox`, which removes all of one story's | `?story=`, its id, which is required |
 | Volunteers | `GET /tags` | `?prefix=` |
 | | `POST /links`, which only proposes one | `kind`, `tag`, `target`, and a meaning's `source` |
 | | `GET /links`, `DELETE /links/:id` | `?tag=` |

@@ -5,6 +5,7 @@
 //
 // One that its reader has removed keeps its row too, or a later delivery would make it again.
 import server/store
+import ./stories { Chapters }
 import ./walks
 
 // A story's id, a chapter's number and a reader's id, so there's no room for a second announcement.
@@ -77,6 +78,18 @@ pub fn key_of(announcements: Announcements, reader: Str, id: Str) -> Announcemen
 // Does nothing if there's no such announcement, so that its chapter can still be announced.
 pub fn remove(edit announcements: Announcements, key: AnnouncementKey) {
   _ = announcements.update(key, announcement => { announcement.is_removed = true })
+}
+
+// Goes by the story's chapters, since its rows here are every reader's.
+pub fn remove_for_story(
+  edit announcements: Announcements,
+  chapters: Chapters,
+  story_id: Str,
+  reader: Str,
+) {
+  for (_, number) in chapters.all().under(story_id).keys() {
+    remove(edit announcements, (story_id, number, reader))
+  }
 }
 
 // Returns the ids of the last `count` announcements before `before` that a reader hasn't removed,

@@ -49,6 +49,7 @@ test "each route keeps members apart" with scenarios {
     :shared("GET /stories/*"),
     :shared_reply("GET /feed"),
     :shared_reply("GET /inbox"),
+    :shared_input("DELETE /inbox", "story"),  // A reader names someone else's story.
   ])
 }
 

@@ -1,8 +1,9 @@
 // Readers clearing announcements out of their inboxes.
+import tasks
 import server/scenarios { anonymous, kill, start, TestClient, wait }
 import ./scenes {
-  apply, column, inbox_entries, log_in, propose, publish, sign_up, story_json, subscribe, undo,
-  with_server, write_story,
+  apply, column, exclude, feed_titles, inbox_entries, log_in, propose, publish, sign_up, story_json,
+  subscribe, undo, with_server, write_story,
 }
 
 with scenarios
@@ -40,6 +41,8 @@ fn Cast.path_of(self, name: Str) -> Text { "/inbox/{@ids[name]}" }
 
 fn Cast.remove(self, name: Str) -> Int { @ann.delete(@path_of(name)).status() }
 
+fn Cast.remove_epic(self) -> Int { @ann.delete("/inbox?story={@epic}").status() }
+
 fn Cast.mark_read(self, name: Str) -> Int { @ann.post("{@path_of(name)}/read", "").status() }
 
 test "removing an announcement, read or not, leaves the others as they were" {
@@ -62,6 +65,22 @@ test "removing an announcement, read or not, leaves the others as they were" {
   })
 }
 
+test "removing a story's announcements isn't unsubscribing" {
+  with_server(() => {
+    cast = Cast()
+    for _ in 0..2 {
+      expect cast.remove_epic() == 204
+      expect inbox_entries(cast.ann) == "Tea 2, Tea 1"
+    }
+
+    expect feed_titles(cast.ann) == "Epic, Tea"
+    publish(cast.wren, cast.epic)
+    for query in ["", "?unread=true"] {
+      expect inbox_entries(cast.ann, query) == "Epic 4, Tea 2, Tea 1"
+    }
+  })
+}
+
 test "nobody else can remove an announcement, and a refused request removes nothing" {
   with_server(() => {
     cast = Cast()
@@ -69,8 +88,17 @@ test "nobody else can remove an announcement, and a refused request removes noth
       expect other.delete(cast.path_of("Tea 1")).status() == 404
     }
 
-    expect anonymous().delete(cast.path_of("Tea 1")).status() == 401
-    expect cast.ann.delete("/inbox/unknown").status() == 404
+    for path in [cast.path_of("Tea 1"), "/inbox?story={cast.tea}"] {
+      expect anonymous().delete(path).status() == 401
+    }
+
+    expect cast.wren.delete("/inbox?story={cast.tea}").status() == 204
+    for path in ["/inbox", "/inbox?story="] { expect cast.ann.delete(path).status() == 400 }
+    for id in ["unknown", "f".repeat(4_000)] {
+      expect cast.ann.delete("/inbox/{id}").status() == 404
+      expect cast.ann.delete("/inbox?story={id}").status() == 404
+    }
+
     for reader in [cast.ann, cast.bob] { expect inbox_entries(reader) == all_five }
   })
 }
@@ -83,6 +111,17 @@ test "a page's `next` still works when all of that page has been removed" {
     next = cast.ann.get("/inbox{query}").text_at("next")
     for name in ["Epic 3", "Epic 2"] { expect cast.remove(name) == 204 }
     expect inbox_entries(cast.ann, "{query}&from={next}") == "Epic 1, Tea 2"
+  })
+}
+
+test "hidden announcements can be removed too" {
+  with_server(() => {
+    cast = Cast()
+    exclusion = exclude(cast.ann, "Fluff")
+    expect inbox_entries(cast.ann) == ""
+    expect cast.remove("Tea 2") == 204 and cast.remove_epic() == 204
+    expect cast.ann.delete("/exclusions/{exclusion}").status() == 204
+    expect inbox_entries(cast.ann) == "Tea 1"
   })
 }
 
@@ -100,5 +139,32 @@ test "a removed announcement stays away when its story is delivered again" {
 
     expect cast.wren.put("/stories/{cast.tea}", story_json("Tea", ["Fluff"])).status() == 200
     expect inbox_entries(cast.ann) == "Epic 3, Epic 2, Epic 1, Tea 2"
+  })
+}
+
+test "of several requests at once, one removes an announcement, and none brings it back" {
+  with_server(() => {
+    cast = Cast()
+    statuses = simulate(only: [], () => tasks.map_index(4, i => match i {
+      0 | 1 => cast.remove("Tea 1")
+      2 => cast.mark_read("Tea 1")
+      else => cast.wren.put("/stories/{cast.tea}", story_json("Tea", ["Fluff", "Cafe"])).status()
+    }))
+
+    expect statuses[..2].sorted() == [204, 404] and statuses[2] is 204 | 404 and statuses[3] == 200
+    expect inbox_entries(cast.ann) == "Epic 3, Epic 2, Epic 1, Tea 2"
+    expect inbox_entries(cast.bob) == all_five
+  })
+}
+
+test "whatever fails, a story's announcements are removed all together or not at all" {
+  set_time_limit(5m)
+  with_server(() => {
+    cast = Cast()
+    reply = simulate(() => cast.ann.delete("/inbox?story={cast.epic}"))
+    wait(2m)
+    left = inbox_entries(cast.ann)
+    expect left == "Tea 2, Tea 1" or (left == all_five and reply.end is not :status(204))
+    expect inbox_entries(cast.bob) == all_five
   })
 }

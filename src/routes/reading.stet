@@ -20,6 +20,7 @@ pub fn add_routes(edit router: http.Router<Text>) {
   router.read("GET /inbox", list_inbox)
   router.write("POST /inbox/:id/read", mark_read)
   router.write("DELETE /inbox/:id", remove_announcement)
+  router.write("DELETE /inbox", remove_for_story)
 }
 
 fn list_feed(caller: SignedIn<Text>, request: Request, wanted: PageQuery) -> Page<StoryView> {
@@ -184,6 +185,18 @@ fn remove_announcement(caller: SignedIn<Text>, request: Request, id: Str) -> Res
   database.write(request, caller, (state, tx) => {
     key = error.found(inbox.key_of(state.announcements, tx.user_id, id))
     inbox.remove(edit state.announcements, key)
+    http.empty(204)
+  })
+}
+
+type StoryId = Text where not it.is_empty(), "can't be empty"
+data StoryQuery is http.Query { story: StoryId }
+
+fn remove_for_story(caller: SignedIn<Text>, request: Request, wanted: StoryQuery) -> Response {
+  database.write(request, caller, (state, tx) => {
+    if not state.stories.has(wanted.story) { fail error.not_found() }
+
+    inbox.remove_for_story(edit state.announcements, state.chapters, wanted.story, tx.user_id)
     http.empty(204)
   })
 }
