@@ -11,6 +11,8 @@ type Action =
   | publish
   | delete
   | mark_read
+  | remove
+  | remove_for_story
   | subscribe
   | unsubscribe
   | exclude
@@ -47,6 +49,11 @@ fn Run.status_for(self, story: Int, usual: Int) -> Int {
   if @world.stories[story].is_deleted { 404 } else { usual }
 }
 
+// The announcement may be hidden or removed by now, or its story may be gone.
+fn Run.status_for_announcement(self, who: Int, chapter: (Int, Int)) -> Int {
+  if @world.readers[who].has_removed.has(chapter) { 404 } else { @status_for(chapter.0, 204) }
+}
+
 fn Run.take_step(edit self, edit rng: Rng, action: Action, step: Int) {
   who = rng.below(@accounts.size)
   client = @accounts[who].client
@@ -81,9 +88,19 @@ fn Run.take_step(edit self, edit rng: Rng, action: Action, step: Int) {
       @world.stories[at].is_deleted = true
     }
     :mark_read => if rng.choice(@accounts[who].announced.entry_list()) is some(entry) {
-      // The announcement may be hidden by now, or its story may be gone.
-      expect client.post("/inbox/{entry.value}/read", "").status() == @status_for(entry.key.0, 204)
+      reply = client.post("/inbox/{entry.value}/read", "")
+      expect reply.status() == @status_for_announcement(who, entry.key)
       @world.readers[who].has_read.add(entry.key)
+    }
+    :remove => if rng.choice(@accounts[who].announced.entry_list()) is some(entry) {
+      reply = client.delete("/inbox/{entry.value}")
+      expect reply.status() == @status_for_announcement(who, entry.key)
+      @world.readers[who].has_removed.add(entry.key)
+    }
+    :remove_for_story => {
+      at = rng.below(@story_ids.size)
+      expect client.delete("/inbox?story={@story_ids[at]}").status() == @status_for(at, 204)
+      @world.readers[who].remove_for_story(at)
     }
     :subscribe => {
       tags = model.some_tags(edit rng)
@@ -229,7 +246,7 @@ test "the server agrees with the model" (seed: u64) with scenarios {
 
     // Generated values lean toward the first choice, and so miss bugs that even draws find.
     var rng = random.new(seed)
-    actions = List.filled_by(42, _ => Action.all[rng.below(Action.all.size)])
+    actions = List.filled_by(48, _ => Action.all[rng.below(Action.all.size)])
     for step, action in opening + actions {
       run.take_step(edit rng, action, step)
       run.world.announce()

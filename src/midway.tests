@@ -25,6 +25,7 @@ type Action =
   | change
   | switch_change
   | mark_read
+  | remove_for_story
 
 // The id of a story, a link, a change or a reader is its position in `world`. That of a chapter or
 // a subscription is the step that made it.
@@ -55,7 +56,8 @@ fn Run.take_step(edit self, action: Action, tx: Tx) {
   now = tx.now
   @step += 1
   (who, at) = (@rng.below(@world.readers.size), @rng.below(@world.stories.size))
-  if action is :retag | :publish | :delete and @world.stories[at].is_deleted { return }
+  needs_story = action is :retag | :publish | :delete | :remove_for_story
+  if needs_story and @world.stories[at].is_deleted { return }
 
   match action {
     :retag => {
@@ -107,6 +109,13 @@ fn Run.take_step(edit self, action: Action, tx: Tx) {
       _ = @state.announcements.update(key, announcement => { announcement.is_read = true })
       @seen[key].is_read = true
     }
+    // Only those that have arrived are removed, and the rest still have to come.
+    :remove_for_story => {
+      inbox.remove_for_story(edit @state.announcements, @state.chapters, "{at}", "{who}")
+      for key in @seen.keys() {
+        if key.0 == "{at}" and key.2 == "{who}" { @seen[key].is_removed = true }
+      }
+    }
   }
 
   @world.announce()
@@ -141,7 +150,7 @@ fn Run.expect_each_announced_once(edit self) {
   for (key, announcement) in @state.announcements.all().to_list() {
     (story_id, number, reader) = key
     expect @world.readers[position(reader)].told_of.has((position(story_id), number))
-    first = copy @seen.get_or_insert(key, announcement)
+    first = copy @seen.get_or_insert(key, Announcement { ..announcement, is_removed: false })
     expect announcement == first
   }
 
@@ -168,7 +177,7 @@ test "whatever lands in the middle of a delivery, each chapter is announced, and
   tx = saved_state.fake_tx("", Clock.now())
   var run = Run(seed)
   opening = List.filled(10, Action.subscribe) + List.filled(6, Action.publish)
-  actions = List.filled_by(38, _ => Action.all[run.rng.below(Action.all.size)])
+  actions = List.filled_by(42, _ => Action.all[run.rng.below(Action.all.size)])
   for action in opening + actions {
     run.take_step(action, tx)
     for _ in 0..run.rng.below(6) { _ = work_on(edit run.state, edit run.rng, tx) }

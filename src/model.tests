@@ -20,6 +20,7 @@ pub data Reader {
   exclusions: List<Text> = [],
   told_of: Set<(Int, Int)> = Set(),  // a story's position and a chapter's number
   has_read: Set<(Int, Int)> = Set(),
+  has_removed: Set<(Int, Int)> = Set(),
 }
 
 // These name links and changes by their positions.
@@ -110,7 +111,11 @@ pub fn World.feed(self, reader: Reader) -> List<Int> {
 }
 
 pub fn World.inbox(self, reader: Reader) -> List<(Int, Int)> {
-  reader.told_of.keys().filter(((at, _)) => @feed(reader).has(at))
+  reader.told_of.difference(reader.has_removed).keys().filter(((at, _)) => @feed(reader).has(at))
+}
+
+pub fn Reader.remove_for_story(edit self, story: Int) {
+  @has_removed.extend(@told_of.keys().filter(((at, _)) => at == story))
 }
 
 // Returns the chapters that the reader should have been told of, as things stand now.

@@ -70,13 +70,17 @@ test "what Ann follows or excludes doesn't show in what tag changes bring to oth
   })
 }
 
-test "what Ann has read doesn't show to anyone, even in a preview" {
+type Secret = marks_read | removes | removes_for_story
+
+test "what Ann has read or removed doesn't show to anyone, even in a preview" {
   set_time_limit(5m)
+  secret = each(Secret.all)
   two_worlds.run(with_server, worlds => {
     cast = Cast()
     _ = subscribe(cast.ann, ["Fluff"])
     _ = exclude(cast.ann, "Spiders")
-    publish(cast.wren, write_story(cast.wren, "Tea", ["Fluff"]))
+    tea = write_story(cast.wren, "Tea", ["Fluff"])
+    publish(cast.wren, tea)
     _ = propose(cast.val, "broader", "Fluff", "Spiders")
     expect inbox_entries(cast.ann) == "Tea 1"
 
@@ -84,7 +88,11 @@ test "what Ann has read doesn't show to anyone, even in a preview" {
     _ = worlds.secretly(
       owner: cast.ann,
       outsiders: cast.members() + [cast.val],
-      () => cast.ann.post("/inbox/{announcement}/read", ""),
+      () => match secret {
+        :marks_read => cast.ann.post("/inbox/{announcement}/read", "")
+        :removes => cast.ann.delete("/inbox/{announcement}")
+        :removes_for_story => cast.ann.delete("/inbox?story={tea}")
+      },
     )
     worlds.also_get(["/inbox?unread=true"])
   })
