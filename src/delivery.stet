@@ -80,8 +80,9 @@ spec fn skips_nobody(before: State, after: State, key: ChapterKey) -> Bool {
 
 spec fn announces_only_owed(before: State, after: State) -> Bool {
   every made: AnnouncementKey {
-    if after.announcements.row(made) is not none and before.announcements.row(made) is none {
-      before.stories.row(made.0) is some(story)
+    if after.announcements.row(made) is some(new) and before.announcements.row(made) is none {
+      not new.is_removed
+        and before.stories.row(made.0) is some(story)
         and if topics_of(before.links, story) returns topics {
           any subscription: ReaderKey {
             subscription.0 == made.2 and is_owed(before, (made.0, made.1), topics, subscription)
@@ -210,7 +211,11 @@ fn announce_all(
   }
 
   claim every key: AnnouncementKey {
-    if (old announcements).row(key) is some(earlier) { announcements.row(key) == earlier }
+    if (old announcements).row(key) is some(earlier) {
+      announcements.row(key) == earlier
+    } else {
+      announcements.row(key)?.is_removed != true
+    }
   }
 
   for at, (reader, subscription_id) in subscriptions {

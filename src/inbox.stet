@@ -41,6 +41,7 @@ pub type Announcements =
 pub fn announce(edit announcements: Announcements, key: AnnouncementKey, now: Moment) {
   claim announcements.row(key) is not none, announcements.differs_only_at(old announcements, key)
   claim if (old announcements).row(key) is some(earlier) { announcements.row(key) == earlier }
+  claim if (old announcements).row(key) is none { announcements.row(key)?.is_removed == false }
 
   if announcements.has(key) { return }
 
@@ -71,12 +72,36 @@ fn id_after(newest: Text?, key: AnnouncementKey, at: Moment) -> Text {
 
 // Returns the key of the reader's announcement with this id, unless they've removed it.
 pub fn key_of(announcements: Announcements, reader: Str, id: Str) -> AnnouncementKey? {
+  claim if result is some(key) {
+    key.2 == reader
+      and announcements.row(key) is some(found)
+      and found.id == id
+      and not found.is_removed
+  }
+
   (key, announcement) = try announcements.find(it => it.all, (reader, id))
+  if (key.2, announcement.id) != (reader, id) {
+    panic("the index finds only the one with this key")
+  }
+
   if announcement.is_removed { none } else { key }
+}
+
+// Whether the row is removed if `is_wanted`, and is otherwise as it was.
+spec fn is_removed_if(is_wanted: Bool, earlier: Announcement?, later: Announcement?) -> Bool {
+  if is_wanted and earlier is some(was) {
+    later == Announcement { ..was, is_removed: true }
+  } else {
+    later == earlier
+  }
 }
 
 // Does nothing if there's no such announcement, so that its chapter can still be announced.
 pub fn remove(edit announcements: Announcements, key: AnnouncementKey) {
+  claim every other: AnnouncementKey {
+    is_removed_if(other == key, (old announcements).row(other), announcements.row(other))
+  }
+
   _ = announcements.update(key, announcement => { announcement.is_removed = true })
 }
 
@@ -87,7 +112,24 @@ pub fn remove_for_story(
   story_id: Str,
   reader: Str,
 ) {
-  for (_, number) in chapters.all().under(story_id).keys() {
+  claim every key: AnnouncementKey {
+    is_removed_if(
+      key.0 == story_id and chapters.row((key.0, key.1)) is not none and key.2 == reader,
+      (old announcements).row(key),
+      announcements.row(key),
+    )
+  }
+
+  places = chapters.all().under(story_id).keys()
+  for done, (_, number) in places {
+    invariant every key: AnnouncementKey {
+      is_removed_if(
+        places[..done].has((key.0, key.1)) and key.2 == reader,
+        (old announcements).row(key),
+        announcements.row(key),
+      )
+    }
+
     remove(edit announcements, (story_id, number, reader))
   }
 }

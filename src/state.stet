@@ -279,12 +279,20 @@ pub State is saved_state.Stored {
     only_own_marks = announcements.all_changes(
       before.announcements,
       ((_, _, reader), earlier, later) => {
-        earlier is none or later is none or reader == tx.user_id
+        reader == tx.user_id or later is none or (earlier is none and later?.is_removed == false)
       },
     )
-    tx.guard_rule("only its reader can mark an announcement", only_own_marks)
+    kept_marks = tx.keeps_rule("only its reader can mark or remove an announcement", only_own_marks)
+    proved require kept_marks
 
-    // One that was removed any sooner could be made again.
+    never_restored = announcements.all_changes(before.announcements, (_, earlier, later) => {
+      earlier?.is_removed != true or later?.is_removed != false
+    })
+
+    kept_removals = tx.keeps_rule("a removed announcement never comes back", never_restored)
+    proved require kept_removals
+
+    // One whose row was deleted any sooner could be made again.
     never_forgotten = announcements.all_changes(
       before.announcements,
       ((story_id, _, reader), _, later) => {

@@ -211,11 +211,23 @@ test "no announcement is replaced by a new one" {
     == (id == "1")
 }
 
-test "only its reader can mark an announcement" {
+test "only its reader can mark or remove an announcement" {
   user = each("ann", "bo", "")
   announcement = Announcement { id: "1", at: Moment.epoch(), is_read: true }
   expect is_allowed(user, state => state.announcements.put(("tea", 1, "ann"), announcement))
     == (user == "ann")
+
+  // Nor can anyone else have it arrive already removed.
+  key: AnnouncementKey = ("tea", each(1, 2), "ann")
+  removed = Announcement { id: "{key.1}", at: Moment.epoch(), is_removed: true }
+  expect is_allowed(user, state => state.announcements.put(key, removed)) == (user == "ann")
+}
+
+test "a removed announcement never comes back" {
+  var tx = saved_state.fake_tx("ann", Moment.epoch()), removed = sample_state()
+  inbox.remove(edit removed.announcements, ("tea", 1, "ann"))
+  saved_state.run_rules(removed, sample_state(), edit tx)
+  expect tx.broken_rule.map(rule => "{rule.text()}") == "a removed announcement never comes back"
 }
 
 test "an announcement lasts until its story or its reader is gone" {
