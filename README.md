@@ -17,7 +17,9 @@ volunteer can learn who follows or excludes any tag, by previewing a link to it 
 
 Back up before you first start it on data from an earlier build, since there's no going back. If
 two saved links differ only by a control character or a Braille blank, it changes nothing, logs their
-ids and won't start. Undo and discard one of them with the earlier build.
+ids and won't start. Undo and discard one of them with the earlier build. On data from before
+announcements could be removed, the first start rebuilds the inboxes' indexes, which took a second
+for 200,000 announcements.
 
 Here Wren writes "h/c", Ann follows "Hurt/Comfort", and the admin merges the two:
 
@@ -99,6 +101,9 @@ discarded, and gets 409 `in_change` if it's inactive.
 An entry in the history has `at`, `by` (null once that volunteer has left), `action`, `change` (null
 for a lone link) and the `links` that it really switched, each as it was just afterwards.
 
+Removing an announcement is for good, and works on one that's hidden because its story is out of the
+feed. It isn't unsubscribing: the story stays in the feed, and its later chapters are announced.
+
 A list comes as `{"items": […], "next": …}`, with up to `?limit=` items (50, and at most 200). Pass
 `next` as `?from=` until it's null. **A page of a feed, an inbox or a preview can be short, or even
 empty, and still have a `next`,** because a request looks at only so many rows. A page of very large
@@ -123,9 +128,9 @@ followed under the categories of a name that it has only by meaning.
 2. **Wording.** Proved: turning a request into a story, and a story into a reply, keeps each tag's
    wording and place, and no route or job changes a story's title, tags or chapters except for its
    writer.
-3. **Never twice.** A reader and a chapter have room for one announcement. Proved: no route or job
-   replaces it with a new one. That it's removed only with its story or reader is checked at every
-   change.
+3. **Never twice.** A reader and a chapter have room for one announcement, whose row stays if they
+   remove it. Proved: no route or job replaces it with a new one, or brings a removed one back. That
+   the row is deleted only with its story or reader is checked at every change.
 4. **Every chapter.** Each of these steps is proved by itself:
    - In every route and job, a new chapter or a change of a story's tags starts a delivery.
    - Applying or undoing a link or a change starts a catch-up for every story that it brings to a
@@ -147,10 +152,10 @@ followed under the categories of a name that it has only by meaning.
    picks to compare include all for which the switched links make a difference. That those are the
    links that the step would switch, and that it judges as a feed would, are only tested. So are its
    counts, its pages, even those that are cut short, and its 504.
-7. **Access.** Proved: no route or job changes a subscription or an exclusion except for its reader.
-   A page of a feed, with its order and cursor, is the same whatever other readers follow, exclude or
-   have in their inboxes. Checked at every change: only volunteers edit links and changes, and only
-   its reader marks an announcement. Only tested: who can list what, and that no other reply but a
+7. **Access.** Proved: no route or job changes a subscription or an exclusion, or marks an
+   announcement, except for its reader. A page of a feed, with its order and cursor, is the same
+   whatever other readers follow, exclude or have in their inboxes. Checked at every change: only
+   volunteers edit links and changes. Only tested: who can list what, and that no other reply but a
    preview depends on another reader's rows. Nothing hides how long things take, so on a busy server,
    when and in what order announcements come can depend on how much others follow.
 8. **No stale links.** Proved: a page of a feed or an inbox, and a step of a delivery, go by the links
@@ -166,6 +171,12 @@ followed under the categories of a name that it has only by meaning.
 11. **History.** Proved: no route or job switches a link without a new entry that has it. An entry has
     no link that it didn't switch, names the caller, and is never edited or removed. Only tested: its
     time, action, change and order of links, the entries that have no links, and how it's listed.
+12. **Who removes.** Proved: no route or job marks an announcement as removed except for its reader.
+    A writer who deletes a story still takes its announcements along, as rule 3 allows.
+13. **Removing.** Proved: the code that removes an announcement, or a reader's announcements of a
+    story's chapters, marks just those, and leaves every other as it was. It can edit no other table.
+    Only tested: that the routes pass it what was asked for and do nothing else, that pages leave out
+    just the removed ones and keep their order, and that no id is used again.
 
 src/against_model.tests compares feeds, inboxes and previews with a plain model after each of many
 random steps, and src/midway.tests takes such steps while deliveries are half done.
@@ -206,6 +217,9 @@ through every story at either end of its mergers, even those that only gain a ra
 
 Each page of a preview goes through those stories again, so a small `limit` makes the whole slower.
 test/feed_cost.py and test/spelling_cost.py check that spellings slow none of these jobs by much.
+
+test/removing.py removes a story's 2,000 announcements in 0.03 s. With `EPICS=24` it removes 48,000,
+and a page of that inbox then takes 0.1 ms, about as long as one that never had them.
 
 ## The code
 
