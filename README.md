@@ -112,71 +112,77 @@ write that repeats an `Idempotency-Key` header is done once.
 
 ## What's proved, and what's tested
 
-The numbers are those of the rules in NOTES.md. The proofs trust the store and sign-in, and cover
-the calls that return. A story's *topics* are the tags that it's followed under, and those that it's
-excluded under, which include them. The claims go by a plain search for topics, and suppose that it
-would return. The quicker one that the server runs is proved to find the same. Only tested: which
-wordings are the same tag, and that a story has no more topics than its links give, and so isn't
-followed under the categories of a name that it has only by meaning.
+The numbers are those of the rules in NOTES.md. A story's *topics* are the tags that it's followed
+under, and those that it's excluded under, which include them. A *delivery* announces one story's
+chapters, in batches. A *catch-up* starts deliveries for older stories after a link is applied.
+
+The proofs trust the store and sign-in. They don't say that any work ends, or how soon. They go by a
+plain search for topics, and the quicker one that the server runs is proved to find the same.
+Several rules also rest on these, which are only tested:
+- Routes act on what was asked for, and save stories, subscriptions, exclusions and links as sent.
+- Wordings that differ only in case, spacing or invisible characters are the same tag.
+- A story has no more topics than its links give. So it isn't followed under the categories of a
+  name that it has only by meaning.
+- The pages of a feed or an inbox are in order, list nothing twice, and leave out only what they should.
 
 1. **Exclusions.** Proved: every story on a page of `GET /feed` or `GET /inbox` is followed under all
    the tags of one of the caller's saved subscriptions, and excluded under none of their exclusions.
-   It's excluded under all that its tags and sources lead to by synonyms, categories and meanings,
-   under any spelling of a meaning's tag or source, and under the ambiguous names for those. If it's
-   excluded under a tag, it's excluded under that tag's synonyms and categories. That an exclusion is
-   saved as it was sent is only tested.
+   A story is excluded under all that its tags and sources lead to by synonyms, categories and
+   meanings, and under the ambiguous names for those. If it's excluded under a tag, it's excluded
+   under that tag's synonyms and categories. A meaning counts only if the story's `sources` have its
+   source, or a synonym or narrower tag of that. Having it among the `tags` isn't enough.
 2. **Wording.** Proved: turning a request into a story, and a story into a reply, keeps each tag's
-   wording and place, and no route or job changes a story's title, tags or chapters except for its
-   writer.
+   wording and place. Nobody but its writer changes a story's title, tags or chapters.
 3. **Never twice.** A reader and a chapter have room for one announcement, whose row stays if they
-   remove it. Proved: no route or job replaces it with a new one, or brings a removed one back. That
-   the row is deleted only with its story or reader is checked at every change.
+   remove it. Proved: no route or job replaces it with a new one, or brings a removed one back.
+   Checked at every save: the row is deleted only with its story or its reader.
 4. **Every chapter.** Each of these steps is proved by itself:
    - In every route and job, a new chapter or a change of a story's tags starts a delivery.
    - Applying or undoing a link or a change starts a catch-up for every story that it brings to a
      subscription, and a catch-up passes no story without starting a delivery for it.
-   - A delivery announces only chapters that a reader subscribed to in time. Its first batch
-     announces all of those, apart from the subscriptions that it leaves to the next.
+   - A delivery announces a chapter only to readers who subscribed before it came out. Its first
+     batch skips none of them, apart from those that it leaves to later batches.
    - A story is followed under all that its tags and sources lead to by synonyms, categories and
      meanings, and under the ambiguous names for those, their synonyms, and their names in turn.
    - With no exclusion in the way, a story is let into a feed exactly when it's followed under all of
      some subscription's tags. The tags that a feed searches by miss no such story.
 
-   Only tested: that a delivery's later batches skip nobody, that the steps add up and come to an
-   end, and that the pages of a feed or an inbox leave nothing out. The tests have crashes, disk
-   faults, races, and changes in the middle of a delivery.
+   Only tested: that later batches skip nobody, and that the steps add up to every chapter arriving.
+   The tests have crashes, disk faults, races, and changes in the middle of a delivery. With thousands
+   of subscriptions, a chapter can be held up for as long as volunteers keep merging (REVIEWS.md).
 5. **Undoing.** Proved: a story's topics depend only on the links that are active, so an undone one
-   leaves no trace. No route or job rewrites a link, adds or removes an active one, or switches one
-   without a new revision. That the undo route switches the link it's given is only tested.
-6. **Previews.** The compiler checks that one saves nothing. Proved: the readers and stories that it
-   picks to compare include all for which the switched links make a difference. That those are the
-   links that the step would switch, and that it judges as a feed would, are only tested. So are its
+   leaves no trace in them. No route or job adds or removes an active link, or edits a link except by
+   applying or undoing it, with a new revision. Only tested: that this alters nothing in the link but
+   its status.
+6. **Previews.** The compiler checks that one saves nothing. Proved: given the links to be switched,
+   the readers and stories that it picks to compare include all that those make a difference to.
+   Only tested: that it's given the right links, and judges each story as a feed would. So are its
    counts, its pages, even those that are cut short, and its 504.
-7. **Access.** Proved: no route or job changes a subscription or an exclusion, or marks an
-   announcement, except for its reader. A page of a feed, with its order and cursor, is the same
-   whatever other readers follow, exclude or have in their inboxes. Checked at every change: only
-   volunteers edit links and changes. Only tested: who can list what, and that no other reply but a
-   preview depends on another reader's rows. Nothing hides how long things take, so on a busy server,
-   when and in what order announcements come can depend on how much others follow.
-8. **No stale links.** Proved: a page of a feed or an inbox, and a step of a delivery, go by the links
-   in the state that they're given. Nothing that's worked out from links outlasts a request or a step.
-   Only tested: the same for a preview, and that the very next request sees a change, even after a kill.
-9. **Whole changes.** Proved: one call leaves each link of a change as its latest decision says, and
-   touches no other link. The store saves that call whole or not at all. Only tested: that readers
-   see no half of it, with crashes, disk faults and reads at the same time.
+7. **Access.** Proved: nobody but its reader changes a subscription or an exclusion, or marks an
+   announcement once it has arrived. A page of a feed, with its order and cursor, is the same whatever
+   other readers follow, exclude or have in their inboxes. Checked at every save: only volunteers edit
+   links and changes. Only tested: that an announcement arrives unread, who can list what, and that no
+   other reply but a preview depends on another reader's rows. Nothing hides how long things take, so
+   on a busy server, when and in what order announcements come can depend on how much others follow.
+8. **No stale links.** Proved: what a page of a feed or an inbox shows, and what a batch of a delivery
+   announces, is right by the links that it's given. Only tested: the same for a preview, and that
+   the very next request is given the new links, even after a kill.
+9. **Whole changes.** Proved: applying or undoing a change settles all of its links in one step, each
+   as its latest decision says, and touches no other link. The store is trusted to save that step
+   whole or not at all. Only tested: that readers see no half of it, with crashes, disk faults and
+   reads at the same time.
 10. **Overlapping work.** Proved: applying a change adds its decisions and keeps the earlier ones, and
-    undoing it removes its own and no others. Checked whenever anything is saved: a link is as its
-    latest decision says. Only tested, against a model: that with lone applies and undos, including
-    those from before there were changes, this adds up to the change never having been applied.
+    undoing it removes its own and no others. Checked at every save: a link is as its latest decision
+    says. Only tested: that undoing a change is then just as if it had never been applied, whatever
+    links were applied or undone alone, even before there were changes.
 11. **History.** Proved: no route or job switches a link without a new entry that has it. An entry has
     no link that it didn't switch, names the caller, and is never edited or removed. Only tested: its
     time, action, change and order of links, the entries that have no links, and how it's listed.
-12. **Who removes.** Proved: no route or job marks an announcement as removed except for its reader.
-    A writer who deletes a story still takes its announcements along, as rule 3 allows.
-13. **Removing.** Proved: the code that removes an announcement, or a reader's announcements of a
-    story's chapters, marks just those, and leaves every other as it was. It can edit no other table.
-    Only tested: that the routes pass it what was asked for and do nothing else, that pages leave out
-    just the removed ones and keep their order, and that no id is used again.
+12. **Who removes.** Proved: nobody but its reader marks an announcement as removed. A writer who
+    deletes a story still takes its announcements along, as rule 3 allows.
+13. **Removing.** Proved: the code that removes one announcement, or all of a reader's for a story,
+    marks just those, and leaves every other as it was. It can edit no other table. Only tested: that
+    the routes do nothing else, and that no id is used again.
 
 src/against_model.tests compares feeds, inboxes and previews with a plain model after each of many
 random steps, and src/midway.tests takes such steps while deliveries are half done.
