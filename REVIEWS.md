@@ -61,3 +61,65 @@ I saw each of these. They look deliberate, but could hurt someone.
   or change is applied, with 200.
 - **Hidden announcements can make an inbox look empty.** After excluding a story whose 2,000 chapters
   had arrived, the first page has no items and a `next`. A client that stops there misses the rest.
+
+## 2027-01-09, second review, at 7fd131f
+
+Two more bugs, both of scale. I found no lost or repeated announcement, and no panic. The code hasn't
+changed since the review above, so its two bugs still stand.
+
+### What I tried
+I looked where that review didn't, on the built server with four cores.
+- Data from three earlier builds (69c54d7, 4430f7d, d2a0f1c), with changes and removals on top. Each
+  of those builds then refused to open the upgraded data.
+- A full disk, imitated by a limit on file size. Writes got 507, and went on once there was room.
+  With its journal cut in half, the server refused to start. So did a second one on the same data.
+- Many chapters at once, and four stops and kills while two million announcements were being made.
+  Then removing them by story, leaving, and deleting the story.
+- 58,000 links with 19,000 stories, under many feeds at once, and categories of up to 120,000 tags.
+  A preview of 3,000 readers with 40 exclusions each took 39 s for all of its pages.
+- Odd member names, the tags with the longest keys, and taking the name of someone who has left.
+
+I didn't try setting the clock back, or restoring a backup.
+
+### Bugs
+**1. Uploading a finished story takes minutes to announce, where seconds would do.**
+- Input: 3,000 readers each subscribe to `["Fluff"]`, and there are no links or other stories. A
+  writer creates a story tagged "Fluff", and posts its 300 chapters of 20 KB, each as soon as the last
+  is answered, as an import script would. That takes under a second.
+- Right: they arrive in about 15 s. That's how long the same 900,000 announcements take if the writer
+  posts the chapters first, and adds "Fluff" once the server is quiet.
+- Seen: the reader who joined first had them all only after 267 s, and the server used 258 s of
+  processor time. With 50 ms between chapters, it was busy for 138 s. It grows with the square of the
+  chapters: 100 of them took 27 s.
+- It doesn't need thousands of readers. With 100 readers and 2,000 chapters, the server was busy for
+  197 s, against under 5 s. Other new chapters were held up by 5 s at most.
+
+**2. Under a very large category, a change of ten links can't be applied or undone.**
+- Input: 120,000 characters each have one of 3,000 fandoms as their category, and each fandom has
+  "Anime". There are no stories or readers. A volunteer proposes a change that merges ten misspellings
+  with "Anime", gets an empty preview, and applies it.
+- Right: 200, since README.md allows a change 200 links, and sets no limit on links in all. One with
+  eleven such mergers is applied in 0.14 s.
+- Seen: 422 `over_cpu` after a second, on each of three tries, and nothing was applied. With 80,000
+  characters it passed, in 0.86 s.
+- An undo is refused too, and that can't be split into smaller ones. Apply ten such mergers singly,
+  and then a change that undoes all ten, which gets 200. Undoing that change got 422 each time.
+
+### For the owner to decide
+I saw each of these. The spec and the notes allow them, but they could hurt someone.
+- **Chapters that come out together are listed out of order.** After two were posted back to back for
+  3,000 readers, 2,500 inboxes had chapter 1 above chapter 2, as if it were the newer. After the upload
+  in bug 1, one began 1, 4, 3, 2, 10, 9. README.md says only that the order can vary on a busy server.
+- **A merger can put the oldest stories on top of an inbox.** With one reader and 250 stories, the
+  inbox had stories 50 to 1, then 150 to 51, and the newest hundred last.
+- **A wrong merger can fill an inbox with no warning, and undoing it doesn't help.** Bob follows
+  "Horror". A "Cozy" story gets five chapters, and then he follows "Cozy" too. The preview of merging
+  those tags is empty. Applying it announces all five to him, and they're still shown after the undo.
+- **`DELETE /inbox?story=…&unread=true` removes the read announcements too,** for good, with 204.
+  The filter that `GET /inbox` takes is ignored there, and not refused.
+- **Replacing a subscription gives up the chapters that a later merger would bring.** Cy follows
+  "Hurt", and an "h/c" chapter comes out. Cy subscribes to "Hurt" again and drops the first one, so has
+  followed it throughout. Merging the two tags then announces nothing to Cy.
+- **An upgrade announces nothing for the tags that it makes equal.** In data from 69c54d7, a story
+  tagged "Fluff" with a control character on its end joins the feeds of those who follow "Fluff". The
+  chapters that they missed aren't announced until something else starts a delivery.
