@@ -29,6 +29,13 @@ def enter(path, name):
     return call(None, "POST", path, {"name": name, "password": PASSWORD})["token"]
 
 
+def join_from(address, name):
+    """One address may sign up only 600 members in an hour."""
+    port = int(os.environ["PORT"])
+    local.connection = http.client.HTTPConnection("127.0.0.1", port, 150, (address, 0))
+    return enter("/join", name)
+
+
 def in_parallel(action, count):
     with ThreadPoolExecutor(16) as pool:
         return list(pool.map(action, range(count)))
