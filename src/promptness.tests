@@ -1,12 +1,13 @@
 // How soon announcements come. test/announcing.py times the same cases on the built server.
+import random { Rng }
 import ./samples
 import ./turns { Site }
 
 const readers = 30
 
 // Nobody is owed any of its chapters.
-fn archive(stories: Int = 60) -> Site {
-  var site = Site()
+fn archive(take start: Site = Site(), stories: Int = 60) -> Site {
+  var site = start
   for at in 0..stories {
     site.write("old {at}", ["Star Trek", "Fluff"])
     site.publish("old {at}")
@@ -39,4 +40,67 @@ test "a new story is announced while a volunteer keeps merging" {
     expect site.all_have(if n < 5 { [("new", 1)] } else { [("new", 2), ("new", 1)] })
     expect site.inbox("ann").is_empty()
   }
+}
+
+type Meddling = merger | category | large_change | switch | retag
+
+// Changes tags before each turn, in ways that take no story from those who follow "Fluff". Returns
+// whether `is_done` within `limit` turns.
+fn Site.meddle_until(edit self, limit: Int, seed: u64, is_done: fn(Site) -> Bool) -> Bool {
+  var rng = random.new(seed), changes = List<Text>()
+  for _ in 0..limit {
+    tag = "tag {changes.size}"
+    match Meddling.all[rng.below(Meddling.all.size)] {
+      :merger => changes.push(@connect([samples.synonym(tag, "Fluff")]))
+      :category => changes.push(@connect([samples.broader("Star Trek", tag)]))
+      :large_change => {
+        changes.push(@connect(List.filled_by(11, n => samples.synonym("{tag} {n}", "Fluff"))))
+      }
+      :switch => if rng.choice(changes) is some(change) { @switch(change) }
+      :retag => @write("tea", ["Fluff", "draft {rng.below(9)}"])
+    }
+
+    _ = @take_turn()
+    if is_done(self) { return true }
+  }
+
+  false
+}
+
+// Its latecomers follow "Comfort", which a change has just given to every story. So they're owed
+// all of the chapters, and the other readers have just those of Tea.
+fn busy_archive(chapters: Int) -> Site {
+  var start = Site()
+  for who in 0..15 { start.subscribe("latecomer {who}", ["Comfort"]) }
+  for n in 0..9 { start.subscribe("ann", ["tag {n}"]) }
+
+  var site = archive(start, stories: 12)
+  site.write("tea", ["Fluff"])
+  for _ in 0..chapters { site.publish("tea") }
+  _ = site.settle()
+  _ = site.connect([samples.broader("Fluff", "Comfort")])
+  site
+}
+
+fn Site.turns_for_all(self) -> Int { @state.subscriptions.size() / turns.batch + 1 }
+
+type Earlier = Int where 0 <= it <= 3
+
+test "however tags keep changing, a new chapter takes one pass over the subscriptions" (
+  seed: u64,
+  earlier: Earlier,
+) {
+  set_time_limit(2m)
+  var site = busy_archive(earlier)
+  site.publish("tea")
+  expected: List<(Text, Int)> = List.filled_by(earlier + 1, at => ("tea", earlier + 1 - at))
+  expect site.meddle_until(site.turns_for_all(), seed, it => it.all_have(expected))
+}
+
+test "however tags keep changing, older chapters take one pass for each story" (seed: u64) {
+  set_time_limit(2m)
+  var site = busy_archive(1)
+  expect site.meddle_until(site.state.stories.size() * site.turns_for_all(), seed, it => {
+    List.filled_by(15, who => it.inbox("latecomer {who}").size).all(size => size == 13)
+  })
 }
