@@ -23,6 +23,7 @@ None.
 12. Only I can remove my announcements.
 13. Removing changes nothing else. My other announcements keep their ids, their order and whether
     they're read, and every feed, every preview and everyone else's inbox stays as it was.
+14. A new chapter reaches me in moments, however long volunteers go on connecting tags.
 
 ## Other rules
 - Tags that differ only in case, extra spaces, invisible characters or how an accent is encoded are
@@ -60,8 +61,9 @@ None.
 - A preview counts all of a reader's gains and losses, and names the newest 20 of each.
 - A link or a change can be applied or undone even if its preview runs out of time.
 - A feed has every matching story, newest first, even an old one or one with no chapters yet.
-- An inbox fills in the background, moments after a chapter or a tag change. An announcement's
-  time is in whole seconds, since how long delivery takes may depend on what other readers follow.
+- An inbox fills in the background, and new chapters don't wait for the older ones that tag changes
+  bring. An announcement's time is in whole seconds, since how long delivery takes may depend on what
+  other readers follow.
 - A tag change announces only the chapters that came out since the reader subscribed.
 - An inbox shows only the stories that are in the feed now. The other announcements are hidden, and
   come back in their old place, read or not as they were. So do those of the chapters that came out

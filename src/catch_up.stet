@@ -1,11 +1,11 @@
 // When links are applied, this finds the stories that they may have brought into a feed, and has
-// their chapters delivered. Undoing a link needs nothing, since that never makes a subscription
+// their chapters backfilled. Undoing a link needs nothing, since that never makes a subscription
 // match.
 import server/http
 import server/jobs
 import server/saved_state { Tx }
 import server/store
-import ./delivery
+import ./backfill
 import ./interests { is_followed, Subscriptions }
 import ./links { Links, topics_of }
 import ./spread { adds_only, Spread, spreads_miss_no_gain, spreads_of }
@@ -25,7 +25,11 @@ pub fn add_jobs(edit router: http.Router<Text>) {
 }
 
 // Work that's still to do: going down through the stories that have the tag in the row's key.
-pub data CatchUp { due: Moment, last_done: Text? = none }
+// If it's asked for again, it finishes first, or it might never get to the oldest.
+pub data CatchUp { due: Moment, last_done: Text? = none, goes_again: Bool = false }
+
+// Whether it has yet to come to every story.
+pub spec fn CatchUp.is_for_all(self) -> Bool { @last_done is none or @goes_again }
 
 pub data CatchUpIndexes { due: store.Due }
 
@@ -38,7 +42,9 @@ pub type CatchUps = store.Table<TagKey, CatchUp, store.InMemory, CatchUpIndexes>
 // Whether a catch-up has yet to come to this story.
 pub spec fn is_waiting(catch_ups: CatchUps, id: Text, story: Story) -> Bool {
   any key: Text {
-    story.is_written_with(key) and catch_ups.row(key) is some(row) and is_before(id, row.last_done)
+    story.is_written_with(key)
+      and catch_ups.row(key) is some(row)
+      and (is_before(id, row.last_done) or row.goes_again)
   }
 }
 
@@ -77,40 +83,41 @@ fn keys_if_followed(subscriptions: Subscriptions, spread: Spread) -> List<TagKey
   }
 }
 
-// Starts each catch-up from the newest story, even one that's under way.
 pub fn schedule(edit catch_ups: CatchUps, now: Moment, keys: [TagKey]) {
-  claim every key: Text {
-    catch_ups.row(key)
-      == if keys.has(key) { some(CatchUp { due: now }) } else { (old catch_ups).row(key) }
-  }
+  claim every key in keys { catch_ups.row(key) is some(row) and row.is_for_all() }
 
-  for key in keys { catch_ups.put(key, CatchUp { due: now }) }
+  for key in keys {
+    known = catch_ups.get(key) else CatchUp { due: now }
+    catch_ups.put(key, CatchUp { ..known, goes_again: known.last_done is not none })
+  }
 }
 
 // Does the next batch of a catch-up.
 pub fn advance(edit state: State, tx: Tx, key: Str, batch: Size = 100) {
   require batch >= 1
 
-  // A story stops waiting only when all of its chapters are to be delivered to everyone.
+  // A story stops waiting only when all of its chapters are to be announced to everyone.
   claim every id: Text {
     if state.stories.row(id) is some(story) and is_waiting(old state.catch_ups, id, story) {
-      is_waiting(state.catch_ups, id, story) or delivery.is_due(state.deliveries, (id, 1))
+      is_waiting(state.catch_ups, id, story) or state.backfills.row(id)?.is_for_all() == true
     }
   }
 
-  claim delivery.drops_none(old state.deliveries, state.deliveries)
   claim identical(state, State {
     ..old state,
     catch_ups: state.catch_ups,
-    deliveries: state.deliveries,
+    backfills: state.backfills,
   })
 
   catch_up = state.catch_ups.get(key) else panic("a row that's due is there")
   ids = walks.last_ids_of(state.stories, it => it.tag, key, catch_up.last_done, batch)
-  for id in ids { delivery.schedule(edit state.deliveries, tx.now, id) }
+  for id in ids { backfill.schedule(edit state.backfills, tx.now, id) }
 
+  due = tx.now + 1ms
   if ids.size == batch {
-    state.catch_ups.put(key, CatchUp { due: tx.now + 1ms, last_done: ids.last() })
+    state.catch_ups.put(key, CatchUp { ..catch_up, due, last_done: ids.last() })
+  } else if catch_up.goes_again {
+    state.catch_ups.put(key, CatchUp { due })
   } else {
     state.catch_ups.remove(key)
   }

@@ -111,5 +111,5 @@ test "batches of any size reach every story that has the tag" {
   tx = saved_state.fake_tx("", Moment.epoch())
   state.catch_ups.put("a", CatchUp { due: tx.now })
   while state.catch_ups.has("a") { advance(edit state, tx, "a", batch) }
-  expect state.deliveries.all().keys() == [("0", 1), ("2", 1), ("3", 1)]
+  expect state.backfills.all().keys() == ["0", "2", "3"]
 }

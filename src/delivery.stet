@@ -1,18 +1,16 @@
-// Fills inboxes in the background, a batch at a time. A chapter is announced to a reader once its
-// story matches a subscription that they made before the chapter was published.
-//
-// Exclusions play no part here. They're applied whenever an inbox is read, so that they follow
-// later changes too.
+// Announces new chapters in the background, a batch at a time, and clears the announcements of
+// deleted stories. The older chapters that a tag change brings have a job of their own, in
+// backfill.stet, so that no number of those can hold these up.
 import server/http
 import server/jobs
 import server/saved_state { Tx }
 import server/store
-import ./inbox { AnnouncementKey, Announcements }
-import ./interests { contents, ReaderKey }
-import ./links { Topics, topics_of }
+import ./announcing { announces_only_owed, is_owed, keeps_the_rest }
+import ./interests { ReaderKey }
+import ./links { topics_of }
 import ./matching { Demand }
 import ./state { database, State }
-import ./stories { Chapter, ChapterKey, Chapters }
+import ./stories { ChapterKey }
 import ./walks { is_before }
 
 pub fn add_jobs(edit router: http.Router<Text>) {
@@ -38,27 +36,13 @@ pub DeliveryIndexes is store.Indexes<ChapterKey, Delivery> {
 pub type Deliveries = store.Table<ChapterKey, Delivery, store.InMemory, DeliveryIndexes>
 
 // Whether this delivery has yet to come to any subscription.
-pub spec fn is_due(deliveries: Deliveries, key: ChapterKey) -> Bool {
+spec fn is_due(deliveries: Deliveries, key: ChapterKey) -> Bool {
   deliveries.row(key) is some(delivery) and delivery.last_done is none
 }
 
-// Whether each delivery is where it was, or back at its start.
-pub spec fn drops_none(before: Deliveries, after: Deliveries) -> Bool {
-  every key: ChapterKey { after.row(key) == before.row(key) or is_due(after, key) }
-}
-
-// Has the inboxes brought up to date with a story, even one that's been deleted. It's always safe
-// to call this again.
+// Has a new chapter announced, or a deleted story's announcements cleared.
 pub fn schedule(edit deliveries: Deliveries, now: Moment, story_id: Str, first_chapter: Int = 1) {
   deliveries.put((story_id, first_chapter), Delivery { due: now })
-}
-
-// Whether the chapter came out after the subscription was made, and has all of its tags.
-spec fn is_owed(state: State, key: ChapterKey, topics: Topics, subscription: ReaderKey) -> Bool {
-  state.chapters.row(key) is some(chapter)
-    and state.subscriptions.row(subscription) is some(stored)
-    and chapter.id > subscription.1
-    and contents(stored).matches(topics.followed)
 }
 
 // Whether a delivery that hadn't begun has announced each chapter that's owed, or has yet to come
@@ -78,42 +62,8 @@ spec fn skips_nobody(before: State, after: State, key: ChapterKey) -> Bool {
   }
 }
 
-spec fn announces_only_owed(before: State, after: State) -> Bool {
-  every made: AnnouncementKey {
-    if after.announcements.row(made) is some(new) and before.announcements.row(made) is none {
-      not new.is_removed
-        and before.stories.row(made.0) is some(story)
-        and if topics_of(before.links, story) returns topics {
-          any subscription: ReaderKey {
-            subscription.0 == made.2 and is_owed(before, (made.0, made.1), topics, subscription)
-          }
-        }
-    }
-  }
-}
-
-// Whether all is as it was, but for the deliveries, new announcements and those of deleted stories.
-spec fn keeps_the_rest(before: State, after: State) -> Bool {
-  identical(after, State {
-    ..before,
-    announcements: after.announcements,
-    deliveries: after.deliveries,
-  })
-    and every made: AnnouncementKey {
-      if before.announcements.row(made) is some(announcement) {
-        after.announcements.row(made) == announcement
-          or (after.announcements.row(made) is none and before.stories.row(made.0) is none)
-      }
-    }
-}
-
-// About how many steps of a folding, or tries of a subscription, take as long as one announcement.
-const steps_per_row = 100
-const tries_per_row = 10
-
 // Does the next batch of a delivery, and then of those that are due after it, so that they share
-// the work on their tags' spellings. Other changes wait for it, so it stops after about `batch`
-// rows.
+// the work on their tags' spellings.
 pub fn deliver(edit state: State, tx: Tx, key: ChapterKey, batch: Size = 1_000) {
   require batch >= 1
   claim every other: ChapterKey { skips_nobody(old state, state, other) }
@@ -136,7 +86,7 @@ pub fn deliver(edit state: State, tx: Tx, key: ChapterKey, batch: Size = 1_000) 
     }
 
     rows += deliver_one(edit state, tx, next, edit demand, batch)
-    if max(rows, demand.folding.steps / steps_per_row) >= batch { break }
+    if announcing.is_enough(rows, demand, batch) { break }
   }
 }
 
@@ -165,89 +115,18 @@ fn deliver_one(
     return removed.size
   }
 
-  chapters = chapters_from(state.chapters, key)
-  if chapters.is_empty() { return 0 }
-
-  topics = demand.topics_of(story)
-  count = batch.ceil_div(chapters.size)
-  next = matching.next_batch(state.subscriptions, topics, delivery.last_done, count)
-  prove every subscription in next.matched {
-    if topics_of(state.links, story) returns plain {
-      state.subscriptions.row(subscription) is some(stored)
-        and contents(stored).matches(plain.followed)
-    }
-  }
-
-  announce_all(edit state.announcements, next.matched, chapters, tx.now)
+  next = announcing.announce_batch(
+    edit state.announcements,
+    state.subscriptions,
+    announcing.chapters_from(state.chapters, key),
+    demand.topics_of(story),
+    delivery.last_done,
+    tx.now,
+    batch,
+  )
   if next.last_tried is not none {
     state.deliveries.put(key, Delivery { due: tx.now + 1ms, last_done: next.last_tried })
   }
 
-  chapters.size * max(next.matched.size, 1) + next.tried / tries_per_row
-}
-
-fn chapters_from(chapters: Chapters, first: ChapterKey) -> List<(ChapterKey, Chapter)> {
-  claim every number: Int {
-    if chapters.row((first.0, number)) is some(chapter) and number >= first.1 {
-      result.has(((first.0, number), chapter))
-    }
-  }
-
-  claim every (key, chapter) in result { key.0 == first.0 and chapters.row(key) == chapter }
-
-  chapters.all().under(first.0).from(first).to_list()
-}
-
-// Announces to each subscription's reader the chapters that are newer than it.
-fn announce_all(
-  edit announcements: Announcements,
-  subscriptions: [ReaderKey],
-  chapters: [(ChapterKey, Chapter)],
-  now: Moment,
-) {
-  claim every key: AnnouncementKey {
-    (announcements.row(key) is not none)
-      == ((old announcements).row(key) is not none or is_due_to(subscriptions, chapters, key))
-  }
-
-  claim every key: AnnouncementKey {
-    if (old announcements).row(key) is some(earlier) {
-      announcements.row(key) == earlier
-    } else {
-      announcements.row(key)?.is_removed != true
-    }
-  }
-
-  for at, (reader, subscription_id) in subscriptions {
-    for done, ((story_id, number), chapter) in chapters {
-      invariant every key: AnnouncementKey {
-        (announcements.row(key) is not none)
-          == ((old announcements).row(key) is not none
-            or is_due_to(subscriptions[..at], chapters, key)
-            or is_newer(chapters[..done], subscriptions[at], key))
-      }
-
-      if chapter.id > subscription_id {
-        inbox.announce(edit announcements, (story_id, number, reader), now)
-      }
-    }
-  }
-}
-
-spec fn is_due_to(
-  subscriptions: [ReaderKey],
-  chapters: [(ChapterKey, Chapter)],
-  key: AnnouncementKey,
-) -> Bool {
-  any subscription in subscriptions { is_newer(chapters, subscription, key) }
-}
-
-spec fn is_newer(
-  chapters: [(ChapterKey, Chapter)],
-  subscription: ReaderKey,
-  key: AnnouncementKey,
-) -> Bool {
-  subscription.0 == key.2 and any (place, chapter) in chapters {
-    place.0 == key.0 and place.1 == key.1 and chapter.id > subscription.1
-  }
+  next.rows
 }

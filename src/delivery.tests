@@ -7,6 +7,7 @@ import ./scenes {
   chapter_json, exclude, inbox_entries, publish, sign_up, story_json, subscribe, with_server,
   write_story,
 }
+import ./stories { Chapter }
 import ./tags { Tag }
 
 test "a chapter is announced once, to those who had subscribed by then" with scenarios {

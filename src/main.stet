@@ -13,6 +13,7 @@ import server/private_rows
 import server/saved_state
 import server/saved_state_disk
 import ./access
+import ./backfill
 import ./catch_up
 import ./delivery
 import ./roles
@@ -45,6 +46,7 @@ fn add_routes(edit router: http.Router<Text>, preview_time_limit: http.TimeLimit
   following.add_routes(edit router)
   reading.add_routes(edit router)
   delivery.add_jobs(edit router)
+  backfill.add_jobs(edit router)
   catch_up.add_jobs(edit router)
   router.health("/healthz", () => true)
 }

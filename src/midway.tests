@@ -1,9 +1,10 @@
-// Draws changes that land in the middle of deliveries and catch-ups, which here take a row or two
-// at a time, in any order. An inbox then depends on how far they had come, so the model gives
-// bounds: nothing that was never owed, and once the work is done, all that's owed now.
+// Draws changes that land in the middle of deliveries, backfills and catch-ups, which here take a
+// row or two at a time, in any order. An inbox then depends on how far they had come, so the model
+// gives bounds: nothing that was never owed, and once the work is done, all that's owed now.
 import random { Rng }
 import server/private_rows { Private }
 import server/saved_state { Tx }
+import ./backfill
 import ./catch_up
 import ./delivery
 import ./inbox { Announcement, AnnouncementKey }
@@ -133,17 +134,27 @@ fn Run.switch_change(edit self, at: Int, tx: Tx) {
 
 // Does one small batch of any waiting work. Returns false if there was none.
 fn work_on(edit state: State, edit rng: Rng, tx: Tx) -> Bool {
-  (deliveries, catch_ups) = (state.deliveries.all().keys(), state.catch_ups.all().keys())
-  if deliveries.is_empty() and catch_ups.is_empty() { return false }
+  if state.deliveries.size() + state.backfills.size() + state.catch_ups.size() == 0 { return false }
 
-  (at, batch) = (rng.below(deliveries.size + catch_ups.size), 1 + rng.below(2))
-  if at < deliveries.size {
-    delivery.deliver(edit state, tx, deliveries[at], batch)
-  } else {
-    catch_up.advance(edit state, tx, catch_ups[at - deliveries.size], batch)
+  batch = 1 + rng.below(2)
+  loop {
+    match rng.below(3) {
+      0 => {
+        key = rng.choice(state.deliveries.all_by(it => it.due.index).keys()) else continue
+        delivery.deliver(edit state, tx, key, batch)
+      }
+      1 => {
+        story_id = rng.choice(state.backfills.all().keys()) else continue
+        backfill.fill(edit state, tx, story_id, batch)
+      }
+      else => {
+        tag = rng.choice(state.catch_ups.all().keys()) else continue
+        catch_up.advance(edit state, tx, tag, batch)
+      }
+    }
+
+    return true
   }
-
-  true
 }
 
 fn Run.expect_each_announced_once(edit self) {

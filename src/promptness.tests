@@ -76,8 +76,11 @@ fn busy_archive(chapters: Int) -> Site {
 
   var site = archive(start, stories: 12)
   site.write("tea", ["Fluff"])
-  for _ in 0..chapters { site.publish("tea") }
-  _ = site.settle()
+  for _ in 0..chapters {
+    site.publish("tea")
+    _ = site.settle()
+  }
+
   _ = site.connect([samples.broader("Fluff", "Comfort")])
   site
 }

@@ -2,7 +2,8 @@
 import server/private_rows { Private }
 import server/saved_state { Tx }
 import server/store
-import ./catch_up { CatchUp, CatchUps }
+import ./backfill { Backfills }
+import ./catch_up { CatchUps }
 import ./changes { Change, Changes }
 import ./decisions { Decisions }
 import ./delivery { Deliveries }
@@ -26,6 +27,7 @@ pub type State {
   pub exclusions: Exclusions = store.Table(),
   pub announcements: Announcements = store.Table(),
   pub deliveries: Deliveries = store.Table(),
+  pub backfills: Backfills = store.Table(),
   pub catch_ups: CatchUps = store.Table(),
 }
 
@@ -42,7 +44,7 @@ pub const database = saved_state.Database<State>.new()
 
 pub fn State.revise_story(edit self, id: Str, story: Story, now: Moment) {
   if @stories.get(id)?.written_keys() != story.written_keys() {
-    delivery.schedule(edit @deliveries, now, id)
+    backfill.schedule(edit @backfills, now, id)
   }
 
   @stories.put(id, story)
@@ -62,7 +64,7 @@ pub fn State.add_chapter(
 
 // Undoes a link if it's active, and otherwise applies it.
 pub fn State.switch_link(edit self, id: Str, tx: Tx) {
-  claim catches_up(old self, self, tx.now)
+  claim catches_up(old self, self)
 
   link = @links.get(id) else panic("the caller has just found it")
   decisions.forget(edit @decisions, id)
@@ -77,7 +79,7 @@ pub fn State.switch_link(edit self, id: Str, tx: Tx) {
 
 // Undoes a change if it's active, and otherwise applies it.
 pub fn State.switch_change(edit self, id: Str, tx: Tx) {
-  claim catches_up(old self, self, tx.now)
+  claim catches_up(old self, self)
   claim if (old @changes).row(id) is some(was) {
     if was.status == :active {
       changes.withdraws_only(old @decisions, @decisions, was)
@@ -111,7 +113,7 @@ pub fn State.switch_change(edit self, id: Str, tx: Tx) {
 
 // Switches the entry's links all at once, and records it.
 fn State.take_step(edit self, entry: Entry) {
-  claim catches_up(old self, self, entry.at)
+  claim catches_up(old self, self)
 
   before = copy @links
   switch_all(edit @links, entry.links)
@@ -122,7 +124,7 @@ fn State.take_step(edit self, entry: Entry) {
 }
 
 // Whether a catch-up will come to every story that a subscription matches now, and didn't before.
-spec fn catches_up(before: State, after: State, now: Moment) -> Bool {
+spec fn catches_up(before: State, after: State) -> Bool {
   every story: Story {
     every key: ReaderKey {
       if after.subscriptions.row(key) is some(stored)
@@ -131,7 +133,7 @@ spec fn catches_up(before: State, after: State, now: Moment) -> Bool {
           and contents(stored).matches(has.followed)
           and not contents(stored).matches(had.followed) {
         any tag: Text {
-          story.is_written_with(tag) and after.catch_ups.row(tag) == CatchUp { due: now }
+          story.is_written_with(tag) and after.catch_ups.row(tag)?.is_for_all() == true
         }
       }
     }
@@ -162,6 +164,7 @@ pub fn State.remove_member(edit self, edit tx: Tx, _member_id: Str) -> Bool {
     exclusions: _,
     announcements: _,
     deliveries: _,
+    backfills: _,
     catch_ups: _,
   } = self
 
@@ -195,6 +198,7 @@ pub State is saved_state.Stored {
       exclusions,
       announcements,
       deliveries: _,
+      backfills: _,
       catch_ups: _,
     } = after
 
@@ -308,11 +312,13 @@ pub State is saved_state.Stored {
         earlier is none
           or later is none
           or earlier?.written_keys() == later?.written_keys()
-          or is_scheduled(after, (id, 1))
+          or after.backfills.get(id)?.is_for_all() == true
       })
 
-    kept_deliveries =
-      tx.keeps_rule("a new chapter or a change of tags starts a delivery", all_scheduled)
+    kept_deliveries = tx.keeps_rule(
+      "a new chapter starts a delivery, and a change of tags a backfill",
+      all_scheduled,
+    )
     proved require kept_deliveries
 
     guard_quotas(after, edit tx)

@@ -80,7 +80,7 @@ test "only its writer can change a story's chapters" {
   expect is_allowed(user, state => state.texts.put(("tea", 1), "Forged.")) == (user == "wren")
 }
 
-test "a new chapter or a change of tags starts a delivery" {
+test "a new chapter starts a delivery, and a change of tags a backfill" {
   (chapter, retagged) = (chapter_by("wren"), Story { ..story_by("wren"), tags: [Tag("Angst")] })
   expect is_allowed("wren", state => state.add_chapter(("tea", 1), chapter, "a", Moment.epoch()))
   expect is_allowed("wren", state => state.revise_story("tea", retagged, Moment.epoch()))
@@ -99,6 +99,8 @@ test "a new chapter or a change of tags starts a delivery" {
         due: Moment.epoch(),
         last_done: ("bo", "0"),
       })
+
+      state.backfills.put("tea", backfill.Backfill { due: Moment.epoch(), last_done: ("bo", "0") })
     }
   })
 }

@@ -3,6 +3,7 @@
 // a count of turns stands for a time.
 import server/private_rows { Private }
 import server/saved_state { Tx }
+import ./backfill
 import ./catch_up
 import ./changes { Change }
 import ./delivery
@@ -66,9 +67,13 @@ pub fn Site.switch(edit self, change: Str) { @state.switch_change(change, @tx())
 pub fn Site.take_turn(edit self) -> Bool {
   @now += 1s
   tx = @tx()
-  is_busy = @state.deliveries.size() + @state.catch_ups.size() > 0
+  is_busy = @state.deliveries.size() + @state.backfills.size() + @state.catch_ups.size() > 0
   if @state.deliveries.all_by(it => it.due.index).limit(1).keys() is [key] {
     delivery.deliver(edit @state, tx, key, batch)
+  }
+
+  if @state.backfills.all_by(it => it.due.index).limit(1).keys() is [story_id] {
+    backfill.fill(edit @state, tx, story_id, batch)
   }
 
   if @state.catch_ups.all_by(it => it.due.index).limit(1).keys() is [key] {

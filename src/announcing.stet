@@ -1,0 +1,156 @@
+// What deliveries and backfills have in common. A chapter is announced to a reader once its story
+// matches a subscription that they made before the chapter was published.
+//
+// Exclusions play no part here. They're applied whenever an inbox is read, so that they follow
+// later changes too.
+import ./inbox { AnnouncementKey, Announcements }
+import ./interests { contents, ReaderKey, Subscriptions }
+import ./links { Topics, topics_of }
+import ./matching { Demand }
+import ./state { State }
+import ./stories { Chapter, ChapterKey, Chapters }
+import ./tags { TagKey }
+
+// Whether the chapter came out after the subscription was made, and has all of its tags.
+pub spec fn is_owed(
+  state: State,
+  key: ChapterKey,
+  topics: Topics,
+  subscription: ReaderKey,
+) -> Bool {
+  state.chapters.row(key) is some(chapter)
+    and state.subscriptions.row(subscription) is some(stored)
+    and chapter.id > subscription.1
+    and contents(stored).matches(topics.followed)
+}
+
+pub spec fn announces_only_owed(before: State, after: State) -> Bool {
+  every made: AnnouncementKey {
+    if after.announcements.row(made) is some(new) and before.announcements.row(made) is none {
+      not new.is_removed
+        and before.stories.row(made.0) is some(story)
+        and if topics_of(before.links, story) returns topics {
+          any subscription: ReaderKey {
+            subscription.0 == made.2 and is_owed(before, (made.0, made.1), topics, subscription)
+          }
+        }
+    }
+  }
+}
+
+// Whether all is as it was, but for the work that's waiting, new announcements and those of deleted
+// stories.
+pub spec fn keeps_the_rest(before: State, after: State) -> Bool {
+  identical(after, State {
+    ..before,
+    announcements: after.announcements,
+    deliveries: after.deliveries,
+    backfills: after.backfills,
+  })
+    and every made: AnnouncementKey {
+      if before.announcements.row(made) is some(announcement) {
+        after.announcements.row(made) == announcement
+          or (after.announcements.row(made) is none and before.stories.row(made.0) is none)
+      }
+    }
+}
+
+// About how many steps of a folding, or tries of a subscription, take as long as one announcement.
+const steps_per_row = 100
+const tries_per_row = 10
+
+// Other changes wait for a job's step, so it stops after about `batch` rows.
+pub fn is_enough(rows: Int, demand: Demand, batch: Size) -> Bool {
+  max(rows, demand.folding.steps / steps_per_row) >= batch
+}
+
+// About how many rows a batch took. `last_tried` is none if there are no more subscriptions.
+pub data Progress { rows: Int, last_tried: ReaderKey? }
+
+// Announces one story's chapters by the next batch of the subscriptions that its topics match.
+pub fn announce_batch(
+  edit announcements: Announcements,
+  subscriptions: Subscriptions,
+  chapters: [(ChapterKey, Chapter)],
+  topics: Set<TagKey>,
+  before: ReaderKey?,
+  now: Moment,
+  batch: Size,
+) -> Progress {
+  require batch >= 1
+
+  if chapters.is_empty() { return Progress { rows: 0, last_tried: none } }
+
+  next = matching.next_batch(subscriptions, topics, before, batch.ceil_div(chapters.size))
+  announce_all(edit announcements, next.matched, chapters, now)
+  Progress {
+    rows: chapters.size * max(next.matched.size, 1) + next.tried / tries_per_row,
+    last_tried: next.last_tried,
+  }
+}
+
+pub fn chapters_from(chapters: Chapters, first: ChapterKey) -> List<(ChapterKey, Chapter)> {
+  claim every number: Int {
+    if chapters.row((first.0, number)) is some(chapter) and number >= first.1 {
+      result.has(((first.0, number), chapter))
+    }
+  }
+
+  claim every (key, chapter) in result { key.0 == first.0 and chapters.row(key) == chapter }
+
+  chapters.all().under(first.0).from(first).to_list()
+}
+
+// Announces to each subscription's reader the chapters that are newer than it.
+fn announce_all(
+  edit announcements: Announcements,
+  subscriptions: [ReaderKey],
+  chapters: [(ChapterKey, Chapter)],
+  now: Moment,
+) {
+  claim every key: AnnouncementKey {
+    (announcements.row(key) is not none)
+      == ((old announcements).row(key) is not none or is_due_to(subscriptions, chapters, key))
+  }
+
+  claim every key: AnnouncementKey {
+    if (old announcements).row(key) is some(earlier) {
+      announcements.row(key) == earlier
+    } else {
+      announcements.row(key)?.is_removed != true
+    }
+  }
+
+  for at, (reader, subscription_id) in subscriptions {
+    for done, ((story_id, number), chapter) in chapters {
+      invariant every key: AnnouncementKey {
+        (announcements.row(key) is not none)
+          == ((old announcements).row(key) is not none
+            or is_due_to(subscriptions[..at], chapters, key)
+            or is_newer(chapters[..done], subscriptions[at], key))
+      }
+
+      if chapter.id > subscription_id {
+        inbox.announce(edit announcements, (story_id, number, reader), now)
+      }
+    }
+  }
+}
+
+spec fn is_due_to(
+  subscriptions: [ReaderKey],
+  chapters: [(ChapterKey, Chapter)],
+  key: AnnouncementKey,
+) -> Bool {
+  any subscription in subscriptions { is_newer(chapters, subscription, key) }
+}
+
+spec fn is_newer(
+  chapters: [(ChapterKey, Chapter)],
+  subscription: ReaderKey,
+  key: AnnouncementKey,
+) -> Bool {
+  subscription.0 == key.2 and any (place, chapter) in chapters {
+    place.0 == key.0 and place.1 == key.1 and chapter.id > subscription.1
+  }
+}
