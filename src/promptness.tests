@@ -85,7 +85,7 @@ fn busy_archive(chapters: Int) -> Site {
   site
 }
 
-fn Site.turns_for_all(self) -> Int { @state.subscriptions.size() / turns.batch + 1 }
+fn Site.turns_for_all(self) -> Int { @state.subscriptions.size() / @batch + 1 }
 
 type Earlier = Int where 0 <= it <= 3
 
@@ -106,4 +106,30 @@ test "however tags keep changing, older chapters take one pass for each story" (
   expect site.meddle_until(site.state.stories.size() * site.turns_for_all(), seed, it => {
     List.filled_by(15, who => it.inbox("latecomer {who}").size).all(size => size == 13)
   })
+}
+
+// Returns the turns from the first chapter until the site is at rest. `gaps` has the turns that the
+// writer lets pass after each.
+fn turns_to_upload(gaps: [Int], is_tagged_first: Bool) -> Int {
+  var site = Site(batch: 100)
+  for who in 0..readers { site.subscribe("reader {who}", ["Fluff"]) }
+  site.write("epic", if is_tagged_first { ["Fluff"] } else { [] })
+  for gap in gaps {
+    site.publish("epic")
+    for _ in 0..gap { _ = site.take_turn() }
+  }
+
+  if not is_tagged_first {
+    _ = site.settle()
+    site.write("epic", ["Fluff"])
+  }
+
+  taken = gaps.sum() + site.settle()
+  expect site.state.announcements.size() == readers * gaps.size
+  taken
+}
+
+test "uploading a finished story takes at most twice as long as tagging it afterwards" {
+  gaps = List.filled(100, 0)
+  expect turns_to_upload(gaps, true) <= 2 * turns_to_upload(gaps, false)
 }

@@ -14,11 +14,14 @@ import ./state { State }
 import ./stories { Chapter }
 import ./tags { Tag }
 
-pub const batch = 10
+pub type Site {
+  pub readonly batch: Size,
+  pub state: State = State {},
+  now: Moment = Moment.epoch(),
+  ids: Int = 0,
+}
 
-pub type Site { pub state: State = State {}, now: Moment = Moment.epoch(), ids: Int = 0 }
-
-pub fn Site.new() -> Site { Site {} }
+pub fn Site.new(batch: Size = 10) -> Site { Site { batch } }
 
 fn Site.new_id(edit self) -> Text {
   @ids += 1
@@ -69,15 +72,15 @@ pub fn Site.take_turn(edit self) -> Bool {
   tx = @tx()
   is_busy = @state.deliveries.size() + @state.backfills.size() + @state.catch_ups.size() > 0
   if @state.deliveries.all_by(it => it.due.index).limit(1).keys() is [key] {
-    delivery.deliver(edit @state, tx, key, batch)
+    delivery.deliver(edit @state, tx, key, @batch)
   }
 
   if @state.backfills.all_by(it => it.due.index).limit(1).keys() is [story_id] {
-    backfill.fill(edit @state, tx, story_id, batch)
+    backfill.fill(edit @state, tx, story_id, @batch)
   }
 
   if @state.catch_ups.all_by(it => it.due.index).limit(1).keys() is [key] {
-    catch_up.advance(edit @state, tx, key, batch)
+    catch_up.advance(edit @state, tx, key, @batch)
   }
 
   is_busy

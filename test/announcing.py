@@ -3,12 +3,17 @@
 
 SCALE is the part of the full size to run, in percent. Arguments name the cases to run.
 """
+import functools
 import os
+import shutil
 import sys
 import time
+from collections import namedtuple
+from contextlib import contextmanager
 
 from harness import (
-    all_items, call, connect, enter, in_parallel, join_from, publish, running_server, write_story,
+    all_items, call, connect, enter, in_parallel, join_from, publish, running_server, wait_for_rest,
+    write_story,
 )
 
 SCALE = int(os.environ.get("SCALE", 5))
@@ -16,6 +21,9 @@ READERS, STORIES = 30 * SCALE, 200 * SCALE
 
 # The gate runs other scripts beside this one, which may hold it up by this many seconds.
 NOISE = float(os.environ.get("NOISE", 10))
+
+# These are tokens, and `oldest` is the first story, with its writer.
+Archive = namedtuple("Archive", "admin wren ann readers oldest")
 
 
 def follow(reader, *subscriptions):
@@ -31,19 +39,32 @@ def add_readers(count, *subscriptions):
     return in_parallel(add, count)
 
 
-def large_archive():
-    """Returns Ann and the other readers, who are owed none of its chapters."""
-    writers = [enter("/join", f"writer{i}") for i in range(STORIES // 2_000 + 1)]
+@functools.cache
+def build_archive():
+    with running_server(DATA="archive"):
+        writers = [enter("/join", f"writer{i}") for i in range(STORIES // 2_000 + 1)]
 
-    def add_story(i):
-        writer = writers[i // 2_000]
-        story = write_story(writer, f"Old {i}", ["Star Trek"], ["Fluff"])
-        for _ in range(5):
-            publish(writer, story)
+        def add_story(i):
+            writer = writers[i // 2_000]
+            story = write_story(writer, f"Old {i}", ["Star Trek"], ["Fluff"])
+            for _ in range(5):
+                publish(writer, story)
+            return writer, story
 
-    in_parallel(add_story, STORIES)
-    ann = follow(enter("/join", "ann"), ["Flufff"])
-    return ann, add_readers(READERS, ["Fluff"], ["Fluff", "Angst"], ["Star Trek", "Slow Burn"])
+        oldest = add_story(0)
+        in_parallel(lambda i: add_story(i + 1), STORIES - 1)
+        ann = follow(enter("/join", "ann"), ["Flufff"])
+        readers = add_readers(READERS, ["Fluff"], ["Fluff", "Angst"], ["Star Trek", "Slow Burn"])
+        wait_for_rest(60)
+        return Archive(None, enter("/join", "wren"), ann, readers, oldest)
+
+
+@contextmanager
+def large_archive(name):
+    """Runs a server on a copy of it. Nobody is owed any of its chapters."""
+    archive = build_archive()
+    with running_server(DATA=shutil.copytree("archive", name)) as admin:
+        yield archive._replace(admin=admin)
 
 
 def inbox(reader):
@@ -58,7 +79,7 @@ def within(seconds, name, is_done):
     start = time.time()
     while not (was_done := is_done()) and time.time() - start < seconds + NOISE:
         time.sleep(0.02)
-    print(f"{time.time() - start:7.2f} s  {name}", flush=True)
+    report(name, start, time.time())
     assert was_done, name
 
 
@@ -69,25 +90,67 @@ def arrives(name, readers, expected):
     assert all_have(readers, expected)
 
 
-def keep_merging(admin):
-    ann, readers = large_archive()
-    for n in range(30):
-        follow(readers[n * READERS // 30], [f"Fluf{n}"])
-
-    wren = enter("/join", "wren")
-    story, expected = write_story(wren, "New", ["Star Trek"], ["Fluff", "Angst"]), []
-    for n in range(6):
-        connect(admin, "synonym", f"Fluf{n}", "Fluff")
-        time.sleep(0 if n == 5 else SCALE / 20)
-        if n in (0, 5):
-            publish(wren, story)
-            expected.insert(0, ("New", len(expected) + 1))
-            arrives(f"chapter {len(expected)}, while a volunteer keeps merging", readers, expected)
-        time.sleep(SCALE / 20)
-    assert inbox(ann) == []
+def report(name, start, end):
+    print(f"{end - start:7.2f} s  {name}", flush=True)
+    return end - start
 
 
-for case in [keep_merging]:
+def newest_first(title, chapters):
+    return [(title, number) for number in range(chapters, 0, -1)]
+
+
+def keep_merging():
+    with large_archive("merging") as (admin, wren, ann, readers, _):
+        for n in range(30):
+            follow(readers[n * READERS // 30], [f"Fluf{n}"])
+
+        story = write_story(wren, "New", ["Star Trek"], ["Fluff", "Angst"])
+        for n in range(6):
+            connect(admin, "synonym", f"Fluf{n}", "Fluff")
+            time.sleep(0 if n == 5 else SCALE / 20)
+            if number := {0: 1, 5: 2}.get(n):
+                publish(wren, story)
+                name = f"chapter {number}, while a volunteer keeps merging"
+                arrives(name, readers, newest_first("New", number))
+            time.sleep(SCALE / 20)
+        assert inbox(ann) == []
+
+
+def time_upload(name, limit, gap=0, is_tagged_first=True):
+    with running_server(DATA=name):
+        readers, wren = add_readers(READERS, ["Fluff"]), enter("/join", "wren")
+        story, chapters = write_story(wren, "Epic", [], ["Fluff"] * is_tagged_first), 300
+        start = time.time()
+        for _ in range(chapters):
+            publish(wren, story, "a" * 20_000)
+            time.sleep(gap)
+
+        if not is_tagged_first:
+            wait_for_rest(limit)
+            start = time.time()
+            call(wren, "PUT", story, {"title": "Epic", "sources": [], "tags": ["Fluff"]})
+
+        taken = report(f"300 chapters, {name}", start, wait_for_rest(limit + NOISE))
+        assert taken < limit + NOISE
+        assert all_have(readers, newest_first("Epic", chapters))
+        return taken
+
+
+def upload():
+    tagging = time_upload("tagged afterwards", 120, is_tagged_first=False)
+    time_upload("back to back", 2 * tagging)
+    gap = SCALE / 2_000
+    time_upload(f"{gap * 1_000:g} ms apart", 2 * tagging + 300 * gap, gap)
+
+    with running_server(DATA="longest"):
+        readers, wren = add_readers(SCALE, ["Fluff"]), enter("/join", "wren")
+        story = write_story(wren, "Epic", [], ["Fluff"])
+        for _ in range(2_000):
+            publish(wren, story, "a" * 20_000)
+        report(f"2,000 chapters for {SCALE}, from the last", time.time(), wait_for_rest(20 + NOISE))
+        assert all_have(readers, newest_first("Epic", 2_000))
+
+
+for case in [keep_merging, upload]:
     if case.__name__ in sys.argv[1:] or not sys.argv[1:]:
-        with running_server(DATA=case.__name__) as root:
-            case(root)
+        case()

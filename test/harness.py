@@ -10,6 +10,7 @@ from contextlib import contextmanager
 
 PASSWORD = "a long passphrase"
 local = threading.local()
+servers = []
 
 
 def call(token, method, path, body=None, expected=(200, 201, 204)):
@@ -57,6 +58,25 @@ def wait_for_inbox(reader, count):
     assert found == count, (found, count)
 
 
+def processor_time():
+    """Returns the seconds of it that the running server has used."""
+    with open(f"/proc/{servers[-1].pid}/stat") as stat:
+        user, system = stat.read().rpartition(")")[2].split()[11:13]
+    return (int(user) + int(system)) / os.sysconf("SC_CLK_TCK")
+
+
+def wait_for_rest(limit):
+    """Returns the time at which the server was last busy, which has to be within `limit` seconds."""
+    start = busy_at = time.time()
+    while time.time() - busy_at < 1:
+        used = processor_time()
+        time.sleep(0.2)
+        if processor_time() - used > 0.015:
+            busy_at = time.time()
+        assert busy_at - start < limit, f"the server is still busy after {limit:.0f} s"
+    return busy_at
+
+
 @contextmanager
 def timed(name):
     start = time.time()
@@ -91,6 +111,7 @@ def running_server(**settings):
         server = subprocess.Popen(
             [os.environ["PROGRAM"]], env=settings, stdout=subprocess.PIPE, stderr=log
         )
+    servers.append(server)
     try:
         assert server.stdout.readline(), "the server didn't start"
         vars(local).clear()  # Any connection was to an earlier server.
