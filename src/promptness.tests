@@ -108,10 +108,12 @@ test "however tags keep changing, older chapters take one pass for each story" (
   })
 }
 
+const upload_batch = 100
+
 // Returns the turns from the first chapter until the site is at rest. `gaps` has the turns that the
 // writer lets pass after each.
 fn turns_to_upload(gaps: [Int], is_tagged_first: Bool) -> Int {
-  var site = Site(batch: 100)
+  var site = Site(upload_batch)
   for who in 0..readers { site.subscribe("reader {who}", ["Fluff"]) }
   site.write("epic", if is_tagged_first { ["Fluff"] } else { [] })
   for gap in gaps {
@@ -132,4 +134,15 @@ fn turns_to_upload(gaps: [Int], is_tagged_first: Bool) -> Int {
 test "uploading a finished story takes at most twice as long as tagging it afterwards" {
   gaps = List.filled(100, 0)
   expect turns_to_upload(gaps, true) <= 2 * turns_to_upload(gaps, false)
+}
+
+test "however a story's chapters are spaced, the work keeps in step with the announcements" (
+  seed: u64,
+) {
+  set_time_limit(2m)
+  var rng = random.new(seed)
+  (chapters, burst) = (40 + rng.below(60), 1 + rng.below(40))
+  gaps = List.filled_by(chapters, _ => if rng.below(burst) == 0 { rng.below(3) } else { 0 })
+  full_batches = readers * chapters / upload_batch
+  expect turns_to_upload(gaps, true) <= gaps.sum() + 2 * full_batches
 }
