@@ -151,6 +151,26 @@ def upload():
         assert all_have(readers, newest_first("Epic", 2_000))
 
 
-for case in [keep_merging, upload]:
+def order():
+    def oldest_ids():
+        return [[item["id"] for item in all_items(reader, "/inbox")[-2:]] for reader in readers]
+
+    with running_server(DATA="order"):
+        readers, wren = add_readers(READERS, ["Fluff"]), enter("/join", "wren")
+        story = write_story(wren, "Tea", [], ["Fluff"])
+        for _ in range(2):
+            publish(wren, story)
+        arrives("two chapters, in order", readers, newest_first("Tea", 2))
+        earlier = oldest_ids()
+        for _ in range(48):
+            publish(wren, story)
+
+    with running_server(DATA="order"):
+        report("48 more, after a kill", time.time(), wait_for_rest(20 + NOISE))
+        assert all_have(readers, newest_first("Tea", 50))
+        assert oldest_ids() == earlier
+
+
+for case in [keep_merging, upload, order]:
     if case.__name__ in sys.argv[1:] or not sys.argv[1:]:
         case()
