@@ -42,10 +42,10 @@ fn id_at(step: Int) -> Text { step.zero_pad(4) }
 
 fn position(id: Str) -> Int { id.to_int() else panic("an id is a position") }
 
-fn Run.new(seed: u64) -> Run {
+fn Run.new(seed: u64, stories: Int) -> Run {
   var run = Run { rng: random.new(seed) }
   run.world.readers = List.filled(4, model.Reader {})
-  for at in 0..5 {
+  for at in 0..stories {
     run.world.stories.push(model.some_story(edit run.rng))
     run.state.stories.insert("{at}", samples.story_from(run.world.stories[at]))
   }
@@ -120,6 +120,7 @@ fn Run.take_step(edit self, action: Action, tx: Tx) {
   }
 
   @world.announce()
+  @world.note_streaks(@step)
 }
 
 fn Run.switch_link(edit self, at: Int, tx: Tx) {
@@ -157,6 +158,25 @@ fn work_on(edit state: State, edit rng: Rng, tx: Tx) -> Bool {
   }
 }
 
+// Checks the announcements that this state has gained since the last step.
+fn Run.expect_in_order(self, state: State) {
+  for who, reader in @world.readers {
+    owed = @world.owed_to(reader)
+    for (at, later) in owed {
+      key: AnnouncementKey = ("{at}", later, "{who}")
+      arrived = state.announcements.get(key) else continue
+      if @seen.has(key) { continue }
+
+      for earlier in 1..later {
+        if owed.has((at, earlier)) and reader.must_precede(at, earlier, later) {
+          expect state.announcements.get(("{at}", earlier, "{who}")) is some(it)
+            and it.id < arrived.id
+        }
+      }
+    }
+  }
+}
+
 fn Run.expect_each_announced_once(edit self) {
   for (key, announcement) in @state.announcements.all().to_list() {
     (story_id, number, reader) = key
@@ -174,6 +194,7 @@ fn Run.expect_each_announced_once(edit self) {
 fn Run.expect_none_missed(edit self, tx: Tx) {
   var settled = copy @state
   while work_on(edit settled, edit @rng, tx) {}
+  @expect_in_order(settled)
   for who, reader in @world.readers {
     for (at, number) in @world.owed_to(reader) {
       expect settled.announcements.has(("{at}", number, "{who}"))
@@ -183,16 +204,35 @@ fn Run.expect_none_missed(edit self, tx: Tx) {
   expect settled.announcements.all().keys().all(key => settled.stories.has(key.0))
 }
 
+// Takes the opening steps and then drawn ones, with up to `pace` batches of work after each.
+fn Run.play(edit self, opening: [Action], choices: [Action], pace: Int) {
+  tx = saved_state.fake_tx("", Clock.now())
+  actions = List.filled_by(42, _ => choices[@rng.below(choices.size)])
+  for action in opening + actions {
+    @take_step(action, tx)
+    for _ in 0..@rng.below(pace + 1) { _ = work_on(edit @state, edit @rng, tx) }
+    @expect_in_order(@state)
+    @expect_each_announced_once()
+    @expect_none_missed(tx)
+  }
+}
+
 test "whatever lands in the middle of a delivery, each chapter is announced, and once" (seed: u64) {
   set_time_limit(5m)
-  tx = saved_state.fake_tx("", Clock.now())
-  var run = Run(seed)
+  var run = Run(seed, stories: 5)
   opening = List.filled(10, Action.subscribe) + List.filled(6, Action.publish)
-  actions = List.filled_by(42, _ => Action.all[run.rng.below(Action.all.size)])
-  for action in opening + actions {
-    run.take_step(action, tx)
-    for _ in 0..run.rng.below(6) { _ = work_on(edit run.state, edit run.rng, tx) }
-    run.expect_each_announced_once()
-    run.expect_none_missed(tx)
-  }
+  run.play(opening, Action.all, pace: 5)
+}
+
+// With one story and little work between the steps, many of its chapters are on their way at once.
+test "whatever lands in the middle of a story's deliveries, its chapters arrive in order" (
+  seed: u64,
+) {
+  set_time_limit(5m)
+  var run = Run(seed, stories: 1)
+  opening = List.filled(12, Action.subscribe) + List.filled(3, Action.link)
+  choices = List.filled(4, Action.publish)
+    + List.filled(3, Action.switch_link)
+    + [:retag, :subscribe, :unsubscribe, :change]
+  run.play(opening, choices, pace: 3)
 }

@@ -15,12 +15,16 @@ pub data Story {
 
 pub data Subscription { tags: List<Text>, since: Int }
 
+// The chapters of a story that came out while it went on matching the subscription made at `since`.
+pub data Streak { story: Int, since: Int, chapters: List<Int> = [], is_over: Bool = false }
+
 pub data Reader {
   subscriptions: List<Subscription> = [],
   exclusions: List<Text> = [],
   told_of: Set<(Int, Int)> = Set(),  // a story's position and a chapter's number
   has_read: Set<(Int, Int)> = Set(),
   has_removed: Set<(Int, Int)> = Set(),
+  streaks: List<Streak> = [],
 }
 
 // These name links and changes by their positions.
@@ -144,6 +148,42 @@ pub fn World.announce(edit self) {
     owed = @owed_to(@readers[who])
     @readers[who].told_of.add_all(owed)
   }
+}
+
+// To use `must_precede`, call this after every step too.
+pub fn World.note_streaks(edit self, step: Int) {
+  for at, story in copy @stories {
+    followed = @topics(story).followed
+    for edit reader in @readers {
+      matching = reader.subscriptions.filter(it => it.tags.all(tag => followed.has(tag)))
+      for edit streak in reader.streaks {
+        if streak.story == at and not matching.any(it => it.since == streak.since) {
+          streak.is_over = true
+        }
+      }
+
+      for subscription in matching {
+        since = subscription.since
+        if not reader.streaks.any(it => it.story == at and it.since == since and not it.is_over) {
+          reader.streaks.push(Streak { story: at, since })
+        }
+      }
+
+      for edit streak in reader.streaks {
+        if streak.story == at and not streak.is_over and story.chapters.last() == step {
+          streak.chapters.push(story.chapters.size)
+        }
+      }
+    }
+  }
+}
+
+// Whether an earlier chapter that the reader is owed has to arrive before a later one. A new chapter
+// may go ahead of the older ones that a tag change brings, and that's all.
+pub fn Reader.must_precede(self, story: Int, earlier: Int, later: Int) -> Bool {
+  as_new = @streaks.filter(it => it.story == story and it.chapters.has(later))
+  as_new.all(it => it.chapters.has(earlier))
+    or as_new.any(it => it.chapters.has(earlier) and not it.is_over)
 }
 
 // Any letter can be a tag, but the last three are mostly used as sources.
