@@ -10,6 +10,7 @@ import ./matching { Demand }
 import ./state { State }
 import ./stories { Chapter, ChapterKey, Chapters }
 import ./tags { TagKey }
+import ./walks
 
 // Whether the chapter came out after the subscription was made, and has all of its tags.
 pub spec fn is_owed(
@@ -89,16 +90,22 @@ pub fn announce_batch(
   }
 }
 
-pub fn chapters_from(chapters: Chapters, first: ChapterKey) -> List<(ChapterKey, Chapter)> {
+pub fn chapters_from(
+  chapters: Chapters,
+  first: ChapterKey,
+  end: ChapterKey? = none,
+) -> List<(ChapterKey, Chapter)> {
   claim every number: Int {
-    if chapters.row((first.0, number)) is some(chapter) and number >= first.1 {
+    if chapters.row((first.0, number)) is some(chapter)
+        and number >= first.1
+        and walks.is_before((first.0, number), end) {
       result.has(((first.0, number), chapter))
     }
   }
 
   claim every (key, chapter) in result { key.0 == first.0 and chapters.row(key) == chapter }
 
-  chapters.all().under(first.0).from(first).to_list()
+  chapters.all().under(first.0).from(first).before(end).to_list()
 }
 
 // Announces to each subscription's reader the chapters that are newer than it.

@@ -23,9 +23,10 @@ pub fn add_jobs(edit router: http.Router<Text>) {
   })
 }
 
-// Work that's still to do: announcing a story's chapters from the one in the row's key onward. It
-// goes down through the subscriptions, and `last_done` is how far it has come.
-pub data Delivery { due: Moment, last_done: ReaderKey? = none }
+// Work that's still to do: announcing a story's chapters from the one in the row's key, up to those
+// of its next delivery. It goes down through the subscriptions, and `last_done` is how far it has
+// come. A story's deliveries run one after another, and one that's waiting has no `due`.
+pub data Delivery { due: Moment?, last_done: ReaderKey? = none }
 
 pub data DeliveryIndexes { due: store.Due }
 
@@ -35,14 +36,28 @@ pub DeliveryIndexes is store.Indexes<ChapterKey, Delivery> {
 
 pub type Deliveries = store.Table<ChapterKey, Delivery, store.InMemory, DeliveryIndexes>
 
-// Whether this delivery has yet to come to any subscription.
-spec fn is_due(deliveries: Deliveries, key: ChapterKey) -> Bool {
-  deliveries.row(key) is some(delivery) and delivery.last_done is none
+// Whether the chapter is in a delivery that has yet to come to any subscription.
+pub fn is_scheduled(deliveries: Deliveries, chapter: ChapterKey) -> Bool {
+  if deliveries.get(chapter) is some(own) { return own.last_done is none }
+
+  earlier = deliveries.all().under(chapter.0).before(chapter).reversed().limit(1).values()
+  earlier is [latest] and latest.last_done is none
+}
+
+// Whether this delivery hasn't begun, and the chapter with this number is one of its own.
+spec fn is_due(deliveries: Deliveries, key: ChapterKey, number: Int) -> Bool {
+  deliveries.row(key) is some(delivery)
+    and delivery.last_done is none
+    and key.1 <= number
+    and every later: Int {
+      if key.1 < later <= number { deliveries.row((key.0, later)) is none }
+    }
 }
 
 // Has a new chapter announced, or a deleted story's announcements cleared.
 pub fn schedule(edit deliveries: Deliveries, now: Moment, story_id: Str, first_chapter: Int = 1) {
-  deliveries.put((story_id, first_chapter), Delivery { due: now })
+  key: ChapterKey = (story_id, first_chapter)
+  if not is_scheduled(deliveries, key) { deliveries.put(key, Delivery { due: now }) }
 }
 
 // Whether a delivery that hadn't begun has announced each chapter that's owed, or has yet to come
@@ -50,8 +65,7 @@ pub fn schedule(edit deliveries: Deliveries, now: Moment, story_id: Str, first_c
 spec fn skips_nobody(before: State, after: State, key: ChapterKey) -> Bool {
   every number: Int {
     every subscription: ReaderKey {
-      if is_due(before.deliveries, key)
-          and number >= key.1
+      if is_due(before.deliveries, key, number)
           and before.stories.row(key.0) is some(story)
           and topics_of(before.links, story) returns topics
           and is_owed(before, (key.0, number), topics, subscription) {
@@ -69,8 +83,8 @@ pub fn deliver(edit state: State, tx: Tx, key: ChapterKey, batch: Size = 1_000) 
   claim every other: ChapterKey { skips_nobody(old state, state, other) }
   claim announces_only_owed(old state, state), keeps_the_rest(old state, state)
 
-  first = state.deliveries.get(key) else panic("a row that's due is there")
-  due = state.deliveries.all_by(it => it.due.index).from(first.due).through(tx.now)
+  first = state.deliveries.get(key)?.due else panic("a row that's due is there")
+  due = state.deliveries.all_by(it => it.due.index).from(first).through(tx.now)
   queue = Set.of([key] + due.limit(batch).keys())
 
   (links, subscriptions) = (copy state.links, copy state.subscriptions)
@@ -107,26 +121,47 @@ fn deliver_one(
 
   (story_id, _) = key
   delivery = state.deliveries.get(key) else panic("a row that's due is there")
-  state.deliveries.remove(key)
+  if state.deliveries.all().under(story_id).limit(1).keys() != [key] {
+    state.deliveries.put(key, Delivery { ..delivery, due: none })
+    return 1
+  }
 
+  due = tx.now + 1ms
+  following = state.deliveries.all().under(story_id).after(key).limit(1).keys().first()
   story = state.stories.get(story_id) else {
     removed = state.announcements.remove_range(:under(story_id), limit: batch)
-    if removed.size == batch { state.deliveries.put(key, Delivery { due: tx.now + 1ms }) }
+    if removed.size == batch {
+      state.deliveries.put(key, Delivery { due })
+    } else {
+      finish(edit state.deliveries, key, following, due)
+    }
+
     return removed.size
   }
 
   next = announcing.announce_batch(
     edit state.announcements,
     state.subscriptions,
-    announcing.chapters_from(state.chapters, key),
+    announcing.chapters_from(state.chapters, key, following),
     demand.topics_of(story),
     delivery.last_done,
     tx.now,
     batch,
   )
   if next.last_tried is not none {
-    state.deliveries.put(key, Delivery { due: tx.now + 1ms, last_done: next.last_tried })
+    state.deliveries.put(key, Delivery { ..delivery, due, last_done: next.last_tried })
+  } else {
+    finish(edit state.deliveries, key, following, due)
   }
 
   next.rows
+}
+
+// Ends a delivery, and starts the one that follows it. If an earlier build had begun that one, it
+// starts over, since this one was then meant to announce its chapters too.
+fn finish(edit deliveries: Deliveries, key: ChapterKey, following: ChapterKey?, due: Moment) {
+  deliveries.remove(key)
+  if following is some(next) {
+    _ = deliveries.update(next, it => { it = Delivery { ..it, due, last_done: none } })
+  }
 }

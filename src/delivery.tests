@@ -71,7 +71,9 @@ test "whatever fails, each reader hears once of a chapter that's sent again" wit
 
 fn deliver_all(edit state: State, batch: Size) {
   tx = saved_state.fake_tx("", Moment.epoch())
-  while state.deliveries.all().keys().first() is some(key) { deliver(edit state, tx, key, batch) }
+  while state.deliveries.all_by(it => it.due.index).keys().first() is some(key) {
+    deliver(edit state, tx, key, batch)
+  }
 }
 
 fn late_chapter() -> Chapter {
@@ -128,4 +130,21 @@ test "a step that has walked many links takes no more deliveries" {
   for n in 0..300 { state.links.put("{n}", samples.synonym("s{n}", "s{n + 1}")) }
   deliver(edit state, saved_state.fake_tx("", Moment.from_seconds(2)), ("1", 1), batch: 3)
   expect announced(state) == ["1"]
+}
+
+// An earlier build ran a story's deliveries side by side, and each went on to the last chapter.
+test "the deliveries that an earlier build had begun are finished, in order" {
+  var state = State {}
+  state.stories.put("tea", samples.story(["a"]))
+  for reader in ["ann", "bo", "cy"] {
+    state.subscriptions.put((reader, "1"), Private(reader, Subscription { tags: [Tag("a")] }))
+  }
+
+  for number in 1..=4 { state.chapters.put(("tea", number), late_chapter()) }
+  state.deliveries.put(("tea", 1), Delivery { due: Moment.from_seconds(2) })
+  state.deliveries.put(("tea", 3), Delivery { due: Moment.from_seconds(1), last_done: ("bo", "1") })
+  state.add_chapter(("tea", 5), late_chapter(), "a", Moment.epoch())
+  deliver_all(edit state, each(1, 100))
+  numbers = state.announcements.all_by(it => it.all).keys().map(((_, number, _)) => "{number}")
+  expect numbers.join("") == "123451234512345"
 }

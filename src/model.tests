@@ -178,8 +178,8 @@ pub fn World.note_streaks(edit self, step: Int) {
   }
 }
 
-// Whether an earlier chapter that the reader is owed has to arrive before a later one. A new chapter
-// may go ahead of the older ones that a tag change brings, and that's all.
+// Whether an earlier chapter that the reader is owed has to arrive before a later one. A new
+// chapter may go ahead of the older ones that a tag change brings, and that's all.
 pub fn Reader.must_precede(self, story: Int, earlier: Int, later: Int) -> Bool {
   as_new = @streaks.filter(it => it.story == story and it.chapters.has(later))
   as_new.all(it => it.chapters.has(earlier))

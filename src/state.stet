@@ -306,7 +306,7 @@ pub State is saved_state.Stored {
     tx.guard_rule("an announcement lasts until its story or its reader is gone", never_forgotten)
 
     all_scheduled = chapters.all_changes(before.chapters, (key, earlier, later) => {
-      earlier is not none or later is none or is_scheduled(after, key)
+      earlier is not none or later is none or delivery.is_scheduled(after.deliveries, key)
     })
       and stories.all_changes(before.stories, (id, earlier, later) => {
         earlier is none
@@ -350,10 +350,6 @@ fn records_nothing_else(before: State, after: State, tx: Tx) -> Bool {
         after.links.get(id) == link and before.links.get(id)?.switched() == link
       })
   })
-}
-
-fn is_scheduled(state: State, key: ChapterKey) -> Bool {
-  state.deliveries.get(key) is some(row) and row.last_done is none
 }
 
 fn is_own<T>(tx: Tx, key: ReaderKey, row: Private<T>?) -> Bool {
