@@ -24,6 +24,7 @@ None.
 13. Removing changes nothing else. My other announcements keep their ids, their order and whether
     they're read, and every feed, every preview and everyone else's inbox stays as it was.
 14. A new chapter reaches me in moments, however long volunteers go on connecting tags.
+15. I hear of a story's new chapters in the order that they came out, each once, even after a crash.
 
 ## Other rules
 - Tags that differ only in case, extra spaces, invisible characters or how an accent is encoded are
@@ -64,6 +65,10 @@ None.
 - An inbox fills in the background, and new chapters don't wait for the older ones that tag changes
   bring. An announcement's time is in whole seconds, since how long delivery takes may depend on what
   other readers follow.
+- A chapter is new to a reader if its story has matched one of their subscriptions ever since it came
+  out. It waits for the story's earlier new chapters, but may arrive before older ones that a tag
+  change brings. Those are in order among themselves. Different stories come in any order, and an
+  announcement that has arrived never moves.
 - A tag change announces only the chapters that came out since the reader subscribed.
 - An inbox shows only the stories that are in the feed now. The other announcements are hidden, and
   come back in their old place, read or not as they were. So do those of the chapters that came out

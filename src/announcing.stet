@@ -83,7 +83,11 @@ pub fn announce_batch(
   if chapters.is_empty() { return Progress { rows: 0, last_tried: none } }
 
   next = matching.next_batch(subscriptions, topics, before, batch.ceil_div(chapters.size))
-  announce_all(edit announcements, next.matched, chapters, now)
+
+  // A reader's oldest is owed the most chapters, so none of theirs is left to come after a later
+  // one.
+  oldest = next.matched.map(key => matching.oldest_match(subscriptions, topics, key))
+  announce_all(edit announcements, oldest, chapters, now)
   Progress {
     rows: chapters.size * max(next.matched.size, 1) + next.tried / tries_per_row,
     last_tried: next.last_tried,

@@ -11,6 +11,7 @@ import ./links { topics_of }
 import ./matching { Demand }
 import ./state { database, State }
 import ./stories { ChapterKey }
+import ./tags { TagKey }
 import ./walks { is_before }
 
 pub fn add_jobs(edit router: http.Router<Text>) {
@@ -26,12 +27,19 @@ pub fn add_jobs(edit router: http.Router<Text>) {
 // Work that's still to do: announcing a story's chapters from the one in the row's key, up to those
 // of its next delivery. It goes down through the subscriptions, and `last_done` is how far it has
 // come. A story's deliveries run one after another, and one that's waiting has no `due`.
-pub data Delivery { due: Moment?, last_done: ReaderKey? = none }
+//
+// It's for the subscriptions that have matched ever since its chapters came out. To any other they
+// are older chapters, which a backfill brings in order. So before any tag changes, the story's
+// topics are noted in `pinned`.
+pub data Delivery { due: Moment?, last_done: ReaderKey? = none, pinned: Set<TagKey>? = none }
 
-pub data DeliveryIndexes { due: store.Due }
+pub data DeliveryIndexes { due: store.Due, unpinned: store.Index<Text> }
 
 pub DeliveryIndexes is store.Indexes<ChapterKey, Delivery> {
-  fn add_keys(edit self, _key: ChapterKey, delivery: Delivery) { @due.add(delivery.due) }
+  fn add_keys(edit self, key: ChapterKey, delivery: Delivery) {
+    @due.add(delivery.due)
+    if delivery.pinned is none { @unpinned.add(key.0) }
+  }
 }
 
 pub type Deliveries = store.Table<ChapterKey, Delivery, store.InMemory, DeliveryIndexes>
@@ -41,7 +49,7 @@ pub fn is_scheduled(deliveries: Deliveries, chapter: ChapterKey) -> Bool {
   if deliveries.get(chapter) is some(own) { return own.last_done is none }
 
   earlier = deliveries.all().under(chapter.0).before(chapter).reversed().limit(1).values()
-  earlier is [latest] and latest.last_done is none
+  earlier is [latest] and latest.last_done is none and latest.pinned is none
 }
 
 // Whether this delivery hasn't begun, and the chapter with this number is one of its own.
@@ -58,6 +66,38 @@ spec fn is_due(deliveries: Deliveries, key: ChapterKey, number: Int) -> Bool {
 pub fn schedule(edit deliveries: Deliveries, now: Moment, story_id: Str, first_chapter: Int = 1) {
   key: ChapterKey = (story_id, first_chapter)
   if not is_scheduled(deliveries, key) { deliveries.put(key, Delivery { due: now }) }
+}
+
+// The most that one request has to pin.
+const max_unpinned = 1_000
+
+// Call this just before a link is switched or a story is retagged.
+pub fn pin_all(edit state: State) {
+  keys = state.deliveries.all_by(it => it.unpinned).limit(max_unpinned).keys()
+  (links, subscriptions) = (copy state.links, copy state.subscriptions)
+  var demand = Demand(links, subscriptions)
+  for story_id in Set.of(keys.map(key => key.0)) {
+    topics = state.stories.get(story_id).map(story => demand.topics_of(story))
+    narrow(edit state.deliveries, story_id, topics else Set())
+  }
+}
+
+// Call this before adding a chapter, so that no backlog is too long for `pin_all`.
+pub fn pin_if_many(edit state: State) {
+  if state.deliveries.all_by(it => it.unpinned).count() >= max_unpinned { pin_all(edit state) }
+}
+
+// Leaves each of a story's deliveries pinned to no more than these topics.
+fn narrow(edit deliveries: Deliveries, story_id: Str, topics: Set<TagKey>) {
+  for (key, delivery) in deliveries.all().under(story_id).to_list() {
+    kept = delivery.among(topics)
+    if delivery.pinned != kept { deliveries.put(key, Delivery { ..delivery, pinned: kept }) }
+  }
+}
+
+// Returns those of its story's present topics that it's for.
+fn Delivery.among(self, topics: Set<TagKey>) -> Set<TagKey> {
+  if @pinned is some(earlier) { earlier.intersection(topics) } else { topics }
 }
 
 // Whether a delivery that hadn't begun has announced each chapter that's owed, or has yet to come
@@ -139,17 +179,26 @@ fn deliver_one(
     return removed.size
   }
 
+  // Whoever this passes over has to be passed over by the story's later deliveries too, even if the
+  // topic comes back first.
+  topics = demand.topics_of(story)
+  if delivery.pinned is some(earlier) and not topics.has_all(earlier) {
+    narrow(edit state.deliveries, story_id, topics)
+  }
+
   next = announcing.announce_batch(
     edit state.announcements,
     state.subscriptions,
     announcing.chapters_from(state.chapters, key, following),
-    demand.topics_of(story),
+    delivery.among(topics),
     delivery.last_done,
     tx.now,
     batch,
   )
   if next.last_tried is not none {
-    state.deliveries.put(key, Delivery { ..delivery, due, last_done: next.last_tried })
+    _ = state.deliveries.update(key, it => {
+      it = Delivery { ..it, due, last_done: next.last_tried }
+    })
   } else {
     finish(edit state.deliveries, key, following, due)
   }

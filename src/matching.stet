@@ -109,6 +109,20 @@ pub fn next_batch(
   }
 }
 
+// Returns the oldest of a reader's subscriptions that match, given one that does.
+pub fn oldest_match(
+  subscriptions: Subscriptions,
+  topics: Set<TagKey>,
+  key: ReaderKey,
+) -> ReaderKey {
+  for row in subscriptions.all().under(key.0).before(key) {
+    older = row.key()
+    if access.subscription_matches(subscriptions, older, topics) { return older }
+  }
+
+  key
+}
+
 fn last_naming(
   subscriptions: Subscriptions,
   topic: Str,

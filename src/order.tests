@@ -1,5 +1,6 @@
 // The order of one story's chapters in an inbox. midway.tests draws more cases.
 import server/scenarios
+import ./samples
 import ./scenes {
   apply, inbox_entries, new_volunteer, propose, publish, sign_up, subscribe, with_server,
   write_story,
@@ -32,4 +33,61 @@ test "an announcement stays where it is when a merger brings older chapters" wit
     expect inbox_entries(cy) == "Tea 2, Tea 1, Tea 3"
     expect cy.get("/inbox").text_at("items.2.id") == third
   })
+}
+
+test "a reader who subscribes again between two chapters gets them in order" {
+  var site = Site()
+  site.write("tea", if each(true, false) { ["Fluff"] } else { [] })
+  for _ in 0..2 {
+    site.subscribe("ann", ["Fluff"])
+    site.publish("tea")
+  }
+
+  site.write("tea", ["Fluff"])
+  _ = site.settle()
+  expect site.numbers("ann") == [2, 1]
+}
+
+test "a chapter that's on its way to others doesn't pass the older ones that a tag change brings" {
+  var site = Site()
+  site.subscribe("ann", ["Fluff"])
+  site.write("tea", ["Soft"])
+  site.publish("tea")
+  _ = site.settle()
+
+  // However many other stories' chapters are waiting too.
+  for at in 0..each(0, 1_100) {
+    site.write("other {at}", [])
+    site.publish("other {at}")
+  }
+
+  site.publish("tea")
+  if each(true, false) {
+    site.write("tea", ["Fluff"])
+  } else {
+    _ = site.connect([samples.synonym("Soft", "Fluff")])
+  }
+
+  site.deliver_new_chapters()
+  _ = site.settle()
+  expect site.numbers("ann") == [2, 1]
+}
+
+test "chapters stay in order when a merger is undone and applied again between their deliveries" {
+  var site = Site()
+  for who in 0..30 { site.subscribe("{who}", ["Fluff"]) }
+  site.write("tea", ["Soft"])
+  merger = site.connect([samples.synonym("Soft", "Fluff")])
+  _ = site.settle()
+  for _ in 0..2 {
+    site.publish("tea")
+    _ = site.take_turn()
+  }
+
+  site.switch(merger)
+  _ = site.take_turn()
+  site.switch(merger)
+  site.deliver_new_chapters()
+  _ = site.settle()
+  for who in 0..30 { expect site.numbers("{who}") == [2, 1] }
 }

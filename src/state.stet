@@ -44,6 +44,7 @@ pub const database = saved_state.Database<State>.new()
 
 pub fn State.revise_story(edit self, id: Str, story: Story, now: Moment) {
   if @stories.get(id)?.written_keys() != story.written_keys() {
+    delivery.pin_all(edit self)
     backfill.schedule(edit @backfills, now, id)
   }
 
@@ -57,6 +58,7 @@ pub fn State.add_chapter(
   text: ChapterText,
   now: Moment,
 ) {
+  delivery.pin_if_many(edit self)
   @chapters.insert(key, chapter)
   @texts.insert(key, text)
   delivery.schedule(edit @deliveries, now, key.0, first_chapter: key.1)
@@ -115,6 +117,7 @@ pub fn State.switch_change(edit self, id: Str, tx: Tx) {
 fn State.take_step(edit self, entry: Entry) {
   claim catches_up(old self, self)
 
+  delivery.pin_all(edit self)
   before = copy @links
   switch_all(edit @links, entry.links)
   keys = catch_up.keys_for(before, @links, entry.links.keys(), @subscriptions)

@@ -86,6 +86,13 @@ pub fn Site.take_turn(edit self) -> Bool {
   is_busy
 }
 
+// Lets the deliveries get ahead of the other jobs, as they do when those have a backlog.
+pub fn Site.deliver_new_chapters(edit self) {
+  while @state.deliveries.all_by(it => it.due.index).limit(1).keys() is [key] {
+    delivery.deliver(edit @state, @tx(), key, @batch)
+  }
+}
+
 // Returns how many turns it took to come to rest.
 pub fn Site.settle(edit self) -> Int {
   var turns = 0
