@@ -146,3 +146,22 @@ test "however a story's chapters are spaced, the work keeps in step with the ann
   full_batches = readers * chapters / upload_batch
   expect turns_to_upload(gaps, true) <= gaps.sum() + 2 * full_batches
 }
+
+// Enough turns to go through the stories twice, with a few to spare.
+fn Site.turns_for_stories(self) -> Int { 2 * @state.stories.size() / @batch + 3 }
+
+test "a merger that owes one announcement takes no longer than going through the stories" {
+  var site = archive()
+  site.publish("old 0")
+  _ = site.settle()
+  _ = site.connect([samples.synonym("Flufff", "Fluff")])
+  expect site.settle() <= site.turns_for_stories()
+  expect site.inbox("ann") == [("old 0", 2)] and site.all_have([("old 0", 2)])
+}
+
+test "nor does a change of eleven mergers that owes none" {
+  var site = archive()
+  _ = site.connect(List.filled_by(11, n => samples.synonym("Nobody{n}", "Fluff")))
+  expect site.settle() <= site.turns_for_stories()
+  expect site.state.announcements.size() == 0
+}

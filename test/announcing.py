@@ -12,8 +12,8 @@ from collections import namedtuple
 from contextlib import contextmanager
 
 from harness import (
-    all_items, call, connect, enter, in_parallel, join_from, publish, running_server, wait_for_rest,
-    write_story,
+    all_items, call, connect, enter, in_parallel, join_from, propose_change, publish,
+    running_server, wait_for_rest, write_story,
 )
 
 SCALE = int(os.environ.get("SCALE", 5))
@@ -99,6 +99,10 @@ def newest_first(title, chapters):
     return [(title, number) for number in range(chapters, 0, -1)]
 
 
+def merger(tag, target):
+    return {"kind": "synonym", "tag": tag, "target": target}
+
+
 def keep_merging():
     with large_archive("merging") as (admin, wren, ann, readers, _):
         for n in range(30):
@@ -171,6 +175,40 @@ def order():
         assert oldest_ids() == earlier
 
 
-for case in [keep_merging, upload, order]:
+def merge_for_one():
+    for has_new_story in [False, True]:
+        with large_archive(f"one {has_new_story}") as (admin, wren, ann, readers, oldest):
+            publish(*oldest)
+            expected = [("Old 0", 6)]
+            arrives("a sixth chapter of the oldest story", readers, expected)
+            story = write_story(wren, "New", [], ["Fluff"])
+
+            start = time.time()
+            connect(admin, "synonym", "Flufff", "Fluff")
+            if has_new_story:
+                publish(wren, story)
+                within(5, "a chapter after a merger, for Ann", lambda: ("New", 1) in inbox(ann))
+                expected.insert(0, ("New", 1))
+                arrives("and for the others", readers, expected)
+
+            report("a merger that owes Ann one chapter", start, wait_for_rest(10 + NOISE))
+            assert sorted(inbox(ann)) == expected and all_have(readers, expected)
+
+
+def merge_for_nobody():
+    with large_archive("nobody") as (admin, _, ann, readers, _):
+        change = propose_change(admin, [merger(f"Nobody{n}", "Fluff") for n in range(11)])
+        assert all_items(admin, change + "/preview") == []
+        start = time.time()
+        call(admin, "POST", change + "/apply")
+        report("eleven mergers that nobody writes or follows", start, wait_for_rest(10 + NOISE))
+
+        start = time.time()
+        connect(admin, "broader", "Fluff", "Angst")
+        report("a category that all the readers follow", start, wait_for_rest(10 + NOISE))
+        assert all_have(readers + [ann], [])
+
+
+for case in [keep_merging, upload, order, merge_for_one, merge_for_nobody]:
     if case.__name__ in sys.argv[1:] or not sys.argv[1:]:
         case()

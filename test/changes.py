@@ -9,8 +9,8 @@ import random
 import time
 
 from harness import (
-    all_items, call, enter, in_parallel, propose, publish, running_server, timed, wait_for_inbox,
-    write_story,
+    all_items, call, enter, in_parallel, propose, propose_change, publish, running_server, timed,
+    wait_for_inbox, write_story,
 )
 
 STORIES = int(os.environ.get("STORIES", 2_000))
@@ -62,11 +62,6 @@ def follower(name, tag):
     reader = enter("/join", name)
     call(reader, "POST", "/subscriptions", {"tags": [tag]})
     return reader
-
-
-def propose_change(admin, apply, undo=(), note="Tidy"):
-    body = {"note": note, "apply": apply, "undo": list(undo)}
-    return "/changes/" + call(admin, "POST", "/changes", body)["id"]
 
 
 def promptly(name, *request):

@@ -93,6 +93,11 @@ def connect(admin, *link):
     call(admin, "POST", propose(admin, *link) + "/apply")
 
 
+def propose_change(admin, apply, undo=(), note="Tidy"):
+    body = {"note": note, "apply": apply, "undo": list(undo)}
+    return "/changes/" + call(admin, "POST", "/changes", body)["id"]
+
+
 def write_story(writer, title, sources, tags):
     story = call(writer, "POST", "/stories", {"title": title, "sources": sources, "tags": tags})
     assert story["tags"] == tags and story["sources"] == sources
