@@ -1,5 +1,6 @@
 // How soon announcements come. test/announcing.py times the same cases on the built server.
 import random { Rng }
+import ./model
 import ./samples
 import ./turns { Site }
 
@@ -164,4 +165,38 @@ test "nor does a change of eleven mergers that owes none" {
   _ = site.connect(List.filled_by(11, n => samples.synonym("Nobody{n}", "Fluff")))
   expect site.settle() <= site.turns_for_stories()
   expect site.state.announcements.size() == 0
+}
+
+// Returns the turns that a drawn change takes. Its bystanders either follow a tag that every story
+// has already, or subscribed after the last chapter.
+fn turns_for_change(seed: u64, bystanders: Int) -> Int {
+  var rng = random.new(seed), site = Site()
+  for who in 0..bystanders {
+    site.subscribe("{who}", ["All"])
+    site.subscribe("{who}", ["All", "Never"])
+  }
+
+  for at in 0..12 {
+    site.write("{at}", ["All", model.some_tag(edit rng)])
+    site.publish("{at}")
+  }
+
+  for who in 0..bystanders {
+    for letter in model.letters { site.subscribe("{who}", [letter]) }
+  }
+
+  links = List.filled_by(1 + rng.below(14), n => match rng.below(3) {
+    0 => samples.synonym("typo {n}", "All")
+    1 => samples.broader(model.some_tag(edit rng), "All")
+    else => samples.link_from(model.some_link(edit rng, is_active: true))
+  })
+
+  _ = site.settle()
+  _ = site.connect(Map.of(links, link => (link.statement(), link)).values())
+  site.settle()
+}
+
+test "a change takes no longer for the subscriptions that it brings nothing" (seed: u64) {
+  set_time_limit(2m)
+  expect turns_for_change(seed, bystanders: 20) == turns_for_change(seed, bystanders: 1)
 }
