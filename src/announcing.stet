@@ -4,12 +4,11 @@
 // Exclusions play no part here. They're applied whenever an inbox is read, so that they follow
 // later changes too.
 import ./inbox { AnnouncementKey, Announcements }
-import ./interests { contents, ReaderKey, Subscriptions }
+import ./interests { contents, ReaderKey }
 import ./links { Topics, topics_of }
-import ./matching { Demand }
+import ./matching { Demand, Search }
 import ./state { State }
 import ./stories { Chapter, ChapterKey, Chapters }
-import ./tags { TagKey }
 import ./walks
 
 // Whether the chapter came out after the subscription was made, and has all of its tags.
@@ -66,27 +65,30 @@ pub fn is_enough(rows: Int, demand: Demand, batch: Size) -> Bool {
 }
 
 // About how many rows a batch took. `last_tried` is none if there are no more subscriptions.
-pub data Progress { rows: Int, last_tried: ReaderKey? }
+pub data Progress { rows: Int, last_tried: ReaderKey? = none }
 
-// Announces one story's chapters by the next batch of the subscriptions that its topics match.
+// Announces one story's chapters by the next batch of a search.
 pub fn announce_batch(
   edit announcements: Announcements,
-  subscriptions: Subscriptions,
+  edit demand: Demand,
   chapters: [(ChapterKey, Chapter)],
-  topics: Set<TagKey>,
-  before: ReaderKey?,
+  search: Search,
   now: Moment,
   batch: Size,
 ) -> Progress {
   require batch >= 1
 
-  if chapters.is_empty() { return Progress { rows: 0, last_tried: none } }
+  // If everyone subscribed after the last of the chapters, there's no need to begin.
+  (_, newest) = chapters.max_by(((_, chapter)) => chapter.id[..]) else return Progress { rows: 1 }
+  if search.before is none and not demand.is_named_before(search.named, newest.id) {
+    return Progress { rows: 1 }
+  }
 
-  next = matching.next_batch(subscriptions, topics, before, batch.ceil_div(chapters.size))
+  next = matching.next_batch(demand.subscriptions, search, batch.ceil_div(chapters.size))
 
   // A reader's oldest is owed the most chapters, so none of theirs is left to come after a later
   // one.
-  oldest = next.matched.map(key => matching.oldest_match(subscriptions, topics, key))
+  oldest = next.matched.map(key => matching.oldest_match(demand.subscriptions, search.topics, key))
   announce_all(edit announcements, oldest, chapters, now)
   Progress {
     rows: chapters.size * max(next.matched.size, 1) + next.tried / tries_per_row,

@@ -5,8 +5,9 @@ import server/saved_state { Tx }
 import server/store
 import ./announcing { announces_only_owed, keeps_the_rest }
 import ./interests { ReaderKey }
-import ./matching { Demand }
+import ./matching { Demand, Search }
 import ./state { database, State }
+import ./tags { TagKey }
 
 pub fn add_jobs(edit router: http.Router<Text>) {
   router.background(() => {
@@ -18,13 +19,39 @@ pub fn add_jobs(edit router: http.Router<Text>) {
   })
 }
 
-// Work that's still to do: announcing all the chapters of the story in the row's key. It goes down
-// through the subscriptions, and `last_done` is how far it has come. If it's asked for again, it
-// finishes first, or it might never get to the end.
-pub data Backfill { due: Moment, last_done: ReaderKey? = none, goes_again: Bool = false }
+// The subscriptions to try: all of them, or those that name one of the topics that a story has
+// gained.
+pub type Audience = everyone | naming(Set<TagKey>)
 
-// Whether it has yet to come to every subscription.
-pub fn Backfill.is_for_all(self) -> Bool { @last_done is none or @goes_again }
+pub fn Audience.has(self, topic: Str) -> Bool {
+  match self {
+    :everyone => true
+    :naming(topics) => topics.has(topic)
+  }
+}
+
+fn Audience.joined(self, other: Audience?) -> Audience {
+  match (self, other) {
+    (_, none) => self
+    (:naming(these), some(:naming(those))) => :naming(these.union(those))
+    (:everyone, _) | (_, some(:everyone)) => :everyone
+  }
+}
+
+// Work that's still to do: announcing all the chapters of the story in the row's key. It goes down
+// through its audience, and `last_done` is how far it has come. If it's asked for again, it
+// finishes first, or it might never get to the end. Then it goes on to the `next`.
+pub data Backfill {
+  due: Moment,
+  audience: Audience,
+  last_done: ReaderKey? = none,
+  next: Audience? = none,
+}
+
+// Returns the audience that it has yet to begin on.
+pub fn Backfill.waiting(self) -> Audience? {
+  if @last_done is none { @audience } else { @next }
+}
 
 pub data BackfillIndexes { due: store.Due }
 
@@ -34,9 +61,11 @@ pub BackfillIndexes is store.Indexes<Text, Backfill> {
 
 pub type Backfills = store.Table<Text, Backfill, store.InMemory, BackfillIndexes>
 
-pub fn schedule(edit backfills: Backfills, now: Moment, story_id: Str) {
-  known = backfills.get(story_id) else Backfill { due: now }
-  backfills.put(story_id, Backfill { ..known, goes_again: known.last_done is not none })
+pub fn schedule(edit backfills: Backfills, now: Moment, story_id: Str, audience: Audience) {
+  var backfill = backfills.get(story_id) else Backfill { due: now, audience }
+  joined = audience.joined(backfill.waiting())
+  if backfill.last_done is none { backfill.audience = joined } else { backfill.next = joined }
+  backfills.put(story_id, backfill)
 }
 
 // Does the next batch of a backfill, and then of those that are due after it, so that they share
@@ -65,22 +94,23 @@ fn fill_one(edit state: State, tx: Tx, story_id: Str, edit demand: Demand, batch
   state.backfills.remove(story_id)
 
   story = state.stories.get(story_id) else return 0
-  next = announcing.announce_batch(
+  topics = demand.topics_of(story)
+  named = topics.keys().filter(topic => backfill.audience.has(topic))
+  progress = announcing.announce_batch(
     edit state.announcements,
-    state.subscriptions,
+    edit demand,
     announcing.chapters_from(state.chapters, (story_id, 1)),
-    demand.topics_of(story),
-    backfill.last_done,
+    Search { topics, named, before: backfill.last_done },
     tx.now,
     batch,
   )
 
   due = tx.now + 1ms
-  if next.last_tried is not none {
-    state.backfills.put(story_id, Backfill { ..backfill, due, last_done: next.last_tried })
-  } else if backfill.goes_again {
-    state.backfills.put(story_id, Backfill { due })
+  if progress.last_tried is not none {
+    state.backfills.put(story_id, Backfill { ..backfill, due, last_done: progress.last_tried })
+  } else if backfill.next is some(audience) {
+    state.backfills.put(story_id, Backfill { due, audience })
   }
 
-  next.rows
+  progress.rows
 }

@@ -1,13 +1,17 @@
-// When links are applied, this finds the stories that they may have brought into a feed, and has
-// their chapters backfilled. Undoing a link needs nothing, since that never makes a subscription
-// match.
+// When links are applied, this finds the stories that have gained a topic by them, and has their
+// chapters backfilled for those who follow it. Undoing a link needs nothing, since that never makes
+// a subscription match.
 import server/http
 import server/jobs
 import server/saved_state { Tx }
 import server/store
+import ./announcing
 import ./backfill
+import ./folding { Folding }
+import ./history { History }
 import ./interests { is_followed, Subscriptions }
 import ./links { Links, topics_of }
+import ./matching { Demand }
 import ./spread { adds_only, Spread, spreads_miss_no_gain, spreads_of }
 import ./state { database, State }
 import ./stories { Story }
@@ -24,12 +28,18 @@ pub fn add_jobs(edit router: http.Router<Text>) {
   })
 }
 
-// Work that's still to do: going down through the stories that have the tag in the row's key.
-// If it's asked for again, it finishes first, or it might never get to the oldest.
-pub data CatchUp { due: Moment, last_done: Text? = none, goes_again: Bool = false }
+// Work that's still to do: going down through the stories that have the tag in the row's key, to
+// see what they've gained `since` a revision of the links. An earlier build saved no revision. If
+// it's asked for again, it finishes first, or it might never get to the oldest.
+pub data CatchUp {
+  due: Moment,
+  last_done: Text? = none,
+  since: Int? = none,
+  next_since: Int? = none,
+}
 
-// Whether it has yet to come to every story.
-pub spec fn CatchUp.is_for_all(self) -> Bool { @last_done is none or @goes_again }
+// In place of a tag, this key stands for all the stories.
+const every_story = ""
 
 pub data CatchUpIndexes { due: store.Due }
 
@@ -39,12 +49,17 @@ pub CatchUpIndexes is store.Indexes<TagKey, CatchUp> {
 
 pub type CatchUps = store.Table<TagKey, CatchUp, store.InMemory, CatchUpIndexes>
 
-// Whether a catch-up has yet to come to this story.
-pub spec fn is_waiting(catch_ups: CatchUps, id: Text, story: Story) -> Bool {
+// Whether it has yet to see what the story with this id has gained since that revision.
+pub spec fn CatchUp.will_see(self, id: Text, revision: Int) -> Bool {
+  (is_before(id, @last_done) and (@since else revision) <= revision)
+    or (@next_since is some(next) and next <= revision)
+}
+
+pub spec fn is_waiting(catch_ups: CatchUps, id: Text, story: Story, revision: Int) -> Bool {
   any key: Text {
-    story.is_written_with(key)
+    (key == every_story or story.is_written_with(key))
       and catch_ups.row(key) is some(row)
-      and (is_before(id, row.last_done) or row.goes_again)
+      and row.will_see(id, revision)
   }
 }
 
@@ -83,26 +98,38 @@ fn keys_if_followed(subscriptions: Subscriptions, spread: Spread) -> List<TagKey
   }
 }
 
-pub fn schedule(edit catch_ups: CatchUps, now: Moment, keys: [TagKey]) {
-  claim every key in keys { catch_ups.row(key) is some(row) and row.is_for_all() }
+// A tag's catch-up takes about as long to begin as it takes to go through this many stories.
+const stories_per_tag = 100
+const few_tags = 4
+
+// Returns these tags, unless it's quicker to go through all the stories once.
+pub fn cheapest(keys: [TagKey], story_count: Size) -> List<TagKey> {
+  if keys.size > few_tags + story_count / stories_per_tag { [every_story] } else { keys }
+}
+
+// `revision` is that of the links before they were switched.
+pub fn schedule(edit catch_ups: CatchUps, now: Moment, keys: [TagKey], revision: Int) {
+  claim every key in keys {
+    every id: Text {
+      catch_ups.row(key) is some(row) and row.will_see(id, revision)
+    }
+  }
 
   for key in keys {
-    known = catch_ups.get(key) else CatchUp { due: now }
-    catch_ups.put(key, CatchUp { ..known, goes_again: known.last_done is not none })
+    var catch_up = catch_ups.get(key) else CatchUp { due: now, since: revision }
+    if catch_up.last_done is none {
+      catch_up.since = catch_up.since.map(since => min(since, revision))
+    } else {
+      catch_up.next_since = min(catch_up.next_since else revision, revision)
+    }
+
+    catch_ups.put(key, catch_up)
   }
 }
 
 // Does the next batch of a catch-up.
-pub fn advance(edit state: State, tx: Tx, key: Str, batch: Size = 100) {
+pub fn advance(edit state: State, tx: Tx, key: Str, batch: Size = 1_000) {
   require batch >= 1
-
-  // A story stops waiting only when all of its chapters are to be announced to everyone.
-  claim every id: Text {
-    if state.stories.row(id) is some(story) and is_waiting(old state.catch_ups, id, story) {
-      is_waiting(state.catch_ups, id, story) or state.backfills.row(id)?.is_for_all() == true
-    }
-  }
-
   claim identical(state, State {
     ..old state,
     catch_ups: state.catch_ups,
@@ -110,15 +137,53 @@ pub fn advance(edit state: State, tx: Tx, key: Str, batch: Size = 100) {
   })
 
   catch_up = state.catch_ups.get(key) else panic("a row that's due is there")
-  ids = walks.last_ids_of(state.stories, it => it.tag, key, catch_up.last_done, batch)
-  for id in ids { backfill.schedule(edit state.backfills, tx.now, id) }
+  ids = if key == every_story {
+    state.stories.all().before(catch_up.last_done).reversed().limit(batch).keys()
+  } else {
+    walks.last_ids_of(state.stories, it => it.tag, key, catch_up.last_done, batch)
+  }
+
+  done = backfill_gains(edit state, tx.now, ids, catch_up.since, batch)
 
   due = tx.now + 1ms
-  if ids.size == batch {
-    state.catch_ups.put(key, CatchUp { ..catch_up, due, last_done: ids.last() })
-  } else if catch_up.goes_again {
-    state.catch_ups.put(key, CatchUp { due })
+  if ids.size == batch or done < ids.size {
+    state.catch_ups.put(key, CatchUp { ..catch_up, due, last_done: ids[done - 1] })
+  } else if catch_up.next_since is some(since) {
+    state.catch_ups.put(key, CatchUp { due, since })
   } else {
     state.catch_ups.remove(key)
   }
+}
+
+// Asks for a backfill of each story that has gained a topic, until it has done a batch's work.
+// Returns how many of the stories it came to.
+fn backfill_gains(edit state: State, now: Moment, ids: [Text], since: Int?, batch: Size) -> Size {
+  (links, subscriptions) = (copy state.links, copy state.subscriptions)
+  unswitched = links_unswitched(links, state.history, since)
+  var demand = Demand(links, subscriptions), earlier = Folding(unswitched)
+  for at, id in ids {
+    story = state.stories.get(id) else panic("the index has just found it")
+    had = earlier.topics_of(story).followed
+    gained = demand.topics_of(story).keys().filter(topic => not earlier.has(had, topic))
+    if not gained.is_empty() {
+      backfill.schedule(edit state.backfills, now, id, :naming(Set.of(gained)))
+    }
+
+    if announcing.is_enough(at + 1, demand, batch) { return at + 1 }
+  }
+
+  ids.size
+}
+
+// Returns the links that haven't been switched since that revision. Whatever these give a story, it
+// has had all along. One that was undone and applied again isn't among them, since a chapter may
+// have come out in between.
+fn links_unswitched(links: Links, history: History, since: Int?) -> Links {
+  revision = since else return store.Table()
+  var kept = copy links
+  for id in history.all().after(revision).values().flat_map(entry => entry.links.keys()) {
+    kept.remove(id)
+  }
+
+  kept
 }

@@ -1,10 +1,13 @@
 import tasks
+import server/private_rows { Private }
 import server/scenarios { wait }
+import ./interests { Subscription }
 import ./samples
 import ./scenes {
   apply, exclude, feed_titles, inbox_entries, new_volunteer, propose, publish, sign_up, subscribe,
   undo, with_server, write_story,
 }
+import ./tags { Tag }
 
 test "a merger announces what a reader missed, and never again" with scenarios {
   with_server(() => {
@@ -103,13 +106,17 @@ test "whatever fails, a merger that took effect announces the chapter once" with
   })
 }
 
+// An earlier build's catch-up has no revision, and so takes every link to be new.
 test "batches of any size reach every story that has the tag" {
   batch = each(1..5)
   var state = State {}
   for id, tag in ["a", "b", "a", "a"] { state.stories.put("{id}", samples.story([tag])) }
+  state.links = samples.links_of([samples.broader("a", "c"), samples.broader("b", "c")])
+  state.subscriptions.put(("ann", "1"), Private("ann", Subscription { tags: [Tag("c")] }))
 
   tx = saved_state.fake_tx("", Moment.epoch())
-  state.catch_ups.put("a", CatchUp { due: tx.now })
-  while state.catch_ups.has("a") { advance(edit state, tx, "a", batch) }
-  expect state.backfills.all().keys() == ["0", "2", "3"]
+  key = each("a", every_story)
+  state.catch_ups.put(key, CatchUp { due: tx.now })
+  while state.catch_ups.has(key) { advance(edit state, tx, key, batch) }
+  expect state.backfills.all().keys().join("") == if key == "a" { "023" } else { "0123" }
 }

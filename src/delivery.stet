@@ -8,7 +8,7 @@ import server/store
 import ./announcing { announces_only_owed, is_owed, keeps_the_rest }
 import ./interests { ReaderKey }
 import ./links { topics_of }
-import ./matching { Demand }
+import ./matching { Demand, Search }
 import ./state { database, State }
 import ./stories { ChapterKey }
 import ./tags { TagKey }
@@ -186,24 +186,24 @@ fn deliver_one(
     narrow(edit state.deliveries, story_id, topics)
   }
 
-  next = announcing.announce_batch(
+  kept = delivery.among(topics)
+  progress = announcing.announce_batch(
     edit state.announcements,
-    state.subscriptions,
+    edit demand,
     announcing.chapters_from(state.chapters, key, following),
-    delivery.among(topics),
-    delivery.last_done,
+    Search { named: kept.keys(), topics: kept, before: delivery.last_done },
     tx.now,
     batch,
   )
-  if next.last_tried is not none {
+  if progress.last_tried is not none {
     _ = state.deliveries.update(key, it => {
-      it = Delivery { ..it, due, last_done: next.last_tried }
+      it = Delivery { ..it, due, last_done: progress.last_tried }
     })
   } else {
     finish(edit state.deliveries, key, following, due)
   }
 
-  next.rows
+  progress.rows
 }
 
 // Ends a delivery, and starts the one that follows it. If an earlier build had begun that one, it

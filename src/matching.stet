@@ -12,8 +12,12 @@ import ./walks
 pub type Demand {
   pub readonly folding: Folding,
   pub readonly subscriptions: read Subscriptions,
-  named: List<List<TagKey>> = [],  // those of each idea's spellings
+  named: List<List<TagKey>> = [],      // those of each idea's spellings
+  oldest: Map<TagKey, Text?> = Map(),  // the id of the first subscription to name a topic
 }
+  claim every topic: Text {
+    if @oldest.get(topic) is some(first) { none_is_older(@subscriptions, topic, first) }
+  }
   claim @named.size <= @folding.ideas.size
   claim every at in 0..@named.size { has_named(@subscriptions, @folding.ideas[at], @named[at]) }
 
@@ -21,6 +25,16 @@ spec fn has_named(subscriptions: Subscriptions, idea: Idea, named: [TagKey]) -> 
   (every key in named { idea.spellings.has(key) }) and every key: Text {
     if idea.spellings.has(key) and is_followed(subscriptions, key) { named.has(key) }
   }
+}
+
+spec fn none_is_older(subscriptions: Subscriptions, topic: Str, first: Text?) -> Bool {
+  every key: ReaderKey {
+    if names(subscriptions, key, topic) { first is some(id) and id <= key.1 }
+  }
+}
+
+spec fn names(subscriptions: Subscriptions, key: ReaderKey, topic: Str) -> Bool {
+  subscriptions.row(key) is some(stored) and contents(stored).tags.any(tag => tag.key == topic)
 }
 
 pub spec fn Demand.is_of(self, links: Links, subscriptions: Subscriptions) -> Bool {
@@ -59,49 +73,74 @@ pub fn Demand.topics_of(edit self, story: Story) -> Set<TagKey> {
   Set.of(topics)
 }
 
+// Whether a subscription that's older than this id names one of the topics.
+pub fn Demand.is_named_before(edit self, topics: [TagKey], id: Str) -> Bool {
+  claim @is_of(old @folding.links, old @subscriptions)
+  claim every key: ReaderKey {
+    every topic in topics {
+      if names(@subscriptions, key, topic) and key.1 < id { result }
+    }
+  }
+
+  for topic in topics {
+    if @oldest_naming(topic) is some(first) and first < id { return true }
+  }
+
+  false
+}
+
+fn Demand.oldest_naming(edit self, topic: TagKey) -> Text? {
+  claim @is_of(old @folding.links, old @subscriptions), none_is_older(@subscriptions, topic, result)
+
+  if @oldest.get(topic) is some(known) { return known }
+
+  keys = @subscriptions.all_with_key(it => it.tag, topic).keys()
+  first: Text? = keys.map(key => key.1).min()
+  @oldest[topic] = first
+  first
+}
+
 fn named_spellings(subscriptions: Subscriptions, idea: Idea) -> List<TagKey> {
   claim has_named(subscriptions, idea, result)
 
   idea.spellings.keys().filter(key => subscriptions.count_by(it => it.tag, key) > 0)
 }
 
+// It looks for the subscriptions that `topics` match, among those that name one of `named`, and
+// goes down from `before`.
+pub data Search { topics: Set<TagKey>, named: List<TagKey>, before: ReaderKey? }
+
+pub spec fn Search.is_for(self, subscriptions: Subscriptions, key: ReaderKey) -> Bool {
+  subscriptions.row(key) is some(stored)
+    and contents(stored).matches(@topics)
+    and any topic in @named { names(subscriptions, key, topic) }
+}
+
 // `last_tried` is none if there are no more to try.
 pub data Batch { matched: List<ReaderKey>, tried: Size, last_tried: ReaderKey? }
 
 // Tries up to `count` subscriptions.
-pub fn next_batch(
-  subscriptions: Subscriptions,
-  topics: Set<TagKey>,
-  before: ReaderKey?,
-  count: Size,
-) -> Batch {
+pub fn next_batch(subscriptions: Subscriptions, search: Search, count: Size) -> Batch {
   require count >= 1
   claim every key in result.matched {
-    subscriptions.row(key) is some(stored) and contents(stored).matches(topics)
+    subscriptions.row(key) is some(stored) and contents(stored).matches(search.topics)
   }
 
   claim every key: ReaderKey {
-    if before is none
-        and subscriptions.row(key) is some(stored)
-        and contents(stored).matches(topics) {
+    if search.before is none and search.is_for(subscriptions, key) {
       result.matched.has(key) or (result.last_tried is some(last) and key < last)
     }
   }
 
-  keys = topics.keys()
-  batches = keys.map(topic => last_naming(subscriptions, topic, before, count))
+  batches = search.named.map(topic => last_naming(subscriptions, topic, search.before, count))
   found = walks.merge(batches, count)
   prove every key: ReaderKey {
-    if before is none
-        and subscriptions.row(key) is some(stored)
-        and contents(stored).matches(topics) {
+    if search.before is none and search.is_for(subscriptions, key) {
       walks.has_or_leaves(found, count, key)
     }
-  } by {
-    if subscriptions.row(key) is some(stored) { prove keys.has(contents(stored).tags[0].key) }
   }
 
-  matched = found.filter(key => access.subscription_matches(subscriptions, key, topics))
+  matched = found.filter(key => access.subscription_matches(subscriptions, key, search.topics))
   Batch {
     matched,
     tried: found.size,
@@ -131,9 +170,7 @@ fn last_naming(
 ) -> List<ReaderKey> {
   claim if before is none { result.all_distinct(it => it) }
   claim every key: ReaderKey {
-    if before is none
-        and subscriptions.row(key) is some(stored)
-        and contents(stored).tags.any(tag => tag.key == topic) {
+    if before is none and names(subscriptions, key, topic) {
       walks.has_or_leaves(result, count, key)
     }
   }

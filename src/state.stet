@@ -45,7 +45,7 @@ pub const database = saved_state.Database<State>.new()
 pub fn State.revise_story(edit self, id: Str, story: Story, now: Moment) {
   if @stories.get(id)?.written_keys() != story.written_keys() {
     delivery.pin_all(edit self)
-    backfill.schedule(edit @backfills, now, id)
+    backfill.schedule(edit @backfills, now, id, :everyone)
   }
 
   @stories.put(id, story)
@@ -121,7 +121,12 @@ fn State.take_step(edit self, entry: Entry) {
   before = copy @links
   switch_all(edit @links, entry.links)
   keys = catch_up.keys_for(before, @links, entry.links.keys(), @subscriptions)
-  catch_up.schedule(edit @catch_ups, entry.at, keys)
+  catch_up.schedule(
+    edit @catch_ups,
+    entry.at,
+    catch_up.cheapest(keys, @stories.size()),
+    @links_revision,
+  )
   @links_revision += 1
   @history.insert(@links_revision, entry)
 }
@@ -135,8 +140,8 @@ spec fn catches_up(before: State, after: State) -> Bool {
           and topics_of(after.links, story) returns has
           and contents(stored).matches(has.followed)
           and not contents(stored).matches(had.followed) {
-        any tag: Text {
-          story.is_written_with(tag) and after.catch_ups.row(tag)?.is_for_all() == true
+        every id: Text {
+          catch_up.is_waiting(after.catch_ups, id, story, before.links_revision)
         }
       }
     }
@@ -315,7 +320,7 @@ pub State is saved_state.Stored {
         earlier is none
           or later is none
           or earlier?.written_keys() == later?.written_keys()
-          or after.backfills.get(id)?.is_for_all() == true
+          or after.backfills.get(id)?.waiting() is some(:everyone)
       })
 
     kept_deliveries = tx.keeps_rule(

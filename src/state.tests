@@ -100,8 +100,19 @@ test "a new chapter starts a delivery, and a change of tags a backfill" {
         last_done: ("bo", "0"),
       })
 
-      state.backfills.put("tea", backfill.Backfill { due: Moment.epoch(), last_done: ("bo", "0") })
+      state.backfills.put("tea", backfill.Backfill {
+        due: Moment.epoch(),
+        audience: :everyone,
+        last_done: ("bo", "0"),
+      })
     }
+  })
+}
+
+test "a change of tags is backfilled for everyone" {
+  expect not is_allowed("wren", state => {
+    state.stories.put("tea", Story { ..story_by("wren"), tags: [Tag("Angst")] })
+    backfill.schedule(edit state.backfills, Moment.epoch(), "tea", :naming(Set()))
   })
 }
 
