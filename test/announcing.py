@@ -12,7 +12,7 @@ from collections import namedtuple
 from contextlib import contextmanager
 
 from harness import (
-    all_items, call, connect, enter, in_parallel, join_from, propose_change, publish,
+    all_items, call, connect, enter, in_parallel, join_from, merger, propose_change, publish,
     running_server, wait_for_rest, write_story,
 )
 
@@ -97,10 +97,6 @@ def report(name, start, end):
 
 def newest_first(title, chapters):
     return [(title, number) for number in range(chapters, 0, -1)]
-
-
-def merger(tag, target):
-    return {"kind": "synonym", "tag": tag, "target": target}
 
 
 def keep_merging():

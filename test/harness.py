@@ -93,6 +93,10 @@ def connect(admin, *link):
     call(admin, "POST", propose(admin, *link) + "/apply")
 
 
+def merger(tag, target):
+    return {"kind": "synonym", "tag": tag, "target": target}
+
+
 def propose_change(admin, apply, undo=(), note="Tidy"):
     body = {"note": note, "apply": apply, "undo": list(undo)}
     return "/changes/" + call(admin, "POST", "/changes", body)["id"]
