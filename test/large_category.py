@@ -1,15 +1,22 @@
 #!/usr/bin/env python3
 """Applies and undoes changes under a category of 120,000 tags, and prints how long each took."""
+import random
+
 from harness import (
-    all_items, call, enter, merger, propose, propose_change, publish, running_server, timed,
-    wait_for_inbox, write_story,
+    all_items, call, enter, merger, processor_time, propose, propose_change, publish,
+    running_server, timed, wait_for_inbox, write_story,
 )
 
 CHARACTERS, FANDOMS = 120_000, 3_000
+rng = random.Random(1)
 
 
 def category(tag, target):
     return {"kind": "broader", "tag": tag, "target": target}
+
+
+def meaning(tag, target, source):
+    return {"kind": "meaning", "tag": tag, "target": target, "source": source}
 
 
 def connect_all(admin, links):
@@ -42,14 +49,57 @@ def undo_an_undo(admin):
         assert [(link["id"], link["status"]) for link in links] == [(id, "active") for id in ids]
 
 
-with running_server(DATA="fandoms") as root:
-    with timed(f"{CHARACTERS:,} characters in {FANDOMS:,} fandoms"):
-        connect_all(root, [category(f"fandom {n}", "Anime") for n in range(FANDOMS)])
-        connect_all(root, [category(f"hero {n}", f"fandom {n % FANDOMS}") for n in range(CHARACTERS)])
+def draw_link(name):
+    """It gives a new tag to everything under "Anime", or puts one under it."""
+    known = rng.choice(["Anime", "Animé", "Cartoons"])
+    return rng.choice([
+        merger(name, known), merger(known, name), category(known, name), category(name, known),
+        meaning(name, known, "Japan"), meaning(known, name, "Japan"),
+    ])
 
+
+def cost_of(admin, links):
+    """Returns the most processor time that any step took to make the links active."""
+    change = propose_change(admin, links)
+    ids = [link["id"] for link in call(admin, "GET", change)["apply"]]
+    undoing, costs = propose_change(admin, [], ids), []
+    for step in [change + "/apply", undoing + "/apply", undoing + "/undo", change + "/undo"]:
+        used = processor_time()
+        call(admin, "POST", step)
+        costs.append(processor_time() - used)
+    return max(costs)
+
+
+def draw_changes(admin, shape):
+    """A change of any size may cost only a few times as much as one merger."""
+    reader = enter("/join", "bo")
+    for tag in ["Anime", "new 0", "new 1"]:
+        call(reader, "POST", "/subscriptions", {"tags": [tag]})
+    connect_all(admin, [merger("Animé", "Anime"), category("Anime", "Cartoons")])
+
+    lone = cost_of(admin, [merger("new 0", "Anime")])
+    for size in [2, 3, 6, 9, 10, 11, 12, 200]:
+        cost = cost_of(admin, [draw_link(f"new {n}") for n in range(size)])
+        print(f"{cost:7.2f} s  {size} drawn links, {shape}, against {lone:.2f} s for one", flush=True)
+        assert cost < 3 * lone + 0.1
+
+
+with running_server(DATA="fandoms") as root:
+    connect_all(root, [category(f"fandom {n}", "Anime") for n in range(FANDOMS)])
+    connect_all(root, [category(f"hero {n}", f"fandom {n % FANDOMS}") for n in range(CHARACTERS)])
     ann, wren = enter("/join", "ann"), enter("/join", "wren")
     call(ann, "POST", "/subscriptions", {"tags": ["Anim0"]})
     publish(wren, write_story(wren, "Tea", [], ["hero 7"]))
-    for size in [10, 1, 11, 200]:
+    for size in [1, 11, 200, 10]:
         merge_misspellings(root, ann, size)
     undo_an_undo(root)
+    draw_changes(root, "in fandoms")
+
+with running_server(DATA="flat") as root:
+    connect_all(root, [category(f"hero {n}", "Anime") for n in range(CHARACTERS)])
+    draw_changes(root, "in no fandom")
+
+# Here it's what a merger leads to that's large: each name and its meaning.
+with running_server(DATA="meanings") as root:
+    connect_all(root, [meaning(f"name {n}", f"hero {n}", "Anime") for n in range(CHARACTERS // 2)])
+    draw_changes(root, "with meanings")
