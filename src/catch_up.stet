@@ -12,7 +12,7 @@ import ./history { History }
 import ./interests { is_followed, Subscriptions }
 import ./links { Links, topics_of }
 import ./matching { Demand }
-import ./spread { adds_only, Spread, spreads_miss_no_gain, spreads_of }
+import ./spread { adds_only, max_links_apart, Spread, spreads_miss_no_gain, spreads_of }
 import ./state { database, State }
 import ./stories { Story }
 import ./tags { TagKey }
@@ -80,10 +80,19 @@ pub fn keys_for(
       }
     }
   } by {
-    spreads_miss_no_gain(before, after, ids, story, :bare_name, topic)
+    spreads_miss_no_gain(before, after, ids, story, :bare_name, topic, max_apart(after))
   }
 
-  spreads_of(before, after, ids).flat_map(spread => keys_if_followed(subscriptions, spread))
+  spreads = spreads_of(before, after, ids, max_apart(after))
+  spreads.flat_map(spread => keys_if_followed(subscriptions, spread))
+}
+
+// A change has only a moment, and any one walk may come to every link. So links are taken apart
+// only while all their walks would come to no more than this many.
+const max_links_walked = 50_000
+
+fn max_apart(links: Links) -> Int {
+  (max_links_walked / max(links.size(), 1)).clamp(1, max_links_apart)
 }
 
 fn keys_if_followed(subscriptions: Subscriptions, spread: Spread) -> List<TagKey> {

@@ -34,9 +34,10 @@ pub proof fn spreads_miss_no_gain(
   story: Story,
   last: Heading,
   topic: TagKey,
+  max_apart: Int,
 ) {
   require adds_only(before, after, ids), last is not :meaning
-  claim if spreads_of(before, after, ids) returns spreads
+  claim if spreads_of(before, after, ids, max_apart) returns spreads
       and topics_of(after, story).toward(last).has(topic)
       and not topics_of(before, story).toward(last).has(topic) {
     any spread in spreads {
@@ -44,7 +45,8 @@ pub proof fn spreads_miss_no_gain(
     }
   }
 
-  if crossings_of(after, ids) returns crossings and topics_of(before, story) returns topics {
+  if crossings_of(after, ids, max_apart) returns crossings
+      and topics_of(before, story) returns topics {
     gain_is_in_a_wake(before, after, crossings, story, last)
     prove every crossing in crossings {
       if spread_along(before, crossing) returns spread

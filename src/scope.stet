@@ -2,7 +2,7 @@
 import ./feed { wants }
 import ./interests { contents }
 import ./links { Links, Topics, topics_of }
-import ./spread { adds_only, Spread, spreads_miss_no_gain, spreads_of }
+import ./spread { adds_only, max_links_apart, Spread, spreads_miss_no_gain, spreads_of }
 import ./state { State }
 import ./stories { Story }
 import ./tags { TagKey }
@@ -143,8 +143,8 @@ proof fn change_is_in_a_spread(
         any spread in gains { concerns(state, spread, reader, story) }
       }
     } by {
-      spreads_miss_no_gain(state.links, switched, ids, story, :bare_name, topic)
-      spreads_miss_no_gain(state.links, switched, ids, story, :name, topic)
+      spreads_miss_no_gain(state.links, switched, ids, story, :bare_name, topic, max_links_apart)
+      spreads_miss_no_gain(state.links, switched, ids, story, :name, topic, max_links_apart)
     }
 
     prove every topic: Text {
@@ -152,8 +152,8 @@ proof fn change_is_in_a_spread(
         any spread in losses { concerns(state, spread, reader, story) }
       }
     } by {
-      spreads_miss_no_gain(switched, state.links, ids, story, :bare_name, topic)
-      spreads_miss_no_gain(switched, state.links, ids, story, :name, topic)
+      spreads_miss_no_gain(switched, state.links, ids, story, :bare_name, topic, max_links_apart)
+      spreads_miss_no_gain(switched, state.links, ids, story, :name, topic, max_links_apart)
     }
   }
 }

@@ -14,27 +14,32 @@ import ./tags { TagKey }
 // The stories that have one of the `written` tags may gain some of these `topics`.
 pub data Spread { written: List<TagKey>, topics: List<TagKey> }
 
+// Links that are taken apart spare the most stories, but each has to walk its tags' spellings and
+// categories again. More than this are taken together, in one walk.
+pub const max_links_apart = 10
+
 // Returns all that stories could gain in going from the links `before` to those `after`, which
 // differ at these ids. To find what they could lose, swap the two.
-pub fn spreads_of(before: Links, after: Links, ids: [Text]) -> List<Spread> {
-  crossings_of(after, ids).map(crossing => spread_along(before, crossing))
+pub fn spreads_of(
+  before: Links,
+  after: Links,
+  ids: [Text],
+  max_apart: Int = max_links_apart,
+) -> List<Spread> {
+  crossings_of(after, ids, max_apart).map(crossing => spread_along(before, crossing))
 }
 
 // A story that has one of the `starts` crosses new links from there, and may gain their wake.
 data Crossing { starts: List<TagKey>, wake: Wake }
 
-// Links that are taken apart spare the most stories, but each has to walk its tags' spellings and
-// categories again. More than this are taken together, in one walk.
-const max_links_apart = 10
-
-fn crossings_of(links: Links, ids: [Text]) -> List<Crossing> {
+fn crossings_of(links: Links, ids: [Text], max_apart: Int) -> List<Crossing> {
   claim every crossing in result { is_whole(links, crossing) }
   claim every id in ids {
     if links.row(id) is some(link) and link.status == :active { is_crossed(result, link) }
   }
 
   added = ids.filter(id => links.get(id)?.status == :active)
-  if added.size > max_links_apart { return [crossing_over_all(links, added)] }
+  if added.size > max_apart { return [crossing_over_all(links, added)] }
 
   added.flat_map(id => crossings_over(links, id))
 }
@@ -67,10 +72,11 @@ fn crossing_over_all(links: Links, ids: [Text]) -> Crossing {
 
   added = ids.filter_map(id => links.get(id))
   two_way = added.filter(link => link.relation is not :broader)
-  Crossing {
-    starts: added.map(link => link.tag.key) + two_way.map(link => link.target.key),
-    wake: wake_of(links, added.map(link => link.target.key) + two_way.map(link => link.tag.key)),
-  }
+
+  // Many of the links may share a tag, and a walk would set out from it each time.
+  starts = Set.of(added.map(link => link.tag.key) + two_way.map(link => link.target.key))
+  ends = Set.of(added.map(link => link.target.key) + two_way.map(link => link.tag.key))
+  Crossing { starts: starts.keys(), wake: wake_of(links, ends.keys()) }
 }
 
 fn spread_along(links: Links, crossing: Crossing) -> Spread {

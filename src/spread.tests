@@ -62,7 +62,7 @@ test "spreads cover all that's gained and lost by switching several links" (
   for (from, to) in [(earlier[..], later[..]), (later[..], earlier[..])] {
     before = samples.links_of(from.map(link => samples.link_from(link)) + fixed)
     after = samples.links_of(to.map(link => samples.link_from(link)) + fixed)
-    spreads = spreads_of(before, after, ids)
+    spreads = spreads_of(before, after, ids, max_apart: 1 + rng.below(max_links_apart))
     for _ in 0..8 {
       plain = model.some_story(edit rng)
       story = samples.story_from(model.Story {

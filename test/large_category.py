@@ -1,5 +1,9 @@
 #!/usr/bin/env python3
-"""Applies and undoes changes under a category of 120,000 tags, and prints how long each took."""
+"""Applies and undoes changes under a category of 120,000 tags, and prints how long each took.
+
+ALL_SHAPES adds two other shapes of category, which take longer to build.
+"""
+import os
 import random
 
 from harness import (
@@ -90,16 +94,18 @@ with running_server(DATA="fandoms") as root:
     ann, wren = enter("/join", "ann"), enter("/join", "wren")
     call(ann, "POST", "/subscriptions", {"tags": ["Anim0"]})
     publish(wren, write_story(wren, "Tea", [], ["hero 7"]))
-    for size in [1, 11, 200, 10]:
+    for size in [10, 1, 11, 200]:
         merge_misspellings(root, ann, size)
     undo_an_undo(root)
     draw_changes(root, "in fandoms")
 
-with running_server(DATA="flat") as root:
-    connect_all(root, [category(f"hero {n}", "Anime") for n in range(CHARACTERS)])
-    draw_changes(root, "in no fandom")
+if os.environ.get("ALL_SHAPES"):
+    with running_server(DATA="flat") as root:
+        connect_all(root, [category(f"hero {n}", "Anime") for n in range(CHARACTERS)])
+        draw_changes(root, "in no fandom")
 
-# Here it's what a merger leads to that's large: each name and its meaning.
-with running_server(DATA="meanings") as root:
-    connect_all(root, [meaning(f"name {n}", f"hero {n}", "Anime") for n in range(CHARACTERS // 2)])
-    draw_changes(root, "with meanings")
+    # Here it's what a merger leads to that's large: each name and its meaning.
+    with running_server(DATA="meanings") as root:
+        names = range(CHARACTERS // 2)
+        connect_all(root, [meaning(f"name {n}", f"hero {n}", "Anime") for n in names])
+        draw_changes(root, "with meanings")
