@@ -30,12 +30,13 @@ pub fn Audience.has(self, topic: Str) -> Bool {
   }
 }
 
-fn Audience.joined(self, other: Audience?) -> Audience {
-  match (self, other) {
-    (_, none) => self
-    (:naming(these), some(:naming(those))) => :naming(these.union(those))
-    (:everyone, _) | (_, some(:everyone)) => :everyone
-  }
+// Every story may have a backfill waiting, so a row doesn't list more topics than this.
+const max_topics = 100
+
+fn Audience.joined(self, other: Audience) -> Audience {
+  (:naming(these), :naming(those)) = (self, other) else return :everyone
+  topics = these.union(those)
+  if topics.size > max_topics { :everyone } else { :naming(topics) }
 }
 
 // Work that's still to do: announcing all the chapters of the story in the row's key. It goes down
@@ -63,7 +64,7 @@ pub type Backfills = store.Table<Text, Backfill, store.InMemory, BackfillIndexes
 
 pub fn schedule(edit backfills: Backfills, now: Moment, story_id: Str, audience: Audience) {
   var backfill = backfills.get(story_id) else Backfill { due: now, audience }
-  joined = audience.joined(backfill.waiting())
+  joined = audience.joined(backfill.waiting() else :naming(Set()))
   if backfill.last_done is none { backfill.audience = joined } else { backfill.next = joined }
   backfills.put(story_id, backfill)
 }
