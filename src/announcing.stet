@@ -78,11 +78,9 @@ pub fn announce_batch(
 ) -> Progress {
   require batch >= 1
 
-  // If everyone subscribed after the last of the chapters, there's no need to begin.
+  // If everyone subscribed after the last of the chapters, there's nobody to try.
   (_, newest) = chapters.max_by(((_, chapter)) => chapter.id[..]) else return Progress { rows: 1 }
-  if search.before is none and not demand.is_named_before(search.named, newest.id) {
-    return Progress { rows: 1 }
-  }
+  if not demand.is_named_before(search.named, newest.id) { return Progress { rows: 1 } }
 
   next = matching.next_batch(demand.subscriptions, search, batch.ceil_div(chapters.size))
 

@@ -148,3 +148,16 @@ test "the deliveries that an earlier build had begun are finished, in order" {
   numbers = state.announcements.all_by(it => it.all).keys().map(((_, number, _)) => "{number}")
   expect numbers.join("") == "123451234512345"
 }
+
+test "a delivery that has begun stops if everyone subscribed after its chapters" {
+  var state = State {}
+  state.stories.put("tea", samples.story(["a"]))
+  state.chapters.put(("tea", 1), Chapter { ..late_chapter(), id: "0" })
+  for reader in ["ann", "bo", "cy"] {
+    state.subscriptions.put((reader, "1"), Private(reader, Subscription { tags: [Tag("a")] }))
+  }
+
+  state.deliveries.put(("tea", 1), Delivery { due: Moment.epoch(), last_done: ("cy", "1") })
+  deliver(edit state, saved_state.fake_tx("", Moment.epoch()), ("tea", 1), batch: 1)
+  expect state.deliveries.size() == 0 and state.announcements.size() == 0
+}

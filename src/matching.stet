@@ -83,6 +83,9 @@ pub fn Demand.is_named_before(edit self, topics: [TagKey], id: Str) -> Bool {
   }
 
   for topic in topics {
+    // The reader who joined first usually settles it, and then the others needn't be read.
+    earliest = @subscriptions.all_with_key(it => it.tag, topic).limit(1).keys()
+    if earliest.any(key => key.1 < id) { return true }
     if @oldest_naming(topic) is some(first) and first < id { return true }
   }
 
