@@ -5,7 +5,7 @@
 // later changes too.
 import ./inbox { AnnouncementKey, Announcements }
 import ./interests { contents, ReaderKey }
-import ./links { Topics, topics_of }
+import ./links { is_within, Topics, topics_of }
 import ./matching { Demand, Search }
 import ./state { State }
 import ./stories { Chapter, ChapterKey, Chapters }
@@ -67,8 +67,45 @@ pub fn is_enough(rows: Int, demand: Demand, batch: Size) -> Bool {
 // About how many rows a batch took. `last_tried` is none if there are no more subscriptions.
 pub data Progress { rows: Int, last_tried: ReaderKey? = none }
 
-// Announces one story's chapters by the next batch of a search.
+// Announces a story's chapters, from `first` until `end`, by the next batch of a search.
 pub fn announce_batch(
+  edit state: State,
+  edit demand: Demand,
+  first: ChapterKey,
+  end: ChapterKey?,
+  search: Search,
+  now: Moment,
+  batch: Size,
+) -> Progress {
+  require batch >= 1
+  proved require demand.is_of(state.links, state.subscriptions)
+  proved require state.stories.row(first.0) is some(story)
+    and if topics_of(state.links, story) returns topics {
+      is_within(search.topics, topics.followed)
+    }
+
+  claim demand.is_of(state.links, state.subscriptions)
+  claim announces_only_owed(old state, state), keeps_the_rest(old state, state)
+  claim identical(state, State { ..old state, announcements: state.announcements })
+  claim every number: Int {
+    every subscription: ReaderKey {
+      if search.before is none
+          and search.is_for(state.subscriptions, subscription)
+          and number >= first.1
+          and walks.is_before((first.0, number), end)
+          and state.chapters.row((first.0, number)) is some(chapter)
+          and chapter.id > subscription.1 {
+        state.announcements.row((first.0, number, subscription.0)) is not none
+          or (result.last_tried is some(last) and subscription < last)
+      }
+    }
+  }
+
+  chapters = chapters_from(state.chapters, first, end)
+  announce_to_next(edit state.announcements, edit demand, chapters, search, now, batch)
+}
+
+fn announce_to_next(
   edit announcements: Announcements,
   edit demand: Demand,
   chapters: [(ChapterKey, Chapter)],
@@ -77,6 +114,29 @@ pub fn announce_batch(
   batch: Size,
 ) -> Progress {
   require batch >= 1
+  claim demand.is_of(old demand.folding.links, old demand.subscriptions)
+  claim every key: AnnouncementKey {
+    if (old announcements).row(key) is some(earlier) {
+      announcements.row(key) == earlier
+    } else if announcements.row(key) is some(new) {
+      not new.is_removed and any subscription: ReaderKey {
+        demand.subscriptions.row(subscription) is some(stored)
+          and contents(stored).matches(search.topics)
+          and is_newer(chapters, subscription, key)
+      }
+    }
+  }
+
+  claim every (place, chapter) in chapters {
+    every subscription: ReaderKey {
+      if search.before is none
+          and search.is_for(demand.subscriptions, subscription)
+          and chapter.id > subscription.1 {
+        announcements.row((place.0, place.1, subscription.0)) is not none
+          or (result.last_tried is some(last) and subscription < last)
+      }
+    }
+  }
 
   // If everyone subscribed after the last of the chapters, there's nobody to try.
   (_, newest) = chapters.max_by(((_, chapter)) => chapter.id[..]) else return Progress { rows: 1 }
@@ -94,10 +154,10 @@ pub fn announce_batch(
   }
 }
 
-pub fn chapters_from(
+fn chapters_from(
   chapters: Chapters,
   first: ChapterKey,
-  end: ChapterKey? = none,
+  end: ChapterKey?,
 ) -> List<(ChapterKey, Chapter)> {
   claim every number: Int {
     if chapters.row((first.0, number)) is some(chapter)

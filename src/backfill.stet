@@ -3,11 +3,13 @@ import server/http
 import server/jobs
 import server/saved_state { Tx }
 import server/store
-import ./announcing { announces_only_owed, keeps_the_rest }
-import ./interests { ReaderKey }
-import ./matching { Demand, Search }
+import ./announcing { announces_only_owed, is_owed, keeps_the_rest }
+import ./interests { contents, ReaderKey }
+import ./links { topics_of }
+import ./matching { Demand, names, Search }
 import ./state { database, State }
 import ./tags { TagKey }
+import ./walks { is_before }
 
 pub fn add_jobs(edit router: http.Router<Text>) {
   router.background(() => {
@@ -62,18 +64,64 @@ pub BackfillIndexes is store.Indexes<Text, Backfill> {
 
 pub type Backfills = store.Table<Text, Backfill, store.InMemory, BackfillIndexes>
 
-pub fn schedule(edit backfills: Backfills, now: Moment, story_id: Str, audience: Audience) {
+// Whether a story's backfill has yet to begin on those who name this topic.
+pub spec fn is_due(backfills: Backfills, story_id: Text, topic: Text) -> Bool {
+  backfills.row(story_id)?.waiting() is some(audience) and audience.has(topic)
+}
+
+pub spec fn drops_none(before: Backfills, after: Backfills) -> Bool {
+  every story_id: Text {
+    every topic: Text {
+      if is_due(before, story_id, topic) { is_due(after, story_id, topic) }
+    }
+  }
+}
+
+pub fn schedule(edit backfills: Backfills, now: Moment, story_id: Text, audience: Audience) {
+  claim drops_none(old backfills, backfills)
+  claim every topic: Text {
+    if audience.has(topic) { is_due(backfills, story_id, topic) }
+  }
+
+  claim if audience is :everyone { backfills.row(story_id)?.waiting() is some(:everyone) }
+  claim backfills.differs_only_at(old backfills, story_id)
+
   var backfill = backfills.get(story_id) else Backfill { due: now, audience }
   joined = audience.joined(backfill.waiting() else :naming(Set()))
   if backfill.last_done is none { backfill.audience = joined } else { backfill.next = joined }
   backfills.put(story_id, backfill)
 }
 
+// Whether a backfill has announced each chapter that's owed to an audience that it hadn't begun on,
+// or has yet to come to its subscription.
+spec fn skips_nobody(before: State, after: State, story_id: Text) -> Bool {
+  every number: Int {
+    every subscription: ReaderKey {
+      every topic: Text {
+        if is_due(before.backfills, story_id, topic)
+            and names(before.subscriptions, subscription, topic)
+            and number >= 1
+            and before.stories.row(story_id) is some(story)
+            and topics_of(before.links, story) returns topics
+            and is_owed(before, (story_id, number), topics, subscription) {
+          after.announcements.row((story_id, number, subscription.0)) is not none
+            or is_due(after.backfills, story_id, topic)
+            or (after.backfills.row(story_id) is some(rest)
+              and rest.audience.has(topic)
+              and is_before(subscription, rest.last_done))
+        }
+      }
+    }
+  }
+}
+
 // Does the next batch of a backfill, and then of those that are due after it, so that they share
 // the work on their tags' spellings.
 pub fn fill(edit state: State, tx: Tx, story_id: Str, batch: Size = 1_000) {
   require batch >= 1
+  claim every other: Text { skips_nobody(old state, state, other) }
   claim announces_only_owed(old state, state), keeps_the_rest(old state, state)
+  claim identical(state.deliveries, old state.deliveries)
 
   first = state.backfills.get(story_id) else panic("a row that's due is there")
   due = state.backfills.all_by(it => it.due.index).from(first.due).through(tx.now)
@@ -82,14 +130,29 @@ pub fn fill(edit state: State, tx: Tx, story_id: Str, batch: Size = 1_000) {
   (links, subscriptions) = (copy state.links, copy state.subscriptions)
   var demand = Demand(links, subscriptions), rows = 0
   for next in queue {
+    invariant demand.is_of(state.links, state.subscriptions)
+    invariant announces_only_owed(old state, state), keeps_the_rest(old state, state)
+    invariant identical(state.deliveries, old state.deliveries)
+    invariant every other: Text { skips_nobody(old state, state, other) }
+    invariant every other: Text {
+      if _rest.has(other) {
+        identical(state.backfills.row(other), (old state.backfills).row(other))
+      }
+    }
+
     rows += fill_one(edit state, tx, next, edit demand, batch)
     if announcing.is_enough(rows, demand, batch) { break }
   }
 }
 
 // Does the next batch of one backfill, and returns about how many rows that took.
-fn fill_one(edit state: State, tx: Tx, story_id: Str, edit demand: Demand, batch: Size) -> Int {
+fn fill_one(edit state: State, tx: Tx, story_id: Text, edit demand: Demand, batch: Size) -> Int {
   require batch >= 1
+  proved require demand.is_of(state.links, state.subscriptions)
+  claim demand.is_of(state.links, state.subscriptions)
+  claim skips_nobody(old state, state, story_id), announces_only_owed(old state, state)
+  claim keeps_the_rest(old state, state), identical(state.deliveries, old state.deliveries)
+  claim state.backfills.differs_only_at(old state.backfills, story_id)
 
   backfill = state.backfills.get(story_id) else panic("a row that's due is there")
   state.backfills.remove(story_id)
@@ -97,14 +160,21 @@ fn fill_one(edit state: State, tx: Tx, story_id: Str, edit demand: Demand, batch
   story = state.stories.get(story_id) else return 0
   topics = demand.topics_of(story)
   named = topics.keys().filter(topic => backfill.audience.has(topic))
-  progress = announcing.announce_batch(
-    edit state.announcements,
-    edit demand,
-    announcing.chapters_from(state.chapters, (story_id, 1)),
-    Search { topics, named, before: backfill.last_done },
-    tx.now,
-    batch,
-  )
+  search = Search { topics, named, before: copy backfill.last_done }
+  prove every subscription: ReaderKey {
+    every topic: Text {
+      if backfill.audience.has(topic)
+          and names(state.subscriptions, subscription, topic)
+          and topics_of(state.links, story) returns plain
+          and state.subscriptions.row(subscription) is some(stored)
+          and contents(stored).matches(plain.followed) {
+        search.is_for(state.subscriptions, subscription)
+      }
+    }
+  }
+
+  progress =
+    announcing.announce_batch(edit state, edit demand, (story_id, 1), none, search, tx.now, batch)
 
   due = tx.now + 1ms
   if progress.last_tried is not none {

@@ -1,6 +1,8 @@
 // When links are applied, this finds the stories that have gained a topic by them, and has their
 // chapters backfilled for those who follow it. Undoing a link needs nothing, since that never makes
 // a subscription match.
+part catch_up_proof
+
 import server/http
 import server/jobs
 import server/saved_state { Tx }
@@ -10,11 +12,11 @@ import ./backfill
 import ./folding { Folding }
 import ./history { History }
 import ./interests { is_followed, Subscriptions }
-import ./links { Links, topics_of }
+import ./links { is_active_within, Links, links_only_add_topics, topics_of }
 import ./matching { Demand }
 import ./spread { adds_only, max_links_apart, Spread, spreads_miss_no_gain, spreads_of }
 import ./state { database, State }
-import ./stories { Story }
+import ./stories { Stories, Story }
 import ./tags { TagKey }
 import ./walks { is_before }
 
@@ -139,6 +141,22 @@ pub fn schedule(edit catch_ups: CatchUps, now: Moment, keys: [TagKey], revision:
 // Does the next batch of a catch-up.
 pub fn advance(edit state: State, tx: Tx, key: Str, batch: Size = 1_000) {
   require batch >= 1
+
+  // A story stops waiting only when a backfill is due for all that it has gained.
+  claim every id: Text {
+    every revision: Int {
+      every earlier: Links {
+        if state.stories.row(id) is some(story)
+            and is_waiting(old state.catch_ups, id, story, revision)
+            and was_as(old state, earlier, revision)
+            and search_returns(old state, id, earlier) {
+          is_waiting(state.catch_ups, id, story, revision) or has_backfills(state, id, earlier)
+        }
+      }
+    }
+  }
+
+  claim backfill.drops_none(old state.backfills, state.backfills)
   claim identical(state, State {
     ..old state,
     catch_ups: state.catch_ups,
@@ -146,12 +164,7 @@ pub fn advance(edit state: State, tx: Tx, key: Str, batch: Size = 1_000) {
   })
 
   catch_up = state.catch_ups.get(key) else panic("a row that's due is there")
-  ids = if key == every_story {
-    state.stories.all().before(catch_up.last_done).reversed().limit(batch).keys()
-  } else {
-    walks.last_ids_of(state.stories, it => it.tag, key, catch_up.last_done, batch)
-  }
-
+  ids = next_ids(state.stories, key, catch_up.last_done, batch)
   done = backfill_gains(edit state, tx.now, ids, catch_up.since, batch)
 
   due = tx.now + 1ms
@@ -164,30 +177,109 @@ pub fn advance(edit state: State, tx: Tx, key: Str, batch: Size = 1_000) {
   }
 }
 
+// Returns the ids of the last `count` stories before `before` that a catch-up is for, newest first.
+fn next_ids(stories: Stories, key: Str, before: Text?, count: Size) -> List<Text> {
+  claim every j in 0..result.size {
+    every i in 0..j { result[j] < result[i] }
+  }
+
+  claim every id: Text {
+    if stories.row(id) is some(story)
+        and (key == every_story or story.is_written_with(key))
+        and is_before(id, before) {
+      walks.has_or_leaves(result, count, id)
+    }
+  }
+
+  if key == every_story {
+    return stories.all().before(before).reversed().limit(count).keys()
+  }
+
+  walks.last_ids_of(stories, it => it.tag, key, before, count)
+}
+
 // Asks for a backfill of each story that has gained a topic, until it has done a batch's work.
 // Returns how many of the stories it came to.
 fn backfill_gains(edit state: State, now: Moment, ids: [Text], since: Int?, batch: Size) -> Size {
-  (links, subscriptions) = (copy state.links, copy state.subscriptions)
-  unswitched = links_unswitched(links, state.history, since)
-  var demand = Demand(links, subscriptions), earlier = Folding(unswitched)
-  for at, id in ids {
-    story = state.stories.get(id) else panic("the index has just found it")
-    had = earlier.topics_of(story).followed
-    gained = demand.topics_of(story).keys().filter(topic => not earlier.has(had, topic))
-    if not gained.is_empty() {
-      backfill.schedule(edit state.backfills, now, id, :naming(Set.of(gained)))
+  claim result <= ids.size, result >= min(ids.size, 1)
+  claim every id in ids[..result] {
+    every revision: Int {
+      every earlier: Links {
+        if (since else revision) <= revision
+            and was_as(old state, earlier, revision)
+            and search_returns(old state, id, earlier) {
+          has_backfills(state, id, earlier)
+        }
+      }
     }
-
-    if announcing.is_enough(at + 1, demand, batch) { return at + 1 }
   }
 
-  ids.size
+  claim backfill.drops_none(old state.backfills, state.backfills)
+  claim identical(state, State { ..old state, backfills: state.backfills })
+
+  (links, subscriptions) = (copy state.links, copy state.subscriptions)
+  unswitched = links_unswitched(links, state.history, since)
+  var demand = Demand(links, subscriptions), folding = Folding(unswitched), done: Size = 0
+  while done < ids.size and not (done > 0 and announcing.is_enough(done, demand, batch)) {
+    invariant done <= ids.size,
+      demand.is_of(links, subscriptions),
+      identical(folding.links, unswitched)
+    invariant identical(state, State { ..old state, backfills: state.backfills })
+    invariant backfill.drops_none(old state.backfills, state.backfills)
+    invariant every id in ids[..done] { has_backfills(state, id, unswitched) }
+
+    backfill_gain(edit state, now, ids[done], edit demand, edit folding)
+    done += 1
+  }
+
+  prove every id in ids[..done] {
+    every earlier: Links {
+      if is_active_within(unswitched, earlier) and search_returns(state, id, earlier) {
+        has_backfills(state, id, earlier)
+      }
+    }
+  } by {
+    if state.stories.row(id) is some(story) and is_active_within(unswitched, earlier) {
+      links_only_add_topics(unswitched, earlier, story)
+    }
+  }
+
+  done
+}
+
+fn backfill_gain(
+  edit state: State,
+  now: Moment,
+  id: Text,
+  edit demand: Demand,
+  edit earlier: Folding,
+) {
+  proved require demand.is_of(state.links, state.subscriptions)
+  claim demand.is_of(state.links, state.subscriptions), identical(earlier.links, old earlier.links)
+  claim has_backfills(state, id, earlier.links)
+  claim backfill.drops_none(old state.backfills, state.backfills)
+  claim identical(state, State { ..old state, backfills: state.backfills })
+
+  story = state.stories.get(id) else panic("the index has just found it")
+  had = earlier.topics_of(story).followed
+  gained = demand.topics_of(story).keys().filter(topic => not earlier.has(had, topic))
+  if not gained.is_empty() {
+    backfill.schedule(edit state.backfills, now, id, :naming(Set.of(gained)))
+  }
 }
 
 // Returns the links that haven't been switched since that revision. Whatever these give a story, it
 // has had all along. One that was undone and applied again isn't among them, since a chapter may
 // have come out in between.
 fn links_unswitched(links: Links, history: History, since: Int?) -> Links {
+  claim every id: Text {
+    if result.row(id) is some(link) {
+      links.row(id) == link
+        and since is some(revision)
+        and not is_switched_since(history, revision, id)
+    }
+  }
+
   revision = since else return store.Table()
   var kept = copy links
   for id in history.all().after(revision).values().flat_map(entry => entry.links.keys()) {

@@ -1,13 +1,15 @@
 // Announces new chapters in the background, a batch at a time, and clears the announcements of
 // deleted stories. The older chapters that a tag change brings have a job of their own, in
 // backfill.stet, so that no number of those can hold these up.
+part delivery_proof
+
 import server/http
 import server/jobs
 import server/saved_state { Tx }
 import server/store
 import ./announcing { announces_only_owed, is_owed, keeps_the_rest }
-import ./interests { ReaderKey }
-import ./links { topics_of }
+import ./interests { contents, is_followed, ReaderKey, Subscriptions }
+import ./links { is_within, topics_of }
 import ./matching { Demand, Search }
 import ./state { database, State }
 import ./stories { ChapterKey }
@@ -46,20 +48,18 @@ pub type Deliveries = store.Table<ChapterKey, Delivery, store.InMemory, Delivery
 
 // Whether the chapter is in a delivery that has yet to come to any subscription.
 pub fn is_scheduled(deliveries: Deliveries, chapter: ChapterKey) -> Bool {
+  claim result == any first: Int {
+    is_due(deliveries, (chapter.0, first), chapter.1)
+      and (first == chapter.1 or deliveries.row((chapter.0, first))?.pinned is none)
+  }
+
   if deliveries.get(chapter) is some(own) { return own.last_done is none }
 
-  earlier = deliveries.all().under(chapter.0).before(chapter).reversed().limit(1).values()
-  earlier is [latest] and latest.last_done is none and latest.pinned is none
-}
-
-// Whether this delivery hasn't begun, and the chapter with this number is one of its own.
-spec fn is_due(deliveries: Deliveries, key: ChapterKey, number: Int) -> Bool {
-  deliveries.row(key) is some(delivery)
-    and delivery.last_done is none
-    and key.1 <= number
-    and every later: Int {
-      if key.1 < later <= number { deliveries.row((key.0, later)) is none }
-    }
+  earlier = deliveries.all().under(chapter.0).before(chapter).reversed().limit(1).to_list()
+  [(key, latest)] = earlier else return false
+  prove key == (chapter.0, key.1) and deliveries.row(key) == latest
+  prove is_due(deliveries, (chapter.0, key.1), chapter.1) == (latest.last_done is none)
+  latest.last_done is none and latest.pinned is none
 }
 
 // Has a new chapter announced, or a deleted story's announcements cleared.
@@ -73,12 +73,24 @@ const max_unpinned = 100
 
 // Call this just before a link is switched or a story is retagged.
 pub fn pin_all(edit state: State) {
+  claim every key: ChapterKey { drops_nobody(old state, state.deliveries, key) }
+  claim identical(state, State { ..old state, deliveries: state.deliveries })
+
   keys = state.deliveries.all_by(it => it.unpinned).limit(max_unpinned).keys()
   (links, subscriptions) = (copy state.links, copy state.subscriptions)
   var demand = Demand(links, subscriptions)
   for story_id in Set.of(keys.map(key => key.0)) {
-    topics = state.stories.get(story_id).map(story => demand.topics_of(story))
-    narrow(edit state.deliveries, story_id, topics else Set())
+    invariant demand.is_of(links, subscriptions)
+    invariant every key: ChapterKey { drops_nobody(old state, state.deliveries, key) }
+    invariant identical(state, State { ..old state, deliveries: state.deliveries })
+
+    topics = if state.stories.get(story_id) is some(story) {
+      demand.topics_of(story)
+    } else {
+      Set<TagKey>()
+    }
+
+    narrow(edit state.deliveries, story_id, topics)
   }
 }
 
@@ -89,7 +101,15 @@ pub fn pin_if_many(edit state: State) {
 
 // Leaves each of a story's deliveries pinned to no more than these topics.
 fn narrow(edit deliveries: Deliveries, story_id: Str, topics: Set<TagKey>) {
+  claim every key: ChapterKey {
+    is_narrowed((old deliveries).row(key), deliveries.row(key), key.0 == story_id, topics)
+  }
+
   for (key, delivery) in deliveries.all().under(story_id).to_list() {
+    invariant every other: ChapterKey {
+      is_narrowed((old deliveries).row(other), deliveries.row(other), other.0 == story_id, topics)
+    }
+
     kept = delivery.among(topics)
     if delivery.pinned != kept { deliveries.put(key, Delivery { ..delivery, pinned: kept }) }
   }
@@ -100,20 +120,26 @@ fn Delivery.among(self, topics: Set<TagKey>) -> Set<TagKey> {
   if @pinned is some(earlier) { earlier.intersection(topics) } else { topics }
 }
 
-// Whether a delivery that hadn't begun has announced each chapter that's owed, or has yet to come
-// to its subscription.
-spec fn skips_nobody(before: State, after: State, key: ChapterKey) -> Bool {
-  every number: Int {
-    every subscription: ReaderKey {
-      if is_due(before.deliveries, key, number)
-          and before.stories.row(key.0) is some(story)
-          and topics_of(before.links, story) returns topics
-          and is_owed(before, (key.0, number), topics, subscription) {
-        after.announcements.row((key.0, number, subscription.0)) is not none
-          or (after.deliveries.row(key) is some(rest) and is_before(subscription, rest.last_done))
+fn Delivery.search(self, topics: Set<TagKey>) -> Search {
+  claim result.before == @last_done, is_within(result.topics, topics)
+  claim every subscriptions: Subscriptions {
+    every key: ReaderKey {
+      if @is_for(subscriptions, key)
+          and subscriptions.row(key) is some(stored)
+          and contents(stored).matches(topics) {
+        result.is_for(subscriptions, key)
       }
     }
+  } by {
+    if @is_for(subscriptions, key)
+        and subscriptions.row(key) is some(stored)
+        and contents(stored).matches(topics) {
+      prove result.named.has(contents(stored).tags[0].key)
+    }
   }
+
+  kept = @among(topics)
+  Search { named: kept.keys(), topics: kept, before: @last_done }
 }
 
 // Does the next batch of a delivery, and then of those that are due after it, so that they share
@@ -122,6 +148,7 @@ pub fn deliver(edit state: State, tx: Tx, key: ChapterKey, batch: Size = 1_000) 
   require batch >= 1
   claim every other: ChapterKey { skips_nobody(old state, state, other) }
   claim announces_only_owed(old state, state), keeps_the_rest(old state, state)
+  claim identical(state.backfills, old state.backfills)
 
   first = state.deliveries.get(key)?.due else panic("a row that's due is there")
   due = state.deliveries.all_by(it => it.due.index).from(first).through(tx.now)
@@ -132,14 +159,24 @@ pub fn deliver(edit state: State, tx: Tx, key: ChapterKey, batch: Size = 1_000) 
   for next in queue {
     invariant demand.is_of(state.links, state.subscriptions)
     invariant announces_only_owed(old state, state), keeps_the_rest(old state, state)
+    invariant identical(state.backfills, old state.backfills)
     invariant every other: ChapterKey { skips_nobody(old state, state, other) }
     invariant every other: ChapterKey {
-      if _rest.has(other) {
-        state.deliveries.row(other) == (old state.deliveries).row(other)
+      if _rest.has(other) or (old state.deliveries).row(other) is none {
+        drops_nobody(old state, state.deliveries, other)
       }
     }
 
+    spec before = state
     rows += deliver_one(edit state, tx, next, edit demand, batch)
+    prove every other: ChapterKey { skips_nobody(old state, state, other) } by {
+      if other == next {
+        own_turn_skips_nobody(old state, before, state, other)
+      } else {
+        other_turn_skips_nobody(old state, before, state, other)
+      }
+    }
+
     if announcing.is_enough(rows, demand, batch) { break }
   }
 }
@@ -156,18 +193,23 @@ fn deliver_one(
   proved require demand.is_of(state.links, state.subscriptions)
   claim demand.is_of(state.links, state.subscriptions)
   claim skips_nobody(old state, state, key), announces_only_owed(old state, state)
-  claim keeps_the_rest(old state, state)
-  claim state.deliveries.differs_only_at(old state.deliveries, key)
+  claim keeps_the_rest(old state, state), identical(state.backfills, old state.backfills)
+  claim (old state.deliveries).row(key) is not none
+  claim every other: ChapterKey {
+    if other != key { drops_nobody(old state, state.deliveries, other) }
+  }
 
   (story_id, _) = key
   delivery = state.deliveries.get(key) else panic("a row that's due is there")
+
+  // It waits for the story's earlier deliveries, and the last of those starts it again.
   if state.deliveries.all().under(story_id).limit(1).keys() != [key] {
     state.deliveries.put(key, Delivery { ..delivery, due: none })
     return 1
   }
 
   due = tx.now + 1ms
-  following = state.deliveries.all().under(story_id).after(key).limit(1).keys().first()
+  following = following_of(state.deliveries, key)
   story = state.stories.get(story_id) else {
     removed = state.announcements.remove_range(:under(story_id), limit: batch)
     if removed.size == batch {
@@ -186,15 +228,17 @@ fn deliver_one(
     narrow(edit state.deliveries, story_id, topics)
   }
 
-  kept = delivery.among(topics)
-  progress = announcing.announce_batch(
-    edit state.announcements,
-    edit demand,
-    announcing.chapters_from(state.chapters, key, following),
-    Search { named: kept.keys(), topics: kept, before: delivery.last_done },
-    tx.now,
-    batch,
-  )
+  prove every subscription: ReaderKey {
+    if topics_of(state.links, story) returns plain
+        and state.subscriptions.row(subscription) is some(stored)
+        and contents(stored).matches(plain.followed) {
+      contents(stored).matches(topics)
+    }
+  }
+
+  search = delivery.search(topics)
+  progress =
+    announcing.announce_batch(edit state, edit demand, key, following, search, tx.now, batch)
   if progress.last_tried is not none {
     _ = state.deliveries.update(key, it => {
       it = Delivery { ..it, due, last_done: progress.last_tried }
@@ -204,6 +248,16 @@ fn deliver_one(
   }
 
   progress.rows
+}
+
+// Returns the key of the same story's next delivery.
+fn following_of(deliveries: Deliveries, key: ChapterKey) -> ChapterKey? {
+  claim if result is some(next) {
+    next.0 == key.0 and next.1 > key.1 and deliveries.row((key.0, next.1)) is not none
+  }
+
+  [next] = deliveries.all().under(key.0).after(key).limit(1).keys() else return none
+  next
 }
 
 // Ends a delivery, and starts the one that follows it. If an earlier build had begun that one, it

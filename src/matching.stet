@@ -33,7 +33,7 @@ spec fn none_is_older(subscriptions: Subscriptions, topic: Str, first: Text?) ->
   }
 }
 
-spec fn names(subscriptions: Subscriptions, key: ReaderKey, topic: Str) -> Bool {
+pub spec fn names(subscriptions: Subscriptions, key: ReaderKey, topic: Str) -> Bool {
   subscriptions.row(key) is some(stored) and contents(stored).tags.any(tag => tag.key == topic)
 }
 
@@ -157,6 +157,10 @@ pub fn oldest_match(
   topics: Set<TagKey>,
   key: ReaderKey,
 ) -> ReaderKey {
+  claim result.0 == key.0, result.1 <= key.1
+  claim result == key
+    or (subscriptions.row(result) is some(stored) and contents(stored).matches(topics))
+
   for row in subscriptions.all().under(key.0).before(key) {
     older = row.key()
     if access.subscription_matches(subscriptions, older, topics) { return older }

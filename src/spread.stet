@@ -72,11 +72,24 @@ fn crossing_over_all(links: Links, ids: [Text]) -> Crossing {
 
   added = ids.filter_map(id => links.get(id))
   two_way = added.filter(link => link.relation is not :broader)
+  starts = distinct(added.map(link => link.tag.key) + two_way.map(link => link.target.key))
+  ends = distinct(added.map(link => link.target.key) + two_way.map(link => link.tag.key))
+  prove every link in added { starts.has(link.tag.key) and ends.has(link.target.key) }
+  prove every link in two_way { starts.has(link.target.key) and ends.has(link.tag.key) }
 
-  // Many of the links may share a tag, and a walk would set out from it each time.
-  starts = Set.of(added.map(link => link.tag.key) + two_way.map(link => link.target.key))
-  ends = Set.of(added.map(link => link.target.key) + two_way.map(link => link.tag.key))
-  Crossing { starts: starts.keys(), wake: wake_of(links, ends.keys()) }
+  crossing = Crossing { starts, wake: wake_of(links, ends) }
+  prove every link in added { is_crossed([crossing], link) } by {
+    if link.relation is not :broader { prove two_way.has(link) }
+  }
+
+  crossing
+}
+
+// Many links may share a tag, and a walk would set out from it each time.
+fn distinct(keys: [TagKey]) -> List<TagKey> {
+  claim every key in keys { result.has(key) }
+
+  Set.of(keys).keys()
 }
 
 fn spread_along(links: Links, crossing: Crossing) -> Spread {

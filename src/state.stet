@@ -120,13 +120,9 @@ fn State.take_step(edit self, entry: Entry) {
   delivery.pin_all(edit self)
   before = copy @links
   switch_all(edit @links, entry.links)
-  keys = catch_up.keys_for(before, @links, entry.links.keys(), @subscriptions)
-  catch_up.schedule(
-    edit @catch_ups,
-    entry.at,
-    catch_up.cheapest(keys, @stories.size()),
-    @links_revision,
-  )
+  reached = catch_up.keys_for(before, @links, entry.links.keys(), @subscriptions)
+  keys = catch_up.cheapest(reached, @stories.size())
+  catch_up.schedule(edit @catch_ups, entry.at, keys, @links_revision)
   @links_revision += 1
   @history.insert(@links_revision, entry)
 }
