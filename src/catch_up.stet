@@ -221,11 +221,6 @@ fn backfill_gains(edit state: State, now: Moment, ids: [Text], since: Int?, batc
   unswitched = links_unswitched(links, state.history, since)
   var demand = Demand(links, subscriptions), folding = Folding(unswitched), done: Size = 0
   while done < ids.size and not (done > 0 and announcing.is_enough(done, demand, batch)) {
-    invariant done <= ids.size,
-      demand.is_of(links, subscriptions),
-      identical(folding.links, unswitched)
-    invariant identical(state, State { ..old state, backfills: state.backfills })
-    invariant backfill.drops_none(old state.backfills, state.backfills)
     invariant every id in ids[..done] { has_backfills(state, id, unswitched) }
 
     backfill_gain(edit state, now, ids[done], edit demand, edit folding)

@@ -130,12 +130,6 @@ fn Delivery.search(self, topics: Set<TagKey>) -> Search {
         result.is_for(subscriptions, key)
       }
     }
-  } by {
-    if @is_for(subscriptions, key)
-        and subscriptions.row(key) is some(stored)
-        and contents(stored).matches(topics) {
-      prove result.named.has(contents(stored).tags[0].key)
-    }
   }
 
   kept = @among(topics)

@@ -78,32 +78,10 @@ proof fn own_turn_skips_nobody(start: State, before: State, after: State, key: C
   }
 
   claim skips_nobody(start, after, key)
-
-  prove every number: Int {
-    if is_due(start.deliveries, key, number) { is_due(before.deliveries, key, number) }
-  }
-
-  stays_for(start, before.deliveries, key)
 }
 
 proof fn other_turn_skips_nobody(start: State, before: State, after: State, key: ChapterKey) {
   require keeps_the_rest(start, before), keeps_the_rest(before, after)
   require skips_nobody(start, before, key), drops_nobody(before, after.deliveries, key)
   claim skips_nobody(start, after, key)
-
-  stays_for(before, after.deliveries, key)
-}
-
-proof fn stays_for(before: State, after: Deliveries, key: ChapterKey) {
-  require drops_nobody(before, after, key)
-  claim every subscription: ReaderKey {
-    if before.deliveries.row(key) is some(was)
-        and was.is_for(before.subscriptions, subscription)
-        and before.stories.row(key.0) is some(story)
-        and topics_of(before.links, story) returns topics
-        and before.subscriptions.row(subscription) is some(stored)
-        and contents(stored).matches(topics.followed) {
-      after.row(key) is some(rest) and rest.is_for(before.subscriptions, subscription)
-    }
-  }
 }
