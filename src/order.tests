@@ -1,9 +1,10 @@
 // The order of one story's chapters in an inbox. midway.tests draws more cases.
 import server/scenarios
+import server/scenarios { wait }
 import ./samples
 import ./scenes {
-  apply, inbox_entries, new_volunteer, propose, publish, sign_up, subscribe, with_server,
-  write_story,
+  apply, chapter_json, inbox_entries, new_volunteer, propose, publish, sign_up, subscribe,
+  with_server, write_story,
 }
 import ./turns { Site }
 
@@ -90,4 +91,21 @@ test "chapters stay in order when a merger is undone and applied again between t
   site.deliver_new_chapters()
   _ = site.settle()
   for who in 0..30 { expect site.numbers("{who}") == [2, 1] }
+}
+
+test "whatever fails, the chapters that were saved arrive in order, each once" with scenarios {
+  set_time_limit(5m)
+  with_server(() => {
+    (wren, ann) = (sign_up("wren"), sign_up("ann"))
+    _ = subscribe(ann, ["Fluff"])
+    path = "/stories/{write_story(wren, "Tea", ["Fluff"])}"
+    simulate(() => {
+      for _ in 0..3 { _ = wren.post("{path}/chapters", chapter_json) }
+      wait(1s)
+    })
+
+    wait(2m)
+    saved = ann.get(path).int_at("chapters")
+    expect inbox_entries(ann) == List.filled_by(saved, at => "Tea {saved - at}").join(", ")
+  })
 }
