@@ -32,13 +32,13 @@ pub fn Audience.has(self, topic: Str) -> Bool {
   }
 }
 
-// Every story may have a backfill waiting, so a row doesn't list more topics than this.
-const max_topics = 100
+// Every story may have a backfill waiting, so a row doesn't list more topics than fit in this.
+const max_topic_bytes = 2_000
 
 fn Audience.joined(self, other: Audience) -> Audience {
   (:naming(these), :naming(those)) = (self, other) else return :everyone
   topics = these.union(those)
-  if topics.size > max_topics { :everyone } else { :naming(topics) }
+  if topics.keys().sum(topic => topic.size) > max_topic_bytes { :everyone } else { :naming(topics) }
 }
 
 // Work that's still to do: announcing all the chapters of the story in the row's key. It goes down

@@ -1,5 +1,5 @@
 fn audience_of(first: Int, count: Int) -> Audience {
-  :naming(Set.of(List.filled_by(count, n => "tag {first + n}")))
+  :naming(Set.of(List.filled_by(count, n => (first + n).zero_pad(max_topic_bytes / 100))))
 }
 
 test "a backfill that's asked for again keeps its place, and leaves out no topic" {

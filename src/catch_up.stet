@@ -138,8 +138,9 @@ pub fn schedule(edit catch_ups: CatchUps, now: Moment, keys: [TagKey], revision:
   }
 }
 
-// Does the next batch of a catch-up.
-pub fn advance(edit state: State, tx: Tx, key: Str, batch: Size = 1_000) {
+// Does the next batch of a catch-up. It's a large one, since a story takes far less than an
+// announcement does, and each batch has to walk its stories' spellings twice.
+pub fn advance(edit state: State, tx: Tx, key: Str, batch: Size = 5_000) {
   require batch >= 1
 
   // A story stops waiting only when a backfill is due for all that it has gained.

@@ -69,7 +69,7 @@ pub fn schedule(edit deliveries: Deliveries, now: Moment, story_id: Str, first_c
 }
 
 // The most that one request has to pin.
-const max_unpinned = 100
+const max_unpinned = 50
 
 // Call this just before a link is switched or a story is retagged.
 pub fn pin_all(edit state: State) {
