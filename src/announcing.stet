@@ -3,7 +3,7 @@
 //
 // Exclusions play no part here. They're applied whenever an inbox is read, so that they follow
 // later changes too.
-import ./inbox { AnnouncementKey, Announcements }
+import ./inbox { AnnouncementKey, Announcements, LastIds }
 import ./interests { contents, ReaderKey }
 import ./links { is_within, Topics, topics_of }
 import ./matching { Demand, Search }
@@ -71,6 +71,7 @@ pub data Progress { rows: Int, last_tried: ReaderKey? = none }
 pub fn announce_batch(
   edit state: State,
   edit demand: Demand,
+  edit given: LastIds,
   first: ChapterKey,
   end: ChapterKey?,
   search: Search,
@@ -102,12 +103,13 @@ pub fn announce_batch(
   }
 
   chapters = chapters_from(state.chapters, first, end)
-  announce_to_next(edit state.announcements, edit demand, chapters, search, now, batch)
+  announce_to_next(edit state.announcements, edit demand, edit given, chapters, search, now, batch)
 }
 
 fn announce_to_next(
   edit announcements: Announcements,
   edit demand: Demand,
+  edit given: LastIds,
   chapters: [(ChapterKey, Chapter)],
   search: Search,
   now: Moment,
@@ -147,7 +149,7 @@ fn announce_to_next(
   // A reader's oldest is owed the most chapters, so none of theirs is left to come after a later
   // one.
   oldest = next.matched.map(key => matching.oldest_match(demand.subscriptions, search.topics, key))
-  announce_all(edit announcements, oldest, chapters, now)
+  announce_all(edit announcements, edit given, oldest, chapters, now)
   Progress {
     rows: chapters.size * max(next.matched.size, 1) + next.tried / tries_per_row,
     last_tried: next.last_tried,
@@ -175,6 +177,7 @@ fn chapters_from(
 // Announces to each subscription's reader the chapters that are newer than it.
 fn announce_all(
   edit announcements: Announcements,
+  edit given: LastIds,
   subscriptions: [ReaderKey],
   chapters: [(ChapterKey, Chapter)],
   now: Moment,
@@ -202,7 +205,7 @@ fn announce_all(
       }
 
       if chapter.id > subscription_id {
-        inbox.announce(edit announcements, (story_id, number, reader), now)
+        inbox.announce(edit announcements, edit given, (story_id, number, reader), now)
       }
     }
   }

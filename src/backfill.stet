@@ -4,6 +4,7 @@ import server/jobs
 import server/saved_state { Tx }
 import server/store
 import ./announcing { announces_only_owed, is_owed, keeps_the_rest }
+import ./inbox { LastIds }
 import ./interests { contents, ReaderKey }
 import ./links { topics_of }
 import ./matching { Demand, names, Search }
@@ -128,7 +129,7 @@ pub fn fill(edit state: State, tx: Tx, story_id: Str, batch: Size = 1_000) {
   queue = Set.of(["{story_id}"] + due.limit(batch).keys())
 
   (links, subscriptions) = (copy state.links, copy state.subscriptions)
-  var demand = Demand(links, subscriptions), rows = 0
+  var demand = Demand(links, subscriptions), given: LastIds = Map(), rows = 0
   for next in queue {
     invariant demand.is_of(state.links, state.subscriptions)
     invariant announces_only_owed(old state, state), keeps_the_rest(old state, state)
@@ -140,13 +141,20 @@ pub fn fill(edit state: State, tx: Tx, story_id: Str, batch: Size = 1_000) {
       }
     }
 
-    rows += fill_one(edit state, tx, next, edit demand, batch)
+    rows += fill_one(edit state, tx, next, edit demand, edit given, batch)
     if announcing.is_enough(rows, demand, batch) { break }
   }
 }
 
 // Does the next batch of one backfill, and returns about how many rows that took.
-fn fill_one(edit state: State, tx: Tx, story_id: Text, edit demand: Demand, batch: Size) -> Int {
+fn fill_one(
+  edit state: State,
+  tx: Tx,
+  story_id: Text,
+  edit demand: Demand,
+  edit given: LastIds,
+  batch: Size,
+) -> Int {
   require batch >= 1
   proved require demand.is_of(state.links, state.subscriptions)
   claim demand.is_of(state.links, state.subscriptions)
@@ -173,8 +181,16 @@ fn fill_one(edit state: State, tx: Tx, story_id: Text, edit demand: Demand, batc
     }
   }
 
-  progress =
-    announcing.announce_batch(edit state, edit demand, (story_id, 1), none, search, tx.now, batch)
+  progress = announcing.announce_batch(
+    edit state,
+    edit demand,
+    edit given,
+    (story_id, 1),
+    none,
+    search,
+    tx.now,
+    batch,
+  )
 
   due = tx.now + 1ms
   if progress.last_tried is not none {

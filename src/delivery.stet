@@ -8,6 +8,7 @@ import server/jobs
 import server/saved_state { Tx }
 import server/store
 import ./announcing { announces_only_owed, is_owed, keeps_the_rest }
+import ./inbox { LastIds }
 import ./interests { contents, is_followed, ReaderKey, Subscriptions }
 import ./links { is_within, topics_of }
 import ./matching { Demand, Search }
@@ -149,7 +150,7 @@ pub fn deliver(edit state: State, tx: Tx, key: ChapterKey, batch: Size = 1_000) 
   queue = Set.of([key] + due.limit(batch).keys())
 
   (links, subscriptions) = (copy state.links, copy state.subscriptions)
-  var demand = Demand(links, subscriptions), rows = 0
+  var demand = Demand(links, subscriptions), given: LastIds = Map(), rows = 0
   for next in queue {
     invariant demand.is_of(state.links, state.subscriptions)
     invariant announces_only_owed(old state, state), keeps_the_rest(old state, state)
@@ -162,7 +163,7 @@ pub fn deliver(edit state: State, tx: Tx, key: ChapterKey, batch: Size = 1_000) 
     }
 
     spec before = state
-    rows += deliver_one(edit state, tx, next, edit demand, batch)
+    rows += deliver_one(edit state, tx, next, edit demand, edit given, batch)
     prove every other: ChapterKey { skips_nobody(old state, state, other) } by {
       if other == next {
         own_turn_skips_nobody(old state, before, state, other)
@@ -181,6 +182,7 @@ fn deliver_one(
   tx: Tx,
   key: ChapterKey,
   edit demand: Demand,
+  edit given: LastIds,
   batch: Size,
 ) -> Int {
   require batch >= 1
@@ -231,8 +233,16 @@ fn deliver_one(
   }
 
   search = delivery.search(topics)
-  progress =
-    announcing.announce_batch(edit state, edit demand, key, following, search, tx.now, batch)
+  progress = announcing.announce_batch(
+    edit state,
+    edit demand,
+    edit given,
+    key,
+    following,
+    search,
+    tx.now,
+    batch,
+  )
   if progress.last_tried is not none {
     _ = state.deliveries.update(key, it => {
       it = Delivery { ..it, due, last_done: progress.last_tried }

@@ -37,8 +37,17 @@ pub AnnouncementIndexes is store.Indexes<AnnouncementKey, Announcement> {
 pub type Announcements =
   store.Table<AnnouncementKey, Announcement, store.OnDisk, AnnouncementIndexes>
 
+// The last id that one step has given to each reader, which saves it reading their newest from the
+// disk again.
+pub type LastIds = Map<Text, Text>
+
 // Does nothing if the reader has been told of this chapter already.
-pub fn announce(edit announcements: Announcements, key: AnnouncementKey, now: Moment) {
+pub fn announce(
+  edit announcements: Announcements,
+  edit given: LastIds,
+  key: AnnouncementKey,
+  now: Moment,
+) {
   claim announcements.row(key) is not none, announcements.differs_only_at(old announcements, key)
   claim if (old announcements).row(key) is some(earlier) { announcements.row(key) == earlier }
   claim if (old announcements).row(key) is none { announcements.row(key)?.is_removed == false }
@@ -50,8 +59,10 @@ pub fn announce(edit announcements: Announcements, key: AnnouncementKey, now: Mo
   (_, _, reader) = key
 
   // The removed ones count, so that no id is used again, or sorts before a `next` that was sent.
-  newest = last_ids_in(announcements, it => it.all, reader, none, 1)
-  announcements.insert(key, Announcement { id: id_after(newest.first(), key, at), at })
+  newest = given.get(reader) else last_ids_in(announcements, it => it.all, reader, none, 1).first()
+  id = id_after(newest, key, at)
+  given[reader] = id
+  announcements.insert(key, Announcement { id, at })
 }
 
 const time_digits = 14

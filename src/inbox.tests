@@ -4,8 +4,11 @@ test "an inbox stays in order, after an id from `new_id` and when the clock goes
   start = Clock.now()
   var announcements: Announcements = store.Table(), tx = saved_state.fake_tx("", start)
   announcements.insert(("tea", 1, "ann"), Announcement { id: tx.new_id(), at: start })
+  var given: LastIds = Map()
+  is_step_each = each(true, false)
   for at, shift in [0s, 0s, 1h, -1h, 0s, 2h] {
-    announce(edit announcements, ("tea", at + 2, "ann"), start + shift)
+    if is_step_each { given = Map() }
+    announce(edit announcements, edit given, ("tea", at + 2, "ann"), start + shift)
   }
 
   numbers = announcements.all_by(it => it.all).keys().map(((_, number, _)) => number)
@@ -20,10 +23,11 @@ test "an id from `new_id` begins with the time, as those made here do" {
 
 test "a new announcement's id comes after that of one which was removed in the same second" {
   now = Clock.now()
-  var announcements: Announcements = store.Table()
-  announce(edit announcements, ("tea", 1, "ann"), now)
+  var announcements: Announcements = store.Table(), given: LastIds = Map()
+  announce(edit announcements, edit given, ("tea", 1, "ann"), now)
   remove(edit announcements, ("tea", 1, "ann"))
-  announce(edit announcements, ("tea", 2, "ann"), now)
+  given = Map()
+  announce(edit announcements, edit given, ("tea", 2, "ann"), now)
 
   [removed, new] = announcements.all().values() else panic("a removed one keeps its row")
   expect removed.id < new.id
