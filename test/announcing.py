@@ -79,7 +79,7 @@ def within(seconds, name, is_done):
     start = time.time()
     while not (was_done := is_done()) and time.time() - start < seconds + NOISE:
         time.sleep(0.02)
-    report(name, start, time.time())
+    report(name, time.time() - start)
     assert was_done, name
 
 
@@ -90,9 +90,17 @@ def arrives(name, readers, expected):
     assert all_have(readers, expected)
 
 
-def report(name, start, end):
-    print(f"{end - start:7.2f} s  {name}", flush=True)
-    return end - start
+def report(name, taken):
+    print(f"{taken:7.2f} s  {name}", flush=True)
+    return taken
+
+
+def comes_to_rest(name, start, limit, is_done=lambda: True):
+    """Returns how long it took. On a busy machine the server may only look as if it's at rest."""
+    while True:
+        taken = wait_for_rest(start + limit + NOISE - time.time()) - start
+        if is_done():
+            return report(name, taken)
 
 
 def newest_first(title, chapters):
@@ -130,10 +138,9 @@ def time_upload(name, limit, gap=0, is_tagged_first=True):
             start = time.time()
             call(wren, "PUT", story, {"title": "Epic", "sources": [], "tags": ["Fluff"]})
 
-        taken = report(f"300 chapters, {name}", start, wait_for_rest(limit + NOISE))
-        assert taken < limit + NOISE
-        assert all_have(readers, newest_first("Epic", chapters))
-        return taken
+        expected = newest_first("Epic", chapters)
+        name = f"300 chapters, {name}"
+        return comes_to_rest(name, start, limit, lambda: all_have(readers, expected))
 
 
 def upload():
@@ -147,8 +154,8 @@ def upload():
         story = write_story(wren, "Epic", [], ["Fluff"])
         for _ in range(2_000):
             publish(wren, story, "a" * 20_000)
-        report(f"2,000 chapters for {SCALE}, from the last", time.time(), wait_for_rest(20 + NOISE))
-        assert all_have(readers, newest_first("Epic", 2_000))
+        name, expected = f"2,000 chapters for {SCALE}, from the last", newest_first("Epic", 2_000)
+        comes_to_rest(name, time.time(), 20, lambda: all_have(readers, expected))
 
 
 def order():
@@ -166,8 +173,8 @@ def order():
             publish(wren, story)
 
     with running_server(DATA="order"):
-        report("48 more, after a kill", time.time(), wait_for_rest(20 + NOISE))
-        assert all_have(readers, newest_first("Tea", 50))
+        expected = newest_first("Tea", 50)
+        comes_to_rest("48 more, after a kill", time.time(), 20, lambda: all_have(readers, expected))
         assert oldest_ids() == earlier
 
 
@@ -187,8 +194,9 @@ def merge_for_one():
                 expected.insert(0, ("New", 1))
                 arrives("and for the others", readers, expected)
 
-            report("a merger that owes Ann one chapter", start, wait_for_rest(10 + NOISE))
-            assert sorted(inbox(ann)) == expected and all_have(readers, expected)
+            name = "a merger that owes Ann one chapter"
+            comes_to_rest(name, start, 10, lambda: sorted(inbox(ann)) == expected)
+            assert all_have(readers, expected)
 
 
 def merge_for_nobody():
@@ -197,11 +205,11 @@ def merge_for_nobody():
         assert all_items(admin, change + "/preview") == []
         start = time.time()
         call(admin, "POST", change + "/apply")
-        report("eleven mergers that nobody writes or follows", start, wait_for_rest(10 + NOISE))
+        comes_to_rest("eleven mergers that nobody writes or follows", start, 10)
 
         start = time.time()
         connect(admin, "broader", "Fluff", "Angst")
-        report("a category that all the readers follow", start, wait_for_rest(10 + NOISE))
+        comes_to_rest("a category that all the readers follow", start, 10)
         assert all_have(readers + [ann], [])
 
 

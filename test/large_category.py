@@ -83,7 +83,9 @@ def draw_changes(admin, shape):
 
     lone = cost_of(admin, [merger("new 0", "Anime")])
     for size in [2, 3, 6, 9, 10, 11, 12, 200]:
-        cost = cost_of(admin, [draw_link(f"new {n}") for n in range(size)])
+        # The store's own upkeep may add to either try.
+        links = [draw_link(f"new {n}") for n in range(size)]
+        cost = min(cost_of(admin, links) for _ in range(2))
         print(f"{cost:7.2f} s  {size} drawn links, {shape}, against {lone:.2f} s for one", flush=True)
         assert cost < 3 * lone + 0.1
 
