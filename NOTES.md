@@ -29,8 +29,7 @@ None.
 ## Other rules
 - Tags that differ only in case, extra spaces, invisible characters or how an accent is encoded are
   the same tag, with no link. "Slow Burn" and "Slowburn" need one. Each flag is a tag of its own.
-- A story's sources count as tags too. A source that's only written among the tags brings no
-  meanings with it.
+- A story's sources count as tags too.
 - A meaning holds under the synonyms and narrower tags of both its tag and its source.
 - In a crossover, a name has its meanings in all of the story's sources.
 - A meaning adds to the other links of a name that the writer did use. If "Robin" was merged with one

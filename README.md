@@ -19,7 +19,8 @@ Back up before you first start it on data from an earlier build, since there's n
 two saved links differ only by a control character or a Braille blank, it changes nothing, logs their
 ids and won't start. Undo and discard one of them with the earlier build. On data from before
 announcements could be removed, the first start rebuilds the inboxes' indexes, which took a second
-for 200,000 announcements.
+for 200,000 announcements. Whatever an earlier build was still announcing is finished as if it were
+new chapters, so those that are really new may have to share the server with it.
 
 Here Wren writes "h/c", Ann follows "Hurt/Comfort", and the admin merges the two:
 
@@ -104,6 +105,16 @@ for a lone link) and the `links` that it really switched, each as it was just af
 Removing an announcement is for good, and works on one that's hidden because its story is out of the
 feed. It isn't unsubscribing: the story stays in the feed, and its later chapters are announced.
 
+A story's new chapters arrive in the order that they came out, so the latest is on top. The older ones
+that a tag change brings are in order among themselves, and go above whatever had arrived before them.
+
+There are some limits that may surprise:
+- A source that a story has only among its tags, or only by a meaning, brings no meanings, even for an
+  exclusion.
+- `revision` counts only in the query, and removing by story takes no `unread` filter.
+- A preview shows feeds, so a link can announce older chapters of a story that's already in one.
+  Undoing it leaves those.
+
 A list comes as `{"items": […], "next": …}`, with up to `?limit=` items (50, and at most 200). Pass
 `next` as `?from=` until it's null. **A page of a feed, an inbox or a preview can be short, or even
 empty, and still have a `next`,** because a request looks at only so many rows. A page of very large
@@ -113,8 +124,9 @@ write that repeats an `Idempotency-Key` header is done once.
 ## What's proved, and what's tested
 
 The numbers are those of the rules in NOTES.md. A story's *topics* are the tags that it's followed
-under, and those that it's excluded under, which include them. A *delivery* announces one story's
-chapters, in batches. A *catch-up* starts deliveries for older stories after a link is applied.
+under, and those that it's excluded under, which include them. A *delivery* announces a story's new
+chapters, in batches, and a *backfill* the older ones that a tag change brings. After a link is
+applied, a *catch-up* asks for backfills of the stories that have gained a topic.
 
 The proofs trust the store and sign-in. They don't say that any work ends, or how soon. They go by a
 plain search for topics, and the quicker one that the server runs is proved to find the same.
@@ -137,19 +149,23 @@ Several rules also rest on these, which are only tested:
    remove it. Proved: no route or job replaces it with a new one, or brings a removed one back.
    Checked at every save: the row is deleted only with its story or its reader.
 4. **Every chapter.** Each of these steps is proved by itself:
-   - In every route and job, a new chapter or a change of a story's tags starts a delivery.
-   - Applying or undoing a link or a change starts a catch-up for every story that it brings to a
-     subscription, and a catch-up passes no story without starting a delivery for it.
-   - A delivery announces a chapter only to readers who subscribed before it came out. Its first
-     batch skips none of them, apart from those that it leaves to later batches.
+   - In every route and job, a new chapter is put in a delivery that hasn't begun, and a change of a
+     story's tags asks for a backfill for everyone.
+   - Applying or undoing a link or a change asks for a catch-up of every story that it brings to a
+     subscription. A catch-up passes no story without asking for a backfill of each followed topic
+     that it has gained, going by the history.
+   - A delivery or a backfill announces a chapter only to readers who subscribed before it came out.
+     Its first batch skips none of those that it's for, apart from those that it leaves to later
+     batches. A backfill is for all who follow a topic that it was asked for. A delivery is for
+     everyone, until tags change or it's in a long backlog. From then on it's for at least those whom
+     the story goes on matching.
    - A story is followed under all that its tags and sources lead to by synonyms, categories and
      meanings, and under the ambiguous names for those, their synonyms, and their names in turn.
    - With no exclusion in the way, a story is let into a feed exactly when it's followed under all of
      some subscription's tags. The tags that a feed searches by miss no such story.
 
    Only tested: that later batches skip nobody, and that the steps add up to every chapter arriving.
-   The tests have crashes, disk faults, races, and changes in the middle of a delivery. With thousands
-   of subscriptions, a chapter can be held up for as long as volunteers keep merging (REVIEWS.md).
+   The tests have crashes, disk faults, races, and changes in the middle of a delivery.
 5. **Undoing.** Proved: a story's topics depend only on the links that are active, so an undone one
    leaves no trace in them. No route or job adds or removes an active link, or edits a link except by
    applying or undoing it, with a new revision. Only tested: that this alters nothing in the link but
@@ -165,7 +181,7 @@ Several rules also rest on these, which are only tested:
    other reply but a preview depends on another reader's rows. Nothing hides how long things take, so
    on a busy server, when and in what order announcements come can depend on how much others follow.
 8. **No stale links.** Proved: what a page of a feed or an inbox shows, and what a batch of a delivery
-   announces, is right by the links that it's given. Only tested: the same for a preview, and that
+   or a backfill announces, is right by the links that it's given. Only tested: the same for a preview, and that
    the very next request is given the new links, even after a kill.
 9. **Whole changes.** Proved: applying or undoing a change settles all of its links in one step, each
    as its latest decision says, and touches no other link. The store is trusted to save that step
@@ -183,6 +199,11 @@ Several rules also rest on these, which are only tested:
 13. **Removing.** Proved: the code that removes one announcement, or all of a reader's for a story,
     marks just those, and leaves every other as it was. It can edit no other table. Only tested: that
     the routes do nothing else, and that no id is used again.
+14. **In moments.** Only tested: src/promptness.tests counts the batches that a new chapter takes while
+    tags keep changing, and those that uploads and mergers take. test/announcing.py times them.
+15. **In order.** Only tested: src/midway.tests checks the place of each announcement as it arrives,
+    with tag changes and new subscriptions between the batches. src/order.tests adds crashes. That
+    none comes twice is rule 3.
 
 src/against_model.tests compares feeds, inboxes and previews with a plain model after each of many
 random steps, and src/midway.tests takes such steps while deliveries are half done.
@@ -210,19 +231,41 @@ versions of the next cases. `WRITERS=70` gives the first, and slow/spellings.sh 
 
 | Stories | A page of a preview | Filling inboxes |
 |-|-|-|
-| 140,000 under one tag with few synonyms, all of which a merger reaches | 2 s | 50 s, for ten |
+| 140,000 under one tag with few synonyms, all of which a merger reaches | 2 s | 40 s, for ten |
 | 20,000 of 10 tags, with 300 spellings of the five most used ideas. A merger reaches a tenth | 0.03 s | |
 | The same, where a category reaches most of them | 0.15 s | 3 s, for one |
 
 test/changes.py runs the largest changes, and slow/changes.sh does so among 20,000 stories with 300
 spellings of the five most used ideas. For one that undoes 100 mergers and adds 100 categories, a
-page of the preview takes 0.12 s, the apply 0.01 s and the undo 0.03 s. Filling an inbox with the
-20,000 chapters that it brings takes 4 to 5 s. A step that makes more than ten links active walks
-their tags once for all of them. If anyone follows a tag that they lead to, its catch-up then goes
-through every story at either end of its mergers, even those that only gain a rare spelling.
+page of the preview takes 0.12 s, the apply 0.01 s and the undo 0.01 s. Filling an inbox with the
+20,000 chapters that it brings takes 2 to 3 s.
 
 Each page of a preview goes through those stories again, so a small `limit` makes the whole slower.
 test/feed_cost.py and test/spelling_cost.py check that spellings slow none of these jobs by much.
+
+slow/announcing.sh times announcements to 3,000 readers. Its large archive has 20,000 stories of five
+chapters, and 9,000 subscriptions that were made after them.
+
+| | |
+|-|-|
+| A new chapter in the large archive, with or without a volunteer merging every ten seconds | 0.2 s |
+| A merger there that owes one announcement, until the server is at rest | 0.6 s |
+| A change of eleven mergers there that owes none | 0.2 s |
+| 300 chapters, posted back to back or tagged afterwards | 11 s |
+| The same, 50 ms apart | 18 s |
+| 2,000 chapters for 100 readers, from the last post | under 1 s |
+
+Deliveries take turns with backfills, so a new chapter took 0.5 s while a merger was bringing six
+million announcements. It does wait for its own story's earlier new chapters, and takes turns with
+other stories'. A backfill tries each subscription that names a topic that its story has gained, unless
+all of those are newer than the last chapter. If it has gained over a hundred or so followed topics at
+once, or its writer has retagged it, it tries those that name any of its topics.
+
+test/large_category.py puts 120,000 tags under one category, and slow/large_category.sh tries other
+shapes of it. Merging misspellings with that category takes 0.2 s, whether there's one or 200, and so
+does an undo that brings them back. A step walks its links' tags once for all of them if it makes more
+than ten active, or fewer once there are over 5,000 links. If anyone follows a tag that they lead to,
+its catch-up then looks at every story at either end of its mergers.
 
 test/removing.py removes a story's 2,000 announcements in 0.03 s. With `EPICS=24` it removes 48,000,
 and a page of that inbox then takes 0.1 ms, about as long as one that never had them.
@@ -232,6 +275,7 @@ and a page of that inbox then takes 0.1 ms, about as long as one that never had 
 Start with src/links.stet, which says what a story's tags mean, and src/feed.stet, which says who
 sees it. src/state.stet has the tables and the rules on them, src/access.stet says who may do what,
 and the handlers are in src/routes/. src/changes.stet and src/decisions.stet say which links a change
-switches, and src/history.stet records it. src/delivery.stet and src/catch_up.stet fill the inboxes.
-src/spread.stet and src/scope.stet have the shortcuts that spare them and previews most stories,
+switches, and src/history.stet records it. src/delivery.stet, src/backfill.stet and
+src/catch_up.stet fill the inboxes, by way of src/announcing.stet.
+src/spread.stet and src/scope.stet have the shortcuts that spare catch-ups and previews most stories,
 and src/folding.stet lets feeds, deliveries and previews take all the spellings of a tag as one.

@@ -1,5 +1,8 @@
 # Reviews
 
+The four bugs below have been fixed, and so has the order of chapters that come out together. The
+other points stand.
+
 ## 2027-01-09, at 1332258
 
 Two bugs, both about how long announcements take once there are thousands of subscriptions. I found
