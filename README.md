@@ -179,7 +179,7 @@ Several rules also rest on these, which are only tested:
    other readers follow, exclude or have in their inboxes. Checked at every save: only volunteers edit
    links and changes. Only tested: that an announcement arrives unread, who can list what, and that no
    other reply but a preview depends on another reader's rows. Nothing hides how long things take, so
-   on a busy server, when and in what order announcements come can depend on how much others follow.
+   when announcements come, and in what order different stories' do, can depend on what others follow.
 8. **No stale links.** Proved: what a page of a feed or an inbox shows, and what a batch of a delivery
    or a backfill announces, is right by the links that it's given. Only tested: the same for a preview, and that
    the very next request is given the new links, even after a kill.

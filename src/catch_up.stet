@@ -126,6 +126,17 @@ pub fn schedule(edit catch_ups: CatchUps, now: Moment, keys: [TagKey], revision:
     }
   }
 
+  // No work that was waiting is lost.
+  claim every key: Text {
+    every id: Text {
+      every earlier: Int {
+        if (old catch_ups).row(key) is some(was) and was.will_see(id, earlier) {
+          catch_ups.row(key) is some(row) and row.will_see(id, earlier)
+        }
+      }
+    }
+  }
+
   for key in keys {
     var catch_up = catch_ups.get(key) else CatchUp { due: now, since: revision }
     if catch_up.last_done is none {

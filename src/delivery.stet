@@ -47,14 +47,14 @@ pub DeliveryIndexes is store.Indexes<ChapterKey, Delivery> {
 
 pub type Deliveries = store.Table<ChapterKey, Delivery, store.InMemory, DeliveryIndexes>
 
-// Whether the chapter is in a delivery that has yet to come to any subscription.
+// Whether the chapter is in a delivery that's for everyone, and has yet to come to any of them.
 pub fn is_scheduled(deliveries: Deliveries, chapter: ChapterKey) -> Bool {
   claim result == any first: Int {
     is_due(deliveries, (chapter.0, first), chapter.1)
-      and (first == chapter.1 or deliveries.row((chapter.0, first))?.pinned is none)
+      and deliveries.row((chapter.0, first))?.pinned is none
   }
 
-  if deliveries.get(chapter) is some(own) { return own.last_done is none }
+  if deliveries.get(chapter) is some(own) { return own.last_done is none and own.pinned is none }
 
   earlier = deliveries.all().under(chapter.0).before(chapter).reversed().limit(1).to_list()
   [(key, latest)] = earlier else return false

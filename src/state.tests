@@ -109,6 +109,14 @@ test "a new chapter starts a delivery, and a change of tags a backfill" {
   })
 }
 
+test "a new chapter can't be left to a delivery that's for only some readers" {
+  number = each(1, 2)
+  expect not is_allowed("wren", state => {
+    state.chapters.put(("tea", number), chapter_by("wren"))
+    state.deliveries.put(("tea", 1), delivery.Delivery { due: Moment.epoch(), pinned: Set() })
+  })
+}
+
 test "a change of tags is backfilled for everyone" {
   expect not is_allowed("wren", state => {
     state.stories.put("tea", Story { ..story_by("wren"), tags: [Tag("Angst")] })
