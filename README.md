@@ -255,7 +255,7 @@ chapters, and 9,000 subscriptions that were made after them.
 | The same, 50 ms apart | 18 s |
 | 2,000 chapters for 100 readers, from the last post | under 1 s |
 
-Deliveries take turns with backfills, so a new chapter took 0.5 s while a merger was bringing six
+Deliveries take turns with backfills, so a new chapter took 0.8 s while a merger was bringing six
 million announcements. It does wait for its own story's earlier new chapters, and takes turns with
 other stories'. A backfill tries each subscription that names a topic that its story has gained, unless
 all of those are newer than the last chapter. If it has gained over a hundred or so followed topics at
