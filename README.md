@@ -121,93 +121,56 @@ empty, and still have a `next`,** because a request looks at only so many rows. 
 changes or history entries can be short too. An error comes as `{"error": code, "message": text}`. A
 write that repeats an `Idempotency-Key` header is done once.
 
-## What's proved, and what's tested
+## What's proved, and what's only tested
 
-The numbers are those of the rules in NOTES.md. A story's *topics* are the tags that it's followed
-under, and those that it's excluded under, which include them. A *delivery* announces a story's new
-chapters, in batches, and a *backfill* the older ones that a tag change brings. After a link is
-applied, a *catch-up* asks for backfills of the stories that have gained a topic.
-
-The proofs trust the store and sign-in. They don't say that any work ends, or how soon. They go by a
-plain search for topics, and the quicker one that the server runs is proved to find the same.
-Several rules also rest on these, which are only tested:
-- Routes act on what was asked for, and save stories, subscriptions, exclusions and links as sent.
+The rules have the numbers that NOTES.md gives them. The proofs trust the store and sign-in, and don't
+say that any work ends, or how soon. Several rules also rest on these, which are only tested:
+- Routes act on what was asked for, and save it as it was sent.
 - Wordings that differ only in case, spacing or invisible characters are the same tag.
-- A story has no more topics than its links give. So it isn't followed under the categories of a
-  name that it has only by meaning.
+- A story counts as having no more tags than its links give it.
 - The pages of a feed or an inbox are in order, list nothing twice, and leave out only what they should.
 
-1. **Exclusions.** Proved: every story on a page of `GET /feed` or `GET /inbox` is followed under all
-   the tags of one of the caller's saved subscriptions, and excluded under none of their exclusions.
-   A story is excluded under all that its tags and sources lead to by synonyms, categories and
-   meanings, and under the ambiguous names for those. If it's excluded under a tag, it's excluded
-   under that tag's synonyms and categories. A meaning counts only if the story's `sources` have its
-   source, or a synonym or narrower tag of that. Having it among the `tags` isn't enough.
-2. **Wording.** Proved: turning a request into a story, and a story into a reply, keeps each tag's
-   wording and place. Nobody but its writer changes a story's title, tags or chapters.
-3. **Never twice.** A reader and a chapter have room for one announcement, whose row stays if they
-   remove it. Proved: no route or job replaces it with a new one, or brings a removed one back.
-   Checked at every save: the row is deleted only with its story or its reader.
-4. **Every chapter.** Each of these steps is proved by itself:
-   - In every route and job, a new chapter is put in a delivery that hasn't begun, and a change of a
-     story's tags asks for a backfill for everyone.
-   - Applying or undoing a link or a change asks for a catch-up of every story that it brings to a
-     subscription. A catch-up passes no story without asking for a backfill of each followed topic
-     that it has gained, going by the history.
-   - A delivery or a backfill announces a chapter only to readers who subscribed before it came out.
-     Its first batch skips none of those that it's for, apart from those that it leaves to later
-     batches. A backfill is for all who follow a topic that it was asked for. A delivery is for
-     everyone, until tags change or it's in a long backlog. From then on it's for at least those whom
-     the story goes on matching.
-   - A story is followed under all that its tags and sources lead to by synonyms, categories and
-     meanings, and under the ambiguous names for those, their synonyms, and their names in turn.
-   - With no exclusion in the way, a story is let into a feed exactly when it's followed under all of
-     some subscription's tags. The tags that a feed searches by miss no such story.
+1. **You're never shown what you've excluded.** It's proved that every story in your feed or inbox
+   matches one of your subscriptions and none of your exclusions. That covers any chain of synonyms,
+   categories and meanings, and excluding a tag hides all that excluding a narrower one would.
+2. **Your tags stay as you wrote them.** It's proved that their wording and order are kept from the
+   request to the story and from the story to the reply, and that nobody else changes your story.
+3. **New chapters come in order, and none comes twice.** It's proved that no announcement is replaced
+   by a new one, and that a removed one never comes back. Every save checks that one is forgotten only
+   with its story or its reader. The order is only tested.
+4. **You hear of every new chapter, in moments.** It's proved that a story matches your subscription
+   under any spelling, category or meaning, and that a feed's search misses no such story. Every new
+   chapter is proved to start the work of announcing it, and so is every tag change that brings you a
+   story. That work goes in batches. It's proved to announce only what came out after you subscribed,
+   and its first batch to skip nobody. It's only tested that later batches skip nobody, that these
+   steps add up to every chapter arriving, and how soon.
+5. **An undo leaves no trace in your feed.** It's proved that what a story's tags mean depends only on
+   the links that are active, and that a link takes effect only by being applied or undone. Undoing a
+   change is proved to withdraw its own decisions and no others, and every save checks that a link is
+   as its latest decision says. It's only tested that this is as if the change had never been applied,
+   and that an apply or an undo alters nothing in a link but its status.
+6. **A preview changes nothing, and shows just the feeds that would change.** The compiler checks that
+   it saves nothing. It's proved to look at every reader and story that the links make a difference
+   to. It's only tested that it takes the right links, and judges, counts and lists those stories right.
+7. **Only volunteers connect tags, and your tastes are your own.** Every save checks the first. It's
+   proved that nobody else changes your subscriptions or exclusions, or marks an announcement that
+   you've had, and that your feed is the same whatever other readers do. It's only tested that an
+   announcement arrives unread, who can list what, and that no other reply but a preview gives you away.
+8. **An apply or an undo counts at once.** It's proved that feeds, inboxes and new announcements are
+   right by the links that they're given. It's only tested that a preview is, and that the very next
+   request is given the new links, even after a kill.
+9. **A change takes effect whole or not at all.** It's proved to settle all of its links, and no
+   others, in one save. It's only tested that readers see no half of it, even through crashes.
+10. **The history has every apply and undo, once.** It's proved that no link is switched without a new
+    entry, which names the volunteer, has no other link, and is never edited or removed. The rest of
+    an entry, the entries that have no links, and how they're listed are only tested.
+11. **Only you remove your announcements, and nothing else changes.** It's proved that nobody else can,
+    except by deleting their own story, and that the code that removes them touches just those. It's
+    only tested that the routes do nothing more, and that no id is used again.
 
-   Only tested: that later batches skip nobody, and that the steps add up to every chapter arriving.
-   The tests have crashes, disk faults, races, and changes in the middle of a delivery.
-5. **Undoing.** Proved: a story's topics depend only on the links that are active, so an undone one
-   leaves no trace in them. No route or job adds or removes an active link, or edits a link except by
-   applying or undoing it, with a new revision. Only tested: that this alters nothing in the link but
-   its status.
-6. **Previews.** The compiler checks that one saves nothing. Proved: given the links to be switched,
-   the readers and stories that it picks to compare include all that those make a difference to.
-   Only tested: that it's given the right links, and judges each story as a feed would. So are its
-   counts, its pages, even those that are cut short, and its 504.
-7. **Access.** Proved: nobody but its reader changes a subscription or an exclusion, or marks an
-   announcement once it has arrived. A page of a feed, with its order and cursor, is the same whatever
-   other readers follow, exclude or have in their inboxes. Checked at every save: only volunteers edit
-   links and changes. Only tested: that an announcement arrives unread, who can list what, and that no
-   other reply but a preview depends on another reader's rows. Nothing hides how long things take, so
-   when announcements come, and in what order different stories' do, can depend on what others follow.
-8. **No stale links.** Proved: what a page of a feed or an inbox shows, and what a batch of a delivery
-   or a backfill announces, is right by the links that it's given. Only tested: the same for a preview, and that
-   the very next request is given the new links, even after a kill.
-9. **Whole changes.** Proved: applying or undoing a change settles all of its links in one step, each
-   as its latest decision says, and touches no other link. The store is trusted to save that step
-   whole or not at all. Only tested: that readers see no half of it, with crashes, disk faults and
-   reads at the same time.
-10. **Overlapping work.** Proved: applying a change adds its decisions and keeps the earlier ones, and
-    undoing it removes its own and no others. Checked at every save: a link is as its latest decision
-    says. Only tested: that undoing a change is then just as if it had never been applied, whatever
-    links were applied or undone alone, even before there were changes.
-11. **History.** Proved: no route or job switches a link without a new entry that has it. An entry has
-    no link that it didn't switch, names the caller, and is never edited or removed. Only tested: its
-    time, action, change and order of links, the entries that have no links, and how it's listed.
-12. **Who removes.** Proved: nobody but its reader marks an announcement as removed. A writer who
-    deletes a story still takes its announcements along, as rule 3 allows.
-13. **Removing.** Proved: the code that removes one announcement, or all of a reader's for a story,
-    marks just those, and leaves every other as it was. It can edit no other table. Only tested: that
-    the routes do nothing else, and that no id is used again.
-14. **In moments.** Only tested: src/promptness.tests counts the batches that a new chapter takes while
-    tags keep changing, and those that uploads and mergers take. test/announcing.py times them.
-15. **In order.** Only tested: src/midway.tests checks the place of each announcement as it arrives,
-    with tag changes and new subscriptions between the batches. src/order.tests adds crashes. That
-    none comes twice is rule 3.
-
-src/against_model.tests compares feeds, inboxes and previews with a plain model after each of many
-random steps, and src/midway.tests takes such steps while deliveries are half done.
-src/privacy.tests plays scenes with and without a reader's secret, and compares what others are sent.
+The tests compare the server with a plain model after each of many random steps, and take such steps
+while announcements are half made. They add crashes, disk faults and requests at the same time. They
+also play scenes with and without a reader's secret, and compare what others are sent.
 
 ## How long it takes
 
