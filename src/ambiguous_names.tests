@@ -128,3 +128,17 @@ test "an announcement that was saved is hidden, and comes back with its id, stil
     expect inbox_entries(ann, "?unread=true") == "Flowers 1"
   })
 }
+
+test "a source brings no meanings if it's only among the tags, or is itself a meaning" {
+  with_server(() => {
+    (val, wren, ann) = (new_volunteer("val"), sign_up("wren"), follower("ann", "Action"))
+    apply(val, propose(val, "meaning", "Robin", "Nico Robin", "One Piece"))
+    apply(val, propose(val, "meaning", "OP", "One Piece", "Anime"))
+    _ = exclude(ann, "Nico Robin")
+
+    _ = write_story(wren, "Sea", ["Robin", "Action"], ["One Piece"])
+    _ = write_story(wren, "Sky", ["One Piece", "Robin", "Action"])
+    _ = write_story(wren, "Sand", ["Robin", "Action"], ["OP", "Anime"])
+    expect feed_titles(ann) == "Sand, Sky"
+  })
+}

@@ -66,6 +66,40 @@ test "merging two sources announces the stories that gain a meaning by it" with 
   })
 }
 
+test "a merger with an empty preview can announce older chapters, which its undo leaves"
+    with scenarios {
+  with_server(() => {
+    (wren, ann, val) = (sign_up("wren"), sign_up("ann"), new_volunteer("val"))
+    _ = subscribe(ann, ["Horror"])
+    tea = write_story(wren, "Tea", ["Cozy"])
+    for _ in 0..2 { publish(wren, tea) }
+    _ = subscribe(ann, ["Cozy"])
+    expect inbox_entries(ann) == ""
+
+    merger = propose(val, "synonym", "Cozy", "Horror")
+    expect val.get("/links/{merger}/preview").int_at("items.size") == 0
+    apply(val, merger)
+    expect inbox_entries(ann) == "Tea 2, Tea 1"
+    undo(val, merger)
+    expect inbox_entries(ann) == "Tea 2, Tea 1"
+  })
+}
+
+test "replacing a subscription gives up the older chapters that a merger brings" with scenarios {
+  with_server(() => {
+    (wren, ann, bob, val) = (sign_up("wren"), sign_up("ann"), sign_up("bob"), new_volunteer("val"))
+    first = subscribe(ann, ["Hurt"])
+    _ = subscribe(bob, ["Hurt"])
+    publish(wren, write_story(wren, "Tea", ["h/c"]))
+    for reader in [ann, bob] { _ = subscribe(reader, ["Hurt"]) }
+    expect ann.delete("/subscriptions/{first}").status() == 204
+
+    apply(val, propose(val, "synonym", "h/c", "Hurt"))
+    expect feed_titles(ann) == "Tea" and feed_titles(bob) == "Tea"
+    expect inbox_entries(ann) == "" and inbox_entries(bob) == "Tea 1"
+  })
+}
+
 test "a chapter that races with tag changes is announced once" with scenarios {
   with_server(() => {
     (wren, ann, val) = (sign_up("wren"), sign_up("ann"), new_volunteer("val"))

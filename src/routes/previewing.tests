@@ -1,8 +1,8 @@
 import tasks
 import server/scenarios
 import ../scenes {
-  apply, column, exclude, feed_titles, new_volunteer, propose, sign_up, subscribe, with_server,
-  write_story,
+  apply, column, exclude, feed_titles, link_json, new_volunteer, propose, propose_change, sign_up,
+  subscribe, with_server, write_story,
 }
 
 test "a preview shows who would gain and lose, and changes nothing" with scenarios {
@@ -71,5 +71,26 @@ test "of two changes that were previewed side by side, the second has to be prev
     }))
 
     expect statuses.sorted() == [200, 409]
+  })
+}
+
+test "a stale revision is the last thing to be refused, and counts only in the query"
+    with scenarios {
+  with_server(() => {
+    val = new_volunteer("val")
+    link = "/links/{propose(val, "synonym", "a", "b")}"
+    change = propose_change(val, [link_json("synonym", "c", "d")])
+    revision = val.get("{link}/preview").int_at("revision")
+    apply(val, propose(val, "synonym", "e", "f"))
+
+    for (path, unknown) in [(link, "/links/unknown"), (change, "/changes/unknown")] {
+      expect val.post("{unknown}/apply?revision={revision}", "").status() == 404
+      for (action, code) in [("undo", "wrong_status"), ("apply", "stale_preview")] {
+        refusal = val.post("{path}/{action}?revision={revision}", "")
+        expect refusal.status() == 409 and refusal.text_at("error") == code
+      }
+
+      expect val.post("{path}/apply", "\{\"revision\":{revision}}").status() == 200
+    }
   })
 }
