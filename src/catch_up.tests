@@ -1,13 +1,11 @@
 import tasks
-import server/private_rows { Private }
 import server/scenarios { wait }
-import ./interests { Subscription }
 import ./samples
 import ./scenes {
   apply, exclude, feed_titles, inbox_entries, new_volunteer, propose, publish, sign_up, subscribe,
   undo, with_server, write_story,
 }
-import ./tags { Tag }
+import ./site { Site }
 
 test "a merger announces what a reader missed, and never again" with scenarios {
   with_server(() => {
@@ -142,15 +140,13 @@ test "whatever fails, a merger that took effect announces the chapter once" with
 
 // An earlier build's catch-up has no revision, and so takes every link to be new.
 test "batches of any size reach every story that has the tag" {
-  batch = each(1..5)
-  var state = State {}
-  for id, tag in ["a", "b", "a", "a"] { state.stories.put("{id}", samples.story([tag])) }
-  state.links = samples.links_of([samples.broader("a", "c"), samples.broader("b", "c")])
-  state.subscriptions.put(("ann", "1"), Private("ann", Subscription { tags: [Tag("c")] }))
+  var site = Site(batch: each(1..5))
+  for id, tag in ["a", "b", "a", "a"] { site.write("{id}", [tag]) }
+  site.state.links = samples.links_of([samples.broader("a", "c"), samples.broader("b", "c")])
+  site.subscribe("ann", ["c"])
 
-  tx = saved_state.fake_tx("", Moment.epoch())
   key = each("a", every_story)
-  state.catch_ups.put(key, CatchUp { due: tx.now })
-  while state.catch_ups.has(key) { advance(edit state, tx, key, batch) }
-  expect state.backfills.all().keys().join("") == if key == "a" { "023" } else { "0123" }
+  site.state.catch_ups.put(key, CatchUp { due: site.now })
+  site.finish(:catch_up)
+  expect site.state.backfills.all().keys().join("") == if key == "a" { "023" } else { "0123" }
 }

@@ -1,14 +1,10 @@
-import tasks
-import server/private_rows { Private }
 import server/scenarios { wait }
-import ./interests { Subscription }
 import ./samples
 import ./scenes {
   chapter_json, exclude, inbox_entries, publish, sign_up, story_json, subscribe, with_server,
   write_story,
 }
-import ./stories { Chapter }
-import ./tags { Tag }
+import ./site { Site }
 
 test "a chapter is announced once, to those who had subscribed by then" with scenarios {
   with_server(() => {
@@ -69,95 +65,70 @@ test "whatever fails, each reader hears once of a chapter that's sent again" wit
   })
 }
 
-fn deliver_all(edit state: State, batch: Size) {
-  tx = saved_state.fake_tx("", Moment.epoch())
-  while state.deliveries.all_by(it => it.due.index).keys().first() is some(key) {
-    deliver(edit state, tx, key, batch)
-  }
-}
-
-fn late_chapter() -> Chapter {
-  Chapter { id: "z", writer: "wren", title: "Next", text_bytes: 1 }
-}
-
 test "batches of any size reach every reader, and clear a deleted story" {
-  batch = each(1..8)
-  var state = State {}
-  state.stories.put("tea", samples.story(["a", "b"]))
-  for number in 1..=2 { state.chapters.put(("tea", number), late_chapter()) }
+  var site = Site(batch: each(1..8))
+  for reader, tag in ["a", "b", "b", "c", "a", "b"] { site.subscribe("{reader}", [tag]) }
+  site.write("tea", ["a", "b"])
+  for _ in 0..2 { site.publish("tea") }
+  site.finish(:delivery)
+  expect site.state.announcements.size() == 10
 
-  for reader, tag in ["a", "b", "b", "c", "a", "b"] {
-    state.subscriptions.put(("{reader}", "1"), Private("{reader}", Subscription {
-      tags: [Tag(tag)],
-    }))
+  site.delete("tea")
+  site.finish(:delivery)
+  expect site.state.announcements.size() == 0
+}
+
+// Ann follows every story. They come due a second apart, from the last to the first.
+fn backlog(stories: Size, batch: Size) -> Site {
+  var site = Site(batch)
+  site.subscribe("ann", ["s0"])
+  for at in reverse 0..stories {
+    site.now += 1s
+    site.write("{at}", ["s0"])
+    site.publish("{at}")
   }
 
-  schedule(edit state.deliveries, Moment.epoch(), "tea")
-  deliver_all(edit state, batch)
-  expect state.announcements.size() == 10
-
-  state.remove_story("tea", Moment.epoch())
-  deliver_all(edit state, batch)
-  expect state.announcements.size() == 0
+  site
 }
 
-// Ann follows every story. The last of them is the first to be due, and the first is the last.
-fn backlog(stories: Size) -> State {
-  var state = State {}
-  state.subscriptions.put(("ann", "1"), Private("ann", Subscription { tags: [Tag("s0")] }))
-  for at in 0..stories {
-    state.stories.put("{at}", samples.story(["s0"]))
-    state.add_chapter(("{at}", 1), late_chapter(), "a", Moment.from_seconds(stories - at))
-  }
-
-  state
-}
-
-fn announced(state: State) -> List<Text> {
-  state.announcements.all().to_list().sorted_by(((_, it)) => it.id[..]).map(((key, _)) => key.0)
-}
+fn announced(site: Site) -> List<Text> { site.inbox("ann").reversed().map(((story, _)) => story) }
 
 test "a step goes on to the deliveries that are due next, in order, until its batch is full" {
-  batch = each(1..=6)
-  var state = backlog(5)
-  deliver(edit state, saved_state.fake_tx("", Moment.from_seconds(4)), ("4", 1), batch)
+  var site = backlog(5, batch: each(1..=6))
+  site.now -= 1s
+  _ = site.step(:delivery)
   due: List<Text> = ["4", "3", "2", "1"]
-  expect announced(state) == due.first_items(batch)
+  expect announced(site) == due.first_items(site.batch)
 }
 
 test "a step that has walked many links takes no more deliveries" {
-  var state = backlog(2)
-  for n in 0..300 { state.links.put("{n}", samples.synonym("s{n}", "s{n + 1}")) }
-  deliver(edit state, saved_state.fake_tx("", Moment.from_seconds(2)), ("1", 1), batch: 3)
-  expect announced(state) == ["1"]
+  var site = backlog(2, batch: 3)
+  site.state.links = samples.links_of(List.filled_by(300, n => samples.synonym("s{n}", "s{n + 1}")))
+  _ = site.step(:delivery)
+  expect announced(site) == ["1"]
 }
 
 // An earlier build ran a story's deliveries side by side, and each went on to the last chapter.
 test "the deliveries that an earlier build had begun are finished, in order" {
-  var state = State {}
-  state.stories.put("tea", samples.story(["a"]))
-  for reader in ["ann", "bo", "cy"] {
-    state.subscriptions.put((reader, "1"), Private(reader, Subscription { tags: [Tag("a")] }))
-  }
+  var site = Site(batch: each(1, 100))
+  for reader in ["ann", "bo", "cy"] { site.subscribe(reader, ["a"]) }
+  site.write("tea", ["a"])
+  for _ in 0..4 { site.publish("tea") }
+  site.state.deliveries.put(("tea", 1), Delivery { due: site.now + 2s })
+  site.state.deliveries.put(("tea", 3), Delivery { due: site.now + 1s, last_done: ("bo", "") })
 
-  for number in 1..=4 { state.chapters.put(("tea", number), late_chapter()) }
-  state.deliveries.put(("tea", 1), Delivery { due: Moment.from_seconds(2) })
-  state.deliveries.put(("tea", 3), Delivery { due: Moment.from_seconds(1), last_done: ("bo", "1") })
-  state.add_chapter(("tea", 5), late_chapter(), "a", Moment.epoch())
-  deliver_all(edit state, each(1, 100))
-  numbers = state.announcements.all_by(it => it.all).keys().map(((_, number, _)) => "{number}")
-  expect numbers.join("") == "123451234512345"
+  site.publish("tea")
+  site.finish(:delivery)
+  for reader in ["ann", "bo", "cy"] { expect site.numbers(reader) == [5, 4, 3, 2, 1] }
 }
 
 test "a delivery that has begun stops if everyone subscribed after its chapters" {
-  var state = State {}
-  state.stories.put("tea", samples.story(["a"]))
-  state.chapters.put(("tea", 1), Chapter { ..late_chapter(), id: "0" })
-  for reader in ["ann", "bo", "cy"] {
-    state.subscriptions.put((reader, "1"), Private(reader, Subscription { tags: [Tag("a")] }))
-  }
+  var site = Site(batch: 1)
+  site.write("tea", ["a"])
+  site.publish("tea")
+  for reader in ["ann", "bo", "cy"] { site.subscribe(reader, ["a"]) }
 
-  state.deliveries.put(("tea", 1), Delivery { due: Moment.epoch(), last_done: ("cy", "1") })
-  deliver(edit state, saved_state.fake_tx("", Moment.epoch()), ("tea", 1), batch: 1)
-  expect state.deliveries.size() == 0 and state.announcements.size() == 0
+  site.state.deliveries.put(("tea", 1), Delivery { due: site.now, last_done: ("cy", "") })
+  _ = site.step(:delivery)
+  expect site.state.deliveries.size() == 0 and site.state.announcements.size() == 0
 }

@@ -1,14 +1,11 @@
 // The order of one story's chapters in an inbox. midway.tests draws more cases.
-import server/scenarios
 import server/scenarios { wait }
 import ./samples
 import ./scenes {
   apply, chapter_json, inbox_entries, new_volunteer, propose, publish, sign_up, subscribe,
   with_server, write_story,
 }
-import ./turns { Site }
-
-fn Site.numbers(self, reader: Str) -> List<Int> { @inbox(reader).map(((_, number)) => number) }
+import ./site { Site }
 
 test "chapters that are posted back to back are listed in order" {
   var site = Site()
@@ -69,7 +66,7 @@ test "a chapter that's on its way to others doesn't pass the older ones that a t
     _ = site.connect([samples.synonym("Soft", "Fluff")])
   }
 
-  site.deliver_new_chapters()
+  site.finish(:delivery)
   _ = site.settle()
   expect site.numbers("ann") == [2, 1]
 }
@@ -85,10 +82,10 @@ test "chapters stay in order when a merger is undone and applied again between t
     _ = site.take_turn()
   }
 
-  site.switch(merger)
+  site.switch_change(merger)
   _ = site.take_turn()
-  site.switch(merger)
-  site.deliver_new_chapters()
+  site.switch_change(merger)
+  site.finish(:delivery)
   _ = site.settle()
   for who in 0..30 { expect site.numbers("{who}") == [2, 1] }
 }

@@ -2,7 +2,7 @@
 import random { Rng }
 import ./model
 import ./samples
-import ./turns { Site }
+import ./site { Site }
 
 const readers = 30
 
@@ -57,7 +57,7 @@ fn Site.meddle_until(edit self, limit: Int, seed: u64, is_done: fn(Site) -> Bool
       :large_change => {
         changes.push(@connect(List.filled_by(11, n => samples.synonym("{tag} {n}", "Fluff"))))
       }
-      :switch => if rng.choice(changes) is some(change) { @switch(change) }
+      :switch => if rng.choice(changes) is some(change) { @switch_change(change) }
       :retag => @write("tea", ["Fluff", "draft {rng.below(9)}"])
     }
 

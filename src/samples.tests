@@ -1,9 +1,11 @@
 // Short ways to write rows, for the tests that need no server.
+import server/private_rows { Private }
 import server/store
 import ./changes { Change }
+import ./interests { Exclusion, Subscription }
 import ./links { Link, Links }
 import ./model
-import ./stories { Story }
+import ./stories { Chapter, Story }
 import ./tags { Tag }
 
 pub fn story(tags: [Str], sources: [Str] = []) -> Story {
@@ -14,6 +16,18 @@ pub fn story(tags: [Str], sources: [Str] = []) -> Story {
     sources: sources.map(wording => Tag(wording)),
     tags: tags.map(wording => Tag(wording)),
   }
+}
+
+pub fn chapter(id: Str = "1") -> Chapter {
+  Chapter { id, writer: "wren", title: "Next", text_bytes: 1 }
+}
+
+pub fn subscription(owner: Str, tags: [Str]) -> Private<Subscription> {
+  Private(owner, Subscription { tags: tags.map(wording => Tag(wording)) })
+}
+
+pub fn exclusion(owner: Str, tag: Str) -> Private<Exclusion> {
+  Private(owner, Exclusion { tag: Tag(tag) })
 }
 
 pub fn synonym(tag: Str, target: Str) -> Link {
@@ -28,6 +42,8 @@ pub fn meaning(tag: Str, source: Str, target: Str) -> Link {
   Link { ..synonym(tag, target), relation: :meaning(Tag(source)) }
 }
 
+pub fn proposed(link: Link) -> Link { Link { ..link, status: :proposed } }
+
 pub fn story_from(plain: model.Story) -> Story {
   story(plain.tags.map(tag => tag[..]), plain.sources.map(source => source[..]))
 }
@@ -39,7 +55,7 @@ pub fn link_from(plain: model.Link) -> Link {
     :meaning => meaning(plain.tag, plain.source else panic("a meaning has a source"), plain.target)
   }
 
-  Link { ..link, status: if plain.is_active { :active } else { :proposed } }
+  if plain.is_active { link } else { proposed(link) }
 }
 
 pub fn links_of(declared: [Link]) -> Links {

@@ -3,35 +3,24 @@
 import server/members
 import ./changes { Change }
 import ./inbox { Announcement, AnnouncementKey }
-import ./interests { Exclusion, Subscription }
 import ./links { Link }
 import ./samples
-import ./tags { Tag }
+import ./site { Site }
 
-fn story_by(writer: Str) -> Story {
-  Story { writer, byline: writer, title: "Tea", sources: [], tags: [Tag("Fluff")] }
-}
+fn proposal(target: Str) -> Link { samples.proposed(samples.synonym("a", target)) }
 
-fn State.subscribe(edit self, reader: Str, id: Str, owner: Str) {
-  @subscriptions.put((reader, id), Private(owner, Subscription { tags: [Tag("Fluff")] }))
-}
-
-fn State.exclude(edit self, reader: Str, id: Str, owner: Str) {
-  @exclusions.put((reader, id), Private(owner, Exclusion { tag: Tag("Spiders") }))
-}
-
-fn proposal(target: Str) -> Link { Link { ..samples.synonym("a", target), status: :proposed } }
+fn by_val() -> Tx { Site().tx() }
 
 fn sample_state() -> State {
   var state = State {}
-  state.stories.put("tea", story_by("wren"))
+  state.stories.put("tea", samples.story(["Fluff"]))
   state.links.put("active", samples.synonym("a", "c"))
   state.links.put("proposed", proposal("d"))
-  state.links.put("undone", Link { ..proposal("e"), status: :active })
+  state.links.put("undone", samples.synonym("a", "e"))
   state.switch_link("undone", by_val())
   state.changes.put("revive", Change { note: "Revive", apply: ["undone"], undo: [] })
-  state.subscribe("ann", "0", "ann")
-  state.exclude("ann", "0", "ann")
+  state.subscriptions.put(("ann", "0"), samples.subscription("ann", ["Fluff"]))
+  state.exclusions.put(("ann", "0"), samples.exclusion("ann", "Spiders"))
   state.announcements.put(("tea", 1, "ann"), Announcement { id: "1", at: Moment.epoch() })
   state
 }
@@ -51,7 +40,7 @@ fn is_allowed(user_id: Str, make_edit: fn(edit State), role: Int = roles.member)
 
 test "only its writer can change a story or its tags" {
   user = each("wren", "ann", "")
-  reworded = Story { ..story_by("wren"), tags: [Tag("fluff")] }
+  reworded = samples.story(["fluff"])
   expect is_allowed(user, state => state.stories.put("tea", reworded)) == (user == "wren")
   expect is_allowed(user, state => state.stories.put("new", reworded)) == (user == "wren")
   expect is_allowed(user, state => state.stories.remove("tea")) == (user == "wren")
@@ -59,29 +48,28 @@ test "only its writer can change a story or its tags" {
 
 test "a writer has at most 2,000 stories" {
   total = each(2_000, 2_001)
-  allowed =
-    is_allowed("wren", state => for i in 1..total { state.stories.put("{i}", story_by("wren")) })
+  allowed = is_allowed(
+    "wren",
+    state => for i in 1..total { state.stories.put("{i}", samples.story(["Fluff"])) },
+  )
   expect allowed == (total == 2_000)
 }
 
-fn chapter_by(writer: Str, text_bytes: Size = 1) -> Chapter {
-  Chapter { id: "1", writer, title: "One", text_bytes }
-}
-
 // This adds no text, so that each table's rule is tested by itself.
-fn State.publish(edit self, chapter: Chapter) {
-  @chapters.put(("tea", 1), chapter)
-  delivery.schedule(edit @deliveries, Moment.epoch(), "tea")
+fn add_bare_chapter(edit state: State, chapter: Chapter) {
+  state.chapters.put(("tea", 1), chapter)
+  delivery.schedule(edit state.deliveries, Moment.epoch(), "tea")
 }
 
 test "only its writer can change a story's chapters" {
   user = each("wren", "ann", "")
-  expect is_allowed(user, state => state.publish(chapter_by(user))) == (user == "wren")
+  chapter = Chapter { ..samples.chapter(), writer: user }
+  expect is_allowed(user, state => add_bare_chapter(edit state, chapter)) == (user == "wren")
   expect is_allowed(user, state => state.texts.put(("tea", 1), "Forged.")) == (user == "wren")
 }
 
 test "a new chapter starts a delivery, and a change of tags a backfill" {
-  (chapter, retagged) = (chapter_by("wren"), Story { ..story_by("wren"), tags: [Tag("Angst")] })
+  (chapter, retagged) = (samples.chapter(), samples.story(["Angst"]))
   expect is_allowed("wren", state => state.add_chapter(("tea", 1), chapter, "a", Moment.epoch()))
   expect is_allowed("wren", state => state.revise_story("tea", retagged, Moment.epoch()))
 
@@ -112,25 +100,24 @@ test "a new chapter starts a delivery, and a change of tags a backfill" {
 test "a new chapter can't be left to a delivery that's for only some readers" {
   number = each(1, 2)
   expect not is_allowed("wren", state => {
-    state.chapters.put(("tea", number), chapter_by("wren"))
+    state.chapters.put(("tea", number), samples.chapter())
     state.deliveries.put(("tea", 1), delivery.Delivery { due: Moment.epoch(), pinned: Set() })
   })
 }
 
 test "a change of tags is backfilled for everyone" {
   expect not is_allowed("wren", state => {
-    state.stories.put("tea", Story { ..story_by("wren"), tags: [Tag("Angst")] })
+    state.stories.put("tea", samples.story(["Angst"]))
     backfill.schedule(edit state.backfills, Moment.epoch(), "tea", :naming(Set()))
   })
 }
 
 test "a writer has at most 100 MB of text" {
   size = each(100_000_000, 100_000_001)
-  allowed = is_allowed("wren", state => state.publish(chapter_by("wren", size)))
+  chapter = Chapter { ..samples.chapter(), text_bytes: size }
+  allowed = is_allowed("wren", state => add_bare_chapter(edit state, chapter))
   expect allowed == (size == 100_000_000)
 }
-
-fn by_val() -> Tx { saved_state.fake_tx("val", Moment.epoch(), roles.volunteer) }
 
 test "only volunteers connect tags" {
   role = each(roles.member, roles.volunteer, roles.admin)
@@ -205,16 +192,26 @@ test "only a reader can change their subscriptions and exclusions" {
   user = each("ann", "bo", "")
   expect is_allowed(user, state => state.subscriptions.remove(("ann", "0"))) == (user == "ann")
   expect is_allowed(user, state => state.exclusions.remove(("ann", "0"))) == (user == "ann")
-  expect not is_allowed(user, state => state.subscribe("ann", "1", "bo"))
-  expect not is_allowed(user, state => state.exclude("ann", "1", "bo"))
+
+  (subscription, exclusion) = (samples.subscription("bo", ["Tea"]), samples.exclusion("bo", "Rain"))
+  expect not is_allowed(user, state => state.subscriptions.put(("ann", "1"), subscription))
+  expect not is_allowed(user, state => state.exclusions.put(("ann", "1"), exclusion))
 }
 
 test "a reader has at most 200 subscriptions and 1,000 exclusions" {
   extra = each(0, 1)
-  expect (extra == 0)
-    == is_allowed("ann", state => for i in 0..200 + extra { state.subscribe("ann", "{i}", "ann") })
-  expect (extra == 0)
-    == is_allowed("ann", state => for i in 0..1_000 + extra { state.exclude("ann", "{i}", "ann") })
+  expect (extra == 0) == is_allowed(
+    "ann",
+    state => for i in 0..200 + extra {
+      state.subscriptions.put(("ann", "{i}"), samples.subscription("ann", ["Fluff"]))
+    },
+  )
+  expect (extra == 0) == is_allowed(
+    "ann",
+    state => for i in 0..1_000 + extra {
+      state.exclusions.put(("ann", "{i}"), samples.exclusion("ann", "Spiders"))
+    },
+  )
 }
 
 test "a removed member's subscriptions, exclusions and inbox are deleted" {
