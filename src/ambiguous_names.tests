@@ -1,8 +1,8 @@
 // What readers and volunteers see of a story that comes to an ambiguous name only by its meaning.
 import server/scenarios { kill, start, TestClient }
 import ./scenes {
-  apply, column, exclude, feed_titles, inbox_entries, new_volunteer, propose, publish, sign_up,
-  subscribe, undo, with_server, write_story,
+  apply, column, exclude, feed_titles, inbox_entries, new_volunteer, preview_entries, propose,
+  publish, sign_up, subscribe, undo, with_server, write_story,
 }
 
 with scenarios
@@ -43,22 +43,9 @@ fn follower(name: Str, tag: Str) -> TestClient {
   reader
 }
 
-// Lists a preview, as in "ann +Ohara, bob -Flowers -Ohara".
-fn Archive.preview(self, link: Str) -> Text {
-  page = @val.get("/links/{link}/preview")
-  var changes = column(page, "reader")
-  for row in 0..changes.size {
-    for (side, sign) in [("gains", "+"), ("losses", "-")] {
-      for i in 0..page.int_at("items.{row}.{side}.count") {
-        changes[row] += " {sign}" + page.text_at("items.{row}.{side}.newest.{i}.title")
-      }
-    }
-  }
+fn Archive.preview(self, link: Str) -> Text { preview_entries(@val, "/links/{link}") }
 
-  changes.join(", ")
-}
-
-test "it's followed under the name's synonyms, and only excluded under the name's category" {
+test "a story is followed under its name's synonyms, and only excluded under the name's category" {
   with_server(() => {
     Archive { ann, bob, cyd, dee, .. } = Archive()
     expect feed_titles(ann) == "Flowers" and inbox_entries(ann) == "Flowers 1"
@@ -71,7 +58,7 @@ test "it's followed under the name's synonyms, and only excluded under the name'
   })
 }
 
-test "another way to that category is previewed, and announces the chapter once" {
+test "another way to a name's category is previewed, and announces the chapter once" {
   // All but the first make the category a name of the story's, and leave it excluded as it was.
   (kind, tag, target, source) = each(
     ("broader", "Nico Robin", "Batfamily", none),

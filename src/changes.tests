@@ -3,8 +3,8 @@ import tasks
 import server/scenarios { kill, power_loss, Reply, start, TestClient, wait }
 import ./scenes {
   apply_change, change_json, column, exclude, feed_titles, inbox_entries, link_json, log_in,
-  new_volunteer, propose, propose_change, publish, sign_up, subscribe, undo_change, with_server,
-  write_story,
+  new_volunteer, preview_entries, propose, propose_change, publish, sign_up, subscribe, undo_change,
+  with_server, write_story,
 }
 
 const major = "Major Character Death"
@@ -47,21 +47,7 @@ fn Move.new() -> Move {
   Move { root, vi, wren, ann, bob, cyd, ashes: stories[0], old_link, new_link, change }
 }
 
-// Lists a preview's gains and losses, as in "bob -Ashes, cyd +Ashes".
-fn summary(preview: Reply) -> Text {
-  var found = List<Text>()
-  for row, reader in column(preview, "reader") {
-    for (side, sign) in [("gains", "+"), ("losses", "-")] {
-      for at in 0..preview.int_at("items.{row}.{side}.count") {
-        found.push("{reader} {sign}{preview.text_at("items.{row}.{side}.newest.{at}.title")}")
-      }
-    }
-  }
-
-  found.join(", ")
-}
-
-fn Move.preview(self) -> Text { summary(@vi.get("{@change}/preview")) }
+fn Move.preview(self) -> Text { preview_entries(@vi, @change) }
 
 // Returns whether the change is active, having seen that its links are wholly on that side of it.
 fn Move.is_made(self) -> Bool {
@@ -228,7 +214,7 @@ test "one reader may both gain and lose, even by stories that keep as many topic
 
     swapped = [link_json("broader", "Tea", "Angst"), link_json("broader", "Rain", "Fluff")]
     change = propose_change(val, swapped, old_links)
-    expect summary(val.get("{change}/preview")) == "ann +Rain, ann -Tea"
+    expect preview_entries(val, change) == "ann +Rain -Tea"
   })
 }
 
@@ -250,10 +236,10 @@ test "links that bring nobody a story alone may do so together" with scenarios {
       ],
     )
     for link in column(val.get("/links?limit=3"), "id") {
-      expect summary(val.get("/links/{link}/preview")) == ""
+      expect preview_entries(val, "/links/{link}") == ""
     }
 
-    expect summary(val.get("{change}/preview")) == "dee +Flowers"
+    expect preview_entries(val, change) == "dee +Flowers"
     apply_change(val, change)
     expect inbox_entries(dee) == "Flowers 1"
   })

@@ -65,7 +65,7 @@ test "a name that a story has only by meaning brings its synonyms, and its categ
     == "bats, nico, one piece, robbin, robin"
 }
 
-test "the same goes for a name that means that name, but not for one that means its category" {
+test "a story is followed under a name that means its name, but not one that means its category" {
   declared = robins() + [
     synonym("Robbin", "Robin"),
     meaning("R", "One Piece", "Robbin"),

@@ -160,7 +160,7 @@ test "a merger that owes one announcement takes no longer than going through the
   expect site.inbox("ann") == [("old 0", 2)] and site.all_have([("old 0", 2)])
 }
 
-test "nor does a change of eleven mergers that owes none" {
+test "a change of eleven mergers that owes nothing takes no longer than going through the stories" {
   var site = archive()
   _ = site.connect(List.filled_by(11, n => samples.synonym("Nobody{n}", "Fluff")))
   expect site.settle() <= site.turns_for_stories()

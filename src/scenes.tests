@@ -106,3 +106,18 @@ pub fn inbox_entries(reader: TestClient, query: Str = "") -> Text {
   (titles, numbers) = (column(page, "story.title"), column(page, "chapter"))
   List.filled_by(titles.size, i => "{titles[i]} {numbers[i]}").join(", ")
 }
+
+// Lists the preview of the link or the change at this path, as in "ann +Tea, bob -Rain -Tea".
+pub fn preview_entries(volunteer: TestClient, path: Str) -> Text {
+  page = volunteer.get("{path}/preview")
+  var entries = column(page, "reader")
+  for row in 0..entries.size {
+    for (side, sign) in [("gains", "+"), ("losses", "-")] {
+      for i in 0..page.int_at("items.{row}.{side}.count") {
+        entries[row] += " {sign}" + page.text_at("items.{row}.{side}.newest.{i}.title")
+      }
+    }
+  }
+
+  entries.join(", ")
+}

@@ -60,14 +60,20 @@ test "a preview's pages have each affected reader once" with scenarios {
   })
 }
 
-test "of two changes that were previewed side by side, the second has to be previewed again"
+test "of two links or changes that were previewed side by side, the second needs a new preview"
     with scenarios {
+  are_changes = each(false, true)
   with_server(() => {
     val = new_volunteer("val")
-    mergers = [propose(val, "synonym", "a", "b"), propose(val, "synonym", "b", "c")]
-    revision = val.get("/links/{mergers[0]}/preview").int_at("revision")
+    paths = ["a", "c"].map(tag => if are_changes {
+      propose_change(val, [link_json("synonym", tag, "b")])
+    } else {
+      "/links/{propose(val, "synonym", tag, "b")}"
+    })
+
+    revision = val.get("{paths[0]}/preview").int_at("revision")
     statuses = simulate(only: [], () => tasks.map_index(2, i => {
-      val.post("/links/{mergers[i]}/apply?revision={revision}", "").status()
+      val.post("{paths[i]}/apply?revision={revision}", "").status()
     }))
 
     expect statuses.sorted() == [200, 409]
