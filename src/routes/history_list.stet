@@ -6,9 +6,9 @@ import server/verbs { Verbs }
 import ../access { Volunteer }
 import ../history { Action, ChangeName, Entry }
 import ../state { database }
-import ./linking { LinkQuery, LinkView }
-import ./paging { Page }
 import ../tags
+import ./link_json { LinkView }
+import ./paging { Page, TagPageQuery }
 
 pub fn add_routes(edit router: http.Router<Text>) { router.read("GET /history", list) }
 
@@ -25,7 +25,7 @@ fn EntryView.new(accounts: Members, entry: Entry) -> EntryView {
   }
 }
 
-fn list(_: Volunteer, request: Request, wanted: LinkQuery) -> Page<EntryView> {
+fn list(_: Volunteer, request: Request, wanted: TagPageQuery) -> Page<EntryView> {
   accounts = database.members()
   database.read(request, state => {
     paging.reply(

@@ -2,9 +2,13 @@
 import json { Json }
 import server/http
 import server/store
+import ../tags { Wording }
 
 pub type PageSize = Int where 1 <= it <= 200
 pub data PageQuery is http.Query { from: Text = "", limit: PageSize = 50 }
+
+// For a list that can be narrowed to the rows that name one tag.
+pub data TagPageQuery is http.Query { tag: Wording?, from: Text = "", limit: PageSize = 50 }
 
 // Some clients escape what they put in a URL and some don't, so that mustn't make a difference.
 pub type Cursor = Text where it.percent_encode() == it
