@@ -236,7 +236,7 @@ and a page of that inbox then takes 0.1 ms, about as long as one that never had 
 ## The code
 
 Start with src/links.stet, which says what a story's tags mean, and src/feed.stet, which says who
-sees it. src/state.stet has the tables and the rules on them, src/access.stet says who may do what,
+sees it. src/state.stet has the tables, src/rules.stet the rules on them, src/access.stet says who may do what,
 and the handlers are in src/routes/. src/changes.stet and src/decisions.stet say which links a change
 switches, and src/history.stet records it. src/delivery.stet, src/backfill.stet and
 src/catch_up.stet fill the inboxes, by way of src/announcing.stet.

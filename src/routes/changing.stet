@@ -24,7 +24,7 @@ fn propose(volunteer: Volunteer, request: Request, input: ChangeInput) -> Respon
   error.check(1 <= count <= max_links, "A change names 1 to 200 links.")
   to_apply = input.apply.map(link => link.link())
   database.write(request, volunteer.caller, (state, tx) => {
-    applied = to_apply.map(link => proposals.find_or_propose(edit state.links, edit tx, link).id)
+    applied = proposals.find_or_propose(edit state.links, edit tx, to_apply).map(it => it.id)
     change = Change { note: input.note, apply: applied, undo: input.undo }
     error.check(Set.of(change.link_ids()).size == count, "A change can't name a link twice.")
     if not change.undo.all(link_id => state.links.has(link_id)) { fail error.not_found() }

@@ -22,7 +22,7 @@ pub fn add_routes(edit router: http.Router<Text>) {
 fn propose(volunteer: Volunteer, request: Request, input: LinkInput) -> Response {
   link = input.link()
   database.write(request, volunteer.caller, (state, tx) => {
-    found = proposals.find_or_propose(edit state.links, edit tx, link)
+    found = proposals.find_or_propose(edit state.links, edit tx, [link])[0]
     Proposal.link.reply(state, found.id, if found.is_new { 201 } else { 200 })
   })
 }

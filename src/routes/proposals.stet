@@ -10,20 +10,25 @@ import ./link_json { ChangeView, LinkView }
 
 pub data Found { id: Text, is_new: Bool }
 
-// Finds the link that says the same as this one. If there's none, it proposes this.
-pub fn find_or_propose(edit links: Links, edit tx: Tx, link: Link) -> Found {
+// Finds the link that says the same as each of these, and proposes those that are missing.
+pub fn find_or_propose(edit links: Links, edit tx: Tx, wanted: [Link]) -> List<Found> {
   claim every id: Text {
     links.row(id) == (old links).row(id)
       or ((old links).row(id) is none and links.row(id)?.status == :proposed)
   }
 
-  if links.find(it => it.statement, link.statement()) is some((known_id, _)) {
-    return Found { id: known_id, is_new: false }
+  var found = List<Found>()
+  for link in wanted {
+    if links.find(it => it.statement, link.statement()) is some((known_id, _)) {
+      found.push(Found { id: known_id, is_new: false })
+    } else {
+      id = tx.new_id()
+      links.insert(id, Link { ..link, status: :proposed })
+      found.push(Found { id, is_new: true })
+    }
   }
 
-  id = tx.new_id()
-  links.insert(id, Link { ..link, status: :proposed })
-  Found { id, is_new: true }
+  found
 }
 
 pub type Proposal = link | change
