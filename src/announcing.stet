@@ -5,8 +5,9 @@
 // later changes too.
 import ./inbox { AnnouncementKey, Announcements, LastIds }
 import ./interests { contents, ReaderKey }
+import ./job_step { JobStep }
 import ./links { is_within, Topics, topics_of }
-import ./matching { Demand, Search }
+import ./matching { Search }
 import ./state { State }
 import ./stories { Chapter, ChapterKey, Chapters }
 import ./walks
@@ -55,37 +56,25 @@ pub spec fn keeps_the_rest(before: State, after: State) -> Bool {
     }
 }
 
-// About how many steps of a folding, or tries of a subscription, take as long as one announcement.
-const steps_per_row = 100
+// About how many tries of a subscription take as long as one announcement.
 const tries_per_row = 10
 
-// Other changes wait for a job's step, so it stops after about `batch` rows.
-pub fn is_enough(rows: Int, demand: Demand, batch: Size) -> Bool {
-  max(rows, demand.folding.steps / steps_per_row) >= batch
-}
-
-// About how many rows a batch took. `last_tried` is none if there are no more subscriptions.
-pub data Progress { rows: Int, last_tried: ReaderKey? = none }
-
-// Announces a story's chapters, from `first` until `end`, by the next batch of a search.
+// Announces a story's chapters, from `first` until `end`, by the next batch of a search. Returns
+// the last subscription that it tried, or none if there are no more.
 pub fn announce_batch(
   edit state: State,
-  edit demand: Demand,
-  edit given: LastIds,
+  edit step: JobStep,
   first: ChapterKey,
   end: ChapterKey?,
   search: Search,
-  now: Moment,
-  batch: Size,
-) -> Progress {
-  require batch >= 1
-  proved require demand.is_of(state.links, state.subscriptions)
+) -> ReaderKey? {
+  proved require step.is_of(state)
   proved require state.stories.row(first.0) is some(story)
     and if topics_of(state.links, story) returns topics {
       is_within(search.topics, topics.followed)
     }
 
-  claim demand.is_of(state.links, state.subscriptions)
+  claim step.is_of(state)
   claim announces_only_owed(old state, state), keeps_the_rest(old state, state)
   claim identical(state, State { ..old state, announcements: state.announcements })
   claim every number: Int {
@@ -97,32 +86,28 @@ pub fn announce_batch(
           and state.chapters.row((first.0, number)) is some(chapter)
           and chapter.id > subscription.1 {
         state.announcements.row((first.0, number, subscription.0)) is not none
-          or (result.last_tried is some(last) and subscription < last)
+          or (result is some(last) and subscription < last)
       }
     }
   }
 
   chapters = chapters_from(state.chapters, first, end)
-  announce_to_next(edit state.announcements, edit demand, edit given, chapters, search, now, batch)
+  announce_to_next(edit state.announcements, edit step, chapters, search)
 }
 
 fn announce_to_next(
   edit announcements: Announcements,
-  edit demand: Demand,
-  edit given: LastIds,
+  edit step: JobStep,
   chapters: [(ChapterKey, Chapter)],
   search: Search,
-  now: Moment,
-  batch: Size,
-) -> Progress {
-  require batch >= 1
-  claim demand.is_of(old demand.folding.links, old demand.subscriptions)
+) -> ReaderKey? {
+  claim step.demand.is_of(old step.demand.folding.links, old step.demand.subscriptions)
   claim every key: AnnouncementKey {
     if (old announcements).row(key) is some(earlier) {
       announcements.row(key) == earlier
     } else if announcements.row(key) is some(new) {
       not new.is_removed and any subscription: ReaderKey {
-        demand.subscriptions.row(subscription) is some(stored)
+        step.demand.subscriptions.row(subscription) is some(stored)
           and contents(stored).matches(search.topics)
           and is_newer(chapters, subscription, key)
       }
@@ -132,28 +117,30 @@ fn announce_to_next(
   claim every (place, chapter) in chapters {
     every subscription: ReaderKey {
       if search.before is none
-          and search.is_for(demand.subscriptions, subscription)
+          and search.is_for(step.demand.subscriptions, subscription)
           and chapter.id > subscription.1 {
         announcements.row((place.0, place.1, subscription.0)) is not none
-          or (result.last_tried is some(last) and subscription < last)
+          or (result is some(last) and subscription < last)
       }
     }
   }
 
   // If everyone subscribed after the last of the chapters, there's nobody to try.
-  (_, newest) = chapters.max_by(((_, chapter)) => chapter.id[..]) else return Progress { rows: 1 }
-  if not demand.is_named_before(search.named, newest.id) { return Progress { rows: 1 } }
+  newest = chapters.max_by(((_, chapter)) => chapter.id[..])
+  if not (newest is some((_, last)) and step.demand.is_named_before(search.named, last.id)) {
+    step.rows += 1
+    return none
+  }
 
-  next = matching.next_batch(demand.subscriptions, search, batch.ceil_div(chapters.size))
+  subscriptions = step.demand.subscriptions
+  next = matching.next_batch(subscriptions, search, step.batch.ceil_div(chapters.size))
 
   // A reader's oldest is owed the most chapters, so none of theirs is left to come after a later
   // one.
-  oldest = next.matched.map(key => matching.oldest_match(demand.subscriptions, search.topics, key))
-  announce_all(edit announcements, edit given, oldest, chapters, now)
-  Progress {
-    rows: chapters.size * max(next.matched.size, 1) + next.tried / tries_per_row,
-    last_tried: next.last_tried,
-  }
+  oldest = next.matched.map(key => matching.oldest_match(subscriptions, search.topics, key))
+  announce_all(edit announcements, edit step.last_ids, oldest, chapters, step.now)
+  step.rows += chapters.size * max(next.matched.size, 1) + next.tried / tries_per_row
+  next.last_tried
 }
 
 fn chapters_from(

@@ -4,10 +4,10 @@ import server/jobs
 import server/saved_state { Tx }
 import server/store
 import ./announcing { announces_only_owed, is_owed, keeps_the_rest }
-import ./inbox { LastIds }
 import ./interests { contents, ReaderKey }
+import ./job_step { BatchSize, JobStep }
 import ./links { topics_of }
-import ./matching { Demand, names, Search }
+import ./matching { names, Search }
 import ./state { database, State }
 import ./tags { TagKey }
 import ./walks { is_before }
@@ -116,22 +116,18 @@ spec fn skips_nobody(before: State, after: State, story_id: Text) -> Bool {
   }
 }
 
-// Does the next batch of a backfill, and then of those that are due after it, so that they share
-// the work on their tags' spellings.
-pub fn fill(edit state: State, tx: Tx, story_id: Str, batch: Size = 1_000) {
-  require batch >= 1
+// Does the next batch of a backfill, and then of those that are due after it.
+pub fn fill(edit state: State, tx: Tx, story_id: Str, batch: BatchSize = 1_000) {
   claim every other: Text { skips_nobody(old state, state, other) }
   claim announces_only_owed(old state, state), keeps_the_rest(old state, state)
   claim identical(state.deliveries, old state.deliveries)
 
-  first = state.backfills.get(story_id) else panic("a row that's due is there")
-  due = state.backfills.all_by(it => it.due.index).from(first.due).through(tx.now)
-  queue = Set.of(["{story_id}"] + due.limit(batch).keys())
-
+  due = state.backfills.get(story_id)?.due else panic("a row that's due is there")
+  queue = job_step.queue(state.backfills, it => it.due.index, "{story_id}", due, tx.now, batch)
   (links, subscriptions) = (copy state.links, copy state.subscriptions)
-  var demand = Demand(links, subscriptions), given: LastIds = Map(), rows = 0
+  var step = JobStep(links, subscriptions, tx.now, batch)
   for next in queue {
-    invariant demand.is_of(state.links, state.subscriptions)
+    invariant step.is_of(state)
     invariant announces_only_owed(old state, state), keeps_the_rest(old state, state)
     invariant identical(state.deliveries, old state.deliveries)
     invariant every other: Text { skips_nobody(old state, state, other) }
@@ -141,23 +137,14 @@ pub fn fill(edit state: State, tx: Tx, story_id: Str, batch: Size = 1_000) {
       }
     }
 
-    rows += fill_one(edit state, tx, next, edit demand, edit given, batch)
-    if announcing.is_enough(rows, demand, batch) { break }
+    fill_one(edit state, edit step, next)
+    if step.is_full() { break }
   }
 }
 
-// Does the next batch of one backfill, and returns about how many rows that took.
-fn fill_one(
-  edit state: State,
-  tx: Tx,
-  story_id: Text,
-  edit demand: Demand,
-  edit given: LastIds,
-  batch: Size,
-) -> Int {
-  require batch >= 1
-  proved require demand.is_of(state.links, state.subscriptions)
-  claim demand.is_of(state.links, state.subscriptions)
+fn fill_one(edit state: State, edit step: JobStep, story_id: Text) {
+  proved require step.is_of(state)
+  claim step.is_of(state)
   claim skips_nobody(old state, state, story_id), announces_only_owed(old state, state)
   claim keeps_the_rest(old state, state), identical(state.deliveries, old state.deliveries)
   claim state.backfills.differs_only_at(old state.backfills, story_id)
@@ -165,8 +152,8 @@ fn fill_one(
   backfill = state.backfills.get(story_id) else panic("a row that's due is there")
   state.backfills.remove(story_id)
 
-  story = state.stories.get(story_id) else return 0
-  topics = demand.topics_of(story)
+  story = state.stories.get(story_id) else return
+  topics = step.demand.topics_of(story)
   named = topics.keys().filter(topic => backfill.audience.has(topic))
   search = Search { topics, named, before: copy backfill.last_done }
   prove every subscription: ReaderKey {
@@ -181,23 +168,11 @@ fn fill_one(
     }
   }
 
-  progress = announcing.announce_batch(
-    edit state,
-    edit demand,
-    edit given,
-    (story_id, 1),
-    none,
-    search,
-    tx.now,
-    batch,
-  )
-
-  due = tx.now + 1ms
-  if progress.last_tried is not none {
-    state.backfills.put(story_id, Backfill { ..backfill, due, last_done: progress.last_tried })
+  last_done = announcing.announce_batch(edit state, edit step, (story_id, 1), none, search)
+  due = job_step.next_turn(step.now)
+  if last_done is not none {
+    state.backfills.put(story_id, Backfill { ..backfill, due, last_done })
   } else if backfill.next is some(audience) {
     state.backfills.put(story_id, Backfill { due, audience })
   }
-
-  progress.rows
 }

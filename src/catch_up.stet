@@ -7,13 +7,12 @@ import server/http
 import server/jobs
 import server/saved_state { Tx }
 import server/store
-import ./announcing
 import ./backfill
 import ./folding { Folding }
 import ./history { History }
 import ./interests { is_followed, Subscriptions }
+import ./job_step { BatchSize, JobStep }
 import ./links { is_active_within, Links, links_only_add_topics, topics_of }
-import ./matching { Demand }
 import ./spread { adds_only, max_links_apart, Spread, spreads_miss_no_gain, spreads_of }
 import ./state { database, State }
 import ./stories { Stories, Story }
@@ -151,9 +150,7 @@ pub fn schedule(edit catch_ups: CatchUps, now: Moment, keys: [TagKey], revision:
 
 // Does the next batch of a catch-up. It's a large one, since a story takes far less than an
 // announcement does, and each batch has to walk its stories' spellings twice.
-pub fn advance(edit state: State, tx: Tx, key: Str, batch: Size = 5_000) {
-  require batch >= 1
-
+pub fn advance(edit state: State, tx: Tx, key: Str, batch: BatchSize = 5_000) {
   // A story stops waiting only when a backfill is due for all that it has gained.
   claim every id: Text {
     every revision: Int {
@@ -179,7 +176,7 @@ pub fn advance(edit state: State, tx: Tx, key: Str, batch: Size = 5_000) {
   ids = next_ids(state.stories, key, catch_up.last_done, batch)
   done = backfill_gains(edit state, tx.now, ids, catch_up.since, batch)
 
-  due = tx.now + 1ms
+  due = job_step.next_turn(tx.now)
   if ids.size == batch or done < ids.size {
     state.catch_ups.put(key, CatchUp { ..catch_up, due, last_done: ids[done - 1] })
   } else if catch_up.next_since is some(since) {
@@ -212,7 +209,13 @@ fn next_ids(stories: Stories, key: Str, before: Text?, count: Size) -> List<Text
 
 // Asks for a backfill of each story that has gained a topic, until it has done a batch's work.
 // Returns how many of the stories it came to.
-fn backfill_gains(edit state: State, now: Moment, ids: [Text], since: Int?, batch: Size) -> Size {
+fn backfill_gains(
+  edit state: State,
+  now: Moment,
+  ids: [Text],
+  since: Int?,
+  batch: BatchSize,
+) -> Size {
   claim result <= ids.size, result >= min(ids.size, 1)
   claim every id in ids[..result] {
     every revision: Int {
@@ -231,11 +234,12 @@ fn backfill_gains(edit state: State, now: Moment, ids: [Text], since: Int?, batc
 
   (links, subscriptions) = (copy state.links, copy state.subscriptions)
   unswitched = links_unswitched(links, state.history, since)
-  var demand = Demand(links, subscriptions), folding = Folding(unswitched), done: Size = 0
-  while done < ids.size and not (done > 0 and announcing.is_enough(done, demand, batch)) {
+  var step = JobStep(links, subscriptions, now, batch)
+  var folding = Folding(unswitched), done: Size = 0
+  while done < ids.size and not (done > 0 and step.is_full()) {
     invariant every id in ids[..done] { has_backfills(state, id, unswitched) }
 
-    backfill_gain(edit state, now, ids[done], edit demand, edit folding)
+    backfill_gain(edit state, edit step, ids[done], edit folding)
     done += 1
   }
 
@@ -254,25 +258,21 @@ fn backfill_gains(edit state: State, now: Moment, ids: [Text], since: Int?, batc
   done
 }
 
-fn backfill_gain(
-  edit state: State,
-  now: Moment,
-  id: Text,
-  edit demand: Demand,
-  edit earlier: Folding,
-) {
-  proved require demand.is_of(state.links, state.subscriptions)
-  claim demand.is_of(state.links, state.subscriptions), identical(earlier.links, old earlier.links)
+fn backfill_gain(edit state: State, edit step: JobStep, id: Text, edit earlier: Folding) {
+  proved require step.is_of(state)
+  claim step.is_of(state), identical(earlier.links, old earlier.links)
   claim has_backfills(state, id, earlier.links)
   claim backfill.drops_none(old state.backfills, state.backfills)
   claim identical(state, State { ..old state, backfills: state.backfills })
 
   story = state.stories.get(id) else panic("the index has just found it")
   had = earlier.topics_of(story).followed
-  gained = demand.topics_of(story).keys().filter(topic => not earlier.has(had, topic))
+  gained = step.demand.topics_of(story).keys().filter(topic => not earlier.has(had, topic))
   if not gained.is_empty() {
-    backfill.schedule(edit state.backfills, now, id, :naming(Set.of(gained)))
+    backfill.schedule(edit state.backfills, step.now, id, :naming(Set.of(gained)))
   }
+
+  step.rows += 1
 }
 
 // Returns the links that haven't been switched since that revision. Whatever these give a story, it

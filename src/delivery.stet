@@ -8,8 +8,8 @@ import server/jobs
 import server/saved_state { Tx }
 import server/store
 import ./announcing { announces_only_owed, is_owed, keeps_the_rest }
-import ./inbox { LastIds }
 import ./interests { contents, is_followed, ReaderKey, Subscriptions }
+import ./job_step { BatchSize, JobStep }
 import ./links { is_within, topics_of }
 import ./matching { Demand, Search }
 import ./state { database, State }
@@ -137,22 +137,18 @@ fn Delivery.search(self, topics: Set<TagKey>) -> Search {
   Search { named: kept.keys(), topics: kept, before: @last_done }
 }
 
-// Does the next batch of a delivery, and then of those that are due after it, so that they share
-// the work on their tags' spellings.
-pub fn deliver(edit state: State, tx: Tx, key: ChapterKey, batch: Size = 1_000) {
-  require batch >= 1
+// Does the next batch of a delivery, and then of those that are due after it.
+pub fn deliver(edit state: State, tx: Tx, key: ChapterKey, batch: BatchSize = 1_000) {
   claim every other: ChapterKey { skips_nobody(old state, state, other) }
   claim announces_only_owed(old state, state), keeps_the_rest(old state, state)
   claim identical(state.backfills, old state.backfills)
 
-  first = state.deliveries.get(key)?.due else panic("a row that's due is there")
-  due = state.deliveries.all_by(it => it.due.index).from(first).through(tx.now)
-  queue = Set.of([key] + due.limit(batch).keys())
-
+  due = state.deliveries.get(key)?.due else panic("a row that's due is there")
+  queue = job_step.queue(state.deliveries, it => it.due.index, key, due, tx.now, batch)
   (links, subscriptions) = (copy state.links, copy state.subscriptions)
-  var demand = Demand(links, subscriptions), given: LastIds = Map(), rows = 0
+  var step = JobStep(links, subscriptions, tx.now, batch)
   for next in queue {
-    invariant demand.is_of(state.links, state.subscriptions)
+    invariant step.is_of(state)
     invariant announces_only_owed(old state, state), keeps_the_rest(old state, state)
     invariant identical(state.backfills, old state.backfills)
     invariant every other: ChapterKey { skips_nobody(old state, state, other) }
@@ -163,7 +159,7 @@ pub fn deliver(edit state: State, tx: Tx, key: ChapterKey, batch: Size = 1_000) 
     }
 
     spec before = state
-    rows += deliver_one(edit state, tx, next, edit demand, edit given, batch)
+    deliver_one(edit state, edit step, next)
     prove every other: ChapterKey { skips_nobody(old state, state, other) } by {
       if other == next {
         own_turn_skips_nobody(old state, before, state, other)
@@ -172,22 +168,13 @@ pub fn deliver(edit state: State, tx: Tx, key: ChapterKey, batch: Size = 1_000) 
       }
     }
 
-    if announcing.is_enough(rows, demand, batch) { break }
+    if step.is_full() { break }
   }
 }
 
-// Does the next batch of one delivery, and returns about how many rows that took.
-fn deliver_one(
-  edit state: State,
-  tx: Tx,
-  key: ChapterKey,
-  edit demand: Demand,
-  edit given: LastIds,
-  batch: Size,
-) -> Int {
-  require batch >= 1
-  proved require demand.is_of(state.links, state.subscriptions)
-  claim demand.is_of(state.links, state.subscriptions)
+fn deliver_one(edit state: State, edit step: JobStep, key: ChapterKey) {
+  proved require step.is_of(state)
+  claim step.is_of(state)
   claim skips_nobody(old state, state, key), announces_only_owed(old state, state)
   claim keeps_the_rest(old state, state), identical(state.backfills, old state.backfills)
   claim (old state.deliveries).row(key) is not none
@@ -201,25 +188,27 @@ fn deliver_one(
   // It waits for the story's earlier deliveries, and the last of those starts it again.
   if state.deliveries.all().under(story_id).limit(1).keys() != [key] {
     state.deliveries.put(key, Delivery { ..delivery, due: none })
-    return 1
+    step.rows += 1
+    return
   }
 
-  due = tx.now + 1ms
+  due = job_step.next_turn(step.now)
   following = following_of(state.deliveries, key)
   story = state.stories.get(story_id) else {
-    removed = state.announcements.remove_range(:under(story_id), limit: batch)
-    if removed.size == batch {
+    removed = state.announcements.remove_range(:under(story_id), limit: step.batch)
+    if removed.size == step.batch {
       state.deliveries.put(key, Delivery { due })
     } else {
       finish(edit state.deliveries, key, following, due)
     }
 
-    return removed.size
+    step.rows += removed.size
+    return
   }
 
   // Whoever this passes over has to be passed over by the story's later deliveries too, even if the
   // topic comes back first.
-  topics = demand.topics_of(story)
+  topics = step.demand.topics_of(story)
   if delivery.pinned is some(earlier) and not topics.has_all(earlier) {
     narrow(edit state.deliveries, story_id, topics)
   }
@@ -233,25 +222,12 @@ fn deliver_one(
   }
 
   search = delivery.search(topics)
-  progress = announcing.announce_batch(
-    edit state,
-    edit demand,
-    edit given,
-    key,
-    following,
-    search,
-    tx.now,
-    batch,
-  )
-  if progress.last_tried is not none {
-    _ = state.deliveries.update(key, it => {
-      it = Delivery { ..it, due, last_done: progress.last_tried }
-    })
+  last_done = announcing.announce_batch(edit state, edit step, key, following, search)
+  if last_done is not none {
+    _ = state.deliveries.update(key, it => { it = Delivery { ..it, due, last_done } })
   } else {
     finish(edit state.deliveries, key, following, due)
   }
-
-  progress.rows
 }
 
 // Returns the key of the same story's next delivery.

@@ -5,6 +5,7 @@ import ./backfill
 import ./catch_up
 import ./changes { Change }
 import ./delivery
+import ./job_step { BatchSize }
 import ./links { Link }
 import ./roles
 import ./samples
@@ -14,13 +15,13 @@ import ./stories { Story }
 // The id of a link or a change is its position. Those of chapters and subscriptions are in order of
 // time, as the server's are.
 pub type Site {
-  pub batch: Size,
+  pub batch: BatchSize,
   pub state: State = State {},
   pub now: Moment = Moment.epoch(),
   ids: Int = 0,
 }
 
-pub fn Site.new(batch: Size = 10) -> Site { Site { batch } }
+pub fn Site.new(batch: BatchSize = 10) -> Site { Site { batch } }
 
 fn Site.new_id(edit self) -> Text {
   @ids += 1
