@@ -39,8 +39,7 @@ pub spec fn announces_only_owed(before: State, after: State) -> Bool {
   }
 }
 
-// Whether all is as it was, but for the work that's waiting, new announcements and those of deleted
-// stories.
+// Whether all is as it was, but for the work that's waiting and new announcements.
 pub spec fn keeps_the_rest(before: State, after: State) -> Bool {
   identical(after, State {
     ..before,
@@ -51,7 +50,6 @@ pub spec fn keeps_the_rest(before: State, after: State) -> Bool {
     and every made: AnnouncementKey {
       if before.announcements.row(made) is some(announcement) {
         after.announcements.row(made) == announcement
-          or (after.announcements.row(made) is none and before.stories.row(made.0) is none)
       }
     }
 }

@@ -1,6 +1,5 @@
-// Announces new chapters in the background, a batch at a time, and clears the announcements of
-// deleted stories. The older chapters that a tag change brings have a job of their own, in
-// backfill.stet, so that no number of those can hold these up.
+// Announces new chapters in the background, a batch at a time. The older chapters that a tag change
+// brings have a job of their own, in backfill.stet, so that no number of those can hold these up.
 part delivery_proof
 
 import server/http
@@ -13,7 +12,7 @@ import ./job_step { BatchSize, JobStep }
 import ./links { is_within, topics_of }
 import ./matching { Demand, Search }
 import ./state { database, State }
-import ./stories { ChapterKey }
+import ./stories { ChapterKey, Story }
 import ./tags { TagKey }
 import ./walks { is_before }
 
@@ -63,9 +62,8 @@ pub fn is_scheduled(deliveries: Deliveries, chapter: ChapterKey) -> Bool {
   latest.last_done is none and latest.pinned is none
 }
 
-// Has a new chapter announced, or a deleted story's announcements cleared.
-pub fn schedule(edit deliveries: Deliveries, now: Moment, story_id: Str, first_chapter: Int = 1) {
-  key: ChapterKey = (story_id, first_chapter)
+// Has a new chapter announced.
+pub fn schedule(edit deliveries: Deliveries, now: Moment, key: ChapterKey) {
   if not is_scheduled(deliveries, key) { deliveries.put(key, Delivery { due: now }) }
 }
 
@@ -85,13 +83,7 @@ pub fn pin_all(edit state: State) {
     invariant every key: ChapterKey { drops_nobody(old state, state.deliveries, key) }
     invariant identical(state, State { ..old state, deliveries: state.deliveries })
 
-    topics = if state.stories.get(story_id) is some(story) {
-      demand.topics_of(story)
-    } else {
-      Set<TagKey>()
-    }
-
-    narrow(edit state.deliveries, story_id, topics)
+    narrow(edit state.deliveries, story_id, demand.topics_of(story_of(state, story_id)))
   }
 }
 
@@ -194,17 +186,7 @@ fn deliver_one(edit state: State, edit step: JobStep, key: ChapterKey) {
 
   due = job_step.next_turn(step.now)
   following = following_of(state.deliveries, key)
-  story = state.stories.get(story_id) else {
-    removed = state.announcements.remove_range(:under(story_id), limit: step.batch)
-    if removed.size == step.batch {
-      state.deliveries.put(key, Delivery { due })
-    } else {
-      finish(edit state.deliveries, key, following, due)
-    }
-
-    step.rows += removed.size
-    return
-  }
+  story = story_of(state, story_id)
 
   // Whoever this passes over has to be passed over by the story's later deliveries too, even if the
   // topic comes back first.
@@ -228,6 +210,10 @@ fn deliver_one(edit state: State, edit step: JobStep, key: ChapterKey) {
   } else {
     finish(edit state.deliveries, key, following, due)
   }
+}
+
+fn story_of(state: State, story_id: Str) -> Story {
+  state.stories.get(story_id) else panic("a story's deliveries are removed with it")
 }
 
 // Returns the key of the same story's next delivery.

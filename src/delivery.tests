@@ -74,7 +74,7 @@ test "batches of any size reach every reader, and clear a deleted story" {
   expect site.state.announcements.size() == 10
 
   site.delete("tea")
-  site.finish(:delivery)
+  site.finish(:clearing)
   expect site.state.announcements.size() == 0
 }
 

@@ -20,7 +20,7 @@ pub fn State.add_chapter(
   delivery.pin_if_many(edit self)
   @chapters.insert(key, chapter)
   @texts.insert(key, text)
-  delivery.schedule(edit @deliveries, now, key.0, first_chapter: key.1)
+  delivery.schedule(edit @deliveries, now, key)
 }
 
 // Undoes a link if it's active, and otherwise applies it.
@@ -90,7 +90,8 @@ pub fn State.remove_story(edit self, id: Str, now: Moment) {
   @stories.remove(id)
   _ = @chapters.remove_range(:under(id))
   _ = @texts.remove_range(:under(id))
-  delivery.schedule(edit @deliveries, now, id)
+  _ = @deliveries.remove_range(:under(id))
+  clearing.schedule(edit @clearings, now, id)
 }
 
 // Deletes some of a removed member's rows, and returns whether there may be more. The library
@@ -112,6 +113,7 @@ pub fn State.remove_member(edit self, edit tx: Tx, _member_id: Str) -> Bool {
     deliveries: _,
     backfills: _,
     catch_ups: _,
+    clearings: _,
   } = self
 
   _ = @subscriptions.remove_range(:under(tx.user_id))

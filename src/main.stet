@@ -15,7 +15,9 @@ import server/saved_state_disk
 import ./access
 import ./backfill
 import ./catch_up
+import ./clearing
 import ./delivery
+import ./earlier_builds
 import ./roles
 import ./routes/accounts
 import ./routes/changing
@@ -48,6 +50,7 @@ fn add_routes(edit router: http.Router<Text>, preview_time_limit: http.TimeLimit
   delivery.add_jobs(edit router)
   backfill.add_jobs(edit router)
   catch_up.add_jobs(edit router)
+  clearing.add_jobs(edit router)
   router.health("/healthz", () => true)
 }
 
@@ -70,6 +73,7 @@ pub fn main() {
   // Check the settings first, since opening the data may upgrade it, and that can't be undone.
   http_config.validate(host)
   with saved_state.Store = saved_state_disk.open(database) {
+    earlier_builds.adopt_work()
     members.add_admin_from_env("ADMIN_NAME", "ADMIN_PASSWORD", database, roles.admin)
     cores.each(config.core_count(port), _ => {
       http.serve(

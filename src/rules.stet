@@ -23,6 +23,7 @@ pub State is saved_state.Stored {
       deliveries: _,
       backfills: _,
       catch_ups: _,
+      clearings: _,
     } = after
 
     own_stories = tx.keeps_rule(

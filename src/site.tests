@@ -4,6 +4,7 @@ import server/saved_state { Tx }
 import ./backfill
 import ./catch_up
 import ./changes { Change }
+import ./clearing
 import ./delivery
 import ./job_step { BatchSize }
 import ./links { Link }
@@ -85,7 +86,7 @@ pub fn Site.connect(edit self, links: [Link]) -> Text {
   change
 }
 
-pub type Job = delivery | backfill | catch_up
+pub type Job = delivery | backfill | catch_up | clearing
 
 // Does one batch of a job, at the row that `pick` chooses from those that are due, which are in
 // order of time. Returns false if there are none.
@@ -103,6 +104,10 @@ fn Site.run_batch(edit self, job: Job, pick: fn(Size) -> Int) -> Bool {
     :catch_up => {
       tag = picked(@state.catch_ups.all_by(it => it.due.index).keys(), pick) else return false
       catch_up.advance(edit @state, tx, tag, @batch)
+    }
+    :clearing => {
+      story_id = picked(@state.clearings.all_by(it => it.due.index).keys(), pick) else return false
+      clearing.clear(edit @state, tx, story_id, @batch)
     }
   }
 
@@ -149,7 +154,11 @@ pub fn Site.step_at_random(edit self, edit rng: Rng) -> Bool {
 }
 
 fn Site.has_work(self) -> Bool {
-  @state.deliveries.size() + @state.backfills.size() + @state.catch_ups.size() > 0
+  @state.deliveries.size()
+      + @state.backfills.size()
+      + @state.catch_ups.size()
+      + @state.clearings.size()
+    > 0
 }
 
 // Returns the story and the number of each of a reader's announcements, newest first.

@@ -7,6 +7,7 @@ import server/store
 import ./backfill { Backfills }
 import ./catch_up { CatchUps }
 import ./changes { Change, Changes }
+import ./clearing { Clearings }
 import ./decisions { Decisions }
 import ./delivery { Deliveries }
 import ./history { ChangeName, Entry, History }
@@ -32,6 +33,7 @@ pub type State {
   pub deliveries: Deliveries = store.Table(),
   pub backfills: Backfills = store.Table(),
   pub catch_ups: CatchUps = store.Table(),
+  pub clearings: Clearings = store.Table(),
 }
 
 pub State is store.Tables
