@@ -1,6 +1,6 @@
 // Announces new chapters in the background, a batch at a time. The older chapters that a tag change
 // brings have a job of their own, in backfill.stet, so that no number of those can hold these up.
-part delivery_proof
+part delivery_proof, pinning
 
 import server/http
 import server/jobs
@@ -12,7 +12,7 @@ import ./job_step { BatchSize, JobStep }
 import ./links { is_within, topics_of }
 import ./matching { Demand, Search }
 import ./state { database, State }
-import ./stories { ChapterKey, Story }
+import ./stories { ChapterKey }
 import ./tags { TagKey }
 import ./walks { is_before }
 
@@ -29,10 +29,7 @@ pub fn add_jobs(edit router: http.Router<Text>) {
 // Work that's still to do: announcing a story's chapters from the one in the row's key, up to those
 // of its next delivery. It goes down through the subscriptions, and `last_done` is how far it has
 // come. A story's deliveries run one after another, and one that's waiting has no `due`.
-//
-// It's for the subscriptions that have matched ever since its chapters came out. To any other they
-// are older chapters, which a backfill brings in order. So before any tag changes, the story's
-// topics are noted in `pinned`.
+// pinning.stet says what `pinned` is for.
 pub data Delivery { due: Moment?, last_done: ReaderKey? = none, pinned: Set<TagKey>? = none }
 
 pub data DeliveryIndexes { due: store.Due, unpinned: store.Index<Text> }
@@ -62,55 +59,13 @@ pub fn is_scheduled(deliveries: Deliveries, chapter: ChapterKey) -> Bool {
   latest.last_done is none and latest.pinned is none
 }
 
-// Has a new chapter announced.
-pub fn schedule(edit deliveries: Deliveries, now: Moment, key: ChapterKey) {
-  if not is_scheduled(deliveries, key) { deliveries.put(key, Delivery { due: now }) }
-}
+// Has a new chapter announced, after its story's earlier ones.
+pub fn schedule(edit state: State, now: Moment, key: ChapterKey) {
+  if count_unpinned(state.deliveries) >= max_unpinned { pin_all(edit state) }
+  if is_scheduled(state.deliveries, key) { return }
 
-// The most that one request has to pin.
-const max_unpinned = 50
-
-// Call this just before a link is switched or a story is retagged.
-pub fn pin_all(edit state: State) {
-  claim every key: ChapterKey { drops_nobody(old state, state.deliveries, key) }
-  claim identical(state, State { ..old state, deliveries: state.deliveries })
-
-  keys = state.deliveries.all_by(it => it.unpinned).limit(max_unpinned).keys()
-  (links, subscriptions) = (copy state.links, copy state.subscriptions)
-  var demand = Demand(links, subscriptions)
-  for story_id in Set.of(keys.map(key => key.0)) {
-    invariant demand.is_of(links, subscriptions)
-    invariant every key: ChapterKey { drops_nobody(old state, state.deliveries, key) }
-    invariant identical(state, State { ..old state, deliveries: state.deliveries })
-
-    narrow(edit state.deliveries, story_id, demand.topics_of(story_of(state, story_id)))
-  }
-}
-
-// Call this before adding a chapter, so that no backlog is too long for `pin_all`.
-pub fn pin_if_many(edit state: State) {
-  if state.deliveries.all_by(it => it.unpinned).count() >= max_unpinned { pin_all(edit state) }
-}
-
-// Leaves each of a story's deliveries pinned to no more than these topics.
-fn narrow(edit deliveries: Deliveries, story_id: Str, topics: Set<TagKey>) {
-  claim every key: ChapterKey {
-    is_narrowed((old deliveries).row(key), deliveries.row(key), key.0 == story_id, topics)
-  }
-
-  for (key, delivery) in deliveries.all().under(story_id).to_list() {
-    invariant every other: ChapterKey {
-      is_narrowed((old deliveries).row(other), deliveries.row(other), other.0 == story_id, topics)
-    }
-
-    kept = delivery.among(topics)
-    if delivery.pinned != kept { deliveries.put(key, Delivery { ..delivery, pinned: kept }) }
-  }
-}
-
-// Returns those of its story's present topics that it's for.
-fn Delivery.among(self, topics: Set<TagKey>) -> Set<TagKey> {
-  if @pinned is some(earlier) { earlier.intersection(topics) } else { topics }
+  is_first = state.deliveries.count_under(key.0) == 0
+  state.deliveries.put(key, Delivery { due: if is_first { now } else { none } })
 }
 
 fn Delivery.search(self, topics: Set<TagKey>) -> Search {
@@ -174,27 +129,10 @@ fn deliver_one(edit state: State, edit step: JobStep, key: ChapterKey) {
     if other != key { drops_nobody(old state, state.deliveries, other) }
   }
 
-  (story_id, _) = key
   delivery = state.deliveries.get(key) else panic("a row that's due is there")
-
-  // It waits for the story's earlier deliveries, and the last of those starts it again.
-  if state.deliveries.all().under(story_id).limit(1).keys() != [key] {
-    state.deliveries.put(key, Delivery { ..delivery, due: none })
-    step.rows += 1
-    return
-  }
-
-  due = job_step.next_turn(step.now)
-  following = following_of(state.deliveries, key)
-  story = story_of(state, story_id)
-
-  // Whoever this passes over has to be passed over by the story's later deliveries too, even if the
-  // topic comes back first.
+  story = state.stories.get(key.0) else panic("a story's deliveries are removed with it")
   topics = step.demand.topics_of(story)
-  if delivery.pinned is some(earlier) and not topics.has_all(earlier) {
-    narrow(edit state.deliveries, story_id, topics)
-  }
-
+  drop_lost_topics(edit state.deliveries, key, topics)
   prove every subscription: ReaderKey {
     if topics_of(state.links, story) returns plain
         and state.subscriptions.row(subscription) is some(stored)
@@ -203,17 +141,16 @@ fn deliver_one(edit state: State, edit step: JobStep, key: ChapterKey) {
     }
   }
 
+  following = following_of(state.deliveries, key)
   search = delivery.search(topics)
   last_done = announcing.announce_batch(edit state, edit step, key, following, search)
+
+  due = job_step.next_turn(step.now)
   if last_done is not none {
     _ = state.deliveries.update(key, it => { it = Delivery { ..it, due, last_done } })
   } else {
     finish(edit state.deliveries, key, following, due)
   }
-}
-
-fn story_of(state: State, story_id: Str) -> Story {
-  state.stories.get(story_id) else panic("a story's deliveries are removed with it")
 }
 
 // Returns the key of the same story's next delivery.
@@ -226,11 +163,10 @@ fn following_of(deliveries: Deliveries, key: ChapterKey) -> ChapterKey? {
   next
 }
 
-// Ends a delivery, and starts the one that follows it. If an earlier build had begun that one, it
-// starts over, since this one was then meant to announce its chapters too.
+// Ends a delivery, and starts the one that follows it.
 fn finish(edit deliveries: Deliveries, key: ChapterKey, following: ChapterKey?, due: Moment) {
   deliveries.remove(key)
   if following is some(next) {
-    _ = deliveries.update(next, it => { it = Delivery { ..it, due, last_done: none } })
+    _ = deliveries.update(next, it => { it.due = due })
   }
 }

@@ -108,18 +108,26 @@ test "a step that has walked many links takes no more deliveries" {
   expect announced(site) == ["1"]
 }
 
-// An earlier build ran a story's deliveries side by side, and each went on to the last chapter.
-test "the deliveries that an earlier build had begun are finished, in order" {
-  var site = Site(batch: each(1, 100))
-  for reader in ["ann", "bo", "cy"] { site.subscribe(reader, ["a"]) }
-  site.write("tea", ["a"])
-  for _ in 0..4 { site.publish("tea") }
-  site.state.deliveries.put(("tea", 1), Delivery { due: site.now + 2s })
-  site.state.deliveries.put(("tea", 3), Delivery { due: site.now + 1s, last_done: ("bo", "") })
+test "a story's deliveries wait for its first, and a long backlog is pinned as it grows" {
+  var site = backlog(3 * max_unpinned, batch: 1)
+  expect 0 < count_unpinned(site.state.deliveries) <= max_unpinned
 
-  site.publish("tea")
+  oldest = "{3 * max_unpinned - 1}"
+  site.publish(oldest)
+  expect site.state.deliveries.all().under(oldest).values().map(it => it.due is none)
+    == [false, true]
   site.finish(:delivery)
-  for reader in ["ann", "bo", "cy"] { expect site.numbers(reader) == [5, 4, 3, 2, 1] }
+  expect announced(site).size == 3 * max_unpinned + 1
+}
+
+test "a tag change pins every delivery, however many there are" {
+  var site = backlog(2 * max_unpinned, batch: 1)
+  for key in site.state.deliveries.all().keys() {
+    site.state.deliveries.put(key, Delivery { due: site.now })
+  }
+
+  _ = site.connect([samples.synonym("s0", "s1")])
+  expect count_unpinned(site.state.deliveries) == 0
 }
 
 test "a delivery that has begun stops if everyone subscribed after its chapters" {

@@ -19,21 +19,45 @@ spec fn Delivery.is_for(self, subscriptions: Subscriptions, key: ReaderKey) -> B
   subscriptions.row(key) is some(stored) and every tag in contents(stored).tags { @allows(tag.key) }
 }
 
-// Whether a delivery is where it was or back at its start, and is still for whoever its story
-// matches.
+// Whether a delivery is where it was, and is still for whoever its story matches.
 spec fn drops_nobody(before: State, after: Deliveries, key: ChapterKey) -> Bool {
   was = before.deliveries.row(key) else return after.row(key) is none
-  after.row(key) is some(rest)
-    and (rest.last_done == was.last_done or rest.last_done is none)
-    and every topic: Text {
-      if was.allows(topic)
-          and is_followed(before.subscriptions, topic)
-          and before.stories.row(key.0) is some(story)
-          and topics_of(before.links, story) returns topics
-          and topics.followed.has(topic) {
-        rest.allows(topic)
-      }
+  after.row(key) is some(rest) and rest.last_done == was.last_done and every topic: Text {
+    if was.allows(topic)
+        and is_followed(before.subscriptions, topic)
+        and before.stories.row(key.0) is some(story)
+        and topics_of(before.links, story) returns topics
+        and topics.followed.has(topic) {
+      rest.allows(topic)
     }
+  }
+}
+
+spec fn only_pins(before: State, after: State) -> Bool {
+  identical(after, State { ..before, deliveries: after.deliveries })
+    and every key: ChapterKey { drops_nobody(before, after.deliveries, key) }
+}
+
+spec fn is_pinned(deliveries: Deliveries, key: ChapterKey) -> Bool {
+  if deliveries.row(key) is some(delivery) { delivery.pinned is not none } else { true }
+}
+
+// Whether these stories' deliveries are pinned, and so are all that were before.
+spec fn pins_stories(before: Deliveries, after: Deliveries, story_ids: [Text]) -> Bool {
+  every key: ChapterKey {
+    if is_pinned(before, key) or story_ids.has(key.0) { is_pinned(after, key) }
+  }
+}
+
+spec fn narrows_only(
+  before: Deliveries,
+  after: Deliveries,
+  story_id: Str,
+  topics: Set<TagKey>,
+) -> Bool {
+  every key: ChapterKey {
+    is_narrowed(before.row(key), after.row(key), key.0 == story_id, topics)
+  }
 }
 
 // Whether the row is as it was, but that it may have lost topics other than these.

@@ -3,6 +3,7 @@
 // change.
 import server/rules
 import ./clearing
+import ./delivery { Deliveries, Delivery }
 import ./state { database, State }
 
 const stories_per_change = 500
@@ -18,11 +19,26 @@ pub fn adopt_work() {
 }
 
 fn adopt_deliveries(edit state: State, story_ids: [Text], now: Moment) {
-  for id in story_ids {
-    // A deleted story's announcements used to be cleared by a delivery.
-    if not state.stories.has(id) {
-      _ = state.deliveries.remove_range(:under(id))
-      clearing.schedule(edit state.clearings, now, id)
-    }
+  // A deleted story's announcements used to be cleared by a delivery.
+  for id in story_ids.filter(id => not state.stories.has(id)) {
+    _ = state.deliveries.remove_range(:under(id))
+    clearing.schedule(edit state.clearings, now, id)
+  }
+
+  kept = story_ids.filter(id => state.stories.has(id))
+  for id in kept { line_up(edit state.deliveries, id) }
+
+  // There used to be no pinning, and so no limit on how many one request might have to pin.
+  if delivery.count_unpinned(state.deliveries) > delivery.max_unpinned {
+    delivery.pin(edit state, kept)
+  }
+}
+
+// A story's deliveries used to run side by side, each to the last chapter. Now all but the first
+// wait. One that had begun starts over, since it counted on the earlier ones for some readers.
+fn line_up(edit deliveries: Deliveries, story_id: Str) {
+  for at, (key, later) in deliveries.all().under(story_id).to_list() {
+    waiting = Delivery { due: none, pinned: later.pinned }
+    if at > 0 and later != waiting { deliveries.put(key, waiting) }
   }
 }

@@ -1,4 +1,3 @@
-import ./delivery { Delivery }
 import ./site { Site }
 
 const readers: List<Text> = ["ann", "bo", "cy"]
@@ -12,7 +11,9 @@ fn site_with_tea(chapters: Int) -> Site {
   site
 }
 
-fn Site.adopt(edit self) { adopt_deliveries(edit @state, ["tea"], @now) }
+fn Site.adopt(edit self) {
+  for key in @state.deliveries.all().keys() { adopt_deliveries(edit @state, [key.0], @now) }
+}
 
 test "a deleted story that an earlier build was clearing by a delivery is cleared" {
   var site = site_with_tea(chapters: 2)
@@ -25,4 +26,43 @@ test "a deleted story that an earlier build was clearing by a delivery is cleare
   site.adopt()
   _ = site.settle()
   expect site.state.announcements.size() == 0
+}
+
+test "the deliveries that an earlier build had begun are finished, in order" {
+  var site = site_with_tea(chapters: 4)
+  site.state.deliveries.put(("tea", 1), Delivery { due: site.now + 2s })
+  site.state.deliveries.put(("tea", 3), Delivery { due: site.now + 1s, last_done: ("bo", "") })
+
+  site.adopt()
+  site.publish("tea")
+  site.finish(:delivery)
+  for reader in readers { expect site.numbers(reader) == [5, 4, 3, 2, 1] }
+}
+
+test "a backlog from before there was pinning is pinned, and still announced" {
+  var site = site_with_tea(chapters: 0)
+  for at in 0..80 {
+    site.write("{at}", ["a"])
+    site.publish("{at}")
+  }
+
+  for key in site.state.deliveries.all().keys() {
+    site.state.deliveries.put(key, Delivery { due: site.now })
+  }
+
+  site.adopt()
+  expect delivery.count_unpinned(site.state.deliveries) == delivery.max_unpinned
+  site.finish(:delivery)
+  for reader in readers { expect site.inbox(reader).size == 80 }
+}
+
+test "the work that this build has under way is left as it is" {
+  var site = site_with_tea(chapters: 1)
+  site.batch = 1
+  _ = site.step(:delivery)
+  site.publish("tea")
+
+  before = site.state.deliveries.all().to_list()
+  site.adopt()
+  expect before.size == 2 and site.state.deliveries.all().to_list() == before
 }

@@ -17,10 +17,9 @@ pub fn State.add_chapter(
   text: ChapterText,
   now: Moment,
 ) {
-  delivery.pin_if_many(edit self)
   @chapters.insert(key, chapter)
   @texts.insert(key, text)
-  delivery.schedule(edit @deliveries, now, key)
+  delivery.schedule(edit self, now, key)
 }
 
 // Undoes a link if it's active, and otherwise applies it.

@@ -62,7 +62,7 @@ test "a writer has at most 2,000 stories" {
 // This adds no text, so that each table's rule is tested by itself.
 fn add_bare_chapter(edit state: State, chapter: Chapter) {
   state.chapters.put(("tea", 1), chapter)
-  delivery.schedule(edit state.deliveries, Moment.epoch(), ("tea", 1))
+  delivery.schedule(edit state, Moment.epoch(), ("tea", 1))
 }
 
 test "only its writer can change a story's chapters" {
