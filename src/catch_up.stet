@@ -8,6 +8,7 @@ import server/jobs
 import server/saved_state { Tx }
 import server/store
 import ./backfill
+import ./earlier_builds { CatchUpV1 }
 import ./folding { Folding }
 import ./history { History }
 import ./interests { is_followed, Subscriptions }
@@ -30,13 +31,13 @@ pub fn add_jobs(edit router: http.Router<Text>) {
 }
 
 // Work that's still to do: going down through the stories that have the tag in the row's key, to
-// see what they've gained `since` a revision of the links. An earlier build saved no revision. If
-// it's asked for again, it finishes first, or it might never get to the oldest.
-pub data CatchUp {
-  due: Moment,
-  last_done: Text? = none,
-  since: Int? = none,
-  next_since: Int? = none,
+// see what they've gained `since` a revision of the links. If it's asked for again, it finishes
+// first, or it might never get to the oldest.
+pub data CatchUp { due: Moment, last_done: Text? = none, since: Int, next_since: Int? = none }
+
+pub CatchUp is store.Row {
+  version = 2
+  fn upgrade(take old: CatchUpV1) -> CatchUp { old.upgraded() }
 }
 
 // In place of a tag, this key stands for all the stories.
@@ -52,7 +53,7 @@ pub type CatchUps = store.Table<TagKey, CatchUp, store.InMemory, CatchUpIndexes>
 
 // Whether it has yet to see what the story with this id has gained since that revision.
 pub spec fn CatchUp.will_see(self, id: Text, revision: Int) -> Bool {
-  (is_before(id, @last_done) and (@since else revision) <= revision)
+  (is_before(id, @last_done) and @since <= revision)
     or (@next_since is some(next) and next <= revision)
 }
 
@@ -139,7 +140,7 @@ pub fn schedule(edit catch_ups: CatchUps, now: Moment, keys: [TagKey], revision:
   for key in keys {
     var catch_up = catch_ups.get(key) else CatchUp { due: now, since: revision }
     if catch_up.last_done is none {
-      catch_up.since = catch_up.since.map(since => min(since, revision))
+      catch_up.since = min(catch_up.since, revision)
     } else {
       catch_up.next_since = min(catch_up.next_since else revision, revision)
     }
@@ -213,14 +214,14 @@ fn backfill_gains(
   edit state: State,
   now: Moment,
   ids: [Text],
-  since: Int?,
+  since: Int,
   batch: BatchSize,
 ) -> Size {
   claim result <= ids.size, result >= min(ids.size, 1)
   claim every id in ids[..result] {
     every revision: Int {
       every earlier: Links {
-        if (since else revision) <= revision
+        if since <= revision
             and was_as(old state, earlier, revision)
             and search_returns(old state, id, earlier) {
           has_backfills(state, id, earlier)
@@ -278,18 +279,18 @@ fn backfill_gain(edit state: State, edit step: JobStep, id: Text, edit earlier: 
 // Returns the links that haven't been switched since that revision. Whatever these give a story, it
 // has had all along. One that was undone and applied again isn't among them, since a chapter may
 // have come out in between.
-fn links_unswitched(links: Links, history: History, since: Int?) -> Links {
+fn links_unswitched(links: Links, history: History, since: Int) -> Links {
   claim every id: Text {
     if result.row(id) is some(link) {
-      links.row(id) == link
-        and since is some(revision)
-        and not is_switched_since(history, revision, id)
+      links.row(id) == link and not is_switched_since(history, since, id)
     }
   }
 
-  revision = since else return store.Table()
+  // If the history doesn't go back that far, any link may have been.
+  if not history.has(since + 1) { return store.Table() }
+
   var kept = copy links
-  for id in history.all().after(revision).values().flat_map(entry => entry.links.keys()) {
+  for id in history.all().after(since).values().flat_map(entry => entry.links.keys()) {
     kept.remove(id)
   }
 

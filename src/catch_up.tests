@@ -138,15 +138,14 @@ test "whatever fails, a merger that took effect announces the chapter once" with
   })
 }
 
-// An earlier build's catch-up has no revision, and so takes every link to be new.
 test "batches of any size reach every story that has the tag" {
   var site = Site(batch: each(1..5))
   for id, tag in ["a", "b", "a", "a"] { site.write("{id}", [tag]) }
-  site.state.links = samples.links_of([samples.broader("a", "c"), samples.broader("b", "c")])
+  _ = site.connect([samples.broader("a", "c"), samples.broader("b", "c")])
   site.subscribe("ann", ["c"])
 
   key = each("a", every_story)
-  site.state.catch_ups.put(key, CatchUp { due: site.now })
+  site.state.catch_ups.put(key, CatchUp { due: site.now, since: 0 })
   site.finish(:catch_up)
   expect site.state.backfills.all().keys().join("") == if key == "a" { "023" } else { "0123" }
 }

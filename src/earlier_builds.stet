@@ -1,13 +1,37 @@
 // Puts the work that an earlier build left under way into today's shape, so that no job has to know
-// of any other. It runs at each start, before any request or job, and usually has nothing to
-// change.
+// of any other.
 import server/rules
+import server/store
+import ./catch_up { CatchUp }
 import ./clearing
 import ./delivery { Deliveries, Delivery }
 import ./state { database, State }
 
+// The first builds saved no `since`.
+pub data CatchUpV1 {
+  due: Moment,
+  last_done: Text? = none,
+  since: Int? = none,
+  next_since: Int? = none,
+}
+
+pub CatchUpV1 is store.Row
+
+// No history goes back to this revision, so a catch-up takes every link to be newer.
+const before_any_link = -1
+
+pub fn CatchUpV1.upgraded(self) -> CatchUp {
+  CatchUp {
+    due: @due,
+    last_done: @last_done,
+    since: @since else before_any_link,
+    next_since: @next_since,
+  }
+}
+
 const stories_per_change = 500
 
+// Call this at each start, before any request or job. It usually has nothing to change.
 pub fn adopt_work() {
   story_ids = Set.of(database.state().deliveries.all().keys().map(key => key.0)).keys()
   for some_ids in story_ids.chunks(stories_per_change) {

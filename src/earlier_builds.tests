@@ -1,3 +1,4 @@
+import ./samples
 import ./site { Site }
 
 const readers: List<Text> = ["ann", "bo", "cy"]
@@ -65,4 +66,16 @@ test "the work that this build has under way is left as it is" {
   before = site.state.deliveries.all().to_list()
   site.adopt()
   expect before.size == 2 and site.state.deliveries.all().to_list() == before
+}
+
+test "a catch-up that has no revision takes every link to be new, even one with no history" {
+  var site = Site(batch: each(1..5))
+  for id, tag in ["a", "b", "a", "a"] { site.write("{id}", [tag]) }
+  site.state.links = samples.links_of([samples.broader("a", "c")])
+  if each(false, true) { _ = site.connect([samples.broader("x", "y")]) }
+  site.subscribe("ann", ["c"])
+
+  site.state.catch_ups.put("a", CatchUpV1 { due: site.now }.upgraded())
+  site.finish(:catch_up)
+  expect site.state.backfills.all().keys().join("") == "023"
 }
