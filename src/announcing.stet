@@ -3,56 +3,16 @@
 //
 // Exclusions play no part here. They're applied whenever an inbox is read, so that they follow
 // later changes too.
+part announcing_proof
+
 import ./inbox { AnnouncementKey, Announcements, LastIds }
-import ./interests { contents, ReaderKey }
+import ./interests { contents, ReaderKey, Subscriptions }
 import ./job_step { JobStep }
 import ./links { is_within, Topics, topics_of }
 import ./matching { Search }
 import ./state { State }
 import ./stories { Chapter, ChapterKey, Chapters }
 import ./walks
-
-// Whether the chapter came out after the subscription was made, and has all of its tags.
-pub spec fn is_owed(
-  state: State,
-  key: ChapterKey,
-  topics: Topics,
-  subscription: ReaderKey,
-) -> Bool {
-  state.chapters.row(key) is some(chapter)
-    and state.subscriptions.row(subscription) is some(stored)
-    and chapter.id > subscription.1
-    and contents(stored).matches(topics.followed)
-}
-
-pub spec fn announces_only_owed(before: State, after: State) -> Bool {
-  every made: AnnouncementKey {
-    if after.announcements.row(made) is some(new) and before.announcements.row(made) is none {
-      not new.is_removed
-        and before.stories.row(made.0) is some(story)
-        and if topics_of(before.links, story) returns topics {
-          any subscription: ReaderKey {
-            subscription.0 == made.2 and is_owed(before, (made.0, made.1), topics, subscription)
-          }
-        }
-    }
-  }
-}
-
-// Whether all is as it was, but for the work that's waiting and new announcements.
-pub spec fn keeps_the_rest(before: State, after: State) -> Bool {
-  identical(after, State {
-    ..before,
-    announcements: after.announcements,
-    deliveries: after.deliveries,
-    backfills: after.backfills,
-  })
-    and every made: AnnouncementKey {
-      if before.announcements.row(made) is some(announcement) {
-        after.announcements.row(made) == announcement
-      }
-    }
-}
 
 // About how many tries of a subscription take as long as one announcement.
 const tries_per_row = 10
@@ -66,28 +26,11 @@ pub fn announce_batch(
   end: ChapterKey?,
   search: Search,
 ) -> ReaderKey? {
-  proved require step.is_of(state)
-  proved require state.stories.row(first.0) is some(story)
-    and if topics_of(state.links, story) returns topics {
-      is_within(search.topics, topics.followed)
-    }
-
+  proved require step.is_of(state), has_its_topics(state, first.0, search)
   claim step.is_of(state)
   claim announces_only_owed(old state, state), keeps_the_rest(old state, state)
   claim identical(state, State { ..old state, announcements: state.announcements })
-  claim every number: Int {
-    every subscription: ReaderKey {
-      if search.before is none
-          and search.is_for(state.subscriptions, subscription)
-          and number >= first.1
-          and walks.is_before((first.0, number), end)
-          and state.chapters.row((first.0, number)) is some(chapter)
-          and chapter.id > subscription.1 {
-        state.announcements.row((first.0, number, subscription.0)) is not none
-          or (result is some(last) and subscription < last)
-      }
-    }
-  }
+  claim first_batch_skips_nobody(state, first, end, search, result)
 
   chapters = chapters_from(state.chapters, first, end)
   announce_to_next(edit state.announcements, edit step, chapters, search)
@@ -100,28 +43,14 @@ fn announce_to_next(
   search: Search,
 ) -> ReaderKey? {
   claim step.demand.is_of(old step.demand.folding.links, old step.demand.subscriptions)
-  claim every key: AnnouncementKey {
-    if (old announcements).row(key) is some(earlier) {
-      announcements.row(key) == earlier
-    } else if announcements.row(key) is some(new) {
-      not new.is_removed and any subscription: ReaderKey {
-        step.demand.subscriptions.row(subscription) is some(stored)
-          and contents(stored).matches(search.topics)
-          and is_newer(chapters, subscription, key)
-      }
-    }
-  }
-
-  claim every (place, chapter) in chapters {
-    every subscription: ReaderKey {
-      if search.before is none
-          and search.is_for(step.demand.subscriptions, subscription)
-          and chapter.id > subscription.1 {
-        announcements.row((place.0, place.1, subscription.0)) is not none
-          or (result is some(last) and subscription < last)
-      }
-    }
-  }
+  claim adds_only_matches(
+    old announcements,
+    announcements,
+    step.demand.subscriptions,
+    chapters,
+    search,
+  )
+  claim reaches_matches(announcements, step.demand.subscriptions, chapters, search, result)
 
   // If everyone subscribed after the last of the chapters, there's nobody to try.
   newest = chapters.max_by(((_, chapter)) => chapter.id[..])
@@ -146,15 +75,7 @@ fn chapters_from(
   first: ChapterKey,
   end: ChapterKey?,
 ) -> List<(ChapterKey, Chapter)> {
-  claim every number: Int {
-    if chapters.row((first.0, number)) is some(chapter)
-        and number >= first.1
-        and walks.is_before((first.0, number), end) {
-      result.has(((first.0, number), chapter))
-    }
-  }
-
-  claim every (key, chapter) in result { key.0 == first.0 and chapters.row(key) == chapter }
+  claim are_chapters_from(chapters, first, end, result)
 
   chapters.all().under(first.0).from(first).before(end).to_list()
 }
@@ -167,18 +88,8 @@ fn announce_all(
   chapters: [(ChapterKey, Chapter)],
   now: Moment,
 ) {
-  claim every key: AnnouncementKey {
-    (announcements.row(key) is not none)
-      == ((old announcements).row(key) is not none or is_due_to(subscriptions, chapters, key))
-  }
-
-  claim every key: AnnouncementKey {
-    if (old announcements).row(key) is some(earlier) {
-      announcements.row(key) == earlier
-    } else {
-      announcements.row(key)?.is_removed != true
-    }
-  }
+  claim adds_just(old announcements, announcements, subscriptions, chapters)
+  claim keeps_and_adds(old announcements, announcements)
 
   for at, (reader, subscription_id) in subscriptions {
     for done, ((story_id, number), chapter) in chapters {
@@ -193,23 +104,5 @@ fn announce_all(
         inbox.announce(edit announcements, edit given, (story_id, number, reader), now)
       }
     }
-  }
-}
-
-spec fn is_due_to(
-  subscriptions: [ReaderKey],
-  chapters: [(ChapterKey, Chapter)],
-  key: AnnouncementKey,
-) -> Bool {
-  any subscription in subscriptions { is_newer(chapters, subscription, key) }
-}
-
-spec fn is_newer(
-  chapters: [(ChapterKey, Chapter)],
-  subscription: ReaderKey,
-  key: AnnouncementKey,
-) -> Bool {
-  subscription.0 == key.2 and any (place, chapter) in chapters {
-    place.0 == key.0 and place.1 == key.1 and chapter.id > subscription.1
   }
 }

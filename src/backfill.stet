@@ -1,4 +1,6 @@
 // Announces the older chapters that a tag change has brought to readers, a batch at a time.
+part backfill_proof
+
 import server/http
 import server/jobs
 import server/saved_state { Tx }
@@ -9,6 +11,7 @@ import ./job_step { BatchSize, JobStep }
 import ./links { topics_of }
 import ./matching { names, Search }
 import ./state { database, State }
+import ./stories { Story }
 import ./tags { TagKey }
 import ./walks { is_before }
 
@@ -65,19 +68,6 @@ pub BackfillIndexes is store.Indexes<Text, Backfill> {
 
 pub type Backfills = store.Table<Text, Backfill, store.InMemory, BackfillIndexes>
 
-// Whether a story's backfill has yet to begin on those who name this topic.
-pub spec fn is_due(backfills: Backfills, story_id: Text, topic: Text) -> Bool {
-  backfills.row(story_id)?.waiting() is some(audience) and audience.has(topic)
-}
-
-pub spec fn drops_none(before: Backfills, after: Backfills) -> Bool {
-  every story_id: Text {
-    every topic: Text {
-      if is_due(before, story_id, topic) { is_due(after, story_id, topic) }
-    }
-  }
-}
-
 pub fn schedule(edit backfills: Backfills, now: Moment, story_id: Text, audience: Audience) {
   claim drops_none(old backfills, backfills)
   claim every topic: Text {
@@ -91,29 +81,6 @@ pub fn schedule(edit backfills: Backfills, now: Moment, story_id: Text, audience
   joined = audience.joined(backfill.waiting() else :naming(Set()))
   if backfill.last_done is none { backfill.audience = joined } else { backfill.next = joined }
   backfills.put(story_id, backfill)
-}
-
-// Whether a backfill has announced each chapter that's owed to an audience that it hadn't begun on,
-// or has yet to come to its subscription.
-spec fn skips_nobody(before: State, after: State, story_id: Text) -> Bool {
-  every number: Int {
-    every subscription: ReaderKey {
-      every topic: Text {
-        if is_due(before.backfills, story_id, topic)
-            and names(before.subscriptions, subscription, topic)
-            and number >= 1
-            and before.stories.row(story_id) is some(story)
-            and topics_of(before.links, story) returns topics
-            and is_owed(before, (story_id, number), topics, subscription) {
-          after.announcements.row((story_id, number, subscription.0)) is not none
-            or is_due(after.backfills, story_id, topic)
-            or (after.backfills.row(story_id) is some(rest)
-              and rest.audience.has(topic)
-              and is_before(subscription, rest.last_done))
-        }
-      }
-    }
-  }
 }
 
 // Does the next batch of a backfill, and then of those that are due after it.
@@ -132,9 +99,7 @@ pub fn fill(edit state: State, tx: Tx, story_id: Str, batch: BatchSize = 1_000) 
     invariant identical(state.deliveries, old state.deliveries)
     invariant every other: Text { skips_nobody(old state, state, other) }
     invariant every other: Text {
-      if _rest.has(other) {
-        identical(state.backfills.row(other), (old state.backfills).row(other))
-      }
+      not _rest.has(other) or is_untouched(old state, state, other)
     }
 
     fill_one(edit state, edit step, next)
@@ -156,17 +121,7 @@ fn fill_one(edit state: State, edit step: JobStep, story_id: Text) {
   topics = step.demand.topics_of(story)
   named = topics.keys().filter(topic => backfill.audience.has(topic))
   search = Search { topics, named, before: copy backfill.last_done }
-  prove every subscription: ReaderKey {
-    every topic: Text {
-      if backfill.audience.has(topic)
-          and names(state.subscriptions, subscription, topic)
-          and topics_of(state.links, story) returns plain
-          and state.subscriptions.row(subscription) is some(stored)
-          and contents(stored).matches(plain.followed) {
-        search.is_for(state.subscriptions, subscription)
-      }
-    }
-  }
+  prove tries_its_audience(state, story, backfill.audience, search)
 
   last_done = announcing.announce_batch(edit state, edit step, (story_id, 1), none, search)
   due = job_step.next_turn(step.now)

@@ -51,20 +51,6 @@ pub CatchUpIndexes is store.Indexes<TagKey, CatchUp> {
 
 pub type CatchUps = store.Table<TagKey, CatchUp, store.InMemory, CatchUpIndexes>
 
-// Whether it has yet to see what the story with this id has gained since that revision.
-pub spec fn CatchUp.will_see(self, id: Text, revision: Int) -> Bool {
-  (is_before(id, @last_done) and @since <= revision)
-    or (@next_since is some(next) and next <= revision)
-}
-
-pub spec fn is_waiting(catch_ups: CatchUps, id: Text, story: Story, revision: Int) -> Bool {
-  any key: Text {
-    (key == every_story or story.is_written_with(key))
-      and catch_ups.row(key) is some(row)
-      and row.will_see(id, revision)
-  }
-}
-
 // Returns the tags whose stories need a catch-up when the links with these ids have been switched.
 pub fn keys_for(
   before: Links,

@@ -1,6 +1,20 @@
 // What it means for a catch-up to miss nothing that a story has gained.
 part of catch_up
 
+// Whether it has yet to see what the story with this id has gained since that revision.
+pub spec fn CatchUp.will_see(self, id: Text, revision: Int) -> Bool {
+  (is_before(id, @last_done) and @since <= revision)
+    or (@next_since is some(next) and next <= revision)
+}
+
+pub spec fn is_waiting(catch_ups: CatchUps, id: Text, story: Story, revision: Int) -> Bool {
+  any key: Text {
+    (key == every_story or story.is_written_with(key))
+      and catch_ups.row(key) is some(row)
+      and row.will_see(id, revision)
+  }
+}
+
 spec fn is_switched_since(history: History, revision: Int, id: Text) -> Bool {
   any later: Int {
     later > revision and history.row(later) is some(entry) and entry.links.has(id)

@@ -75,6 +75,8 @@ pub proof fn exclusion_covers_every_chain(
     or story.sources.any(tag => tag.key == chain[0])
   require filter.exclusions.any(exclusion => exclusion.tag.key == chain[chain.size - 1])
   claim not filter.admits(topics_of(links, story))
+
+  chain_ends_in_a_topic(links, story, chain, 0, :name)
 }
 
 // That holds for a chain with meanings in it too, under any spelling of their tags and sources.

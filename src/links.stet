@@ -2,7 +2,7 @@
 //
 // Nothing that follows from a link is stored. It's worked out from the active links each time, so a
 // merger rewrites no story or subscription, and undoing one has nothing to put back.
-part chains, undo_proof
+part chains_proof, links_proof, undo_proof
 
 import server/store
 import ./stories { Story }
@@ -67,12 +67,6 @@ pub type Links = store.Table<Text, Link, store.InMemory, LinkIndexes>
 // The links that one step switches, by their ids, each as it is afterwards.
 pub type Switches = Map<Text, Link>
 
-pub spec fn only_switches(links: Links, switches: Switches) -> Bool {
-  every id: Text {
-    if switches.get(id) is some(link) { links.row(id) is some(was) and link == was.switched() }
-  }
-}
-
 pub fn switch_all(edit links: Links, switches: Switches) {
   claim every id: Text {
     links.row(id) == if switches.has(id) { switches.get(id) } else { (old links).row(id) }
@@ -105,29 +99,16 @@ pub fn Link.other_end(self, key: Str) -> TagKey {
 // meaning.
 pub data Topics { followed: Set<TagKey>, excluded: Set<TagKey> }
 
-// The topics that the last step in `topics_of` finds with this heading.
-pub spec fn Topics.toward(self, last: Heading) -> Set<TagKey> {
-  if last is :bare_name { @followed } else { @excluded }
-}
-
 // The plain way to work them out, which the claims go by. The server runs folding.stet's.
 pub fn topics_of(links: Links, story: Story) -> Topics {
   claim every tag in story.tags { result.followed.has(tag.key) }
   claim every source in story.sources { result.followed.has(source.key) }
   claim has_synonyms_and_categories(links, result.excluded)
-  claim every id: Text {
-    if links.row(id) is some(link)
-        and link.status == :active
-        and link.relation is :meaning(source) {
-      if story.sources.any(it => it.key == source.key)
-          and story.tags.any(it => it.key == link.tag.key) {
-        result.followed.has(link.target.key)
-      }
-    }
-  }
+  claim has_written_meanings(links, story, result.followed)
 
   sources = search(links, tags.keys(story.sources), Way { sources: Set(), toward: :meaning })
   meant = search(links, story.written_keys(), Way { sources, toward: :meaning })
+  proof meant_has_all_written(links, story, sources, meant)
 
   // A story about Nico Robin is also found under "Robin". This comes last, or in a crossover that
   // name would lead on to the other Robin, who isn't in the story. The name's categories may be
@@ -146,26 +127,6 @@ pub fn with_implied(links: Links, keys: [TagKey]) -> Set<TagKey> {
 // Returns this tag and all that are merged with it.
 pub fn spellings_of(links: Links, key: TagKey) -> Set<TagKey> {
   search(links, [key], Way { sources: Set(), toward: :bare_name })
-}
-
-pub spec fn has_synonyms(links: Links, keys: Set<TagKey>) -> Bool {
-  every id: Text {
-    if links.row(id) is some(link) and link.status == :active and link.relation is :synonym {
-      keys.has(link.tag.key) == keys.has(link.target.key)
-    }
-  }
-}
-
-pub spec fn has_synonyms_and_categories(links: Links, keys: Set<TagKey>) -> Bool {
-  every id: Text {
-    if links.row(id) is some(link) and link.status == :active {
-      match link.relation {
-        :synonym => keys.has(link.tag.key) == keys.has(link.target.key)
-        :broader => not keys.has(link.tag.key) or keys.has(link.target.key)
-        :meaning(_) => true
-      }
-    }
-  }
 }
 
 // Which links a search follows. It takes only the meanings in `sources`, and always takes synonyms.
@@ -194,22 +155,13 @@ pub fn Link.leads_from(self, key: Str, way: Way) -> Bool {
 
 // Returns `starts` and every tag that they lead to, however distant, and no others.
 pub fn search(links: Links, starts: [TagKey], way: Way) -> Set<TagKey> {
-  claim has_all_reached(links, result, starts, way)
-  claim every group: List<TagKey> {
-    if is_closed_group(links, group, starts, way) { is_among(result, group) }
-  }
+  claim has_all_reached(links, result, starts, way), has_only_reached(links, result, starts, way)
 
   var found = Set.of(starts), waiting: List<TagKey> = copy starts
   loop {
     invariant every key in starts { found.has(key) }
-    invariant every key: Text {
-      if found.has(key) { waiting.has(key) or has_next_keys(links, found, key, way) }
-    }
-
-    invariant every key in waiting { found.has(key) }
-    invariant every group: List<TagKey> {
-      if is_closed_group(links, group, starts, way) { is_among(found, group) }
-    }
+    invariant is_searched_but_for(links, found, waiting, way)
+    invariant has_only_reached(links, found, starts, way)
 
     current = waiting.pop() else break
     unseen = next_keys(links, current, way).filter(key => not found.has(key))
@@ -221,51 +173,8 @@ pub fn search(links: Links, starts: [TagKey], way: Way) -> Set<TagKey> {
 }
 
 fn next_keys(links: Links, key: Str, way: Way) -> List<TagKey> {
-  claim every id: Text {
-    if links.row(id) is some(link) and link.leads_from(key, way) { result.has(link.other_end(key)) }
-  }
-
-  claim every next in result {
-    any id: Text {
-      links.row(id) is some(link) and link.leads_from(key, way) and link.other_end(key) == next
-    }
-  }
+  claim are_next_keys(links, result, key, way)
 
   leaving = links.all_with_key(it => it.leaving, key).values()
   leaving.filter(link => link.leads_from(key, way)).map(link => link.other_end(key))
-}
-
-spec fn has_next_keys(links: Links, keys: Set<TagKey>, key: Str, way: Way) -> Bool {
-  every id: Text {
-    if links.row(id) is some(link) and link.leads_from(key, way) { keys.has(link.other_end(key)) }
-  }
-}
-
-pub spec fn has_all_reached(links: Links, keys: Set<TagKey>, starts: [TagKey], way: Way) -> Bool {
-  (every key in starts { keys.has(key) }) and every key: Text {
-    if keys.has(key) { has_next_keys(links, keys, key, way) }
-  }
-}
-
-// Whether a group of tags has the starts, and no link leads out of it.
-pub spec fn is_closed_group(links: Links, group: [TagKey], starts: [TagKey], way: Way) -> Bool {
-  (every key in starts { group.has(key) }) and every key in group {
-    every id: Text {
-      if links.row(id) is some(link) and link.leads_from(key, way) {
-        group.has(link.other_end(key))
-      }
-    }
-  }
-}
-
-pub spec fn is_among(keys: Set<TagKey>, group: [TagKey]) -> Bool {
-  every key: Text {
-    if keys.has(key) { group.has(key) }
-  }
-}
-
-pub spec fn is_within(some_keys: Set<TagKey>, all_keys: Set<TagKey>) -> Bool {
-  every key: Text {
-    if some_keys.has(key) { all_keys.has(key) }
-  }
 }
