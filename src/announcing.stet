@@ -96,7 +96,7 @@ fn announce_all(
       invariant every key: AnnouncementKey {
         (announcements.row(key) is not none)
           == ((old announcements).row(key) is not none
-            or is_due_to(subscriptions[..at], chapters, key)
+            or is_newer_than_any(subscriptions[..at], chapters, key)
             or is_newer(chapters[..done], subscriptions[at], key))
       }
 

@@ -152,11 +152,11 @@ spec fn adds_just(
 ) -> Bool {
   every key: AnnouncementKey {
     (after.row(key) is not none)
-      == (before.row(key) is not none or is_due_to(subscriptions, chapters, key))
+      == (before.row(key) is not none or is_newer_than_any(subscriptions, chapters, key))
   }
 }
 
-spec fn is_due_to(
+spec fn is_newer_than_any(
   subscriptions: [ReaderKey],
   chapters: [(ChapterKey, Chapter)],
   key: AnnouncementKey,

@@ -9,7 +9,7 @@ import ./announcing { announces_only_owed, is_owed, keeps_the_rest }
 import ./interests { contents, ReaderKey }
 import ./job_step { BatchSize, JobStep }
 import ./links { topics_of }
-import ./matching { names, Search }
+import ./matching { subscription_names, Search }
 import ./state { database, State }
 import ./stories { Story }
 import ./tags { TagKey }
@@ -71,7 +71,7 @@ pub type Backfills = store.Table<Text, Backfill, store.InMemory, BackfillIndexes
 pub fn schedule(edit backfills: Backfills, now: Moment, story_id: Text, audience: Audience) {
   claim drops_none(old backfills, backfills)
   claim every topic: Text {
-    if audience.has(topic) { is_due(backfills, story_id, topic) }
+    if audience.has(topic) { has_yet_to_begin_on(backfills, story_id, topic) }
   }
 
   claim if audience is :everyone { backfills.row(story_id)?.waiting() is some(:everyone) }

@@ -2,14 +2,16 @@
 part of backfill
 
 // Whether a story's backfill has yet to begin on those who name this topic.
-pub spec fn is_due(backfills: Backfills, story_id: Text, topic: Text) -> Bool {
+pub spec fn has_yet_to_begin_on(backfills: Backfills, story_id: Text, topic: Text) -> Bool {
   backfills.row(story_id)?.waiting() is some(audience) and audience.has(topic)
 }
 
 pub spec fn drops_none(before: Backfills, after: Backfills) -> Bool {
   every story_id: Text {
     every topic: Text {
-      if is_due(before, story_id, topic) { is_due(after, story_id, topic) }
+      if has_yet_to_begin_on(before, story_id, topic) {
+        has_yet_to_begin_on(after, story_id, topic)
+      }
     }
   }
 }
@@ -20,14 +22,14 @@ spec fn skips_nobody(before: State, after: State, story_id: Text) -> Bool {
   every number: Int {
     every subscription: ReaderKey {
       every topic: Text {
-        if is_due(before.backfills, story_id, topic)
-            and names(before.subscriptions, subscription, topic)
+        if has_yet_to_begin_on(before.backfills, story_id, topic)
+            and subscription_names(before.subscriptions, subscription, topic)
             and number >= 1
             and before.stories.row(story_id) is some(story)
             and topics_of(before.links, story) returns topics
             and is_owed(before, (story_id, number), topics, subscription) {
           after.announcements.row((story_id, number, subscription.0)) is not none
-            or is_due(after.backfills, story_id, topic)
+            or has_yet_to_begin_on(after.backfills, story_id, topic)
             or (after.backfills.row(story_id) is some(rest)
               and rest.audience.has(topic)
               and is_before(subscription, rest.last_done))
@@ -42,7 +44,7 @@ spec fn tries_its_audience(state: State, story: Story, audience: Audience, searc
   every subscription: ReaderKey {
     every topic: Text {
       if audience.has(topic)
-          and names(state.subscriptions, subscription, topic)
+          and subscription_names(state.subscriptions, subscription, topic)
           and topics_of(state.links, story) returns plain
           and state.subscriptions.row(subscription) is some(stored)
           and contents(stored).matches(plain.followed) {

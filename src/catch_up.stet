@@ -68,7 +68,7 @@ pub fn keys_for(
       }
     }
   } by {
-    spreads_miss_no_gain(before, after, ids, story, :bare_name, topic, max_apart(after))
+    spreads_miss_no_gain(before, after, ids, story, :followed, topic, max_apart(after))
   }
 
   spreads = spreads_of(before, after, ids, max_apart(after))

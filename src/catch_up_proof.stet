@@ -49,7 +49,7 @@ spec fn has_backfills(state: State, id: Text, earlier: Links) -> Bool {
         and topics_of(earlier, story) returns had
         and has.followed.has(topic)
         and not had.followed.has(topic) {
-      backfill.is_due(state.backfills, id, topic)
+      backfill.has_yet_to_begin_on(state.backfills, id, topic)
     }
   }
 }

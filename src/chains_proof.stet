@@ -77,7 +77,7 @@ pub proof fn chain_ends_in_a_topic(
   last: Heading,
 ) {
   require is_chain_from(links, story, chain, turn)
-  require last is :name or (last is :bare_name and ends_in_names(links, story, chain, turn))
+  require last is :excluded or (last is :followed and ends_in_names(links, story, chain, turn))
   claim topics_of(links, story).toward(last).has(chain[chain.size - 1])
 
   sources = with_implied(links, tags.keys(story.sources))
@@ -87,7 +87,7 @@ pub proof fn chain_ends_in_a_topic(
     has_every_source(links, story, sources, source)
   }
 
-  meant = search(links, story.written_keys(), Way { sources, toward: :meaning })
+  meant = search(links, story.written_keys(), Way { sources, toward: :meant })
   topics = search(links, meant.keys(), Way { sources, toward: last })
   prove meant.has(chain[0])
   prove every at in 1..=turn {
@@ -149,7 +149,7 @@ pub proof fn spellings_go_together(links: Links, key: TagKey, keys: Set<TagKey>)
     }
 
     // No merger leads out of those, so they're all of its spellings.
-    prove is_closed_group(links, alike, [key], Way { sources: Set(), toward: :bare_name })
+    prove is_closed_group(links, alike, [key], Way { sources: Set(), toward: :followed })
   }
 }
 
@@ -166,7 +166,7 @@ pub proof fn followed_topics_exclude_too(links: Links, story: Story) {
   claim is_within(topics_of(links, story).followed, topics_of(links, story).excluded)
 
   sources = with_implied(links, tags.keys(story.sources))
-  meant = search(links, story.written_keys(), Way { sources, toward: :meaning }).keys()
-  excluded = search(links, meant, Way { sources, toward: :name })
-  search_stays_in(links, meant, Way { sources, toward: :bare_name }, excluded)
+  meant = search(links, story.written_keys(), Way { sources, toward: :meant }).keys()
+  excluded = search(links, meant, Way { sources, toward: :excluded })
+  search_stays_in(links, meant, Way { sources, toward: :followed }, excluded)
 }

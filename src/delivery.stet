@@ -46,7 +46,7 @@ pub type Deliveries = store.Table<ChapterKey, Delivery, store.InMemory, Delivery
 // Whether the chapter is in a delivery that's for everyone, and has yet to come to any of them.
 pub fn is_scheduled(deliveries: Deliveries, chapter: ChapterKey) -> Bool {
   claim result == any first: Int {
-    is_due(deliveries, (chapter.0, first), chapter.1)
+    has_yet_to_begin(deliveries, (chapter.0, first), chapter.1)
       and deliveries.row((chapter.0, first))?.pinned is none
   }
 
@@ -55,7 +55,7 @@ pub fn is_scheduled(deliveries: Deliveries, chapter: ChapterKey) -> Bool {
   earlier = deliveries.all().under(chapter.0).before(chapter).reversed().limit(1).to_list()
   [(key, latest)] = earlier else return false
   prove key == (chapter.0, key.1) and deliveries.row(key) == latest
-  prove is_due(deliveries, (chapter.0, key.1), chapter.1) == (latest.last_done is none)
+  prove has_yet_to_begin(deliveries, (chapter.0, key.1), chapter.1) == (latest.last_done is none)
   latest.last_done is none and latest.pinned is none
 }
 

@@ -2,7 +2,7 @@
 part of delivery
 
 // Whether this delivery hasn't begun, and the chapter with this number is one of its own.
-spec fn is_due(deliveries: Deliveries, key: ChapterKey, number: Int) -> Bool {
+spec fn has_yet_to_begin(deliveries: Deliveries, key: ChapterKey, number: Int) -> Bool {
   deliveries.row(key) is some(delivery)
     and delivery.last_done is none
     and key.1 <= number
@@ -78,7 +78,7 @@ spec fn is_narrowed(
 spec fn skips_nobody(before: State, after: State, key: ChapterKey) -> Bool {
   every number: Int {
     every subscription: ReaderKey {
-      if is_due(before.deliveries, key, number)
+      if has_yet_to_begin(before.deliveries, key, number)
           and before.deliveries.row(key) is some(delivery)
           and delivery.is_for(before.subscriptions, subscription)
           and before.stories.row(key.0) is some(story)

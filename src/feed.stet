@@ -76,7 +76,7 @@ pub proof fn exclusion_covers_every_chain(
   require filter.exclusions.any(exclusion => exclusion.tag.key == chain[chain.size - 1])
   claim not filter.admits(topics_of(links, story))
 
-  chain_ends_in_a_topic(links, story, chain, 0, :name)
+  chain_ends_in_a_topic(links, story, chain, 0, :excluded)
 }
 
 // That holds for a chain with meanings in it too, under any spelling of their tags and sources.
@@ -91,7 +91,7 @@ pub proof fn exclusion_covers_every_meaning(
   require filter.exclusions.any(exclusion => exclusion.tag.key == chain[chain.size - 1])
   claim not filter.admits(topics_of(links, story))
 
-  chain_ends_in_a_topic(links, story, chain, turn, :name)
+  chain_ends_in_a_topic(links, story, chain, turn, :excluded)
 }
 
 // Returns tags of which every story in the feed has at least one written on it, so that a feed
@@ -101,7 +101,7 @@ pub fn Filter.search_keys(self, catalog: Catalog) -> List<TagKey> {
     if @admits(topics_of(catalog.links, story)) { story.has_any_of(result) }
   }
 
-  may_lead_to(catalog.links, @rarest_keys(catalog), :bare_name)
+  may_lead_to(catalog.links, @rarest_keys(catalog), :followed)
 }
 
 // A story needs all of a subscription's tags, so it's enough to search for the rarest.
@@ -130,7 +130,7 @@ fn Filter.rarest_keys(self, catalog: Catalog) -> List<TagKey> {
 fn count_stories(catalog: Catalog, key: TagKey, edit counts: Map<TagKey, Int>) {
   if counts.has(key) { return }
 
-  count = may_lead_to(catalog.links, [key], :bare_name)
+  count = may_lead_to(catalog.links, [key], :followed)
     .sum(written => catalog.stories.count_by(it => it.tag, written))
   for spelling in spellings_of(catalog.links, key) { counts[spelling] = count }
 }

@@ -56,10 +56,10 @@ pub fn Folding.topics_of(edit self, story: Story) -> FoldedTopics {
 
   named = @ideas_of(tags.keys(story.sources))
   written = @ideas_of(story.written_keys())
-  sources = @search(named, Set(), :meaning)
-  meant = @search(written, sources, :meaning)
-  followed = @search(meant, sources, :bare_name)
-  excluded = @search(meant, sources, :name)
+  sources = @search(named, Set(), :meant)
+  meant = @search(written, sources, :meant)
+  followed = @search(meant, sources, :followed)
+  excluded = @search(meant, sources, :excluded)
   proof topics_agree(self, story, named, written, sources, meant, followed, excluded)
   FoldedTopics { followed, excluded }
 }
@@ -178,8 +178,8 @@ fn Folding.next_keys(self, at: Size, sources: Ideas, toward: Heading) -> List<Ta
 }
 
 fn Folding.is_open(self, exit: Exit, sources: Ideas, toward: Heading) -> Bool {
-  source = exit.source else return toward is not :bare_name
-  exit.is_forward == (toward is :meaning) and @has(sources, source)
+  source = exit.source else return toward is not :followed
+  exit.is_forward == (toward is :meant) and @has(sources, source)
 }
 
 fn Folding.ideas_of(edit self, keys: [TagKey]) -> Ideas {

@@ -155,27 +155,30 @@ proof fn topics_agree(
 ) {
   require folding.are_ideas_of(named, tags.keys(story.sources))
   require folding.are_ideas_of(written, story.written_keys())
-  require folding.has_searched(sources, named, Set(), :meaning)
-  require folding.has_searched(meant, written, sources, :meaning)
-  require folding.has_searched(followed, meant, sources, :bare_name)
-  require folding.has_searched(excluded, meant, sources, :name)
+  require folding.has_searched(sources, named, Set(), :meant)
+  require folding.has_searched(meant, written, sources, :meant)
+  require folding.has_searched(followed, meant, sources, :followed)
+  require folding.has_searched(excluded, meant, sources, :excluded)
   claim if topics_of(folding.links, story) returns plain {
     folding.stands_for(followed, plain.followed) and folding.stands_for(excluded, plain.excluded)
   }
 
-  general = Way { sources: Set(), toward: :meaning }
+  general = Way { sources: Set(), toward: :meant }
   searches_agree(folding, sources, named, Set(), tags.keys(story.sources), general)
   if search(folding.links, tags.keys(story.sources), general) returns plain_sources {
-    way = Way { sources: plain_sources, toward: :meaning }
+    way = Way { sources: plain_sources, toward: :meant }
     searches_agree(folding, meant, written, sources, story.written_keys(), way)
     if search(folding.links, story.written_keys(), way) returns plain {
       prove folding.are_ideas_of(meant, plain.keys())
       searches_agree(folding, followed, meant, sources, plain.keys(), Way {
         ..way,
-        toward: :bare_name,
+        toward: :followed,
       })
 
-      searches_agree(folding, excluded, meant, sources, plain.keys(), Way { ..way, toward: :name })
+      searches_agree(folding, excluded, meant, sources, plain.keys(), Way {
+        ..way,
+        toward: :excluded,
+      })
     }
   }
 }

@@ -36,7 +36,7 @@ pub proof fn spreads_miss_no_gain(
   topic: TagKey,
   max_apart: Int,
 ) {
-  require adds_only(before, after, ids), last is not :meaning
+  require adds_only(before, after, ids), last is not :meant
   claim if spreads_of(before, after, ids, max_apart) returns spreads
       and topics_of(after, story).toward(last).has(topic)
       and not topics_of(before, story).toward(last).has(topic) {
@@ -67,7 +67,7 @@ proof fn spread_along_misses_no_gain(
   crossing: Crossing,
   topic: TagKey,
 ) {
-  require last is not :meaning
+  require last is not :meant
   claim if spread_along(links, crossing) returns spread and topics_of(links, story) returns topics {
     if crossing.leads_to(topic, topics.toward(last), :topics)
         and not topics.toward(last).has(topic) {
@@ -80,7 +80,7 @@ proof fn spread_along_misses_no_gain(
 }
 
 proof fn has_what_comes_with(links: Links, story: Story, last: Heading, key: TagKey) {
-  require last is not :meaning
+  require last is not :meant
   claim if topics_of(links, story) returns topics
       and comes_with(links, key) returns others
       and topics.toward(last).has(key) {
@@ -88,15 +88,15 @@ proof fn has_what_comes_with(links: Links, story: Story, last: Heading, key: Tag
   }
 
   (merged, general) =
-    (Way { sources: Set(), toward: :bare_name }, Way { sources: Set(), toward: :meaning })
+    (Way { sources: Set(), toward: :followed }, Way { sources: Set(), toward: :meant })
   if search(links, tags.keys(story.sources), general) returns sources
-      and search(links, story.written_keys(), Way { sources, toward: :meaning }) returns meant
+      and search(links, story.written_keys(), Way { sources, toward: :meant }) returns meant
       and search(links, meant.keys(), Way { sources, toward: last }) returns topics
       and topics.has(key)
       and spellings_of(links, key) returns spellings
-      and reach(links, [key], :bare_name, :backward) returns earlier {
+      and reach(links, [key], :followed, :backward) returns earlier {
     search_stays_in(links, [key], merged, topics)
-    if last is :name {
+    if last is :excluded {
       search_stays_in(links, [key], general, topics)
     } else if spellings.has_all(earlier) {
       // Nothing but its spellings leads back to this tag, so the story had it before that step.
@@ -124,11 +124,11 @@ spec fn Wake.has(self, key: Str) -> Bool {
 }
 
 spec fn is_wake(links: Links, wake: Wake) -> Bool {
-  has_all_reached(links, wake.sources, [], Way { sources: Set(), toward: :meaning })
+  has_all_reached(links, wake.sources, [], Way { sources: Set(), toward: :meant })
     and has_meanings_in(links, wake.sources, wake.meant.keys())
-    and is_closed(links, wake.meant, :meaning, :forward)
+    and is_closed(links, wake.meant, :meant, :forward)
     and is_within(wake.meant, wake.topics)
-    and is_closed(links, wake.topics, :name, :forward)
+    and is_closed(links, wake.topics, :excluded, :forward)
 }
 
 // Whether each direction of the link has a crossing.
@@ -156,9 +156,9 @@ spec fn Crossing.contains(self, links: Links, step: Step, way: Way) -> Bool {
 
 spec fn Step.follows(self, way: Way) -> Bool {
   match self {
-    :sources => way.toward is :meaning and every key: Text { not way.sources.has(key) }
-    :meant => way.toward is :meaning
-    :topics => way.toward is not :meaning
+    :sources => way.toward is :meant and every key: Text { not way.sources.has(key) }
+    :meant => way.toward is :meant
+    :topics => way.toward is not :meant
   }
 }
 
@@ -222,7 +222,7 @@ proof fn gain_is_in_a_wake(
   story: Story,
   last: Heading,
 ) {
-  require last is not :meaning, crosses_new_links(before, after, crossings)
+  require last is not :meant, crosses_new_links(before, after, crossings)
   require every crossing in crossings { is_whole(after, crossing) }
   claim if topics_of(before, story) returns had and topics_of(after, story) returns has {
     every key: Text {
@@ -230,18 +230,18 @@ proof fn gain_is_in_a_wake(
     }
   }
 
-  general = Way { sources: Set(), toward: :meaning }
+  general = Way { sources: Set(), toward: :meant }
   (named, written) = (tags.keys(story.sources), story.written_keys())
   if search(before, named, general) returns sources
       and search(after, named, general) returns new_sources
-      and search(before, written, Way { sources, toward: :meaning }) returns meant
-      and search(after, written, Way { sources: new_sources, toward: :meaning }) returns new_meant
+      and search(before, written, Way { sources, toward: :meant }) returns meant
+      and search(after, written, Way { sources: new_sources, toward: :meant }) returns new_meant
       and search(before, meant.keys(), Way { sources, toward: last }) returns topics {
     search_gains(before, after, crossings, :sources, sources, named, general, general)
 
     search_stays_in(before, named, general, meant)
-    way = Way { sources, toward: :meaning }
-    new_way = Way { sources: new_sources, toward: :meaning }
+    way = Way { sources, toward: :meant }
+    new_way = Way { sources: new_sources, toward: :meant }
     meanings_are_past(after, crossings, :meant, meant, way, new_way)
     search_gains(before, after, crossings, :meant, meant, written, way, new_way)
 

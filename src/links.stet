@@ -106,43 +106,45 @@ pub fn topics_of(links: Links, story: Story) -> Topics {
   claim has_synonyms_and_categories(links, result.excluded)
   claim has_written_meanings(links, story, result.followed)
 
-  sources = search(links, tags.keys(story.sources), Way { sources: Set(), toward: :meaning })
-  meant = search(links, story.written_keys(), Way { sources, toward: :meaning })
+  sources = search(links, tags.keys(story.sources), Way { sources: Set(), toward: :meant })
+  meant = search(links, story.written_keys(), Way { sources, toward: :meant })
   proof meant_has_all_written(links, story, sources, meant)
 
   // A story about Nico Robin is also found under "Robin". This comes last, or in a crossover that
   // name would lead on to the other Robin, who isn't in the story. The name's categories may be
   // about that other Robin too, so they can hide the story, but they bring it to nobody.
   Topics {
-    followed: search(links, meant.keys(), Way { sources, toward: :bare_name }),
-    excluded: search(links, meant.keys(), Way { sources, toward: :name }),
+    followed: search(links, meant.keys(), Way { sources, toward: :followed }),
+    excluded: search(links, meant.keys(), Way { sources, toward: :excluded }),
   }
 }
 
 // Returns these tags with all of their synonyms and categories, which they have in any source.
 pub fn with_implied(links: Links, keys: [TagKey]) -> Set<TagKey> {
-  search(links, keys, Way { sources: Set(), toward: :meaning })
+  search(links, keys, Way { sources: Set(), toward: :meant })
 }
 
-// Returns this tag and all that are merged with it.
+// Returns this tag and all that are merged with it. With no sources, this heading takes no other
+// link.
 pub fn spellings_of(links: Links, key: TagKey) -> Set<TagKey> {
-  search(links, [key], Way { sources: Set(), toward: :bare_name })
+  search(links, [key], Way { sources: Set(), toward: :followed })
 }
 
 // Which links a search follows. It takes only the meanings in `sources`, and always takes synonyms.
 pub data Way { sources: Set<TagKey>, toward: Heading }
 
+// Each is named for the tags that it finds in `topics_of`.
 pub type Heading =
-  | meaning    // from a name to its meaning, and from a tag to its categories
-  | name       // from a meaning back to its name, and from a tag to its categories
-  | bare_name  // from a meaning back to its name, and to no category
+  | meant     // from a name to its meaning, and from a tag to its categories
+  | followed  // from a meaning back to its name, and to no category
+  | excluded  // from a meaning back to its name, and from a tag to its categories
 
 pub fn Link.points_from(self, key: Str, toward: Heading) -> Bool {
   match (@relation, toward) {
     (:synonym, _) => key == @tag.key or key == @target.key
-    (:broader, :bare_name) => false
-    (:broader, _) | (:meaning(_), :meaning) => key == @tag.key
-    (:meaning(_), :name | :bare_name) => key == @target.key
+    (:broader, :followed) => false
+    (:broader, _) | (:meaning(_), :meant) => key == @tag.key
+    (:meaning(_), :followed | :excluded) => key == @target.key
   }
 }
 

@@ -9,7 +9,7 @@ pub spec fn only_switches(links: Links, switches: Switches) -> Bool {
 
 // The topics that the last step in `topics_of` finds with this heading.
 pub spec fn Topics.toward(self, last: Heading) -> Set<TagKey> {
-  if last is :bare_name { @followed } else { @excluded }
+  if last is :followed { @followed } else { @excluded }
 }
 
 // Whether the keys have what each of the story's tags means in each of its sources.
@@ -32,7 +32,7 @@ proof fn meant_has_all_written(
   meant: Set<TagKey>,
 ) {
   require every key in tags.keys(story.sources) { sources.has(key) }
-  require has_all_reached(links, meant, story.written_keys(), Way { sources, toward: :meaning })
+  require has_all_reached(links, meant, story.written_keys(), Way { sources, toward: :meant })
   claim every tag in story.tags { meant.has(tag.key) }
   claim every source in story.sources { meant.has(source.key) }
   claim has_written_meanings(links, story, meant)

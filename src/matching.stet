@@ -29,11 +29,11 @@ spec fn has_named(subscriptions: Subscriptions, idea: Idea, named: [TagKey]) -> 
 
 spec fn none_is_older(subscriptions: Subscriptions, topic: Str, first: Text?) -> Bool {
   every key: ReaderKey {
-    if names(subscriptions, key, topic) { first is some(id) and id <= key.1 }
+    if subscription_names(subscriptions, key, topic) { first is some(id) and id <= key.1 }
   }
 }
 
-pub spec fn names(subscriptions: Subscriptions, key: ReaderKey, topic: Str) -> Bool {
+pub spec fn subscription_names(subscriptions: Subscriptions, key: ReaderKey, topic: Str) -> Bool {
   subscriptions.row(key) is some(stored) and contents(stored).tags.any(tag => tag.key == topic)
 }
 
@@ -78,7 +78,7 @@ pub fn Demand.is_named_before(edit self, topics: [TagKey], id: Str) -> Bool {
   claim @is_of(old @folding.links, old @subscriptions)
   claim every key: ReaderKey {
     every topic in topics {
-      if names(@subscriptions, key, topic) and key.1 < id { result }
+      if subscription_names(@subscriptions, key, topic) and key.1 < id { result }
     }
   }
 
@@ -116,7 +116,7 @@ pub data Search { topics: Set<TagKey>, named: List<TagKey>, before: ReaderKey? }
 pub spec fn Search.is_for(self, subscriptions: Subscriptions, key: ReaderKey) -> Bool {
   subscriptions.row(key) is some(stored)
     and contents(stored).matches(@topics)
-    and any topic in @named { names(subscriptions, key, topic) }
+    and any topic in @named { subscription_names(subscriptions, key, topic) }
 }
 
 // `last_tried` is none if there are no more to try.
@@ -177,7 +177,7 @@ fn last_naming(
 ) -> List<ReaderKey> {
   claim if before is none { result.all_distinct(it => it) }
   claim every key: ReaderKey {
-    if before is none and names(subscriptions, key, topic) {
+    if before is none and subscription_names(subscriptions, key, topic) {
       walks.has_or_leaves(result, count, key)
     }
   }

@@ -48,7 +48,7 @@ fn scope_of_spreads(state: State, spreads: [Spread]) -> Scope {
 fn readers_naming_any(state: State, topics: [TagKey]) -> List<Text> {
   claim every topic in topics {
     every reader: Text {
-      if names(state, reader, topic) { result.has(reader) }
+      if follows_or_excludes(state, reader, topic) { result.has(reader) }
     }
   }
 
@@ -57,13 +57,13 @@ fn readers_naming_any(state: State, topics: [TagKey]) -> List<Text> {
 
 fn readers_naming(state: State, topic: TagKey) -> List<Text> {
   claim every reader: Text {
-    if names(state, reader, topic) { result.has(reader) }
+    if follows_or_excludes(state, reader, topic) { result.has(reader) }
   }
 
   keys = state.subscriptions.all_with_key(it => it.tag, topic).keys()
     + state.exclusions.all_with_key(it => it.tag, topic).keys()
   prove every reader: Text {
-    if names(state, reader, topic) {
+    if follows_or_excludes(state, reader, topic) {
       any key in keys { key.0 == reader }
     }
   }

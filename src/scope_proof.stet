@@ -73,25 +73,25 @@ proof fn change_is_in_a_spread(
       and wants(state, reader, before) != wants(state, reader, after) {
     prove any topic: Text {
       (is_gained(before, after, topic) or is_gained(after, before, topic))
-        and names(state, reader, topic)
+        and follows_or_excludes(state, reader, topic)
     }
 
     prove every topic: Text {
-      if is_gained(before, after, topic) and names(state, reader, topic) {
+      if is_gained(before, after, topic) and follows_or_excludes(state, reader, topic) {
         any spread in gains { concerns(state, spread, reader, story) }
       }
     } by {
-      spreads_miss_no_gain(state.links, switched, ids, story, :bare_name, topic, max_links_apart)
-      spreads_miss_no_gain(state.links, switched, ids, story, :name, topic, max_links_apart)
+      spreads_miss_no_gain(state.links, switched, ids, story, :followed, topic, max_links_apart)
+      spreads_miss_no_gain(state.links, switched, ids, story, :excluded, topic, max_links_apart)
     }
 
     prove every topic: Text {
-      if is_gained(after, before, topic) and names(state, reader, topic) {
+      if is_gained(after, before, topic) and follows_or_excludes(state, reader, topic) {
         any spread in losses { concerns(state, spread, reader, story) }
       }
     } by {
-      spreads_miss_no_gain(switched, state.links, ids, story, :bare_name, topic, max_links_apart)
-      spreads_miss_no_gain(switched, state.links, ids, story, :name, topic, max_links_apart)
+      spreads_miss_no_gain(switched, state.links, ids, story, :followed, topic, max_links_apart)
+      spreads_miss_no_gain(switched, state.links, ids, story, :excluded, topic, max_links_apart)
     }
   }
 }
@@ -103,11 +103,12 @@ spec fn is_gained(before: Topics, after: Topics, topic: Text) -> Bool {
 
 // Whether the spread could give the story a topic that the reader names.
 spec fn concerns(state: State, spread: Spread, reader: Text, story: Story) -> Bool {
-  story.has_any_of(spread.written) and any topic in spread.topics { names(state, reader, topic) }
+  story.has_any_of(spread.written)
+    and any topic in spread.topics { follows_or_excludes(state, reader, topic) }
 }
 
 // Whether the topic is in one of the reader's subscriptions or exclusions.
-spec fn names(state: State, reader: Text, topic: Text) -> Bool {
+spec fn follows_or_excludes(state: State, reader: Text, topic: Text) -> Bool {
   any id: Text {
     (state.subscriptions.row((reader, id)) is some(stored)
         and contents(stored).tags.any(tag => tag.key == topic))

@@ -95,7 +95,7 @@ fn distinct(keys: [TagKey]) -> List<TagKey> {
 fn spread_along(links: Links, crossing: Crossing) -> Spread {
   had = if crossing.starts is [only] { comes_with(links, only) } else { Set<TagKey>() }
   Spread {
-    written: may_lead_to(links, crossing.starts, :name),
+    written: may_lead_to(links, crossing.starts, :excluded),
     topics: crossing.wake.topics.difference(had).keys(),
   }
 }
@@ -104,7 +104,7 @@ fn spread_along(links: Links, crossing: Crossing) -> Spread {
 // may have it without being followed under its categories.
 fn comes_with(links: Links, key: TagKey) -> Set<TagKey> {
   spellings = spellings_of(links, key)
-  is_ambiguous = not spellings.has_all(reach(links, [key], :bare_name, :backward))
+  is_ambiguous = not spellings.has_all(reach(links, [key], :followed, :backward))
   if is_ambiguous { spellings } else { with_implied(links, [key]) }
 }
 
@@ -115,8 +115,8 @@ fn wake_of(links: Links, keys: [TagKey]) -> Wake {
   claim is_wake(links, result), every key in keys { result.has(key) }
 
   sources = with_implied(links, keys)
-  meant = reach(links, with_meanings(links, keys, sources), :meaning, :forward)
-  Wake { topics: reach(links, meant.keys(), :name, :forward), sources, meant }
+  meant = reach(links, with_meanings(links, keys, sources), :meant, :forward)
+  Wake { topics: reach(links, meant.keys(), :excluded, :forward), sources, meant }
 }
 
 // A story that gains a source gains that source's meanings too.
@@ -141,7 +141,7 @@ fn ends_of_meanings(links: Links, source: TagKey) -> List<TagKey> {
 
 // Returns every tag that could give a story one of these topics, by those steps in reverse.
 pub fn may_lead_to(links: Links, topics: [TagKey], last: Heading) -> List<TagKey> {
-  proved require last is not :meaning
+  proved require last is not :meant
   claim every story: Story {
     if any topic in topics { topics_of(links, story).toward(last).has(topic) } {
       story.has_any_of(result)
@@ -151,7 +151,7 @@ pub fn may_lead_to(links: Links, topics: [TagKey], last: Heading) -> List<TagKey
   }
 
   meant = reach(links, topics, last, :backward)
-  reach(links, meant.keys(), :meaning, :backward).keys()
+  reach(links, meant.keys(), :meant, :backward).keys()
 }
 
 type Direction = forward | backward

@@ -24,8 +24,8 @@ test "topics are the model's, and a spread covers all that a link changes" (
     expected = world.topics(plain)
     expect before.followed == expected.followed and before.excluded == expected.excluded
     for (last, had, has) in [
-      (Heading.bare_name, before.followed, after.followed),
-      (Heading.name, before.excluded, after.excluded),
+      (Heading.followed, before.followed, after.followed),
+      (Heading.excluded, before.excluded, after.excluded),
     ] {
       expect has.has_all(had)
       expect had.all(topic => may_lead_to(links, [topic], last).any(key => written.has(key)))

@@ -30,19 +30,19 @@ spec fn is_closed(links: Links, keys: Set<TagKey>, toward: Heading, direction: D
 }
 
 proof fn may_lead_to_misses_no_story(links: Links, story: Story, topics: [TagKey], last: Heading) {
-  require last is not :meaning
+  require last is not :meant
   claim if (any topic in topics { topics_of(links, story).toward(last).has(topic) })
       and reach(links, topics, last, :backward) returns meant
-      and reach(links, meant.keys(), :meaning, :backward) returns found {
+      and reach(links, meant.keys(), :meant, :backward) returns found {
     story.has_any_of(found.keys())
   }
 
   if with_implied(links, tags.keys(story.sources)) returns sources
-      and search(links, story.written_keys(), Way { sources, toward: :meaning }) returns meant
+      and search(links, story.written_keys(), Way { sources, toward: :meant }) returns meant
       and reach(links, topics, last, :backward) returns names
-      and reach(links, names.keys(), :meaning, :backward) returns written {
+      and reach(links, names.keys(), :meant, :backward) returns written {
     search_comes_from(links, meant.keys(), Way { sources, toward: last }, names)
-    search_comes_from(links, story.written_keys(), Way { sources, toward: :meaning }, written)
+    search_comes_from(links, story.written_keys(), Way { sources, toward: :meant }, written)
   }
 }
 

@@ -14,11 +14,11 @@ pub proof fn links_only_add_topics(fewer: Links, more: Links, story: Story) {
   claim is_within(topics_of(fewer, story).followed, topics_of(more, story).followed)
   claim is_within(topics_of(fewer, story).excluded, topics_of(more, story).excluded)
 
-  general = Way { sources: Set(), toward: :meaning }
+  general = Way { sources: Set(), toward: :meant }
   search_grows(fewer, more, tags.keys(story.sources), tags.keys(story.sources), general, general)
 
-  way = Way { sources: with_implied(fewer, tags.keys(story.sources)), toward: :meaning }
-  wider = Way { sources: with_implied(more, tags.keys(story.sources)), toward: :meaning }
+  way = Way { sources: with_implied(fewer, tags.keys(story.sources)), toward: :meant }
+  wider = Way { sources: with_implied(more, tags.keys(story.sources)), toward: :meant }
   search_grows(fewer, more, story.written_keys(), story.written_keys(), way, wider)
 
   meant = search(fewer, story.written_keys(), way).keys()
@@ -28,16 +28,16 @@ pub proof fn links_only_add_topics(fewer: Links, more: Links, story: Story) {
     more,
     meant,
     more_meant,
-    Way { ..way, toward: :name },
-    Way { ..wider, toward: :name },
+    Way { ..way, toward: :excluded },
+    Way { ..wider, toward: :excluded },
   )
   search_grows(
     fewer,
     more,
     meant,
     more_meant,
-    Way { ..way, toward: :bare_name },
-    Way { ..wider, toward: :bare_name },
+    Way { ..way, toward: :followed },
+    Way { ..wider, toward: :followed },
   )
 }
 
