@@ -12,8 +12,8 @@ from collections import namedtuple
 from contextlib import contextmanager
 
 from harness import (
-    all_items, call, connect, enter, in_parallel, join_from, merger, propose_change, publish,
-    running_server, wait_for_rest, write_story,
+    all_items, call, connect, enter, follow, follower, in_parallel, join_from, merger,
+    propose_change, publish, report, running_server, wait_for_rest, write_story,
 )
 
 SCALE = int(os.environ.get("SCALE", 5))
@@ -24,12 +24,6 @@ NOISE = float(os.environ.get("NOISE", 10))
 
 # These are tokens, and `oldest` is the first story, with its writer.
 Archive = namedtuple("Archive", "admin wren ann readers oldest")
-
-
-def follow(reader, *subscriptions):
-    for tags in subscriptions:
-        call(reader, "POST", "/subscriptions", {"tags": tags})
-    return reader
 
 
 def add_readers(count, *subscriptions):
@@ -53,7 +47,7 @@ def build_archive():
 
         oldest = add_story(0)
         in_parallel(lambda i: add_story(i + 1), STORIES - 1)
-        ann = follow(enter("/join", "ann"), ["Flufff"])
+        ann = follower("ann", ["Flufff"])
         readers = add_readers(READERS, ["Fluff"], ["Fluff", "Angst"], ["Star Trek", "Slow Burn"])
         wait_for_rest(60)
         return Archive(None, enter("/join", "wren"), ann, readers, oldest)
@@ -88,11 +82,6 @@ def arrives(name, readers, expected):
     ends = readers[:16] + readers[-16:]
     within(5, name, lambda: all_have(ends, expected))
     assert all_have(readers, expected)
-
-
-def report(name, taken):
-    print(f"{taken:7.2f} s  {name}", flush=True)
-    return taken
 
 
 def comes_to_rest(name, start, limit, is_done=lambda: True):

@@ -6,11 +6,10 @@ stories there are, of 10 tags each.
 """
 import os
 import random
-import time
 
 from harness import (
-    all_items, call, enter, in_parallel, propose, propose_change, publish, running_server, timed,
-    wait_for_inbox, write_story,
+    all_items, call, category, enter, follower, in_parallel, merger, propose, propose_change,
+    publish, running_server, timed, wait_for_inbox, write_story,
 )
 
 STORIES = int(os.environ.get("STORIES", 2_000))
@@ -58,18 +57,9 @@ def write_stories(stories):
     in_parallel(add_story, STORIES)
 
 
-def follower(name, tag):
-    reader = enter("/join", name)
-    call(reader, "POST", "/subscriptions", {"tags": [tag]})
-    return reader
-
-
 def promptly(name, *request):
-    start = time.time()
-    with timed(name):
-        reply = call(*request)
-    assert time.time() - start < TIME_LIMIT, name
-    return reply
+    with timed(name, TIME_LIMIT):
+        return call(*request)
 
 
 def counts(page):
@@ -77,7 +67,7 @@ def counts(page):
 
 
 def rearrange_archive(admin):
-    ann, bob = follower("ann", "Comfort"), follower("bob", spelling(0))
+    ann, bob = follower("ann", ["Comfort"]), follower("bob", [spelling(0)])
     stories = [draw_story() for _ in range(STORIES)]
     with timed(f"4,150 mergers and {STORIES:,} stories"):
         mergers = merge_spellings(admin)
@@ -89,7 +79,7 @@ def rearrange_archive(admin):
     from_bob = sum(1 <= story.get(0, 0) <= 20 for story in stories)
     change = propose_change(
         admin,
-        [{"kind": "broader", "tag": spelling(idea), "target": "Comfort"} for idea in comforts],
+        [category(spelling(idea), "Comfort") for idea in comforts],
         [mergers[idea, n] for idea in range(5) for n in range(1, 21)],
     )
 
@@ -106,11 +96,11 @@ def rearrange_archive(admin):
     assert call(ann, "GET", "/feed")["items"] == []
 
     # Each of these reaches all the spellings of all the ideas.
-    roots = [{"kind": "broader", "tag": spelling(idea), "target": "All"} for idea in range(IDEAS)]
+    roots = [category(spelling(idea), "All") for idea in range(IDEAS)]
     for part in [roots[:200], roots[200:]]:
         call(admin, "POST", propose_change(admin, part) + "/apply")
     for count in [10, 200]:
-        typos = [{"kind": "synonym", "tag": f"{count} {n}", "target": "All"} for n in range(count)]
+        typos = [merger(f"{count} {n}", "All") for n in range(count)]
         change = propose_change(admin, typos)
         promptly(f"previewing {count} spellings of the widest tag", admin, "GET", change + "/preview")
         promptly("applying them", admin, "POST", change + "/apply")

@@ -12,7 +12,8 @@ import time
 from concurrent.futures import ThreadPoolExecutor
 
 from harness import (
-    all_items, call, connect, enter, in_parallel, propose, publish, running_server, write_story,
+    all_items, best_time, call, connect, enter, follower, in_parallel, publish, running_server,
+    seconds_for, write_story,
 )
 
 STORIES = int(os.environ.get("STORIES", 3_000))
@@ -48,11 +49,8 @@ def build_archive(admin, stories):
     merge(admin, range(IDEAS), range(1, 10), SHAPES["star"])
     in_parallel(lambda i: connect(admin, "broader", spelling(i), f"genre {i % 30}"), IDEAS)
 
-    ann, bob = enter("/join", "ann"), enter("/join", "bob")
-    call(ann, "POST", "/subscriptions", {"tags": ["Comfort"]})
-    call(bob, "POST", "/subscriptions", {"tags": [spelling(0)]})
-    for tag in ["Fandom", spelling(1), spelling(2), spelling(3)]:
-        call(bob, "POST", "/exclusions", {"tag": tag})
+    ann = follower("ann", ["Comfort"])
+    bob = follower("bob", [spelling(0)], excluding=["Fandom", spelling(1), spelling(2), spelling(3)])
 
     tags = [[spelling(idea, rng.randrange(10)) for idea in story] for story in stories]
     writers = [enter("/join", f"writer{i}") for i in range(STORIES // 2_000 + 1)]
@@ -70,12 +68,6 @@ def build_archive(admin, stories):
     return ann, bob
 
 
-def seconds_for(action):
-    start = time.time()
-    action()
-    return time.time() - start
-
-
 def ask_at_once(reader):
     barrier = threading.Barrier(AT_ONCE)
 
@@ -88,7 +80,7 @@ def ask_at_once(reader):
 
 
 def fill_inbox(admin, reader, count):
-    call(admin, "POST", propose(admin, "broader", spelling(0), "Comfort") + "/apply")
+    connect(admin, "broader", spelling(0), "Comfort")
     deadline, newest = time.time() + 300, None
     while time.time() < deadline:
         # Listing it all would slow the delivery, so that waits until nothing new is coming.
@@ -106,13 +98,10 @@ def measure(name, shape=None):
         if shape:
             merge(admin, range(5), range(10, 300), shape)
 
-        times = {
-            path: min(seconds_for(lambda: call(bob, "GET", path)) for _ in range(9))
-            for path in ["/feed", "/inbox"]
-        }
+        times = {path: best_time(9, call, bob, "GET", path) for path in ["/feed", "/inbox"]}
         print(f"{name}: a page of the feed {times['/feed']:.3f} s, inbox {times['/inbox']:.3f} s")
-        times["at once"] = seconds_for(lambda: ask_at_once(bob))
-        times["filling"] = seconds_for(lambda: fill_inbox(admin, ann, len(for_ann)))
+        times["at once"] = seconds_for(ask_at_once, bob)
+        times["filling"] = seconds_for(fill_inbox, admin, ann, len(for_ann))
         print(f"  {AT_ONCE} feeds {times['at once']:.2f} s, filling {times['filling']:.2f} s")
 
         for reader, titles in [(ann, for_ann), (bob, for_bob)]:

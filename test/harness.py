@@ -1,6 +1,7 @@
 """Starts the built server and calls it, for the scripts beside this file."""
 import http.client
 import json
+import math
 import os
 import subprocess
 import threading
@@ -77,11 +78,39 @@ def wait_for_rest(limit):
     return busy_at
 
 
+def seconds_for(action, *arguments):
+    start = time.perf_counter()
+    action(*arguments)
+    return time.perf_counter() - start
+
+
+def best_time(tries, action, *arguments):
+    return min(seconds_for(action, *arguments) for _ in range(tries))
+
+
+def report(name, seconds):
+    print(f"{seconds:7.2f} s  {name}", flush=True)
+    return seconds
+
+
 @contextmanager
-def timed(name):
-    start = time.time()
+def timed(name, limit=math.inf):
+    start = time.perf_counter()
     yield
-    print(f"{time.time() - start:7.2f} s  {name}", flush=True)
+    assert report(name, time.perf_counter() - start) < limit, name
+
+
+def follow(reader, *subscriptions, excluding=()):
+    """Each subscription is a list of tags. Returns the reader."""
+    for tags in subscriptions:
+        call(reader, "POST", "/subscriptions", {"tags": tags})
+    for tag in excluding:
+        call(reader, "POST", "/exclusions", {"tag": tag})
+    return reader
+
+
+def follower(name, *subscriptions, excluding=()):
+    return follow(enter("/join", name), *subscriptions, excluding=excluding)
 
 
 def propose(admin, kind, tag, target, source=None):
@@ -90,11 +119,20 @@ def propose(admin, kind, tag, target, source=None):
 
 
 def connect(admin, *link):
-    call(admin, "POST", propose(admin, *link) + "/apply")
+    """Returns the link's id."""
+    return call(admin, "POST", propose(admin, *link) + "/apply")["id"]
 
 
 def merger(tag, target):
     return {"kind": "synonym", "tag": tag, "target": target}
+
+
+def category(tag, target):
+    return {"kind": "broader", "tag": tag, "target": target}
+
+
+def meaning(tag, target, source):
+    return {"kind": "meaning", "tag": tag, "target": target, "source": source}
 
 
 def propose_change(admin, apply, undo=(), note="Tidy"):

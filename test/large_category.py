@@ -7,20 +7,12 @@ import os
 import random
 
 from harness import (
-    all_items, call, enter, merger, processor_time, propose, propose_change, publish,
-    running_server, timed, wait_for_inbox, write_story,
+    all_items, call, category, connect, enter, follower, meaning, merger, processor_time,
+    propose_change, publish, report, running_server, timed, wait_for_inbox, write_story,
 )
 
 CHARACTERS, FANDOMS = 120_000, 3_000
 rng = random.Random(1)
-
-
-def category(tag, target):
-    return {"kind": "broader", "tag": tag, "target": target}
-
-
-def meaning(tag, target, source):
-    return {"kind": "meaning", "tag": tag, "target": target, "source": source}
 
 
 def connect_all(admin, links):
@@ -41,8 +33,7 @@ def merge_misspellings(admin, ann, count):
 
 
 def undo_an_undo(admin):
-    paths = [propose(admin, "synonym", f"Anim{n}", "Anime") for n in range(10)]
-    ids = [call(admin, "POST", path + "/apply")["id"] for path in paths]
+    ids = [connect(admin, "synonym", f"Anim{n}", "Anime") for n in range(10)]
     change = propose_change(admin, [], ids)
     call(admin, "POST", change + "/apply")
     with timed("undoing a change that undid 10 mergers"):
@@ -76,9 +67,7 @@ def cost_of(admin, links):
 
 def draw_changes(admin, shape):
     """A change of any size may cost only a few times as much as one merger."""
-    reader = enter("/join", "bo")
-    for tag in ["Anime", "new 0", "new 1"]:
-        call(reader, "POST", "/subscriptions", {"tags": [tag]})
+    follower("bo", ["Anime"], ["new 0"], ["new 1"])
     connect_all(admin, [merger("Animé", "Anime"), category("Anime", "Cartoons")])
 
     lone = cost_of(admin, [merger("new 0", "Anime")])
@@ -86,15 +75,14 @@ def draw_changes(admin, shape):
         # The store's own upkeep may add to either try.
         links = [draw_link(f"new {n}") for n in range(size)]
         cost = min(cost_of(admin, links) for _ in range(2))
-        print(f"{cost:7.2f} s  {size} drawn links, {shape}, against {lone:.2f} s for one", flush=True)
+        report(f"{size} drawn links, {shape}, against {lone:.2f} s for one", cost)
         assert cost < 3 * lone + 0.1
 
 
 with running_server(DATA="fandoms") as root:
     connect_all(root, [category(f"fandom {n}", "Anime") for n in range(FANDOMS)])
     connect_all(root, [category(f"hero {n}", f"fandom {n % FANDOMS}") for n in range(CHARACTERS)])
-    ann, wren = enter("/join", "ann"), enter("/join", "wren")
-    call(ann, "POST", "/subscriptions", {"tags": ["Anim0"]})
+    ann, wren = follower("ann", ["Anim0"]), enter("/join", "wren")
     publish(wren, write_story(wren, "Tea", [], ["hero 7"]))
     for size in [10, 1, 11, 200]:
         merge_misspellings(root, ann, size)

@@ -4,21 +4,14 @@
 EPICS says how many stories of 2,000 chapters there are. One writer has room for 24.
 """
 import os
-import time
 
 from harness import (
-    all_items, call, enter, in_parallel, publish, running_server, timed, wait_for_inbox,
-    write_story,
+    call, enter, follower, in_parallel, publish, report, running_server, seconds_for, timed,
+    wait_for_inbox, write_story,
 )
 
 EPICS = int(os.environ.get("EPICS", 5))
 PAGES = ["/inbox", "/inbox?unread=true"]
-
-
-def seconds_for(*request):
-    start = time.perf_counter()
-    call(*request)
-    return time.perf_counter() - start
 
 
 def expect_only_tea(reader):
@@ -29,9 +22,8 @@ def expect_only_tea(reader):
 
 
 with running_server():
-    wren, ann, bob, cyd = (enter("/join", name) for name in ["wren", "ann", "bob", "cyd"])
-    for reader, tag in [(ann, "Fluff"), (bob, "Fluff"), (cyd, "Cafe")]:
-        call(reader, "POST", "/subscriptions", {"tags": [tag]})
+    wren = enter("/join", "wren")
+    ann, bob, cyd = follower("ann", ["Fluff"]), follower("bob", ["Fluff"]), follower("cyd", ["Cafe"])
 
     tea = write_story(wren, "Tea", [], ["Fluff", "Cafe"])
     for count in [1, 2]:
@@ -45,16 +37,15 @@ with running_server():
         wait_for_inbox(ann, total + 2)
 
     ids = [epic.removeprefix("/stories/") for epic in epics]
-    slowest = max(seconds_for(ann, "DELETE", f"/inbox?story={id}") for id in ids)
-    print(f"{slowest:7.2f} s  removing 2,000 of them, at worst")
-    assert slowest <= 1
+    slowest = max(seconds_for(call, ann, "DELETE", f"/inbox?story={id}") for id in ids)
+    assert report("removing 2,000 of them, at worst", slowest) <= 1
     expect_only_tea(ann)
     wait_for_inbox(bob, total + 2)
 
     # Cyd has the same two announcements as Ann, and has never had any others.
     expect_only_tea(cyd)
     for path in PAGES:
-        times = [[seconds_for(reader, "GET", path) for reader in [ann, cyd]] for _ in range(200)]
+        times = [[seconds_for(call, it, "GET", path) for it in [ann, cyd]] for _ in range(200)]
         cleared, fresh = map(min, zip(*times))
         print(f"{cleared * 1000:7.2f} ms {path} for Ann, and {fresh * 1000:.2f} ms for Cyd")
         assert cleared <= fresh + 0.001

@@ -6,8 +6,8 @@ WRITERS says how many writers use the busy tag, each in 2,000 stories.
 import os
 
 from harness import (
-    all_items, call, connect, enter, in_parallel, propose, publish, running_server, timed,
-    wait_for_inbox, write_story,
+    all_items, call, connect, enter, follow, follower, in_parallel, propose, publish,
+    running_server, timed, wait_for_inbox, write_story,
 )
 
 WRITERS = int(os.environ.get("WRITERS", 2))
@@ -17,8 +17,8 @@ def largest_inputs(admin):
     writer, reader = enter("/join", "wren"), enter("/join", "ann")
     tags = [str(i).ljust(150, "🕷") for i in range(1_120)]
     with timed("200 subscriptions and 1,000 exclusions, of the longest tags"):
-        in_parallel(lambda i: call(reader, "POST", "/subscriptions", {"tags": tags[i:i + 10]}), 200)
-        in_parallel(lambda i: call(reader, "POST", "/exclusions", {"tag": tags[120 + i]}), 1_000)
+        in_parallel(lambda i: follow(reader, tags[i:i + 10]), 200)
+        in_parallel(lambda i: follow(reader, excluding=[tags[120 + i]]), 1_000)
         call(reader, "POST", "/subscriptions", {"tags": ["more"]}, (409,))
         call(reader, "POST", "/exclusions", {"tag": "more"}, (409,))
         assert len(all_items(reader, "/subscriptions") + all_items(reader, "/exclusions")) == 1_200
@@ -57,10 +57,7 @@ def longest_story():
 
 
 def busy_tag(admin):
-    readers = [enter("/join", f"reader{i}") for i in range(10)]
-    for reader in readers:
-        call(reader, "POST", "/subscriptions", {"tags": ["Comfort"]})
-        call(reader, "POST", "/exclusions", {"tag": "source 0"})
+    readers = [follower(f"reader{i}", ["Comfort"], excluding=["source 0"]) for i in range(10)]
 
     total = WRITERS * 2_000
     with timed(f"{total:,} stories, with tags from a tree of 5,000"):

@@ -1,11 +1,10 @@
 #!/usr/bin/env python3
 """Checks that each job that follows links takes about as long however many spellings tags have."""
 import random
-import time
 
 from harness import (
-    call, connect, enter, in_parallel, propose, publish, running_server, wait_for_inbox,
-    write_story,
+    best_time, call, connect, follower, in_parallel, propose, publish, running_server,
+    wait_for_inbox, write_story,
 )
 
 STORIES, SPELLINGS = 1_000, 300
@@ -18,15 +17,6 @@ SHAPES = [lambda n: 0, lambda n: n - 1, rng.randrange]
 
 def spelling(idea, n):
     return f"{idea} {n}" if n else idea
-
-
-def best_time(action):
-    times = []
-    for _ in range(3):
-        start = time.time()
-        action()
-        times.append(time.time() - start)
-    return min(times)
 
 
 def preview(side):
@@ -44,13 +34,6 @@ def catch_up():
     wait_for_inbox(reader, STORIES)
 
 
-def follower(name, *subscriptions):
-    reader = enter("/join", name)
-    for tags in subscriptions:
-        call(reader, "POST", "/subscriptions", {"tags": tags})
-    return reader
-
-
 # Each job has the seconds by which a busy machine may hold it up.
 JOBS = {
     "a feed": (lambda: read_nothing("/feed"), 0.2),
@@ -63,8 +46,8 @@ with running_server() as admin:
     latecomers = [(f"late{i}", follower(f"late{i}", [f"late{i}"])) for i in range(6)]
 
     # Bo follows every story under many spellings, and excludes them all by a name's category.
-    bo = follower("bo", *[[spelling("Tea", n), spelling("Robin", n)] for n in range(200)])
-    call(bo, "POST", "/exclusions", {"tag": "Sidekicks"})
+    pairs = [[spelling("Tea", n), spelling("Robin", n)] for n in range(200)]
+    bo = follower("bo", *pairs, excluding=["Sidekicks"])
 
     def add_story(_):
         publish(admin, write_story(admin, "Tea", ["Batman"], ["Robin", "Fluff", "Tea"]))
@@ -75,8 +58,8 @@ with running_server() as admin:
     connect(admin, "broader", "Dick Grayson", "Heroes")
     connect(admin, "broader", "Boy Wonder", "Sidekicks")
     link = propose(admin, "synonym", "Fluff", "Comfort")
-    plain_preview = best_time(lambda: preview("gains"))
-    plain = {name: best_time(job) for name, (job, _) in JOBS.items()}
+    plain_preview = best_time(3, lambda: preview("gains"))
+    plain = {name: best_time(3, job) for name, (job, _) in JOBS.items()}
 
     mergers = [
         (spelling(idea, n), spelling(idea, SHAPES[at % len(SHAPES)](n)))
@@ -86,7 +69,7 @@ with running_server() as admin:
     in_parallel(lambda i: connect(admin, "synonym", *mergers[i]), len(mergers))
 
     def compare(name, job, plain_time, delay):
-        spelled = best_time(job)
+        spelled = best_time(3, job)
         print(f"{name}: {plain_time:.2f} s with one spelling, and {spelled:.2f} s with {SPELLINGS}")
         return spelled < 5 * plain_time + delay
 

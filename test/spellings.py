@@ -8,7 +8,7 @@ import os
 import random
 
 from harness import (
-    all_items, call, connect, enter, in_parallel, propose, publish, running_server, timed,
+    all_items, call, connect, enter, follower, in_parallel, propose, publish, running_server, timed,
     wait_for_inbox, write_story,
 )
 
@@ -52,21 +52,15 @@ def write_stories():
     return ideas
 
 
-def add_reader(name, tags):
-    reader = enter("/join", name)
-    call(reader, "POST", "/subscriptions", {"tags": tags})
-    call(reader, "POST", "/exclusions", {"tag": spellings(7)[3]})
-    return reader
-
-
 def gains(page):
     return [change["gains"]["count"] for change in page["items"]]
 
 
 with running_server() as admin:
+    excluding = [spellings(7)[3]]
     for i in range(READERS - 1):
-        add_reader(f"picky{i}", ["Comfort", "Tea", "a tag that no story has"])
-    reader = add_reader("ann", ["Comfort"])
+        follower(f"picky{i}", ["Comfort", "Tea", "a tag that no story has"], excluding=excluding)
+    reader = follower("ann", ["Comfort"], excluding=excluding)
     with timed(f"4,750 links and {STORIES:,} stories"):
         connect_ideas(admin)
         stories = write_stories()
