@@ -189,7 +189,7 @@ A page walks each spelling that its stories lead to once, and so does each batch
 feed also reads the newest stories under each spelling, so if writers use all 300, Bob's page takes
 27 ms. Applying or undoing a link among 300 spellings takes about 3 ms.
 
-test/sizes.py and test/spellings.py run the largest inputs through the built server, and smaller
+test/sizes.py and test/preview_limits.py run the largest inputs through the built server, and smaller
 versions of the next cases. `WRITERS=70` gives the first, and slow/spellings.sh the others.
 
 | Stories | A page of a preview | Filling inboxes |
@@ -204,7 +204,7 @@ page of the preview takes 0.12 s, the apply 0.01 s and the undo 0.01 s. Filling 
 20,000 chapters that it brings takes 2 to 3 s.
 
 Each page of a preview goes through those stories again, so a small `limit` makes the whole slower.
-test/feed_cost.py and test/spelling_cost.py check that spellings slow none of these jobs by much.
+test/reading_with_many_spellings.py and test/each_job_with_many_spellings.py check that spellings slow none of these jobs by much.
 
 slow/announcing.sh times announcements to 3,000 readers. Its large archive has 20,000 stories of five
 chapters, and 9,000 subscriptions that were made after them.

@@ -1,60 +1,23 @@
 #!/usr/bin/env python3
 """Runs the largest changes through the built server, and prints how long each step took.
 
-There are 300 ideas of 10 spellings each, but 300 for the five most used. STORIES says how many
-stories there are, of 10 tags each.
+It uses archive.py's archive, with many spellings. STORIES says how many stories there are.
 """
 import os
-import random
 
+from archive import (
+    draw_stories, IDEAS, MANY, merge_few_spellings, merge_many_spellings, MOST_USED, spelling,
+    write_stories,
+)
 from harness import (
-    all_items, call, category, enter, follower, in_parallel, merger, propose, propose_change,
-    publish, running_server, timed, wait_for_inbox, write_story,
+    all_items, call, category, follower, merger, propose_change, running_server, timed,
+    wait_for_inbox,
 )
 
 STORIES = int(os.environ.get("STORIES", 2_000))
-IDEAS = 300
-rng = random.Random(1)
 
 # A step may take two seconds, and the gate runs other scripts beside this one.
 TIME_LIMIT = 2 + float(os.environ.get("NOISE", 3))
-
-
-def spelling(idea, n=0):
-    return f"idea {idea} as {n}"
-
-
-def count_spellings(idea):
-    return 300 if idea < 5 else 10
-
-
-def draw_story():
-    """Returns each of its ideas, with the number of its spelling."""
-    ideas = set()
-    while len(ideas) < 10:
-        ideas.update(rng.choices(range(IDEAS), [1 / (rank + 1) for rank in range(IDEAS)]))
-    return {idea: rng.randrange(count_spellings(idea)) for idea in sorted(ideas)}
-
-
-def merge_spellings(admin):
-    """Returns each merger's id, by its idea and the number of its spelling."""
-    pairs = [(idea, n) for idea in range(IDEAS) for n in range(1, count_spellings(idea))]
-
-    def merge(i):
-        link = propose(admin, "synonym", spelling(*pairs[i]), spelling(pairs[i][0]))
-        return call(admin, "POST", link + "/apply")["id"]
-
-    return dict(zip(pairs, in_parallel(merge, len(pairs))))
-
-
-def write_stories(stories):
-    writers = [enter("/join", f"writer{i}") for i in range(STORIES // 2_000 + 1)]
-
-    def add_story(i):
-        writer, tags = writers[i // 2_000], [spelling(*pair) for pair in stories[i].items()]
-        publish(writer, write_story(writer, str(i), [], tags))
-
-    in_parallel(add_story, STORIES)
 
 
 def promptly(name, *request):
@@ -68,9 +31,9 @@ def counts(page):
 
 def rearrange_archive(admin):
     ann, bob = follower("ann", ["Comfort"]), follower("bob", [spelling(0)])
-    stories = [draw_story() for _ in range(STORIES)]
+    stories = draw_stories(STORIES, MANY)
     with timed(f"4,150 mergers and {STORIES:,} stories"):
-        mergers = merge_spellings(admin)
+        mergers = merge_few_spellings(admin) | merge_many_spellings(admin)
         write_stories(stories)
         wait_for_inbox(bob, sum(0 in story for story in stories))
 
@@ -80,7 +43,7 @@ def rearrange_archive(admin):
     change = propose_change(
         admin,
         [category(spelling(idea), "Comfort") for idea in comforts],
-        [mergers[idea, n] for idea in range(5) for n in range(1, 21)],
+        [mergers[idea, n] for idea in MOST_USED for n in range(1, 21)],
     )
 
     page = promptly("previewing 100 categories and 100 splits", admin, "GET", change + "/preview")

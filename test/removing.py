@@ -23,7 +23,8 @@ def expect_only_tea(reader):
 
 with running_server():
     wren = enter("/join", "wren")
-    ann, bob, cyd = follower("ann", ["Fluff"]), follower("bob", ["Fluff"]), follower("cyd", ["Cafe"])
+    ann, bob = (follower(name, ["Fluff"]) for name in ["ann", "bob"])
+    cyd = follower("cyd", ["Cafe"])
 
     tea = write_story(wren, "Tea", [], ["Fluff", "Cafe"])
     for count in [1, 2]:

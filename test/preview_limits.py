@@ -1,55 +1,32 @@
 #!/usr/bin/env python3
-"""Runs the built server with tags that have many spellings, and prints how long each step took.
+"""Checks large previews: their counts, a page that's cut short, and one that runs out of time.
 
-There are 300 ideas of 10 spellings each, but 300 for the five most used, and 4,750 links in all.
-STORIES says how many stories there are, of 10 tags each.
+It uses archive.py's archive, with many spellings, and 4,750 links in all. STORIES says how many
+stories there are. It prints how long each step took.
 """
 import os
-import random
 
+from archive import (
+    add_genres, draw_stories, IDEAS, MANY, merge_few_spellings, merge_many_spellings, spelling,
+    write_stories,
+)
 from harness import (
-    all_items, call, connect, enter, follower, in_parallel, propose, publish, running_server, timed,
-    wait_for_inbox, write_story,
+    all_items, call, connect, follower, in_parallel, propose, running_server, timed, wait_for_inbox,
 )
 
 STORIES = int(os.environ.get("STORIES", 1_000))
-IDEAS, READERS, SOURCES = 300, 40, 20
-rng = random.Random(1)
-
-
-def spellings(idea):
-    return [f"idea {idea} as {n}" for n in range(300 if idea < 5 else 10)]
-
-
-def draw_ideas():
-    ideas = set()
-    while len(ideas) < 10:
-        ideas.update(rng.choices(range(IDEAS), [1 / (rank + 1) for rank in range(IDEAS)]))
-    return sorted(ideas)
+READERS, SOURCES = 40, 20
 
 
 def connect_ideas(admin):
-    links = []
-    for idea in range(IDEAS):
-        first, *others = spellings(idea)
-        links += [("synonym", other, first) for other in others]
-        links.append(("broader", first, f"genre {idea % 30}"))
-        links.append(("meaning", first, f"character {idea}", f"source {idea % SOURCES}"))
-    in_parallel(lambda i: connect(admin, *links[i]), len(links))
+    merge_few_spellings(admin)
+    merge_many_spellings(admin)
+    add_genres(admin)
 
+    def add_meaning(idea):
+        connect(admin, "meaning", spelling(idea), f"character {idea}", f"source {idea % SOURCES}")
 
-def write_stories():
-    """Returns the ideas in each story."""
-    ideas = [draw_ideas() for _ in range(STORIES)]
-    tags = [[rng.choice(spellings(idea)) for idea in story] for story in ideas]
-    writers = [enter("/join", f"writer{i}") for i in range(STORIES // 2_000 + 1)]
-
-    def add_story(i):
-        writer = writers[i // 2_000]
-        publish(writer, write_story(writer, "Tea", [f"source {i % SOURCES}"], tags[i]))
-
-    in_parallel(add_story, STORIES)
-    return ideas
+    in_parallel(add_meaning, IDEAS)
 
 
 def gains(page):
@@ -57,22 +34,23 @@ def gains(page):
 
 
 with running_server() as admin:
-    excluding = [spellings(7)[3]]
+    excluding = [spelling(7, 3)]
     for i in range(READERS - 1):
         follower(f"picky{i}", ["Comfort", "Tea", "a tag that no story has"], excluding=excluding)
     reader = follower("ann", ["Comfort"], excluding=excluding)
+    stories = draw_stories(STORIES, MANY)
     with timed(f"4,750 links and {STORIES:,} stories"):
         connect_ideas(admin)
-        stories = write_stories()
+        write_stories(stories, lambda i: [f"source {i % SOURCES}"])
 
     def count_with(idea):
         return sum(idea in story and 7 not in story for story in stories)
 
-    merger = propose(admin, "synonym", spellings(17)[1], "Comfort")
+    merger = propose(admin, "synonym", spelling(17, 1), "Comfort")
     with timed(f"previewing a merger that brings Ann {count_with(17):,} stories"):
         assert gains(call(admin, "GET", merger + "/preview")) == [count_with(17)]
 
-    category = propose(admin, "broader", spellings(0)[1], "Comfort")
+    category = propose(admin, "broader", spelling(0, 1), "Comfort")
     with timed(f"previewing a category for the most used idea, with {count_with(0):,}"):
         assert gains(call(admin, "GET", category + "/preview")) == [count_with(0)]
 

@@ -1,5 +1,9 @@
 #!/usr/bin/env python3
-"""Checks that each job that follows links takes about as long however many spellings tags have."""
+"""Checks that each job that follows links takes about as long however many spellings tags have.
+
+Those are previews, feeds, inboxes and catch-ups. Here every tag gets 300, even sources and the ends
+of meanings and categories.
+"""
 import random
 
 from harness import (
