@@ -174,7 +174,7 @@ also play scenes with and without a reader's secret, and compare what others are
 
 ## How long it takes
 
-These times are from four cores. slow/feed_cost.sh builds 20,000 stories of ten ideas, and gives the
+These times are from four cores. `slow/full_size.sh reading_with_many_spellings` builds 20,000 stories of ten ideas, and gives the
 five most used ideas 10 spellings or 300. Bob excludes nearly all that he follows, so each of his
 pages looks at 1,000 stories, which is the most that one does.
 
@@ -190,7 +190,7 @@ feed also reads the newest stories under each spelling, so if writers use all 30
 27 ms. Applying or undoing a link among 300 spellings takes about 3 ms.
 
 test/sizes.py and test/preview_limits.py run the largest inputs through the built server, and smaller
-versions of the next cases. `WRITERS=70` gives the first, and slow/spellings.sh the others.
+versions of the next cases. `WRITERS=70` gives the first, and `slow/full_size.sh preview_limits` the others.
 
 | Stories | A page of a preview | Filling inboxes |
 |-|-|-|
@@ -198,7 +198,7 @@ versions of the next cases. `WRITERS=70` gives the first, and slow/spellings.sh 
 | 20,000 of 10 tags, with 300 spellings of the five most used ideas. A merger reaches a tenth | 0.03 s | |
 | The same, where a category reaches most of them | 0.15 s | 3 s, for one |
 
-test/changes.py runs the largest changes, and slow/changes.sh does so among 20,000 stories with 300
+test/changes.py runs the largest changes, and `slow/full_size.sh changes` does so among 20,000 stories with 300
 spellings of the five most used ideas. For one that undoes 100 mergers and adds 100 categories, a
 page of the preview takes 0.12 s, the apply 0.01 s and the undo 0.01 s. Filling an inbox with the
 20,000 chapters that it brings takes 2 to 3 s.
@@ -206,7 +206,7 @@ page of the preview takes 0.12 s, the apply 0.01 s and the undo 0.01 s. Filling 
 Each page of a preview goes through those stories again, so a small `limit` makes the whole slower.
 test/reading_with_many_spellings.py and test/each_job_with_many_spellings.py check that spellings slow none of these jobs by much.
 
-slow/announcing.sh times announcements to 3,000 readers. Its large archive has 20,000 stories of five
+`slow/full_size.sh announcing` times announcements to 3,000 readers. Its large archive has 20,000 stories of five
 chapters, and 9,000 subscriptions that were made after them.
 
 | | |
@@ -224,7 +224,7 @@ other stories'. A backfill tries each subscription that names a topic that its s
 all of those are newer than the last chapter. If it has gained over a hundred or so followed topics at
 once, or its writer has retagged it, it tries those that name any of its topics.
 
-test/large_category.py puts 120,000 tags under one category, and slow/large_category.sh tries other
+test/large_category.py puts 120,000 tags under one category, and `slow/full_size.sh large_category` tries other
 shapes of it. Merging misspellings with that category takes 0.2 s, whether there's one or 200, and so
 does an undo that brings them back. A step walks its links' tags once for all of them if it makes more
 than ten active, or fewer once there are over 5,000 links. If anyone follows a tag that they lead to,
