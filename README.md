@@ -1,28 +1,22 @@
 # Following Freely Written Tags
 
-An HTTP story feed. Writers tag their stories however they like, and volunteers connect the tags.
-Readers subscribe to combinations of tags and exclude others, and their feeds and inboxes follow
-every change in what the tags mean. SPEC.md has the brief, and NOTES.md the decisions it left open.
+This is an HTTP service for a fan fiction archive. Writers tag their stories however they like, so one
+idea gets ten spellings, and volunteers link the tags that belong together. Readers subscribe to
+combinations of tags and exclude others. A reader's *feed* lists the stories that match, their *inbox*
+announces new chapters, and both follow every change in what the tags mean.
 
 ## Running it
 
-    stet build
-    ADMIN_NAME=root ADMIN_PASSWORD='a long passphrase' tmp/main
+Build the server, and start it with a name and a password for its admin.
+
+```sh
+stet build
+ADMIN_NAME=root ADMIN_PASSWORD='a long passphrase' tmp/main
+```
 
 It listens on `HOST` and `PORT` (127.0.0.1:8080), and keeps its data in the folder `DATA` (data/).
-A preview that takes longer than `PREVIEW_TIME_LIMIT` (2m) gets 504, and never a partial answer.
 
-**Appoint only volunteers whom you'd trust with readers' tastes.** A preview names readers, so a
-volunteer can learn who follows or excludes any tag, by previewing a link to it from their own story.
-
-Back up before you first start it on data from an earlier build, since there's no going back. If
-two saved links differ only by a control character or a Braille blank, it changes nothing, logs their
-ids and won't start. Undo and discard one of them with the earlier build. On data from before
-announcements could be removed, the first start rebuilds the inboxes' indexes, which took a second
-for 200,000 announcements. Whatever an earlier build was still announcing is finished as if it were
-new chapters, so those that are really new may have to share the server with it.
-
-Here Wren writes "h/c", Ann follows "Hurt/Comfort", and the admin merges the two:
+Run this in another shell. Wren writes "h/c", Ann follows "Hurt/Comfort", and the admin merges the two.
 
 ```sh
 api() { curl -s "127.0.0.1:8080$2" -H "Authorization: Bearer $1" ${3:+--json "$3"}; echo; }
@@ -42,23 +36,14 @@ api $root /links/$link/undo '{}'
 api $ann /feed                      # It's empty again.
 ```
 
-A *change* applies and undoes up to 200 links in one step, so no reader is ever served by half of it.
-Here "MCD" was merged with the wrong idea, and the admin moves it:
+A link is one of three kinds.
+- A `synonym` says that the tag and the target are the same idea. This is called a merger.
+- A `broader` link says that the target is a category that includes the tag.
+- A `meaning` says that in stories from one `source`, the tag means the target, as "Robin" means
+  "Nico Robin" in One Piece.
 
-```sh
-wrong=$(api $root /links '{"kind": "synonym", "tag": "MCD", "target": "Major Character Death"}' | field id)
-api $root /links/$wrong/apply '{}'
-
-change=$(api $root /changes '{
-  "note": "Move MCD",
-  "apply": [{"kind": "synonym", "tag": "MCD", "target": "Minor Character Death"}],
-  "undo": ["'$wrong'"]
-}' | cut -d'"' -f4)
-api $root /changes/$change/preview      # Who would gain or lose stories by the whole move.
-api $root /changes/$change/apply '{}'   # "MCD" now goes with the Minor, and not the Major.
-api $root '/history?tag=MCD'            # Who moved it, and who made the wrong link.
-api $root /changes/$change/undo '{}'    # It's back, unless someone has decided otherwise since.
-```
+A *change* applies and undoes several links in one step, so no reader is ever served by half of it.
+It's previewed, applied and undone just as a link is.
 
 ## Routes
 
@@ -66,6 +51,7 @@ api $root /changes/$change/undo '{}'    # It's back, unless someone has decided 
 |-|-|-|
 | Anyone | `POST /join`, `POST /login` | `name`, `password`. The reply has a bearer `token`. |
 | | `GET /stories/:id`, `GET /stories/:id/chapters/:number` | |
+| | `GET /healthz`, which gets 200 while the server is up | |
 | Members | `POST /logout`, `DELETE /me` | Leaving needs `password`, ten minutes after a login. |
 | as writers | `POST /stories`, `PUT /stories/:id` | `title`, `sources`, `tags` |
 | | `POST /stories/:id/chapters` | `title`, `text` |
@@ -81,45 +67,43 @@ api $root /changes/$change/undo '{}'    # It's back, unless someone has decided 
 | | `GET /links`, `DELETE /links/:id` | `?tag=` |
 | | `GET /links/:id/preview`, of applying it, or of undoing it if it's active | |
 | | `POST /links/:id/apply`, `POST /links/:id/undo` | `?revision=` from the preview, to get 409 if any link or change has been applied or undone since |
-| | `POST /changes`, which only proposes one | `note`, `apply` (links, as for `POST /links`), `undo` (their ids) |
+| | `POST /changes`, which only proposes one | `note`, `apply` (links, as for `POST /links`), `undo` (ids of links) |
 | | `GET /changes`, `GET` or `DELETE /changes/:id` | |
 | | `GET /changes/:id/preview`, `POST /changes/:id/apply` or `/undo` | As for a link |
 | | `GET /history`, of every apply and undo | `?tag=` |
 | The admin | `PUT` or `DELETE /volunteers/:name` | |
 
-A link's `kind` is one of these:
-- `synonym`: the tag and the target are the same idea. This is a merger.
-- `broader`: the target is a category that includes the tag.
-- `meaning`: in stories from `source`, the tag means the target, as "Robin" means "Nico Robin" in
-  One Piece. A story that's tagged only "Nico Robin" then reaches those who follow "Robin", but not
-  those who follow a category of "Robin". Excluding either one hides it.
-
-A change names 1 to 200 links, none twice, and its `note` has 1 to 500 characters. A link is active or
-not as the latest decision on it says, whether that's an active change or an apply or undo of that
-link alone. Undoing a change withdraws only its own decisions. A link that a change names can't be
-discarded, and gets 409 `in_change` if it's inactive.
-
-An entry in the history has `at`, `by` (null once that volunteer has left), `action`, `change` (null
-for a lone link) and the `links` that it really switched, each as it was just afterwards.
-
-Removing an announcement is for good, and works on one that's hidden because its story is out of the
-feed. It isn't unsubscribing: the story stays in the feed, and its later chapters are announced.
-
-A story's new chapters arrive in the order that they came out, so the latest is on top. The older ones
-that a tag change brings are in order among themselves, and go above whatever had arrived before them.
-
-There are some limits that may surprise:
-- A source that a story has only among its tags, or only by a meaning, brings no meanings, even for an
-  exclusion.
-- `revision` counts only in the query, and removing by story takes no `unread` filter.
-- A preview shows feeds, so a link can announce older chapters of a story that's already in one.
-  Undoing it leaves those.
-
 A list comes as `{"items": […], "next": …}`, with up to `?limit=` items (50, and at most 200). Pass
-`next` as `?from=` until it's null. **A page of a feed, an inbox or a preview can be short, or even
-empty, and still have a `next`,** because a request looks at only so many rows. A page of very large
-changes or history entries can be short too. An error comes as `{"error": code, "message": text}`. A
-write that repeats an `Idempotency-Key` header is done once.
+`next` as `?from=` until it's null. An error comes as `{"error": code, "message": text}`. A write that
+repeats an `Idempotency-Key` header is done once.
+
+A change names 1 to 200 links, and its `note` has 1 to 500 characters. An entry in the history has
+`at`, `by` (null once that volunteer has left), `action`, `change` (null for a lone link) and the `links`
+that it really switched, each as it was just afterwards. Removing announcements isn't unsubscribing,
+so the story stays in the feed and its later chapters are announced.
+
+## Warnings and limits
+
+- **Appoint only volunteers whom you'd trust with readers' tastes.** A preview names readers, so a
+  volunteer can learn who follows or excludes any tag, by previewing a link to it from their own story.
+- **A page can be short, or even empty, and still have a `next`,** because a request does only so much.
+  That goes for feeds, inboxes and previews, and pages of very large changes can be short too.
+- **A large import holds up other stories' new chapters.** Behind 2,000 new stories for 3,000
+  followers, one waited over 70 s.
+- A source brings no meanings, even for an exclusion, if a story has it only among its tags or only by
+  another meaning.
+- Replacing a subscription gives up the older chapters that a later link would have brought.
+- A preview shows only feeds, so a link with an empty preview can still announce older chapters of a
+  story that's already in one. Undoing the link leaves those.
+- A preview that takes longer than `PREVIEW_TIME_LIMIT` (2m) gets 504, and never a partial answer.
+- `revision` counts only in the query. It covers only the links, so applying one can change the feed
+  of someone who subscribed after its preview.
+- Removing is for good, and removing by story ignores `unread`, so it takes the read ones too.
+- **Back up before you start it on data from an earlier build,** since there's no going back. Work that
+  was under way is finished, and new chapters may have to share the server with it.
+- An upgrade announces nothing for the tags that it makes equal. If that makes two saved links the
+  same, as when they differ only by a control character or a Braille blank, the server changes nothing,
+  logs their ids and won't start. Undo and discard one of them with the earlier build.
 
 ## What's proved, and what's only tested
 
@@ -174,71 +158,33 @@ also play scenes with and without a reader's secret, and compare what others are
 
 ## How long it takes
 
-These times are from four cores. `slow/full_size.sh reading_with_many_spellings` builds 20,000 stories of ten ideas, and gives the
-five most used ideas 10 spellings or 300. Bob excludes nearly all that he follows, so each of his
-pages looks at 1,000 stories, which is the most that one does.
+These times are from four cores. Most are for an archive of 20,000 stories, and hardly depend on how
+many spellings its tags have. `slow/full_size.sh` measures them.
 
-| | 10 spellings | 300, all merged with one | 300, each with the next |
-|-|-|-|-|
-| A page of Bob's feed | 8 ms | 10 ms | 11 ms |
-| A page of his inbox | 11 ms | 12 ms | 12 ms |
-| Answering all of 72 requests for his feed at once | 0.2 s | 0.25 s | 0.25 s |
-| Filling an inbox with 17,000 chapters after a link, and listing it | 1.3 s | 1.5 s | 1.5 s |
-
-A page walks each spelling that its stories lead to once, and so does each batch of deliveries. A
-feed also reads the newest stories under each spelling, so if writers use all 300, Bob's page takes
-27 ms. Applying or undoing a link among 300 spellings takes about 3 ms.
-
-test/sizes.py and test/preview_limits.py run the largest inputs through the built server, and smaller
-versions of the next cases. `WRITERS=70` gives the first, and `slow/full_size.sh preview_limits` the others.
-
-| Stories | A page of a preview | Filling inboxes |
-|-|-|-|
-| 140,000 under one tag with few synonyms, all of which a merger reaches | 2 s | 40 s, for ten |
-| 20,000 of 10 tags, with 300 spellings of the five most used ideas. A merger reaches a tenth | 0.03 s | |
-| The same, where a category reaches most of them | 0.15 s | 3 s, for one |
-
-test/changes.py runs the largest changes, and `slow/full_size.sh changes` does so among 20,000 stories with 300
-spellings of the five most used ideas. For one that undoes 100 mergers and adds 100 categories, a
-page of the preview takes 0.12 s, the apply 0.01 s and the undo 0.01 s. Filling an inbox with the
-20,000 chapters that it brings takes 2 to 3 s.
-
-Each page of a preview goes through those stories again, so a small `limit` makes the whole slower.
-test/reading_with_many_spellings.py and test/each_job_with_many_spellings.py check that spellings slow none of these jobs by much.
-
-`slow/full_size.sh announcing` times announcements to 3,000 readers. Its large archive has 20,000 stories of five
-chapters, and 9,000 subscriptions that were made after them.
-
-| | |
+| Job | Time |
 |-|-|
-| A new chapter in the large archive, with or without a volunteer merging every ten seconds | 0.2 s |
-| A merger there that owes one announcement, until the server is at rest | 0.6 s |
-| A change of eleven mergers there that owes none | 0.2 s |
-| 300 chapters, posted back to back or tagged afterwards | 11 s |
-| The same, 50 ms apart | 18 s |
-| 2,000 chapters for 100 readers, from the last post | under 1 s |
+| A page of a feed or an inbox that has to look at 1,000 stories | 10 to 30 ms |
+| A new chapter, to 3,000 readers | 0.2 s |
+| 300 chapters of one story, to 3,000 readers | 11 to 18 s |
+| A page of a preview that reaches most of the archive | 0.15 s |
+| Applying or undoing a change of 200 links | 0.01 s, or 0.2 s under a category of 120,000 tags |
+| Filling an inbox with the 20,000 chapters that a change brings | 2 to 3 s |
 
-Deliveries take turns with backfills, so a new chapter took 0.8 s while a merger was bringing six
-million announcements. It does wait for its own story's earlier new chapters, and takes turns with
-other stories'. A backfill tries each subscription that names a topic that its story has gained, unless
-all of those are newer than the last chapter. If it has gained over a hundred or so followed topics at
-once, or its writer has retagged it, it tries those that name any of its topics.
-
-test/large_category.py puts 120,000 tags under one category, and `slow/full_size.sh large_category` tries other
-shapes of it. Merging misspellings with that category takes 0.2 s, whether there's one or 200, and so
-does an undo that brings them back. A step walks its links' tags once for all of them if it makes more
-than ten active, or fewer once there are over 5,000 links. If anyone follows a tag that they lead to,
-its catch-up then looks at every story at either end of its mergers.
-
-test/removing.py removes a story's 2,000 announcements in 0.03 s. With `EPICS=24` it removes 48,000,
-and a page of that inbox then takes 0.1 ms, about as long as one that never had them.
+Each page of a preview goes through its stories again, so a small `limit` makes the whole slower.
 
 ## The code
 
-Start with src/links.stet, which says what a story's tags mean, and src/feed.stet, which says who
-sees it. src/state.stet has the tables, src/rules.stet the rules on them, src/access.stet says who may do what,
-and the handlers are in src/routes/. src/changes.stet and src/decisions.stet say which links a change
-switches, and src/history.stet records it. src/delivery.stet, src/backfill.stet and
-src/catch_up.stet fill the inboxes, by way of src/announcing.stet.
-src/spread.stet and src/scope.stet have the shortcuts that spare catch-ups and previews most stories,
-and src/folding.stet lets feeds, deliveries and previews take all the spellings of a tag as one.
+SPEC.md has the brief, and NOTES.md has the rules. In the code, a story's *topics* are all the tags
+that it counts as having. Start with src/links.stet, which works those out, and src/feed.stet, which
+says who sees the story.
+
+- src/state.stet has the tables, src/edits.stet changes them, and src/rules.stet and src/quotas.stet
+  say how they may change. The handlers are in src/routes/, and src/access.stet says who may do what.
+- src/changes.stet and src/decisions.stet say which links a change switches.
+- Four jobs run in the background. src/delivery.stet announces new chapters, src/catch_up.stet finds
+  the stories that a link has given a topic, src/backfill.stet announces their older chapters, and
+  src/clearing.stet clears away deleted stories. src/earlier_builds.stet takes over older builds' work.
+- src/folding.stet, src/spread.stet and src/scope.stet are shortcuts that keep all of this quick.
+- A file whose name ends in `_proof` has only specs and proofs, which never run.
+
+Run `stet prove` for the proofs, and `stet test --scripts` for the tests.
