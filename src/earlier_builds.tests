@@ -1,4 +1,8 @@
+import server/scenarios { kill, set_disk_fault, start, wait }
 import ./samples
+import ./scenes {
+  feed_titles, inbox_entries, publish, sign_up, subscribe, with_server, write_story,
+}
 import ./site { Site }
 
 const readers: List<Text> = ["ann", "bo", "cy"]
@@ -78,4 +82,20 @@ test "a catch-up that has no revision takes every link to be new, even one with 
   site.state.catch_ups.put("a", CatchUpV1 { due: site.now }.upgraded())
   site.finish(:catch_up)
   expect site.state.backfills.all().keys().join("") == "023"
+}
+
+test "a server with its own work under way starts on a full disk" with scenarios {
+  with_server(() => {
+    (wren, ann) = (sign_up("wren"), sign_up("ann"))
+    _ = subscribe(ann, ["Fluff"])
+    publish(wren, write_story(wren, "Tea", ["Fluff"]))
+    set_disk_fault(:full)
+    kill()
+    start([])
+    expect feed_titles(ann) == "Tea" and inbox_entries(ann) == ""
+
+    set_disk_fault(:ok)
+    wait(2m)
+    expect inbox_entries(ann) == "Tea 1"
+  })
 }

@@ -1,9 +1,8 @@
 // How much one member may store.
-import server/saved_state { Tx }
-import ./state { State }
+part of state
 
 // A request may go over a quota, and then gets 409 with the message.
-pub fn enforce(state: State, edit tx: Tx) {
+fn guard_quotas(state: State, edit tx: Tx) {
   tx.guard_rule(
     "a writer has at most 2,000 stories",
     state.stories.count_by(it => it.writer, tx.user_id) <= 2_000,

@@ -90,7 +90,7 @@ pub State is saved_state.Stored {
     )
     proved require scheduled
 
-    quotas.enforce(after, edit tx)
+    guard_quotas(after, edit tx)
   }
 }
 

@@ -1,5 +1,5 @@
 // The stored tables. edits.stet changes them, and rules.stet says how they may change.
-part edits, edits_proof, rules
+part edits, edits_proof, quotas, rules
 
 import server/private_rows { Private }
 import server/saved_state { Tx }
@@ -14,7 +14,6 @@ import ./history { ChangeName, Entry, History }
 import ./inbox { Announcements }
 import ./interests { contents, Exclusions, ReaderKey, Subscriptions }
 import ./links { Links, lone_switch, switch_all, topics_of }
-import ./quotas
 import ./roles
 import ./stories { Chapter, ChapterKey, Chapters, ChapterText, ChapterTexts, Stories, Story }
 
