@@ -67,7 +67,8 @@ None.
   change of tags does so just as a volunteer's link does.
 - A chapter is new to a reader if its story has matched one of their subscriptions ever since it came
   out. It waits for the story's earlier new chapters, but not for the older ones that a tag change
-  brings. Those are in order among themselves. Each announcement arrives on top, and never moves.
+  brings. Those are in order among themselves, and different stories come in any order. Each
+  announcement arrives on top, and never moves.
 - An inbox shows only the stories that are in the feed now. The other announcements are hidden, and
   come back in their old place, read or not as they were. So do those of the chapters that came out
   while the story was excluded.

@@ -87,7 +87,7 @@ so the story stays in the feed and its later chapters are announced.
 - **Appoint only volunteers whom you'd trust with readers' tastes.** A preview names readers, so a
   volunteer can learn who follows or excludes any tag, by previewing a link to it from their own story.
 - **A page can be short, or even empty, and still have a `next`,** because a request does only so much.
-  That goes for feeds, inboxes and previews, and pages of very large changes can be short too.
+  That goes for feeds, inboxes and previews. Very large changes or history entries make short pages too.
 - **A large import holds up other stories' new chapters.** Behind 2,000 new stories for 3,000
   followers, one waited over 70 s.
 - A source brings no meanings, even for an exclusion, if a story has it only among its tags or only by
@@ -108,7 +108,8 @@ so the story stays in the feed and its later chapters are announced.
 ## What's proved, and what's only tested
 
 The rules have the numbers that NOTES.md gives them. The proofs trust the store and sign-in, and don't
-say that any work ends, or how soon. Several rules also rest on these, which are only tested:
+say that any work ends, or how soon. They go by a plain way of working out what tags mean, and the
+quicker way that the server runs is proved to agree. Several also rest on these, which are only tested:
 - Routes act on what was asked for, and save it as it was sent.
 - Wordings that differ only in case, spacing or invisible characters are the same tag.
 - A story counts as having no more tags than its links give it.
@@ -122,12 +123,12 @@ say that any work ends, or how soon. Several rules also rest on these, which are
 3. **New chapters come in order, and none comes twice.** It's proved that no announcement is replaced
    by a new one, and that a removed one never comes back. Every save checks that one is forgotten only
    with its story or its reader. The order is only tested.
-4. **You hear of every new chapter, in moments.** It's proved that a story matches your subscription
-   under any spelling, category or meaning, and that a feed's search misses no such story. Every new
-   chapter is proved to start the work of announcing it, and so is every tag change that brings you a
-   story. That work goes in batches. It's proved to announce only what came out after you subscribed,
-   and its first batch to skip nobody. It's only tested that later batches skip nobody, that these
-   steps add up to every chapter arriving, and how soon.
+4. **You hear of every new chapter, in moments.** It's proved that a story counts as having all the
+   spellings, categories and meanings of what its writer wrote, and that a feed's search misses no
+   story that matches. Every new chapter is proved to start the work of announcing it, and so is every
+   tag change that brings you a story. That work goes in batches. It's proved to announce only what
+   came out after you subscribed, and its first batch to skip none of the readers that it's for. It's
+   only tested that later batches skip nobody, that all this adds up to every chapter, and how soon.
 5. **An undo leaves no trace in your feed.** It's proved that what a story's tags mean depends only on
    the links that are active, and that a link takes effect only by being applied or undone. Undoing a
    change is proved to withdraw its own decisions and no others, and every save checks that a link is
@@ -138,8 +139,8 @@ say that any work ends, or how soon. Several rules also rest on these, which are
    to. It's only tested that it takes the right links, and judges, counts and lists those stories right.
 7. **Only volunteers connect tags, and your tastes are your own.** Every save checks the first. It's
    proved that nobody else changes your subscriptions or exclusions, or marks an announcement that
-   you've had, and that your feed is the same whatever other readers do. It's only tested that an
-   announcement arrives unread, who can list what, and that no other reply but a preview gives you away.
+   you've had, and that your feed is the same whatever others follow or exclude. It's only tested that
+   an announcement arrives unread, who can list what, and that no reply but a preview gives you away.
 8. **An apply or an undo counts at once.** It's proved that feeds, inboxes and new announcements are
    right by the links that they're given. It's only tested that a preview is, and that the very next
    request is given the new links, even after a kill.
@@ -148,9 +149,10 @@ say that any work ends, or how soon. Several rules also rest on these, which are
 10. **The history has every apply and undo, once.** It's proved that no link is switched without a new
     entry, which names the volunteer, has no other link, and is never edited or removed. The rest of
     an entry, the entries that have no links, and how they're listed are only tested.
-11. **Only you remove your announcements, and nothing else changes.** It's proved that nobody else can,
-    except by deleting their own story, and that the code that removes them touches just those. It's
-    only tested that the routes do nothing more, and that no id is used again.
+11. **Only you remove your announcements, and nothing else changes.** It's proved that nobody else
+    marks one as removed, and that the code which does so touches just those that you name. A writer
+    who deletes a story still takes its announcements along. It's only tested that the routes do
+    nothing more, and that no id is used again.
 
 The tests compare the server with a plain model after each of many random steps, and take such steps
 while announcements are half made. They add crashes, disk faults and requests at the same time. They
