@@ -334,6 +334,5 @@ proof fn search_gains(
 
     // No link leads out of those, so they're all that the search finds.
     prove is_closed_group(after, group, starts, new_way)
-    prove is_among(new_found, group)
   }
 }

@@ -161,7 +161,6 @@ pub fn search(links: Links, starts: [TagKey], way: Way) -> Set<TagKey> {
 
   var found = Set.of(starts), waiting: List<TagKey> = copy starts
   loop {
-    invariant every key in starts { found.has(key) }
     invariant is_searched_but_for(links, found, waiting, way)
     invariant has_only_reached(links, found, starts, way)
 

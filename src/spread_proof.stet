@@ -62,6 +62,5 @@ proof fn search_comes_from(links: Links, starts: [TagKey], way: Way, earlier: Se
     }
 
     prove is_closed_group(links, outside, starts, way)
-    prove is_among(found, outside)
   }
 }
